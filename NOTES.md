@@ -1,0 +1,42 @@
+# Notes
+
+## Open questions
+- **Is "borrowed the most compared with what they've lent" a difference or a ratio?** We use the difference, borrowed minus lent, and call it the balance. A ratio has no answer for a library that has never lent. Of two libraries with the same balance, the one that has lent less goes first, and then the one that was added to the group first.
+- **When does a loan count?** From the moment it's accepted, and for good, even if the volume is lost. It stops counting only if the lender withdraws before the volume arrives.
+- **How long is "doesn't answer"?** The coordinator decides, and can skip at any time. An offer is flagged after three days. Nobody is skipped automatically for being slow.
+- **Does "20-" really hold every later volume?** We take a library at its word, since that's how a current subscription is written. It can decline a volume that hasn't been published.
+
+## Rules that always hold
+Routing
+1. A request is never on offer to a library whose holdings leave out the volume, even if they change while it waits.
+2. A request's line has every other library that holds the volume and is lending, highest balance first. The line is fixed when the request is made.
+3. Only one lender has a request at a time, and each library gets at most one turn at it.
+4. A library whose turn has passed, or hasn't come, can't accept or decline.
+5. Each step is taken by the right party, and in order. The lender accepts, the borrower records that the volume arrived and that it was sent back, and the lender checks it in.
+6. Only a coordinator can skip a library, and only the one that they were looking at, while it still hasn't answered.
+7. A request is never deleted, what it asks for never changes, and its history is only added to. A closed request stays closed.
+
+Who may see and do what
+
+| Who | Sees | Does |
+|-|-|-|
+| A visitor, or a librarian with no library | Nothing of the group's | Signs in, and changes their password |
+| A librarian | Every library, balance, journal and holdings note. The requests that their library has made or been offered | For their own library: keeps its holdings and details, pauses its lending, borrows and lends. Adds journals |
+| A coordinator | The same, and every request and account | Skips libraries, closes lost loans, adds and edits libraries, corrects journals, invites librarians, says where each person works, and loads sample data into an empty desk. They're also a librarian wherever they work |
+| An admin | What a coordinator does | The same, and gives roles |
+
+8. Only a library's own people can change its holdings, or borrow in its name. Sample data is the one exception.
+9. Only a coordinator can add a library, or say where someone works.
+10. Only people who work at the borrowing library can see which reader a request is for.
+
+## Other rules
+- A holdings note that can't be read with certainty is refused, and never guessed at. Volumes run from 1 to 9999. Everything after "except" or "lacks" is missing, and has to be among the volumes before it. Years in brackets are ignored, and issue numbers are refused.
+- Two libraries can't share a name, and two journals can't share a title or an ISSN. Case and spacing make no difference.
+- A request is refused if no other lending library holds the volume, or if the borrower has already asked for that volume and not yet sent it back. A library may ask for a volume that it holds itself.
+- A library that has paused lending, or no longer holds the volume, is passed over when its turn comes. Pausing leaves it the offers that it already has.
+- A library that gains the volume later doesn't join a line. An unfilled request can be made again, and gets a new line.
+- The borrower can cancel until someone accepts. The lender can withdraw until the volume arrives, and the request then goes to the next in line.
+- The lender sets the due date, and can change it until the volume is sent back. A loan is overdue from the day after. A date that has passed is refused, and "today" is in the server's time zone.
+- A request stays open after its needed-by date.
+- A library that has had its turn can still read the request and all of its history.
+- A reader's name is erased when the request is completed or canceled. The borrower can erase it at any time.
