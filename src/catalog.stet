@@ -1,0 +1,23 @@
+// The saved facts that the whole group shares.
+import unicode
+import server/store
+
+// A form shows the message that follows each `where`.
+pub type LibraryName = Text
+  where not it.is_blank() and it.char_count() <= 80, "Enter a name of up to 80 characters."
+
+pub type Address = Text where it.char_count() <= 300, "Keep the address to 300 characters."
+
+// `address` is where other libraries send volumes.
+pub data Library { name: LibraryName, address: Address = "", is_lending: Bool = true }
+
+pub data LibraryIndexes { name: store.Index<Text> }
+
+pub LibraryIndexes is store.Indexes<Text, Library> {
+  fn add_keys(edit self, _id: Text, library: Library) { @name.add_unique(name_key(library.name)) }
+}
+
+// Names that differ only in case or spacing have the same key.
+pub fn name_key(name: Str) -> Text { unicode.name_key(name.words().list().join(" ")) }
+
+expect name_key(" Ash  COLLEGE") == name_key("ash college")
