@@ -1,0 +1,140 @@
+// Reads a librarian's note, such as "volumes 1-12 and 15" or "v.3 (1982)- except 14". A misread
+// note would send requests to the wrong library, so anything doubtful is refused.
+import unicode
+import ./volumes { Run, Volume, Volumes, last_volume }
+
+pub type HoldingsNote = Text where it.char_count() <= 300, "Keep the note to 300 characters."
+
+// The text in `unreadable` tells the librarian what to change.
+pub type Reading = holds(Volumes) | unreadable(Text)
+
+type Unreadable { advice: Text }
+type Token = number(Volume) | dash | onward | comma | except
+
+pub fn read_note(note: Str) -> Reading {
+  :holds(parse(tokenize(note)) catch problem { return :unreadable(problem.advice) })
+}
+
+// ## From text to tokens
+
+const blank = ascii_set(" \t\r\n")
+const digits = ascii_set("0123456789")
+const letters = ascii_set_where(c => c is 'a'..='z')
+
+fn tokenize(note: Str) -> List<Token> {
+  text = unicode.lower(note).replace("–", "-").replace("—", "-").replace("\u{a0}", " ")
+  var tokens = List<Token>(), start = text.bytes.skip(0, blank)
+  while start < text.size {
+    end = end_of_word(text, start)
+    if token_for(text[start..end]) is some(token) { tokens.push(token) }
+    start = text.bytes.skip(end, blank)
+  }
+
+  tokens
+}
+
+fn end_of_word(text: Str, start: Size) -> Size {
+  match text[start] {
+    '0'..='9' => text.bytes.skip(start, digits)
+    'a'..='z' => {
+      end = text.bytes.skip(start, letters)
+      if text.bytes.get(end) == '.' { end + 1 } else { end }
+    }
+    '(' => if text[start..].find(')') is some(close) { start + close + 1 } else { text.size }
+    0..=127 => start + 1
+    else => text.size
+  }
+}
+
+// Returns none for a word that says nothing about which volumes are held.
+fn token_for(word: Str) -> Token? {
+  if word[0].is_digit() {
+    volume = Volume.of(word.to_int() else 0)
+      else fail Unreadable { advice: "Volumes are numbered from 1 to {last_volume}." }
+    return :number(volume)
+  }
+
+  if word.starts_with("(") {
+    if is_years(word) { return none }
+    fail Unreadable { advice: "Only years can go in brackets. List whole volumes, and not issues." }
+  }
+
+  match word.strip_suffix(".") else word {
+    "" | "v" | "vol" | "vols" | "volume" | "volumes" => none
+    "-" | "to" | "through" => :dash
+    "+" | "onward" | "onwards" | "present" | "current" | "date" => :onward
+    "," | ";" | "&" | "and" => :comma
+    "except" | "lacks" | "lacking" | "missing" | "wanting" => :except
+    else => fail Unreadable {
+      advice: "“{word}” isn't understood. Write volumes as in 1-12 and 15.",
+    }
+  }
+}
+
+// This accepts "(1990)", "(1990-1995)" and "(1990/91)".
+fn is_years(bracketed: Str) -> Bool {
+  shape = bracketed.bytes.map(c => if c.is_digit() { '9' } else { c }).utf8_lossy()
+  shape.replace("/", "-") is "(9999)" | "(9999-99)" | "(9999-9999)"
+}
+
+// ## From tokens to volumes
+
+fn parse(tokens: [Token]) -> Volumes {
+  held_end = tokens.find(:except) else tokens.size
+  var held = Volumes {}
+  for run in parse_runs(tokens[..held_end]) { held = held.plus(run) }
+  if held_end < tokens.size { held = without(held, parse_runs(tokens[held_end + 1..])) }
+  if held.runs.is_empty() {
+    fail Unreadable { advice: "Name at least one volume that you hold." }
+  }
+
+  held
+}
+
+fn without(held: Volumes, gaps: [Run]) -> Volumes {
+  if gaps.is_empty() {
+    fail Unreadable { advice: "Put the missing volumes last, as in 1-12 except 5." }
+  }
+
+  var left = copy held
+  for gap in gaps {
+    // In "1-12 except 5, 15", the 15 may have been meant as held.
+    if not held.runs.any(run => run.has(gap.first) and run.has(gap.last)) {
+      fail Unreadable {
+        advice: "Is {gap.describe()} held or missing? List all that you hold first, as in 1-12, 15 except 5.",
+      }
+    }
+
+    left = left.minus(gap)
+  }
+
+  left
+}
+
+fn parse_runs(tokens: [Token]) -> List<Run> {
+  var runs = List<Run>(), start = 0
+  for end in 0..=tokens.size {
+    if end < tokens.size and tokens[end] is not :comma { continue }
+    if start < end { runs.push(parse_run(tokens[start..end])) }
+    start = end + 1
+  }
+
+  runs
+}
+
+fn parse_run(tokens: [Token]) -> Run {
+  match tokens {
+    [:number(only)] => Run { first: only, last: only }
+    [:number(first), :dash, :number(last)] if first <= last => Run { first, last }
+    [:number(first), :dash, :number(last)] => fail Unreadable {
+      advice: "{first}-{last} runs backward. Put the lower volume first.",
+    }
+    [:number(first), :dash | :onward] | [:number(first), :dash, :onward] => Run {
+      first,
+      last: last_volume,
+    }
+    else => fail Unreadable {
+      advice: "Separate volumes and ranges with commas, as in 1-12, 15, 20-.",
+    }
+  }
+}
