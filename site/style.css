@@ -11,6 +11,9 @@
 .brand { font-family: var(--font-heading); font-size: 1.15rem }
 .whoami { flex-wrap: nowrap }
 .whoami a { display: flex; flex: 1; align-items: center; gap: 0.6rem; min-width: 0; color: inherit; text-decoration: none }
+.whoami small { display: block; color: var(--muted-foreground); line-height: 1.2 }
+.tight { --gap: 0.5rem }
+td small { display: block }
 .form-dialog { width: 32rem }
 
 .sign-in { width: 100%; max-width: 24rem; margin-inline: auto }

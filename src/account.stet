@@ -12,6 +12,10 @@ pub fn name_of(db: State, user_id: Str) -> Text { db.names.get(user_id) else "" 
 
 export query my_name(user: User, db: State) -> Text { name_of(db, user.id) }
 
+export query my_library(user: User, db: State) -> Text? {
+  db.library(try db.workplaces.get(user.id)).name
+}
+
 export query is_staff(user: User) -> Bool { user.role >= Role.coordinator.rank() }
 export query is_admin(user: User) -> Bool { user.role >= Role.admin.rank() }
 

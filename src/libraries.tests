@@ -1,6 +1,7 @@
 import test_tabs { css }
 import server/scenarios
 import ./account { signed_in }
+import ./helpers { librarian_at }
 import ./main { play }
 
 test "a coordinator adds libraries, but not one name twice" with scenarios, test_tabs {
@@ -15,5 +16,23 @@ test "a coordinator adds libraries, but not one name twice" with scenarios, test
     expect tab.is_visible("Ash is already in the group.")
     tab.click("Cancel")
     expect tab.texts(css("tbody strong")) == ["Ash", "Birch"]
+  })
+}
+
+test "a librarian edits their own library, and no other" with scenarios, test_tabs {
+  play(() => {
+    (ann, bo) = (librarian_at("Ash", "ann"), librarian_at("Birch", "bo"))
+    tab = ann.open_tab("/")
+    expect not tab.is_visible("Edit Birch") and not tab.is_visible("Add a library")
+    tab.click("Edit Ash")
+    tab.click("Taking new requests")
+    tab.click("Save")
+    expect tab.has_text(css("tr", showing: "Ash"), "Not lending")
+
+    ash = copy bo.send(Server.libraries.list())[0]
+    elm = LibraryDetails { name: "Elm", address: "" }
+    expect bo.send(Server.libraries.update(ash.id, Edit.of(ash.details, elm))) fails e
+      and e.kind is :forbidden
+    expect bo.send(Server.libraries.add(elm)) fails e and e.kind is :forbidden
   })
 }

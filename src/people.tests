@@ -1,15 +1,17 @@
-import test_tabs { open_tab }
+import test_tabs { css }
 import server/scenarios { TestClient, anonymous, checkpoint }
 import ./account { mailed_code, signed_in }
+import ./helpers { librarian_at }
+import ./libraries
 import ./main { play }
 import ./people
 import ./reset
 import ./roles { Role }
 
 // Returns someone whom the admin has invited, and their account's id.
-pub fn invited(name: Str, role: Role = :librarian) -> (TestClient, Text) {
+pub fn invited(name: Str, role: Role = :librarian, library_id: Text? = none) -> (TestClient, Text) {
   (admin, since) = (signed_in("admin"), checkpoint())
-  admin.send(Server.people.invite(name, "{name}@example.com", role))
+  admin.send(Server.people.invite(name, "{name}@example.com", role, library_id))
   anonymous().send(Server.reset.set_password(mailed_code(name, since), "a-password"))
   (signed_in(name), id_of(admin, name))
 }
@@ -24,6 +26,7 @@ test "an admin invites someone as staff, demotes them, and disables them"
   play(() => {
     (office, since) = (signed_in("admin").open_tab("/account"), checkpoint())
     office.click("People")
+    office.click("Invite someone")
     office.type("Their name", "ann")
     office.type("Their email", "ann@example.com")
     office.type("Their role", "coordinator")
@@ -32,9 +35,11 @@ test "an admin invites someone as staff, demotes them, and disables them"
 
     ann = signed_in("ann")
     expect ann.send(Server.people.list()).size == 2
-    office.click("Make ann@example.com librarian")
+    office.click("Manage ann")
+    office.click("Make librarian")
     expect ann.send(Server.people.list()) fails e and e.kind is :forbidden
-    office.click("Disable ann@example.com")
+    office.click("Manage ann")
+    office.click("Disable")
     expect ann.send(Server.people.list()) fails e and e.kind is :signed_out
   })
 }
@@ -56,5 +61,25 @@ test "an admin can disable another, even the first, but not themselves" with sce
     ann.send(Server.people.set_disabled(id_of(ann, "admin"), true))
     expect first.send(Server.people.list()) fails e and e.kind is :signed_out
     expect ann.send(Server.people.set_disabled(ann_id, true)) fails e and e.kind is :forbidden
+  })
+}
+
+test "a librarian sees nothing until a coordinator places them" with scenarios, test_tabs {
+  play(() => {
+    (ann, (bo, bo_id)) = (librarian_at("Ash", "ann"), invited("bo"))
+    expect bo.open_tab("/").has_text(css("h1"), "You haven't been placed at a library yet.")
+
+    to_ash = Edit<Text?>.of(none, ann.send(Server.libraries.list())[0].id)
+    expect bo.send(Server.people.set_library(bo_id, to_ash)) fails e and e.kind is :forbidden
+
+    office = signed_in("admin").open_tab("/people")
+    for library in ["Ash", "No library"] {
+      office.click("Manage bo")
+      office.click("Change library")
+      office.type("Works at", library)
+      office.click("Save")
+      expect office.has_text(css("tr", showing: "bo@example.com"), library)
+      expect (bo.send(Server.libraries.list()) fails _) == (library != "Ash")
+    }
   })
 }

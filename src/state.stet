@@ -14,9 +14,16 @@ pub type State {
   // By user id. Show these to others, and not email addresses.
   pub names: store.Table<Text, UserName> = store.Table(),
   pub libraries: store.Table<Text, Library, store.InMemory, LibraryIndexes> = store.Table(),
+  // The id of the library that each person works at, by user id.
+  pub workplaces: store.Table<Text, Text> = store.Table(),
 }
 
 pub State is store.Tables
+
+// Libraries are never removed, so an id that's in a saved row always finds one.
+pub fn State.library(self, id: Str) -> Library {
+  @libraries.get(id) else panic("a library is never removed")
+}
 
 pub const database = saved_state.Database<State>.new()
 
@@ -39,13 +46,25 @@ pub State is saved_state.Stored {
   // This runs after every change, whichever mutation, job or sign-up made it. If a rule is broken,
   // nothing is saved. `stet prove` shows that no mutation breaks one that has a `proved require`.
   fn rules(before: State, after: State, edit tx: saved_state.Tx) {
-    State { names, libraries } = after
+    State { names, libraries, workplaces } = after
     is_coordinator = tx.role >= Role.coordinator.rank()
+    workplace = before.workplaces.get(tx.user_id)
 
     only_own_name = names.all_changes(before.names, (id, _, _) => id == tx.user_id)
     tx.guard_rule("only a coordinator can set someone else's name", is_coordinator or only_own_name)
 
-    same_libraries = libraries.all_changes(before.libraries, (_, _, _) => false)
-    tx.guard_rule("only a coordinator can add a library", is_coordinator or same_libraries)
+    kept_workplaces = tx.keeps_rule(
+      "only a coordinator can say where someone works",
+      workplaces.all_changes(before.workplaces, (_, _, _) => is_coordinator),
+    )
+    proved require kept_workplaces
+
+    kept_libraries = tx.keeps_rule(
+      "a library is added by a coordinator, edited by them or its own people, and never removed",
+      libraries.all_changes(before.libraries, (id, was, now) => {
+        now is not none and (is_coordinator or (was is not none and workplace == id))
+      }),
+    )
+    proved require kept_libraries
   }
 }

@@ -1,9 +1,22 @@
 // These tests break each rule in `State.rules` on purpose. The mutations never do, so nothing else
-// would notice if a rule were weakened or removed. The same works for a rule that you add.
+// would notice if a rule were weakened or removed.
+
+const coordinator = Role.coordinator.rank()
+
+// Ann works at Ash, Bo at Birch and Cy at Cedar.
+fn group() -> State {
+  var db = State {}
+  for (person, library) in [("ann", "ash"), ("bo", "birch"), ("cy", "cedar")] {
+    db.libraries.put(library, Library { name: library })
+    db.workplaces.put(person, library)
+  }
+
+  db
+}
 
 // Returns whether the rules let `user_id` make this edit.
 fn is_allowed(user_id: Str, role: Int = 0, make_edit: fn(edit State)) -> Bool {
-  before = State {}
+  before = group()
   var after = copy before, tx = saved_state.fake_tx(user_id, Moment.epoch(), role)
   make_edit(edit after)
   saved_state.run_rules(before, after, edit tx)
@@ -13,11 +26,18 @@ fn is_allowed(user_id: Str, role: Int = 0, make_edit: fn(edit State)) -> Bool {
 test "only a coordinator can set someone else's name" {
   expect is_allowed("ann", current => current.names.put("ann", "Ann"))
   expect not is_allowed("bo", current => current.names.put("ann", "Ann"))
-  expect is_allowed("bo", Role.coordinator.rank(), current => current.names.put("ann", "Ann"))
+  expect is_allowed("bo", coordinator, current => current.names.put("ann", "Ann"))
 }
 
-test "only a coordinator can add a library" {
-  ash = Library { name: "Ash" }
-  expect is_allowed("ann", Role.coordinator.rank(), db => db.libraries.put("ash", ash))
-  expect not is_allowed("ann", db => db.libraries.put("ash", ash))
+test "only a coordinator can say where someone works" {
+  expect is_allowed("ann", coordinator, db => db.workplaces.put("bo", "ash"))
+  expect not is_allowed("bo", db => db.workplaces.put("bo", "ash"))
+}
+
+test "a library is added by a coordinator, edited by them or its own people, and never removed" {
+  elm = Library { name: "Elm" }
+  expect is_allowed("bo", coordinator, db => db.libraries.put(each("ash", "elm"), elm))
+  expect is_allowed("ann", db => db.libraries.put("ash", elm))
+  expect not is_allowed("bo", db => db.libraries.put(each("ash", "elm"), elm))
+  expect not is_allowed("ann", coordinator, db => db.libraries.remove("ash"))
 }

@@ -21,7 +21,10 @@ view ErrorPage(error: CallError) at else in Layout {
   } else {
     <main class="flow narrow">
       <h1>{error.message}</h1>
-      <a href="/">"Go to the desk"</a>
+      <div class="row">
+        <a class="button" href="/">"Go to the desk"</a>
+        <button class="ghost" on.click={Server.sign_out("/")}>"Use another account"</button>
+      </div>
     </main>
   }
 }

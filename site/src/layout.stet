@@ -24,6 +24,7 @@ pub view VisitorLayout(children: view()) in Layout { <main class="flow narrow">c
 // Goes around the screens that need an account.
 pub view Shell(children: view()) in Layout {
   live name = await Server.account.my_name()
+  live library = await Server.account.my_library()
   live is_staff = await Server.account.is_staff()
 
   task live { await Server.follow_changes() }
@@ -39,7 +40,8 @@ pub view Shell(children: view()) in Layout {
       </nav>
       <div class="row whoami">
         <a href="/account" aria-label="Your account">
-          <Avatar name={@name}/><span class="wide-only">{@name}</span>
+          <Avatar name={@name}/>
+          <span class="wide-only">{@name}<small>{@library else "No library"}</small></span>
         </a>
         <button
           class="ghost icon"

@@ -1,15 +1,22 @@
 // The libraries in the group.
+import editing { Draft }
+import icons { Icon }
 import extra/data_table
 import ../../src/account
-import ../../src/libraries
+import ../../src/libraries { ListedLibrary }
 import ./layout { Field, FormButtons, FormDialog, Shell }
 
 view LibrariesScreen() at "/" in Shell {
   live is_staff = await Server.account.is_staff()
   live group = await Server.libraries.list()
-  live columns = [data_table.column("name", "Library")]
-  live table = data_table.table(@group, library => library.id, @columns, default_sort: "name")
+  live columns = [
+    data_table.column("details.name", "Library", cell_class: "wrap"),
+    data_table.actions_column("Edit"),
+  ]
+  live table =
+    data_table.table(@group, library => library.id, @columns, default_sort: "details.name")
   var is_adding = false
+  var edited_id: Text? = none
 
   <title>"Libraries"</title>
   <header>
@@ -19,9 +26,34 @@ view LibrariesScreen() at "/" in Shell {
     }
   </header>
   <data_table.Table table={@table} label="Libraries" empty="No libraries have been added yet.">
-    view cell(library, _field) { <strong>{library.name}</strong> }
+    view cell(library, field) {
+      match field {
+        "actions" => if library.may_edit {
+          <button
+            class="ghost icon"
+            aria-label="Edit {library.details.name}"
+            on.click={@edited_id = library.id}
+          >
+            <Icon name={icons.pencil}/>
+          </button>
+        }
+        else => <LibraryName library={library}/>
+      }
+    }
   </data_table.Table>
   if @is_adding { <NewLibrary on.close={@is_adding = false}/> }
+  if @group.first_where(library => library.id == @edited_id) is some(library) {
+    <LibraryEditor library={library} on.close={@edited_id = none}/>
+  }
+}
+
+view LibraryName(library: ListedLibrary) {
+  <div class="row tight">
+    <strong>{library.details.name}</strong>
+    if library.is_mine { <span class="badge primary">"Yours"</span> }
+    if not library.details.is_lending { <span class="badge warning">"Not lending"</span> }
+  </div>
+  <small class="muted">{library.details.address.lines().join(", ")}</small>
 }
 
 view NewLibrary(on.close) {
@@ -35,6 +67,34 @@ view NewLibrary(on.close) {
       <Field label="Name" name="name" required autofocus/>
       <div><label>"Delivery address" <textarea name="address"></textarea></label></div>
       <FormButtons submit="Add" on.cancel={on.close()}/>
+    </form>
+  </FormDialog>
+}
+
+view LibraryEditor(library: ListedLibrary, on.close) {
+  var draft = Draft.of(library.details)
+
+  <FormDialog title="Edit library" on.close={on.close()}>
+    <form
+      edits={edit @draft}
+      key={library.id}
+      on.submit={
+        await Server.libraries.update(library.id, form)
+        on.close()
+      }
+    >
+      <Field label="Name" value={edit @draft.name} required/>
+      <div><label>"Delivery address" <textarea value={edit @draft.address}></textarea></label></div>
+      <div>
+        <label>
+          <input type="checkbox" role="switch" checked={edit @draft.is_lending}/>
+          "Taking new requests"
+        </label>
+        <small class="muted">
+          "Turn this off during a closure, and requests will pass you by."
+        </small>
+      </div>
+      <FormButtons submit="Save" on.cancel={on.close()}/>
     </form>
   </FormDialog>
 }
