@@ -2,7 +2,7 @@
 // test the user themselves.
 import calls
 import server/backend { User }
-import ./catalog { Library }
+import ./catalog { Holding, Journal, Library }
 import ./roles { Role }
 import ./state { State }
 
@@ -21,6 +21,9 @@ pub fn viewer(db: State, user: User) -> Viewer {
 
 pub fn Viewer.works_at(self, library_id: Str) -> Bool { @library_id == library_id }
 
+// The id of the library that they act for.
+pub fn Viewer.own_library(self) -> Text { @library_id else fail calls.forbidden(no_library) }
+
 // ## Libraries
 
 pub fn libraries(db: State, _viewer: Viewer) -> List<(Text, Library)> {
@@ -32,4 +35,20 @@ pub fn Viewer.may_edit_library(self, id: Str) -> Bool { @is_coordinator or @work
 pub fn library_to_edit(db: State, editor: Viewer, id: Str) -> Library {
   if not editor.may_edit_library(id) { fail calls.forbidden("You can only edit your own library.") }
   db.libraries.get(id) else fail calls.not_found("There's no such library.")
+}
+
+// ## Journals and holdings
+
+pub fn journals(db: State, _viewer: Viewer) -> List<(Text, Journal)> { db.journals.all().to_list() }
+
+pub fn journal(db: State, _viewer: Viewer, id: Str) -> Journal {
+  db.journals.get(id) else fail calls.not_found("There's no such journal.")
+}
+
+pub fn holdings(db: State, _viewer: Viewer, journal_id: Str) -> List<((Text, Text), Holding)> {
+  db.holdings.all().under(journal_id).to_list()
+}
+
+pub fn own_holding(db: State, librarian: Viewer, journal_id: Str) -> Holding? {
+  db.holdings.get((journal_id, try librarian.library_id))
 }

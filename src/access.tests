@@ -15,6 +15,9 @@ test "each route keeps users apart" with scenarios {
     :shared("/_calls/account/join"),
     :shared("/_calls/reset/*"),
     :shared("/_calls/libraries/list"),
+    :shared("/_calls/journals/*"),
+    :shared("/_calls/holdings/of_journal"),
+    :shared_input("/_calls/holdings/set", "journal_id"),
   ])
 }
 
@@ -51,7 +54,7 @@ fn set_up_users(name: Str) -> Customer {
   Customer {
     people: [user],
     staff: [copy admin, copy clerk],  // They may see every user's data.
-    staff_only: ["/_calls/people/*", "/_calls/libraries/add"],
+    staff_only: ["/_calls/people/*", "/_calls/libraries/add", "/_calls/journals/update"],
     refused: [(signed_out, "/_calls/account/my_name"), (clerk, only_for_admins)],
     leavers: [(leaver, admin.new_call(Server.people.set_disabled(leaver_id, true)))],
   }

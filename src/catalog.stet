@@ -1,6 +1,8 @@
 // The saved facts that the whole group shares.
 import unicode
 import server/store
+import ../share/holdings_note { HoldingsNote }
+import ../share/volumes { Volumes }
 
 // A form shows the message that follows each `where`.
 pub type LibraryName = Text
@@ -16,6 +18,24 @@ pub data LibraryIndexes { name: store.Index<Text> }
 pub LibraryIndexes is store.Indexes<Text, Library> {
   fn add_keys(edit self, _id: Text, library: Library) { @name.add_unique(name_key(library.name)) }
 }
+
+pub type JournalTitle = Text
+  where not it.is_blank() and it.char_count() <= 200, "Enter a title of up to 200 characters."
+
+// `issn` is empty for a journal that has none.
+pub data Journal { title: JournalTitle, issn: Text = "" }
+
+pub data JournalIndexes { title: store.Index<Text>, issn: store.Index<Text> }
+
+pub JournalIndexes is store.Indexes<Text, Journal> {
+  fn add_keys(edit self, _id: Text, journal: Journal) {
+    @title.add_unique(name_key(journal.title))
+    if not journal.issn.is_empty() { @issn.add_unique(journal.issn) }
+  }
+}
+
+// What one library has of one journal: its note as it was written, and what that was read as.
+pub data Holding { note: HoldingsNote, volumes: Volumes }
 
 // Names that differ only in case or spacing have the same key.
 pub fn name_key(name: Str) -> Text { unicode.name_key(name.words().list().join(" ")) }

@@ -3,7 +3,7 @@
 import server/members
 import server/saved_state
 import server/store
-import ./catalog { Library, LibraryIndexes }
+import ./catalog { Holding, Journal, JournalIndexes, Library, LibraryIndexes }
 import ./roles { Role }
 
 // A form shows the message that follows each `where`.
@@ -16,6 +16,9 @@ pub type State {
   pub libraries: store.Table<Text, Library, store.InMemory, LibraryIndexes> = store.Table(),
   // The id of the library that each person works at, by user id.
   pub workplaces: store.Table<Text, Text> = store.Table(),
+  pub journals: store.Table<Text, Journal, store.InMemory, JournalIndexes> = store.Table(),
+  // By the journal's id, and then the library's.
+  pub holdings: store.Table<(Text, Text), Holding> = store.Table(),
 }
 
 pub State is store.Tables
@@ -46,7 +49,7 @@ pub State is saved_state.Stored {
   // This runs after every change, whichever mutation, job or sign-up made it. If a rule is broken,
   // nothing is saved. `stet prove` shows that no mutation breaks one that has a `proved require`.
   fn rules(before: State, after: State, edit tx: saved_state.Tx) {
-    State { names, libraries, workplaces } = after
+    State { names, libraries, workplaces, journals, holdings } = after
     is_coordinator = tx.role >= Role.coordinator.rank()
     workplace = before.workplaces.get(tx.user_id)
 
@@ -66,5 +69,19 @@ pub State is saved_state.Stored {
       }),
     )
     proved require kept_libraries
+
+    kept_journals = tx.keeps_rule(
+      "a journal is added by someone in the group, corrected by a coordinator, and never removed",
+      journals.all_changes(before.journals, (_, was, now) => {
+        now is not none and (is_coordinator or (was is none and workplace is not none))
+      }),
+    )
+    proved require kept_journals
+
+    kept_holdings = tx.keeps_rule(
+      "only a library's own people can change its holdings",
+      holdings.all_changes(before.holdings, (key, _, _) => workplace == key.1),
+    )
+    proved require kept_holdings
   }
 }

@@ -1,17 +1,24 @@
 // These tests break each rule in `State.rules` on purpose. The mutations never do, so nothing else
 // would notice if a rule were weakened or removed.
+import ../share/volumes { Run, Volume, Volumes }
 
 const coordinator = Role.coordinator.rank()
 
-// Ann works at Ash, Bo at Birch and Cy at Cedar.
+// Ann works at Ash, Bo at Birch and Cy at Cedar. Each library holds volumes 1 to 9 of Moss.
 fn group() -> State {
   var db = State {}
+  db.journals.put("moss", Journal { title: "Moss" })
   for (person, library) in [("ann", "ash"), ("bo", "birch"), ("cy", "cedar")] {
     db.libraries.put(library, Library { name: library })
     db.workplaces.put(person, library)
+    db.holdings.put(("moss", library), up_to(9))
   }
 
   db
+}
+
+fn up_to(last: Volume) -> Holding {
+  Holding { note: "1-{last}", volumes: Volumes { runs: [Run { first: 1, last }] } }
 }
 
 // Returns whether the rules let `user_id` make this edit.
@@ -40,4 +47,18 @@ test "a library is added by a coordinator, edited by them or its own people, and
   expect is_allowed("ann", db => db.libraries.put("ash", elm))
   expect not is_allowed("bo", db => db.libraries.put(each("ash", "elm"), elm))
   expect not is_allowed("ann", coordinator, db => db.libraries.remove("ash"))
+}
+
+test "a journal is added by someone in the group, corrected by a coordinator, and never removed" {
+  fern = Journal { title: "Fern" }
+  expect is_allowed("ann", db => db.journals.put("fern", fern))
+  expect is_allowed("ann", coordinator, db => db.journals.put("moss", fern))
+  expect not is_allowed("stranger", db => db.journals.put("fern", fern))
+  expect not is_allowed("ann", db => db.journals.put("moss", fern))
+  expect not is_allowed("ann", coordinator, db => db.journals.remove("moss"))
+}
+
+test "only a library's own people can change its holdings" {
+  expect is_allowed("ann", db => db.holdings.put(("moss", "ash"), up_to(20)))
+  expect not is_allowed("bo", each(0, coordinator), db => db.holdings.remove(("moss", "ash")))
 }

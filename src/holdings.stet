@@ -1,0 +1,53 @@
+// Which volumes of a journal each library holds.
+import calls { Edit }
+import server/backend { User }
+import ../share/holdings_note { HoldingsNote, read_note }
+import ../share/volumes { Volumes }
+import ./access
+import ./catalog { Holding }
+import ./state { State }
+
+pub data Holder { key library: Text, volumes: Volumes, is_mine: Bool, is_lending: Bool }
+
+// `own_note` is none for a coordinator who has no library.
+pub data JournalHoldings { holders: List<Holder>, own_note: HoldingsNote? }
+
+export query of_journal(user: User, db: State, journal_id: Text) -> JournalHoldings {
+  viewer = access.viewer(db, user)
+  holders = access.holdings(db, viewer, journal_id).map((((_, library_id), holding)) => Holder {
+    library: db.library(library_id).name,
+    volumes: holding.volumes,
+    is_mine: viewer.works_at(library_id),
+    is_lending: db.library(library_id).is_lending,
+  })
+
+  if viewer.library_id is none { return JournalHoldings { holders, own_note: none } }
+  JournalHoldings { holders, own_note: access.own_holding(db, viewer, journal_id)?.note else "" }
+}
+
+export mutation set(
+  user: User,
+  edit db: State,
+  journal_id: Text,
+  change: Edit<HoldingsNote>,
+) -> HoldingsNote {
+  viewer = access.viewer(db, user)
+  library_id = viewer.own_library()
+  _ = access.journal(db, viewer, journal_id)
+  note = change.over(access.own_holding(db, viewer, journal_id)?.note else "")
+  match holding_from(note) {
+    some(holding) => db.holdings.put((journal_id, library_id), holding)
+    none => db.holdings.remove((journal_id, library_id))
+  }
+
+  note
+}
+
+// A blank note says that the library holds nothing.
+fn holding_from(note: HoldingsNote) -> Holding? {
+  if note.is_blank() { return none }
+  match read_note(note) {
+    :holds(volumes) => Holding { note, volumes }
+    :unreadable(advice) => fail calls.invalid(advice)
+  }
+}
