@@ -14,6 +14,10 @@
 .whoami small { display: block; color: var(--muted-foreground); line-height: 1.2 }
 .tight { --gap: 0.5rem }
 td small { display: block }
+.work { font-family: var(--font-heading); font-size: 1.08em; font-weight: 600 }
+.examples { display: grid; grid-template-columns: auto 1fr; gap: 0.4rem 1.25rem; align-content: start; padding: 1rem; border-radius: var(--radius); background: var(--muted); font-size: 0.9em }
+.examples dt { color: var(--foreground); font-weight: 600 }
+.examples dd { margin: 0; color: var(--muted-foreground) }
 .form-dialog { width: 32rem }
 
 .sign-in { width: 100%; max-width: 24rem; margin-inline: auto }

@@ -33,6 +33,7 @@ pub view Shell(children: view()) in Layout {
     <header>
       <a class="brand" href="/"><Icon name={icons.library_big}/>"Borrowing Desk"</a>
       <nav>
+        <NavLink to="journals"><Icon name={icons.book_open}/>"Journals"</NavLink>
         <NavLink to=""><Icon name={icons.landmark}/>"Libraries"</NavLink>
         if @is_staff {
           <NavLink to="people"><Icon name={icons.users}/>"People"</NavLink>
