@@ -4,6 +4,7 @@ import server/members
 import server/saved_state
 import server/store
 import ./catalog { Holding, Journal, JournalIndexes, Library, LibraryIndexes }
+import ./request { Ask, Request, RequestIndexes }
 import ./roles { Role }
 
 // A form shows the message that follows each `where`.
@@ -19,6 +20,8 @@ pub type State {
   pub journals: store.Table<Text, Journal, store.InMemory, JournalIndexes> = store.Table(),
   // By the journal's id, and then the library's.
   pub holdings: store.Table<(Text, Text), Holding> = store.Table(),
+  // By the number that people know a request by.
+  pub requests: store.Table<Int, Request, store.InMemory, RequestIndexes> = store.Table(),
 }
 
 pub State is store.Tables
@@ -26,6 +29,21 @@ pub State is store.Tables
 // Libraries are never removed, so an id that's in a saved row always finds one.
 pub fn State.library(self, id: Str) -> Library {
   @libraries.get(id) else panic("a library is never removed")
+}
+
+pub fn State.is_lending(self, library_id: Str) -> Bool {
+  @libraries.get(library_id)?.is_lending == true
+}
+
+pub fn State.holds(self, library_id: Str, ask: Ask) -> Bool {
+  @holdings.get((ask.journal_id, library_id)) is some(holding) and holding.volumes.has(ask.volume)
+}
+
+// Returns the request's number. Requests are never removed, so no number is given out twice.
+pub fn State.add_request(edit self, take made: Request) -> Int {
+  number = @requests.size() + 1
+  @requests.insert(number, made)
+  number
 }
 
 pub const database = saved_state.Database<State>.new()
@@ -49,7 +67,7 @@ pub State is saved_state.Stored {
   // This runs after every change, whichever mutation, job or sign-up made it. If a rule is broken,
   // nothing is saved. `stet prove` shows that no mutation breaks one that has a `proved require`.
   fn rules(before: State, after: State, edit tx: saved_state.Tx) {
-    State { names, libraries, workplaces, journals, holdings } = after
+    State { names, libraries, workplaces, journals, holdings, requests } = after
     is_coordinator = tx.role >= Role.coordinator.rank()
     workplace = before.workplaces.get(tx.user_id)
 
@@ -83,5 +101,25 @@ pub State is saved_state.Stored {
       holdings.all_changes(before.holdings, (key, _, _) => workplace == key.1),
     )
     proved require kept_holdings
+
+    kept_borrowers = tx.keeps_rule(
+      "a request is made by the borrower's own people, and starts with the first in line",
+      requests.all_changes(before.requests, (_, was, now) => {
+        (none, some(made)) = (was, now) else return true
+        workplace == made.ask.borrower_id and made.stage is :offered and made.turn == 0
+      }),
+    )
+    proved require kept_borrowers
+  }
+
+  fn invariants(before: State, after: State, edit checks: saved_state.Checks) {
+    kept_offers = checks.keeps_rule(
+      "a request is only offered to a library that holds the volume",
+      after.requests.all_changes(before.requests, (_, _, now) => {
+        changed = now else return true
+        changed.stage is not :offered or after.holds(changed.lender_id(), changed.ask)
+      }),
+    )
+    proved require kept_offers
   }
 }

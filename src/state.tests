@@ -1,11 +1,13 @@
 // These tests break each rule in `State.rules` on purpose. The mutations never do, so nothing else
 // would notice if a rule were weakened or removed.
 import ../share/volumes { Run, Volume, Volumes }
+import ../share/steps { Stage }
+import ./request { Place }
 
 const coordinator = Role.coordinator.rank()
 
 // Ann works at Ash, Bo at Birch and Cy at Cedar. Each library holds volumes 1 to 9 of Moss.
-fn group() -> State {
+pub fn group() -> State {
   var db = State {}
   db.journals.put("moss", Journal { title: "Moss" })
   for (person, library) in [("ann", "ash"), ("bo", "birch"), ("cy", "cedar")] {
@@ -17,8 +19,18 @@ fn group() -> State {
   db
 }
 
-fn up_to(last: Volume) -> Holding {
+pub fn up_to(last: Volume) -> Holding {
   Holding { note: "1-{last}", volumes: Volumes { runs: [Run { first: 1, last }] } }
+}
+
+// Ash asks for volume 5, and the line is Birch and then Cedar.
+fn ashs_request(stage: Stage, turn: Size = 0) -> Request {
+  Request {
+    ask: Ask { borrower_id: "ash", journal_id: "moss", volume: 5 },
+    line: ["birch", "cedar"].map(library_id => Place { library_id, borrowed: 0, lent: 0 }),
+    turn,
+    stage,
+  }
 }
 
 // Returns whether the rules let `user_id` make this edit.
@@ -61,4 +73,17 @@ test "a journal is added by someone in the group, corrected by a coordinator, an
 test "only a library's own people can change its holdings" {
   expect is_allowed("ann", db => db.holdings.put(("moss", "ash"), up_to(20)))
   expect not is_allowed("bo", each(0, coordinator), db => db.holdings.remove(("moss", "ash")))
+}
+
+test "a request is made by the borrower's own people, and starts with the first in line" {
+  expect is_allowed("ann", db => db.requests.put(1, ashs_request(:offered)))
+  expect not is_allowed("bo", coordinator, db => db.requests.put(1, ashs_request(:offered)))
+  expect not is_allowed("ann", db => db.requests.put(1, ashs_request(:accepted)))
+  expect not is_allowed("ann", db => db.requests.put(1, ashs_request(:offered, turn: 1)))
+}
+
+test "a request is only offered to a library that holds the volume" {
+  var for_volume_10 = ashs_request(:offered)
+  for_volume_10.ask.volume = 10
+  expect not is_allowed("ann", db => db.requests.put(1, for_volume_10))
 }

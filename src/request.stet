@@ -1,0 +1,61 @@
+// A request as it's saved. routing.stet makes one, and moves it along.
+import time
+import server/store
+import ../share/steps { Stage }
+import ../share/volumes { Volume }
+
+pub type Remark = Text where it.char_count() <= 500, "Keep the note to 500 characters."
+
+// What a library has asked for.
+pub data Ask {
+  borrower_id: Text,
+  journal_id: Text,
+  volume: Volume,
+  needed_by: time.Date? = none,
+  note: Remark = "",
+}
+
+// A library's place in a line, with the counts that earned it that place.
+pub data Place { library_id: Text, borrowed: Size, lent: Size }
+
+pub fn Place.balance(self) -> Int { Int(@borrowed) - @lent }
+
+pub type Happening = requested | offered
+
+// `library_id` is the library that the entry is about. `person_id` is none for what the desk did
+// by itself.
+pub data Entry { at: Moment, what: Happening, library_id: Text, person_id: Text? = none }
+
+// `turn` is the position in the line of the last library that was offered the request. That's the
+// only record of who has it, so there's no way to save a request with two lenders.
+pub data Request {
+  ask: Ask,
+  line: List<Place>,
+  turn: Size = 0,
+  stage: Stage = :offered,
+  history: List<Entry> = [],
+} where turn < line.size
+
+pub fn Request.lender_id(self) -> Text { @line[@turn].library_id }
+
+// The library that asked, and each one that has been offered the request.
+pub fn Request.parties(self) -> List<Text> {
+  @history.filter(entry => entry.what is :requested | :offered).map(entry => copy entry.library_id)
+}
+
+// Each of these is by a library's id.
+pub data RequestIndexes {
+  party: store.Index<Text>,
+  borrowed: store.Index<Text>,
+  lent: store.Index<Text>,
+}
+
+pub RequestIndexes is store.Indexes<Int, Request> {
+  fn add_keys(edit self, _number: Int, request: Request) {
+    for library_id in request.parties() { @party.add(library_id) }
+    if request.stage.is_loan() {
+      @borrowed.add(request.ask.borrower_id)
+      @lent.add(request.lender_id())
+    }
+  }
+}

@@ -1,0 +1,52 @@
+import ../share/steps { Stage }
+import ./catalog { Library }
+import ./state { group, up_to }
+
+fn ask_by(borrower_id: Str) -> Ask { Ask { borrower_id, journal_id: "moss", volume: 5 } }
+
+fn line_for(db: State, borrower_id: Str) -> List<Text> {
+  line_up(db, ask_by(borrower_id)).map(place => copy place.library_id)
+}
+
+fn record_loans(edit db: State, count: Int, from: Str, to: Str, stage: Stage = :completed) {
+  for _ in 0..count {
+    _ = db.add_request(Request { ask: ask_by(to), line: [place_of(db, from)], stage })
+  }
+}
+
+test "the line leaves out the borrower, and whoever lacks the volume or isn't lending" {
+  var db = group()
+  expect line_for(db, "ash") == ["birch", "cedar"]
+  db.holdings.put(("moss", "birch"), up_to(4))
+  db.holdings.put(("moss", "cedar"), up_to(5))
+  expect line_for(db, "ash") == ["cedar"]
+  db.libraries.put("cedar", Library { name: "cedar", is_lending: false })
+  expect start(db, ask_by("ash"), none, Moment.epoch()) is none
+}
+
+test "the line goes by the difference between borrowed and lent, and not their ratio" {
+  var db = group()
+  record_loans(edit db, 3, "elm", "birch")
+  record_loans(edit db, 1, "birch", "elm")
+  record_loans(edit db, 8, "elm", "cedar")
+  record_loans(edit db, 5, "cedar", "elm")
+  expect line_for(db, "elm") == ["cedar", "birch", "ash"]
+}
+
+test "of two libraries with one balance, the one that has lent less goes first" {
+  var db = group()
+  record_loans(edit db, 1, "ash", "birch")
+  record_loans(edit db, 1, "birch", "ash")
+  expect line_for(db, "ash") == ["cedar", "birch"]
+}
+
+test "a request only counts once it has been accepted" {
+  var db = group()
+  for stage in [Stage.offered, :unfilled, :canceled] {
+    record_loans(edit db, 1, "ash", "birch", stage: stage)
+  }
+
+  expect place_of(db, "ash").lent == 0 and place_of(db, "birch").borrowed == 0
+  for stage in Stage.all { record_loans(edit db, 1, "ash", "birch", stage: stage) }
+  expect place_of(db, "ash").balance() == -5 and place_of(db, "birch").balance() == 5
+}
