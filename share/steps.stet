@@ -15,3 +15,35 @@ pub fn Stage.is_open(self) -> Bool { self is :offered | :accepted | :received | 
 
 // Whether the request counts in the two libraries' balances.
 pub fn Stage.is_loan(self) -> Bool { self is not :offered | :unfilled | :canceled }
+
+pub type Party = borrower | lender | coordinator
+
+pub table Step | party: Party | label: Str {
+  accept       | :lender      | "Accept"
+  decline      | :lender      | "Decline"
+  receive      | :borrower    | "Mark received"
+  send_back    | :borrower    | "Mark sent back"
+  check_in     | :lender      | "Check in"
+  renew        | :lender      | "Change due date"
+  withdraw     | :lender      | "Withdraw"
+  cancel       | :borrower    | "Cancel request"
+  skip         | :coordinator | "Skip"
+  write_off    | :coordinator | "Close as lost"
+}
+
+pub fn Step.sets_due_date(self) -> Bool { self is :accept | :renew }
+
+pub type Outcome = becomes(Stage) | passes_on | not_now
+
+pub table outcome(step: Step, stage: Stage) -> Outcome {
+  :accept           | :offered                             => :becomes(:accepted)
+  :decline or :skip | :offered                             => :passes_on
+  :cancel           | :offered                             => :becomes(:canceled)
+  :withdraw         | :accepted                            => :passes_on
+  :receive          | :accepted                            => :becomes(:received)
+  :renew            | :accepted or :received               => :becomes(stage)
+  :send_back        | :received                            => :becomes(:sent_back)
+  :check_in         | :sent_back                           => :becomes(:completed)
+  :write_off        | :accepted or :received or :sent_back => :becomes(:lost)
+  _                 | _                                    => :not_now
+}

@@ -1,10 +1,11 @@
 // Which volumes of a journal each library holds.
 import calls { Edit }
-import server/backend { User }
+import server/backend { Now, User }
 import ../share/holdings_note { HoldingsNote, read_note }
 import ../share/volumes { Volumes }
 import ./access
 import ./catalog { Holding }
+import ./routing
 import ./state { State }
 
 pub data Holder { key library: Text, volumes: Volumes, is_mine: Bool, is_lending: Bool }
@@ -28,6 +29,7 @@ export query of_journal(user: User, db: State, journal_id: Text) -> JournalHoldi
 export mutation set(
   user: User,
   edit db: State,
+  now: Now,
   journal_id: Text,
   change: Edit<HoldingsNote>,
 ) -> HoldingsNote {
@@ -35,11 +37,7 @@ export mutation set(
   library_id = viewer.own_library()
   _ = access.journal(db, viewer, journal_id)
   note = change.over(access.own_holding(db, viewer, journal_id)?.note else "")
-  match holding_from(note) {
-    some(holding) => db.holdings.put((journal_id, library_id), holding)
-    none => db.holdings.remove((journal_id, library_id))
-  }
-
+  routing.set_holding(edit db, journal_id, library_id, holding_from(note), now)
   note
 }
 

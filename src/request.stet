@@ -1,7 +1,7 @@
 // A request as it's saved. routing.stet makes one, and moves it along.
 import time
 import server/store
-import ../share/steps { Stage }
+import ../share/steps { Stage, Step }
 import ../share/volumes { Volume }
 
 pub type Remark = Text where it.char_count() <= 500, "Keep the note to 500 characters."
@@ -20,11 +20,24 @@ pub data Place { library_id: Text, borrowed: Size, lent: Size }
 
 pub fn Place.balance(self) -> Int { Int(@borrowed) - @lent }
 
-pub type Happening = requested | offered
+pub type Happening =
+  | requested
+  | offered
+  | took(Step)
+  | no_longer_held  // The library was passed over, since its holdings had changed.
+  | not_lending     // The library was passed over, since it had paused lending.
+  | ran_out
 
 // `library_id` is the library that the entry is about. `person_id` is none for what the desk did
 // by itself.
-pub data Entry { at: Moment, what: Happening, library_id: Text, person_id: Text? = none }
+pub data Entry {
+  at: Moment,
+  what: Happening,
+  library_id: Text,
+  person_id: Text? = none,
+  remark: Remark = "",
+  due: time.Date? = none,
+}
 
 // `turn` is the position in the line of the last library that was offered the request. That's the
 // only record of who has it, so there's no way to save a request with two lenders.
@@ -33,10 +46,20 @@ pub data Request {
   line: List<Place>,
   turn: Size = 0,
   stage: Stage = :offered,
+  due: time.Date? = none,
   history: List<Entry> = [],
 } where turn < line.size
 
 pub fn Request.lender_id(self) -> Text { @line[@turn].library_id }
+
+pub fn Request.is_offered_to(self, library_id: Str) -> Bool {
+  @stage is :offered and @lender_id() == library_id
+}
+
+// Whether its history begins with all of `earlier`.
+pub fn Request.continues(self, earlier: [Entry]) -> Bool {
+  earlier.size <= @history.size and @history[..earlier.size] == earlier
+}
 
 // The library that asked, and each one that has been offered the request.
 pub fn Request.parties(self) -> List<Text> {
@@ -46,13 +69,19 @@ pub fn Request.parties(self) -> List<Text> {
 // Each of these is by a library's id.
 pub data RequestIndexes {
   party: store.Index<Text>,
+  offered: store.Index<Text>,
   borrowed: store.Index<Text>,
   lent: store.Index<Text>,
 }
 
 pub RequestIndexes is store.Indexes<Int, Request> {
   fn add_keys(edit self, _number: Int, request: Request) {
+    claim every id: Text {
+      @offered.has(id) == ((old @offered).has(id) or request.is_offered_to(id))
+    }
+
     for library_id in request.parties() { @party.add(library_id) }
+    if request.stage is :offered { @offered.add(request.lender_id()) }
     if request.stage.is_loan() {
       @borrowed.add(request.ask.borrower_id)
       @lent.add(request.lender_id())

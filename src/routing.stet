@@ -1,5 +1,8 @@
 // Lines up the libraries that could fill a request, and moves the request along that line.
-import ./request { Ask, Entry, Place, Request }
+import time
+import ../share/steps { Step, outcome }
+import ./catalog { Holding }
+import ./request { Ask, Entry, Happening, Place, Remark, Request }
 import ./state { State }
 
 pub fn place_of(db: State, library_id: Str) -> Place {
@@ -76,5 +79,119 @@ pub fn start(db: State, ask: Ask, person_id: Text?, now: Moment) -> Request? {
       Entry { at: now, what: :requested, library_id: ask.borrower_id, person_id },
       Entry { at: now, what: :offered, library_id: first_id },
     ],
+  }
+}
+
+// A step as someone takes it.
+pub data Move {
+  step: Step,
+  at: Moment,
+  person_id: Text? = none,
+  remark: Remark = "",
+  due: time.Date? = none,
+}
+
+// access.stet decides who may make a move, and when.
+pub fn advance(db: State, edit request: Request, move: Move) {
+  due = if move.step.sets_due_date() { move.due } else { none }
+  request.history.push(Entry {
+    at: move.at,
+    what: :took(move.step),
+    library_id: if move.step.party is :borrower {
+      request.ask.borrower_id
+    } else {
+      request.lender_id()
+    },
+    person_id: move.person_id,
+    remark: move.remark,
+    due,
+  })
+
+  if due is not none { request.due = due }
+  match outcome(move.step, request.stage) {
+    :becomes(stage) => request.stage = stage
+    :passes_on => pass_on(db, edit request, move.at)
+    :not_now => panic("a step is only taken at its own stage")
+  }
+}
+
+// Offers the request to the next library in line that can still lend the volume.
+fn pass_on(db: State, edit request: Request, now: Moment) {
+  claim request.ask == old request.ask and request.line == old request.line
+  claim request.continues(old request.history)
+  claim if request.stage is :offered {
+    request.turn > old request.turn and is_ready(db, request, request.turn)
+  } else {
+    request.stage is :unfilled and request.turn == old request.turn
+  }
+
+  // Nobody who could have lent it loses their turn.
+  claim every turn in (old request.turn) + 1..request.line.size {
+    if is_ready(db, request, turn) { request.stage is :offered and request.turn <= turn }
+  }
+
+  request.due = none
+  for turn in request.turn + 1..request.line.size {
+    library_id = copy request.line[turn].library_id
+    what = on_reaching(db, library_id, request.ask)
+    request.history.push(Entry { at: now, what, library_id })
+    if what is :offered {
+      request.turn = turn
+      request.stage = :offered
+      return
+    }
+  }
+
+  request.stage = :unfilled
+  request.history.push(Entry { at: now, what: :ran_out, library_id: request.ask.borrower_id })
+}
+
+spec fn is_ready(db: State, request: Request, turn: Int) -> Bool {
+  request.line.get(turn) is some(place)
+    and db.holds(place.library_id, request.ask)
+    and db.is_lending(place.library_id)
+}
+
+fn on_reaching(db: State, library_id: Str, ask: Ask) -> Happening {
+  if not db.holds(library_id, ask) { return :no_longer_held }
+  if db.is_lending(library_id) { :offered } else { :not_lending }
+}
+
+// Saves a library's holdings of a journal, and passes on any offer that it can no longer fill.
+pub fn set_holding(
+  edit db: State,
+  journal_id: Str,
+  library_id: Str,
+  holding: Holding?,
+  now: Moment,
+) {
+  match holding {
+    some(held) => db.holdings.put((journal_id, library_id), held)
+    none => db.holdings.remove((journal_id, library_id))
+  }
+
+  pass_on_stranded(edit db, library_id, now)
+}
+
+fn pass_on_stranded(edit db: State, library_id: Str, now: Moment) {
+  numbers = db.requests.all_with_key(it => it.offered, library_id).keys()
+  for done, number in numbers {
+    invariant every i in done..numbers.size {
+      identical(db.requests.row(numbers[i]), (old db).requests.row(numbers[i]))
+    }
+
+    // Any offer that the library still can't fill is among those that are yet to be looked at.
+    invariant every other: Int {
+      if db.requests.row(other) is some(offer) and offer.is_offered_to(library_id) {
+        db.holds(library_id, offer.ask) or any i in done..numbers.size { numbers[i] == other }
+      }
+    }
+
+    var request = db.requests.get(number) else panic("the index has just listed it")
+    if request.is_offered_to(library_id) and not db.holds(library_id, request.ask) {
+      request.history.push(Entry { at: now, what: :no_longer_held, library_id })
+      pass_on(db, edit request, now)
+      db.requests.put(number, request)
+    }
   }
 }

@@ -50,3 +50,46 @@ test "a request only counts once it has been accepted" {
   for stage in Stage.all { record_loans(edit db, 1, "ash", "birch", stage: stage) }
   expect place_of(db, "ash").balance() == -5 and place_of(db, "birch").balance() == 5
 }
+
+// Elm's request, for which the line is Ash, Birch and Cedar.
+fn elms_request(db: State) -> Request {
+  start(db, ask_by("elm"), none, Moment.epoch()) else panic("all three hold it")
+}
+
+test "a request goes down the line, and is unfilled once everyone has had a turn" {
+  db = group()
+  var request = elms_request(db), seen = List<Text>()
+  for step in [Step.decline, :accept, :withdraw, :skip] {
+    advance(db, edit request, Move { step, at: Moment.epoch(), due: time.Date.of(2027, 4, 1) })
+    seen.push("{request.stage.name} {request.lender_id()}")
+    expect (request.due is not none) == (step is :accept)
+  }
+
+  expect seen == ["offered birch", "accepted birch", "offered cedar", "unfilled cedar"]
+}
+
+test "a library that has since paused, or lost the volume, is passed over and never offered it" {
+  var db = group()
+  var request = elms_request(db)
+  reason = each(Happening.not_lending, :no_longer_held)
+  if reason is :not_lending {
+    db.libraries.put("birch", Library { name: "birch", is_lending: false })
+  } else {
+    db.holdings.put(("moss", "birch"), up_to(4))
+  }
+
+  advance(db, edit request, Move { step: :decline, at: Moment.epoch() })
+  expect request.is_offered_to("cedar") and request.parties() == ["elm", "ash", "cedar"]
+  expect request.history[3].what == reason
+}
+
+test "an offer moves on when its library gives up the volume, but a loan stays" {
+  var db = group()
+  offer = db.add_request(elms_request(db))
+  loan = db.add_request(Request { ..elms_request(db), stage: :accepted })
+  set_holding(edit db, "moss", "ash", up_to(5), Moment.epoch())
+  expect db.requests.get(offer)?.lender_id() == "ash"
+  set_holding(edit db, "moss", "ash", each(none, some(up_to(4))), Moment.epoch())
+  expect db.requests.get(offer)?.lender_id() == "birch"
+  expect db.requests.get(loan)?.lender_id() == "ash"
+}

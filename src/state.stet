@@ -5,6 +5,7 @@ import server/saved_state
 import server/store
 import ./catalog { Holding, Journal, JournalIndexes, Library, LibraryIndexes }
 import ./request { Ask, Request, RequestIndexes }
+import ./request_rules
 import ./roles { Role }
 
 // A form shows the message that follows each `where`.
@@ -110,6 +111,24 @@ pub State is saved_state.Stored {
       }),
     )
     proved require kept_borrowers
+
+    kept_records = tx.keeps_rule(
+      "a request is never removed or rewritten, and its turn never goes back",
+      requests.all_changes(before.requests, (_, was, now) => {
+        earlier = was else return true
+        now is some(later) and request_rules.keeps_the_record(earlier, later)
+      }),
+    )
+    proved require kept_records
+
+    kept_steps = tx.keeps_rule(
+      "each step is taken by the right party, and in order",
+      requests.all_changes(before.requests, (_, was, now) => {
+        (some(earlier), some(later)) = (was, now) else return true
+        request_rules.is_theirs_to_change(earlier, later, workplace, is_coordinator)
+      }),
+    )
+    proved require kept_steps
   }
 
   fn invariants(before: State, after: State, edit checks: saved_state.Checks) {
@@ -121,5 +140,14 @@ pub State is saved_state.Stored {
       }),
     )
     proved require kept_offers
+
+    kept_waiting_offers = checks.keeps_rule(
+      "a library that gives up a volume isn't left with an offer for it",
+      after.holdings.all_changes(before.holdings, (key, _, _) => {
+        offers = after.requests.all_with_key(it => it.offered, key.1).values()
+        offers.all(offer => after.holds(key.1, offer.ask))
+      }),
+    )
+    proved require kept_waiting_offers
   }
 }

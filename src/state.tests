@@ -33,9 +33,15 @@ fn ashs_request(stage: Stage, turn: Size = 0) -> Request {
   }
 }
 
-// Returns whether the rules let `user_id` make this edit.
-fn is_allowed(user_id: Str, role: Int = 0, make_edit: fn(edit State)) -> Bool {
-  before = group()
+// Returns whether the rules let `user_id` make this edit. `saved` is request 1 beforehand.
+fn is_allowed(
+  user_id: Str,
+  role: Int = 0,
+  saved: Request? = none,
+  make_edit: fn(edit State),
+) -> Bool {
+  var before = group()
+  if saved is some(first) { before.requests.put(1, first) }
   var after = copy before, tx = saved_state.fake_tx(user_id, Moment.epoch(), role)
   make_edit(edit after)
   saved_state.run_rules(before, after, edit tx)
@@ -86,4 +92,54 @@ test "a request is only offered to a library that holds the volume" {
   var for_volume_10 = ashs_request(:offered)
   for_volume_10.ask.volume = 10
   expect not is_allowed("ann", db => db.requests.put(1, for_volume_10))
+}
+
+test "a library that gives up a volume isn't left with an offer for it" {
+  saved = ashs_request(:offered)
+  expect is_allowed("bo", saved: saved, db => db.holdings.put(("moss", "birch"), up_to(5)))
+  expect not is_allowed("bo", saved: saved, db => db.holdings.put(("moss", "birch"), up_to(4)))
+  expect not is_allowed("bo", saved: saved, db => db.holdings.remove(("moss", "birch")))
+}
+
+test "a request is never removed or rewritten, and its turn never goes back" {
+  entry = request.Entry { at: Moment.epoch(), what: :offered, library_id: "cedar" }
+  saved = Request { ..ashs_request(:offered, turn: 1), history: [entry] }
+  accepted = Request { ..saved, stage: :accepted }
+  expect who_may(saved, accepted) == ["cy"]
+  expect who_may(saved, Request { ..accepted, history: [] }).is_empty()
+  expect who_may(saved, Request { ..accepted, ask: Ask { ..saved.ask, volume: 6 } }).is_empty()
+  expect who_may(saved, Request { ..accepted, line: saved.line.reversed() }).is_empty()
+  expect who_may(saved, Request { ..saved, turn: 0 }).is_empty()
+  expect not is_allowed("ann", coordinator, saved: saved, db => db.requests.remove(1))
+}
+
+fn who_may(saved: Request, changed: Request) -> List<Text> {
+  everyone: List<Text> = ["ann", "bo", "cy", "coordinator", "stranger"]
+  everyone.filter(id => {
+    role = if id == "coordinator" { coordinator } else { 0 }
+    is_allowed(id, role, saved: saved, db => db.requests.put(1, changed))
+  })
+}
+
+test "each step is taken by the right party, and in order" {
+  (from, to) = (Stage.all[each(0..8)], Stage.all[each(0..8)])
+  expected: List<Text> = match (from, to) {
+    (:offered, :accepted) | (:accepted, :unfilled) | (:sent_back, :completed) => ["bo"]
+    (:offered, :canceled) | (:accepted, :received) | (:received, :sent_back) => ["ann"]
+    (:offered, :unfilled) => ["bo", "coordinator"]
+    (:accepted | :received | :sent_back, :lost) => ["coordinator"]
+    else => []
+  }
+
+  if from != to {
+    expect who_may(ashs_request(from), ashs_request(to)) == expected
+  }
+}
+
+test "a turn is only ended by its library, or by a coordinator while there's no answer" {
+  passed_on = ashs_request(:offered, turn: 1)
+  expect who_may(ashs_request(:offered), passed_on) == ["bo", "coordinator"]
+  expect who_may(ashs_request(:accepted), passed_on) == ["bo"]
+  expect who_may(ashs_request(each(:received, :unfilled, :canceled)), passed_on).is_empty()
+  expect who_may(ashs_request(:offered), ashs_request(:accepted, turn: 1)).is_empty()
 }
