@@ -2,7 +2,9 @@
 // test the user themselves.
 import calls
 import server/backend { User }
+import ../share/steps { Party, Stage, Step, outcome }
 import ./catalog { Holding, Journal, Library }
+import ./request { Request }
 import ./roles { Role }
 import ./state { State }
 
@@ -51,4 +53,79 @@ pub fn holdings(db: State, _viewer: Viewer, journal_id: Str) -> List<((Text, Tex
 
 pub fn own_holding(db: State, librarian: Viewer, journal_id: Str) -> Holding? {
   db.holdings.get((journal_id, try librarian.library_id))
+}
+
+// ## Requests
+
+// A library that's still waiting its turn is told no more than a stranger would be.
+pub fn request(db: State, reader: Viewer, number: Int) -> Request {
+  if db.requests.get(number) is some(saved)
+      and (reader.is_coordinator or reader.is_party_to(saved)) {
+    return saved
+  }
+
+  fail calls.not_found("There's no such request, or it hasn't come to your library.")
+}
+
+fn Viewer.is_party_to(self, saved: Request) -> Bool { saved.parties().any(id => @works_at(id)) }
+
+// What the librarian's library is borrowing, lending or being asked for, oldest first.
+pub fn own_open_requests(db: State, librarian: Viewer) -> List<(Int, Request)> {
+  id = librarian.library_id else return []
+  borrowing = db.requests.all_with_key(it => it.open_borrowing, id).to_list()
+  lending = db.requests.all_with_key(it => it.open_lending, id).to_list()
+  (borrowing + lending).sorted_by(((number, _)) => number)
+}
+
+pub fn request_to_advance(db: State, mover: Viewer, number: Int, step: Step) -> Request {
+  saved = request(db, mover, number)
+  if mover.step_refusal(saved, step) is some(reason) { fail calls.forbidden(reason) }
+  saved
+}
+
+// Returns why they may not take this step now, or none if they may. The page's buttons come from
+// this too, so it offers only what the server would allow.
+pub fn Viewer.step_refusal(self, saved: Request, step: Step) -> Str? {
+  // The library whose turn it is can always answer, and nobody else can, even a coordinator.
+  claim if step is :accept | :decline {
+    (result is none)
+      == (saved.stage is :offered and @library_id == saved.line[saved.turn].library_id)
+  }
+
+  claim if step is :skip {
+    (result is none) == (saved.stage is :offered and @is_coordinator)
+  }
+
+  if not @acts_as(step.party, saved) {
+    had_a_turn = @is_party_to(saved) and not @works_at(saved.ask.borrower_id)
+    return wrong_party(step.party, had_a_turn)
+  }
+
+  if outcome(step, saved.stage) is :not_now { wrong_time(saved.stage) } else { none }
+}
+
+fn Viewer.acts_as(self, party: Party, saved: Request) -> Bool {
+  match party {
+    :borrower => @works_at(saved.ask.borrower_id)
+    :lender => @works_at(saved.lender_id()) and saved.stage is not :unfilled
+    :coordinator => @is_coordinator
+  }
+}
+
+table wrong_party(party: Party, had_a_turn: Bool) -> Str {
+  :lender      | true  => "Your library's turn has passed, so this request is no longer with you."
+  :lender      | false => "Only the lending library can do that."
+  :borrower    | _     => "Only the borrowing library can do that."
+  :coordinator | _     => "Only a coordinator can do that."
+}
+
+table wrong_time(stage: Stage) -> Str {
+  :offered   => "That can't be done yet, since nobody has accepted this request."
+  :accepted  => "This request has been accepted, and the volume is on its way."
+  :received  => "That can't be done now, since the borrower has the volume."
+  :sent_back => "The volume has already been sent back."
+  :completed => "The volume has already been checked in."
+  :unfilled  => "This request has closed, since every library has had its turn."
+  :canceled  => "The borrower has canceled this request."
+  :lost      => "A coordinator has closed this loan as lost."
 }

@@ -1,11 +1,56 @@
 // A small group of libraries for scenes to start from.
-import calls { Edit }
+import calls { Edit, ExportCall, Seen }
+import time
 import server/scenarios { TestClient }
+import ../share/steps { Step }
+import ../share/volumes { Volume }
 import ./account { signed_in }
+import ./borrowing
+import ./borrowing { Wanted }
 import ./holdings
+import ./journals
+import ./journals { JournalDetails }
 import ./libraries
 import ./libraries { LibraryDetails }
 import ./people { invited }
+import ./progress
+import ./requests
+import ./summary { Summary }
+
+// Ann works at Ash, Bo at Birch and Cy at Cedar. Of the journal Moss, Ash holds volumes 30 onward,
+// Birch 1 to 12 and 15, and Cedar 1 to 20. The coordinator has no library.
+pub type Group {
+  pub coordinator: TestClient,
+  pub ann: TestClient,
+  pub bo: TestClient,
+  pub cy: TestClient,
+  pub moss: Text,
+}
+
+pub fn Group.new() -> Group {
+  ann = librarian_at("Ash", "ann")
+  bo = librarian_at("Birch", "bo")
+  cy = librarian_at("Cedar", "cy")
+  moss = ann.send(Server.journals.add(JournalDetails { title: "Moss" }))
+  set_holdings(ann, moss, "30-")
+  set_holdings(bo, moss, "volumes 1-12 and 15")
+  set_holdings(cy, moss, "1-20")
+  Group { coordinator: invited("kim", :coordinator).0, ann, bo, cy, moss }
+}
+
+// Ann asks for a volume of Moss, and this returns the request's number.
+pub fn Group.ask_for(self, volume: Volume) -> Int {
+  @ann.send(Server.borrowing.place(Wanted { journal_id: @moss, volume }))
+}
+
+pub fn Group.summary(self, number: Int) -> Summary {
+  @coordinator.send(Server.requests.one(number)).summary
+}
+
+// The call that a screen would send, if it showed the request as it is now.
+pub fn Group.step(self, number: Int, step: Step, due: Str = "2027-03-29") -> ExportCall<()> {
+  Server.progress.take_step(Seen.of(@summary(number).version), step, "", time.Date.parse(due))
+}
 
 // Adds a library, and returns a librarian who works there.
 pub fn librarian_at(library: Str, name: Str) -> TestClient {

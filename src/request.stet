@@ -15,6 +15,11 @@ pub data Ask {
   note: Remark = "",
 }
 
+// Whether the same library is asking for the same volume.
+pub fn Ask.is_same_volume(self, other: Ask) -> Bool {
+  @borrower_id == other.borrower_id and @journal_id == other.journal_id and @volume == other.volume
+}
+
 // A library's place in a line, with the counts that earned it that place.
 pub data Place { library_id: Text, borrowed: Size, lent: Size }
 
@@ -56,6 +61,10 @@ pub fn Request.is_offered_to(self, library_id: Str) -> Bool {
   @stage is :offered and @lender_id() == library_id
 }
 
+pub fn Request.changed_at(self) -> Moment {
+  @history.last()?.at else panic("a request is made with a history")
+}
+
 // Whether its history begins with all of `earlier`.
 pub fn Request.continues(self, earlier: [Entry]) -> Bool {
   earlier.size <= @history.size and @history[..earlier.size] == earlier
@@ -70,6 +79,8 @@ pub fn Request.parties(self) -> List<Text> {
 pub data RequestIndexes {
   party: store.Index<Text>,
   offered: store.Index<Text>,
+  open_borrowing: store.Index<Text>,
+  open_lending: store.Index<Text>,
   borrowed: store.Index<Text>,
   lent: store.Index<Text>,
 }
@@ -82,6 +93,11 @@ pub RequestIndexes is store.Indexes<Int, Request> {
 
     for library_id in request.parties() { @party.add(library_id) }
     if request.stage is :offered { @offered.add(request.lender_id()) }
+    if request.stage.is_open() {
+      @open_borrowing.add(request.ask.borrower_id)
+      @open_lending.add(request.lender_id())
+    }
+
     if request.stage.is_loan() {
       @borrowed.add(request.ask.borrower_id)
       @lent.add(request.lender_id())

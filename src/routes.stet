@@ -3,10 +3,13 @@ import server/backend
 import server/http
 import ./account
 import ./account_mail
+import ./borrowing
 import ./holdings
 import ./journals
 import ./libraries
 import ./people
+import ./progress
+import ./requests
 import ./reset
 import ./state { database }
 
@@ -20,10 +23,13 @@ pub fn config() -> http.Config {
 // A file's add_routes serves its queries and mutations.
 pub fn add(edit router: backend.Router) {
   account.add_routes(edit router)
+  borrowing.add_routes(edit router)
   holdings.add_routes(edit router)
   journals.add_routes(edit router)
   libraries.add_routes(edit router)
   people.add_routes(edit router)
+  progress.add_routes(edit router)
+  requests.add_routes(edit router)
   reset.add_routes(edit router)
   backend.add_sign_out(edit router, database)
   router.background(() => account_mail.send_codes(database))

@@ -27,9 +27,13 @@ pub type State {
 
 pub State is store.Tables
 
-// Libraries are never removed, so an id that's in a saved row always finds one.
+// Libraries and journals are never removed, so an id that's in a saved row always finds one.
 pub fn State.library(self, id: Str) -> Library {
   @libraries.get(id) else panic("a library is never removed")
+}
+
+pub fn State.journal(self, id: Str) -> Journal {
+  @journals.get(id) else panic("a journal is never removed")
 }
 
 pub fn State.is_lending(self, library_id: Str) -> Bool {

@@ -1,0 +1,80 @@
+// A request as it's listed for one viewer.
+import fields
+import time
+import server/backend { ServerZone }
+import ../share/steps { Stage, Step }
+import ./access { Viewer }
+import ./request { Request }
+import ./state { State }
+
+// An offer that has gone unanswered for this long is flagged.
+const patience = 72h
+
+// The libraries are in one region, so they share the server's calendar.
+pub data Present { now: Moment, today: time.Date }
+
+pub fn Present.new(now: Moment, zone: ServerZone) -> Present {
+  Present { now, today: zone.to_local(now).date }
+}
+
+// A page sends this back with a step, so that the server can tell if its screen was out of date.
+// Every change to a request adds to its history, so `entries` never has the same value twice.
+pub data Version { number: Int, entries: Int }
+
+pub fn Version.new(number: Int, request: Request) -> Version {
+  Version { number, entries: request.history.size }
+}
+
+// `lender` is none if nobody has the request, and `steps` are those that the viewer may take now.
+pub data Summary {
+  key number: Int,
+  version: Version,
+  journal: Text,
+  volume: Int,
+  borrower: Text,
+  lender: Text?,
+  note: Text,
+  needed_by: time.Date?,
+  stage: Stage,
+  changed_at: Moment,
+  due: time.Date?,
+  is_slow: Bool,
+  is_overdue: Bool,
+  is_borrowing: Bool,
+  is_lending: Bool,
+  steps: List<Step>,
+}
+
+pub Version is fields.Fields
+pub Summary is fields.Fields
+
+pub fn Summary.new(
+  db: State,
+  viewer: Viewer,
+  present: Present,
+  number: Int,
+  request: Request,
+) -> Summary {
+  ask = request.ask
+  has_lender = request.stage is not :unfilled | :canceled
+  Summary {
+    number,
+    version: Version(number, request),
+    journal: db.journal(ask.journal_id).title,
+    volume: ask.volume,
+    borrower: db.library(ask.borrower_id).name,
+    lender: if has_lender { db.library(request.lender_id()).name } else { none },
+    note: ask.note,
+    needed_by: ask.needed_by,
+    stage: request.stage,
+    changed_at: request.changed_at(),
+    due: request.due,
+    is_slow: request.stage is :offered and present.now - request.changed_at() >= patience,
+    is_overdue: request.stage is :accepted | :received
+      and request.due is some(due)
+      and due < present.today,
+    is_borrowing: viewer.works_at(ask.borrower_id),
+    is_lending: has_lender and viewer.works_at(request.lender_id()),
+    steps: Step.all.filter(step => viewer.step_refusal(request, step) is none),
+  }
+}
