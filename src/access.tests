@@ -1,14 +1,21 @@
+import calls { Edit, Seen }
 import server/access_test { Customer }
-import server/scenarios { anonymous }
+import server/scenarios { TestClient, anonymous }
 import server/two_worlds
 import ./account { joined, signed_in }
-import ./helpers { librarian_at }
+import ./borrowing
+import ./borrowing { Wanted }
+import ./helpers { Group, librarian_at, set_holdings }
+import ./journals
+import ./journals { JournalDetails }
+import ./libraries
 import ./main { play }
 import ./people { invited }
+import ./progress
+import ./requests
 
-// This fails if a user can see or change what's another's, or use what's only for staff. It finds
-// each export by itself, so keep it when you replace the example. If the app is meant to share
-// something, list that here.
+// This fails if a librarian can see or change what's another library's, or use what's only for
+// coordinators. It finds each export by itself, and those that are meant to be shared are listed.
 test "each route keeps users apart" with scenarios {
   set_time_limit(5m)
   access_test.run(play, set_up_users, [
@@ -18,12 +25,12 @@ test "each route keeps users apart" with scenarios {
     :shared("/_calls/journals/*"),
     :shared("/_calls/holdings/of_journal"),
     :shared_input("/_calls/holdings/set", "journal_id"),
+    :shared_input("/_calls/borrowing/place", "journal_id"),
   ])
 }
 
-// The test above lets a `:shared` route send anything. This one plays a scene twice, changing only
-// a secret, and fails if any route then sends an outsider something different. Copy it for each
-// thing that your app hides, such as a private title or a bid.
+// The test above lets a `:shared` route send anything. Those below play a scene twice, changing
+// only a secret, and fail if any route then sends an outsider something different.
 test "only staff can tell what a member's email address is" with scenarios {
   set_time_limit(5m)
   two_worlds.run(play, worlds => {
@@ -37,17 +44,40 @@ test "only staff can tell what a member's email address is" with scenarios {
   })
 }
 
+test "a library can't read a request before its turn" with scenarios {
+  set_time_limit(5m)
+  two_worlds.run(play, worlds => {
+    group = Group()
+    wanted = Wanted { journal_id: group.moss, volume: 5, note: "plates" }
+    _ = worlds.secretly_either(
+      owner: group.ann,
+      outsiders: [copy group.cy, joined("mal"), anonymous()],
+      () => group.ann.post_call(Server.borrowing.place(wanted)),
+      () => group.ann.post_call(Server.borrowing.place(Wanted {
+        ..wanted,
+        volume: 6,
+        note: "tables",
+      })),
+    )
+  })
+}
+
 // List what a lower role may use after `except`, so that a route that's added later is refused too.
 const only_for_admins = """
   /_calls/people/* except /_calls/people/list /_calls/people/invite /_calls/people/withdraw
   /_calls/people/set_disabled /_calls/people/set_library
   """
 
+const only_for_the_group = """
+  /_calls/* except /_calls/account/* /_calls/reset/* /_calls/session /_calls/sign_out
+  """
+
 // This is called for each of two users, on one server. If the test can't make an export work, it
 // prints a line to add here, and a release waits for that.
 fn set_up_users(name: Str) -> Customer {
   (user, signed_out, admin) =
-    (librarian_at("{name} library", name), joined("old-{name}"), signed_in("admin"))
+    (librarian_at(public_name(name, "library"), name), joined("old-{name}"), signed_in("admin"))
+  borrow_from_a_neighbor(user, name)
   expect signed_out.post("/_calls/sign_out", "").status() == 204
   ((clerk, _), (leaver, leaver_id)) =
     (invited("clerk-{name}", :coordinator), invited("left-{name}", :coordinator))
@@ -55,7 +85,31 @@ fn set_up_users(name: Str) -> Customer {
     people: [user],
     staff: [copy admin, copy clerk],  // They may see every user's data.
     staff_only: ["/_calls/people/*", "/_calls/libraries/add", "/_calls/journals/update"],
-    refused: [(signed_out, "/_calls/account/my_name"), (clerk, only_for_admins)],
+    refused: [
+      (signed_out, "/_calls/account/my_name"),
+      (clerk, only_for_admins),
+      (joined("new-{name}"), only_for_the_group),
+    ],
     leavers: [(leaver, admin.new_call(Server.people.set_disabled(leaver_id, true)))],
   }
+}
+
+// Sends the calls that the test couldn't make up by itself, and leaves a request open.
+fn borrow_from_a_neighbor(user: TestClient, name: Str) {
+  own = user.send(Server.libraries.list()).first_where(library => library.is_mine) else never
+  _ = user.send(Server.libraries.update(own.id, Edit.of(own.details, own.details)))
+
+  journal_id =
+    user.send(Server.journals.add(JournalDetails { title: public_name(name, "studies") }))
+  set_holdings(user, journal_id, "1")
+  set_holdings(librarian_at(public_name(name, "annex"), "lender-{name}"), journal_id, "1-")
+  _ = user.send(Server.borrowing.place(Wanted { journal_id, volume: 2, note: "for {name}" }))
+  number = user.send(Server.borrowing.place(Wanted { journal_id, volume: 3 }))
+  version = user.send(Server.requests.one(number)).summary.version
+  user.send(Server.progress.take_step(Seen.of(version), :cancel, "", none))
+}
+
+// The test knows a leak by a user's name, so that stays out of what the whole group may read.
+fn public_name(name: Str, noun: Str) -> Text {
+  if name == access_test.names[0] { "North {noun}" } else { "South {noun}" }
 }

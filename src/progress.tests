@@ -1,5 +1,6 @@
-import server/scenarios
-import ./helpers { Group }
+import tasks
+import server/scenarios { kill, start }
+import ./helpers { Group, set_holdings }
 import ./main { play }
 import ./requests
 
@@ -50,5 +51,85 @@ test "a loan needs a due date that hasn't passed" {
     group.bo.send(group.step(number, :accept, due: "2027-03-01"))
     group.ann.send(group.step(number, :receive, due: "2030-01-01"))
     expect group.summary(number).due == time.Date.of(2027, 3, 1)
+  })
+}
+
+test "a library whose turn has passed can't accept from an old screen" {
+  play(() => {
+    group = Group()
+    number = group.ask_for(5)
+    old_accept = group.step(number, :accept)
+    match each("skipped", "declined", "gave it away") {
+      "skipped" => group.coordinator.send(group.step(number, :skip))
+      "declined" => group.bo.send(group.step(number, :decline))
+      else => set_holdings(group.bo, group.moss, "1-12 except 5")
+    }
+
+    for accept in [old_accept, group.step(number, :accept)] {
+      expect group.bo.send(accept) fails e
+        and e.message.starts_with("Your library's turn has passed")
+    }
+
+    expect group.summary(number).lender == "Cedar" and group.summary(number).stage is :offered
+  })
+}
+
+test "the last library in line can't accept once it has been skipped" {
+  play(() => {
+    group = Group()
+    number = group.ask_for(20)
+    group.coordinator.send(group.step(number, :skip))
+    expect group.cy.send(group.step(number, :accept)) fails e
+      and e.message.contains("turn has passed")
+    expect group.summary(number).stage is :unfilled and group.summary(number).lender is none
+    expect group.summary(group.ask_for(20)).lender == "Cedar"
+  })
+}
+
+test "a skip from an old screen neither skips the next library nor undoes an acceptance" {
+  play(() => {
+    group = Group()
+    number = group.ask_for(5)
+    skip_birch = group.step(number, :skip)
+    group.bo.send(group.step(number, :decline))
+    expect group.coordinator.send(skip_birch) fails e and e.message == has_moved_on
+
+    skip_cedar = group.step(number, :skip)
+    group.cy.send(group.step(number, :accept))
+    expect group.coordinator.send(skip_cedar) fails e and e.message.contains("has been accepted")
+  })
+}
+
+test "of an acceptance, two skips and a cancellation at once, exactly one is saved" {
+  play(() => {
+    group = Group()
+    number = group.ask_for(5)
+    racers = [
+      (copy group.bo, group.step(number, :accept), "accepted Birch"),
+      (copy group.coordinator, group.step(number, :skip), "offered Cedar"),
+      (copy group.coordinator, group.step(number, :skip), "offered Cedar"),
+      (copy group.ann, group.step(number, :cancel), "canceled nobody"),
+    ]
+
+    replies = simulate(only: [], () => tasks.map_index(4, i => racers[i].0.post_call(racers[i].1)))
+    expect replies.count(reply => reply.status() == 200) == 1
+    winner = replies.find_where(reply => reply.status() == 200) else never
+    saved = group.summary(number)
+    expect "{saved.stage.name} {saved.lender else "nobody"}" == racers[winner].2
+  })
+}
+
+test "a skip that's sent again after a crash or a disk fault passes over just one library" {
+  set_time_limit(3m)
+  play(() => {
+    group = Group()
+    number = group.ask_for(5)
+    (same_call, skip) =
+      (group.coordinator.with_header("idempotency-key", "k"), group.step(number, :skip))
+    _ = simulate(() => same_call.post_call(skip))
+    same_call.send(skip)
+    kill()
+    start([])
+    expect group.summary(number).lender == "Cedar"
   })
 }
