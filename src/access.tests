@@ -26,6 +26,7 @@ test "each route keeps users apart" with scenarios {
     :shared("/_calls/holdings/of_journal"),
     :shared_input("/_calls/holdings/set", "journal_id"),
     :shared_input("/_calls/borrowing/place", "journal_id"),
+    :untested("/_calls/sample/load"),  // It needs an empty desk, which sample.tests gives it.
   ])
 }
 
@@ -84,7 +85,9 @@ fn set_up_users(name: Str) -> Customer {
   Customer {
     people: [user],
     staff: [copy admin, copy clerk],  // They may see every user's data.
-    staff_only: ["/_calls/people/*", "/_calls/libraries/add", "/_calls/journals/update"],
+    staff_only: [
+      "/_calls/people/*", "/_calls/libraries/add", "/_calls/journals/update", "/_calls/sample/*",
+    ],
     refused: [
       (signed_out, "/_calls/account/my_name"),
       (clerk, only_for_admins),

@@ -42,7 +42,7 @@ export mutation set(
 }
 
 // A blank note says that the library holds nothing.
-fn holding_from(note: HoldingsNote) -> Holding? {
+pub fn holding_from(note: HoldingsNote) -> Holding? {
   if note.is_blank() { return none }
   match read_note(note) {
     :holds(volumes) => Holding { note, volumes }

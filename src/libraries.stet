@@ -5,6 +5,7 @@ import server/backend { Staff, Tx, User }
 import ./access
 import ./catalog
 import ./catalog { Address, Library, LibraryName }
+import ./routing
 import ./state { State }
 
 pub data LibraryDetails { name: LibraryName, address: Address, is_lending: Bool = true }
@@ -17,18 +18,32 @@ fn LibraryDetails.to_save(self) -> Library {
   Library { name: @name, address: @address, is_lending: @is_lending }
 }
 
-pub data ListedLibrary { key id: Text, details: LibraryDetails, is_mine: Bool, may_edit: Bool }
+pub data ListedLibrary {
+  key id: Text,
+  details: LibraryDetails,
+  borrowed: Int,
+  lent: Int,
+  balance: Int,
+  is_mine: Bool,
+  may_edit: Bool,
+}
 
 pub LibraryDetails is fields.Fields
 pub ListedLibrary is fields.Fields
 
 export query list(user: User, db: State) -> List<ListedLibrary> {
   viewer = access.viewer(db, user)
-  access.libraries(db, viewer).map(((id, library)) => ListedLibrary {
-    id,
-    details: LibraryDetails(library),
-    is_mine: viewer.works_at(id),
-    may_edit: viewer.may_edit_library(id),
+  access.libraries(db, viewer).map(((id, library)) => {
+    place = routing.place_of(db, id)
+    ListedLibrary {
+      id,
+      details: LibraryDetails(library),
+      borrowed: place.borrowed,
+      lent: place.lent,
+      balance: place.balance(),
+      is_mine: viewer.works_at(id),
+      may_edit: viewer.may_edit_library(id),
+    }
   })
 }
 

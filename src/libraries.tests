@@ -15,7 +15,7 @@ test "a coordinator adds libraries, but not one name twice" with scenarios, test
 
     expect tab.is_visible("Ash is already in the group.")
     tab.click("Cancel")
-    expect tab.texts(css("tbody strong")) == ["Ash", "Birch"]
+    expect tab.texts(css("tbody strong")) == ["Birch", "Ash"]  // as they'd stand in a line
   })
 }
 

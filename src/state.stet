@@ -36,6 +36,10 @@ pub fn State.journal(self, id: Str) -> Journal {
   @journals.get(id) else panic("a journal is never removed")
 }
 
+pub fn State.is_empty(self) -> Bool {
+  @libraries.size() == 0 and @journals.size() == 0 and @requests.size() == 0
+}
+
 pub fn State.is_lending(self, library_id: Str) -> Bool {
   @libraries.get(library_id)?.is_lending == true
 }
@@ -75,6 +79,7 @@ pub State is saved_state.Stored {
     State { names, libraries, workplaces, journals, holdings, requests } = after
     is_coordinator = tx.role >= Role.coordinator.rank()
     workplace = before.workplaces.get(tx.user_id)
+    may_load_sample = is_coordinator and before.is_empty()
 
     only_own_name = names.all_changes(before.names, (id, _, _) => id == tx.user_id)
     tx.guard_rule("only a coordinator can set someone else's name", is_coordinator or only_own_name)
@@ -103,7 +108,7 @@ pub State is saved_state.Stored {
 
     kept_holdings = tx.keeps_rule(
       "only a library's own people can change its holdings",
-      holdings.all_changes(before.holdings, (key, _, _) => workplace == key.1),
+      holdings.all_changes(before.holdings, (key, _, _) => workplace == key.1 or may_load_sample),
     )
     proved require kept_holdings
 
@@ -111,7 +116,8 @@ pub State is saved_state.Stored {
       "a request is made by the borrower's own people, and starts with the first in line",
       requests.all_changes(before.requests, (_, was, now) => {
         (none, some(made)) = (was, now) else return true
-        workplace == made.ask.borrower_id and made.stage is :offered and made.turn == 0
+        may_load_sample
+          or (workplace == made.ask.borrower_id and made.stage is :offered and made.turn == 0)
       }),
     )
     proved require kept_borrowers

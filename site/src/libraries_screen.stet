@@ -4,6 +4,7 @@ import icons { Icon }
 import extra/data_table
 import ../../src/account
 import ../../src/libraries { ListedLibrary }
+import ./balance { BalanceBar }
 import ./layout { Field, FormButtons, FormDialog, Shell }
 
 view LibrariesScreen() at "/" in Shell {
@@ -11,16 +12,26 @@ view LibrariesScreen() at "/" in Shell {
   live group = await Server.libraries.list()
   live columns = [
     data_table.column("details.name", "Library", cell_class: "wrap"),
+    data_table.column("borrowed", "Borrowed"),
+    data_table.column("lent", "Lent"),
+    data_table.column("balance", "Balance"),
     data_table.actions_column("Edit"),
   ]
+  live least_lent_first = @group.sorted_by(library => library.lent)  // Ties then go as in a line.
   live table =
-    data_table.table(@group, library => library.id, @columns, default_sort: "details.name")
+    data_table.table(@least_lent_first, library => library.id, @columns, default_sort: "-balance")
+  live reach = @group.map(library => library.balance.abs()).max() else 0
   var is_adding = false
   var edited_id: Text? = none
 
   <title>"Libraries"</title>
   <header>
-    <h1>"Libraries"</h1>
+    <hgroup>
+      <h1>"Libraries"</h1>
+      <p>
+        "A library's balance is what it has borrowed less what it has lent. The highest is asked first."
+      </p>
+    </hgroup>
     if @is_staff {
       <button class="primary" on.click={@is_adding = true}>"Add a library"</button>
     }
@@ -37,7 +48,9 @@ view LibrariesScreen() at "/" in Shell {
             <Icon name={icons.pencil}/>
           </button>
         }
-        else => <LibraryName library={library}/>
+        "details.name" => <div><LibraryName library={library}/></div>
+        "balance" => <BalanceBar balance={library.balance} reach={@reach}/>
+        else => "{@table.cell_text(library, field)}"
       }
     }
   </data_table.Table>

@@ -1,0 +1,33 @@
+import test_tabs { css }
+import server/scenarios { TestClient }
+import ./account { joined, signed_in }
+import ./issn
+import ./main { play }
+
+// Returns the admin, who then works at Alder College.
+pub fn with_sample() -> TestClient {
+  admin = signed_in("admin")
+  admin.send(Server.sample.load())
+  admin
+}
+
+expect Serial.all.all(serial => issn.tidy(serial.issn) == serial.issn)
+
+test "only a coordinator can load the sample, and only once" with scenarios {
+  play(() => {
+    expect joined("ann").send(Server.sample.load()) fails e and e.kind is :forbidden
+    expect with_sample().send(Server.sample.load()) fails e and e.message.contains("empty desk")
+  })
+}
+
+test "the libraries are listed by balance, with what each has borrowed and lent"
+    with scenarios, test_tabs {
+  play(() => {
+    tab = with_sample().open_tab("/")
+    expect tab.texts(css("tbody strong")).map(name => Text(name.cut(' ').0))
+      == ["Alder", "Brookfield", "Dunmore", "Estuary", "Fenwick", "Carrow"]
+    expect tab.texts(css("tbody td:nth-child(2)")) == ["6", "2", "1", "1", "1", "0"]
+    expect tab.texts(css("tbody td:nth-child(3)")) == ["2", "0", "1", "2", "2", "4"]
+    expect tab.texts(css("tbody .balance")) == ["+4", "+2", "0", "−1", "−1", "−4"]
+  })
+}
