@@ -20,6 +20,15 @@ td small { display: block }
 .examples dd { margin: 0; color: var(--muted-foreground) }
 .form-dialog { width: 32rem }
 
+q { font-family: var(--font-heading); font-style: italic; overflow-wrap: anywhere }
+
+/* Libraries in the order that they're asked. */
+.line { padding: 0; list-style: none; counter-reset: turn }
+.line li { display: flex; align-items: center; gap: 0.8rem; margin: 0; padding-block: 0.5rem; counter-increment: turn }
+.line li::before { display: grid; flex: none; place-items: center; width: 1.9rem; height: 1.9rem; border-radius: 50%; background: var(--muted); content: counter(turn) }
+.line .current::before { background: var(--primary); color: var(--primary-foreground) }
+.line div { display: grid; flex: 1 }
+
 .sign-in { width: 100%; max-width: 24rem; margin-inline: auto }
 .signed-out { visibility: hidden }
 .sign-in-again { width: 26rem; border: 0; background: none; box-shadow: none }

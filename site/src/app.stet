@@ -8,6 +8,7 @@ import ./journal_screen
 import ./journals_screen
 import ./libraries_screen
 import ./people_screen
+import ./request_screen
 import ./reset_screens
 import ./sign_in { SignInForm }
 

@@ -1,0 +1,21 @@
+// The pieces that describe a request wherever it's shown.
+import ../../share/steps { Stage }
+import ../../src/requests { Summary }
+
+pub fn citation(request: Summary) -> Text { "{request.journal}, vol. {request.volume}" }
+
+pub view StageBadge(request: Summary) {
+  if request.is_overdue {
+    <span class="badge danger">"Overdue"</span>
+  } else {
+    <span class="badge {tone(request.stage)}">{request.stage.label}</span>
+  }
+}
+
+table tone(stage: Stage) -> Literal {
+  :offered                             => "warning"
+  :accepted or :received or :sent_back => "primary"
+  :completed                           => "success"
+  :unfilled or :lost                   => "danger"
+  :canceled                            => "muted"
+}
