@@ -1,5 +1,6 @@
 import test_tabs { css }
-import server/scenarios
+import server/scenarios { becomes_true, wait }
+import ./helpers { Group }
 import ./main { play }
 import ./sample { with_sample }
 
@@ -28,5 +29,54 @@ test "a request's screen has its progress, its line and its history" {
     expect tab.texts(css(".line .badge")) == ["Declined", "Deciding", "Waiting"]
     tab.visit("/requests/11")
     expect tab.texts(css(".line .badge")) == ["Declined", "Skipped"] and tab.is_visible("Unfilled")
+  })
+}
+
+test "a lender accepts once, whatever the network does, and prints a slip" {
+  play(() => {
+    group = Group()
+    tab = group.bo.open_tab("/requests/{group.ask_for(5)}")
+    tab.click("Accept: request 1")
+    expect tab.value("Due back by") == "2027-03-29"
+    tab.type("Due back by", "2027-04-02")
+    tab.type("Note (optional)", "The spine is fragile.")
+    tab.set_network(each(:ok, :lost_reply(1), :lost_request(1)))
+    tab.click("Accept")
+    wait(45s)
+    expect tab.texts(css(".history p"))[2..] == ["Birch accepted (due Apr 2, 2027)"]
+    expect tab.is_visible("The spine is fragile.")
+      and tab.texts(css(".history small"))[2].ends_with("· bo")
+
+    tab.click("Slip")
+    expect tab.texts(css("address")) == ["1 Ash Street", "1 Birch Street"]
+    expect tab.is_visible("Due Apr 2, 2027")
+  })
+}
+
+test "a librarian who is skipped with the dialog open is told that their turn has passed" {
+  play(() => {
+    group = Group()
+    tab = group.bo.open_tab("/requests/{group.ask_for(5)}")
+    tab.click("Accept: request 1")
+    group.coordinator.send(group.step(1, :skip))
+    wait(5s)
+    tab.click("Accept")
+    expect tab.has_text(css("dialog"), "Your library's turn has passed")
+    tab.click("Not now")
+    expect tab.texts(css(".line .badge")) == ["Skipped", "Deciding"]
+    expect not tab.is_visible("Accept: request 1")
+  })
+}
+
+test "a coordinator who meant to skip one library doesn't skip the next" {
+  play(() => {
+    group = Group()
+    tab = group.coordinator.open_tab("/requests/{group.ask_for(5)}")
+    tab.click("Skip: request 1")
+    group.bo.send(group.step(1, :decline))
+    wait(5s)
+    expect tab.texts(css("dialog h2")) == ["Skip Birch?"]
+    for _ in 0..2 { tab.click("Skip") }
+    expect tab.has_text(css("dialog"), "has moved on") and group.summary(1).lender == "Cedar"
   })
 }

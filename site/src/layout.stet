@@ -6,6 +6,7 @@ import widgets/dialog
 import widgets/toasts
 import ../../src/account
 import ./sign_in { SignInAgain }
+import ./step_dialog { StepDialog }
 
 // Goes around every screen.
 pub view Layout(children: view()) {
@@ -56,6 +57,7 @@ pub view Shell(children: view()) in Layout {
     </header>
     <main class="flow">children()</main>
   </div>
+  <StepDialog/>
   <toasts.ToastList/>
 }
 

@@ -1,14 +1,18 @@
 // One request: where it stands, its line of libraries, and its history.
+import icons { Icon }
 import locale
 import ../../share/steps { Stage }
 import ../../src/requests { Event, FullRequest, Turn, TurnResult }
 import ./balance { signed }
 import ./layout { Shell }
 import ./request_parts { StageBadge, citation }
+import ./slip { Slip }
+import ./step_dialog { StepButtons }
 
 view RequestScreen(number: Int) at "/requests/{number}" in Shell {
   live full = await Server.requests.one(number)
   live request = @full.summary
+  var is_printing = false
 
   <title>"Request {number}"</title>
   <header>
@@ -16,6 +20,12 @@ view RequestScreen(number: Int) at "/requests/{number}" in Shell {
       <h1>{citation(@request)}</h1>
       <p class="row tight">"Request {number}" <StageBadge request={@request}/></p>
     </hgroup>
+    <div class="row tight">
+      <StepButtons request={@request} steps={@request.steps}/>
+      if @request.stage is :accepted | :received {
+        <button on.click={@is_printing = true}><Icon name={icons.printer}/>"Slip"</button>
+      }
+    </div>
   </header>
   if journey.find(@request.stage) is some(reached) { <Journey reached={reached}/> }
   <Facts full={@full}/>
@@ -27,6 +37,7 @@ view RequestScreen(number: Int) at "/requests/{number}" in Shell {
     </section>
     <section><h2>"History"</h2><History events={@full.history}/></section>
   </div>
+  if @is_printing { <Slip full={@full} on.close={@is_printing = false}/> }
 }
 
 const journey: List<Stage> = [:offered, :accepted, :received, :sent_back, :completed]
