@@ -22,6 +22,7 @@ test "each route keeps users apart" with scenarios {
     :shared("/_calls/account/join"),
     :shared("/_calls/reset/*"),
     :shared("/_calls/libraries/list"),
+    :shared("/_calls/borrowing/prospects"),
     :shared("/_calls/journals/*"),
     :shared("/_calls/holdings/of_journal"),
     :shared_input("/_calls/holdings/set", "journal_id"),

@@ -5,10 +5,31 @@ import server/backend { Now, ServerZone, User }
 import ../share/volumes { Volume }
 import ./access
 import ./access { Viewer }
-import ./request { Ask, Remark }
+import ./request
+import ./request { Ask }
 import ./routing
 import ./state { State }
 import ./summary { Present }
+
+pub type Remark = request.Remark
+
+pub data Candidate { library: Text, borrowed: Int, lent: Int }
+pub data Prospects { line: List<Candidate>, is_on_own_shelves: Bool, already_asked: Int? }
+
+// What would happen if the user's library asked for this volume now.
+export query prospects(user: User, db: State, journal_id: Text, volume: Volume) -> Prospects {
+  viewer = access.viewer(db, user)
+  ask = Ask { borrower_id: viewer.own_library(), journal_id, volume }
+  Prospects {
+    line: routing.line_up(db, ask).map(place => Candidate {
+      library: db.library(place.library_id).name,
+      borrowed: place.borrowed,
+      lent: place.lent,
+    }),
+    is_on_own_shelves: db.holds(ask.borrower_id, ask),
+    already_asked: already_asked(db, viewer, ask),
+  }
+}
 
 pub data Wanted {
   journal_id: Text,
@@ -38,15 +59,15 @@ export mutation place(
     fail calls.invalid("Your library has already asked for this volume, in request {number}.")
   }
 
-  request = routing.start(db, ask, user.id, now)
+  made = routing.start(db, ask, user.id, now)
     else fail calls.invalid("No other library can lend volume {volume} of {title}.")
-  db.add_request(request)
+  db.add_request(made)
 }
 
 // Finds the library's request for the same volume, if it's still waiting for it or has it now.
 fn already_asked(db: State, viewer: Viewer, ask: Ask) -> Int? {
-  for (number, request) in access.own_open_requests(db, viewer) {
-    if request.ask.is_same_volume(ask) and request.stage is not :sent_back { return number }
+  for (number, open) in access.own_open_requests(db, viewer) {
+    if open.ask.is_same_volume(ask) and open.stage is not :sent_back { return number }
   }
 
   none

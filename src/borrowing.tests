@@ -1,6 +1,8 @@
-import server/scenarios
+import test_tabs { css, role }
+import server/scenarios { wait }
 import ./helpers { Group }
 import ./main { play }
+import ./sample { with_sample }
 
 with scenarios
 
@@ -27,5 +29,60 @@ test "a request that can't be made is refused, with the reason" {
       ..late,
       needed_by: time.Date.of(2027, 3, 1),
     })) == 2
+  })
+}
+
+test "the form shows the line that the request then gets" with test_tabs {
+  play(() => {
+    tab = with_sample().open_tab("/borrow")
+    tab.type("Journal", "ecol")
+    tab.click(role(:option, "Journal of Ecology"))
+    tab.type("Volume", "56")
+    line: List<Text> = [
+      "Brookfield Public Library",
+      "Dunmore Museum",
+      "Estuary Field Station",
+      "Carrow University",
+    ]
+    expect tab.texts(css(".line strong")) == line
+    expect tab.texts(css(".line .badge")) == ["+2", "0", "−1", "−4"]
+    expect tab.texts(css(".line small"))[2] == "Borrowed 1, lent 2"
+    expect tab.has_text(css("aside"), "Your own library lists this volume")
+
+    tab.set_network(each(:ok, :lost_reply(1)))
+    tab.click("Send request")
+    wait(45s)
+    expect tab.address() == "/requests/17" and tab.texts(css(".line strong")) == line
+  })
+}
+
+test "the form explains each mistake" with test_tabs {
+  play(() => {
+    group = Group()
+    tab = group.ann.open_tab("/borrow")
+    tab.type("Journal", "Fern")
+    tab.type("Volume", "25")
+    tab.click("Send request")
+    expect tab.is_visible("Choose a journal from the list.")
+    tab.type("Journal", "moss")
+    expect tab.is_visible("No other library can lend volume 25.")
+    tab.type("Volume", "5")
+    tab.type("Needed by (optional)", "2027-01-01")
+    tab.click("Send request")
+    expect tab.is_visible("That date has already passed.")
+    _ = group.ask_for(6)
+    tab.type("Volume", "6")
+    expect tab.texts(css("aside .alert")) == ["You've already asked for this, in request 1."]
+  })
+}
+
+test "an unfilled request can be made again from its screen" with test_tabs {
+  play(() => {
+    group = Group()
+    group.cy.send(group.step(group.ask_for(20), :decline))
+    tab = group.ann.open_tab("/requests/1")
+    tab.click("Ask again")
+    tab.click("Send request")
+    expect tab.address() == "/requests/2" and tab.texts(css("h1")) == ["Moss, vol. 20"]
   })
 }

@@ -23,6 +23,9 @@ view JournalScreen(id: Text) at "/journals/{id}" in Shell {
     if @is_staff {
       <button class="ghost" on.click={@is_editing = true}>"Correct details"</button>
     }
+    if @held.own_note is not none {
+      <a class="button" href="/borrow?journal={id}">"Request a volume"</a>
+    }
   </header>
   <section>
     <h2>"On the group's shelves"</h2>

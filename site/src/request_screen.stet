@@ -22,6 +22,11 @@ view RequestScreen(number: Int) at "/requests/{number}" in Shell {
     </hgroup>
     <div class="row tight">
       <StepButtons request={@request} steps={@request.steps}/>
+      if @request.is_borrowing and @request.stage is :unfilled | :canceled {
+        <a class="button" href="/borrow?journal={@full.journal_id}&volume={@request.volume}">
+          "Ask again"
+        </a>
+      }
       if @request.stage is :accepted | :received {
         <button on.click={@is_printing = true}><Icon name={icons.printer}/>"Slip"</button>
       }

@@ -1,0 +1,136 @@
+// The form for a new request, beside the line of libraries that it would go to.
+import calls
+import router
+import text_search
+import time
+import widgets/combobox { Combobox }
+import ../../share/volumes { Volume }
+import ../../src/account
+import ../../src/borrowing { Remark, Wanted }
+import ../../src/journals { ListedJournal }
+import ./balance { signed }
+import ./layout { Field, Shell }
+
+// A link can fill in the journal, by its id, and the volume.
+view BorrowScreen(journal: Text = "", volume: Int = 0) at "/borrow" in Shell {
+  live listed = await Server.journals.list()
+  live library = await Server.account.my_library()
+
+  <title>"Request a volume"</title>
+  <h1>"Request a volume"</h1>
+  if @library is none {
+    <p class="empty">
+      "To borrow, you need to work at a library. You can choose one under People."
+    </p>
+  } else {
+    <BorrowForm
+      key="{journal} {volume}"
+      listed={@listed}
+      first_title={@listed.first_where(it => it.id == journal)?.title else ""}
+      first_volume={Volume.of(volume)}
+    />
+  }
+}
+
+view BorrowForm(listed: [ListedJournal], first_title: Text, first_volume: Volume?) {
+  var title = first_title
+  var typed_volume = first_volume
+  live journal =
+    listed.first_where(it => text_search.equals_no_case(it.title.trim(), @title.trim()))
+
+  action send(volume: Volume, needed_by: time.Date?, note: Remark) {
+    skip if running
+
+    journal_id = @journal?.id else fail calls.invalid("Choose a journal from the list.")
+    number = await Server.borrowing.place(Wanted { journal_id, volume, needed_by, note })
+    router.push("/requests/{number}")
+  }
+
+  <div class="columns borrow">
+    <form on.submit={send(form)}>
+      <label>
+        "Journal"
+        <Combobox
+          aria-label="Journal"
+          placeholder="Title or ISSN"
+          required
+          text={@title}
+          options={matching(listed, @title)}
+          mode={:auto_highlight}
+          on.input={@title = value}
+          on.pick={@title = value}
+        >
+          view row(option) { {option} }
+        </Combobox>
+      </label>
+      <div class="pair">
+        <Field
+          label="Volume"
+          name="volume"
+          inputmode="numeric"
+          autocomplete="off"
+          required
+          value={first_volume.map(it => "{it}") else ""}
+          on.input={@typed_volume = Volume.of(value.trim().to_int() else 0)}
+        />
+        <Field label="Needed by (optional)" name="needed_by" type="date"/>
+      </div>
+      <div><label>"Note to the lender (optional)" <textarea name="note"></textarea></label></div>
+      <button class="primary">"Send request"</button>
+    </form>
+    <aside class="card stack" aria-live="polite">
+      <h2>"Who will be asked"</h2>
+      if @journal is some(chosen) and @typed_volume is some(volume) {
+        <LinePreview journal_id={chosen.id} volume={volume}/>
+      } else {
+        <p class="muted">"Choose a journal and a volume to see which libraries hold it."</p>
+      }
+    </aside>
+  </div>
+}
+
+const max_suggestions = 30
+
+// A title that's typed in full comes first, so that Enter picks it and not a longer one.
+fn matching(listed: [ListedJournal], typed: Str) -> List<Text> {
+  found = listed.filter(it => text_search.contains("{it.title} {it.issn}", typed.trim()))
+  var titles = found.map(it => copy it.title)
+  titles.sort_by(title => (not text_search.equals_no_case(title, typed.trim()), title[..]))
+  titles.truncate(max_suggestions)
+  titles
+}
+
+view LinePreview(journal_id: Text, volume: Volume) {
+  live answer = Server.borrowing.prospects(journal_id, volume)
+
+  prospects = @answer else return
+
+  if prospects.already_asked is some(number) {
+    <p class="alert warning">
+      <span>
+        "You've already asked for this, in " <a href="/requests/{number}">"request {number}"</a> "."
+      </span>
+    </p>
+  }
+  if prospects.is_on_own_shelves {
+    <p class="alert">"Your own library lists this volume, so it may be on your shelves."</p>
+  }
+  if prospects.line.is_empty() {
+    <p class="alert danger">"No other library can lend volume {volume}."</p>
+  } else {
+    <ol class="line">
+      for i, candidate in prospects.line key i {
+        <li class.current={i == 0}>
+          <div>
+            <strong>{candidate.library}</strong>
+            <small class="muted">"Borrowed {candidate.borrowed}, lent {candidate.lent}"</small>
+          </div>
+          <span class="badge">{signed(candidate.borrowed - candidate.lent)}</span>
+        </li>
+      }
+    </ol>
+    <small class="muted">
+      "They're asked one at a time, starting with the one that has borrowed the most compared with what it has lent."
+    </small>
+  }
+}
