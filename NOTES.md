@@ -34,7 +34,7 @@ Who may see and do what
 - Two libraries can't share a name, and two journals can't share a title or an ISSN. Case and spacing make no difference.
 - A request is refused if no other lending library holds the volume, or if the borrower has already asked for that volume and not yet sent it back. A library may ask for a volume that it holds itself.
 - A library that has paused lending, or no longer holds the volume, is passed over when its turn comes. Pausing leaves it the offers that it already has.
-- A library that gains the volume later doesn't join a line. An unfilled request can be made again, and gets a new line.
+- A library that gains the volume later doesn't join a line. An unfilled request can be made again, and gets a new line. Until then, it stays on the borrower's desk for two weeks.
 - The borrower can cancel until someone accepts. The lender can withdraw until the volume arrives, and the request then goes to the next in line.
 - The lender sets the due date, and can change it until the volume is sent back. A loan is overdue from the day after. A date that has passed is refused, and "today" is in the server's time zone.
 - A request stays open after its needed-by date.

@@ -18,6 +18,9 @@ td small { display: block }
 .examples { display: grid; grid-template-columns: auto 1fr; gap: 0.4rem 1.25rem; align-content: start; padding: 1rem; border-radius: var(--radius); background: var(--muted); font-size: 0.9em }
 .examples dt { color: var(--foreground); font-weight: 600 }
 .examples dd { margin: 0; color: var(--muted-foreground) }
+.trays > .stack { gap: 2rem; align-content: start }
+.pair { display: grid; grid-template-columns: 1fr 2fr; gap: 1rem }
+.borrow { align-items: start }
 .form-dialog { width: 32rem }
 
 q { font-family: var(--font-heading); font-style: italic; overflow-wrap: anywhere }

@@ -1,7 +1,7 @@
 // Who may see and do what. Queries and mutations get their rows from these functions, and don't
 // test the user themselves.
 import calls
-import server/backend { User }
+import server/backend { Staff, User }
 import ../share/steps { Party, Stage, Step, outcome }
 import ./catalog { Holding, Journal, Library }
 import ./request { Request }
@@ -75,6 +75,26 @@ pub fn own_open_requests(db: State, librarian: Viewer) -> List<(Int, Request)> {
   borrowing = db.requests.all_with_key(it => it.open_borrowing, id).to_list()
   lending = db.requests.all_with_key(it => it.open_lending, id).to_list()
   (borrowing + lending).sorted_by(((number, _)) => number)
+}
+
+// The requests that the librarian's library has made, and that have changed since then.
+pub fn own_requests_changed_since(
+  db: State,
+  librarian: Viewer,
+  since: Moment,
+) -> List<(Int, Request)> {
+  id = librarian.library_id else return []
+  db.requests.all_by(it => it.changed).under(id).from((id, since)).to_list()
+}
+
+// Someone who has no library yet can still open their account, whose header shows this.
+pub fn own_offer_count(db: State, user: User) -> Int {
+  id = db.workplaces.get(user.id) else return 0
+  db.requests.count_by(it => it.offered, id)
+}
+
+pub fn all_open_requests(db: State, _coordinator: Staff) -> List<(Int, Request)> {
+  db.requests.all_by(it => it.open_borrowing).to_list()
 }
 
 pub fn request_to_advance(db: State, mover: Viewer, number: Int, step: Step) -> Request {

@@ -2,6 +2,7 @@
 import calls
 import server/backend { Password, Session, User }
 import ../share/joining { anyone_may_join }
+import ./access
 import ./account_mail
 import ./roles { Role }
 import ./state { database, State }
@@ -15,6 +16,8 @@ export query my_name(user: User, db: State) -> Text { name_of(db, user.id) }
 export query my_library(user: User, db: State) -> Text? {
   db.library(try db.workplaces.get(user.id)).name
 }
+
+export query offer_count(user: User, db: State) -> Int { access.own_offer_count(db, user) }
 
 export query is_staff(user: User) -> Bool { user.role >= Role.coordinator.rank() }
 export query is_admin(user: User) -> Bool { user.role >= Role.admin.rank() }

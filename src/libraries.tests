@@ -6,7 +6,7 @@ import ./main { play }
 
 test "a coordinator adds libraries, but not one name twice" with scenarios, test_tabs {
   play(() => {
-    tab = signed_in("admin").open_tab("/")
+    tab = signed_in("admin").open_tab("/libraries")
     for name in ["Birch", "Ash", " ash"] {
       tab.click("Add a library")
       tab.type("Name", name)
@@ -22,7 +22,7 @@ test "a coordinator adds libraries, but not one name twice" with scenarios, test
 test "a librarian edits their own library, and no other" with scenarios, test_tabs {
   play(() => {
     (ann, bo) = (librarian_at("Ash", "ann"), librarian_at("Birch", "bo"))
-    tab = ann.open_tab("/")
+    tab = ann.open_tab("/libraries")
     expect not tab.is_visible("Edit Birch") and not tab.is_visible("Add a library")
     tab.click("Edit Ash")
     tab.click("Taking new requests")

@@ -81,6 +81,7 @@ pub data RequestIndexes {
   offered: store.Index<Text>,
   open_borrowing: store.Index<Text>,
   open_lending: store.Index<Text>,
+  changed: store.Index<(Text, Moment)>,
   borrowed: store.Index<Text>,
   lent: store.Index<Text>,
 }
@@ -92,6 +93,7 @@ pub RequestIndexes is store.Indexes<Int, Request> {
     }
 
     for library_id in request.parties() { @party.add(library_id) }
+    if request.history.last() is some(latest) { @changed.add((request.ask.borrower_id, latest.at)) }
     if request.stage is :offered { @offered.add(request.lender_id()) }
     if request.stage.is_open() {
       @open_borrowing.add(request.ask.borrower_id)

@@ -4,6 +4,7 @@ import server/http
 import ./account
 import ./account_mail
 import ./borrowing
+import ./desk
 import ./holdings
 import ./journals
 import ./libraries
@@ -25,6 +26,7 @@ pub fn config() -> http.Config {
 pub fn add(edit router: backend.Router) {
   account.add_routes(edit router)
   borrowing.add_routes(edit router)
+  desk.add_routes(edit router)
   holdings.add_routes(edit router)
   journals.add_routes(edit router)
   libraries.add_routes(edit router)

@@ -23,7 +23,7 @@ test "only a coordinator can load the sample, and only once" with scenarios {
 test "the libraries are listed by balance, with what each has borrowed and lent"
     with scenarios, test_tabs {
   play(() => {
-    tab = with_sample().open_tab("/")
+    tab = with_sample().open_tab("/libraries")
     expect tab.texts(css("tbody strong")).map(name => Text(name.cut(' ').0))
       == ["Alder", "Brookfield", "Dunmore", "Estuary", "Fenwick", "Carrow"]
     expect tab.texts(css("tbody td:nth-child(2)")) == ["6", "2", "1", "1", "1", "0"]

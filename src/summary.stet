@@ -78,3 +78,12 @@ pub fn Summary.new(
     steps: Step.all.filter(step => viewer.step_refusal(request, step) is none),
   }
 }
+
+pub fn of_each(
+  db: State,
+  viewer: Viewer,
+  present: Present,
+  requests: [(Int, Request)],
+) -> List<Summary> {
+  requests.map(((number, request)) => Summary(db, viewer, present, number, request))
+}

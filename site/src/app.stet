@@ -5,6 +5,8 @@ import site
 import ./layout { Layout }
 import ./account_screen
 import ./borrow_screen
+import ./desk_screen
+import ./follow_up_screen
 import ./journal_screen
 import ./journals_screen
 import ./libraries_screen

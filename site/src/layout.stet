@@ -26,6 +26,7 @@ pub view VisitorLayout(children: view()) in Layout { <main class="flow narrow">c
 pub view Shell(children: view()) in Layout {
   live name = await Server.account.my_name()
   live library = await Server.account.my_library()
+  live offer_count = await Server.account.offer_count()
   live is_staff = await Server.account.is_staff()
 
   task live { await Server.follow_changes() }
@@ -34,9 +35,16 @@ pub view Shell(children: view()) in Layout {
     <header>
       <a class="brand" href="/"><Icon name={icons.library_big}/>"Borrowing Desk"</a>
       <nav>
+        <NavLink to="">
+          <Icon name={icons.inbox}/>"Desk"
+          if @offer_count > 0 {
+            <span class="badge warning" title="Offers to answer">"{@offer_count}"</span>
+          }
+        </NavLink>
         <NavLink to="journals"><Icon name={icons.book_open}/>"Journals"</NavLink>
-        <NavLink to=""><Icon name={icons.landmark}/>"Libraries"</NavLink>
+        <NavLink to="libraries"><Icon name={icons.landmark}/>"Libraries"</NavLink>
         if @is_staff {
+          <NavLink to="follow-up"><Icon name={icons.alarm_clock}/>"Follow up"</NavLink>
           <NavLink to="people"><Icon name={icons.users}/>"People"</NavLink>
         }
       </nav>

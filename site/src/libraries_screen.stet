@@ -7,7 +7,7 @@ import ../../src/libraries { ListedLibrary }
 import ./balance { BalanceBar }
 import ./layout { Field, FormButtons, FormDialog, Shell }
 
-view LibrariesScreen() at "/" in Shell {
+view LibrariesScreen() at "/libraries" in Shell {
   live is_staff = await Server.account.is_staff()
   live group = await Server.libraries.list()
   live columns = [

@@ -1,0 +1,29 @@
+// Where a coordinator finds the requests that have stalled.
+import ../../src/desk
+import ./layout { Shell }
+import ./tray { Tray }
+
+view FollowUpScreen() at "/follow-up" in Shell {
+  live open = await Server.desk.to_follow_up()
+
+  <title>"Follow up"</title>
+  <hgroup>
+    <h1>"Follow up"</h1><p>"What's waiting across the group, with the longest wait first."</p>
+  </hgroup>
+  <Tray
+    title="Unanswered for three days"
+    requests={@open.filter(it => it.is_slow)}
+    steps={[:skip]}
+    empty="Every library is answering promptly."
+  />
+  <Tray
+    title="Overdue loans"
+    requests={@open.filter(it => it.is_overdue)}
+    empty="Nothing is overdue."
+  />
+  <Tray
+    title="Recently offered"
+    requests={@open.filter(it => it.stage is :offered and not it.is_slow)}
+    steps={[:skip]}
+  />
+}

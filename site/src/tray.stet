@@ -1,0 +1,76 @@
+// A titled list of requests, each with the buttons for what usually comes next.
+import locale
+import widgets/relative_time { RelativeTime }
+import ../../share/steps { Step }
+import ../../src/requests { Summary }
+import ./request_parts { citation }
+import ./step_dialog { StepButtons }
+
+// With no `empty` text, a tray that has no requests isn't drawn.
+pub view Tray(title: Str, requests: [Summary], steps: [Step] = [], empty: Str = "") {
+  if requests.is_empty() and empty.is_empty() { return }
+
+  <section aria-label={title}>
+    <h2>{title}</h2>
+    if requests.is_empty() {
+      <p class="empty">{empty}</p>
+    } else {
+      <ul class="list">
+        for request in requests {
+          <li>
+            <Particulars request={request}/>
+            <span class="row tight">
+              <StepButtons request={request} steps={request.steps.filter(step => steps.has(step))}/>
+            </span>
+          </li>
+        }
+      </ul>
+    }
+  </section>
+}
+
+view Particulars(request: Summary) {
+  <div class="particulars">
+    <p>
+      <a class="work" href="/requests/{request.number}">{citation(request)}</a>
+      if request.is_overdue { <span class="badge danger">"Overdue"</span> }
+      if request.is_slow { <span class="badge warning">"No answer yet"</span> }
+    </p>
+    <small class="muted">
+      "{whereabouts(request)} · "
+      if request.due is some(day) and request.stage is not :sent_back {
+        "due {locale.date(day, :month_and_day)}"
+      } else {
+        <RelativeTime at={request.changed_at} is_past={true}/>
+      }
+      if request.needed_by is some(day) and request.stage is :offered {
+        " · needed by {locale.date(day, :month_and_day)}"
+      }
+    </small>
+    if request.is_lending and request.stage is :offered and not request.note.is_blank() {
+      <q>{request.note}</q>
+    }
+  </div>
+}
+
+fn whereabouts(request: Summary) -> Text {
+  lender = request.lender else return "No library could lend it"
+  if request.is_borrowing {
+    match request.stage {
+      :offered => "Offered to {lender}"
+      :sent_back => "Going back to {lender}"
+      else => "From {lender}"
+    }
+  } else if request.is_lending {
+    match request.stage {
+      :offered => "For {request.borrower}"
+      :accepted => "On its way to {request.borrower}"
+      :sent_back => "Coming back from {request.borrower}"
+      else => "With {request.borrower}"
+    }
+  } else if request.stage is :offered {
+    "Offered to {lender}, for {request.borrower}"
+  } else {
+    "Lent to {request.borrower} by {lender}"
+  }
+}

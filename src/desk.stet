@@ -1,0 +1,42 @@
+// What needs attention: at one library, and for a coordinator, across the group.
+import server/backend { Now, ServerZone, Staff, User }
+import ./access
+import ./access { Viewer }
+import ./request { Request }
+import ./routing
+import ./state { State }
+import ./summary { Present, Summary }
+
+pub data Desk { library: Text, borrowed: Int, lent: Int, requests: List<Summary> }
+
+// This is none for a coordinator who has no library.
+export query mine(user: User, db: State, now: Now, zone: ServerZone) -> Desk? {
+  viewer = access.viewer(db, user)
+  place = routing.place_of(db, try viewer.library_id)
+  listed = access.own_open_requests(db, viewer) + recently_unfilled(db, viewer, now)
+  Desk {
+    library: db.library(place.library_id).name,
+    borrowed: place.borrowed,
+    lent: place.lent,
+    requests: summary.of_each(db, viewer, Present(now, zone), listed),
+  }
+}
+
+const unfilled_stays_for = 24h * 14
+
+// An unfilled request stays on the desk for a while, unless it's made again, so that it's noticed.
+fn recently_unfilled(db: State, viewer: Viewer, now: Moment) -> List<(Int, Request)> {
+  recent = access.own_requests_changed_since(db, viewer, now - unfilled_stays_for)
+  recent.filter(((number, saved)) => {
+    saved.stage is :unfilled
+      and not recent.any(((later, again)) => later > number and again.ask.is_same_volume(saved.ask))
+  })
+}
+
+// Every unanswered offer and overdue loan, with the longest wait first.
+export query to_follow_up(staff: Staff, db: State, now: Now, zone: ServerZone) -> List<Summary> {
+  viewer = access.viewer(db, User.of_staff(staff))
+  summary.of_each(db, viewer, Present(now, zone), access.all_open_requests(db, staff))
+    .filter(open => open.stage is :offered or open.is_overdue)
+    .sorted_by(open => open.due?.start_of_day() else open.changed_at)
+}

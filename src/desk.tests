@@ -1,0 +1,105 @@
+import test_tabs { BrowserTab, css }
+import server/scenarios { wait }
+import ./account { signed_in }
+import ./helpers { Group }
+import ./main { play }
+
+with scenarios, test_tabs
+
+fn tray(tab: BrowserTab, title: Str, part: Str = "a") -> List<Text> {
+  tab.texts(css("section[aria-label='{title}'] {part}"))
+}
+
+// The waits let each page catch up with what the other has done.
+fn confirm(tab: BrowserTab, step: Str) {
+  wait(5s)
+  tab.click("{step}: request 1")
+  tab.click(step)
+  wait(5s)
+}
+
+test "the sample desk has each request in its tray" {
+  play(() => {
+    tab = signed_in("admin").open_tab("/")
+    tab.click("Load sample data")
+    expect tab.texts(css(".stats dd")) == ["2", "6", "2", "+4"]
+      and tab.texts(css("nav .badge")) == ["2"]
+    expect tray(tab, "Your turn to answer") == ["Journal of Ecology, vol. 57", "Speculum, vol. 48"]
+    expect tray(tab, "On the way to you") == ["The Auk, vol. 75", "Music & Letters, vol. 22"]
+    expect tray(tab, "To send back", "small") == ["From Fenwick Seminary · due Feb 22"]
+    expect tray(tab, "Waiting on others", "small")
+      == ["Offered to Brookfield Public Library · 2 days ago"]
+    expect tray(tab, "Lent out", "small") == ["With Brookfield Public Library · due Mar 18"]
+
+    tab.click("Follow up")
+    expect tray(tab, "Unanswered for three days")
+      == ["Antiquity, vol. 11", "Journal of Ecology, vol. 57"]
+    expect tray(tab, "Overdue loans") == ["Mind, vol. 14"]
+    expect tray(tab, "Recently offered") == ["The Library Quarterly, vol. 31", "Speculum, vol. 48"]
+  })
+}
+
+test "two libraries see a loan through from their desks" {
+  play(() => {
+    group = Group()
+    (ann, bo) = (group.ann.open_tab("/"), group.bo.open_tab("/"))
+    expect bo.is_visible("Nobody is waiting on you.")
+    _ = group.ask_for(5)
+    confirm(bo, "Accept")
+    expect tray(ann, "On the way to you", "small") == ["From Birch · due Mar 29"]
+    confirm(ann, "Mark received")
+    confirm(ann, "Mark sent back")
+    confirm(bo, "Check in")
+    expect ann.texts(css(".stats dd")) == ["0", "1", "0", "+1"] and ann.count(css("main li")) == 0
+    expect bo.texts(css(".stats dd")) == ["0", "0", "1", "−1"] and bo.count(css("main li")) == 0
+
+    // Birch has done its share, so Cedar is asked first next time.
+    expect group.summary(group.ask_for(5)).lender == "Cedar"
+  })
+}
+
+test "an offer is flagged after three days, and the coordinator skips it" {
+  play(() => {
+    group = Group()
+    _ = group.ask_for(5)
+    wait(71h)
+    expect not group.summary(1).is_slow
+    wait(1h)
+    tab = group.coordinator.open_tab("/follow-up")
+    expect tray(tab, "Unanswered for three days", "small")
+      == ["Offered to Birch, for Ash · 3 days ago"]
+    confirm(tab, "Skip")
+    expect tray(tab, "Recently offered", "small")[0].starts_with("Offered to Cedar, for Ash")
+    expect group.ann.send(Server.desk.to_follow_up()) fails e and e.kind is :forbidden
+  })
+}
+
+test "a loan is overdue from the day after it's due, until it's renewed or sent back" {
+  play(() => {
+    group = Group()
+    group.bo.send(group.step(group.ask_for(5), :accept, due: "2027-03-01"))
+    group.ann.send(group.step(1, :receive))
+    wait(14h)
+    expect not group.summary(1).is_overdue
+    wait(1h)
+    expect group.summary(1).is_overdue
+    if each(true, false) {
+      group.bo.send(group.step(1, :renew))
+    } else {
+      group.ann.send(group.step(1, :send_back))
+    }
+
+    expect not group.summary(1).is_overdue
+  })
+}
+
+test "an unfilled request stays on the desk for two weeks, or until it's made again" {
+  play(() => {
+    group = Group()
+    for _ in 0..2 { group.cy.send(group.step(group.ask_for(20), :decline)) }
+    wait(24h * 13)
+    expect group.ann.send(Server.desk.mine())?.requests.map(it => it.number) == some([2])
+    wait(25h)
+    expect group.ann.send(Server.desk.mine())?.requests.size == 0
+  })
+}
