@@ -67,6 +67,11 @@ pub fn request(db: State, reader: Viewer, number: Int) -> Request {
   fail calls.not_found("There's no such request, or it hasn't come to your library.")
 }
 
+pub fn requests(db: State, reader: Viewer) -> List<(Int, Request)> {
+  if reader.is_coordinator { return db.requests.all().to_list() }
+  db.requests.all_with_key(it => it.party, reader.own_library()).to_list()
+}
+
 fn Viewer.is_party_to(self, saved: Request) -> Bool { saved.parties().any(id => @works_at(id)) }
 
 // What the librarian's library is borrowing, lending or being asked for, oldest first.

@@ -1,4 +1,7 @@
 // Reading requests.
+import text_search
+import extra/data_table { Query, ServerPage }
+import extra/text_order
 import server/backend { Now, ServerZone, User }
 import ./access
 import ./history
@@ -30,5 +33,42 @@ export query one(user: User, db: State, now: Now, zone: ServerZone, number: Int)
     lender_address: db.library(request.lender_id()).address,
     line: history.turns(db, request),
     history: history.events(db, request),
+  }
+}
+
+export query list(
+  user: User,
+  db: State,
+  now: Now,
+  zone: ServerZone,
+  query: Query,
+) -> ServerPage<Summary> {
+  viewer = access.viewer(db, user)
+  (words, stages) = (query.search_words(), query.filter_values("stage"))
+  var found = summary.of_each(db, viewer, Present(now, zone), access.requests(db, viewer))
+  found.retain(row => (stages.is_empty() or stages.has(row.stage.name)) and has_words(row, words))
+
+  order = query.order("-number")
+  sort_by_field(edit found, order.field)
+  if order.is_descending { found.reverse() }
+  query.page_of(found)
+}
+
+fn has_words(row: Summary, words: [Text]) -> Bool {
+  if words.is_empty() { return true }
+  text = text_search.fold(
+    "{row.number} {row.journal}, vol. {row.volume} {row.borrower} {row.lender else ""}"
+  )
+  words.all(word => text.contains(word))
+}
+
+fn sort_by_field(edit rows: List<Summary>, field: Str) {
+  match field {
+    "journal" => text_order.sort_by(edit rows, row => "{row.journal} {row.volume}")
+    "borrower" => text_order.sort_by(edit rows, row => row.borrower)
+    "lender" => text_order.sort_by(edit rows, row => row.lender else "")
+    "stage" => rows.sort_by(row => Int(row.stage))
+    "changed_at" => rows.sort_by(row => row.changed_at)
+    else => rows.sort_by(row => row.number)
   }
 }

@@ -80,3 +80,29 @@ test "a coordinator who meant to skip one library doesn't skip the next" {
     expect tab.has_text(css("dialog"), "has moved on") and group.summary(1).lender == "Cedar"
   })
 }
+
+test "a library lists what it has asked for or been offered, and a coordinator lists everything" {
+  play(() => {
+    group = Group()
+    expect group.bo.open_tab("/requests").is_visible("There are no requests yet.")
+    for volume in [5, 20, 6] { _ = group.ask_for(volume) }
+    group.bo.send(group.step(3, :decline))
+    listed = [group.ann, group.bo, group.cy, group.coordinator].map(person => {
+      person.send(Server.requests.list(Query {})).rows.map(row => "{row.number}").join(" ")
+    })
+
+    expect listed == ["3 2 1", "3 1", "3 2", "3 2 1"]
+  })
+}
+
+test "requests can be searched, filtered, sorted and paged" {
+  play(() => {
+    tab = with_sample().open_tab("/requests?search=MIND+fenwick")
+    expect tab.texts(css("tbody td"))
+      == ["Mind, vol. 14", "Alder College", "Fenwick Seminary", "Overdue", "Jan 26, 2027", "8"]
+    tab.visit("/requests?filter=stage:offered&sort=journal")
+    expect tab.texts(css("tbody td:last-child")) == ["12", "13", "16", "15"]
+    tab.visit("/requests?page=2&page_size=10")
+    expect tab.texts(css("tbody td:last-child")) == ["6", "5", "4", "3", "2", "1"]
+  })
+}

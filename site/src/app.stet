@@ -12,6 +12,7 @@ import ./journals_screen
 import ./libraries_screen
 import ./people_screen
 import ./request_screen
+import ./requests_screen
 import ./reset_screens
 import ./sign_in { SignInForm }
 

@@ -41,6 +41,7 @@ pub view Shell(children: view()) in Layout {
             <span class="badge warning" title="Offers to answer">"{@offer_count}"</span>
           }
         </NavLink>
+        <NavLink to="requests"><Icon name={icons.arrow_left_right}/>"Requests"</NavLink>
         <NavLink to="journals"><Icon name={icons.book_open}/>"Journals"</NavLink>
         <NavLink to="libraries"><Icon name={icons.landmark}/>"Libraries"</NavLink>
         if @is_staff {
