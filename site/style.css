@@ -6,6 +6,9 @@
 :root {
   --font-heading: "Iowan Old Style", Charter, "Bitstream Charter", "Palatino Linotype", Georgia, serif;
   --radius: 0.4rem;
+  --own-cloth: #9c4a35;
+  --their-cloth: #47698c;
+  --gilt-bands: linear-gradient(transparent 16%, #f3dfa880 0 21%, transparent 0 79%, #f3dfa880 0 84%, transparent 0);
 }
 
 .brand { font-family: var(--font-heading); font-size: 1.15rem }
@@ -18,9 +21,11 @@ td small { display: block }
 .examples { display: grid; grid-template-columns: auto 1fr; gap: 0.4rem 1.25rem; align-content: start; padding: 1rem; border-radius: var(--radius); background: var(--muted); font-size: 0.9em }
 .examples dt { color: var(--foreground); font-weight: 600 }
 .examples dd { margin: 0; color: var(--muted-foreground) }
-.trays > .stack { gap: 2rem; align-content: start }
+.trays { display: flex; flex-wrap: wrap; gap: 2rem; margin-top: 1.5rem }
+.trays > .stack { flex: 2 1 18rem; gap: 2rem; align-content: start }
+.trays > :first-child { flex: 3 1 28rem }
 .pair { display: grid; grid-template-columns: 1fr 2fr; gap: 1rem }
-.borrow { align-items: start }
+.borrow { --gap: 2.5rem; align-items: start }
 .form-dialog { width: 32rem }
 
 q { font-family: var(--font-heading); font-style: italic; overflow-wrap: anywhere }
@@ -32,6 +37,8 @@ q { font-family: var(--font-heading); font-style: italic; overflow-wrap: anywher
 .line .current::before { background: var(--primary); color: var(--primary-foreground) }
 .line div { display: grid; flex: 1 }
 
+.welcome { display: grid; justify-items: center; gap: 0.6rem; max-width: 24rem; margin: 12vh auto 1.5rem; text-align: center }
+.welcome svg { width: 3rem; height: 3rem; color: var(--primary-text) }
 .sign-in { width: 100%; max-width: 24rem; margin-inline: auto }
 .signed-out { visibility: hidden }
 .sign-in-again { width: 26rem; border: 0; background: none; box-shadow: none }

@@ -1,6 +1,7 @@
 // The page. Each screen is a view with an address. To add one, write it in a file of its own and
 // import that file here.
 import calls { CallError }
+import icons { Icon }
 import site
 import ./layout { Layout }
 import ./account_screen
@@ -24,7 +25,16 @@ const config = site.Config {}
 view ErrorPage(error: CallError) at else in Layout {
   // If a session has just ended, the layout is already offering a sign-in.
   if error.kind is :signed_out and not Server.session_ended {
-    <SignInForm/>
+    <main class="flow narrow">
+      <div class="welcome">
+        <Icon name={icons.library_big}/>
+        <h1>"Borrowing Desk"</h1>
+        <p class="muted">
+          "Borrow journal volumes from the libraries in your group. To get an account, ask your coordinator."
+        </p>
+      </div>
+      <SignInForm/>
+    </main>
   } else {
     <main class="flow narrow">
       <h1>{error.message}</h1>

@@ -30,8 +30,8 @@ view LibraryDesk(own: Desk) {
     <div><dt>"Lent in all"</dt><dd>"{own.lent}"</dd></div>
     <div><dt>"Balance"</dt><dd>{signed(own.borrowed - own.lent)}</dd></div>
   </dl>
-  <div class="columns trays">
-    <div class="stack wide">
+  <div class="trays">
+    <div class="stack">
       <Tray
         title="Your turn to answer"
         requests={@offers}

@@ -8,7 +8,7 @@
 .facts dd { margin: 0; font-weight: 500; overflow-wrap: anywhere }
 .facts .note { flex-basis: 100% }
 
-.history { padding: 0; list-style: none }
+.history { padding: 0.9rem 0 0; list-style: none }
 .history li { position: relative; margin: 0 0 0 0.3rem; padding: 0 0 1rem 1.2rem; border-left: 2px solid var(--border) }
 .history li:last-child { border-color: transparent }
 .history li::before { position: absolute; top: 0; left: calc(-0.3rem - 1px); width: 0.6rem; height: 0.6rem; border-radius: 50%; background: var(--input); content: "" }

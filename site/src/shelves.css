@@ -1,6 +1,6 @@
 .shelves { display: grid; gap: 0.9rem; margin: 0; padding: 0; list-style: none }
-li { display: grid; grid-template-columns: 16rem 1fr; gap: 0.25rem 1rem; align-items: end; --cloth: #6487a8 }
-li.mine { --cloth: #a8573f }
+li { display: grid; grid-template-columns: 16rem 1fr; gap: 0.25rem 1rem; align-items: end; --cloth: var(--their-cloth) }
+li.mine { --cloth: var(--own-cloth) }
 small { display: block }
 .shelf { position: relative; height: 2.4rem; border-bottom: 3px solid var(--border) }
 
@@ -12,7 +12,7 @@ small { display: block }
   background-color: var(--cloth);
   background-image:
     linear-gradient(to left, var(--background) min(1.5px, 20%), transparent 0),
-    linear-gradient(transparent 18%, #f3dfa880 0 24%, transparent 0 76%, #f3dfa880 0 82%, transparent 0);
+    var(--gilt-bands);
 }
 .open-ended { mask-image: linear-gradient(to left, transparent, black 2.5rem) }
 

@@ -15,9 +15,12 @@ pub view Tray(title: Str, requests: [Summary], steps: [Step] = [], empty: Str = 
     if requests.is_empty() {
       <p class="empty">{empty}</p>
     } else {
-      <ul class="list">
+      <ul>
         for request in requests {
           <li>
+            <span class="spine" class.mine={request.is_lending} aria-hidden="true">
+              "{request.volume}"
+            </span>
             <Particulars request={request}/>
             <span class="row tight">
               <StepButtons request={request} steps={request.steps.filter(step => steps.has(step))}/>
