@@ -2,6 +2,7 @@
 // test the user themselves.
 import calls
 import server/backend { Staff, User }
+import server/private_rows
 import ../share/steps { Party, Stage, Step, outcome }
 import ./catalog { Holding, Journal, Library }
 import ./request { Request }
@@ -58,18 +59,33 @@ pub fn own_holding(db: State, librarian: Viewer, journal_id: Str) -> Holding? {
 // ## Requests
 
 // A library that's still waiting its turn is told no more than a stranger would be.
-pub fn request(db: State, reader: Viewer, number: Int) -> Request {
-  if db.requests.get(number) is some(saved)
-      and (reader.is_coordinator or reader.is_party_to(saved)) {
+pub fn request(db: State, asker: Viewer, number: Int) -> Request {
+  if db.requests.get(number) is some(saved) and (asker.is_coordinator or asker.is_party_to(saved)) {
     return saved
   }
 
   fail calls.not_found("There's no such request, or it hasn't come to your library.")
 }
 
-pub fn requests(db: State, reader: Viewer) -> List<(Int, Request)> {
-  if reader.is_coordinator { return db.requests.all().to_list() }
-  db.requests.all_with_key(it => it.party, reader.own_library()).to_list()
+pub fn own_request(db: State, librarian: Viewer, number: Int) -> Request {
+  saved = request(db, librarian, number)
+  if librarian.works_at(saved.ask.borrower_id) { return saved }
+  fail calls.forbidden(wrong_party(:borrower, had_a_turn: false))
+}
+
+// This is the only way to a reader's name, as main.stet claims.
+pub fn reader_name(db: State, librarian: Viewer, number: Int) -> Text? {
+  claim if result is not none {
+    db.readers.row(number) is some(stored) and librarian.library_id == stored.owner
+  }
+
+  name = try db.readers.get(number)
+  Text(try name.read(private_rows.read_as(try librarian.library_id)))
+}
+
+pub fn requests(db: State, asker: Viewer) -> List<(Int, Request)> {
+  if asker.is_coordinator { return db.requests.all().to_list() }
+  db.requests.all_with_key(it => it.party, asker.own_library()).to_list()
 }
 
 fn Viewer.is_party_to(self, saved: Request) -> Bool { saved.parties().any(id => @works_at(id)) }

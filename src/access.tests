@@ -108,7 +108,13 @@ fn borrow_from_a_neighbor(user: TestClient, name: Str) {
     user.send(Server.journals.add(JournalDetails { title: public_name(name, "studies") }))
   set_holdings(user, journal_id, "1")
   set_holdings(librarian_at(public_name(name, "annex"), "lender-{name}"), journal_id, "1-")
-  _ = user.send(Server.borrowing.place(Wanted { journal_id, volume: 2, note: "for {name}" }))
+  _ = user.send(Server.borrowing.place(Wanted {
+    journal_id,
+    volume: 2,
+    note: "for {name}",
+    reader: "Dr {name}",
+  }))
+
   number = user.send(Server.borrowing.place(Wanted { journal_id, volume: 3 }))
   version = user.send(Server.requests.one(number)).summary.version
   user.send(Server.progress.take_step(Seen.of(version), :cancel, "", none))

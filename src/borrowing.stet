@@ -5,6 +5,7 @@ import server/backend { Now, ServerZone, User }
 import ../share/volumes { Volume }
 import ./access
 import ./access { Viewer }
+import ./readers
 import ./request
 import ./request { Ask }
 import ./routing
@@ -12,6 +13,7 @@ import ./state { State }
 import ./summary { Present }
 
 pub type Remark = request.Remark
+pub type ReaderName = request.ReaderName
 
 pub data Candidate { library: Text, borrowed: Int, lent: Int }
 pub data Prospects { line: List<Candidate>, is_on_own_shelves: Bool, already_asked: Int? }
@@ -36,6 +38,7 @@ pub data Wanted {
   volume: Volume,
   needed_by: time.Date? = none,
   note: Remark = "",
+  reader: ReaderName = "",
 }
 
 // Returns the new request's number.
@@ -47,7 +50,7 @@ export mutation place(
   wanted: Wanted,
 ) -> Int {
   viewer = access.viewer(db, user)
-  Wanted { journal_id, volume, needed_by, note } = wanted
+  Wanted { journal_id, volume, needed_by, note, reader } = wanted
   ask = Ask { borrower_id: viewer.own_library(), journal_id, volume, needed_by, note }
   title = copy access.journal(db, viewer, journal_id).title
 
@@ -61,7 +64,9 @@ export mutation place(
 
   made = routing.start(db, ask, user.id, now)
     else fail calls.invalid("No other library can lend volume {volume} of {title}.")
-  db.add_request(made)
+  number = db.add_request(made)
+  readers.remember(edit db, number, ask.borrower_id, reader)
+  number
 }
 
 // Finds the library's request for the same volume, if it's still waiting for it or has it now.

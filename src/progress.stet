@@ -4,6 +4,7 @@ import time
 import server/backend { Now, ServerZone, User }
 import ../share/steps { Step }
 import ./access
+import ./readers
 import ./request { Remark }
 import ./routing
 import ./routing { Move }
@@ -29,6 +30,7 @@ export mutation take_step(
   if step.sets_due_date() { check_due_date(due, Present(now, zone).today) }
 
   routing.advance(db, edit request, Move { step, at: now, person_id: user.id, remark, due })
+  readers.forget_if_done(edit db, number, request)
   db.requests.put(number, request)
 }
 

@@ -5,6 +5,7 @@ import ../share/steps { Stage, Step }
 import ../share/volumes { Volume }
 
 pub type Remark = Text where it.char_count() <= 500, "Keep the note to 500 characters."
+pub type ReaderName = Text where it.char_count() <= 100, "Keep the name to 100 characters."
 
 // What a library has asked for.
 pub data Ask {

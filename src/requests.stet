@@ -56,9 +56,8 @@ export query list(
 
 fn has_words(row: Summary, words: [Text]) -> Bool {
   if words.is_empty() { return true }
-  text = text_search.fold(
-    "{row.number} {row.journal}, vol. {row.volume} {row.borrower} {row.lender else ""}"
-  )
+  names = "{row.borrower} {row.lender else ""} {row.reader else ""}"
+  text = text_search.fold("{row.number} {row.journal}, vol. {row.volume} {names}")
   words.all(word => text.contains(word))
 }
 

@@ -10,6 +10,7 @@ import ./journals
 import ./libraries
 import ./people
 import ./progress
+import ./readers
 import ./requests
 import ./reset
 import ./sample
@@ -32,6 +33,7 @@ pub fn add(edit router: backend.Router) {
   libraries.add_routes(edit router)
   people.add_routes(edit router)
   progress.add_routes(edit router)
+  readers.add_routes(edit router)
   requests.add_routes(edit router)
   reset.add_routes(edit router)
   sample.add_routes(edit router)

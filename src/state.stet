@@ -1,10 +1,11 @@
 // What the server saves, and the rules that it follows. Rows are held in memory, and each change is
 // synced to a log on disk before the reply is sent.
 import server/members
+import server/private_rows { Private }
 import server/saved_state
 import server/store
 import ./catalog { Holding, Journal, JournalIndexes, Library, LibraryIndexes }
-import ./request { Ask, Request, RequestIndexes }
+import ./request { Ask, ReaderName, Request, RequestIndexes }
 import ./request_rules
 import ./roles { Role }
 
@@ -23,6 +24,8 @@ pub type State {
   pub holdings: store.Table<(Text, Text), Holding> = store.Table(),
   // By the number that people know a request by.
   pub requests: store.Table<Int, Request, store.InMemory, RequestIndexes> = store.Table(),
+  // By the request's number. Each is owned by the borrowing library.
+  pub readers: store.Table<Int, Private<ReaderName>> = store.Table(),
 }
 
 pub State is store.Tables
@@ -76,7 +79,7 @@ pub State is saved_state.Stored {
   // This runs after every change, whichever mutation, job or sign-up made it. If a rule is broken,
   // nothing is saved. `stet prove` shows that no mutation breaks one that has a `proved require`.
   fn rules(before: State, after: State, edit tx: saved_state.Tx) {
-    State { names, libraries, workplaces, journals, holdings, requests } = after
+    State { names, libraries, workplaces, journals, holdings, requests, readers } = after
     is_coordinator = tx.role >= Role.coordinator.rank()
     workplace = before.workplaces.get(tx.user_id)
     may_load_sample = is_coordinator and before.is_empty()
@@ -139,6 +142,12 @@ pub State is saved_state.Stored {
       }),
     )
     proved require kept_steps
+
+    kept_readers = tx.keeps_rule(
+      "a reader's name belongs to the library that gave it",
+      readers.all_new_values(before.readers, name => name.owner, owner => workplace == owner),
+    )
+    proved require kept_readers
   }
 
   fn invariants(before: State, after: State, edit checks: saved_state.Checks) {

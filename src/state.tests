@@ -143,3 +143,9 @@ test "a turn is only ended by its library, or by a coordinator while there's no 
   expect who_may(ashs_request(each(:received, :unfilled, :canceled)), passed_on).is_empty()
   expect who_may(ashs_request(:offered), ashs_request(:accepted, turn: 1)).is_empty()
 }
+
+test "a reader's name belongs to the library that gave it" {
+  name: ReaderName = "Okafor"
+  expect is_allowed("ann", db => db.readers.put(1, Private("ash", name)))
+  expect not is_allowed("ann", db => db.readers.put(1, Private("birch", name)))
+}

@@ -33,6 +33,7 @@ pub data Summary {
   volume: Int,
   borrower: Text,
   lender: Text?,
+  reader: Text?,
   note: Text,
   needed_by: time.Date?,
   stage: Stage,
@@ -64,6 +65,7 @@ pub fn Summary.new(
     volume: ask.volume,
     borrower: db.library(ask.borrower_id).name,
     lender: if has_lender { db.library(request.lender_id()).name } else { none },
+    reader: access.reader_name(db, viewer, number),
     note: ask.note,
     needed_by: ask.needed_by,
     stage: request.stage,

@@ -6,7 +6,7 @@ import time
 import widgets/combobox { Combobox }
 import ../../share/volumes { Volume }
 import ../../src/account
-import ../../src/borrowing { Remark, Wanted }
+import ../../src/borrowing { ReaderName, Remark, Wanted }
 import ../../src/journals { ListedJournal }
 import ./balance { signed }
 import ./layout { Field, Shell }
@@ -38,11 +38,11 @@ view BorrowForm(listed: [ListedJournal], first_title: Text, first_volume: Volume
   live journal =
     listed.first_where(it => text_search.equals_no_case(it.title.trim(), @title.trim()))
 
-  action send(volume: Volume, needed_by: time.Date?, note: Remark) {
+  action send(volume: Volume, needed_by: time.Date?, note: Remark, reader: ReaderName) {
     skip if running
 
     journal_id = @journal?.id else fail calls.invalid("Choose a journal from the list.")
-    number = await Server.borrowing.place(Wanted { journal_id, volume, needed_by, note })
+    number = await Server.borrowing.place(Wanted { journal_id, volume, needed_by, note, reader })
     router.push("/requests/{number}")
   }
 
@@ -75,6 +75,12 @@ view BorrowForm(listed: [ListedJournal], first_title: Text, first_volume: Volume
         />
         <Field label="Needed by (optional)" name="needed_by" type="date"/>
       </div>
+      <Field
+        label="Reader (optional, and only your library sees it)"
+        name="reader"
+        autocomplete="off"
+        data-never-store=""
+      />
       <div><label>"Note to the lender (optional)" <textarea name="note"></textarea></label></div>
       <button class="primary">"Send request"</button>
     </form>

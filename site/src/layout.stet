@@ -67,6 +67,7 @@ pub view Shell(children: view()) in Layout {
     <main class="flow">children()</main>
   </div>
   <StepDialog/>
+  <dialog.ConfirmDialog/>
   <toasts.ToastList/>
 }
 

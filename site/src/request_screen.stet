@@ -1,7 +1,9 @@
 // One request: where it stands, its line of libraries, and its history.
 import icons { Icon }
 import locale
+import widgets/dialog
 import ../../share/steps { Stage }
+import ../../src/readers
 import ../../src/requests { Event, FullRequest, Turn, TurnResult }
 import ./balance { signed }
 import ./layout { Shell }
@@ -79,10 +81,34 @@ view Facts(full: FullRequest) {
     <div>
       <dt>"Journal"</dt><dd><a href="/journals/{full.journal_id}">{@request.journal}</a></dd>
     </div>
+    if @request.reader is some(name) { <Reader number={@request.number} name={name}/> }
     if not @request.note.is_blank() {
       <div class="note"><dt>"Note"</dt><dd>{@request.note}</dd></div>
     }
   </dl>
+}
+
+view Reader(number: Int, name: Str) {
+  <div>
+    <dt>"Reader (only your library sees this)"</dt>
+    <dd>
+      "{name} "
+      <button
+        class="link"
+        on.click={
+          if await dialog.confirm(
+            "Erase {name} from this request?",
+            accept: "Erase the name",
+            is_destructive: true,
+          ) {
+            await Server.readers.erase(number)
+          }
+        }
+      >
+        "Erase"
+      </button>
+    </dd>
+  </div>
 }
 
 view Line(turns: [Turn]) {

@@ -48,6 +48,7 @@ view StepForm(step: Step, request: Summary, on.close) {
     <form
       key="{request.number} {step.name}"
       on.submit={
+        // allow(unchecked-edit): `request` is the copy in `chosen`, which no refresh changes.
         await Server.progress.take_step(Seen.of(request.version), step, form)
         toasts.show("Request {request.number} is updated.", kind: :success)
         on.close()
@@ -59,6 +60,8 @@ view StepForm(step: Step, request: Summary, on.close) {
       </div>
       if step.sets_due_date() {
         <Field label="Due back by" name="due" type="date" value="{@suggested_due}" required/>
+      } else {
+        <input type="hidden" name="due"/>
       }
       <Field label="Note (optional)" name="remark" autocomplete="off"/>
       <footer>

@@ -50,6 +50,7 @@ view Particulars(request: Summary) {
         " · needed by {locale.date(day, :month_and_day)}"
       }
     </small>
+    if request.reader is some(name) { <small>"For {name}"</small> }
     if request.is_lending and request.stage is :offered and not request.note.is_blank() {
       <q>{request.note}</q>
     }
