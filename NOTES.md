@@ -40,3 +40,4 @@ Who may see and do what
 - A request stays open after its needed-by date.
 - A library that has had its turn can still read the request and all of its history.
 - A reader's name is erased when the request is completed or canceled. The borrower can erase it at any time.
+- A library's people are emailed when it's offered a request or skipped. The borrower's hear of an acceptance, a withdrawal, a new due date or the end of the line, and the lender's of a cancellation, a return or a loss. Each person can turn that off. No email names a reader.

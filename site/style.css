@@ -26,6 +26,7 @@ td small { display: block }
 .trays > :first-child { flex: 3 1 28rem }
 .pair { display: grid; grid-template-columns: 1fr 2fr; gap: 1rem }
 .borrow { --gap: 2.5rem; align-items: start }
+.password { max-width: 28rem }
 .form-dialog { width: 32rem }
 
 q { font-family: var(--font-heading); font-style: italic; overflow-wrap: anywhere }

@@ -71,7 +71,8 @@ const only_for_admins = """
   """
 
 const only_for_the_group = """
-  /_calls/* except /_calls/account/* /_calls/reset/* /_calls/session /_calls/sign_out
+  /_calls/* except /_calls/account/* /_calls/notices/* /_calls/reset/*
+  /_calls/session /_calls/sign_out
   """
 
 // This is called for each of two users, on one server. If the test can't make an export work, it

@@ -8,6 +8,7 @@ import ./desk
 import ./holdings
 import ./journals
 import ./libraries
+import ./notices
 import ./people
 import ./progress
 import ./readers
@@ -31,6 +32,7 @@ pub fn add(edit router: backend.Router) {
   holdings.add_routes(edit router)
   journals.add_routes(edit router)
   libraries.add_routes(edit router)
+  notices.add_routes(edit router)
   people.add_routes(edit router)
   progress.add_routes(edit router)
   readers.add_routes(edit router)
@@ -40,6 +42,7 @@ pub fn add(edit router: backend.Router) {
   backend.add_sign_out(edit router, database)
   router.background(() => account_mail.send_codes(database))
   router.background(() => account_mail.send_links(database))
+  router.background(() => notices.send_queued())
 }
 
 // Says who sent each request.

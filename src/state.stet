@@ -5,6 +5,7 @@ import server/private_rows { Private }
 import server/saved_state
 import server/store
 import ./catalog { Holding, Journal, JournalIndexes, Library, LibraryIndexes }
+import ./notices
 import ./request { Ask, ReaderName, Request, RequestIndexes }
 import ./request_rules
 import ./roles { Role }
@@ -16,6 +17,8 @@ pub type UserName = Text
 pub type State {
   // By user id. Show these to others, and not email addresses.
   pub names: store.Table<Text, UserName> = store.Table(),
+  // Whether each person wants notices by email, if they've said.
+  pub mail_choices: store.Table<Text, Bool> = store.Table(),
   pub libraries: store.Table<Text, Library, store.InMemory, LibraryIndexes> = store.Table(),
   // The id of the library that each person works at, by user id.
   pub workplaces: store.Table<Text, Text> = store.Table(),
@@ -42,6 +45,12 @@ pub fn State.journal(self, id: Str) -> Journal {
 pub fn State.is_empty(self) -> Bool {
   @libraries.size() == 0 and @journals.size() == 0 and @requests.size() == 0
 }
+
+pub fn State.people_at(self, library_id: Str) -> List<Text> {
+  @workplaces.all().keys().filter(id => @workplaces.get(id) == library_id)
+}
+
+pub fn State.wants_mail(self, person_id: Str) -> Bool { @mail_choices.get(person_id) else true }
 
 pub fn State.is_lending(self, library_id: Str) -> Bool {
   @libraries.get(library_id)?.is_lending == true
@@ -76,16 +85,24 @@ pub State is saved_state.Stored {
   keeps_jobs = true
   staff_role = Role.coordinator.rank()  // The lowest rank for an export that takes `Staff`.
 
+  fn add_to_change(before: State, edit after: State, edit tx: saved_state.Tx) {
+    notices.queue_for_change(before, after, edit tx)
+  }
+
   // This runs after every change, whichever mutation, job or sign-up made it. If a rule is broken,
   // nothing is saved. `stet prove` shows that no mutation breaks one that has a `proved require`.
   fn rules(before: State, after: State, edit tx: saved_state.Tx) {
-    State { names, libraries, workplaces, journals, holdings, requests, readers } = after
+    State { names, mail_choices, libraries, workplaces, journals, holdings, requests, readers } =
+      after
     is_coordinator = tx.role >= Role.coordinator.rank()
     workplace = before.workplaces.get(tx.user_id)
     may_load_sample = is_coordinator and before.is_empty()
 
     only_own_name = names.all_changes(before.names, (id, _, _) => id == tx.user_id)
     tx.guard_rule("only a coordinator can set someone else's name", is_coordinator or only_own_name)
+
+    only_own_choice = mail_choices.all_changes(before.mail_choices, (id, _, _) => id == tx.user_id)
+    tx.guard_rule("nobody can turn off someone else's email", only_own_choice)
 
     kept_workplaces = tx.keeps_rule(
       "only a coordinator can say where someone works",

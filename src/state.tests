@@ -54,6 +54,11 @@ test "only a coordinator can set someone else's name" {
   expect is_allowed("bo", coordinator, current => current.names.put("ann", "Ann"))
 }
 
+test "nobody can turn off someone else's email" {
+  expect is_allowed("ann", db => db.mail_choices.put("ann", false))
+  expect not is_allowed("bo", coordinator, db => db.mail_choices.put("ann", false))
+}
+
 test "only a coordinator can say where someone works" {
   expect is_allowed("ann", coordinator, db => db.workplaces.put("bo", "ash"))
   expect not is_allowed("bo", db => db.workplaces.put("bo", "ash"))

@@ -1,0 +1,50 @@
+import test_tabs
+import server/scenarios { Checkpoint, checkpoint, last_as_reply, wait }
+import ./helpers { Group, set_holdings }
+import ./main { play }
+
+with scenarios
+
+// Returns who was mailed because of `act`, and the first line of each one's mail.
+fn mail_after(act: fn()) -> List<Text> {
+  since = checkpoint()
+  act()
+  wait(30s)
+  ["ann", "bo", "cy", "kim"].filter_map(name => {
+    sent = since.outgoing_calls("MAIL {name}@example.com")
+    if sent.is_empty() { none } else { some("{name}: {last_as_reply(sent).body.lines()[0]}") }
+  })
+}
+
+test "each library is mailed when the request needs it, and nobody else is" {
+  play(() => {
+    group = Group()
+    expect mail_after(() => _ = group.ask_for(5)) == ["bo: Moss, vol. 5: Can you lend this to Ash?"]
+    expect mail_after(() => set_holdings(group.bo, group.moss, ""))
+      == ["cy: Moss, vol. 5: Can you lend this to Ash?"]
+    expect mail_after(() => group.cy.send(group.step(1, :accept)))
+      == ["ann: Moss, vol. 5: Cedar accepted."]
+    expect mail_after(() => group.ann.send(group.step(1, :receive))).is_empty()
+    expect mail_after(() => group.ann.send(group.step(1, :send_back)))
+      == ["cy: Moss, vol. 5: Ash sent it back."]
+  })
+}
+
+test "when the last library is skipped, it and the borrower are both told" {
+  play(() => {
+    group = Group()
+    _ = mail_after(() => _ = group.ask_for(20))
+    expect mail_after(() => group.coordinator.send(group.step(1, :skip))) == [
+      "ann: Moss, vol. 20: No library is left to ask.",
+      "cy: Moss, vol. 20: A coordinator skipped Cedar.",
+    ]
+  })
+}
+
+test "a librarian can turn the emails off" with test_tabs {
+  play(() => {
+    group = Group()
+    group.bo.open_tab("/account").click("Email me about my library's requests")
+    expect mail_after(() => _ = group.ask_for(5)).is_empty()
+  })
+}
