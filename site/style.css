@@ -27,6 +27,7 @@ td small { display: block }
 .pair { display: grid; grid-template-columns: 1fr 2fr; gap: 1rem }
 .borrow { --gap: 2.5rem; align-items: start }
 .password { max-width: 28rem }
+.pasted { min-height: 9rem; max-height: 20rem; font-family: ui-monospace, monospace; tab-size: 32 }
 .form-dialog { width: 32rem }
 
 q { font-family: var(--font-heading); font-style: italic; overflow-wrap: anywhere }

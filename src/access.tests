@@ -10,6 +10,7 @@ import ./journals
 import ./journals { JournalDetails }
 import ./libraries
 import ./main { play }
+import ./pasting
 import ./people { invited }
 import ./progress
 import ./requests
@@ -108,6 +109,8 @@ fn borrow_from_a_neighbor(user: TestClient, name: Str) {
   journal_id =
     user.send(Server.journals.add(JournalDetails { title: public_name(name, "studies") }))
   set_holdings(user, journal_id, "1")
+  pasted = user.send(Server.pasting.preview("{public_name(name, "studies")}\t1"))
+  user.send(Server.pasting.save(Seen.of(pasted)))
   set_holdings(librarian_at(public_name(name, "annex"), "lender-{name}"), journal_id, "1-")
   _ = user.send(Server.borrowing.place(Wanted {
     journal_id,

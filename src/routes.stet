@@ -9,6 +9,7 @@ import ./holdings
 import ./journals
 import ./libraries
 import ./notices
+import ./pasting
 import ./people
 import ./progress
 import ./readers
@@ -33,6 +34,7 @@ pub fn add(edit router: backend.Router) {
   journals.add_routes(edit router)
   libraries.add_routes(edit router)
   notices.add_routes(edit router)
+  pasting.add_routes(edit router)
   people.add_routes(edit router)
   progress.add_routes(edit router)
   readers.add_routes(edit router)

@@ -173,7 +173,8 @@ pub fn set_holding(
   pass_on_stranded(edit db, library_id, now)
 }
 
-fn pass_on_stranded(edit db: State, library_id: Str, now: Moment) {
+// Any change to a library's holdings has to end with this.
+pub fn pass_on_stranded(edit db: State, library_id: Str, now: Moment) {
   numbers = db.requests.all_with_key(it => it.offered, library_id).keys()
   for done, number in numbers {
     invariant every i in done..numbers.size {

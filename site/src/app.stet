@@ -11,6 +11,7 @@ import ./follow_up_screen
 import ./journal_screen
 import ./journals_screen
 import ./libraries_screen
+import ./paste_screen
 import ./people_screen
 import ./request_screen
 import ./requests_screen

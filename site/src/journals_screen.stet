@@ -1,11 +1,13 @@
 // Every journal that the group has listed.
 import router
 import extra/data_table
+import ../../src/account
 import ../../src/journals
 import ./layout { Field, FormButtons, FormDialog, Shell }
 
 view JournalsScreen() at "/journals" in Shell {
   live listed = await Server.journals.list()
+  live library = await Server.account.my_library()
   live columns = [
     data_table.column("title", "Journal", cell_class: "wrap"),
     data_table.column("issn", "ISSN", cell_class: "wide-only"),
@@ -20,6 +22,9 @@ view JournalsScreen() at "/journals" in Shell {
     <hgroup>
       <h1>"Journals"</h1><p>"Open a journal to see who has what, or to describe your own run."</p>
     </hgroup>
+    if @library is not none {
+      <a class="button" href="/paste-holdings">"Paste holdings"</a>
+    }
     <button class="primary" on.click={@is_adding = true}>"Add a journal"</button>
   </header>
   <data_table.Search table={@table}/>

@@ -1,0 +1,53 @@
+import test_tabs { css }
+import server/scenarios
+import ./helpers { Group, set_holdings }
+import ./journals
+import ./main { play }
+
+with scenarios
+
+test "pasted holdings are corrected, previewed and saved, and offers follow them" with test_tabs {
+  play(() => {
+    group = Group()
+    (lost, kept) = (group.ask_for(15), group.ask_for(5))
+    tab = group.bo.open_tab("/journals")
+    tab.click("Paste holdings")
+    tab.type("Titles and volumes", "MOSS\t1-12\nFern\t9-3\nmoss\t4\nLichen\n")
+    tab.click("Preview")
+    expect not tab.is_visible("Save holdings")
+    expect tab.texts(css("td .danger")) == [
+      "9-3 runs backward. Put the lower volume first.",
+      "This journal is on an earlier row too.",
+      "Name at least one volume that you hold.",
+    ]
+
+    tab.type("Titles and volumes", "MOSS\t1-12\n\nFern\tv.3-9\t\n")
+    tab.click("Preview")
+    expect tab.texts(css("tbody td"))
+      == ["MOSS", "1–12, 15", "1–12", "Fern New to the group", "", "3–9"]
+    tab.click("Save holdings")
+    expect tab.texts(css("tbody td")) == ["Fern", "", "3–9", "1", "Moss", "", "1–12", "3"]
+    expect group.summary(lost).lender == "Cedar" and group.summary(kept).lender == "Birch"
+  })
+}
+
+test "nothing is saved from a paste that has a bad row, or whose preview is out of date" {
+  play(() => {
+    group = Group()
+    expect group.bo.send(Server.pasting.preview("Fern\t1-9\tlacks 5")) fails e
+      and e.message.contains("two columns")
+    expect group.bo.send(Server.pasting.preview("Fern\t1\n".repeat(501))) fails e
+      and e.message.contains("500 rows")
+
+    bad = group.bo.send(Server.pasting.preview("Fern\t1\n{"x".repeat(5000)}\t1"))
+    expect group.bo.send(Server.pasting.save(Seen.of(bad))) fails e and e.kind is :invalid
+
+    stale = group.bo.send(Server.pasting.preview("Fern\t1\nMoss\t1"))
+    set_holdings(group.bo, group.moss, "2")
+    expect group.bo.send(Server.pasting.save(Seen.of(stale))) fails e
+      and e.code == "changed_elsewhere"
+    expect group.coordinator.send(Server.pasting.save(Seen.of(stale))) fails e
+      and e.kind is :forbidden
+    expect group.bo.send(Server.journals.list()).map(it => copy it.own_volumes) == ["2"]
+  })
+}
