@@ -9,7 +9,9 @@ pub type HoldingsNote = Text where it.char_count() <= 300, "Keep the note to 300
 pub type Reading = holds(Volumes) | unreadable(Text)
 
 type Unreadable { advice: Text }
-type Token = number(Volume) | dash | onward | comma | except
+
+// A `dash` can end a run, as in "20-", but a `to` has to lead somewhere.
+type Token = number(Volume) | dash | to | onward | comma | except
 
 pub fn read_note(note: Str) -> Reading {
   :holds(parse(tokenize(note)) catch problem { return :unreadable(problem.advice) })
@@ -26,7 +28,14 @@ fn tokenize(note: Str) -> List<Token> {
   var tokens = List<Token>(), start = text.bytes.skip(0, blank)
   while start < text.size {
     end = end_of_word(text, start)
-    if token_for(text[start..end]) is some(token) { tokens.push(token) }
+    if token_for(text[start..end]) is some(token) {
+      tokens.push(token)
+    } else if tokens.last() is some(:dash) and text[start] != '.' {
+      // "1 (1990)-(1995)" stops at a volume that it doesn't name, so it isn't a current
+      // subscription.
+      tokens[tokens.size - 1] = :to
+    }
+
     start = text.bytes.skip(end, blank)
   }
 
@@ -61,7 +70,8 @@ fn token_for(word: Str) -> Token? {
 
   match word.strip_suffix(".") else word {
     "" | "v" | "vol" | "vols" | "volume" | "volumes" => none
-    "-" | "to" | "through" => :dash
+    "-" => :dash
+    "to" | "through" => :to
     "+" | "onward" | "onwards" | "present" | "current" | "date" => :onward
     "," | ";" | "&" | "and" => :comma
     "except" | "lacks" | "lacking" | "missing" | "wanting" => :except
@@ -125,11 +135,14 @@ fn parse_runs(tokens: [Token]) -> List<Run> {
 fn parse_run(tokens: [Token]) -> Run {
   match tokens {
     [:number(only)] => Run { first: only, last: only }
-    [:number(first), :dash, :number(last)] if first <= last => Run { first, last }
-    [:number(first), :dash, :number(last)] => fail Unreadable {
+    [:number(first), :dash | :to, :number(last)] if first <= last => Run { first, last }
+    [:number(first), :dash | :to, :number(last)] => fail Unreadable {
       advice: "{first}-{last} runs backward. Put the lower volume first.",
     }
-    [:number(first), :dash | :onward] | [:number(first), :dash, :onward] => Run {
+    [:number(first), :to] => fail Unreadable {
+      advice: "Say which volume the run from {first} ends at.",
+    }
+    [:number(first), :dash | :onward] | [:number(first), :dash | :to, :onward] => Run {
       first,
       last: last_volume,
     }

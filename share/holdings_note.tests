@@ -35,6 +35,11 @@ test "a doubtful note is never guessed at" {
   expect read_note(note) is :unreadable(_)
 }
 
+test "a run whose last volume is left out isn't taken for a current subscription" {
+  note = each("v.1 (1990)-(1995)", "1- (1990-1995)", "1 to", "v.1-v., 15")
+  expect reading_of(note) == "Say which volume the run from 1 ends at."
+}
+
 test "what's shown for some volumes reads back as those volumes" (first: Run, others: List<Run>) {
   var volumes = Volumes {}.plus(first)
   for run in others { volumes = volumes.plus(run) }
