@@ -40,6 +40,7 @@ q { font-family: var(--font-heading); font-style: italic; overflow-wrap: anywher
 .line div { display: grid; flex: 1 }
 
 .welcome { display: grid; justify-items: center; gap: 0.6rem; max-width: 24rem; margin: 12vh auto 1.5rem; text-align: center }
+.welcome > * { margin: 0 }
 .welcome svg { width: 3rem; height: 3rem; color: var(--primary-text) }
 .sign-in { width: 100%; max-width: 24rem; margin-inline: auto }
 .signed-out { visibility: hidden }

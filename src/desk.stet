@@ -7,7 +7,7 @@ import ./routing
 import ./state { State }
 import ./summary { Present, Summary }
 
-pub data Desk { library: Text, borrowed: Int, lent: Int, requests: List<Summary> }
+pub data Desk { library: Text, is_lending: Bool, borrowed: Int, lent: Int, requests: List<Summary> }
 
 // This is none for a coordinator who has no library.
 export query mine(user: User, db: State, now: Now, zone: ServerZone) -> Desk? {
@@ -16,6 +16,7 @@ export query mine(user: User, db: State, now: Now, zone: ServerZone) -> Desk? {
   listed = access.own_open_requests(db, viewer) + recently_unfilled(db, viewer, now)
   Desk {
     library: db.library(place.library_id).name,
+    is_lending: db.is_lending(place.library_id),
     borrowed: place.borrowed,
     lent: place.lent,
     requests: summary.of_each(db, viewer, Present(now, zone), listed),

@@ -35,6 +35,8 @@ test "the sample desk has each request in its tray" {
     expect tray(tab, "Unanswered for three days")
       == ["Antiquity, vol. 11", "Journal of Ecology, vol. 57"]
     expect tray(tab, "Overdue loans") == ["Mind, vol. 14"]
+    expect tray(tab, "Overdue loans", "small")
+      == ["Lent to Alder College by Fenwick Seminary · due Feb 22"]
     expect tray(tab, "Recently offered") == ["The Library Quarterly, vol. 31", "Speculum, vol. 48"]
   })
 }

@@ -28,6 +28,8 @@ test "a librarian edits their own library, and no other" with scenarios, test_ta
     tab.click("Taking new requests")
     tab.click("Save")
     expect tab.has_text(css("tr", showing: "Ash"), "Not lending")
+    tab.visit("/")
+    expect tab.has_text(css(".alert"), "Your library isn't taking new requests.")
 
     ash = copy bo.send(Server.libraries.list())[0]
     elm = LibraryDetails { name: "Elm", address: "" }

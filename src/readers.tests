@@ -54,7 +54,7 @@ test "the borrower sees the reader's name, and only they can erase it" with test
     tab.click("Send request")
     expect group.bo.send(Server.readers.erase(1)) fails e and e.kind is :forbidden
     tab.visit("/")
-    expect tab.is_visible("For Dr Okafor")
+    expect tab.is_visible("Reader: Dr Okafor")
     tab.click("Moss, vol. 5")
     expect tab.has_text(css(".facts"), "Dr Okafor")
     tab.click("Erase")

@@ -24,6 +24,14 @@ view LibraryDesk(own: Desk) {
     <h1>{own.library}</h1>
     <a class="button primary" href="/borrow"><Icon name={icons.plus}/>"Request a volume"</a>
   </header>
+  if not own.is_lending {
+    <p class="alert warning">
+      <span>
+        "Your library isn't taking new requests. You can start again under "
+        <a href="/libraries">"Libraries"</a> "."
+      </span>
+    </p>
+  }
   <dl class="stats">
     <div><dt>"To answer"</dt><dd>"{@offers.size}"</dd></div>
     <div><dt>"Borrowed in all"</dt><dd>"{own.borrowed}"</dd></div>

@@ -12,17 +12,20 @@ view FollowUpScreen() at "/follow-up" in Shell {
   </hgroup>
   <Tray
     title="Unanswered for three days"
+    names_both={true}
     requests={@open.filter(it => it.is_slow)}
     steps={[:skip]}
     empty="Every library is answering promptly."
   />
   <Tray
     title="Overdue loans"
+    names_both={true}
     requests={@open.filter(it => it.is_overdue)}
     empty="Nothing is overdue."
   />
   <Tray
     title="Recently offered"
+    names_both={true}
     requests={@open.filter(it => it.stage is :offered and not it.is_slow)}
     steps={[:skip]}
   />

@@ -74,6 +74,9 @@ view RequestsScreen(
         "journal" => <a class="row-link work" href="/requests/{request.number}">
           {citation(request)}
         </a>
+        "lender" if request.stage is :offered => <span class="muted">
+          "Asking {request.lender else ""}"
+        </span>
         "stage" => <StageBadge request={request}/>
         "changed_at" => "{locale.moment_date(request.changed_at)}"
         "number" => "{request.number}"

@@ -6,8 +6,15 @@ import ../../src/requests { Summary }
 import ./request_parts { citation }
 import ./step_dialog { StepButtons }
 
-// With no `empty` text, a tray that has no requests isn't drawn.
-pub view Tray(title: Str, requests: [Summary], steps: [Step] = [], empty: Str = "") {
+// With no `empty` text, a tray that has no requests isn't drawn. Unless it `names_both`, a row
+// names only the other library.
+pub view Tray(
+  title: Str,
+  requests: [Summary],
+  steps: [Step] = [],
+  empty: Str = "",
+  names_both: Bool = false,
+) {
   if requests.is_empty() and empty.is_empty() { return }
 
   <section aria-label={title}>
@@ -21,7 +28,10 @@ pub view Tray(title: Str, requests: [Summary], steps: [Step] = [], empty: Str = 
             <span class="spine" class.mine={request.is_lending} aria-hidden="true">
               "{request.volume}"
             </span>
-            <Particulars request={request}/>
+            <Particulars
+              request={request}
+              parties={if names_both { both_parties(request) } else { other_party(request) }}
+            />
             <span class="row tight">
               <StepButtons request={request} steps={request.steps.filter(step => steps.has(step))}/>
             </span>
@@ -32,7 +42,7 @@ pub view Tray(title: Str, requests: [Summary], steps: [Step] = [], empty: Str = 
   </section>
 }
 
-view Particulars(request: Summary) {
+view Particulars(request: Summary, parties: Str) {
   <div class="particulars">
     <p>
       <a class="work" href="/requests/{request.number}">{citation(request)}</a>
@@ -40,7 +50,7 @@ view Particulars(request: Summary) {
       if request.is_slow { <span class="badge warning">"No answer yet"</span> }
     </p>
     <small class="muted">
-      "{whereabouts(request)} · "
+      "{parties} · "
       if request.due is some(day) and request.stage is not :sent_back {
         "due {locale.date(day, :month_and_day)}"
       } else {
@@ -50,14 +60,14 @@ view Particulars(request: Summary) {
         " · needed by {locale.date(day, :month_and_day)}"
       }
     </small>
-    if request.reader is some(name) { <small>"For {name}"</small> }
+    if request.reader is some(name) { <small>"Reader: {name}"</small> }
     if request.is_lending and request.stage is :offered and not request.note.is_blank() {
       <q>{request.note}</q>
     }
   </div>
 }
 
-fn whereabouts(request: Summary) -> Text {
+fn other_party(request: Summary) -> Text {
   lender = request.lender else return "No library could lend it"
   if request.is_borrowing {
     match request.stage {
@@ -65,14 +75,19 @@ fn whereabouts(request: Summary) -> Text {
       :sent_back => "Going back to {lender}"
       else => "From {lender}"
     }
-  } else if request.is_lending {
+  } else {
     match request.stage {
       :offered => "For {request.borrower}"
       :accepted => "On its way to {request.borrower}"
       :sent_back => "Coming back from {request.borrower}"
       else => "With {request.borrower}"
     }
-  } else if request.stage is :offered {
+  }
+}
+
+fn both_parties(request: Summary) -> Text {
+  lender = request.lender else "nobody"
+  if request.stage is :offered {
     "Offered to {lender}, for {request.borrower}"
   } else {
     "Lent to {request.borrower} by {lender}"
