@@ -9,6 +9,7 @@ import ./notices
 import ./request { Ask, ReaderName, Request, RequestIndexes }
 import ./request_rules
 import ./roles { Role }
+import ./routing
 
 // A form shows the message that follows each `where`.
 pub type UserName = Text
@@ -141,6 +142,15 @@ pub State is saved_state.Stored {
       }),
     )
     proved require kept_borrowers
+
+    kept_lines = tx.keeps_rule(
+      "a new request gets the line that the holdings and balances call for",
+      requests.all_changes(before.requests, (_, was, now) => {
+        (none, some(made)) = (was, now) else return true
+        may_load_sample or made.line == routing.line_up(before, made.ask)
+      }),
+    )
+    proved require kept_lines
 
     kept_records = tx.keeps_rule(
       "a request is never removed or rewritten, and its turn never goes back",

@@ -93,10 +93,17 @@ test "a request is made by the borrower's own people, and starts with the first 
   expect not is_allowed("ann", db => db.requests.put(1, ashs_request(:offered, turn: 1)))
 }
 
+test "a new request gets the line that the holdings and balances call for" {
+  fair = ashs_request(:offered)
+  line = each(fair.line.reversed(), [copy fair.line[0]], fair.line + fair.line)
+  expect not is_allowed("ann", db => db.requests.put(1, Request { ..fair, line }))
+}
+
 test "a request is only offered to a library that holds the volume" {
-  var for_volume_10 = ashs_request(:offered)
-  for_volume_10.ask.volume = 10
-  expect not is_allowed("ann", db => db.requests.put(1, for_volume_10))
+  var saved = ashs_request(:accepted)
+  saved.ask.volume = each(9, 10)
+  passed_on = Request { ..saved, stage: :offered, turn: 1 }
+  expect who_may(saved, passed_on).is_empty() == (saved.ask.volume == 10)
 }
 
 test "a library that gives up a volume isn't left with an offer for it" {
