@@ -2,7 +2,7 @@ import test_tabs { BrowserTab, css }
 import server/scenarios { wait }
 import ./account { signed_in }
 import ./helpers { Group }
-import ./main { play }
+import ./main { play, play_in_zone }
 
 with scenarios, test_tabs
 
@@ -103,5 +103,32 @@ test "an unfilled request stays on the desk for two weeks, or until it's made ag
     expect group.ann.send(Server.desk.mine())?.requests.map(it => it.number) == some([2])
     wait(25h)
     expect group.ann.send(Server.desk.mine())?.requests.size == 0
+  })
+}
+
+test "a day ends at midnight in the server's time zone" {
+  play_in_zone("PST8", () => {
+    group = Group()
+    wait(22h)  // It's now 11 in the evening of March 1 there, and March 2 in UTC.
+    group.bo.send(group.step(group.ask_for(5), :accept, due: "2027-03-01"))
+    expect not group.summary(1).is_overdue
+    wait(1h)
+    expect group.summary(1).is_overdue
+  })
+}
+
+test "a withdrawn loan stops counting, and a lost one still counts" {
+  play(() => {
+    group = Group()
+    group.bo.send(group.step(group.ask_for(5), :accept))
+    confirm(group.bo.open_tab("/requests/1"), "Withdraw")
+    group.cy.send(group.step(1, :accept))
+    confirm(group.coordinator.open_tab("/requests/1"), "Close as lost")
+
+    tab = group.ann.open_tab("/requests/1")
+    expect tab.is_visible("Lost") and tab.texts(css(".line .badge")) == ["Withdrew", "Accepted"]
+    tab.visit("/libraries")
+    expect tab.texts(css("tbody strong")) == ["Ash", "Birch", "Cedar"]
+    expect tab.texts(css("tbody .balance")) == ["+1", "0", "−1"]
   })
 }

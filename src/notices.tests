@@ -2,6 +2,9 @@ import test_tabs
 import server/scenarios { Checkpoint, checkpoint, last_as_reply, wait }
 import ./helpers { Group, set_holdings }
 import ./main { play }
+import ./people { id_of }
+import ./request { Ask }
+import ./routing
 
 with scenarios
 
@@ -47,4 +50,27 @@ test "a librarian can turn the emails off" with test_tabs {
     group.bo.open_tab("/account").click("Email me about my library's requests")
     expect mail_after(() => _ = group.ask_for(5)).is_empty()
   })
+}
+
+test "someone whose account is disabled isn't mailed" {
+  play(() => {
+    group = Group()
+    group.coordinator.send(Server.people.set_disabled(id_of(group.coordinator, "bo"), true))
+    expect mail_after(() => _ = group.ask_for(5)).is_empty()
+  })
+}
+
+test "a notice that's waiting is dropped if the person or the offer has moved on" {
+  var db = state.group()
+  ask = Ask { borrower_id: "ash", journal_id: "moss", volume: 5 }
+  number = db.add_request(routing.start(db, ask, none, Moment.epoch()) else never)
+  notice = Notice { person_id: "bo", library_id: "birch", number, entry: 1 }
+  expect is_still_wanted(db, notice)
+  if each(true, false) {
+    db.workplaces.put("bo", "cedar")
+  } else {
+    routing.set_holding(edit db, "moss", "birch", none, Moment.epoch())
+  }
+
+  expect not is_still_wanted(db, notice)
 }

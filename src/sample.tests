@@ -29,5 +29,13 @@ test "the libraries are listed by balance, with what each has borrowed and lent"
     expect tab.texts(css("tbody td:nth-child(2)")) == ["6", "2", "1", "1", "1", "0"]
     expect tab.texts(css("tbody td:nth-child(3)")) == ["2", "0", "1", "2", "2", "4"]
     expect tab.texts(css("tbody .balance")) == ["+4", "+2", "0", "−1", "−1", "−4"]
+
+    // The largest balance fills half of the track.
+    for (row, width) in [(1, 50), (2, 25), (6, 50)] {
+      style = tab.attribute(css("tbody tr:nth-child({row}) .track span"), "style") else ""
+      expect style.contains("width: {width}%")
+    }
+
+    expect tab.count(css(".in-credit")) == 3
   })
 }
