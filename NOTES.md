@@ -5,6 +5,7 @@
 - **When does a loan count?** From the moment it's accepted, and for good, even if the volume is lost. It stops counting only if the lender withdraws before the volume arrives.
 - **How long is "doesn't answer"?** The coordinator decides, and can skip at any time. An offer is flagged after three days. Nobody is skipped automatically for being slow.
 - **Does "20-" really hold every later volume?** We take a library at its word, since that's how a current subscription is written. It can decline a volume that hasn't been published.
+- **Should coordinators be kept from readers' names?** They aren't shown them, but a coordinator can place themselves at any library, and then sees and does what its librarians do.
 
 ## Rules that always hold
 Routing
@@ -40,5 +41,5 @@ Who may see and do what
 - The lender sets the due date, and can change it until the volume is sent back. A loan is overdue from the day after. A date that has passed is refused, and "today" is in the server's time zone.
 - A request stays open after its needed-by date.
 - A library that has had its turn can still read the request and all of its history.
-- A reader's name is erased when the request is completed or canceled. The borrower can erase it at any time.
+- A reader's name is erased when the request is completed or canceled. The borrower can erase it at any time. The store's log and older backups may still have it.
 - A library's people are emailed when it's offered a request or skipped. The borrower's hear of an acceptance, a withdrawal, a new due date or the end of the line, and the lender's of a cancellation, a return or a loss. Each person can turn that off. No email names a reader.
