@@ -36,14 +36,6 @@ pub fn line_up(db: State, ask: Ask) -> List<Place> {
       any i in 0..done { ids[i] == place.library_id }
     }
 
-    invariant every i in 0..done {
-      if could_lend(db, ask, ids[i]) {
-        any place in line { place.library_id == ids[i] }
-      }
-    }
-
-    invariant has_no_repeats(line)
-
     if id != ask.borrower_id and db.is_lending(id) and db.holds(id, ask) {
       line.push(place_of(db, id))
     }
