@@ -15,13 +15,13 @@ The server also starts with no settings, but accounts are by invitation, so nobo
 To check a change, run `stet prove --thorough` and `stet test --thorough --scripts`. The tests need Node 22.15 or later, Python 3 and Chromium.
 
 ## What's proved
-These hold for every change that the server can save, given that Stet's store works as it says. Loading the sample into an empty desk is excused from those marked *.
+These hold for every change that the server can save, given that Stet's store works as it says. Loading the sample into an empty desk is excused from those marked †.
 - A request is never on offer to a library whose saved volumes leave out the wanted one, even after they change. Reading a note into those volumes is only tested.
-- A new request's line has each other lending library that holds the volume, once, with the highest balance first, and the first in line gets the offer.* Counting the loans behind a balance, and breaking ties, are only tested.
-- A request's line never changes, and its turn never goes back. Only someone at the library whose turn it is can accept. A saved request has room for just one lender.
-- A turn is only ended by its library, or by a coordinator while there's no answer. Receipt, return and check-in are each recorded by the right library, in that order.
+- A new request's line has each other lending library that holds the volume, once, with the highest balance first, and the first in line gets the offer.† Counting the loans behind a balance, and breaking ties, are only tested.
+- A request's line never changes, and its turn never goes back. Only someone at the library whose turn it is can accept.† A saved request has room for just one lender.
+- A turn is only ended by its library, or by a coordinator while there's no answer. Receipt, return and check-in are each recorded by the right library, in that order.†
 - A request is never deleted, its history is only added to, and once it's closed it never changes.
-- Only a library's own people can change its holdings or borrow in its name.* Only a coordinator can add a library, or say where someone works.
+- Only a library's own people can change its holdings or borrow in its name.† Only a coordinator can add a library, or say where someone works.
 
 These are proved of one function each, and its use is tested.
 - When a request is passed on, it goes to the very next library in line that still holds the volume and is lending.
