@@ -1,5 +1,6 @@
 import test_tabs { css, role }
 import server/scenarios { wait }
+import ../share/steps { Step }
 import ./helpers { Group }
 import ./main { play }
 import ./sample { with_sample }
@@ -84,5 +85,35 @@ test "an unfilled request can be made again from its screen" with test_tabs {
     tab.click("Ask again")
     tab.click("Send request")
     expect tab.address() == "/requests/2" and tab.texts(css("h1")) == ["Moss, vol. 20"]
+  })
+}
+
+test "a library can only ask for a volume again once it has sent it back" {
+  play(() => {
+    group = Group()
+    group.bo.send(group.step(group.ask_for(5), :accept))
+    for step in [Step.receive, :send_back] {
+      expect group.ask_for(5) fails e and e.message.contains("already asked")
+      group.ann.send(group.step(1, step))
+    }
+
+    expect group.ask_for(5) == 2
+  })
+}
+
+test "the lender sees the borrower's note, and when it's needed by" with test_tabs {
+  play(() => {
+    group = Group()
+    ann = group.ann.open_tab("/borrow?journal={group.moss}&volume=5")
+    ann.type("Needed by (optional)", "2027-03-12")
+    ann.type("Note to the lender (optional)", "With the plates, please.")
+    ann.click("Send request")
+
+    bo = group.bo.open_tab("/")
+    expect bo.has_text(css("main li"), "needed by Mar 12")
+      and bo.is_visible("With the plates, please.")
+    bo.click("Moss, vol. 5")
+    expect bo.texts(css(".facts dd"))
+      == ["Ash", "Birch", "Mar 12, 2027", "Moss", "With the plates, please."]
   })
 }
