@@ -39,6 +39,7 @@ q { font-family: var(--font-heading); font-style: italic; overflow-wrap: anywher
 .line .current::before { background: var(--primary); color: var(--primary-foreground) }
 .line div { display: grid; flex: 1 }
 
+.refusal { max-width: 36rem; margin: 10vh auto; padding-inline: 1rem }
 .welcome { display: grid; justify-items: center; gap: 0.6rem; max-width: 24rem; margin: 12vh auto 1.5rem; text-align: center }
 .welcome > * { margin: 0 }
 .welcome svg { width: 3rem; height: 3rem; color: var(--primary-text) }

@@ -37,12 +37,13 @@ view ErrorPage(error: CallError) at else in Layout {
       <SignInForm/>
     </main>
   } else {
-    <main class="flow narrow">
+    // This is drawn inside the Shell if the screen had one, and otherwise on a bare page.
+    <div class="stack refusal">
       <h1>{error.message}</h1>
       <div class="row">
         <a class="button" href="/">"Go to the desk"</a>
         <button class="ghost" on.click={Server.sign_out("/")}>"Use another account"</button>
       </div>
-    </main>
+    </div>
   }
 }
