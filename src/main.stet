@@ -14,11 +14,17 @@ import server/private_rows
 import server/saved_state
 import ./access
 import ./people
+import ./progress
 import ./routes
+import ./routing
+import ./sample
 import ./state { database }
 
 // Only one function can look at a reader's saved name.
 claim never uses private_rows.read_as except [access.reader_name]
+
+// Any other caller would get around the test for an out-of-date screen.
+claim never uses routing.advance except [progress.take_step, sample.load]
 
 fn main() {
   system.private_file_modes()  // so that this machine's other users can't read what it saves

@@ -5,7 +5,8 @@ import server/backend { Now, ServerZone, User }
 import ../share/steps { Step }
 import ./access
 import ./readers
-import ./request { Remark }
+import ./request { Remark, Request }
+import ./request_rules { leads_to }
 import ./routing
 import ./routing { Move }
 import ./state { State }
@@ -24,6 +25,20 @@ export mutation take_step(
   remark: Remark = "",
   due: time.Date? = none,
 ) {
+  // However old the screen is, a step is only taken on the request exactly as it was shown there.
+  // So a coordinator can't skip a library that they didn't see, or one that has since answered.
+  spec saved = (old db).requests.row(seen.value.number)
+  claim every shown: Request {
+    if succeeds
+        and seen.value.is_of(shown)
+        and saved is some(current)
+        and leads_to(shown, current) {
+      current == shown
+    }
+  }
+
+  claim db.requests.differs_only_at((old db).requests, seen.value.number)
+
   number = seen.value.number
   var request = access.request_to_advance(db, access.viewer(db, user), number, step)
   seen.check_unchanged(Version(number, request), message: has_moved_on)

@@ -2,11 +2,24 @@
 // from the tables in share/steps.stet, so that a slip in one is caught by the other.
 import ./request { Request }
 
+// Each change has to add to the history, since its length is how an old screen is recognized.
 pub fn keeps_the_record(was: Request, now: Request) -> Bool {
   now.ask == was.ask
     and now.line == was.line
     and now.turn >= was.turn
     and now.continues(was.history)
+    and now.history.size > was.history.size
+}
+
+// This is true of a request and whatever it becomes, after any number of changes.
+pub spec fn leads_to(was: Request, now: Request) -> Bool {
+  now == was or keeps_the_record(was, now)
+}
+
+pub proof fn one_more_change(first: Request, was: Request, now: Request) {
+  require leads_to(first, was) and keeps_the_record(was, now)
+
+  claim leads_to(first, now)
 }
 
 // `workplace` and `is_coordinator` describe the person who is making the change.

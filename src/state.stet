@@ -153,7 +153,7 @@ pub State is saved_state.Stored {
     proved require kept_lines
 
     kept_records = tx.keeps_rule(
-      "a request is never removed or rewritten, and its turn never goes back",
+      "a request is never removed or rewritten, and each change adds to its history",
       requests.all_changes(before.requests, (_, was, now) => {
         earlier = was else return true
         now is some(later) and request_rules.keeps_the_record(earlier, later)

@@ -2,7 +2,7 @@
 // would notice if a rule were weakened or removed.
 import ../share/volumes { Run, Volume, Volumes }
 import ../share/steps { Stage }
-import ./request { Place }
+import ./request { Entry, Place }
 
 const coordinator = Role.coordinator.rank()
 
@@ -31,6 +31,17 @@ fn ashs_request(stage: Stage, turn: Size = 0) -> Request {
     turn,
     stage,
   }
+}
+
+// The request at another stage and turn, with one more entry in its history.
+fn moved(saved: Request, stage: Stage, turn: Size = 0) -> Request {
+  entry = Entry {
+    at: Moment.epoch(),
+    what: if stage is :offered { :offered } else { :took(:accept) },
+    library_id: saved.line[turn].library_id,
+  }
+
+  Request { ..saved, stage, turn, history: saved.history + [entry] }
 }
 
 // Returns whether the rules let `user_id` make this edit. `saved` is request 1 beforehand.
@@ -102,8 +113,7 @@ test "a new request gets the line that the holdings and balances call for" {
 test "a request is only offered to a library that holds the volume" {
   var saved = ashs_request(:accepted)
   saved.ask.volume = each(9, 10)
-  passed_on = Request { ..saved, stage: :offered, turn: 1 }
-  expect who_may(saved, passed_on).is_empty() == (saved.ask.volume == 10)
+  expect who_may_move(saved, :offered, turn: 1).is_empty() == (saved.ask.volume == 10)
 }
 
 test "a library that gives up a volume isn't left with an offer for it" {
@@ -114,15 +124,22 @@ test "a library that gives up a volume isn't left with an offer for it" {
 }
 
 test "a request is never removed or rewritten, and its turn never goes back" {
-  entry = request.Entry { at: Moment.epoch(), what: :offered, library_id: "cedar" }
-  saved = Request { ..ashs_request(:offered, turn: 1), history: [entry] }
-  accepted = Request { ..saved, stage: :accepted }
+  saved = moved(ashs_request(:offered), :offered, turn: 1)
+  accepted = moved(saved, :accepted, turn: 1)
   expect who_may(saved, accepted) == ["cy"]
   expect who_may(saved, Request { ..accepted, history: [] }).is_empty()
+  expect who_may(saved, Request { ..accepted, history: accepted.history.reversed() }).is_empty()
   expect who_may(saved, Request { ..accepted, ask: Ask { ..saved.ask, volume: 6 } }).is_empty()
   expect who_may(saved, Request { ..accepted, line: saved.line.reversed() }).is_empty()
-  expect who_may(saved, Request { ..saved, turn: 0 }).is_empty()
+  expect who_may(saved, moved(saved, :offered, turn: 0)).is_empty()
   expect not is_allowed("ann", coordinator, saved: saved, db => db.requests.remove(1))
+}
+
+test "each change to a request adds to its history" {
+  saved = ashs_request(:offered)
+  changed = each(moved(saved, :offered, turn: 1), moved(saved, :accepted), moved(saved, :canceled))
+  expect not who_may(saved, changed).is_empty()
+  expect who_may(saved, Request { ..changed, history: saved.history }).is_empty()
 }
 
 fn who_may(saved: Request, changed: Request) -> List<Text> {
@@ -133,27 +150,30 @@ fn who_may(saved: Request, changed: Request) -> List<Text> {
   })
 }
 
+fn who_may_move(saved: Request, stage: Stage, turn: Size = 0) -> List<Text> {
+  who_may(saved, moved(saved, stage, turn: turn))
+}
+
 test "each step is taken by the right party, and in order" {
   (from, to) = (Stage.all[each(0..8)], Stage.all[each(0..8)])
   expected: List<Text> = match (from, to) {
     (:offered, :accepted) | (:accepted, :unfilled) | (:sent_back, :completed) => ["bo"]
+    (:accepted, :accepted) | (:received, :received) => ["bo"]
     (:offered, :canceled) | (:accepted, :received) | (:received, :sent_back) => ["ann"]
     (:offered, :unfilled) => ["bo", "coordinator"]
     (:accepted | :received | :sent_back, :lost) => ["coordinator"]
     else => []
   }
 
-  if from != to {
-    expect who_may(ashs_request(from), ashs_request(to)) == expected
-  }
+  expect who_may_move(ashs_request(from), to) == expected
 }
 
 test "a turn is only ended by its library, or by a coordinator while there's no answer" {
-  passed_on = ashs_request(:offered, turn: 1)
-  expect who_may(ashs_request(:offered), passed_on) == ["bo", "coordinator"]
-  expect who_may(ashs_request(:accepted), passed_on) == ["bo"]
-  expect who_may(ashs_request(each(:received, :unfilled, :canceled)), passed_on).is_empty()
-  expect who_may(ashs_request(:offered), ashs_request(:accepted, turn: 1)).is_empty()
+  expect who_may_move(ashs_request(:offered), :offered, turn: 1) == ["bo", "coordinator"]
+  expect who_may_move(ashs_request(:accepted), :offered, turn: 1) == ["bo"]
+  too_late = ashs_request(each(:received, :unfilled, :canceled))
+  expect who_may_move(too_late, :offered, turn: 1).is_empty()
+  expect who_may_move(ashs_request(:offered), :accepted, turn: 1).is_empty()
 }
 
 test "a reader's name belongs to the library that gave it" {

@@ -25,6 +25,8 @@ pub fn Version.new(number: Int, request: Request) -> Version {
   Version { number, entries: request.history.size }
 }
 
+pub spec fn Version.is_of(self, request: Request) -> Bool { @entries == request.history.size }
+
 // `lender` is none if nobody has the request, and `steps` are those that the viewer may take now.
 pub data Summary {
   key number: Int,
@@ -56,6 +58,13 @@ pub fn Summary.new(
   number: Int,
   request: Request,
 ) -> Summary {
+  // The library that a screen names is the one whose turn it was, at the version that it sends
+  // back.
+  claim result.version.number == number and result.version.is_of(request)
+  claim if request.stage is :offered {
+    db.libraries.row(request.lender_id()) is some(library) and result.lender == library.name
+  }
+
   ask = request.ask
   has_lender = request.stage is not :unfilled | :canceled
   Summary {
