@@ -1,6 +1,8 @@
 // How a saved request may change. `State.rules` holds every change to these. They're written apart
-// from the tables in share/steps.stet, so that a slip in one is caught by the other.
+// from routing.stet and the tables in share/steps.stet, so that a slip in one is caught by the
+// other.
 import ./request { Request }
+import ./state { State }
 
 // Each change has to add to the history, since its length is how an old screen is recognized.
 pub fn keeps_the_record(was: Request, now: Request) -> Bool {
@@ -20,6 +22,17 @@ pub proof fn one_more_change(first: Request, was: Request, now: Request) {
   require leads_to(first, was) and keeps_the_record(was, now)
 
   claim leads_to(first, now)
+}
+
+// A request that moves on goes to the very next library that could lend it. It only closes as
+// unfilled if there's none.
+pub fn jumps_over_nobody(db: State, was: Request, now: Request) -> Bool {
+  if now.turn == was.turn and now.stage is not :unfilled { return true }
+  waiting = was.line[was.turn + 1..]
+  match waiting.find_where(it => db.holds(it.library_id, was.ask) and db.is_lending(it.library_id)) {
+    some(passed_over) => now.stage is :offered and now.turn == was.turn + 1 + passed_over
+    none => now.stage is :unfilled and now.turn == was.turn
+  }
 }
 
 // `workplace` and `is_coordinator` describe the person who is making the change.

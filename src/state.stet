@@ -53,11 +53,18 @@ pub fn State.people_at(self, library_id: Str) -> List<Text> {
 
 pub fn State.wants_mail(self, person_id: Str) -> Bool { @mail_choices.get(person_id) else true }
 
+// The rules use this and `holds` just as the routing does, so each has a claim of its own.
 pub fn State.is_lending(self, library_id: Str) -> Bool {
+  claim result == (@libraries.row(library_id) is some(library) and library.is_lending)
+
   @libraries.get(library_id)?.is_lending == true
 }
 
 pub fn State.holds(self, library_id: Str, ask: Ask) -> Bool {
+  claim result
+    == (@holdings.row((ask.journal_id, library_id)) is some(held)
+      and any run in held.volumes.runs { run.first <= ask.volume <= run.last })
+
   @holdings.get((ask.journal_id, library_id)) is some(holding) and holding.volumes.has(ask.volume)
 }
 
@@ -169,6 +176,15 @@ pub State is saved_state.Stored {
       }),
     )
     proved require kept_steps
+
+    kept_turns = tx.keeps_rule(
+      "no library that could lend a request loses its turn",
+      requests.all_changes(before.requests, (_, was, now) => {
+        (some(earlier), some(later)) = (was, now) else return true
+        request_rules.jumps_over_nobody(after, earlier, later)
+      }),
+    )
+    proved require kept_turns
 
     kept_readers = tx.keeps_rule(
       "a reader's name belongs to the library that gave it",

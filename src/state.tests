@@ -53,6 +53,10 @@ fn is_allowed(
 ) -> Bool {
   var before = group()
   if saved is some(first) { before.requests.put(1, first) }
+  is_allowed_from(before, user_id, role, make_edit)
+}
+
+fn is_allowed_from(before: State, user_id: Str, role: Int, make_edit: fn(edit State)) -> Bool {
   var after = copy before, tx = saved_state.fake_tx(user_id, Moment.epoch(), role)
   make_edit(edit after)
   saved_state.run_rules(before, after, edit tx)
@@ -165,7 +169,9 @@ test "each step is taken by the right party, and in order" {
     else => []
   }
 
-  expect who_may_move(ashs_request(from), to) == expected
+  var saved = ashs_request(from)
+  saved.line.truncate(1)  // It can only be unfilled if nobody is left in line.
+  expect who_may_move(saved, to) == expected
 }
 
 test "a turn is only ended by its library, or by a coordinator while there's no answer" {
@@ -174,6 +180,39 @@ test "a turn is only ended by its library, or by a coordinator while there's no 
   too_late = ashs_request(each(:received, :unfilled, :canceled))
   expect who_may_move(too_late, :offered, turn: 1).is_empty()
   expect who_may_move(ashs_request(:offered), :accepted, turn: 1).is_empty()
+}
+
+type Standing = ready | paused | lacks_the_volume
+
+// Ash's request is with Birch, and then Cedar, Elm and Fir are in line.
+test "no library that could lend a request loses its turn" {
+  var before = group(), saved = ashs_request(each(:offered, :accepted))
+  saved.line += ["elm", "fir"].map(library_id => Place { library_id, borrowed: 0, lent: 0 })
+  before.requests.put(1, saved)
+  (standings, expected) = each(
+    ([Standing.ready, :ready, :ready], "offered cedar"),
+    ([Standing.paused, :ready, :ready], "offered elm"),
+    ([Standing.lacks_the_volume, :ready, :paused], "offered elm"),
+    ([Standing.paused, :lacks_the_volume, :ready], "offered fir"),
+    ([Standing.lacks_the_volume, :paused, :paused], "unfilled birch"),
+  )
+  for i, standing in standings {
+    id = saved.line[i + 1].library_id
+    before.libraries.put(id, Library { name: id, is_lending: standing is not :paused })
+    before.holdings.put(("moss", id), up_to(if standing is :lacks_the_volume { 4 } else { 5 }))
+  }
+
+  var allowed = List<Text>()
+  for stage in [Stage.offered, :unfilled] {
+    for turn in 0..saved.line.size {
+      changed = moved(saved, stage, turn: turn)
+      if is_allowed_from(before, "bo", 0, db => db.requests.put(1, changed)) {
+        allowed.push("{stage.name} {changed.lender_id()}")
+      }
+    }
+  }
+
+  expect allowed == [expected]
 }
 
 test "a reader's name belongs to the library that gave it" {
