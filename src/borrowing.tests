@@ -1,7 +1,7 @@
 import test_tabs { css, role }
 import server/scenarios { wait }
 import ../share/steps { Step }
-import ./helpers { Group }
+import ./helpers { Group, librarian_at, set_holdings }
 import ./main { play }
 import ./sample { with_sample }
 
@@ -12,6 +12,18 @@ test "a request goes to the first library that holds the volume" {
     group = Group()
     expect group.summary(group.ask_for(15)).lender == "Birch"
     expect group.summary(group.ask_for(14)).lender == "Cedar"
+  })
+}
+
+test "libraries that tie are lined up in the order that they were added, and not by name" {
+  play(() => {
+    group = Group()
+    for name in ["Yew", "Alder", "Oak"] {
+      set_holdings(librarian_at(name, name.lower_ascii()), group.moss, "1-")
+    }
+
+    line = group.ann.send(Server.borrowing.prospects(group.moss, 5)).line
+    expect line.map(it => copy it.library) == ["Birch", "Cedar", "Yew", "Alder", "Oak"]
   })
 }
 

@@ -76,6 +76,19 @@ pub fn Request.parties(self) -> List<Text> {
   @history.filter(entry => entry.what is :requested | :offered).map(entry => copy entry.library_id)
 }
 
+// A loan counts from the moment that it's accepted, and for good, even if the volume is lost.
+spec fn Request.counts_as_loan(self) -> Bool {
+  @stage is :accepted | :received | :sent_back | :completed | :lost
+}
+
+pub spec fn Request.is_loan_to(self, library_id: Str) -> Bool {
+  @counts_as_loan() and @ask.borrower_id == library_id
+}
+
+pub spec fn Request.is_loan_from(self, library_id: Str) -> Bool {
+  @counts_as_loan() and @line[@turn].library_id == library_id
+}
+
 // Each of these is by a library's id.
 pub data RequestIndexes {
   party: store.Index<Text>,
@@ -91,6 +104,14 @@ pub RequestIndexes is store.Indexes<Int, Request> {
   fn add_keys(edit self, _number: Int, request: Request) {
     claim every id: Text {
       @offered.has(id) == ((old @offered).has(id) or request.is_offered_to(id))
+    }
+
+    claim every id: Text {
+      @borrowed.has(id) == ((old @borrowed).has(id) or request.is_loan_to(id))
+    }
+
+    claim every id: Text {
+      @lent.has(id) == ((old @lent).has(id) or request.is_loan_from(id))
     }
 
     for library_id in request.parties() { @party.add(library_id) }

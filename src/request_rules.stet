@@ -29,7 +29,9 @@ pub proof fn one_more_change(first: Request, was: Request, now: Request) {
 pub fn jumps_over_nobody(db: State, was: Request, now: Request) -> Bool {
   if now.turn == was.turn and now.stage is not :unfilled { return true }
   waiting = was.line[was.turn + 1..]
-  match waiting.find_where(it => db.holds(it.library_id, was.ask) and db.is_lending(it.library_id)) {
+  match waiting.find_where(
+    it => db.holds(it.library_id, was.ask) and db.is_lending(it.library_id)
+  ) {
     some(passed_over) => now.stage is :offered and now.turn == was.turn + 1 + passed_over
     none => now.stage is :unfilled and now.turn == was.turn
   }

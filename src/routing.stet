@@ -6,6 +6,21 @@ import ./request { Ask, Entry, Happening, Place, Remark, Request }
 import ./state { State }
 
 pub fn place_of(db: State, library_id: Str) -> Place {
+  claim result.library_id == library_id
+
+  // Each count is of all the library's loans, and nothing else. The store counts up to 1 << 50.
+  spec borrowed = db.requests.rows_with(it => it.borrowed, library_id)
+  spec lent = db.requests.rows_with(it => it.lent, library_id)
+  claim result.borrowed == min(borrowed.size(), 1 << 50)
+  claim result.lent == min(lent.size(), 1 << 50)
+  claim every number: Int {
+    borrowed.has(number) == (db.requests.row(number) is some(it) and it.is_loan_to(library_id))
+  }
+
+  claim every number: Int {
+    lent.has(number) == (db.requests.row(number) is some(it) and it.is_loan_from(library_id))
+  }
+
   Place {
     library_id,
     borrowed: db.requests.count_by(it => it.borrowed, library_id),
@@ -29,11 +44,21 @@ pub fn line_up(db: State, ask: Ask) -> List<Place> {
     }
   }
 
+  // Of two with the same balance, the one that has lent less goes first, and then the one with the
+  // lower id, which was added to the group first.
+  claim every i in 0..result.size {
+    every j in 0..i { settles_any_tie(result[j], result[i]) }
+  }
+
   var line = List<Place>()
   ids = db.libraries.all().keys()
   for done, id in ids {
     invariant every place in line {
       any i in 0..done { ids[i] == place.library_id }
+    }
+
+    invariant every i in 0..line.size {
+      every j in 0..i { line[j].library_id < line[i].library_id }
     }
 
     if id != ask.borrower_id and db.is_lending(id) and db.holds(id, ask) {
@@ -50,6 +75,12 @@ spec fn has_no_repeats(line: [Place]) -> Bool {
   every i in 0..line.size {
     every j in 0..i { line[j].library_id != line[i].library_id }
   }
+}
+
+spec fn settles_any_tie(ahead: Place, behind: Place) -> Bool {
+  ahead.borrowed + behind.lent != behind.borrowed + ahead.lent
+    or ahead.lent < behind.lent
+    or (ahead.lent == behind.lent and ahead.library_id < behind.library_id)
 }
 
 spec fn could_lend(db: State, ask: Ask, id: Text) -> Bool {
