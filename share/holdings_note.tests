@@ -49,3 +49,117 @@ test "what's shown for some volumes reads back as those volumes" (first: Run, ot
 test "any text is read or refused, with no panic" (before: Text, after: Text) {
   if read_note("{before}1-5{after}") is :holds(volumes) { expect not volumes.runs.is_empty() }
 }
+
+// ## Notes as librarians spell them
+// Each note is written out from what it means, so the answer owes nothing to the reader.
+
+// The volumes are few, so that runs often touch and overlap.
+type SmallVolume = Int where 1 <= it <= 30
+type Length = Int where 1 <= it <= 24
+
+// A current subscription has no length. `spelling` picks one of each list of words below.
+data Phrase { first: SmallVolume, length: Length?, spelling: [u8; 7] }
+type Phrases = List<Phrase> where it.size <= 3
+
+const prefixes: [Str] = [
+  "", "v.", "v. ", "v", "V.", "vol ", "Vol. ", "vols. ", "volume ", "Volumes ",
+]
+
+const years: [Str] = ["", "(1990)", " (1990)", " (1990/91)", " (1990-1995)", " (1990–95)"]
+const links: [Str] = ["-", " - ", "–", "—", " to ", " TO ", " through "]
+
+const open_ends: [Str] = [
+  "-", " –", "+", " onward", " onwards", "-present", " to present", " - current", " to date",
+]
+
+const separators: [Str] = [", ", ",", "; ", " & ", " and ", ", and ", ",\n", ",\u{a0}"]
+const excepts: [Str] = [" except ", ", except ", "; lacks ", ". Lacking ", " missing ", " wanting "]
+
+fn pick(words: [Str], choice: u8) -> Text { words[Int(choice) % words.size] }
+
+fn Phrase.last(self) -> Int {
+  if @length is some(length) { @first + length - 1 } else { 9999 }
+}
+
+fn Phrase.names(self, volume: Int) -> Bool { @first <= volume <= @last() }
+
+fn Phrase.written(self) -> Text {
+  start = "{pick(prefixes, @spelling[0])}{@first}{pick(years, @spelling[1])}"
+  end = "{pick(prefixes, @spelling[2])}{@last()}{pick(years, @spelling[3])}"
+  match @length {
+    some(1) => start
+    some(_) => "{start}{pick(links, @spelling[4])}{end}"
+    none => "{start}{pick(open_ends, @spelling[5])}"
+  }
+}
+
+fn written(phrases: [Phrase]) -> Text {
+  var text = ""
+  for i, phrase in phrases {
+    if i > 0 { text.add(pick(separators, phrase.spelling[6])) }
+    text.add(phrase.written())
+  }
+
+  text
+}
+
+fn expect_meaning(note: Str, held: [Phrase], gaps: [Phrase]) {
+  :holds(volumes) = read_note(note) else panic("“{note}” was refused")
+  for volume in List.filled_by(60, i => i) + [1990, 1995, 9999, 10_000] {
+    is_meant = held.any(it => it.names(volume)) and not gaps.any(it => it.names(volume))
+    expect (note, volume, volumes.has(volume)) == (note, volume, is_meant)
+  }
+}
+
+test "a note holds just the volumes that it names, however it's spelled" (
+  first: Phrase,
+  others: Phrases,
+) {
+  held = [first] + others
+  expect_meaning(written(held), held, [])
+}
+
+// Each gap is drawn from inside the first run, which keeps its first volume.
+test "a note leaves out just the volumes that it says are missing" (
+  first: Phrase,
+  others: Phrases,
+  first_gap: Phrase,
+  other_gaps: Phrases,
+  word: u8,
+) {
+  run = Phrase {
+    ..first,
+    first: min(first.first, 15),
+    length: first.length.map(length => max(length, 2)),
+  }
+
+  gaps = ([first_gap] + other_gaps).map(gap => moved_inside(gap, run))
+  held = [run] + others
+  expect_meaning("{written(held)}{pick(excepts, word)}{written(gaps)}.", held, gaps)
+}
+
+fn moved_inside(gap: Phrase, run: Phrase) -> Phrase {
+  first = min(run.first + 1 + gap.first % 15, run.last())
+  length = if run.length is none {
+    gap.length
+  } else {
+    some(min(gap.length else 24, run.last() - first + 1))
+  }
+
+  Phrase { ..gap, first, length }
+}
+
+test "a note is refused if it's missing a volume that it doesn't list" (
+  first: Phrase,
+  others: Phrases,
+  gap: Phrase,
+  word: u8,
+) {
+  held = [first] + others
+  if List
+      .filled_by(60, i => i)
+      .any(volume => gap.names(volume) and not held.any(it => it.names(volume))) {
+    expect reading_of("{written(held)}{pick(excepts, word)}{gap.written()}")
+      .contains("held or missing?")
+  }
+}
