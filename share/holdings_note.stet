@@ -10,8 +10,9 @@ pub type Reading = holds(Volumes) | unreadable(Text)
 
 type Unreadable { advice: Text }
 
-// A `dash` can end a run, as in "20-", but a `to` has to lead somewhere.
-type Token = number(Volume) | dash | to | onward | comma | except
+// A `dash` can end a run, as in "20-", but a `to` has to lead somewhere. A `present` has to follow
+// one of those, since "12 present" may only say that volume 12 is there.
+type Token = number(Volume) | dash | to | onward | present | comma | except
 
 pub fn read_note(note: Str) -> Reading {
   :holds(parse(tokenize(note)) catch problem { return :unreadable(problem.advice) })
@@ -28,6 +29,7 @@ fn tokenize(note: Str) -> List<Token> {
   var tokens = List<Token>(), start = text.bytes.skip(0, blank)
   while start < text.size {
     end = end_of_word(text, start)
+    if end == start + 1 { refuse_thousands(text, start) }
     if token_for(text[start..end]) is some(token) {
       tokens.push(token)
     } else if tokens.last() is some(:dash) and text[start] != '.' {
@@ -40,6 +42,16 @@ fn tokenize(note: Str) -> List<Token> {
   }
 
   tokens
+}
+
+// "1,200" could be one volume or two.
+fn refuse_thousands(text: Str, start: Size) {
+  if not text[start].is_digit() or text.bytes.get(start + 1) != ',' { return }
+  if text.bytes.skip(start + 2, digits) != start + 5 { return }
+  (high, low) = (text[start..start + 1], text[start + 2..start + 5])
+  fail Unreadable {
+    advice: "Is {high},{low} one volume or two? Write {high}{low}, or put a space after the comma.",
+  }
 }
 
 fn end_of_word(text: Str, start: Size) -> Size {
@@ -72,7 +84,8 @@ fn token_for(word: Str) -> Token? {
     "" | "v" | "vol" | "vols" | "volume" | "volumes" => none
     "-" => :dash
     "to" | "through" => :to
-    "+" | "onward" | "onwards" | "present" | "current" | "date" => :onward
+    "+" | "onward" | "onwards" => :onward
+    "present" | "current" | "date" => :present
     "," | ";" | "&" | "and" => :comma
     "except" | "lacks" | "lacking" | "missing" | "wanting" => :except
     else => fail Unreadable {
@@ -93,7 +106,7 @@ fn parse(tokens: [Token]) -> Volumes {
   held_end = tokens.find(:except) else tokens.size
   var held = Volumes {}
   for run in parse_runs(tokens[..held_end]) { held = held.plus(run) }
-  if held_end < tokens.size { held = without(held, parse_runs(tokens[held_end + 1..])) }
+  if held_end < tokens.size { held = without(held, tokens[held_end + 1..]) }
   if held.runs.is_empty() {
     fail Unreadable { advice: "Name at least one volume that you hold." }
   }
@@ -101,13 +114,14 @@ fn parse(tokens: [Token]) -> Volumes {
   held
 }
 
-fn without(held: Volumes, gaps: [Run]) -> Volumes {
-  if gaps.is_empty() {
+fn without(held: Volumes, missing: [Token]) -> Volumes {
+  // In "1-10, 7 missing, 9", it's the volume before the word that's missing.
+  if missing.first() is none | some(:comma) {
     fail Unreadable { advice: "Put the missing volumes last, as in 1-12 except 5." }
   }
 
   var left = copy held
-  for gap in gaps {
+  for gap in parse_runs(missing) {
     // In "1-12 except 5, 15", the 15 may have been meant as held.
     if not held.runs.any(run => run.has(gap.first) and run.has(gap.last)) {
       fail Unreadable {
@@ -142,7 +156,10 @@ fn parse_run(tokens: [Token]) -> Run {
     [:number(first), :to] => fail Unreadable {
       advice: "Say which volume the run from {first} ends at.",
     }
-    [:number(first), :dash | :onward] | [:number(first), :dash | :to, :onward] => Run {
+    [:number(first), :present] => fail Unreadable {
+      advice: "Write {first} for that volume alone, or {first}- if you hold all the later ones too.",
+    }
+    [:number(first), :dash | :onward] | [:number(first), :dash | :to, :onward | :present] => Run {
       first,
       last: last_volume,
     }

@@ -40,6 +40,23 @@ test "a run whose last volume is left out isn't taken for a current subscription
   expect reading_of(note) == "Say which volume the run from 1 ends at."
 }
 
+test "a volume that's present isn't taken for a current subscription" {
+  note = each("vols 3 and 12 present", "v.12 (1990) present", "12 current", "1- except 12 date")
+  expect reading_of(note).starts_with("Write 12 for that volume alone, or 12- if")
+}
+
+test "a comma that may mark thousands isn't taken for one between two volumes" {
+  expect reading_of(each("1,001-1,005", "1-1,001", "v.1,001-"))
+    == "Is 1,001 one volume or two? Write 1001, or put a space after the comma."
+  expect reading_of("1, 200") == "1, 200"
+  expect reading_of("1,20,200,3,1990,5,") == "1, 3, 5, 20, 200, 1990"
+}
+
+test "a volume that's named before the word “missing” isn't taken for held" {
+  note = each("1-10, 7 missing, 9", "1-10, 7 wanting and 9", "1-; 7 lacking; 20-")
+  expect reading_of(note).starts_with("Put the missing volumes last")
+}
+
 test "what's shown for some volumes reads back as those volumes" (first: Run, others: List<Run>) {
   var volumes = Volumes {}.plus(first)
   for run in others { volumes = volumes.plus(run) }
