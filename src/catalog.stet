@@ -1,7 +1,7 @@
 // The saved facts that the whole group shares.
 import unicode
 import server/store
-import ../share/holdings_note { HoldingsNote }
+import ../share/holdings_note { HoldingsNote, read_note }
 import ../share/volumes { Volumes }
 
 // A form shows the message that follows each `where`.
@@ -36,6 +36,8 @@ pub JournalIndexes is store.Indexes<Text, Journal> {
 
 // What one library has of one journal: its note as it was written, and what that was read as.
 pub data Holding { note: HoldingsNote, volumes: Volumes }
+
+pub fn Holding.matches_its_note(self) -> Bool { read_note(@note) == :holds(@volumes) }
 
 // Names that differ only in case or spacing have the same key.
 pub fn name_key(name: Str) -> Text { unicode.name_key(name.words().list().join(" ")) }

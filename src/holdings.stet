@@ -33,6 +33,13 @@ export mutation set(
   journal_id: Text,
   change: Edit<HoldingsNote>,
 ) -> HoldingsNote {
+  // The note that's saved is the one that the form is told of. A blank one leaves no volumes.
+  claim if succeeds {
+    db.workplaces.row(user.id) is some(own)
+      and db.holdings.row((journal_id, own))?.note
+        == if result.is_blank() { none } else { some(result) }
+  }
+
   viewer = access.viewer(db, user)
   library_id = viewer.own_library()
   _ = access.journal(db, viewer, journal_id)

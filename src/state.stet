@@ -140,6 +140,12 @@ pub State is saved_state.Stored {
     )
     proved require kept_holdings
 
+    kept_notes = tx.keeps_rule(
+      "a library's volumes are saved just as its note reads",
+      holdings.all_changes(before.holdings, (_, _, now) => now?.matches_its_note() else true),
+    )
+    proved require kept_notes
+
     kept_borrowers = tx.keeps_rule(
       "a request is made by the borrower's own people, and starts with the first in line",
       requests.all_changes(before.requests, (_, was, now) => {

@@ -101,6 +101,21 @@ test "only a library's own people can change its holdings" {
   expect not is_allowed("bo", each(0, coordinator), db => db.holdings.remove(("moss", "ash")))
 }
 
+test "a library's volumes are saved just as its note reads" {
+  nine = up_to(9)
+  expect is_allowed("ann", db => db.holdings.put(("moss", "ash"), Holding {
+    ..nine,
+    note: "v.1 to v.9",
+  }))
+
+  note: Text = each("1-8", "1-10", "1-9 except 5", "most of 1-9", "")
+  expect not is_allowed("ann", db => db.holdings.put(("moss", "ash"), Holding { ..nine, note }))
+  expect not is_allowed("ann", db => db.holdings.put(("moss", "ash"), Holding {
+    ..nine,
+    volumes: up_to(10).volumes,
+  }))
+}
+
 test "a request is made by the borrower's own people, and starts with the first in line" {
   expect is_allowed("ann", db => db.requests.put(1, ashs_request(:offered)))
   expect not is_allowed("bo", coordinator, db => db.requests.put(1, ashs_request(:offered)))
