@@ -15,7 +15,35 @@ type Unreadable { advice: Text }
 type Token = number(Volume) | dash | to | onward | present | comma | except
 
 pub fn read_note(note: Str) -> Reading {
+  // A note holds each volume that it names before any "except" and not after, and no others.
+  claim if result is :holds(held) {
+    tokenize(note) returns tokens
+      and every volume: Int { held.has(volume) == means(tokens, volume) }
+  }
+
   :holds(parse(tokenize(note)) catch problem { return :unreadable(problem.advice) })
+}
+
+// ## What a note means
+
+spec fn means(tokens: [Token], volume: Int) -> Bool {
+  at = tokens.find(:except) else return names(tokens, volume)
+  names(tokens[..at], volume) and not names(tokens[at + 1..], volume)
+}
+
+spec fn names(tokens: [Token], volume: Int) -> Bool {
+  any at in 0..tokens.size { names_from(tokens, at, volume) }
+}
+
+// Whether the token at `at` is this volume, or begins a run that reaches it.
+spec fn names_from(tokens: [Token], at: Int, volume: Int) -> Bool {
+  some(:number(first)) = tokens.get(at) else return false
+  match (tokens.get(at + 1), tokens.get(at + 2)) {
+    (some(:dash | :to), some(:number(last))) => first <= volume <= last
+    (some(:dash | :to), some(:onward | :present)) => first <= volume <= last_volume
+    (some(:dash | :onward), none | some(:comma)) => first <= volume <= last_volume
+    else => first == volume
+  }
 }
 
 // ## From text to tokens
@@ -103,6 +131,10 @@ fn is_years(bracketed: Str) -> Bool {
 // ## From tokens to volumes
 
 fn parse(tokens: [Token]) -> Volumes {
+  claim if succeeds {
+    every volume: Int { result.has(volume) == means(tokens, volume) }
+  }
+
   held_end = tokens.find(:except) else tokens.size
   var held = Volumes {}
   for run in parse_runs(tokens[..held_end]) { held = held.plus(run) }
@@ -115,6 +147,12 @@ fn parse(tokens: [Token]) -> Volumes {
 }
 
 fn without(held: Volumes, missing: [Token]) -> Volumes {
+  claim if succeeds {
+    every volume: Int {
+      result.has(volume) == (held.has(volume) and not names(missing, volume))
+    }
+  }
+
   // In "1-10, 7 missing, 9", it's the volume before the word that's missing.
   if missing.first() is none | some(:comma) {
     fail Unreadable { advice: "Put the missing volumes last, as in 1-12 except 5." }
@@ -136,8 +174,18 @@ fn without(held: Volumes, missing: [Token]) -> Volumes {
 }
 
 fn parse_runs(tokens: [Token]) -> List<Run> {
+  claim if succeeds {
+    every volume: Int {
+      names(tokens, volume) == any run in result { run.has(volume) }
+    }
+  }
+
   var runs = List<Run>(), start = 0
   for end in 0..=tokens.size {
+    invariant every volume: Int {
+      (any at in 0..start { names_from(tokens, at, volume) }) == any run in runs { run.has(volume) }
+    }
+
     if end < tokens.size and tokens[end] is not :comma { continue }
     if start < end { runs.push(parse_run(tokens[start..end])) }
     start = end + 1
