@@ -37,6 +37,13 @@ pub fn jumps_over_nobody(db: State, was: Request, now: Request) -> Bool {
   }
 }
 
+// A request's history says who may see it, so it mustn't name a library whose turn hasn't come.
+pub fn opens_in_turn(was: Request?, now: Request) -> Bool {
+  earlier = was else return now.parties() == [copy now.ask.borrower_id, now.lender_id()]
+  if now.turn == earlier.turn { return now.parties() == earlier.parties() }
+  now.parties() == earlier.parties() + [now.lender_id()]
+}
+
 // `workplace` and `is_coordinator` describe the person who is making the change.
 pub fn is_theirs_to_change(
   was: Request,

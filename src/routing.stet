@@ -153,8 +153,17 @@ fn pass_on(db: State, edit request: Request, now: Moment) {
     if is_ready(db, request, turn) { request.stage is :offered and request.turn <= turn }
   }
 
+  claim request.parties()
+    == if request.stage is :offered {
+      (old request).parties() + [request.lender_id()]
+    } else {
+      (old request).parties()
+    }
+
   request.due = none
   for turn in request.turn + 1..request.line.size {
+    invariant request.parties() == (old request).parties()
+
     library_id = copy request.line[turn].library_id
     what = on_reaching(db, library_id, request.ask)
     request.history.push(Entry { at: now, what, library_id })

@@ -192,6 +192,15 @@ pub State is saved_state.Stored {
     )
     proved require kept_turns
 
+    kept_parties = tx.keeps_rule(
+      "a request is opened to its borrower, and to each other library only when it's offered it",
+      requests.all_changes(before.requests, (_, was, now) => {
+        changed = now else return true
+        may_load_sample or request_rules.opens_in_turn(was, changed)
+      }),
+    )
+    proved require kept_parties
+
     kept_readers = tx.keeps_rule(
       "a reader's name belongs to the library that gave it",
       readers.all_new_values(before.readers, name => name.owner, owner => workplace == owner),

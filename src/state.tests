@@ -2,7 +2,7 @@
 // would notice if a rule were weakened or removed.
 import ../share/volumes { Run, Volume, Volumes }
 import ../share/steps { Stage }
-import ./request { Entry, Place }
+import ./request { Entry, Happening, Place }
 
 const coordinator = Role.coordinator.rank()
 
@@ -24,23 +24,23 @@ pub fn up_to(last: Volume) -> Holding {
 }
 
 // Ash asks for volume 5, and the line is Birch and then Cedar.
-fn ashs_request(stage: Stage, turn: Size = 0) -> Request {
+fn ashs_request(stage: Stage) -> Request {
   Request {
     ask: Ask { borrower_id: "ash", journal_id: "moss", volume: 5 },
     line: ["birch", "cedar"].map(library_id => Place { library_id, borrowed: 0, lent: 0 }),
-    turn,
     stage,
+    history: [entry_for(:requested, "ash"), entry_for(:offered, "birch")],
   }
+}
+
+fn entry_for(what: Happening, library_id: Str) -> Entry {
+  Entry { at: Moment.epoch(), what, library_id }
 }
 
 // The request at another stage and turn, with one more entry in its history.
 fn moved(saved: Request, stage: Stage, turn: Size = 0) -> Request {
-  entry = Entry {
-    at: Moment.epoch(),
-    what: if stage is :offered { :offered } else { :took(:accept) },
-    library_id: saved.line[turn].library_id,
-  }
-
+  what: Happening = if turn == saved.turn { :took(:accept) } else { :offered }
+  entry = entry_for(what, saved.line[turn].library_id)
   Request { ..saved, stage, turn, history: saved.history + [entry] }
 }
 
@@ -120,13 +120,18 @@ test "a request is made by the borrower's own people, and starts with the first 
   expect is_allowed("ann", db => db.requests.put(1, ashs_request(:offered)))
   expect not is_allowed("bo", coordinator, db => db.requests.put(1, ashs_request(:offered)))
   expect not is_allowed("ann", db => db.requests.put(1, ashs_request(:accepted)))
-  expect not is_allowed("ann", db => db.requests.put(1, ashs_request(:offered, turn: 1)))
+  expect not is_allowed("ann", db => db.requests.put(1, Request {
+    ..ashs_request(:offered),
+    turn: 1,
+    history: [entry_for(:requested, "ash"), entry_for(:offered, "cedar")],
+  }))
 }
 
 test "a new request gets the line that the holdings and balances call for" {
   fair = ashs_request(:offered)
   line = each(fair.line.reversed(), [copy fair.line[0]], fair.line + fair.line)
-  expect not is_allowed("ann", db => db.requests.put(1, Request { ..fair, line }))
+  history = [entry_for(:requested, "ash"), entry_for(:offered, line[0].library_id)]
+  expect not is_allowed("ann", db => db.requests.put(1, Request { ..fair, line, history }))
 }
 
 test "a request is only offered to a library that holds the volume" {
@@ -148,6 +153,9 @@ test "a request is never removed or rewritten, and its turn never goes back" {
   expect who_may(saved, accepted) == ["cy"]
   expect who_may(saved, Request { ..accepted, history: [] }).is_empty()
   expect who_may(saved, Request { ..accepted, history: accepted.history.reversed() }).is_empty()
+  var reworded = copy accepted
+  reworded.history[0].remark = "We never said that."
+  expect who_may(saved, reworded).is_empty()
   expect who_may(saved, Request { ..accepted, ask: Ask { ..saved.ask, volume: 6 } }).is_empty()
   expect who_may(saved, Request { ..accepted, line: saved.line.reversed() }).is_empty()
   expect who_may(saved, moved(saved, :offered, turn: 0)).is_empty()
@@ -228,6 +236,21 @@ test "no library that could lend a request loses its turn" {
   }
 
   expect allowed == [expected]
+}
+
+test "a request is opened to its borrower, and to each other library only when it's offered it" {
+  saved = ashs_request(:offered)
+  lets_in = entry_for(each(:requested, :offered), each("cedar", "elm"))
+  for history in [saved.history + [lets_in], [copy saved.history[0]], [copy saved.history[1]]] {
+    expect not is_allowed("ann", db => db.requests.put(1, Request { ..saved, history }))
+  }
+
+  for changed in [moved(saved, :accepted), moved(saved, :offered, turn: 1)] {
+    expect who_may(saved, Request { ..changed, history: changed.history + [lets_in] }).is_empty()
+  }
+
+  kept_from_cedar = Request { ..moved(saved, :offered), turn: 1 }
+  expect who_may(saved, kept_from_cedar).is_empty()
 }
 
 test "a reader's name belongs to the library that gave it" {
