@@ -1,7 +1,7 @@
 // Who may see and do what. Queries and mutations get their rows from these functions, and don't
 // test the user themselves.
 import calls
-import server/backend { Staff, User }
+import server/backend { User }
 import server/private_rows
 import ../share/steps { Party, Stage, Step, outcome }
 import ./catalog { Holding, Journal, Library }
@@ -16,6 +16,11 @@ const no_library =
   "You haven't been placed at a library yet. A coordinator can do that under People."
 
 pub fn viewer(db: State, user: User) -> Viewer {
+  claim if succeeds {
+    result.library_id == db.workplaces.row(user.id)
+      and result.is_coordinator == (user.role >= Role.coordinator.rank())
+  }
+
   library_id = db.workplaces.get(user.id)
   is_coordinator = user.role >= Role.coordinator.rank()
   if library_id is none and not is_coordinator { fail calls.forbidden(no_library) }
@@ -58,6 +63,10 @@ pub fn own_holding(db: State, librarian: Viewer, journal_id: Str) -> Holding? {
 
 // ## Requests
 
+pub spec fn Viewer.may_see(self, saved: Request) -> Bool {
+  @is_coordinator or (@library_id is some(id) and saved.concerns(id))
+}
+
 // A library that's still waiting its turn is told no more than a stranger would be.
 pub fn request(db: State, asker: Viewer, number: Int) -> Request {
   if db.requests.get(number) is some(saved) and (asker.is_coordinator or asker.is_party_to(saved)) {
@@ -84,6 +93,14 @@ pub fn reader_name(db: State, librarian: Viewer, number: Int) -> Text? {
 }
 
 pub fn requests(db: State, asker: Viewer) -> List<(Int, Request)> {
+  // Nothing that has come to their library is left out.
+  claim every number: Int {
+    if succeeds and db.requests.row(number) is some(saved) {
+      (asker.is_coordinator or (asker.library_id is some(id) and saved.was_opened_to(id)))
+        == any (listed, _) in result { listed == number }
+    }
+  }
+
   if asker.is_coordinator { return db.requests.all().to_list() }
   db.requests.all_with_key(it => it.party, asker.own_library()).to_list()
 }
@@ -92,6 +109,8 @@ fn Viewer.is_party_to(self, saved: Request) -> Bool { saved.parties().any(id => 
 
 // What the librarian's library is borrowing, lending or being asked for, oldest first.
 pub fn own_open_requests(db: State, librarian: Viewer) -> List<(Int, Request)> {
+  claim every (_, saved) in result { librarian.may_see(saved) }
+
   id = librarian.library_id else return []
   borrowing = db.requests.all_with_key(it => it.open_borrowing, id).to_list()
   lending = db.requests.all_with_key(it => it.open_lending, id).to_list()
@@ -104,8 +123,14 @@ pub fn own_requests_changed_since(
   librarian: Viewer,
   since: Moment,
 ) -> List<(Int, Request)> {
+  claim every (_, saved) in result { librarian.may_see(saved) }
+
   id = librarian.library_id else return []
-  db.requests.all_by(it => it.changed).under(id).from((id, since)).to_list()
+  var found = db.requests.all_by(it => it.changed).under(id).from((id, since)).to_list()
+
+  // A proof doesn't know which rows this kind of walk finds, so each is tested.
+  found.retain(((_, saved)) => saved.ask.borrower_id == id)
+  found
 }
 
 // Someone who has no library yet can still open their account, whose header shows this.
@@ -114,7 +139,11 @@ pub fn own_offer_count(db: State, user: User) -> Int {
   db.requests.count_by(it => it.offered, id)
 }
 
-pub fn all_open_requests(db: State, _coordinator: Staff) -> List<(Int, Request)> {
+pub fn all_open_requests(db: State, asker: Viewer) -> List<(Int, Request)> {
+  if not asker.is_coordinator {
+    fail calls.forbidden(wrong_party(:coordinator, had_a_turn: false))
+  }
+
   db.requests.all_by(it => it.open_borrowing).to_list()
 }
 

@@ -37,7 +37,7 @@ fn recently_unfilled(db: State, viewer: Viewer, now: Moment) -> List<(Int, Reque
 // Every unanswered offer and overdue loan, with the longest wait first.
 export query to_follow_up(staff: Staff, db: State, now: Now, zone: ServerZone) -> List<Summary> {
   viewer = access.viewer(db, User.of_staff(staff))
-  summary.of_each(db, viewer, Present(now, zone), access.all_open_requests(db, staff))
+  summary.of_each(db, viewer, Present(now, zone), access.all_open_requests(db, viewer))
     .filter(open => open.stage is :offered or open.is_overdue)
     .sorted_by(open => open.due?.start_of_day() else open.changed_at)
 }

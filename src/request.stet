@@ -73,7 +73,22 @@ pub fn Request.continues(self, earlier: [Entry]) -> Bool {
 
 // The library that asked, and each one that has been offered the request.
 pub fn Request.parties(self) -> List<Text> {
+  claim every id: Text { result.has(id) == @was_opened_to(id) }
+
   @history.filter(entry => entry.what is :requested | :offered).map(entry => copy entry.library_id)
+}
+
+pub spec fn Request.was_opened_to(self, library_id: Str) -> Bool {
+  any entry in @history {
+    entry.what is :requested | :offered and entry.library_id == library_id
+  }
+}
+
+// Whether the library made the request, has it now, or has had a turn at it.
+pub spec fn Request.concerns(self, library_id: Str) -> Bool {
+  @ask.borrower_id == library_id
+    or @line[@turn].library_id == library_id
+    or @was_opened_to(library_id)
 }
 
 // A loan counts from the moment that it's accepted, and for good, even if the volume is lost.
@@ -112,6 +127,21 @@ pub RequestIndexes is store.Indexes<Int, Request> {
 
     claim every id: Text {
       @lent.has(id) == ((old @lent).has(id) or request.is_loan_from(id))
+    }
+
+    claim every id: Text {
+      @party.has(id) == ((old @party).has(id) or request.parties().has(id))
+    }
+
+    claim every id: Text {
+      @open_borrowing.has(id)
+        == ((old @open_borrowing).has(id)
+          or (request.stage.is_open() and request.ask.borrower_id == id))
+    }
+
+    claim every id: Text {
+      @open_lending.has(id)
+        == ((old @open_lending).has(id) or (request.stage.is_open() and request.lender_id() == id))
     }
 
     for library_id in request.parties() { @party.add(library_id) }

@@ -58,8 +58,10 @@ pub fn Summary.new(
   number: Int,
   request: Request,
 ) -> Summary {
-  // The library that a screen names is the one whose turn it was, at the version that it sends
-  // back.
+  // Every screen that shows a request has its Summary, so each query has to prove this.
+  proved require viewer.may_see(request)
+
+  // The library that a screen names is the one whose turn it was at that screen's version.
   claim result.version.number == number and result.version.is_of(request)
   claim if request.stage is :offered {
     db.libraries.row(request.lender_id()) is some(library) and result.lender == library.name
@@ -96,5 +98,7 @@ pub fn of_each(
   present: Present,
   requests: [(Int, Request)],
 ) -> List<Summary> {
+  proved require every (_, request) in requests { viewer.may_see(request) }
+
   requests.map(((number, request)) => Summary(db, viewer, present, number, request))
 }
