@@ -13,14 +13,17 @@ pub data Desk { library: Text, is_lending: Bool, borrowed: Int, lent: Int, reque
 export query mine(user: User, db: State, now: Now, zone: ServerZone) -> Desk? {
   viewer = access.viewer(db, user)
   place = routing.place_of(db, try viewer.library_id)
-  listed = access.own_open_requests(db, viewer) + recently_unfilled(db, viewer, now)
   Desk {
     library: db.library(place.library_id).name,
     is_lending: db.is_lending(place.library_id),
     borrowed: place.borrowed,
     lent: place.lent,
-    requests: summary.of_each(db, viewer, Present(now, zone), listed),
+    requests: summary.of_each(db, viewer, Present(now, zone), on_desk(db, viewer, now)),
   }
+}
+
+pub fn on_desk(db: State, viewer: Viewer, now: Moment) -> List<(Int, Request)> {
+  access.own_open_requests(db, viewer) + recently_unfilled(db, viewer, now)
 }
 
 const unfilled_stays_for = 24h * 14

@@ -5,6 +5,7 @@ import extra/text_order
 import server/backend { Now, ServerZone, User }
 import ./access
 import ./history
+import ./roles { Role }
 import ./state { State }
 import ./summary
 import ./summary { Present }
@@ -24,6 +25,14 @@ pub data FullRequest {
 }
 
 export query one(user: User, db: State, now: Now, zone: ServerZone, number: Int) -> FullRequest {
+  // A coordinator can always open a request, and so can each library that it has come to.
+  claim if db.requests.row(number) is some(saved) {
+    if user.role >= Role.coordinator.rank()
+        or (db.workplaces.row(user.id) is some(id) and saved.was_opened_to(id)) {
+      succeeds
+    }
+  }
+
   viewer = access.viewer(db, user)
   request = access.request(db, viewer, number)
   FullRequest {
