@@ -49,6 +49,13 @@ export mutation place(
   zone: ServerZone,
   wanted: Wanted,
 ) -> Int {
+  // What's saved is a request for the volume that was asked for.
+  claim if succeeds {
+    db.requests.row(result) is some(saved)
+      and saved.ask.journal_id == wanted.journal_id
+      and saved.ask.volume == wanted.volume
+  }
+
   viewer = access.viewer(db, user)
   Wanted { journal_id, volume, needed_by, note, reader } = wanted
   ask = Ask { borrower_id: viewer.own_library(), journal_id, volume, needed_by, note }

@@ -68,6 +68,7 @@ pub fn hidden_request_seems_missing(
 
   spec was_hidden = db.requests.row(call.number()) is some(saved) and is_hidden(db, user, saved)
   var other_db = copy db
+
   // allow(lost-edit): this copy is only for comparing.
   other_db.requests.remove(call.number())
   with_it = outcome(() => make_call(edit db, user, now, zone, call))

@@ -7,6 +7,7 @@ import ./access
 import ./readers
 import ./request { Remark, Request }
 import ./request_rules { leads_to }
+import ./roles { Role }
 import ./routing
 import ./routing { Move }
 import ./state { State }
@@ -34,6 +35,30 @@ export mutation take_step(
         and saved is some(current)
         and leads_to(shown, current) {
       current == shown
+    }
+  }
+
+  // From a screen that's up to date, the library whose turn it is can always answer an offer, and a
+  // coordinator can always skip it.
+  claim if saved is some(offer)
+      and offer.stage is :offered
+      and offer.was_opened_to(offer.lender_id())
+      and seen.value.is_of(offer) {
+    is_its_turn = (old db).workplaces.row(user.id) == offer.lender_id()
+    match step {
+      :accept => succeeds == (is_its_turn and due is some(day) and day >= Present(now, zone).today)
+      :decline => succeeds == is_its_turn
+      :skip => succeeds == (user.role >= Role.coordinator.rank())
+      else => true
+    }
+  }
+
+  // Accepting makes that library the lender. Declining, withdrawing or being skipped ends its turn.
+  claim if succeeds and saved is some(was) {
+    db.requests.row(seen.value.number) is some(changed) and match step {
+      :accept => changed.stage is :accepted and changed.turn == was.turn and changed.due == due
+      :decline | :withdraw | :skip => changed.turn > was.turn or changed.stage is :unfilled
+      else => changed.turn == was.turn and changed.stage is not :offered | :unfilled
     }
   }
 

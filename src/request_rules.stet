@@ -44,6 +44,16 @@ pub fn opens_in_turn(was: Request?, now: Request) -> Bool {
   now.parties() == earlier.parties() + [now.lender_id()]
 }
 
+// So a request is always open to the library whose turn it is.
+pub proof fn lender_can_open(was: Request?, now: Request) {
+  require opens_in_turn(was, now)
+  require if was is some(earlier) {
+    keeps_the_record(earlier, now) and earlier.was_opened_to(earlier.lender_id())
+  }
+
+  claim now.was_opened_to(now.lender_id())
+}
+
 // `workplace` and `is_coordinator` describe the person who is making the change.
 pub fn is_theirs_to_change(
   was: Request,

@@ -93,6 +93,10 @@ spec fn could_lend(db: State, ask: Ask, id: Text) -> Bool {
 
 // Returns a request that's on offer to the first in line, or none if there's nobody to ask.
 pub fn start(db: State, ask: Ask, person_id: Text?, now: Moment) -> Request? {
+  claim every id: Text {
+    if could_lend(db, ask, id) { result is not none }
+  }
+
   line = line_up(db, ask)
   first_id = copy (try line.first()).library_id
   Request {
@@ -207,6 +211,14 @@ pub fn set_holding(
 
 // Any change to a library's holdings has to end with this.
 pub fn pass_on_stranded(edit db: State, library_id: Str, now: Moment) {
+  // It leaves alone every loan, and every offer that the library can still fill.
+  claim every number: Int {
+    if (old db).requests.row(number) is some(was)
+        and (not was.is_offered_to(library_id) or db.holds(library_id, was.ask)) {
+      identical(db.requests.row(number), some(was))
+    }
+  }
+
   numbers = db.requests.all_with_key(it => it.offered, library_id).keys()
   for done, number in numbers {
     invariant every i in done..numbers.size {
