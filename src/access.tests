@@ -1,16 +1,17 @@
 import calls { Edit, Seen }
+import time
 import server/access_test { Customer }
 import server/scenarios { TestClient, anonymous }
 import server/two_worlds
+import ../share/steps { Step }
 import ./account { joined, signed_in }
 import ./borrowing
 import ./borrowing { Wanted }
-import ./helpers { Group, librarian_at, set_holdings }
+import ./helpers { Group, librarian_at, paste_holdings, set_holdings }
 import ./journals
 import ./journals { JournalDetails }
 import ./libraries
 import ./main { play }
-import ./pasting
 import ./people { invited }
 import ./progress
 import ./requests
@@ -76,17 +77,19 @@ const only_for_the_group = """
   /_calls/session /_calls/sign_out
   """
 
-// This is called for each of two users, on one server. If the test can't make an export work, it
+// This is called for each of two pairs of libraries. If the test can't make an export work, it
 // prints a line to add here, and a release waits for that.
 fn set_up_users(name: Str) -> Customer {
   (user, signed_out, admin) =
     (librarian_at(public_name(name, "library"), name), joined("old-{name}"), signed_in("admin"))
-  borrow_from_a_neighbor(user, name)
   expect signed_out.post("/_calls/sign_out", "").status() == 204
   ((clerk, _), (leaver, leaver_id)) =
     (invited("clerk-{name}", :coordinator), invited("left-{name}", :coordinator))
+  unplaced = joined("new-{name}")
+  neighbor = librarian_at(public_name(name, "annex"), "neighbor-{name}")
+  trade(user, neighbor, admin, name)
   Customer {
-    people: [user],
+    people: [user, neighbor],
     staff: [copy admin, copy clerk],  // They may see every user's data.
     staff_only: [
       "/_calls/people/*", "/_calls/libraries/add", "/_calls/journals/update", "/_calls/sample/*",
@@ -95,33 +98,49 @@ fn set_up_users(name: Str) -> Customer {
     refused: [
       (signed_out, "/_calls/account/my_name"),
       (clerk, only_for_admins),
-      (joined("new-{name}"), only_for_the_group),
+      (unplaced, only_for_the_group),
     ],
     leavers: [(leaver, admin.new_call(Server.people.set_disabled(leaver_id, true)))],
   }
 }
 
-// Sends the calls that the test couldn't make up by itself, and leaves a request open.
-fn borrow_from_a_neighbor(user: TestClient, name: Str) {
+// Sends the calls that the test couldn't make up by itself, including each kind of step. It leaves
+// a request open in each direction.
+fn trade(user: TestClient, neighbor: TestClient, admin: TestClient, name: Str) {
   own = user.send(Server.libraries.list()).first_where(library => library.is_mine) else never
   _ = user.send(Server.libraries.update(own.id, Edit.of(own.details, own.details)))
 
   journal_id =
     user.send(Server.journals.add(JournalDetails { title: public_name(name, "studies") }))
-  set_holdings(user, journal_id, "1")
-  pasted = user.send(Server.pasting.preview("{public_name(name, "studies")}\t1"))
-  user.send(Server.pasting.save(Seen.of(pasted)))
-  set_holdings(librarian_at(public_name(name, "annex"), "lender-{name}"), journal_id, "1-")
-  _ = user.send(Server.borrowing.place(Wanted {
-    journal_id,
-    volume: 2,
-    note: "for {name}",
-    reader: "Dr {name}",
-  }))
+  set_holdings(user, journal_id, "1-9")
+  paste_holdings(user, "{public_name(name, "studies")}\t1-9")
+  set_holdings(neighbor, journal_id, "1-")
+  wanted = Wanted { journal_id, volume: 2, note: "for {name}", reader: "Dr {name}" }
+  for borrower in [copy user, copy neighbor] { _ = borrower.send(Server.borrowing.place(wanted)) }
 
-  number = user.send(Server.borrowing.place(Wanted { journal_id, volume: 3 }))
-  version = user.send(Server.requests.one(number)).summary.version
-  user.send(Server.progress.take_step(Seen.of(version), :cancel, "", none))
+  another = Server.borrowing.place(Wanted { journal_id, volume: 3 })
+  take_steps(user, user.send(another), [:cancel])
+  take_steps(user, neighbor.send(another), [:decline])
+  take_steps(user, neighbor.send(another), [:accept, :renew, :withdraw])
+  take_steps(admin, user.send(another), [:skip])
+
+  lent = neighbor.send(another)
+  take_steps(user, lent, [:accept])
+  take_steps(neighbor, lent, [:receive, :send_back])
+  take_steps(user, lent, [:check_in])
+
+  borrowed = user.send(another)
+  take_steps(neighbor, borrowed, [:accept])
+  take_steps(user, borrowed, [:receive, :send_back])
+  take_steps(admin, borrowed, [:write_off])
+}
+
+fn take_steps(person: TestClient, number: Int, steps: [Step]) {
+  for step in steps {
+    version = person.send(Server.requests.one(number)).summary.version
+    due = if step.sets_due_date() { time.Date.of(2027, 3, 29) } else { none }
+    person.send(Server.progress.take_step(Seen.of(version), step, "", due))
+  }
 }
 
 // The test knows a leak by a user's name, so that stays out of what the whole group may read.

@@ -12,6 +12,7 @@ import ./journals
 import ./journals { JournalDetails }
 import ./libraries
 import ./libraries { LibraryDetails }
+import ./pasting
 import ./people { invited }
 import ./progress
 import ./requests
@@ -61,4 +62,8 @@ pub fn librarian_at(library: Str, name: Str) -> TestClient {
 pub fn set_holdings(librarian: TestClient, journal_id: Str, note: Str) {
   saved = librarian.send(Server.holdings.of_journal(journal_id)).own_note else ""
   _ = librarian.send(Server.holdings.set(journal_id, Edit.of(saved, note)))
+}
+
+pub fn paste_holdings(librarian: TestClient, pasted: Str) {
+  librarian.send(Server.pasting.save(Seen.of(librarian.send(Server.pasting.preview(pasted)))))
 }
