@@ -7,7 +7,8 @@ import ../share/steps { Step }
 import ./account { joined, signed_in }
 import ./borrowing
 import ./borrowing { Wanted }
-import ./helpers { Group, librarian_at, paste_holdings, set_holdings }
+import ./helpers { Group, librarian_at, paste_holdings, set_holdings, try_paste_and_sample }
+import ./holdings
 import ./journals
 import ./journals { JournalDetails }
 import ./libraries
@@ -45,6 +46,7 @@ test "only staff can tell what a member's email address is" with scenarios {
       () => admin.post_call(Server.people.invite("Ann", "ann@example.com", :librarian)),
       () => admin.post_call(Server.people.invite("Ann", "amy@example.com", :librarian)),
     )
+    for outsider in [bo, anonymous()] { try_paste_and_sample(outsider, "ann@example.com\t1") }
   })
 }
 
@@ -53,9 +55,10 @@ test "a library can't read a request before its turn" with scenarios {
   two_worlds.run(play, worlds => {
     group = Group()
     wanted = Wanted { journal_id: group.moss, volume: 5, note: "plates" }
+    outsiders = [copy group.cy, joined("mal"), anonymous()]
     _ = worlds.secretly_either(
       owner: group.ann,
-      outsiders: [copy group.cy, joined("mal"), anonymous()],
+      outsiders: outsiders,
       () => group.ann.post_call(Server.borrowing.place(wanted)),
       () => group.ann.post_call(Server.borrowing.place(Wanted {
         ..wanted,
@@ -63,6 +66,14 @@ test "a library can't read a request before its turn" with scenarios {
         note: "tables",
       })),
     )
+
+    // Cedar gives up the volume that's wanted in one world, and keeps the other's.
+    for outsider in outsiders {
+      for step in Step.all { _ = outsider.post_call(group.step(1, step)) }
+      try_paste_and_sample(outsider, "Moss\t1-5\nplates\t1")
+    }
+
+    expect group.cy.send(Server.holdings.of_journal(group.moss)).own_note == "1-5"
   })
 }
 

@@ -13,9 +13,11 @@ import ./journals { JournalDetails }
 import ./libraries
 import ./libraries { LibraryDetails }
 import ./pasting
+import ./pasting { PlannedRow }
 import ./people { invited }
 import ./progress
 import ./requests
+import ./sample
 import ./summary { Summary }
 
 // Ann works at Ash, Bo at Birch and Cy at Cedar. Of the journal Moss, Ash holds volumes 30 onward,
@@ -66,4 +68,15 @@ pub fn set_holdings(librarian: TestClient, journal_id: Str, note: Str) {
 
 pub fn paste_holdings(librarian: TestClient, pasted: Str) {
   librarian.send(Server.pasting.save(Seen.of(librarian.send(Server.pasting.preview(pasted)))))
+}
+
+// Sends the writes that two_worlds can't make up by itself, so that it compares their replies.
+// Someone who is refused a preview sends a row of their own.
+pub fn try_paste_and_sample(outsider: TestClient, pasted: Str) {
+  rows = outsider.send(Server.pasting.preview(pasted)) catch _ {
+    [PlannedRow { number: 1, title: "Moss", note: "1-5" }]
+  }
+
+  _ = outsider.post_call(Server.pasting.save(Seen.of(rows)))
+  _ = outsider.post_call(Server.sample.load())
 }

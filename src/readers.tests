@@ -3,7 +3,7 @@ import server/scenarios
 import server/two_worlds
 import ./borrowing
 import ./borrowing { Wanted }
-import ./helpers { Group }
+import ./helpers { Group, try_paste_and_sample }
 import ./main { play }
 import ./requests
 
@@ -15,6 +15,13 @@ fn wanted_by(group: Group, reader: ReaderName) -> Wanted {
 
 fn shown_reader(group: Group) -> Text? { group.ann.send(Server.requests.one(1)).summary.reader }
 
+// Birch's paste passes one of these on, and leaves it the other to answer.
+fn ask_for_two(group: Group, reader: ReaderName) -> scenarios.Reply {
+  wanted = wanted_by(group, reader)
+  _ = group.ann.post_call(Server.borrowing.place(wanted))
+  group.ann.post_call(Server.borrowing.place(Wanted { ..wanted, volume: 15 }))
+}
+
 test "neither the lender nor the coordinator can tell who the reader is" {
   set_time_limit(5m)
   two_worlds.run(play, worlds => {
@@ -22,9 +29,14 @@ test "neither the lender nor the coordinator can tell who the reader is" {
     _ = worlds.secretly_either(
       owner: group.ann,
       outsiders: [copy group.bo, copy group.coordinator],
-      () => group.ann.post_call(Server.borrowing.place(wanted_by(group, "Okafor"))),
-      () => group.ann.post_call(Server.borrowing.place(wanted_by(group, "Lindqvist"))),
+      () => ask_for_two(group, "Okafor"),
+      () => ask_for_two(group, "Lindqvist"),
     )
+    for outsider in [copy group.bo, copy group.coordinator] {
+      try_paste_and_sample(outsider, "Moss\t1-9\nOkafor\t1")
+    }
+
+    expect group.summary(1).lender == "Birch" and group.summary(2).lender == "Cedar"
   })
 }
 
