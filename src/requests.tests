@@ -1,6 +1,7 @@
 import test_tabs { css }
 import server/scenarios { becomes_true, wait }
-import ./helpers { Group }
+import ./desk
+import ./helpers { Group, librarian_at, set_holdings }
 import ./main { play }
 import ./sample { with_sample }
 
@@ -92,6 +93,22 @@ test "a library lists what it has asked for or been offered, and a coordinator l
     })
 
     expect listed == ["3 2 1", "3 1", "3 2", "3 2 1"]
+  })
+}
+
+test "a library that was passed over never sees the request, though the turn has gone by it" {
+  play(() => {
+    group = Group()
+    set_holdings(librarian_at("Elm", "eve"), group.moss, "1-")
+    number = group.ask_for(5)
+    set_holdings(group.cy, group.moss, "1-20 except 5")
+    group.bo.send(group.step(number, :decline))
+    set_holdings(group.cy, group.moss, "1-20")
+
+    expect group.bo.send(Server.requests.one(number)).summary.lender == "Elm"
+    expect group.cy.send(Server.requests.one(number)) fails e and e.kind is :not_found
+    expect group.cy.send(Server.requests.list(Query {})).total == 0
+    expect group.cy.send(Server.desk.mine())?.requests.size == 0
   })
 }
 
