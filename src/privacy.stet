@@ -120,9 +120,7 @@ pub fn request_hides_reader(
       history.events(other, saved),
       history.turns(other, saved),
     )
-    prove identical(parts.0, other_parts.0)
-    prove identical(parts.1, other_parts.1)
-    prove identical(parts.2, other_parts.2)
+    prove identical(parts, other_parts)
   } catch _ {}
 
   reply = outcome(() => requests.one(user, db, now, zone, number))
