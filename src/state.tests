@@ -140,6 +140,17 @@ test "a request is only offered to a library that holds the volume" {
   expect who_may_move(saved, :offered, turn: 1).is_empty() == (saved.ask.volume == 10)
 }
 
+// The rules about lines and turns excuse the sample, so this is the only one that can refuse it.
+test "even a sample request is only offered to a library that holds the volume" {
+  holder: Text = each("birch", "cedar")
+  is_loaded = is_allowed_from(State {}, "kim", coordinator, db => {
+    db.holdings.put(("moss", holder), up_to(9))
+    db.requests.put(1, ashs_request(:offered))
+  })
+
+  expect is_loaded == (holder == "birch")
+}
+
 test "a library that gives up a volume isn't left with an offer for it" {
   saved = ashs_request(:offered)
   expect is_allowed("bo", saved: saved, db => db.holdings.put(("moss", "birch"), up_to(5)))
@@ -158,7 +169,9 @@ test "a request is never removed or rewritten, and its turn never goes back" {
   expect who_may(saved, reworded).is_empty()
   expect who_may(saved, Request { ..accepted, ask: Ask { ..saved.ask, volume: 6 } }).is_empty()
   expect who_may(saved, Request { ..accepted, line: saved.line.reversed() }).is_empty()
-  expect who_may(saved, moved(saved, :offered, turn: 0)).is_empty()
+  turned_back = moved(saved, :offered, turn: 0)
+  expect who_may(saved, turned_back).is_empty()
+  expect not request_rules.keeps_the_record(saved, turned_back)
   expect not is_allowed("ann", coordinator, saved: saved, db => db.requests.remove(1))
 }
 
