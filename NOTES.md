@@ -5,17 +5,18 @@
 - **When does a loan count?** From the moment it's accepted, and for good, even if the volume is lost. It stops counting only if the lender withdraws before the volume arrives.
 - **How long is "doesn't answer"?** The coordinator decides, and can skip at any time. An offer is flagged after three days. Nobody is skipped automatically for being slow.
 - **Does "20-" really hold every later volume?** We take a library at its word, since that's how a current subscription is written. It can decline a volume that hasn't been published.
+- **Should a year be able to stand for a missing volume?** Years in brackets are ignored, so "1-12 lacks 5 and (1995)" leaves out only volume 5. The preview shows that.
 - **Should coordinators be kept from readers' names?** They aren't shown them, but a coordinator can place themselves at any library, and then sees and does what its librarians do.
 
 ## Rules that always hold
 Routing
-1. A request is never on offer to a library whose holdings leave out the volume, even if they change while it waits.
+1. A request is never on offer to a library whose holdings leave out the volume, even if they change while it waits. Its holdings are what its note read as when it was saved.
 2. A request's line has every other library that holds the volume and is lending, highest balance first. The line is fixed when the request is made.
-3. Only one lender has a request at a time, and each library gets at most one turn at it.
+3. Only one lender has a request at a time, and each library gets at most one turn at it. A request never jumps over a library in its line that could lend it, or closes as unfilled while one is waiting.
 4. A library whose turn has passed, or hasn't come, can't accept or decline.
 5. Each step is taken by the right party, and in order. The lender accepts, the borrower records that the volume arrived and that it was sent back, and the lender checks it in.
 6. Only a coordinator can skip a library, and only the one that they were looking at, while it still hasn't answered.
-7. A request is never deleted, what it asks for never changes, and its history is only added to. A closed request stays closed.
+7. A request is never deleted, what it asks for never changes, and each change adds to its history and rewrites none of it. A closed request stays closed.
 
 Who may see and do what
 
@@ -40,6 +41,6 @@ Who may see and do what
 - The borrower can cancel until someone accepts. The lender can withdraw until the volume arrives, and the request then goes to the next in line.
 - The lender sets the due date, and can change it until the volume is sent back. A loan is overdue from the day after. A date that has passed is refused, and "today" is in the server's time zone.
 - A request stays open after its needed-by date.
-- A library that has had its turn can still read the request and all of its history.
+- A library that has had its turn can still read the request and all of its history. One that was passed over can't. Requests are numbered in order, so anyone who makes one can tell how many came before.
 - A reader's name is erased when the request is completed or canceled. The borrower can erase it at any time. The store's log and older backups may still have it.
 - A library's people are emailed when it's offered a request or skipped. The borrower's hear of an acceptance, a withdrawal, a new due date or the end of the line, and the lender's of a cancellation, a return or a loss. Each person can turn that off. No email names a reader.

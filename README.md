@@ -15,24 +15,36 @@ The server also starts with no settings, but accounts are by invitation, so nobo
 To check a change, run `stet prove --thorough` and `stet test --thorough --scripts`. The tests need Node 22.15 or later, Python 3 and Chromium.
 
 ## What's proved
-These hold for every change that the server can save, given that Stet's store works as it says. Loading the sample into an empty desk is excused from those marked †.
-- A request is never on offer to a library whose saved volumes leave out the wanted one, even after they change. Reading a note into those volumes is only tested.
-- A new request's line has each other lending library that holds the volume, once, with the highest balance first, and the first in line gets the offer.† Counting the loans behind a balance, and breaking ties, are only tested.
+The proofs take it that Stet's store and sign-in work as they say, and don't cover a call that panics.
+
+### Of every change
+These are proved for every change that the server can save, and checked again as it's saved. Loading the sample into an empty desk is excused from those marked †. Only the first is also checked against what an earlier release saved.
+- A request is never on offer to a library whose saved volumes leave out the wanted one, even after they change.
+- A library's volumes are saved just as the note beside them reads.
+- A new request's line has each other lending library that holds the volume, once, and the first in line gets the offer.† The highest balance goes first, counting each accepted loan and nothing else. Ties go to the library that has lent less, and then to the lower id. That ids follow the order in which libraries were added is only tested.
+- A request that moves on goes to the very next library in line that holds the volume and is lending. It only closes as unfilled if there's none.†
 - A request's line never changes, and its turn never goes back. Only someone at the library whose turn it is can accept.† A saved request has room for just one lender.
 - A turn is only ended by its library, or by a coordinator while there's no answer. Receipt, return and check-in are each recorded by the right library, in that order.†
-- A request is never deleted, its history is only added to, and once it's closed it never changes.
+- A request is never deleted, each change adds to its history and rewrites none of it, and once it's closed it never changes.
+- A request is opened to its borrower, and to each other library only when it's offered it.†
 - Only a library's own people can change its holdings or borrow in its name.† Only a coordinator can add a library, or say where someone works.
 
-These are proved of one function each, and its use is tested.
-- When a request is passed on, it goes to the very next library in line that still holds the volume and is lending.
-- A reader's saved name is only given to someone who works at the library that entered it, and no other function can open it. A coordinator can place anyone at any library, including themselves, so coordinators have to be trusted.
+### Of particular code
+- **Reading a note.** A note that's accepted holds each volume that its words name before any "except" and not after, and no others. Splitting the text into those words, and which notes are refused, are only tested.
+- **Old screens.** A step is only saved if the request is exactly as its screen was sent it, so a coordinator skips only the library that they saw. That the page sends back the version that it showed is only tested. A new route that edited a request by itself wouldn't be covered.
+- **Valid steps.** From a screen that's up to date, the library whose turn it is can always decline, or accept with a date that hasn't passed, and a coordinator can always skip it.† Accepting makes it the lender, and the others end its turn. That the later steps and new requests are accepted is only tested.
+- **Who sees a request.** Every screen that shows a request makes a summary of it, and no route can make one except for a coordinator, the borrower, or a library that has been offered it. Each of those can always open it.† Anyone else who opens it, takes a step or erases its reader is refused just as if it didn't exist. That a list's total, an email or any other reply gives nothing away is only tested.
+- **Readers' names.** A saved name is only given to someone who works at the library that entered it, and no other function can open it. For anyone else, it makes no difference to a request's screen, the list, a search, a desk or the follow-up list, even whether there is one. A coordinator can place anyone at any library, including themselves, so coordinators have to be trusted.
+
+## What's only checked as it runs
+A change is refused if it would turn off someone else's email, or if anyone but a coordinator would set someone else's name. So is one that would give two libraries one name, or two journals one title or ISSN.
 
 ## What's only tested
-Everything else. That includes who can see which request, that a step from an out-of-date screen is refused (so a coordinator skips only the library that they saw), dates, email, erasing readers' names, and all that the page shows. The tests also cover people acting at once, lost replies, crashes, and a group of 30 libraries with 3,000 requests.
+Everything else. That includes matching pasted rows to journals, dates, email, erasing readers' names, and all that the page shows. Notes are drawn in many spellings, and compared with what they were written to mean. Generated tests have outsiders try every route and kind of step, apart from loading the sample into an empty desk, which has a scene of its own. The tests also cover people acting at once, lost replies, crashes, and a group of 30 libraries with 3,000 requests.
 
 ## Finding your way
 - share/ has what both sides use: sets of volumes, the reader of holdings notes, and a request's stages and steps.
-- src/ is the server. Start with state.stet (the data and its rules), routing.stet (the line) and access.stet (who may do what).
+- src/ is the server. Start with state.stet (the data and its rules), routing.stet (the line) and access.stet (who may do what). privacy.stet has the proofs that replies keep secrets.
 - site/src/ is the page, with a file for each screen.
 
 The page uses Stet's look, icons, data table, dialogs, toasts, menus and combobox. It leaves out tabs, since each list has an address of its own, and shortcuts, since a step takes two clicks. It leaves out tooltips, since its few hints only repeat a label or a figure, and the browser's own `title` does for that. The desk's trays are short lists with no columns, so they aren't data tables. Stet has no chart, so the shelves and the balance bars are drawn in CSS.
