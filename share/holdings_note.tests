@@ -57,6 +57,22 @@ test "a volume that's named before the word “missing” isn't taken for held" 
   expect reading_of(note).starts_with("Put the missing volumes last")
 }
 
+test "a count of volumes isn't taken for a volume's number" {
+  note = each("1-20 lacks 3 vols", "1-20, missing 2 v.", "12 volumes", "3 v. (1990-1992)")
+  expect reading_of(note).starts_with("A count of volumes doesn't say which they are.")
+}
+
+test "a year that stands for a volume isn't ignored" {
+  note = each("1-12 lacks 5 and (1995)", "1-12 lacks 5 (1994) (1995)", "1-4 and (1995)")
+  expect reading_of(note).starts_with("Which volume is (1995)?")
+  expect reading_of("(1990) v.1 - (2001) v.12, lacks v.5. (1994)") == "1–4, 6–12"
+}
+
+test "a sentence that ends in “missing” isn't taken to be about the volumes after it" {
+  expect reading_of("1-10, 7 missing. 9").starts_with("Put the missing volumes last")
+  expect reading_of("v.1.-v.10. Missing v.7.") == "1–6, 8–10"
+}
+
 test "what's shown for some volumes reads back as those volumes" (first: Run, others: List<Run>) {
   var volumes = Volumes {}.plus(first)
   for run in others { volumes = volumes.plus(run) }
