@@ -196,3 +196,54 @@ test "a note is refused if it's missing a volume that it doesn't list" (
       .contains("held or missing?")
   }
 }
+
+// ## Every way to arrange a few words
+// The notes above are all well formed. These mostly aren't, and only a plain one may be accepted.
+
+// A note's shape has a letter for each of its words.
+table Piece | letter: Str | text: Str {
+  number    | "n"         | ""
+  label     | "v"         | " vols"
+  year      | "y"         | " (1995)"
+  stop      | "."         | "."
+  comma     | ","         | ","
+  dash      | "-"         | "-"
+  to        | "t"         | " to"
+  onward    | "o"         | " onward"
+  present   | "p"         | " present"
+  except    | "x"         | " lacks"
+}
+
+const volume_shapes: [Str] = ["n", "vn", "ny", "vny", "yn", "yvn", "yny", "yvny"]
+
+fn is_plain_run(shape: Str) -> Bool {
+  volume_shapes.any(first => {
+    rest = shape.strip_prefix(first) else return false
+    rest is "" | "-" | "o" | "-o" | "-p" | "to" | "tp"
+      or volume_shapes.any(last => rest == "-{last}" or rest == "t{last}")
+  })
+}
+
+// A plain note is a list of runs, and any "lacks" leads straight on to the runs that are missing.
+fn is_plain(shape: Str) -> Bool {
+  if shape.contains("x.") or shape.contains("x,") { return false }
+  runs = shape.replace(".", "").replace("x", ",")
+  runs.split(',').list().all(run => run.is_empty() or is_plain_run(run))
+}
+
+// Tries the note, and then each way to add up to `room` more words. The numbers rise, and stay
+// under 30, so that a note is seldom refused for its numbers.
+fn expect_plain_if_accepted(note: Str, shape: Str, room: Int) {
+  if read_note(note) is :holds(_) and not is_plain(shape) { panic("“{note}” was accepted") }
+  if room == 0 { return }
+  for piece in Piece.all {
+    text: Text = if piece is :number { " {10 - room}" } else { piece.text }
+    expect_plain_if_accepted("{note}{text}", "{shape}{piece.letter}", room - 1)
+  }
+}
+
+test "a note is only accepted if each of its words has a plain place in it" {
+  (note, shape) =
+    each(("", ""), ("1-30, 2", "n-n,n"), ("1-30 lacks", "n-nx"), ("1-30 lacks 2", "n-nxn"))
+  expect_plain_if_accepted(note, shape, 4)
+}
