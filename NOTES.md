@@ -5,7 +5,6 @@
 - **When does a loan count?** From the moment it's accepted, and for good, even if the volume is lost. It stops counting only if the lender withdraws before the volume arrives.
 - **How long is "doesn't answer"?** The coordinator decides, and can skip at any time. An offer is flagged after three days. Nobody is skipped automatically for being slow.
 - **Does "20-" really hold every later volume?** We take a library at its word, since that's how a current subscription is written. It can decline a volume that hasn't been published.
-- **Should a year be able to stand for a missing volume?** Years in brackets are ignored, so "1-12 lacks 5 and (1995)" leaves out only volume 5. The preview shows that.
 - **Should coordinators be kept from readers' names?** They aren't shown them, but a coordinator can place themselves at any library, and then sees and does what its librarians do.
 
 ## Rules that always hold
@@ -32,7 +31,7 @@ Who may see and do what
 10. Only people who work at the borrowing library can see which reader a request is for.
 
 ## Other rules
-- A holdings note that can't be read with certainty is refused, and never guessed at. Volumes run from 1 to 9999. Everything after "except" or "lacks" is missing, and has to be among the volumes before it. Years in brackets are ignored, and issue numbers are refused. A year outside brackets is a volume, since some journals are numbered that way. "12 present", "1,200" and "1-10, 7 missing, 9" are refused, since each can be read in two ways.
+- A holdings note that can't be read with certainty is refused, and never guessed at. Volumes run from 1 to 9999. Everything after "except" or "lacks" is missing, and has to be among the volumes before it. Years in brackets are ignored, and have to be beside a volume's number. Issue numbers are refused, and so is a count such as "lacks 3 vols". A year outside brackets is a volume, since some journals are numbered that way. "12 present", "1,200" and "1-10, 7 missing, 9" are refused, since each can be read in two ways.
 - Pasted holdings are matched to journals by title, and a title that isn't listed adds a journal. A paste has up to 500 rows, and is saved whole or not at all.
 - Two libraries can't share a name, and two journals can't share a title or an ISSN. Case and spacing make no difference.
 - A request is refused if no other lending library holds the volume, or if the borrower has already asked for that volume and not yet sent it back. A library may ask for a volume that it holds itself.

@@ -14,14 +14,26 @@ type Unreadable { advice: Text }
 // one of those, since "12 present" may only say that volume 12 is there.
 type Token = number(Volume) | dash | to | onward | present | comma | except
 
+// A `label`, such as "vol", bracketed `years` and a full `stop` don't name any volume themselves.
+type Kind = token(Token) | label | years | stop
+
+data Word { text: Text, kind: Kind }
+
 pub fn read_note(note: Str) -> Reading {
   // A note holds each volume that it names before any "except" and not after, and no others.
   claim if result is :holds(held) {
-    tokenize(note) returns tokens
-      and every volume: Int { held.has(volume) == means(tokens, volume) }
+    split_into_words(note) returns words
+      and every volume: Int { held.has(volume) == means(tokenize(words), volume) }
   }
 
-  :holds(parse(tokenize(note)) catch problem { return :unreadable(problem.advice) })
+  {
+    words = split_into_words(note)
+    volumes = parse(tokenize(words))
+    refuse_stray_words(words)
+    Reading.holds(volumes)
+  } catch problem {
+    :unreadable(problem.advice)
+  }
 }
 
 // ## What a note means
@@ -52,24 +64,17 @@ const blank = ascii_set(" \t\r\n")
 const digits = ascii_set("0123456789")
 const letters = ascii_set_where(c => c is 'a'..='z')
 
-fn tokenize(note: Str) -> List<Token> {
+fn split_into_words(note: Str) -> List<Word> {
   text = unicode.lower(note).replace("–", "-").replace("—", "-").replace("\u{a0}", " ")
-  var tokens = List<Token>(), start = text.bytes.skip(0, blank)
+  var words = List<Word>(), start = text.bytes.skip(0, blank)
   while start < text.size {
     end = end_of_word(text, start)
     if end == start + 1 { refuse_thousands(text, start) }
-    if token_for(text[start..end]) is some(token) {
-      tokens.push(token)
-    } else if tokens.last() is some(:dash) and text[start] != '.' {
-      // "1 (1990)-(1995)" stops at a volume that it doesn't name, so it isn't a current
-      // subscription.
-      tokens[tokens.size - 1] = :to
-    }
-
+    words.push(Word { text: text[start..end], kind: kind_of(text[start..end]) })
     start = text.bytes.skip(end, blank)
   }
 
-  tokens
+  words
 }
 
 // "1,200" could be one volume or two.
@@ -85,37 +90,34 @@ fn refuse_thousands(text: Str, start: Size) {
 fn end_of_word(text: Str, start: Size) -> Size {
   match text[start] {
     '0'..='9' => text.bytes.skip(start, digits)
-    'a'..='z' => {
-      end = text.bytes.skip(start, letters)
-      if text.bytes.get(end) == '.' { end + 1 } else { end }
-    }
+    'a'..='z' => text.bytes.skip(start, letters)
     '(' => if text[start..].find(')') is some(close) { start + close + 1 } else { text.size }
     0..=127 => start + 1
     else => text.size
   }
 }
 
-// Returns none for a word that says nothing about which volumes are held.
-fn token_for(word: Str) -> Token? {
+fn kind_of(word: Str) -> Kind {
   if word[0].is_digit() {
     volume = Volume.of(word.to_int() else 0)
       else fail Unreadable { advice: "Volumes are numbered from 1 to {last_volume}." }
-    return :number(volume)
+    return :token(:number(volume))
   }
 
   if word.starts_with("(") {
-    if is_years(word) { return none }
+    if is_years(word) { return :years }
     fail Unreadable { advice: "Only years can go in brackets. List whole volumes, and not issues." }
   }
 
-  match word.strip_suffix(".") else word {
-    "" | "v" | "vol" | "vols" | "volume" | "volumes" => none
-    "-" => :dash
-    "to" | "through" => :to
-    "+" | "onward" | "onwards" => :onward
-    "present" | "current" | "date" => :present
-    "," | ";" | "&" | "and" => :comma
-    "except" | "lacks" | "lacking" | "missing" | "wanting" => :except
+  match word {
+    "." => :stop
+    "v" | "vol" | "vols" | "volume" | "volumes" => :label
+    "-" => :token(:dash)
+    "to" | "through" => :token(:to)
+    "+" | "onward" | "onwards" => :token(:onward)
+    "present" | "current" | "date" => :token(:present)
+    "," | ";" | "&" | "and" => :token(:comma)
+    "except" | "lacks" | "lacking" | "missing" | "wanting" => :token(:except)
     else => fail Unreadable {
       advice: "“{word}” isn't understood. Write volumes as in 1-12 and 15.",
     }
@@ -126,6 +128,40 @@ fn token_for(word: Str) -> Token? {
 fn is_years(bracketed: Str) -> Bool {
   shape = bracketed.bytes.map(c => if c.is_digit() { '9' } else { c }).utf8_lossy()
   shape.replace("/", "-") is "(9999)" | "(9999-99)" | "(9999-9999)"
+}
+
+fn tokenize(words: [Word]) -> List<Token> {
+  var tokens = List<Token>()
+  for i, word in words {
+    match word.kind {
+      :token(token) => tokens.push(token)
+      // "1 (1990)-(1995)" stops at a volume that it doesn't name, so it isn't a current
+      // subscription.
+      :label | :years => if tokens.last() is some(:dash) { tokens[tokens.size - 1] = :to }
+      // In "1-10, 7 missing. 9", the stop parts the 9 from the word before it, as a comma would.
+      :stop => if words.get(i - 1)?.kind is some(:token(:except)) { tokens.push(:comma) }
+    }
+  }
+
+  tokens
+}
+
+// `tokenize` drops labels and years, which is only safe if each goes with a volume's number.
+fn refuse_stray_words(all_words: [Word]) {
+  words = all_words.filter(word => word.kind is not :stop)
+  for i, word in words {
+    match (words.get(i - 1)?.kind, word.kind, words.get(i + 1)?.kind) {
+      (_, :label | :years, some(:token(:number(_)))) => {}
+      (some(:token(:number(_))), :years, _) | (_, :years, some(:label)) => {}
+      (_, :label, _) => fail Unreadable {
+        advice: "A count of volumes doesn't say which they are. Put their numbers after “{word.text}”.",
+      }
+      (_, :years, _) => fail Unreadable {
+        advice: "Which volume is {word.text}? Put each year beside its volume's number, as in v.6 (1995).",
+      }
+      else => {}
+    }
+  }
 }
 
 // ## From tokens to volumes

@@ -231,19 +231,22 @@ fn is_plain(shape: Str) -> Bool {
   runs.split(',').list().all(run => run.is_empty() or is_plain_run(run))
 }
 
-// Tries the note, and then each way to add up to `room` more words. The numbers rise, and stay
-// under 30, so that a note is seldom refused for its numbers.
-fn expect_plain_if_accepted(note: Str, shape: Str, room: Int) {
-  if read_note(note) is :holds(_) and not is_plain(shape) { panic("“{note}” was accepted") }
-  if room == 0 { return }
+// Looks for a note that's accepted and isn't plain, among this one and each that adds up to `room`
+// words to it. The numbers rise, and stay under 30, so that a note is seldom refused for those.
+fn find_misread(note: Str, shape: Str, room: Int) -> Text? {
+  if read_note(note) is :holds(_) and not is_plain(shape) { return note }
+  if room == 0 { return none }
   for piece in Piece.all {
     text: Text = if piece is :number { " {10 - room}" } else { piece.text }
-    expect_plain_if_accepted("{note}{text}", "{shape}{piece.letter}", room - 1)
+    found = find_misread("{note}{text}", "{shape}{piece.letter}", room - 1) else continue
+    return found
   }
+
+  none
 }
 
 test "a note is only accepted if each of its words has a plain place in it" {
   (note, shape) =
     each(("", ""), ("1-30, 2", "n-n,n"), ("1-30 lacks", "n-nx"), ("1-30 lacks 2", "n-nxn"))
-  expect_plain_if_accepted(note, shape, 4)
+  expect find_misread(note, shape, 4) == none
 }
