@@ -73,6 +73,12 @@ test "a sentence that ends in “missing” isn't taken to be about the volumes 
   expect reading_of("v.1.-v.10. Missing v.7.") == "1–6, 8–10"
 }
 
+test "a dash that may be a pause before “lacks” isn't taken for a current subscription" {
+  note = each("1-10 and 15 - missing 5", "1-10, 15—lacks 5", "v.1-10, v.15 (2004) – except v.5")
+  expect reading_of(note).starts_with("Does the dash before")
+  expect reading_of(each("1-10, 15- lacks 5", "1-10, 15 -, lacks 5")) == "1–4, 6–10, 15 onward"
+}
+
 test "what's shown for some volumes reads back as those volumes" (first: Run, others: List<Run>) {
   var volumes = Volumes {}.plus(first)
   for run in others { volumes = volumes.plus(run) }
