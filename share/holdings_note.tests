@@ -207,17 +207,20 @@ test "a note is refused if it's missing a volume that it doesn't list" (
 // The notes above are all well formed. These mostly aren't, and only a plain one may be accepted.
 
 // A note's shape has a letter for each of its words.
-table Piece | letter: Str | text: Str {
-  number    | "n"         | ""
-  label     | "v"         | " vols"
-  year      | "y"         | " (1995)"
-  stop      | "."         | "."
-  comma     | ","         | ","
-  dash      | "-"         | "-"
-  to        | "t"         | " to"
-  onward    | "o"         | " onward"
-  present   | "p"         | " present"
-  except    | "x"         | " lacks"
+// A capital is for a word that's spaced in the less usual way.
+table Piece       | letter: Str | text: Str {
+  number          | "n"         | ""
+  label           | "v"         | " vols"
+  year            | "y"         | " (1995)"
+  stop            | "."         | "."
+  comma           | ","         | ","
+  dash            | "d"         | "-"
+  spaced_dash     | "D"         | " -"
+  to              | "t"         | " to"
+  onward          | "o"         | " onward"
+  present         | "p"         | " present"
+  except          | "x"         | " lacks"
+  unspaced_except | "X"         | "lacks"
 }
 
 const volume_shapes: [Str] = ["n", "vn", "ny", "vny", "yn", "yvn", "yny", "yvny"]
@@ -225,15 +228,18 @@ const volume_shapes: [Str] = ["n", "vn", "ny", "vny", "yn", "yvn", "yny", "yvny"
 fn is_plain_run(shape: Str) -> Bool {
   volume_shapes.any(first => {
     rest = shape.strip_prefix(first) else return false
-    rest is "" | "-" | "o" | "-o" | "-p" | "to" | "tp"
-      or volume_shapes.any(last => rest == "-{last}" or rest == "t{last}")
+    rest is "" | "d" | "o" | "do" | "dp" | "to" | "tp"
+      or volume_shapes.any(last => rest == "d{last}" or rest == "t{last}")
   })
 }
 
 // A plain note is a list of runs, and any "lacks" leads straight on to the runs that are missing.
+// A dash that stands evenly between a run and "lacks" could belong to neither.
 fn is_plain(shape: Str) -> Bool {
-  if shape.contains("x.") or shape.contains("x,") { return false }
-  runs = shape.replace(".", "").replace("x", ",")
+  if ["Dx", "DX", "dX"].any(pause => shape.contains(pause)) { return false }
+  words = shape.lower_ascii()
+  if words.contains("x.") or words.contains("x,") { return false }
+  runs = words.replace(".", "").replace("x", ",")
   runs.split(',').list().all(run => run.is_empty() or is_plain_run(run))
 }
 
@@ -253,6 +259,6 @@ fn find_misread(note: Str, shape: Str, room: Int) -> Text? {
 
 test "a note is only accepted if each of its words has a plain place in it" {
   (note, shape) =
-    each(("", ""), ("1-30, 2", "n-n,n"), ("1-30 lacks", "n-nx"), ("1-30 lacks 2", "n-nxn"))
+    each(("", ""), ("1-30, 2", "ndn,n"), ("1-30 lacks", "ndnx"), ("1-30 lacks 2", "ndnxn"))
   expect find_misread(note, shape, 4) == none
 }
