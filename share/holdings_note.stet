@@ -17,7 +17,7 @@ type Token = number(Volume) | dash | to | onward | present | comma | except
 // A `label`, such as "vol", bracketed `years` and a full `stop` don't name any volume themselves.
 type Kind = token(Token) | label | years | stop
 
-data Word { text: Text, kind: Kind }
+data Word { text: Text, kind: Kind, follows_space: Bool }
 
 pub fn read_note(note: Str) -> Reading {
   // A note holds each volume that it names before any "except" and not after, and no others.
@@ -30,6 +30,7 @@ pub fn read_note(note: Str) -> Reading {
     words = split_into_words(note)
     volumes = parse(tokenize(words))
     refuse_stray_words(words)
+    refuse_pauses(words)
     Reading.holds(volumes)
   } catch problem {
     :unreadable(problem.advice)
@@ -70,7 +71,8 @@ fn split_into_words(note: Str) -> List<Word> {
   while start < text.size {
     end = end_of_word(text, start)
     if end == start + 1 { refuse_thousands(text, start) }
-    words.push(Word { text: text[start..end], kind: kind_of(text[start..end]) })
+    follows_space = text.bytes.get(start - 1) is some(before) and blank.has(before)
+    words.push(Word { text: text[start..end], kind: kind_of(text[start..end]), follows_space })
     start = text.bytes.skip(end, blank)
   }
 
@@ -160,6 +162,19 @@ fn refuse_stray_words(all_words: [Word]) {
         advice: "Which volume is {word.text}? Put each year beside its volume's number, as in v.6 (1995).",
       }
       else => {}
+    }
+  }
+}
+
+// "15- lacks 17" is a current subscription, but in "15 - lacks 5" the dash may only be a pause.
+fn refuse_pauses(words: [Word]) {
+  for i in 1..words.size {
+    (dash, next) = (words[i - 1], words[i])
+    if dash.kind is not :token(:dash) or next.kind is not :token(:except) { continue }
+    if dash.follows_space or not next.follows_space {
+      fail Unreadable {
+        advice: "Does the dash before “{next.text}” mean all later volumes? If so, write “onward”, and if not, use a comma.",
+      }
     }
   }
 }

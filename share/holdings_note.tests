@@ -174,7 +174,12 @@ test "a note leaves out just the volumes that it says are missing" (
 
   gaps = ([first_gap] + other_gaps).map(gap => moved_inside(gap, run))
   held = [run] + others
-  expect_meaning("{written(held)}{pick(excepts, word)}{written(gaps)}.", held, gaps)
+  note: Text = "{written(held)}{pick(excepts, word)}{written(gaps)}."
+  if written(held).ends_with(" –") and pick(excepts, word).starts_with(" ") {
+    expect reading_of(note).starts_with("Does the dash before")
+  } else {
+    expect_meaning(note, held, gaps)
+  }
 }
 
 fn moved_inside(gap: Phrase, run: Phrase) -> Phrase {
