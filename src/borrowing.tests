@@ -1,7 +1,7 @@
 import test_tabs { css, role }
 import server/scenarios { wait }
 import ../share/steps { Step }
-import ./helpers { Group, librarian_at, set_holdings }
+import ./helpers { Group, librarian_at, paste_holdings, set_holdings }
 import ./main { play }
 import ./sample { with_sample }
 
@@ -86,6 +86,19 @@ test "the form explains each mistake" with test_tabs {
     _ = group.ask_for(6)
     tab.type("Volume", "6")
     expect tab.texts(css("aside .alert")) == ["You've already asked for this, in request 1."]
+  })
+}
+
+test "the form finds a journal by its title as it's shown, however that was spaced" with test_tabs {
+  play(() => {
+    group = Group()
+    paste_holdings(group.bo, "{each("Fern  Studies", "Fern\u{a0}Stu\u{ad}dies")}\t1-20")
+    tab = group.ann.open_tab("/borrow")
+    tab.type("Journal", "Fern Studies")
+    expect tab.count(role(:option)) == 1
+    tab.type("Volume", "5")
+    tab.click("Send request")
+    expect tab.address() == "/requests/1"
   })
 }
 

@@ -1,6 +1,7 @@
 import test_tabs { css }
 import server/scenarios
-import ./helpers { Group, set_holdings }
+import ./borrowing
+import ./helpers { Group, paste_holdings, set_holdings }
 import ./journals
 import ./main { play }
 
@@ -49,5 +50,17 @@ test "nothing is saved from a paste that has a bad row, or whose preview is out 
     expect group.coordinator.send(Server.pasting.save(Seen.of(stale))) fails e
       and e.kind is :forbidden
     expect group.bo.send(Server.journals.list()).map(it => copy it.own_volumes) == ["2"]
+  })
+}
+
+test "a title with a no-break space corrects the journal that's listed, and adds no twin" {
+  play(() => {
+    group = Group()
+    paste_holdings(group.bo, "Fern Studies\t1-20")
+    paste_holdings(group.bo, "Fern\u{a0}Studies\t1-5")
+    listed = group.bo.send(Server.journals.list())
+    expect listed.map(it => "{it.title}: {it.own_volumes}")
+      == ["Moss: 1–12, 15", "Fern Studies: 1–5"]
+    expect group.ann.send(Server.borrowing.prospects(listed[1].id, 9)).line.is_empty()
   })
 }
