@@ -2,6 +2,7 @@
 import unicode
 import server/store
 import ../share/holdings_note { HoldingsNote, read_note }
+import ../share/names { as_seen }
 import ../share/volumes { Volumes }
 
 // A form shows the message that follows each `where`.
@@ -16,7 +17,7 @@ pub data Library { name: LibraryName, address: Address = "", is_lending: Bool = 
 pub data LibraryIndexes { name: store.Index<Text> }
 
 pub LibraryIndexes is store.Indexes<Text, Library> {
-  fn add_keys(edit self, _id: Text, library: Library) { @name.add_unique(name_key(library.name)) }
+  fn add_keys(edit self, _id: Text, library: Library) { @name.add(name_key(library.name)) }
 }
 
 pub type JournalTitle = Text
@@ -29,7 +30,7 @@ pub data JournalIndexes { title: store.Index<Text>, issn: store.Index<Text> }
 
 pub JournalIndexes is store.Indexes<Text, Journal> {
   fn add_keys(edit self, _id: Text, journal: Journal) {
-    @title.add_unique(name_key(journal.title))
+    @title.add(name_key(journal.title))
     if not journal.issn.is_empty() { @issn.add_unique(journal.issn) }
   }
 }
@@ -39,7 +40,9 @@ pub data Holding { note: HoldingsNote, volumes: Volumes }
 
 pub fn Holding.matches_its_note(self) -> Bool { read_note(@note) == :holds(@volumes) }
 
-// Names that differ only in case or spacing have the same key.
-pub fn name_key(name: Str) -> Text { unicode.name_key(name.words().list().join(" ")) }
+// Names that differ only in case, spacing or invisible marks have the same key. `State.rules` keeps
+// new ones apart. A unique index can't, since the store wouldn't open if an earlier release had
+// saved two that look alike.
+pub fn name_key(name: Str) -> Text { unicode.name_key(as_seen(name)) }
 
 expect name_key(" Ash  COLLEGE") == name_key("ash college")

@@ -3,7 +3,6 @@ import calls { Edit }
 import fields
 import server/backend { Staff, Tx, User }
 import ./access
-import ./catalog
 import ./catalog { Journal, JournalTitle }
 import ./issn
 import ./state { State }
@@ -62,9 +61,10 @@ export mutation update(
 
 // A journal that's listed twice would have its holders split between the two.
 fn checked(db: State, id: Str, typed: JournalDetails) -> Journal {
-  same_title = db.journals.find(it => it.title, catalog.name_key(typed.title))
-  if same_title is some((other_id, other)) and other_id != id {
-    fail calls.invalid("{other.title} is already listed.", field: "title")
+  for (other_id, other) in db.journals_titled(typed.title) {
+    if other_id != id {
+      fail calls.invalid("{other.title} is already listed.", field: "title")
+    }
   }
 
   if typed.issn.is_blank() { return Journal { title: typed.title } }

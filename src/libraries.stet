@@ -3,7 +3,6 @@ import calls { Edit }
 import fields
 import server/backend { Staff, Tx, User }
 import ./access
-import ./catalog
 import ./catalog { Address, Library, LibraryName }
 import ./routing
 import ./state { State }
@@ -68,8 +67,9 @@ export mutation update(
 }
 
 fn check_name_is_free(db: State, id: Str, name: Str) {
-  (other_id, other) = db.libraries.find(it => it.name, catalog.name_key(name)) else return
-  if other_id != id {
-    fail calls.invalid("{other.name} is already in the group.", field: "name")
+  for (other_id, other) in db.libraries_named(name) {
+    if other_id != id {
+      fail calls.invalid("{other.name} is already in the group.", field: "name")
+    }
   }
 }

@@ -65,7 +65,7 @@ export mutation save(user: User, edit db: State, edit tx: Tx, seen: Seen<List<Pl
 }
 
 fn find_or_add_journal(edit db: State, edit tx: Tx, title: JournalTitle) -> Text {
-  if db.journals.find(it => it.title, name_key(title)) is some((found_id, _)) { return found_id }
+  if db.journals_titled(title).first() is some((found_id, _)) { return found_id }
   id = tx.new_id()
   db.journals.insert(id, Journal { title })
   id
@@ -80,9 +80,10 @@ fn plan(db: State, viewer: Viewer, typed: [(Text, Text)]) -> List<PlannedRow> {
   for i, (title, note) in typed {
     var row = read_row(i + 1, title, note)
     if not titles.add(name_key(title)) { row.problem = "This journal is on an earlier row too." }
-    match db.journals.find(it => it.title, name_key(title)) {
-      some((id, _)) => row.was = access.own_holding(db, viewer, id)?.volumes.describe() else ""
-      none => row.is_new_journal = true
+    match db.journals_titled(title) {
+      [] => row.is_new_journal = true
+      [(id, _)] => row.was = access.own_holding(db, viewer, id)?.volumes.describe() else ""
+      else => row.problem = "This title is listed twice. Ask a coordinator to rename one of them."
     }
 
     rows.push(row)

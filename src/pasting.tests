@@ -64,3 +64,10 @@ test "a title with a no-break space corrects the journal that's listed, and adds
     expect group.ann.send(Server.borrowing.prospects(listed[1].id, 9)).line.is_empty()
   })
 }
+
+test "a paste doesn't guess between twin journals that an earlier release saved" {
+  var db = state.group()
+  db.journals.put("twin", Journal { title: "Mo\u{ad}ss" })
+  rows = preview(backend.fake_user("bo"), db, "Moss\t1-5")
+  expect rows[0].problem == "This title is listed twice. Ask a coordinator to rename one of them."
+}

@@ -4,7 +4,7 @@ import server/members
 import server/private_rows { Private }
 import server/saved_state
 import server/store
-import ./catalog { Holding, Journal, JournalIndexes, Library, LibraryIndexes }
+import ./catalog { Holding, Journal, JournalIndexes, Library, LibraryIndexes, name_key }
 import ./notices
 import ./request { Ask, ReaderName, Request, RequestIndexes }
 import ./request_rules
@@ -41,6 +41,14 @@ pub fn State.library(self, id: Str) -> Library {
 
 pub fn State.journal(self, id: Str) -> Journal {
   @journals.get(id) else panic("a journal is never removed")
+}
+
+pub fn State.libraries_named(self, name: Str) -> List<(Text, Library)> {
+  @libraries.all_with_key(it => it.name, name_key(name)).to_list()
+}
+
+pub fn State.journals_titled(self, title: Str) -> List<(Text, Journal)> {
+  @journals.all_with_key(it => it.title, name_key(title)).to_list()
 }
 
 pub fn State.is_empty(self) -> Bool {
@@ -111,6 +119,20 @@ pub State is saved_state.Stored {
 
     only_own_choice = mail_choices.all_changes(before.mail_choices, (id, _, _) => id == tx.user_id)
     tx.guard_rule("nobody can turn off someone else's email", only_own_choice)
+
+    has_own_name = libraries.all_new_values(
+      before.libraries,
+      library => library.name,
+      name => after.libraries_named(name).size == 1,
+    )
+    tx.guard_rule("two libraries can't share a name", has_own_name)
+
+    has_own_title = journals.all_new_values(
+      before.journals,
+      journal => journal.title,
+      title => after.journals_titled(title).size == 1,
+    )
+    tx.guard_rule("two journals can't share a title", has_own_title)
 
     kept_workplaces = tx.keeps_rule(
       "only a coordinator can say where someone works",

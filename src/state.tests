@@ -96,6 +96,28 @@ test "a journal is added by someone in the group, corrected by a coordinator, an
   expect not is_allowed("ann", coordinator, db => db.journals.remove("moss"))
 }
 
+test "two libraries can't share a name, and two journals can't share a title" {
+  id: Text = each("ash", "elm")
+  expect not is_allowed("kim", coordinator, db => db.libraries.put(id, Library {
+    name: "BIRCH\u{a0}",
+  }))
+
+  expect not is_allowed("kim", coordinator, db => db.journals.put("fern", Journal {
+    title: "Mo\u{ad}ss",
+  }))
+}
+
+test "twin journals that an earlier release saved can still be used, and renamed" {
+  var before = group()
+  before.journals.put("twin", Journal { title: "Mo\u{ad}ss" })
+  expect is_allowed_from(before, "ann", 0, db => db.holdings.put(("twin", "ash"), up_to(5)))
+
+  title: Text = each("Moss (old)", "Moss")
+  is_renamed =
+    is_allowed_from(before, "kim", coordinator, db => db.journals.put("twin", Journal { title }))
+  expect is_renamed == (title != "Moss")
+}
+
 test "only a library's own people can change its holdings" {
   expect is_allowed("ann", db => db.holdings.put(("moss", "ash"), up_to(20)))
   expect not is_allowed("bo", each(0, coordinator), db => db.holdings.remove(("moss", "ash")))

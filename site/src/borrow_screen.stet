@@ -4,6 +4,7 @@ import router
 import text_search
 import time
 import widgets/combobox { Combobox }
+import ../../share/names { as_seen }
 import ../../share/volumes { Volume }
 import ../../src/account
 import ../../src/borrowing { ReaderName, Remark, Wanted }
@@ -35,8 +36,7 @@ view BorrowScreen(journal: Text = "", volume: Int = 0) at "/borrow" in Shell {
 view BorrowForm(listed: [ListedJournal], first_title: Text, first_volume: Volume?) {
   var title = first_title
   var typed_volume = first_volume
-  live journal =
-    listed.first_where(it => text_search.equals_no_case(it.title.trim(), @title.trim()))
+  live journal = journal_titled(listed, @title)
 
   action send(volume: Volume, needed_by: time.Date?, note: Remark, reader: ReaderName) {
     skip if running
@@ -95,13 +95,21 @@ view BorrowForm(listed: [ListedJournal], first_title: Text, first_volume: Volume
   </div>
 }
 
+// A title that was picked is exact, which tells apart any two that look alike.
+fn journal_titled(listed: [ListedJournal], typed: Str) -> ListedJournal? {
+  if listed.first_where(it => it.title == typed) is some(exact) { return exact }
+  wanted = as_seen(typed)
+  listed.first_where(it => text_search.equals_no_case(as_seen(it.title), wanted))
+}
+
 const max_suggestions = 30
 
 // A title that's typed in full comes first, so that Enter picks it and not a longer one.
 fn matching(listed: [ListedJournal], typed: Str) -> List<Text> {
-  found = listed.filter(it => text_search.contains("{it.title} {it.issn}", typed.trim()))
+  wanted = as_seen(typed)
+  found = listed.filter(it => text_search.contains("{as_seen(it.title)} {it.issn}", wanted))
   var titles = found.map(it => copy it.title)
-  titles.sort_by(title => (not text_search.equals_no_case(title, typed.trim()), title[..]))
+  titles.sort_by(title => (not text_search.equals_no_case(as_seen(title), wanted), title[..]))
   titles.truncate(max_suggestions)
   titles
 }
