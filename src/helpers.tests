@@ -14,7 +14,8 @@ import ./libraries
 import ./libraries { LibraryDetails }
 import ./pasting
 import ./pasting { PlannedRow }
-import ./people { invited }
+import ./people
+import ./people { id_of, invited }
 import ./progress
 import ./requests
 import ./sample
@@ -53,6 +54,12 @@ pub fn Group.summary(self, number: Int) -> Summary {
 // The call that a screen would send, if it showed the request as it is now.
 pub fn Group.step(self, number: Int, step: Step, due: Str = "2027-03-29") -> ExportCall<()> {
   Server.progress.take_step(Seen.of(@summary(number).version), step, "", time.Date.parse(due))
+}
+
+pub fn Group.move_bo_to_cedar(self) {
+  listed = @coordinator.send(Server.libraries.list())
+  change = Edit<Text?>.of(listed[1].id, listed[2].id)
+  _ = @coordinator.send(Server.people.set_library(id_of(@coordinator, "bo"), change))
 }
 
 // Adds a library, and returns a librarian who works there.

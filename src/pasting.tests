@@ -1,5 +1,5 @@
 import test_tabs { css }
-import server/scenarios
+import server/scenarios { wait }
 import ./borrowing
 import ./helpers { Group, paste_holdings, set_holdings }
 import ./journals
@@ -50,6 +50,22 @@ test "nothing is saved from a paste that has a bad row, or whose preview is out 
     expect group.coordinator.send(Server.pasting.save(Seen.of(stale))) fails e
       and e.kind is :forbidden
     expect group.bo.send(Server.journals.list()).map(it => copy it.own_volumes) == ["2"]
+  })
+}
+
+test "a paste that was previewed for one library isn't saved for another" with test_tabs {
+  play(() => {
+    group = Group()
+    tab = group.bo.open_tab("/paste-holdings")
+    tab.type("Titles and volumes", "Fern\t1-20")
+    tab.click("Preview")
+    tab.set_network(:offline)
+    group.move_bo_to_cedar()
+    tab.click("Save holdings")
+    tab.set_network(:ok)
+    wait(20s)
+    expect group.cy.send(Server.journals.list()).map(it => copy it.title) == ["Moss"]
+    expect tab.screen().contains("You've been moved to another library")
   })
 }
 
