@@ -1,10 +1,13 @@
-import test_tabs { css }
-import server/scenarios { TestClient, anonymous, checkpoint }
+import test_tabs { BrowserTab, css }
+import extra/data_table { Query }
+import server/scenarios { TestClient, anonymous, checkpoint, wait }
 import ./account { mailed_code, signed_in }
-import ./helpers { librarian_at }
+import ./helpers { Group, librarian_at, set_holdings }
+import ./journals
 import ./libraries
 import ./main { play }
 import ./people
+import ./requests
 import ./reset
 import ./roles { Role }
 
@@ -81,5 +84,51 @@ test "a librarian sees nothing until a coordinator places them" with scenarios, 
       expect office.has_text(css("tr", showing: "bo@example.com"), library)
       expect (bo.send(Server.libraries.list()) fails _) == (library != "Ash")
     }
+  })
+}
+
+// Every form that acts for the user's own library.
+type OwnForm = holdings | paste | request
+
+// Returns the tab, and the label of the button that would send the form.
+fn fill_in(group: Group, form: OwnForm) -> (BrowserTab, Text) {
+  match form {
+    :holdings => {
+      tab = group.bo.open_tab("/journals/{group.moss}")
+      tab.type("Volumes you hold", "1-40")
+      (tab, "Save holdings")
+    }
+    :paste => {
+      tab = group.bo.open_tab("/paste-holdings")
+      tab.type("Titles and volumes", "Moss\t1-40")
+      tab.click("Preview")
+      (tab, "Save holdings")
+    }
+    :request => {
+      tab = group.bo.open_tab("/borrow")
+      tab.type("Journal", "Moss")
+      tab.type("Volume", "30")
+      (tab, "Send request")
+    }
+  }
+}
+
+test "a form that was filled in for one library does nothing in another's name"
+    with scenarios, test_tabs {
+  set_time_limit(3m)
+  play(() => {
+    group = Group()
+    set_holdings(group.bo, group.moss, "1-20")  // With Cedar's note, the two screens are alike.
+    (tab, button) = fill_in(group, OwnForm.all[each(0..OwnForm.all.size)])
+    hears_of_the_move = each(true, false)
+    if not hears_of_the_move { tab.set_network(:offline) }
+    group.move_bo_to_cedar()
+    wait(5s)
+    if tab.is_visible(button) { tab.click(button) }
+    tab.set_network(:ok)
+    wait(20s)
+
+    expect group.cy.send(Server.journals.list())[0].own_volumes == "1–20"
+    expect group.coordinator.send(Server.requests.list(Query {})).total == 0
   })
 }
