@@ -33,6 +33,7 @@ Who may see and do what
 ## Other rules
 - A holdings note that can't be read with certainty is refused, and never guessed at. Volumes run from 1 to 9999. Everything after "except" or "lacks" is missing, and has to be among the volumes before it. Years in brackets are ignored, and have to be beside a volume's number. Issue numbers are refused, and so is a count such as "lacks 3 vols". A year outside brackets is a volume, since some journals are numbered that way. "12 present", "1,200", "1-10, 15 - lacks 5" and "1-10, 7 missing, 9" are refused, since each can be read in two ways.
 - Pasted holdings are matched to journals by title, and a title that isn't listed adds a journal. A paste has up to 500 rows, and is saved whole or not at all.
+- A holdings note, a paste or a request is only saved for the library that its form was opened for. If its librarian is moved meanwhile, the form starts over.
 - Two libraries can't share a name, and two journals can't share a title or an ISSN. Case, spacing and invisible marks make no difference. If an earlier release saved two journals that look alike, a paste can't name them until a coordinator renames one.
 - A request is refused if no other lending library holds the volume, or if the borrower has already asked for that volume and not yet sent it back. A library may ask for a volume that it holds itself.
 - A library that has paused lending, or no longer holds the volume, is passed over when its turn comes. Pausing leaves it the offers that it already has.

@@ -32,6 +32,20 @@ pub fn Viewer.works_at(self, library_id: Str) -> Bool { @library_id == library_i
 // The id of the library that they act for.
 pub fn Viewer.own_library(self) -> Text { @library_id else fail calls.forbidden(no_library) }
 
+const has_been_moved =
+  "You've been moved to another library since you began this, so nothing was saved."
+
+// A form names the library that it was filled in for, since its user can be moved while it's open.
+pub fn acting_for(db: State, user: User, library_id: Str) -> Viewer {
+  claim if succeeds {
+    db.workplaces.row(user.id) == library_id and result.library_id == library_id
+  }
+
+  librarian = viewer(db, user)
+  if librarian.own_library() != library_id { fail calls.forbidden(has_been_moved) }
+  librarian
+}
+
 // ## Libraries
 
 pub fn libraries(db: State, _viewer: Viewer) -> List<(Text, Library)> {

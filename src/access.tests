@@ -7,7 +7,9 @@ import ../share/steps { Step }
 import ./account { joined, signed_in }
 import ./borrowing
 import ./borrowing { Wanted }
-import ./helpers { Group, librarian_at, paste_holdings, set_holdings, try_paste_and_sample }
+import ./helpers {
+  Group, librarian_at, library_of, paste_holdings, set_holdings, try_paste_and_sample,
+}
 import ./holdings
 import ./journals
 import ./journals { JournalDetails }
@@ -54,7 +56,7 @@ test "a library can't read a request before its turn" with scenarios {
   set_time_limit(5m)
   two_worlds.run(play, worlds => {
     group = Group()
-    wanted = Wanted { journal_id: group.moss, volume: 5, note: "plates" }
+    wanted = Wanted { borrower_id: group.ash, journal_id: group.moss, volume: 5, note: "plates" }
     outsiders = [copy group.cy, joined("mal"), anonymous()]
     _ = worlds.secretly_either(
       owner: group.ann,
@@ -126,21 +128,30 @@ fn trade(user: TestClient, neighbor: TestClient, admin: TestClient, name: Str) {
   set_holdings(user, journal_id, "1-9")
   paste_holdings(user, "{public_name(name, "studies")}\t1-9")
   set_holdings(neighbor, journal_id, "1-")
-  wanted = Wanted { journal_id, volume: 2, note: "for {name}", reader: "Dr {name}" }
-  for borrower in [copy user, copy neighbor] { _ = borrower.send(Server.borrowing.place(wanted)) }
+  for borrower in [copy user, copy neighbor] {
+    _ = borrower.send(Server.borrowing.place(Wanted {
+      borrower_id: library_of(borrower),
+      journal_id,
+      volume: 2,
+      note: "for {name}",
+      reader: "Dr {name}",
+    }))
+  }
 
-  another = Server.borrowing.place(Wanted { journal_id, volume: 3 })
-  take_steps(user, user.send(another), [:cancel])
-  take_steps(user, neighbor.send(another), [:decline])
-  take_steps(user, neighbor.send(another), [:accept, :renew, :withdraw])
-  take_steps(admin, user.send(another), [:skip])
+  ours = Server.borrowing.place(Wanted { borrower_id: own.id, journal_id, volume: 3 })
+  theirs =
+    Server.borrowing.place(Wanted { borrower_id: library_of(neighbor), journal_id, volume: 3 })
+  take_steps(user, user.send(ours), [:cancel])
+  take_steps(user, neighbor.send(theirs), [:decline])
+  take_steps(user, neighbor.send(theirs), [:accept, :renew, :withdraw])
+  take_steps(admin, user.send(ours), [:skip])
 
-  lent = neighbor.send(another)
+  lent = neighbor.send(theirs)
   take_steps(user, lent, [:accept])
   take_steps(neighbor, lent, [:receive, :send_back])
   take_steps(user, lent, [:check_in])
 
-  borrowed = user.send(another)
+  borrowed = user.send(ours)
   take_steps(neighbor, borrowed, [:accept])
   take_steps(user, borrowed, [:receive, :send_back])
   take_steps(admin, borrowed, [:write_off])

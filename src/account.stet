@@ -13,8 +13,11 @@ pub fn name_of(db: State, user_id: Str) -> Text { db.names.get(user_id) else "" 
 
 export query my_name(user: User, db: State) -> Text { name_of(db, user.id) }
 
-export query my_library(user: User, db: State) -> Text? {
-  db.library(try db.workplaces.get(user.id)).name
+pub data Workplace { id: Text, name: Text }
+
+export query my_library(user: User, db: State) -> Workplace? {
+  id = try db.workplaces.get(user.id)
+  Workplace { id, name: db.library(id).name }
 }
 
 export query offer_count(user: User, db: State) -> Int { access.own_offer_count(db, user) }

@@ -34,6 +34,7 @@ export query prospects(user: User, db: State, journal_id: Text, volume: Volume) 
 }
 
 pub data Wanted {
+  borrower_id: Text,
   journal_id: Text,
   volume: Volume,
   needed_by: time.Date? = none,
@@ -49,16 +50,17 @@ export mutation place(
   zone: ServerZone,
   wanted: Wanted,
 ) -> Int {
-  // What's saved is a request for the volume that was asked for.
+  // What's saved is a request for the volume that was asked for, by the library that asked.
   claim if succeeds {
     db.requests.row(result) is some(saved)
+      and saved.ask.borrower_id == wanted.borrower_id
       and saved.ask.journal_id == wanted.journal_id
       and saved.ask.volume == wanted.volume
   }
 
-  viewer = access.viewer(db, user)
-  Wanted { journal_id, volume, needed_by, note, reader } = wanted
-  ask = Ask { borrower_id: viewer.own_library(), journal_id, volume, needed_by, note }
+  Wanted { borrower_id, journal_id, volume, needed_by, note, reader } = wanted
+  viewer = access.acting_for(db, user, borrower_id)
+  ask = Ask { borrower_id, journal_id, volume, needed_by, note }
   title = copy access.journal(db, viewer, journal_id).title
 
   if needed_by is some(day) and day < Present(now, zone).today {

@@ -35,7 +35,13 @@ test "a request that can't be made is refused, with the reason" {
     expect group.ask_for(5) fails e
       and e.message.ends_with("already asked for this volume, in request 1.")
 
-    late = Wanted { journal_id: group.moss, volume: 6, needed_by: time.Date.of(2027, 2, 28) }
+    late = Wanted {
+      borrower_id: group.ash,
+      journal_id: group.moss,
+      volume: 6,
+      needed_by: time.Date.of(2027, 2, 28),
+    }
+
     expect group.ann.send(Server.borrowing.place(late)) fails e and e.field == "needed_by"
     expect group.coordinator.send(Server.borrowing.place(late)) fails e and e.kind is :forbidden
     expect group.ann.send(Server.borrowing.place(Wanted {

@@ -4,6 +4,7 @@ import time
 import server/scenarios { TestClient }
 import ../share/steps { Step }
 import ../share/volumes { Volume }
+import ./account
 import ./account { signed_in }
 import ./borrowing
 import ./borrowing { Wanted }
@@ -28,6 +29,7 @@ pub type Group {
   pub ann: TestClient,
   pub bo: TestClient,
   pub cy: TestClient,
+  pub ash: Text,
   pub moss: Text,
 }
 
@@ -39,12 +41,12 @@ pub fn Group.new() -> Group {
   set_holdings(ann, moss, "30-")
   set_holdings(bo, moss, "volumes 1-12 and 15")
   set_holdings(cy, moss, "1-20")
-  Group { coordinator: invited("kim", :coordinator).0, ann, bo, cy, moss }
+  Group { coordinator: invited("kim", :coordinator).0, ash: library_of(ann), ann, bo, cy, moss }
 }
 
 // Ann asks for a volume of Moss, and this returns the request's number.
 pub fn Group.ask_for(self, volume: Volume) -> Int {
-  @ann.send(Server.borrowing.place(Wanted { journal_id: @moss, volume }))
+  @ann.send(Server.borrowing.place(Wanted { borrower_id: @ash, journal_id: @moss, volume }))
 }
 
 pub fn Group.summary(self, number: Int) -> Summary {
@@ -68,13 +70,20 @@ pub fn librarian_at(library: Str, name: Str) -> TestClient {
   invited(name, library_id: signed_in("admin").send(Server.libraries.add(details))).0
 }
 
+// Returns the library's id, which is empty for someone who has none or isn't signed in.
+pub fn library_of(person: TestClient) -> Text {
+  own = person.send(Server.account.my_library()) catch _ { none }
+  own?.id else ""
+}
+
 pub fn set_holdings(librarian: TestClient, journal_id: Str, note: Str) {
   saved = librarian.send(Server.holdings.of_journal(journal_id)).own_note else ""
-  _ = librarian.send(Server.holdings.set(journal_id, Edit.of(saved, note)))
+  _ = librarian.send(Server.holdings.set(library_of(librarian), journal_id, Edit.of(saved, note)))
 }
 
 pub fn paste_holdings(librarian: TestClient, pasted: Str) {
-  librarian.send(Server.pasting.save(Seen.of(librarian.send(Server.pasting.preview(pasted)))))
+  rows = librarian.send(Server.pasting.preview(pasted))
+  librarian.send(Server.pasting.save(library_of(librarian), Seen.of(rows)))
 }
 
 // Sends the writes that two_worlds can't make up by itself, so that it compares their replies.
@@ -84,6 +93,6 @@ pub fn try_paste_and_sample(outsider: TestClient, pasted: Str) {
     [PlannedRow { number: 1, title: "Moss", note: "1-5" }]
   }
 
-  _ = outsider.post_call(Server.pasting.save(Seen.of(rows)))
+  _ = outsider.post_call(Server.pasting.save(library_of(outsider), Seen.of(rows)))
   _ = outsider.post_call(Server.sample.load())
 }

@@ -30,18 +30,18 @@ export mutation set(
   user: User,
   edit db: State,
   now: Now,
+  library_id: Text,
   journal_id: Text,
   change: Edit<HoldingsNote>,
 ) -> HoldingsNote {
   // The note that's saved is the one that the form is told of. A blank one leaves no volumes.
   claim if succeeds {
-    db.workplaces.row(user.id) is some(own)
-      and db.holdings.row((journal_id, own))?.note
+    db.workplaces.row(user.id) == library_id
+      and db.holdings.row((journal_id, library_id))?.note
         == if result.is_blank() { none } else { some(result) }
   }
 
-  viewer = access.viewer(db, user)
-  library_id = viewer.own_library()
+  viewer = access.acting_for(db, user, library_id)
   _ = access.journal(db, viewer, journal_id)
   note = change.over(access.own_holding(db, viewer, journal_id)?.note else "")
   routing.set_holding(edit db, journal_id, library_id, holding_from(note), now)

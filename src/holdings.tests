@@ -1,6 +1,6 @@
 import test_tabs { css }
 import server/scenarios
-import ./helpers { librarian_at, set_holdings }
+import ./helpers { librarian_at, library_of, set_holdings }
 import ./journals
 import ./journals { JournalDetails }
 import ./main { play }
@@ -11,7 +11,7 @@ test "a note is saved as it's read, and a bad or stale one changes nothing" with
     moss = ann.send(Server.journals.add(JournalDetails { title: "Moss" }))
     set_holdings(ann, moss, "volumes 1-12 and 15")
     expect set_holdings(ann, moss, "12-1") fails e and e.message.contains("runs backward")
-    expect ann.send(Server.holdings.set(moss, Edit.of("", "1"))) fails e
+    expect ann.send(Server.holdings.set(library_of(ann), moss, Edit.of("", "1"))) fails e
       and e.code == "changed_elsewhere"
     expect ann.send(Server.journals.list())[0].own_volumes == "1–12, 15"
 

@@ -39,9 +39,17 @@ export query preview(user: User, db: State, pasted: Text) -> List<PlannedRow> {
   plan(db, access.viewer(db, user), rows.map(cells => (Text(cells[0].trim()), cells[1..].join(""))))
 }
 
-export mutation save(user: User, edit db: State, edit tx: Tx, seen: Seen<List<PlannedRow>>) {
-  viewer = access.viewer(db, user)
-  library_id = viewer.own_library()
+export mutation save(
+  user: User,
+  edit db: State,
+  edit tx: Tx,
+  library_id: Text,
+  seen: Seen<List<PlannedRow>>,
+) {
+  // With `State.rules`, this keeps a paste to the library that it was meant for.
+  claim if succeeds { (old db).workplaces.row(user.id) == library_id }
+
+  viewer = access.acting_for(db, user, library_id)
   rows = plan(db, viewer, seen.value.map(row => (copy row.title, copy row.note)))
   seen.check_unchanged(
     rows,

@@ -1,7 +1,7 @@
 import test_tabs { css }
 import server/scenarios { wait }
 import ./borrowing
-import ./helpers { Group, paste_holdings, set_holdings }
+import ./helpers { Group, library_of, paste_holdings, set_holdings }
 import ./journals
 import ./main { play }
 
@@ -35,19 +35,20 @@ test "pasted holdings are corrected, previewed and saved, and offers follow them
 test "nothing is saved from a paste that has a bad row, or whose preview is out of date" {
   play(() => {
     group = Group()
+    birch = library_of(group.bo)
     expect group.bo.send(Server.pasting.preview("Fern\t1-9\tlacks 5")) fails e
       and e.message.contains("two columns")
     expect group.bo.send(Server.pasting.preview("Fern\t1\n".repeat(501))) fails e
       and e.message.contains("500 rows")
 
     bad = group.bo.send(Server.pasting.preview("Fern\t1\n{"x".repeat(5000)}\t1"))
-    expect group.bo.send(Server.pasting.save(Seen.of(bad))) fails e and e.kind is :invalid
+    expect group.bo.send(Server.pasting.save(birch, Seen.of(bad))) fails e and e.kind is :invalid
 
     stale = group.bo.send(Server.pasting.preview("Fern\t1\nMoss\t1"))
     set_holdings(group.bo, group.moss, "2")
-    expect group.bo.send(Server.pasting.save(Seen.of(stale))) fails e
+    expect group.bo.send(Server.pasting.save(birch, Seen.of(stale))) fails e
       and e.code == "changed_elsewhere"
-    expect group.coordinator.send(Server.pasting.save(Seen.of(stale))) fails e
+    expect group.coordinator.send(Server.pasting.save(birch, Seen.of(stale))) fails e
       and e.kind is :forbidden
     expect group.bo.send(Server.journals.list()).map(it => copy it.own_volumes) == ["2"]
   })

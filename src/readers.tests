@@ -10,7 +10,7 @@ import ./requests
 with scenarios
 
 fn wanted_by(group: Group, reader: ReaderName) -> Wanted {
-  Wanted { journal_id: group.moss, volume: 5, reader }
+  Wanted { borrower_id: group.ash, journal_id: group.moss, volume: 5, reader }
 }
 
 fn shown_reader(group: Group) -> Text? { group.ann.send(Server.requests.one(1)).summary.reader }

@@ -50,7 +50,7 @@ def add_library(number):
     rows = (f"{journal:03} {'誌' * 196}\t{note}" for journal in range(JOURNALS))
     pasted = "\n".join(rows)
     for _ in range(2 if number == 0 else 1):  # The second preview also has what it replaces.
-        call("pasting/save", seen=call("pasting/preview", pasted=pasted))
+        call("pasting/save", library_id=library_id, seen=call("pasting/preview", pasted=pasted))
     return library_id
 
 
@@ -59,7 +59,8 @@ def place_requests(library_ids):
     for library_id in library_ids:
         work_at(library_id)
         for journal in journals:
-            call("borrowing/place", wanted={"journal_id": journal["id"], "volume": 5})
+            wanted = {"borrower_id": library_id, "journal_id": journal["id"], "volume": 5}
+            call("borrowing/place", wanted=wanted)
 
     # Every balance is still 0, so the first library has been offered all but its own requests.
     work_at(library_ids[0])

@@ -19,21 +19,27 @@ view BorrowScreen(journal: Text = "", volume: Int = 0) at "/borrow" in Shell {
 
   <title>"Request a volume"</title>
   <h1>"Request a volume"</h1>
-  if @library is none {
-    <p class="empty">
-      "To borrow, you need to work at a library. You can choose one under People."
-    </p>
-  } else {
+  if @library is some(own) {
     <BorrowForm
-      key="{journal} {volume}"
+      key="{own.id} {journal} {volume}"
+      borrower_id={own.id}
       listed={@listed}
       first_title={@listed.first_where(it => it.id == journal)?.title else ""}
       first_volume={Volume.of(volume)}
     />
+  } else {
+    <p class="empty">
+      "To borrow, you need to work at a library. You can choose one under People."
+    </p>
   }
 }
 
-view BorrowForm(listed: [ListedJournal], first_title: Text, first_volume: Volume?) {
+view BorrowForm(
+  borrower_id: Text,
+  listed: [ListedJournal],
+  first_title: Text,
+  first_volume: Volume?,
+) {
   var title = first_title
   var typed_volume = first_volume
   live journal = journal_titled(listed, @title)
@@ -42,7 +48,8 @@ view BorrowForm(listed: [ListedJournal], first_title: Text, first_volume: Volume
     skip if running
 
     journal_id = @journal?.id else fail calls.invalid("Choose a journal from the list.")
-    number = await Server.borrowing.place(Wanted { journal_id, volume, needed_by, note, reader })
+    wanted = Wanted { borrower_id, journal_id, volume, needed_by, note, reader }
+    number = await Server.borrowing.place(wanted)
     router.push("/requests/{number}")
   }
 

@@ -11,6 +11,7 @@ import ./shelves { Shelves }
 view JournalScreen(id: Text) at "/journals/{id}" in Shell {
   live journal = await Server.journals.details(id)
   live held = await Server.holdings.of_journal(id)
+  live library = await Server.account.my_library()
   live is_staff = await Server.account.is_staff()
   var is_editing = false
 
@@ -35,13 +36,15 @@ view JournalScreen(id: Text) at "/journals/{id}" in Shell {
       <Shelves holders={@held.holders}/>
     }
   </section>
-  if @held.own_note is some(note) { <HoldingsEditor journal_id={id} note={note}/> }
+  if @library is some(own) and @held.own_note is some(note) {
+    <HoldingsEditor key={own.id} library_id={own.id} journal_id={id} note={note}/>
+  }
   if @is_editing {
     <JournalEditor id={id} journal={@journal} on.close={@is_editing = false}/>
   }
 }
 
-view HoldingsEditor(journal_id: Text, note: HoldingsNote) {
+view HoldingsEditor(library_id: Text, journal_id: Text, note: HoldingsNote) {
   var draft = Draft.of(note)
 
   <section>
@@ -49,9 +52,9 @@ view HoldingsEditor(journal_id: Text, note: HoldingsNote) {
     <div class="columns">
       <form
         edits={edit @draft}
-        key={journal_id}
+        key="{library_id} {journal_id}"
         on.submit={
-          await Server.holdings.set(journal_id, form)
+          await Server.holdings.set(library_id, journal_id, form)
           toasts.show("Your holdings are saved.", kind: :success)
         }
       >

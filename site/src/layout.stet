@@ -52,7 +52,7 @@ pub view Shell(children: view()) in Layout {
       <div class="row whoami">
         <a href="/account" aria-label="Your account">
           <Avatar name={@name}/>
-          <span class="wide-only">{@name}<small>{@library else "No library"}</small></span>
+          <span class="wide-only">{@name}<small>{@library?.name else "No library"}</small></span>
         </a>
         <button
           class="ghost icon"

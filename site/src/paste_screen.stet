@@ -3,11 +3,12 @@ import calls { Seen }
 import router
 import extra/data_table
 import widgets/toasts
+import ../../src/account
 import ../../src/pasting { PlannedRow }
 import ./layout { Shell }
 
 view PasteScreen() at "/paste-holdings" in Shell {
-  var planned: List<PlannedRow> = []
+  live library = await Server.account.my_library()
 
   <title>"Paste holdings"</title>
   <hgroup>
@@ -16,7 +17,18 @@ view PasteScreen() at "/paste-holdings" in Shell {
       "Copy two columns from a spreadsheet: each journal's title, and the volumes that you hold. Journals that you leave out stay as they are."
     </p>
   </hgroup>
+  if @library is some(own) {
+    <PasteForm key={own.id} library_id={own.id}/>
+  } else {
+    <p class="empty">"To paste holdings, you need to work at a library."</p>
+  }
+}
+
+view PasteForm(library_id: Text) {
+  var planned: List<PlannedRow> = []
+
   <form
+    key={library_id}
     on.submit={
       rows = await Server.pasting.preview(form)
       @planned = rows
@@ -32,10 +44,10 @@ view PasteScreen() at "/paste-holdings" in Shell {
     ></textarea>
     <button class.primary={@planned.is_empty()}>"Preview"</button>
   </form>
-  if not @planned.is_empty() { <Preview rows={@planned}/> }
+  if not @planned.is_empty() { <Preview library_id={library_id} rows={@planned}/> }
 }
 
-view Preview(rows: List<PlannedRow>) {
+view Preview(library_id: Text, rows: List<PlannedRow>) {
   live problems = rows.filter(row => row.problem is not none)
   live shown = if @problems.is_empty() { rows } else { @problems }
   live columns = [
@@ -53,7 +65,7 @@ view Preview(rows: List<PlannedRow>) {
           class="primary"
           on.click={
             // allow(unchecked-edit): `rows` is the preview as it was shown, which no refresh changes.
-            await Server.pasting.save(Seen.of(rows))
+            await Server.pasting.save(library_id, Seen.of(rows))
             toasts.show("Your holdings are saved.", kind: :success)
             router.push("/journals")
           }
