@@ -42,7 +42,8 @@ view BorrowForm(
 ) {
   var title = first_title
   var typed_volume = first_volume
-  live journal = journal_titled(listed, @title)
+  live choices = listed.map(it => Choice { id: it.id, title: it.title, seen_title: as_seen(it.title), issn: it.issn })
+  live journal = journal_titled(@choices, @title)
 
   action send(volume: Volume, needed_by: time.Date?, note: Remark, reader: ReaderName) {
     skip if running
@@ -62,7 +63,7 @@ view BorrowForm(
           placeholder="Title or ISSN"
           required
           text={@title}
-          options={matching(listed, @title)}
+          options={matching(@choices, @title)}
           mode={:auto_highlight}
           on.input={@title = value}
           on.pick={@title = value}
@@ -102,23 +103,25 @@ view BorrowForm(
   </div>
 }
 
+// `seen_title` is kept, since it would be too slow to work out for every journal at each key.
+data Choice { id: Text, title: Text, seen_title: Text, issn: Text }
+
 // A title that was picked is exact, which tells apart any two that look alike.
-fn journal_titled(listed: [ListedJournal], typed: Str) -> ListedJournal? {
-  if listed.first_where(it => it.title == typed) is some(exact) { return exact }
+fn journal_titled(choices: [Choice], typed: Str) -> Choice? {
+  if choices.first_where(it => it.title == typed) is some(exact) { return exact }
   wanted = as_seen(typed)
-  listed.first_where(it => text_search.equals_no_case(as_seen(it.title), wanted))
+  choices.first_where(it => text_search.equals_no_case(it.seen_title, wanted))
 }
 
 const max_suggestions = 30
 
 // A title that's typed in full comes first, so that Enter picks it and not a longer one.
-fn matching(listed: [ListedJournal], typed: Str) -> List<Text> {
+fn matching(choices: [Choice], typed: Str) -> List<Text> {
   wanted = as_seen(typed)
-  found = listed.filter(it => text_search.contains("{as_seen(it.title)} {it.issn}", wanted))
-  var titles = found.map(it => copy it.title)
-  titles.sort_by(title => (not text_search.equals_no_case(as_seen(title), wanted), title[..]))
-  titles.truncate(max_suggestions)
-  titles
+  var found = choices.filter(it => text_search.contains("{it.seen_title} {it.issn}", wanted))
+  found.sort_by(it => (not text_search.equals_no_case(it.seen_title, wanted), it.seen_title[..]))
+  found.truncate(max_suggestions)
+  found.map(it => copy it.title)
 }
 
 view LinePreview(journal_id: Text, volume: Volume) {
