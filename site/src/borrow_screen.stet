@@ -42,7 +42,13 @@ view BorrowForm(
 ) {
   var title = first_title
   var typed_volume = first_volume
-  live choices = listed.map(it => Choice { id: it.id, title: it.title, seen_title: as_seen(it.title), issn: it.issn })
+  live choices = listed.map(it => Choice {
+    id: it.id,
+    title: it.title,
+    seen_title: as_seen(it.title),
+    issn: it.issn,
+  })
+
   live journal = journal_titled(@choices, @title)
 
   action send(volume: Volume, needed_by: time.Date?, note: Remark, reader: ReaderName) {
