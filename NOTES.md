@@ -5,7 +5,11 @@
 - **When does a loan count?** From the moment it's accepted, and for good, even if the volume is lost. It stops counting only if the lender withdraws before the volume arrives.
 - **How long is "doesn't answer"?** The coordinator decides, and can skip at any time. An offer is flagged after three days. Nobody is skipped automatically for being slow.
 - **Does "20-" really hold every later volume?** We take a library at its word, since that's how a current subscription is written. It can decline a volume that hasn't been published.
-- **Should coordinators be kept from readers' names?** They aren't shown them, but a coordinator can place themselves at any library, and then sees and does what its librarians do.
+- **Should a year outside brackets be refused?** It's read as a volume, since some journals are numbered by the year or have reached such numbers. So "v.1- lacks 1995" still holds the volume that came out in 1995, and "v.12, 1990-" doesn't hold volume 13. The preview shows that. Refusing a note that mixes small numbers with years would stop both, and would also refuse "1-1850".
+- **What should happen to a saved note that would now be refused?** It keeps the volumes that it was read as, until its library saves it again. So if an earlier release saved "1-20 lacks 3 vols", that library is still offered all but volume 3. We could instead leave it out of lines until it corrects the note.
+- **Should a coordinator be able to move on from a lender that accepts and never sends?** Only the lender can withdraw. The borrower can't cancel or ask again, and a coordinator can only close the loan as lost, which counts in both balances.
+- **Should there be a limit on changes of due date?** There's none. Each one sends an email and saves the whole request again, so a script that made thousands would slow everyone's saves and could take gigabytes of disk for a while.
+- **Should coordinators be kept from readers' names?** They aren't shown them, but a coordinator can place themselves at any library, and then sees and does what its librarians do. No screen shows that they did, and the request form tells librarians that only their library sees the name. Stopping them from moving themselves wouldn't be enough, since they can also invite a second account.
 
 ## Rules that always hold
 Routing
