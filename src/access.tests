@@ -14,6 +14,7 @@ import ./holdings
 import ./journals
 import ./journals { JournalDetails }
 import ./libraries
+import ./libraries { LibraryDetails }
 import ./main { play }
 import ./people { invited }
 import ./progress
@@ -122,6 +123,8 @@ fn set_up_users(name: Str) -> Customer {
 fn trade(user: TestClient, neighbor: TestClient, admin: TestClient, name: Str) {
   own = user.send(Server.libraries.list()).first_where(library => library.is_mine) else never
   _ = user.send(Server.libraries.update(own.id, Edit.of(own.details, own.details)))
+  paused = LibraryDetails { name: public_name(name, "store"), address: "", is_lending: false }
+  _ = admin.send(Server.libraries.add(paused))
 
   journal_id =
     user.send(Server.journals.add(JournalDetails { title: public_name(name, "studies") }))
