@@ -1,15 +1,9 @@
 # Notes
 
 ## Open questions
-- **Is "borrowed the most compared with what they've lent" a difference or a ratio?** We use the difference, borrowed minus lent, and call it the balance. A ratio has no answer for a library that has never lent. Of two libraries with the same balance, the one that has lent less goes first, and then the one that was added to the group first.
-- **When does a loan count?** From the moment it's accepted, and for good, even if the volume is lost. It stops counting only if the lender withdraws before the volume arrives.
-- **How long is "doesn't answer"?** The coordinator decides, and can skip at any time. An offer is flagged after three days. Nobody is skipped automatically for being slow.
-- **Does "20-" really hold every later volume?** We take a library at its word, since that's how a current subscription is written. It can decline a volume that hasn't been published.
 - **Should a year outside brackets be refused?** It's read as a volume, since some journals are numbered by the year or have reached such numbers. So "v.1- lacks 1995" still holds the volume that came out in 1995, and "v.12, 1990-" doesn't hold volume 13. The preview shows that. Refusing a note that mixes small numbers with years would stop both, and would also refuse "1-1850".
-- **What should happen to a saved note that would now be refused?** It keeps the volumes that it was read as, until its library saves it again. So if an earlier release saved "1-20 lacks 3 vols", that library is still offered all but volume 3. We could instead leave it out of lines until it corrects the note.
 - **Should a coordinator be able to move on from a lender that accepts and never sends?** Only the lender can withdraw. The borrower can't cancel or ask again, and a coordinator can only close the loan as lost, which counts in both balances.
 - **Should there be a limit on changes of due date?** There's none. Each one sends an email and saves the whole request again, so a script that made thousands would slow everyone's saves and could take gigabytes of disk for a while.
-- **Should coordinators be kept from readers' names?** They aren't shown them, but a coordinator can place themselves at any library, and then sees and does what its librarians do. No screen shows that they did, and the request form tells librarians that only their library sees the name. Stopping them from moving themselves wouldn't be enough, since they can also invite a second account.
 
 ## Rules that always hold
 Routing
@@ -35,6 +29,12 @@ Who may see and do what
 10. Only people who work at the borrowing library can see which reader a request is for.
 
 ## Other rules
+- A library's balance is what it has borrowed minus what it has lent. Of two with the same balance, the one that has lent less goes first, and then the one that was added to the group first.
+- A loan counts from the moment it's accepted, and for good, even if the volume is lost. It stops counting only if the lender withdraws before the volume arrives.
+- The coordinator decides when to skip, and nobody is skipped automatically. An offer is flagged after three days.
+- Coordinators are trusted. One can place themselves at any library, and then sees and does what its librarians do, including its readers' names. No screen shows that they did, so each label for a reader's name says that they can.
+- "20-" is taken at its word, and holds every later volume. The library can decline one that hasn't been published.
+- A saved note keeps its reading until its library saves it again, even if it would now be refused.
 - A holdings note that can't be read with certainty is refused, and never guessed at. Volumes run from 1 to 9999. Everything after "except" or "lacks" is missing, and has to be among the volumes before it. Years in brackets are ignored, and have to be beside a volume's number. Issue numbers are refused, and so is a count such as "lacks 3 vols". A year outside brackets is a volume, since some journals are numbered that way. "12 present", "1,200", "1-10, 15 - lacks 5" and "1-10, 7 missing, 9" are refused, since each can be read in two ways.
 - Pasted holdings are matched to journals by title, and a title that isn't listed adds a journal. A paste has up to 500 rows, and is saved whole or not at all.
 - A holdings note, a paste or a request is only saved for the library that its form was opened for. If its librarian is moved meanwhile, the form starts over.

@@ -2,7 +2,7 @@
 
 A web app for a regional group of libraries that lend each other journal volumes. Librarians describe their holdings in short notes, such as "volumes 1-12 and 15". A request is offered to one library at a time, among those that hold the volume, starting with the one that has borrowed the most compared with what it has lent. The two libraries then record its receipt and return, and a coordinator skips any library that doesn't answer.
 
-It also takes holdings pasted from a spreadsheet, emails a library when its turn comes, prints loan slips and flags overdue loans. [NOTES.md](NOTES.md) has the rules, and the questions that the brief leaves open.
+It also takes holdings pasted from a spreadsheet, emails a library when its turn comes, prints loan slips and flags overdue loans. [NOTES.md](NOTES.md) has the rules.
 
 ## Starting it
 

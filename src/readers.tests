@@ -1,3 +1,4 @@
+import calls { Edit }
 import test_tabs { css }
 import server/scenarios
 import server/two_worlds
@@ -5,6 +6,7 @@ import ./borrowing
 import ./borrowing { Wanted }
 import ./helpers { Group, try_paste_and_sample }
 import ./main { play }
+import ./people { id_of }
 import ./requests
 
 with scenarios
@@ -62,15 +64,30 @@ test "the borrower sees the reader's name, and only they can erase it" with test
   play(() => {
     group = Group()
     tab = group.ann.open_tab("/borrow?journal={group.moss}&volume=5")
-    tab.type("Reader (optional, and only your library sees it)", "Dr Okafor")
+    tab.type(
+      "Reader (optional, and seen only by your library or a coordinator who joins it)",
+      "Dr Okafor",
+    )
     tab.click("Send request")
     expect group.bo.send(Server.readers.erase(1)) fails e and e.kind is :forbidden
     tab.visit("/")
     expect tab.is_visible("Reader: Dr Okafor")
     tab.click("Moss, vol. 5")
     expect tab.has_text(css(".facts"), "Dr Okafor")
+    expect tab.is_visible("Reader (seen only by your library or a coordinator who joins it)")
     tab.click("Erase")
     tab.click("Erase the name")
     expect shown_reader(group) is none
+  })
+}
+
+test "a coordinator sees a reader's name once they join the library, as the labels say" {
+  play(() => {
+    group = Group()
+    kim = group.coordinator
+    _ = group.ann.send(Server.borrowing.place(wanted_by(group, "Okafor")))
+    expect group.summary(1).reader is none
+    _ = kim.send(Server.people.set_library(id_of(kim, "kim"), Edit<Text?>.of(none, group.ash)))
+    expect group.summary(1).reader == "Okafor"
   })
 }

@@ -90,7 +90,7 @@ view BorrowForm(
         <Field label="Needed by (optional)" name="needed_by" type="date"/>
       </div>
       <Field
-        label="Reader (optional, and only your library sees it)"
+        label="Reader (optional, and seen only by your library or a coordinator who joins it)"
         name="reader"
         autocomplete="off"
         data-never-store=""

@@ -90,7 +90,7 @@ view Facts(full: FullRequest) {
 
 view Reader(number: Int, name: Str) {
   <div>
-    <dt>"Reader (only your library sees this)"</dt>
+    <dt>"Reader (seen only by your library or a coordinator who joins it)"</dt>
     <dd>
       "{name} "
       <button
