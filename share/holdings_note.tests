@@ -79,6 +79,20 @@ test "a dash that may be a pause before “lacks” isn't taken for a current su
   expect reading_of(each("1-10, 15- lacks 5", "1-10, 15 -, lacks 5")) == "1–4, 6–10, 15 onward"
 }
 
+test "a year outside brackets isn't taken for a volume" {
+  expect reading_of("v.1- lacks 1995")
+    == "Is 1995 a year or a volume? Put a year in brackets beside its volume's number, as in v.6 (1995). For a volume, write v.1995."
+  expect reading_of(each("v.12, 1990-", "v.1-12, 1990-2001")).starts_with("Is 1990 a year or")
+  expect reading_of("1-1850").starts_with("Is 1850 a year or a volume?")
+}
+
+test "a volume can still have a number like a year's" {
+  expect reading_of("v.1-v.1850") == "1–1850"
+  expect reading_of("1990-2001") == "1990–2001"
+  expect reading_of("1990- lacks 1995") == "1990–1994, 1996 onward"
+  expect reading_of("1-1799") == "1–1799"
+}
+
 test "what's shown for some volumes reads back as those volumes" (first: Run, others: List<Run>) {
   var volumes = Volumes {}.plus(first)
   for run in others { volumes = volumes.plus(run) }

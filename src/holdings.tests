@@ -1,6 +1,6 @@
 import test_tabs { css }
 import server/scenarios
-import ./helpers { librarian_at, library_of, set_holdings }
+import ./helpers { Group, librarian_at, library_of, paste_holdings, set_holdings }
 import ./journals
 import ./journals { JournalDetails }
 import ./main { play }
@@ -17,6 +17,18 @@ test "a note is saved as it's read, and a bad or stale one changes nothing" with
 
     set_holdings(ann, moss, "")
     expect ann.send(Server.journals.list())[0].holder_count == 0
+  })
+}
+
+test "a note with a year outside brackets saves nothing, typed or pasted" with scenarios {
+  play(() => {
+    group = Group()
+    for note in ["v.1- lacks 1995", "v.12, 1990-", "v.1-12, 1990-2001", "1-1850"] {
+      expect set_holdings(group.bo, group.moss, note) fails e
+        and e.message.contains("a year or a volume?")
+      expect paste_holdings(group.bo, "Fern\t1-9\nMoss\t{note}") fails e and e.kind is :invalid
+      expect group.bo.send(Server.journals.list()).map(it => copy it.own_volumes) == ["1–12, 15"]
+    }
   })
 }
 
