@@ -222,6 +222,42 @@ test "a note is refused if it's missing a volume that it doesn't list" (
   }
 }
 
+test "just the numbers from 1800 to 2099 are in doubt, and only beside a volume below 1000" {
+  for number in 1..=9999 {
+    for (note, is_in_doubt) in [
+      ("999, {number}", 1800 <= number <= 2099),
+      ("{number}; 1995", number < 1000),
+    ] {
+      expect (note, read_note(note) is :unreadable(_)) == (note, is_in_doubt)
+    }
+  }
+}
+
+type Year = Int where 1800 <= it <= 2099
+
+test "a year among volumes is refused, and each way out gives what was meant" (
+  first: Phrase,
+  others: Phrases,
+  year: Year,
+  separator: u8,
+) {
+  held = [first] + others
+  for at in 0..=held.size {
+    (before, after, gap) = (written(held[..at]), written(held[at..]), pick(separators, separator))
+    for prefix in prefixes {
+      note: Text = "{before}{gap}{prefix}{year}{gap}{after}"
+      if prefix.is_empty() {
+        expect reading_of(note).starts_with("Is {year} a year or a volume?")
+      } else {
+        :holds(volumes) = read_note(written(held)) else never
+        expect read_note(note) == :holds(volumes.plus(Run { first: year, last: year }))
+      }
+    }
+
+    expect_meaning("{before}{gap}{first.first} ({year}){gap}{after}", held, [])
+  }
+}
+
 // ## Every way to arrange a few words
 // The notes above are all well formed. These mostly aren't, and only a plain one may be accepted.
 
@@ -231,6 +267,7 @@ table Piece       | letter: Str | text: Str {
   number          | "n"         | ""
   label           | "v"         | " vols"
   year            | "y"         | " (1995)"
+  bare_year       | "b"         | " 1995"
   stop            | "."         | "."
   comma           | ","         | ","
   dash            | "d"         | "-"
@@ -253,12 +290,15 @@ fn is_plain_run(shape: Str) -> Bool {
 }
 
 // A plain note is a list of runs, and any "lacks" leads straight on to the runs that are missing.
-// A dash that stands evenly between a run and "lacks" could belong to neither.
+// A dash that stands evenly between a run and "lacks" could belong to neither. Among small volumes,
+// a number like a year's is only a volume if it's called one.
 fn is_plain(shape: Str) -> Bool {
   if ["Dx", "DX", "dX"].any(pause => shape.contains(pause)) { return false }
   words = shape.lower_ascii()
   if words.contains("x.") or words.contains("x,") { return false }
-  runs = words.replace(".", "").replace("x", ",")
+  called_volumes = words.replace(".", "").replace("vb", "v#")
+  if called_volumes.contains("n") and called_volumes.contains("b") { return false }
+  runs = words.replace(".", "").replace("x", ",").replace("b", "n")
   runs.split(',').list().all(run => run.is_empty() or is_plain_run(run))
 }
 
