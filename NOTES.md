@@ -1,7 +1,6 @@
 # Notes
 
 ## Open questions
-- **Should a year outside brackets be refused?** It's read as a volume, since some journals are numbered by the year or have reached such numbers. So "v.1- lacks 1995" still holds the volume that came out in 1995, and "v.12, 1990-" doesn't hold volume 13. The preview shows that. Refusing a note that mixes small numbers with years would stop both, and would also refuse "1-1850".
 - **Should a coordinator be able to move on from a lender that accepts and never sends?** Only the lender can withdraw. The borrower can't cancel or ask again, and a coordinator can only close the loan as lost, which counts in both balances.
 - **Should there be a limit on changes of due date?** There's none. Each one sends an email and saves the whole request again, so a script that made thousands would slow everyone's saves and could take gigabytes of disk for a while.
 
@@ -35,7 +34,7 @@ Who may see and do what
 - Coordinators are trusted. One can place themselves at any library, and then sees and does what its librarians do, including its readers' names. No screen shows that they did, so each label for a reader's name says that they can.
 - "20-" is taken at its word, and holds every later volume. The library can decline one that hasn't been published.
 - A saved note keeps its reading until its library saves it again, even if it would now be refused.
-- A holdings note that can't be read with certainty is refused, and never guessed at. Volumes run from 1 to 9999. Everything after "except" or "lacks" is missing, and has to be among the volumes before it. Years in brackets are ignored, and have to be beside a volume's number. Issue numbers are refused, and so is a count such as "lacks 3 vols". A year outside brackets is a volume, since some journals are numbered that way. "12 present", "1,200", "1-10, 15 - lacks 5" and "1-10, 7 missing, 9" are refused, since each can be read in two ways.
+- A holdings note that can't be read with certainty is refused, and never guessed at. Volumes run from 1 to 9999. Everything after "except" or "lacks" is missing, and has to be among the volumes before it. Years in brackets are ignored, and have to be beside a volume's number. Issue numbers are refused, and so is a count such as "lacks 3 vols". "12 present", "1,200", "1-10, 15 - lacks 5" and "1-10, 7 missing, 9" are refused, since each can be read in two ways.
 - Pasted holdings are matched to journals by title, and a title that isn't listed adds a journal. A paste has up to 500 rows, and is saved whole or not at all.
 - A holdings note, a paste or a request is only saved for the library that its form was opened for. If its librarian is moved meanwhile, the form starts over.
 - Two libraries can't share a name, and two journals can't share a title or an ISSN. Case, spacing and invisible marks make no difference. If an earlier release saved two journals that look alike, a paste can't name them until a coordinator renames one.

@@ -28,8 +28,10 @@ pub fn read_note(note: Str) -> Reading {
 
   {
     words = split_into_words(note)
+    unpunctuated = words.filter(word => word.kind is not :stop)
+    refuse_bare_years(unpunctuated)
     volumes = parse(tokenize(words))
-    refuse_stray_words(words)
+    refuse_stray_words(unpunctuated)
     refuse_pauses(words)
     Reading.holds(volumes)
   } catch problem {
@@ -148,9 +150,21 @@ fn tokenize(words: [Word]) -> List<Token> {
   tokens
 }
 
+// Some journals are numbered by the year, so 1995 is only in doubt if there's a low volume too.
+fn refuse_bare_years(words: [Word]) {
+  if not words.any(word => word.kind is :token(:number(1..=999))) { return }
+  for i, word in words {
+    :token(:number(number)) = word.kind else continue
+    if 1800 <= number <= 2099 and words.get(i - 1)?.kind is not some(:label) {
+      fail Unreadable {
+        advice: "Is {number} a year or a volume? Put a year in brackets beside its volume's number, as in v.6 ({number}). For a volume, write v.{number}.",
+      }
+    }
+  }
+}
+
 // `tokenize` drops labels and years, which is only safe if each goes with a volume's number.
-fn refuse_stray_words(all_words: [Word]) {
-  words = all_words.filter(word => word.kind is not :stop)
+fn refuse_stray_words(words: [Word]) {
   for i, word in words {
     match (words.get(i - 1)?.kind, word.kind, words.get(i + 1)?.kind) {
       (_, :label | :years, some(:token(:number(_)))) => {}

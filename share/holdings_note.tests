@@ -49,7 +49,7 @@ test "a comma that may mark thousands isn't taken for one between two volumes" {
   expect reading_of(each("1,001-1,005", "1-1,001", "v.1,001-"))
     == "Is 1,001 one volume or two? Write 1001, or put a space after the comma."
   expect reading_of("1, 200") == "1, 200"
-  expect reading_of("1,20,200,3,1990,5,") == "1, 3, 5, 20, 200, 1990"
+  expect reading_of("1,20,200,3,1790,5,") == "1, 3, 5, 20, 200, 1790"
 }
 
 test "a volume that's named before the word “missing” isn't taken for held" {
@@ -96,7 +96,15 @@ test "a volume can still have a number like a year's" {
 test "what's shown for some volumes reads back as those volumes" (first: Run, others: List<Run>) {
   var volumes = Volumes {}.plus(first)
   for run in others { volumes = volumes.plus(run) }
-  expect read_note(volumes.describe()) == :holds(volumes)
+  labeled = volumes.runs.map(run => "v.{run.describe().replace("–", "–v.")}").join(", ")
+  expect read_note(labeled) == :holds(volumes)
+
+  ends = volumes.runs.flat_map(run => [run.first, run.last])
+  if ends.any(it => it < 1000) and ends.any(it => 1800 <= it <= 2099) {
+    expect reading_of(volumes.describe()).contains("a year or a volume?")
+  } else {
+    expect read_note(volumes.describe()) == :holds(volumes)
+  }
 }
 
 test "any text is read or refused, with no panic" (before: Text, after: Text) {

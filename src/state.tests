@@ -138,6 +138,15 @@ test "a library's volumes are saved just as its note reads" {
   }))
 }
 
+test "a saved note that would now be refused keeps its reading until it's saved again" {
+  var before = group()
+  before.holdings.put(("moss", "birch"), up_to(1850))
+  expect before.holds("birch", Ask { borrower_id: "ash", journal_id: "moss", volume: 1850 })
+  expect is_allowed_from(before, "ann", 0, db => db.requests.put(1, ashs_request(:offered)))
+  expect is_allowed_from(before, "bo", 0, db => db.holdings.put(("fern", "birch"), up_to(5)))
+  expect not is_allowed_from(before, "bo", 0, db => db.holdings.put(("moss", "birch"), up_to(1851)))
+}
+
 test "a request is made by the borrower's own people, and starts with the first in line" {
   expect is_allowed("ann", db => db.requests.put(1, ashs_request(:offered)))
   expect not is_allowed("bo", coordinator, db => db.requests.put(1, ashs_request(:offered)))

@@ -66,7 +66,7 @@ view HoldingsEditor(library_id: Text, journal_id: Text, note: HoldingsNote) {
         <dt>"1-12 and 15"</dt><dd>"A run, and one more"</dd>
         <dt>"20-"</dt><dd>"A current subscription"</dd>
         <dt>"1-40 except 7, 9"</dt><dd>"A run with gaps"</dd>
-        <dt>"v.3 (1982)-v.9 (1988)"</dt><dd>"Years are ignored"</dd>
+        <dt>"v.3 (1982)-v.9 (1988)"</dt><dd>"Years go in brackets"</dd>
       </dl>
     </div>
   </section>
