@@ -93,6 +93,21 @@ test "a volume can still have a number like a year's" {
   expect reading_of("1-1799") == "1–1799"
 }
 
+test "a current subscription can have an open run of years" {
+  expect reading_of(each("v.5- (1995-)", "v.5- (1995- )")) == "5 onward"
+  expect reading_of("1-12 (1990-2001), 15- (2004-)") == "1–12, 15 onward"
+  expect reading_of("v.5- (1995-) lacks 7") == "5–6, 8 onward"
+}
+
+test "an open run of years is refused anywhere else" {
+  expect reading_of("1-12 (1990-)")
+    == "(1990-) can only come straight after an open run of volumes, as in v.5- (1995-). If the run has ended, give its last volume and year."
+  note = each("v.5 (1995-)", "(1995-) v.5-", "v.5- (1995-) v.12", "v.5-, (1995-)", "5 to (1995-)")
+  expect reading_of(note).starts_with("(1995-) can only come straight after an open run")
+  expect reading_of("v.5- (1995)") == "Say which volume the run from 5 ends at."
+  expect reading_of(each("5- (1995/)", "5- (95-)", "5- (1995-")).starts_with("Only years can go")
+}
+
 test "what's shown for some volumes reads back as those volumes" (first: Run, others: List<Run>) {
   var volumes = Volumes {}.plus(first)
   for run in others { volumes = volumes.plus(run) }
