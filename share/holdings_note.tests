@@ -134,7 +134,7 @@ type SmallVolume = Int where 1 <= it <= 30
 type Length = Int where 1 <= it <= 24
 
 // A current subscription has no length. `spelling` picks one of each list of words below.
-data Phrase { first: SmallVolume, length: Length?, spelling: [u8; 7] }
+data Phrase { first: SmallVolume, length: Length?, spelling: [u8; 8] }
 type Phrases = List<Phrase> where it.size <= 3
 
 const prefixes: [Str] = [
@@ -148,6 +148,7 @@ const open_ends: [Str] = [
   "-", " –", "+", " onward", " onwards", "-present", " to present", " - current", " to date",
 ]
 
+const open_years: [Str] = ["", " (1995-)", " (1995- )", "(1995–)", " (1995–\u{a0})"]
 const separators: [Str] = [", ", ",", "; ", " & ", " and ", ", and ", ",\n", ",\u{a0}"]
 const excepts: [Str] = [" except ", ", except ", "; lacks ", ". Lacking ", " missing ", " wanting "]
 
@@ -165,7 +166,7 @@ fn Phrase.written(self) -> Text {
   match @length {
     some(1) => start
     some(_) => "{start}{pick(links, @spelling[4])}{end}"
-    none => "{start}{pick(open_ends, @spelling[5])}"
+    none => "{start}{pick(open_ends, @spelling[5])}{pick(open_years, @spelling[7])}"
   }
 }
 
@@ -291,6 +292,7 @@ table Piece       | letter: Str | text: Str {
   label           | "v"         | " vols"
   year            | "y"         | " (1995)"
   bare_year       | "b"         | " 1995"
+  open_years      | "e"         | " (1995-)"
   stop            | "."         | "."
   comma           | ","         | ","
   dash            | "d"         | "-"
@@ -307,7 +309,8 @@ const volume_shapes: [Str] = ["n", "vn", "ny", "vny", "yn", "yvn", "yny", "yvny"
 fn is_plain_run(shape: Str) -> Bool {
   volume_shapes.any(first => {
     rest = shape.strip_prefix(first) else return false
-    rest is "" | "d" | "o" | "do" | "dp" | "to" | "tp"
+    rest.is_empty()
+      or (rest.strip_suffix("e") else rest) is "d" | "o" | "do" | "dp" | "to" | "tp"
       or volume_shapes.any(last => rest == "d{last}" or rest == "t{last}")
   })
 }
@@ -340,7 +343,12 @@ fn find_misread(note: Str, shape: Str, room: Int) -> Text? {
 }
 
 test "a note is only accepted if each of its words has a plain place in it" {
-  (note, shape) =
-    each(("", ""), ("1-30, 2", "ndn,n"), ("1-30 lacks", "ndnx"), ("1-30 lacks 2", "ndnxn"))
+  (note, shape) = each(
+    ("", ""),
+    ("1-", "nd"),
+    ("1-30, 2", "ndn,n"),
+    ("1-30 lacks", "ndnx"),
+    ("1-30 lacks 2", "ndnxn"),
+  )
   expect find_misread(note, shape, 4) == none
 }
