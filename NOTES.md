@@ -34,7 +34,7 @@ Who may see and do what
 - Coordinators are trusted. One can place themselves at any library, and then sees and does what its librarians do, including its readers' names. No screen shows that they did, so each label for a reader's name says that they can.
 - "20-" is taken at its word, and holds every later volume. The library can decline one that hasn't been published.
 - A saved note keeps its reading until its library saves it again, even if it would now be refused.
-- A holdings note that can't be read with certainty is refused, and never guessed at. Volumes run from 1 to 9999. Everything after "except" or "lacks" is missing, and has to be among the volumes before it. Years in brackets are ignored, and have to be beside a volume's number. Issue numbers are refused, and so is a count such as "lacks 3 vols". "12 present", "1,200", "1-10, 15 - lacks 5" and "1-10, 7 missing, 9" are refused, since each can be read in two ways.
+- A holdings note that can't be read with certainty is refused, and never guessed at. Volumes run from 1 to 9999. Everything after "except" or "lacks" is missing, and has to be among the volumes before it. Years in brackets are ignored, and have to be beside a volume's number. An open run of years, "(1995-)" or "(1995- )", can only come straight after an open run of volumes, as in "v.5- (1995-)". Issue numbers are refused, and so is a count such as "lacks 3 vols". "12 present", "1,200", "1-10, 15 - lacks 5" and "1-10, 7 missing, 9" are refused, since each can be read in two ways.
 - Pasted holdings are matched to journals by title, and a title that isn't listed adds a journal. A paste has up to 500 rows, and is saved whole or not at all.
 - A holdings note, a paste or a request is only saved for the library that its form was opened for. If its librarian is moved meanwhile, the form starts over.
 - Two libraries can't share a name, and two journals can't share a title or an ISSN. Case, spacing and invisible marks make no difference. If an earlier release saved two journals that look alike, a paste can't name them until a coordinator renames one.

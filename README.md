@@ -5,7 +5,7 @@ A web app for a regional group of libraries that lend each other journal volumes
 It also takes holdings pasted from a spreadsheet, emails a library when its turn comes, prints loan slips and flags overdue loans. [NOTES.md](NOTES.md) has the rules.
 
 ## Years in a holdings note
-Years go in brackets, as in "v.3 (1982)-v.9 (1988)". Outside brackets, a number from 1800 to 2099 is refused if the note also has a volume below 1000, unless "v.", "vol." or the like comes straight before that number. So "v.1- lacks 1995" is refused, and "v.1-v.1850" holds volumes 1 to 1850. Pastes follow the same rule.
+Years go in brackets, as in "v.3 (1982)-v.9 (1988)" or "v.5- (1995-)". Outside brackets, a number from 1800 to 2099 is refused if the note also has a volume below 1000, unless "v.", "vol." or the like comes straight before that number. So "v.1- lacks 1995" is refused, and "v.1-v.1850" holds volumes 1 to 1850. Pastes follow the same rule.
 
 The rule can't catch every year, since some journals are numbered by the year. In a note with no volume below 1000, such as "1990-2001" or "1200- lacks 1995", each number is read as a volume. So is a year before 1800, and one that's written "v.1995". A note that's already saved keeps its reading until its library saves it again.
 

@@ -15,7 +15,8 @@ type Unreadable { advice: Text }
 type Token = number(Volume) | dash | to | onward | present | comma | except
 
 // A `label`, such as "vol", bracketed `years` and a full `stop` don't name any volume themselves.
-type Kind = token(Token) | label | years | stop
+// Nor do `open_years`, such as "(1995-)".
+type Kind = token(Token) | label | years | open_years | stop
 
 data Word { text: Text, kind: Kind, follows_space: Bool }
 
@@ -30,6 +31,7 @@ pub fn read_note(note: Str) -> Reading {
     words = split_into_words(note)
     unpunctuated = words.filter(word => word.kind is not :stop)
     refuse_bare_years(unpunctuated)
+    refuse_stray_open_years(unpunctuated)
     volumes = parse(tokenize(words))
     refuse_stray_words(unpunctuated)
     refuse_pauses(words)
@@ -108,10 +110,7 @@ fn kind_of(word: Str) -> Kind {
     return :token(:number(volume))
   }
 
-  if word.starts_with("(") {
-    if is_years(word) { return :years }
-    fail Unreadable { advice: "Only years can go in brackets. List whole volumes, and not issues." }
-  }
+  if word.starts_with("(") { return kind_of_bracketed(word) }
 
   match word {
     "." => :stop
@@ -128,10 +127,14 @@ fn kind_of(word: Str) -> Kind {
   }
 }
 
-// This accepts "(1990)", "(1990-1995)" and "(1990/91)".
-fn is_years(bracketed: Str) -> Bool {
-  shape = bracketed.bytes.map(c => if c.is_digit() { '9' } else { c }).utf8_lossy()
-  shape.replace("/", "-") is "(9999)" | "(9999-99)" | "(9999-9999)"
+fn kind_of_bracketed(word: Str) -> Kind {
+  match word.bytes.map(c => if c.is_digit() { '9' } else { c }).utf8_lossy() {
+    "(9999)" | "(9999-99)" | "(9999-9999)" | "(9999/99)" | "(9999/9999)" => :years
+    "(9999-)" | "(9999- )" => :open_years
+    else => fail Unreadable {
+      advice: "Only years can go in brackets. List whole volumes, and not issues.",
+    }
+  }
 }
 
 fn tokenize(words: [Word]) -> List<Token> {
@@ -142,6 +145,7 @@ fn tokenize(words: [Word]) -> List<Token> {
       // "1 (1990)-(1995)" stops at a volume that it doesn't name, so it isn't a current
       // subscription.
       :label | :years => if tokens.last() is some(:dash) { tokens[tokens.size - 1] = :to }
+      :open_years => {}
       // In "1-10, 7 missing. 9", the stop parts the 9 from the word before it, as a comma would.
       :stop => if words.get(i - 1)?.kind is some(:token(:except)) { tokens.push(:comma) }
     }
@@ -159,6 +163,22 @@ fn refuse_bare_years(words: [Word]) {
       fail Unreadable {
         advice: "Is {number} a year or a volume? Put a year in brackets beside its volume's number, as in v.6 ({number}). For a volume, write v.{number}.",
       }
+    }
+  }
+}
+
+// Open years say that a run hasn't ended, so its volumes have to say the same.
+fn refuse_stray_open_years(words: [Word]) {
+  for i, word in words {
+    if word.kind is not :open_years { continue }
+    remedy = match (words.get(i - 1)?.kind, words.get(i + 1)?.kind) {
+      (some(:token(:dash | :onward | :present)), none | some(:token(:comma | :except))) => continue
+      (some(:token(:dash | :onward | :present)), _) => "It ends that run, so put a comma after it."
+      else => "If the run has ended, give its last volume and year."
+    }
+
+    fail Unreadable {
+      advice: "{word.text} can only come straight after an open run of volumes, as in v.5- (1995-). {remedy}",
     }
   }
 }

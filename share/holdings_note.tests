@@ -104,6 +104,7 @@ test "an open run of years is refused anywhere else" {
     == "(1990-) can only come straight after an open run of volumes, as in v.5- (1995-). If the run has ended, give its last volume and year."
   note = each("v.5 (1995-)", "(1995-) v.5-", "v.5- (1995-) v.12", "v.5-, (1995-)", "5 to (1995-)")
   expect reading_of(note).starts_with("(1995-) can only come straight after an open run")
+  expect reading_of("v.5- (1995-) v.12").ends_with("It ends that run, so put a comma after it.")
   expect reading_of("v.5- (1995)") == "Say which volume the run from 5 ends at."
   expect reading_of(each("5- (1995/)", "5- (95-)", "5- (1995-")).starts_with("Only years can go")
 }
