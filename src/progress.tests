@@ -1,6 +1,7 @@
 import tasks
 import server/scenarios { kill, start }
 import ./helpers { Group, set_holdings }
+import ./libraries
 import ./main { play }
 import ./requests
 
@@ -98,6 +99,42 @@ test "a skip from an old screen neither skips the next library nor undoes an acc
     group.cy.send(group.step(number, :accept))
     expect group.coordinator.send(skip_cedar) fails e and e.message.contains("has been accepted")
   })
+}
+
+test "a coordinator skips a lender that accepts and never sends" {
+  play(() => {
+    group = Group()
+    number = group.ask_for(5)
+    group.bo.send(group.step(number, :accept))
+    (renew, withdraw) =
+      (group.step(number, :renew, due: "2027-04-05"), group.step(number, :withdraw))
+    receive = group.step(number, :receive)
+    group.coordinator.send(group.step(number, :skip))
+    moved_on = group.summary(number)
+    expect moved_on.stage is :offered and moved_on.lender == "Cedar" and moved_on.due is none
+    expect has_no_loans(group)
+
+    for call in [renew, withdraw] + Step.all.map(step => group.step(number, step)) {
+      expect group.bo.send(call) fails e and e.kind is :forbidden
+    }
+
+    expect group.ann.send(receive) fails e and e.kind is :forbidden
+    group.cy.send(group.step(number, :accept))
+    expect group.ann.send(receive) fails e and e.message == has_moved_on
+
+    group.coordinator.send(group.step(number, :skip))
+    expect group.summary(number).stage is :unfilled and group.summary(number).due is none
+    expect has_no_loans(group)
+    for step in Step.all {
+      expect group.cy.send(group.step(number, step)) fails e and e.kind is :forbidden
+    }
+
+    expect group.summary(group.ask_for(5)).lender == "Birch"
+  })
+}
+
+fn has_no_loans(group: Group) -> Bool {
+  group.ann.send(Server.libraries.list()).all(it => it.borrowed == 0 and it.lent == 0)
 }
 
 test "of an acceptance, two skips and a cancellation at once, exactly one is saved" {
