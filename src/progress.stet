@@ -27,7 +27,7 @@ export mutation take_step(
   due: time.Date? = none,
 ) {
   // However old the screen is, a step is only taken on the request exactly as it was shown there.
-  // So a coordinator can't skip a library that they didn't see, or one that has since answered.
+  // So a coordinator can't skip a library that they didn't see, or one that has since taken a step.
   spec saved = (old db).requests.row(seen.value.number)
   claim every shown: Request {
     if succeeds
@@ -38,8 +38,7 @@ export mutation take_step(
     }
   }
 
-  // From a screen that's up to date, the library whose turn it is can always answer an offer, and a
-  // coordinator can always skip it.
+  // From a screen that's up to date, the library whose turn it is can always answer an offer.
   claim if saved is some(offer)
       and offer.stage is :offered
       and offer.was_opened_to(offer.lender_id())
@@ -48,16 +47,23 @@ export mutation take_step(
     match step {
       :accept => succeeds == (is_its_turn and due is some(day) and day >= Present(now, zone).today)
       :decline => succeeds == is_its_turn
-      :skip => succeeds == (user.role >= Role.coordinator.rank())
       else => true
     }
   }
 
-  // Accepting makes that library the lender. Declining, withdrawing or being skipped ends its turn.
+  // No library can hold a request up. Until the volume has arrived, a coordinator can always skip
+  // it. Nobody else can, and nobody can afterward.
+  claim if step is :skip and saved is some(current) and seen.value.is_of(current) {
+    succeeds == (current.stage is :offered | :accepted and user.role >= Role.coordinator.rank())
+  }
+
+  // Accepting makes that library the lender. Declining, withdrawing or being skipped ends its turn,
+  // and leaves no loan or due date.
   claim if succeeds and saved is some(was) {
     db.requests.row(seen.value.number) is some(changed) and match step {
       :accept => changed.stage is :accepted and changed.turn == was.turn and changed.due == due
-      :decline | :withdraw | :skip => changed.turn > was.turn or changed.stage is :unfilled
+      :decline | :withdraw | :skip => changed.due is none
+        and (changed.stage is :unfilled or (changed.stage is :offered and changed.turn > was.turn))
       else => changed.turn == was.turn and changed.stage is not :offered | :unfilled
     }
   }

@@ -145,7 +145,7 @@ pub fn advance(db: State, edit request: Request, move: Move) {
 // Offers the request to the next library in line that can still lend the volume.
 fn pass_on(db: State, edit request: Request, now: Moment) {
   claim request.ask == old request.ask and request.line == old request.line
-  claim request.continues(old request.history)
+  claim request.continues(old request.history) and request.due is none
   claim if request.stage is :offered {
     request.turn > old request.turn and is_ready(db, request, request.turn)
   } else {
