@@ -1,7 +1,6 @@
 # Notes
 
 ## Open questions
-- **Should a coordinator be able to move on from a lender that accepts and never sends?** Only the lender can withdraw. The borrower can't cancel or ask again, and a coordinator can only close the loan as lost, which counts in both balances.
 - **Should there be a limit on changes of due date?** There's none. Each one sends an email and saves the whole request again, so a script that made thousands would slow everyone's saves and could take gigabytes of disk for a while.
 
 ## Rules that always hold
@@ -11,7 +10,7 @@ Routing
 3. Only one lender has a request at a time, and each library gets at most one turn at it. A request never jumps over a library in its line that could lend it, or closes as unfilled while one is waiting.
 4. A library whose turn has passed, or hasn't come, can't accept or decline.
 5. Each step is taken by the right party, and in order. The lender accepts, the borrower records that the volume arrived and that it was sent back, and the lender checks it in.
-6. Only a coordinator can skip a library, and only the one that they were looking at, while it still hasn't answered.
+6. Only a coordinator can skip a library, and only the one that they were looking at, until the volume is marked received. A skip from an old screen saves nothing, and a skipped library can do nothing more to the request.
 7. A request is never deleted, what it asks for never changes, and each change adds to its history and rewrites none of it. A closed request stays closed.
 
 Who may see and do what
@@ -29,7 +28,7 @@ Who may see and do what
 
 ## Other rules
 - A library's balance is what it has borrowed minus what it has lent. Of two with the same balance, the one that has lent less goes first, and then the one that was added to the group first.
-- A loan counts from the moment it's accepted, and for good, even if the volume is lost. It stops counting only if the lender withdraws before the volume arrives.
+- A loan counts from the moment it's accepted, and for good, even if the volume is lost. It stops counting only if the lender withdraws or is skipped before the volume arrives.
 - The coordinator decides when to skip, and nobody is skipped automatically. An offer is flagged after three days.
 - Coordinators are trusted. One can place themselves at any library, and then sees and does what its librarians do, including its readers' names. No screen shows that they did, so each label for a reader's name says that they can.
 - "20-" is taken at its word, and holds every later volume. The library can decline one that hasn't been published.
@@ -41,9 +40,9 @@ Who may see and do what
 - A request is refused if no other lending library holds the volume, or if the borrower has already asked for that volume and not yet sent it back. A library may ask for a volume that it holds itself.
 - A library that has paused lending, or no longer holds the volume, is passed over when its turn comes. Pausing leaves it the offers that it already has.
 - A library that gains the volume later doesn't join a line. An unfilled request can be made again, and gets a new line. Until then, it stays on the borrower's desk for two weeks.
-- The borrower can cancel until someone accepts. The lender can withdraw until the volume arrives, and the request then goes to the next in line.
+- The borrower can cancel until someone accepts. The lender can withdraw until the volume arrives, and the request then loses its due date and goes to the next in line. Skipping a lender that has accepted does the same, after a warning to check that the volume hasn't been sent.
 - The lender sets the due date, and can change it until the volume is sent back. A loan is overdue from the day after. A date that has passed is refused, and "today" is in the server's time zone.
 - A request stays open after its needed-by date.
 - A library that has had its turn can still read the request and all of its history. One that was passed over can't. Requests are numbered in order, so anyone who makes one can tell how many came before.
 - A reader's name is erased when the request is completed or canceled. The borrower can erase it at any time. The store's log and older backups may still have it.
-- A library's people are emailed when it's offered a request or skipped. The borrower's hear of an acceptance, a withdrawal, a new due date or the end of the line, and the lender's of a cancellation, a return or a loss. Each person can turn that off. No email names a reader.
+- A library's people are emailed when it's offered a request or skipped. The borrower's hear of an acceptance, a withdrawal, the skip of a lender that had accepted, a new due date or the end of the line, and the lender's of a cancellation, a return or a loss. Each person can turn that off. No email names a reader.

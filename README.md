@@ -1,6 +1,6 @@
 # Borrowing Desk
 
-A web app for a regional group of libraries that lend each other journal volumes. Librarians describe their holdings in short notes, such as "volumes 1-12 and 15". A request is offered to one library at a time, among those that hold the volume, starting with the one that has borrowed the most compared with what it has lent. The two libraries then record its receipt and return, and a coordinator skips any library that doesn't answer.
+A web app for a regional group of libraries that lend each other journal volumes. Librarians describe their holdings in short notes, such as "volumes 1-12 and 15". A request is offered to one library at a time, among those that hold the volume, starting with the one that has borrowed the most compared with what it has lent. The two libraries then record its receipt and return, and a coordinator skips any library that doesn't answer, or that accepts and never sends.
 
 It also takes holdings pasted from a spreadsheet, emails a library when its turn comes, prints loan slips and flags overdue loans. [NOTES.md](NOTES.md) has the rules.
 
@@ -29,7 +29,7 @@ These are proved for every change that the server can save, and checked again as
 - A new request's line has each other lending library that holds the volume, once, and the first in line gets the offer.† The highest balance goes first, counting each accepted loan and nothing else. Ties go to the library that has lent less, and then to the lower id. That ids follow the order in which libraries were added is only tested.
 - A request that moves on goes to the very next library in line that holds the volume and is lending. It only closes as unfilled if there's none.†
 - A request's line never changes, and its turn never goes back. Only someone at the library whose turn it is can accept.† A saved request has room for just one lender.
-- A turn is only ended by its library, or by a coordinator while there's no answer. Receipt, return and check-in are each recorded by the right library, in that order.†
+- A turn is only ended by its library, or by a coordinator, and only until the volume is marked received. Receipt, return and check-in are each recorded by the right library, in that order.†
 - A request is never deleted, each change adds to its history and rewrites none of it, and once it's closed it never changes.
 - A request is opened to its borrower, and to each other library only when it's offered it.†
 - Only a library's own people can change its holdings or borrow in its name.† Only a coordinator can add a library, or say where someone works.
@@ -38,7 +38,7 @@ These are proved for every change that the server can save, and checked again as
 - **Reading a note.** A note that's accepted holds each volume that its words name before any "except" and not after, and no others. Splitting the text into those words, dropping the likes of "vol." and years, and which notes are refused, are only tested.
 - **Old screens.** A step is only saved if the request is exactly as its screen was sent it, so a coordinator skips only the library that they saw. That the page sends back the version that it showed is only tested. A new route that edited a request by itself wouldn't be covered.
 - **Moved librarians.** Holdings, a paste or a request are only saved for the library that the call names, and only while its sender works there. That the page names the library that its form was opened for is only tested.
-- **Valid steps.** From a screen that's up to date, the library whose turn it is can always decline, or accept with a date that hasn't passed, and a coordinator can always skip it.† Accepting makes it the lender, and the others end its turn. That the later steps and new requests are accepted is only tested.
+- **Valid steps.** From a screen that's up to date, the library whose turn it is can always decline, or accept with a date that hasn't passed, and a coordinator can always skip it until the volume is marked received.† Accepting makes it the lender. Declining, withdrawing or being skipped ends its turn, and leaves no loan or due date. That the later steps and new requests are accepted is only tested.
 - **Who sees a request.** Today's screens all show a request through `Summary.new`, and no route can call that except for a coordinator, the borrower, or a library that has been offered it. Each of those can always open it.† Anyone else who opens it, takes a step or erases its reader is refused just as if it didn't exist. That a list's total, an email or any other reply gives nothing away is only tested. So a new route that read the table, or filled in a summary by itself, wouldn't be covered.
 - **Readers' names.** A saved name is only given to someone who works at the library that entered it, and no other function can open it. For anyone else, it makes no difference to a request's screen, the list, a search, a desk or the follow-up list, even whether there is one. A coordinator can place anyone at any library, including themselves, so coordinators have to be trusted.
 

@@ -36,14 +36,15 @@ pub fn Step.sets_due_date(self) -> Bool { self is :accept | :renew }
 pub type Outcome = becomes(Stage) | passes_on | not_now
 
 pub table outcome(step: Step, stage: Stage) -> Outcome {
-  :accept           | :offered                             => :becomes(:accepted)
-  :decline or :skip | :offered                             => :passes_on
-  :cancel           | :offered                             => :becomes(:canceled)
-  :withdraw         | :accepted                            => :passes_on
-  :receive          | :accepted                            => :becomes(:received)
-  :renew            | :accepted or :received               => :becomes(stage)
-  :send_back        | :received                            => :becomes(:sent_back)
-  :check_in         | :sent_back                           => :becomes(:completed)
-  :write_off        | :accepted or :received or :sent_back => :becomes(:lost)
-  _                 | _                                    => :not_now
+  :accept    | :offered                             => :becomes(:accepted)
+  :decline   | :offered                             => :passes_on
+  :skip      | :offered or :accepted                => :passes_on
+  :cancel    | :offered                             => :becomes(:canceled)
+  :withdraw  | :accepted                            => :passes_on
+  :receive   | :accepted                            => :becomes(:received)
+  :renew     | :accepted or :received               => :becomes(stage)
+  :send_back | :received                            => :becomes(:sent_back)
+  :check_in  | :sent_back                           => :becomes(:completed)
+  :write_off | :accepted or :received or :sent_back => :becomes(:lost)
+  _          | _                                    => :not_now
 }

@@ -177,7 +177,7 @@ pub fn Viewer.step_refusal(self, saved: Request, step: Step) -> Str? {
   }
 
   claim if step is :skip {
-    (result is none) == (saved.stage is :offered and @is_coordinator)
+    (result is none) == (saved.stage is :offered | :accepted and @is_coordinator)
   }
 
   if not @acts_as(step.party, saved) {

@@ -5,6 +5,7 @@ import server/backend { User }
 import server/jobs
 import server/mail
 import server/saved_state { Tx }
+import ../share/steps { Stage }
 import ./history
 import ./mail_settings
 import ./request { Entry, Request }
@@ -33,9 +34,10 @@ pub fn queue_for_change(before: State, after: State, edit tx: Tx) {
   _ = after.requests.all_changes(before.requests, (number, was, now) => {
     changed = now else return true
     for entry in (was?.history.size else 0)..changed.history.size {
-      library_id = audience(changed, changed.history[entry]) else continue
-      for person_id in before.people_at(library_id) {
-        Notices {}.add(edit tx, library_id, Notice { person_id, library_id, number, entry })
+      for library_id in audience(changed, changed.history[entry], was?.stage) {
+        for person_id in before.people_at(library_id) {
+          Notices {}.add(edit tx, library_id, Notice { person_id, library_id, number, entry })
+        }
       }
     }
 
@@ -43,13 +45,14 @@ pub fn queue_for_change(before: State, after: State, edit tx: Tx) {
   })
 }
 
-// Returns the id of the library that should hear of this entry, if any.
-fn audience(request: Request, entry: Entry) -> Text? {
+// Returns the ids of the libraries that should hear of this entry.
+fn audience(request: Request, entry: Entry, earlier_stage: Stage?) -> List<Text> {
   match entry.what {
-    :offered | :took(:skip) => entry.library_id
-    :took(:accept | :withdraw | :renew) | :ran_out => request.ask.borrower_id
-    :took(:cancel | :send_back | :write_off) => request.lender_id()
-    else => none
+    :took(:skip) if earlier_stage is some(:accepted) => [entry.library_id, request.ask.borrower_id]
+    :offered | :took(:skip) => [entry.library_id]
+    :took(:accept | :withdraw | :renew) | :ran_out => [request.ask.borrower_id]
+    :took(:cancel | :send_back | :write_off) => [request.lender_id()]
+    else => []
   }
 }
 

@@ -44,6 +44,23 @@ test "when the last library is skipped, it and the borrower are both told" {
   })
 }
 
+test "the borrower only hears of a skip if the lender had accepted" {
+  play(() => {
+    group = Group()
+    has_accepted = each(true, false)
+    _ = mail_after(() => _ = group.ask_for(5))
+    if has_accepted { _ = mail_after(() => group.bo.send(group.step(1, :accept))) }
+    everyone: List<Text> = [
+      "ann: Moss, vol. 5: A coordinator skipped Birch.",
+      "bo: Moss, vol. 5: A coordinator skipped Birch.",
+      "cy: Moss, vol. 5: Can you lend this to Ash?",
+    ]
+
+    expect mail_after(() => group.coordinator.send(group.step(1, :skip)))
+      == everyone[if has_accepted { 0 } else { 1 }..]
+  })
+}
+
 test "a librarian can turn the emails off" with test_tabs {
   play(() => {
     group = Group()

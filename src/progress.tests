@@ -1,3 +1,4 @@
+import calls { CallError }
 import tasks
 import server/scenarios { kill, start }
 import ./helpers { Group, set_holdings }
@@ -13,7 +14,7 @@ test "at each stage of a loan, everyone is offered their own steps and refused t
     number = group.ask_for(5)
     expect steps_for_each(group, number) == ["cancel", "accept decline", "skip"]
     group.bo.send(group.step(number, :accept))
-    expect steps_for_each(group, number) == ["receive", "renew withdraw", "write_off"]
+    expect steps_for_each(group, number) == ["receive", "renew withdraw", "skip write_off"]
     group.ann.send(group.step(number, :receive))
     expect steps_for_each(group, number) == ["send_back", "renew", "write_off"]
     group.ann.send(group.step(number, :send_back))
@@ -97,7 +98,24 @@ test "a skip from an old screen neither skips the next library nor undoes an acc
 
     skip_cedar = group.step(number, :skip)
     group.cy.send(group.step(number, :accept))
-    expect group.coordinator.send(skip_cedar) fails e and e.message.contains("has been accepted")
+    expect group.coordinator.send(skip_cedar) fails e and e.message == has_moved_on
+  })
+}
+
+test "a skip from an old screen doesn't undo a receipt, and a librarian can never skip" {
+  play(() => {
+    group = Group()
+    number = group.ask_for(5)
+    for (person, step) in [(copy group.bo, Step.accept), (copy group.ann, Step.receive)] {
+      old_skip = group.step(number, :skip)
+      expect group.ann.send(old_skip) fails e and e.message == "Only a coordinator can do that."
+      person.send(group.step(number, step))
+      shown = group.coordinator.send(Server.requests.one(number))
+      expect group.coordinator.send(old_skip) fails CallError { .. }
+      expect group.coordinator.send(Server.requests.one(number)) == shown
+    }
+
+    expect group.summary(number).stage is :received and group.summary(number).steps == [:write_off]
   })
 }
 
@@ -146,6 +164,26 @@ test "of an acceptance, two skips and a cancellation at once, exactly one is sav
       (copy group.coordinator, group.step(number, :skip), "offered Cedar"),
       (copy group.coordinator, group.step(number, :skip), "offered Cedar"),
       (copy group.ann, group.step(number, :cancel), "canceled nobody"),
+    ]
+
+    replies = simulate(only: [], () => tasks.map_index(4, i => racers[i].0.post_call(racers[i].1)))
+    expect replies.count(reply => reply.status() == 200) == 1
+    winner = replies.find_where(reply => reply.status() == 200) else never
+    saved = group.summary(number)
+    expect "{saved.stage.name} {saved.lender else "nobody"}" == racers[winner].2
+  })
+}
+
+test "of a receipt, a skip, a withdrawal and a new date at once, exactly one is saved" {
+  play(() => {
+    group = Group()
+    number = group.ask_for(5)
+    group.bo.send(group.step(number, :accept))
+    racers = [
+      (copy group.ann, group.step(number, :receive), "received Birch"),
+      (copy group.coordinator, group.step(number, :skip), "offered Cedar"),
+      (copy group.bo, group.step(number, :withdraw), "offered Cedar"),
+      (copy group.bo, group.step(number, :renew, due: "2027-04-05"), "accepted Birch"),
     ]
 
     replies = simulate(only: [], () => tasks.map_index(4, i => racers[i].0.post_call(racers[i].1)))

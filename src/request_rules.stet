@@ -65,8 +65,7 @@ pub fn is_theirs_to_change(
   is_borrower = workplace == was.ask.borrower_id
   if now.turn != was.turn or now.stage is :unfilled {
     return match (was.stage, now.stage) {
-      (:offered, :offered | :unfilled) => is_lender or is_coordinator
-      (:accepted, :offered | :unfilled) => is_lender
+      (:offered | :accepted, :offered | :unfilled) => is_lender or is_coordinator
       else => false
     }
   }

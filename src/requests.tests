@@ -82,6 +82,27 @@ test "a coordinator who meant to skip one library doesn't skip the next" {
   })
 }
 
+test "a coordinator is warned before skipping a lender that has accepted" {
+  play(() => {
+    group = Group()
+    tab = group.coordinator.open_tab("/requests/{group.ask_for(5)}")
+    warning = "check first that the volume hasn't been sent"
+    tab.click("Skip: request 1")
+    group.bo.send(group.step(1, :accept))
+    wait(5s)
+    tab.click("Skip")
+    expect tab.has_text(css("dialog"), "has moved on") and not tab.has_text(css("dialog"), warning)
+
+    tab.click("Not now")
+    tab.click("Skip: request 1")
+    expect tab.texts(css("dialog h2")) == ["Skip Birch?"] and tab.has_text(css("dialog"), warning)
+    tab.click("Skip")
+    expect tab.texts(css(".line .badge")) == ["Skipped", "Deciding"]
+    expect tab.texts(css(".facts dd")) == ["Ash", "Cedar", "Moss"]
+    expect tab.texts(css(".history p"))[3..] == ["A coordinator skipped Birch", "Offered to Cedar"]
+  })
+}
+
 test "a library lists what it has asked for or been offered, and a coordinator lists everything" {
   play(() => {
     group = Group()

@@ -228,10 +228,10 @@ fn who_may_move(saved: Request, stage: Stage, turn: Size = 0) -> List<Text> {
 test "each step is taken by the right party, and in order" {
   (from, to) = (Stage.all[each(0..8)], Stage.all[each(0..8)])
   expected: List<Text> = match (from, to) {
-    (:offered, :accepted) | (:accepted, :unfilled) | (:sent_back, :completed) => ["bo"]
+    (:offered, :accepted) | (:sent_back, :completed) => ["bo"]
     (:accepted, :accepted) | (:received, :received) => ["bo"]
     (:offered, :canceled) | (:accepted, :received) | (:received, :sent_back) => ["ann"]
-    (:offered, :unfilled) => ["bo", "coordinator"]
+    (:offered | :accepted, :unfilled) => ["bo", "coordinator"]
     (:accepted | :received | :sent_back, :lost) => ["coordinator"]
     else => []
   }
@@ -241,9 +241,9 @@ test "each step is taken by the right party, and in order" {
   expect who_may_move(saved, to) == expected
 }
 
-test "a turn is only ended by its library, or by a coordinator while there's no answer" {
+test "a turn is only ended by its library, or by a coordinator, before the volume arrives" {
   expect who_may_move(ashs_request(:offered), :offered, turn: 1) == ["bo", "coordinator"]
-  expect who_may_move(ashs_request(:accepted), :offered, turn: 1) == ["bo"]
+  expect who_may_move(ashs_request(:accepted), :offered, turn: 1) == ["bo", "coordinator"]
   too_late = ashs_request(each(:received, :unfilled, :canceled))
   expect who_may_move(too_late, :offered, turn: 1).is_empty()
   expect who_may_move(ashs_request(:offered), :accepted, turn: 1).is_empty()

@@ -3,7 +3,7 @@ import calls { Seen }
 import locale
 import time
 import widgets/toasts
-import ../../share/steps { Step }
+import ../../share/steps { Stage, Step }
 import ../../src/progress
 import ../../src/requests { Summary }
 import ./layout { Field, FormDialog }
@@ -56,8 +56,13 @@ view StepForm(step: Step, request: Summary, on.close) {
     >
       <div>
         <p class="work">{citation(request)}</p>
-        <p class="muted">{consequence(step)}</p>
+        <p class="muted">{consequence(step, request.stage)}</p>
       </div>
+      if step is :skip and request.stage is :accepted {
+        <p class="alert warning">
+          "This library has accepted, so check first that the volume hasn't been sent."
+        </p>
+      }
       if step.sets_due_date() {
         <Field label="Due back by" name="due" type="date" value="{@suggested_due}" required/>
       } else {
@@ -95,14 +100,15 @@ fn question(step: Step, request: Summary) -> Text {
   }
 }
 
-table consequence(step: Step) -> Str {
-  :accept               => "They'll see that it's on its way."
-  :decline or :withdraw => "It goes to the next library in line, if there is one. You won't be asked again."
-  :skip                 => "It goes to the next library in line, if there is one. This one can't accept it afterward."
-  :receive              => "The lender will see that you have it."
-  :send_back            => "The lender will check it in when it arrives."
-  :check_in             => "This completes the loan."
-  :renew                => "The borrower will see the new date."
-  :cancel               => "No more libraries will be asked."
-  :write_off            => "This closes the loan for good. It still counts in both libraries' balances."
+table consequence(step: Step, stage: Stage) -> Str {
+  :accept               | _         => "They'll see that it's on its way."
+  :decline or :withdraw | _         => "It goes to the next library in line, if there is one. You won't be asked again."
+  :skip                 | :accepted => "The loan stops counting, and the request goes to the next library in line, if there is one."
+  :skip                 | _         => "It goes to the next library in line, if there is one. This one can't accept it afterward."
+  :receive              | _         => "The lender will see that you have it."
+  :send_back            | _         => "The lender will check it in when it arrives."
+  :check_in             | _         => "This completes the loan."
+  :renew                | _         => "The borrower will see the new date."
+  :cancel               | _         => "No more libraries will be asked."
+  :write_off            | _         => "This closes the loan for good. It still counts in both libraries' balances."
 }
