@@ -29,7 +29,7 @@ Who may see and do what
 ## Other rules
 - A library's balance is what it has borrowed minus what it has lent. Of two with the same balance, the one that has lent less goes first, and then the one that was added to the group first.
 - A loan counts from the moment it's accepted, and for good, even if the volume is lost. It stops counting only if the lender withdraws or is skipped before the volume arrives.
-- The coordinator decides when to skip, and nobody is skipped automatically. An offer is flagged after three days.
+- The coordinator decides when to skip, and nobody is skipped automatically. An offer is flagged after three days. A loan is flagged in Follow up if it hasn't been received 14 days after its acceptance, even if its due date has changed since. If it's overdue too, it's in both lists.
 - Coordinators are trusted. One can place themselves at any library, and then sees and does what its librarians do, including its readers' names. No screen shows that they did, so each label for a reader's name says that they can.
 - "20-" is taken at its word, and holds every later volume. The library can decline one that hasn't been published.
 - A saved note keeps its reading until its library saves it again, even if it would now be refused.

@@ -2,7 +2,7 @@
 
 A web app for a regional group of libraries that lend each other journal volumes. Librarians describe their holdings in short notes, such as "volumes 1-12 and 15". A request is offered to one library at a time, among those that hold the volume, starting with the one that has borrowed the most compared with what it has lent. The two libraries then record its receipt and return, and a coordinator skips any library that doesn't answer, or that accepts and never sends.
 
-It also takes holdings pasted from a spreadsheet, emails a library when its turn comes, prints loan slips and flags overdue loans. [NOTES.md](NOTES.md) has the rules.
+It also takes holdings pasted from a spreadsheet, emails a library when its turn comes, prints loan slips and flags loans that are overdue or haven't arrived. [NOTES.md](NOTES.md) has the rules.
 
 ## Years in a holdings note
 Years go in brackets, as in "v.3 (1982)-v.9 (1988)" or "v.5- (1995-)". Outside brackets, a number from 1800 to 2099 is refused if the note also has a volume below 1000, unless "v.", "vol." or the like comes straight before that number. So "v.1- lacks 1995" is refused, and "v.1-v.1850" holds volumes 1 to 1850. Pastes follow the same rule.

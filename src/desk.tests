@@ -34,6 +34,7 @@ test "the sample desk has each request in its tray" {
     tab.click("Follow up")
     expect tray(tab, "Unanswered for three days")
       == ["Antiquity, vol. 11", "Journal of Ecology, vol. 57"]
+    expect tab.is_visible("Nothing is late to arrive.")
     expect tray(tab, "Overdue loans") == ["Mind, vol. 14"]
     expect tray(tab, "Overdue loans", "small")
       == ["Lent to Alder College by Fenwick Seminary · due Feb 22"]
@@ -73,6 +74,64 @@ test "an offer is flagged after three days, and the coordinator skips it" {
     confirm(tab, "Skip")
     expect tray(tab, "Recently offered", "small")[0].starts_with("Offered to Cedar, for Ash")
     expect group.ann.send(Server.desk.to_follow_up()) fails e and e.kind is :forbidden
+  })
+}
+
+// The coordinator signs in afresh, since a session only lasts 30 days.
+fn numbers_to_follow_up() -> List<Int> {
+  signed_in("kim").send(Server.desk.to_follow_up()).map(it => it.number)
+}
+
+test "a loan is followed up 14 days after it's accepted, whatever its date, until it's received" {
+  play(() => {
+    group = Group()
+    group.bo.send(group.step(group.ask_for(5), :accept, due: "2027-04-30"))
+    wait(24h * 10)
+    group.bo.send(group.step(1, :renew, due: "2027-05-07"))
+    for (delay, listed) in [(24h * 3, 0), (23h + 59m, 0), (1m, 1), (24h, 1)] {
+      wait(delay)
+      expect numbers_to_follow_up().size == listed
+    }
+
+    group.ann.send(group.step(1, :receive))
+    expect numbers_to_follow_up().is_empty()
+  })
+}
+
+test "the 14 days start over for the next lender, and only once it accepts" {
+  play(() => {
+    group = Group()
+    group.bo.send(group.step(group.ask_for(5), :accept, due: "2027-04-30"))
+    wait(24h * 15)
+    group.coordinator.send(group.step(1, :skip))
+    expect group.summary(1).stalled_since is none
+    wait(24h * 2)
+    group.cy.send(group.step(1, :accept, due: "2027-04-30"))
+    wait(24h * 13)
+    expect numbers_to_follow_up().is_empty()
+    wait(24h)
+    expect numbers_to_follow_up() == [1]
+  })
+}
+
+test "loans that haven't arrived are listed with the longest wait first, and can be skipped" {
+  play(() => {
+    group = Group()
+    (first, second) = (group.ask_for(5), group.ask_for(20))
+    group.bo.send(group.step(first, :accept, due: "2027-04-30"))
+    wait(24h)
+    group.cy.send(group.step(second, :accept, due: "2027-03-09"))
+    wait(24h * 15)
+    tab = group.coordinator.open_tab("/follow-up")
+    expect tray(tab, "Not received after 14 days", "small") == [
+      "Accepted by Birch on Mar 1, for Ash · due Apr 30",
+      "Accepted by Cedar on Mar 2, for Ash · due Mar 9",
+    ]
+
+    expect tray(tab, "Overdue loans") == ["Moss, vol. 20"]
+    confirm(tab, "Skip")
+    expect tray(tab, "Not received after 14 days") == ["Moss, vol. 20"]
+    expect tray(tab, "Recently offered", "small")[0].starts_with("Offered to Cedar, for Ash")
   })
 }
 

@@ -10,6 +10,9 @@ import ./state { State }
 // An offer that has gone unanswered for this long is flagged.
 const patience = 72h
 
+// So is a loan that hasn't arrived this long after it was accepted.
+const delivery_time = 24h * 14
+
 // The libraries are in one region, so they share the server's calendar.
 pub data Present { now: Moment, today: time.Date }
 
@@ -28,6 +31,7 @@ pub fn Version.new(number: Int, request: Request) -> Version {
 pub spec fn Version.is_of(self, request: Request) -> Bool { @entries == request.history.size }
 
 // `lender` is none if nobody has the request, and `steps` are those that the viewer may take now.
+// `stalled_since` is when the loan was accepted, if it should have arrived by now.
 pub data Summary {
   key number: Int,
   version: Version,
@@ -43,6 +47,7 @@ pub data Summary {
   due: time.Date?,
   is_slow: Bool,
   is_overdue: Bool,
+  stalled_since: Moment?,
   is_borrowing: Bool,
   is_lending: Bool,
   steps: List<Step>,
@@ -86,10 +91,17 @@ pub fn Summary.new(
     is_overdue: request.stage is :accepted | :received
       and request.due is some(due)
       and due < present.today,
+    stalled_since: stalled_since(request, present.now),
     is_borrowing: viewer.works_at(ask.borrower_id),
     is_lending: has_lender and viewer.works_at(request.lender_id()),
     steps: Step.all.filter(step => viewer.step_refusal(request, step) is none),
   }
+}
+
+fn stalled_since(request: Request, now: Moment) -> Moment? {
+  if request.stage is not :accepted { return none }
+  accepted_at = (try request.history.last_where(entry => entry.what is :took(:accept))).at
+  if now - accepted_at >= delivery_time { accepted_at } else { none }
 }
 
 pub fn of_each(

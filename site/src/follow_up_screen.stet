@@ -5,6 +5,7 @@ import ./tray { Tray }
 
 view FollowUpScreen() at "/follow-up" in Shell {
   live open = await Server.desk.to_follow_up()
+  live stalled = @open.filter(it => it.stalled_since is not none)
 
   <title>"Follow up"</title>
   <hgroup>
@@ -16,6 +17,13 @@ view FollowUpScreen() at "/follow-up" in Shell {
     requests={@open.filter(it => it.is_slow)}
     steps={[:skip]}
     empty="Every library is answering promptly."
+  />
+  <Tray
+    title="Not received after 14 days"
+    names_both={true}
+    requests={@stalled.sorted_by(it => it.stalled_since else never)}
+    steps={[:skip]}
+    empty="Nothing is late to arrive."
   />
   <Tray
     title="Overdue loans"

@@ -1,5 +1,6 @@
 // A titled list of requests, each with the buttons for what usually comes next.
 import locale
+import time
 import widgets/relative_time { RelativeTime }
 import ../../share/steps { Step }
 import ../../src/requests { Summary }
@@ -89,6 +90,9 @@ fn both_parties(request: Summary) -> Text {
   lender = request.lender else "nobody"
   if request.stage is :offered {
     "Offered to {lender}, for {request.borrower}"
+  } else if request.stalled_since is some(at) {
+    day = locale.local_date(at) else time.date(at)
+    "Accepted by {lender} on {locale.date(day, :month_and_day)}, for {request.borrower}"
   } else {
     "Lent to {request.borrower} by {lender}"
   }
