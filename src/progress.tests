@@ -1,6 +1,6 @@
 import calls { CallError }
 import tasks
-import server/scenarios { kill, start }
+import server/scenarios { checkpoint, kill, start, wait }
 import ./helpers { Group, set_holdings }
 import ./libraries
 import ./main { play }
@@ -53,6 +53,42 @@ test "a loan needs a due date that hasn't passed" {
     group.bo.send(group.step(number, :accept, due: "2027-03-01"))
     group.ann.send(group.step(number, :receive, due: "2030-01-01"))
     expect group.summary(number).due == time.Date.of(2027, 3, 1)
+  })
+}
+
+fn day_in_april(day: Int) -> Text { "2027-04-{day.zero_pad(2)}" }
+
+test "each lender can change the due date 20 times, and never to the date that it has" {
+  play(() => {
+    group = Group()
+    number = group.ask_for(5)
+    group.bo.send(group.step(number, :accept, due: "2027-03-29"))
+    expect group.bo.send(group.step(number, :renew, due: "2027-03-29")) fails e
+      and e.field == "due"
+      and e.message == "It's already due on that date."
+    for day in 1..=20 {
+      group.bo.send(group.step(number, :renew, due: day_in_april(day)))
+    }
+
+    wait(5m)
+    (shown, since) = (group.bo.send(Server.requests.one(number)), checkpoint())
+    expect shown.summary.steps == [:withdraw] and shown.history.size == 23
+    expect group.bo.send(group.step(number, :renew, due: day_in_april(21))) fails e
+      and e.message == "A loan's due date can only be changed 20 times."
+    wait(5m)
+    expect group.bo.send(Server.requests.one(number)) == shown
+    expect since.outgoing_calls("MAIL ann@example.com").is_empty()
+
+    // Cedar starts afresh, and its changes add up from before and after the volume arrives.
+    group.bo.send(group.step(number, :withdraw))
+    group.cy.send(group.step(number, :accept))
+    for day in 1..=20 {
+      if day == 10 { group.ann.send(group.step(number, :receive)) }
+      group.cy.send(group.step(number, :renew, due: day_in_april(day)))
+    }
+
+    expect group.cy.send(Server.requests.one(number)).summary.steps.is_empty()
+    expect group.summary(number).due == time.Date.of(2027, 4, 20)
   })
 }
 
