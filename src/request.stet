@@ -66,6 +66,12 @@ pub fn Request.changed_at(self) -> Moment {
   @history.last()?.at else panic("a request is made with a history")
 }
 
+// A library has just one turn at a request, so the next lender starts from 0.
+pub fn Request.due_date_changes(self) -> Int {
+  lender_id = @lender_id()
+  @history.count(entry => entry.what is :took(:renew) and entry.library_id == lender_id)
+}
+
 // Whether its history begins with all of `earlier`.
 pub fn Request.continues(self, earlier: [Entry]) -> Bool {
   earlier.size <= @history.size and @history[..earlier.size] == earlier

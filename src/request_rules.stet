@@ -24,6 +24,12 @@ pub proof fn one_more_change(first: Request, was: Request, now: Request) {
   claim leads_to(first, now)
 }
 
+// Stages and turns only go forward, so with this a request can't be changed without end.
+pub fn gets_somewhere(was: Request, now: Request) -> Bool {
+  if now.turn != was.turn or now.stage != was.stage { return true }
+  now.due != was.due and was.due_date_changes() < now.due_date_changes() <= 20
+}
+
 // A request that moves on goes to the very next library that could lend it. It only closes as
 // unfilled if there's none.
 pub fn jumps_over_nobody(db: State, was: Request, now: Request) -> Bool {

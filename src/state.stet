@@ -205,6 +205,15 @@ pub State is saved_state.Stored {
     )
     proved require kept_steps
 
+    kept_limit = tx.keeps_rule(
+      "a change moves a request along, or is one of its lender's 20 new due dates",
+      requests.all_changes(before.requests, (_, was, now) => {
+        (some(earlier), some(later)) = (was, now) else return true
+        request_rules.gets_somewhere(earlier, later)
+      }),
+    )
+    proved require kept_limit
+
     kept_turns = tx.keeps_rule(
       "no library that could lend a request loses its turn",
       requests.all_changes(before.requests, (_, was, now) => {

@@ -1,5 +1,6 @@
 // These tests break each rule in `State.rules` on purpose. The mutations never do, so nothing else
 // would notice if a rule were weakened or removed.
+import time
 import ../share/volumes { Run, Volume, Volumes }
 import ../share/steps { Stage }
 import ./request { Entry, Happening, Place }
@@ -37,11 +38,18 @@ fn entry_for(what: Happening, library_id: Str) -> Entry {
   Entry { at: Moment.epoch(), what, library_id }
 }
 
-// The request at another stage and turn, with one more entry in its history.
+// The request at another stage and turn, with one more entry in its history. If it stays where it
+// is, it gets a new due date.
 fn moved(saved: Request, stage: Stage, turn: Size = 0) -> Request {
+  if stage == saved.stage and turn == saved.turn { return renewed(saved) }
   what: Happening = if turn == saved.turn { :took(:accept) } else { :offered }
   entry = entry_for(what, saved.line[turn].library_id)
   Request { ..saved, stage, turn, history: saved.history + [entry] }
+}
+
+fn renewed(saved: Request) -> Request {
+  due = (saved.due else time.date(Moment.epoch())).plus_days(1)
+  Request { ..saved, due, history: saved.history + [entry_for(:took(:renew), saved.lender_id())] }
 }
 
 // Returns whether the rules let `user_id` make this edit. `saved` is request 1 beforehand.
@@ -247,6 +255,28 @@ test "a turn is only ended by its library, or by a coordinator, before the volum
   too_late = ashs_request(each(:received, :unfilled, :canceled))
   expect who_may_move(too_late, :offered, turn: 1).is_empty()
   expect who_may_move(ashs_request(:offered), :accepted, turn: 1).is_empty()
+}
+
+test "a change moves a request along, or is one of its lender's 20 new due dates" {
+  var saved = ashs_request(each(:accepted, :received))
+  for _ in 0..20 {
+    changed = renewed(saved)
+    expect who_may(saved, changed) == ["bo"]
+    expect who_may(saved, Request { ..changed, due: saved.due }).is_empty()
+    uncounted = saved.history + [entry_for(:took(:accept), "birch")]
+    expect who_may(saved, Request { ..changed, history: uncounted }).is_empty()
+    saved = changed
+  }
+
+  expect who_may(saved, renewed(saved)).is_empty()
+}
+
+test "a loan whose date an earlier release let be changed 300 times can still move along" {
+  var saved = ashs_request(:accepted)
+  for _ in 0..300 { saved = renewed(saved) }
+  expect who_may(saved, renewed(saved)).is_empty()
+  expect who_may_move(saved, :received) == ["ann"]
+  expect who_may_move(saved, :offered, turn: 1) == ["bo", "coordinator"]
 }
 
 type Standing = ready | paused | lacks_the_volume
