@@ -1,7 +1,6 @@
 # Notes
 
 ## Open questions
-- **Should there be a limit on changes of due date?** There's none. Each one sends an email and saves the whole request again, so a script that made thousands would slow everyone's saves and could take gigabytes of disk for a while.
 
 ## Rules that always hold
 Routing
@@ -41,7 +40,7 @@ Who may see and do what
 - A library that has paused lending, or no longer holds the volume, is passed over when its turn comes. Pausing leaves it the offers that it already has.
 - A library that gains the volume later doesn't join a line. An unfilled request can be made again, and gets a new line. Until then, it stays on the borrower's desk for two weeks.
 - The borrower can cancel until someone accepts. The lender can withdraw until the volume arrives, and the request then loses its due date and goes to the next in line. Skipping a lender that has accepted does the same, after a warning to check that the volume hasn't been sent.
-- The lender sets the due date, and can change it until the volume is sent back. A loan is overdue from the day after. A date that has passed is refused, and "today" is in the server's time zone.
+- The lender sets the due date, and can change it 20 times, until the volume is sent back. A change to the date that it already has is refused, and doesn't count. Changes that an earlier release saved all count, and the next lender of the same request starts afresh. A loan is overdue from the day after. A date that has passed is refused, and "today" is in the server's time zone.
 - A request stays open after its needed-by date.
 - A library that has had its turn can still read the request and all of its history. One that was passed over can't. Requests are numbered in order, so anyone who makes one can tell how many came before.
 - A reader's name is erased when the request is completed or canceled. The borrower can erase it at any time. The store's log and older backups may still have it.

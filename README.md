@@ -30,6 +30,7 @@ These are proved for every change that the server can save, and checked again as
 - A request that moves on goes to the very next library in line that holds the volume and is lending. It only closes as unfilled if there's none.†
 - A request's line never changes, and its turn never goes back. Only someone at the library whose turn it is can accept.† A saved request has room for just one lender.
 - A turn is only ended by its library, or by a coordinator, and only until the volume is marked received. Receipt, return and check-in are each recorded by the right library, in that order.†
+- A change to a request moves it to another stage or turn, or else gives it a different due date, which each lender can do at most 20 times.
 - A request is never deleted, each change adds to its history and rewrites none of it, and once it's closed it never changes.
 - A request is opened to its borrower, and to each other library only when it's offered it.†
 - Only a library's own people can change its holdings or borrow in its name.† Only a coordinator can add a library, or say where someone works.

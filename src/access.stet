@@ -167,6 +167,11 @@ pub fn request_to_advance(db: State, mover: Viewer, number: Int, step: Step) -> 
   saved
 }
 
+// Each change of date sends mail and adds to the history, which is saved whole.
+const max_due_date_changes = 20
+
+const no_more_changes = "A loan's due date can only be changed {max_due_date_changes} times."
+
 // Returns why they may not take this step now, or none if they may. The page's buttons come from
 // this too, so it offers only what the server would allow.
 pub fn Viewer.step_refusal(self, saved: Request, step: Step) -> Str? {
@@ -180,12 +185,21 @@ pub fn Viewer.step_refusal(self, saved: Request, step: Step) -> Str? {
     (result is none) == (saved.stage is :offered | :accepted and @is_coordinator)
   }
 
+  claim if step is :renew {
+    (result is none)
+      == (saved.stage is :accepted | :received
+        and @library_id == saved.line[saved.turn].library_id
+        and saved.due_date_changes() < 20)
+  }
+
   if not @acts_as(step.party, saved) {
     had_a_turn = @is_party_to(saved) and not @works_at(saved.ask.borrower_id)
     return wrong_party(step.party, had_a_turn)
   }
 
-  if outcome(step, saved.stage) is :not_now { wrong_time(saved.stage) } else { none }
+  if outcome(step, saved.stage) is :not_now { return wrong_time(saved.stage) }
+  if step is :renew and saved.due_date_changes() >= max_due_date_changes { return no_more_changes }
+  none
 }
 
 fn Viewer.acts_as(self, party: Party, saved: Request) -> Bool {

@@ -163,7 +163,12 @@ fn trade(user: TestClient, neighbor: TestClient, admin: TestClient, name: Str) {
 fn take_steps(person: TestClient, number: Int, steps: [Step]) {
   for step in steps {
     version = person.send(Server.requests.one(number)).summary.version
-    due = if step.sets_due_date() { time.Date.of(2027, 3, 29) } else { none }
+    due = match step {
+      :accept => time.Date.of(2027, 3, 29)
+      :renew => time.Date.of(2027, 4, 5)
+      else => none
+    }
+
     person.send(Server.progress.take_step(Seen.of(version), step, "", due))
   }
 }

@@ -74,6 +74,9 @@ export mutation take_step(
   var request = access.request_to_advance(db, access.viewer(db, user), number, step)
   seen.check_unchanged(Version(number, request), message: has_moved_on)
   if step.sets_due_date() { check_due_date(due, Present(now, zone).today) }
+  if step is :renew and due == request.due {
+    fail calls.invalid("It's already due on that date.", field: "due")
+  }
 
   routing.advance(db, edit request, Move { step, at: now, person_id: user.id, remark, due })
   readers.forget_if_done(edit db, number, request)

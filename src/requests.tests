@@ -54,6 +54,23 @@ test "a lender accepts once, whatever the network does, and prints a slip" {
   })
 }
 
+test "a lender is told if the date is the same, and isn't offered a 21st change" {
+  play(() => {
+    group = Group()
+    group.bo.send(group.step(group.ask_for(5), :accept))
+    for day in 10..29 { group.bo.send(group.step(1, :renew, due: "2027-04-{day}")) }
+    tab = group.bo.open_tab("/requests/1")
+    tab.click("Change due date: request 1")
+    tab.click("Change due date")
+    expect tab.has_text(css("dialog"), "It's already due on that date.")
+    tab.type("Due back by", "2027-05-03")
+    tab.click("Change due date")
+    expect tab.texts(css(".history p")).last() == "Birch changed the due date (due May 3, 2027)"
+    expect tab.is_visible("Withdraw: request 1")
+      and not tab.is_visible("Change due date: request 1")
+  })
+}
+
 test "a librarian who is skipped with the dialog open is told that their turn has passed" {
   play(() => {
     group = Group()
