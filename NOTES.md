@@ -10,7 +10,7 @@ Routing
 4. A library whose turn has passed, or hasn't come, can't accept or decline.
 5. Each step is taken by the right party, and in order. The lender accepts, the borrower records that the volume arrived and that it was sent back, and the lender checks it in.
 6. Only a coordinator can skip a library, and only the one that they were looking at, until the volume is marked received. A skip from an old screen saves nothing, and a skipped library can do nothing more to the request.
-7. A request is never deleted, what it asks for never changes, and each change adds to its history and rewrites none of it. A closed request stays closed.
+7. A request is never deleted, what it asks for never changes, and each change adds to its history and rewrites none of it. A closed request stays closed. Each step in a history names the person who took it. What the desk does by itself names nobody, and nor do the sample's steps.
 
 Who may see and do what
 

@@ -32,6 +32,7 @@ These are proved for every change that the server can save, and checked again as
 - A turn is only ended by its library, or by a coordinator, and only until the volume is marked received. Receipt, return and check-in are each recorded by the right library, in that order.†
 - A change to a request moves it to another stage or turn, or else gives it a different due date, which each lender can do at most 20 times.
 - A request is never deleted, each change adds to its history and rewrites none of it, and once it's closed it never changes.
+- Each step that's added to a history, including the making of the request, is saved under the account of the person who made the change. What the desk does by itself is saved under nobody's.†
 - A request is opened to its borrower, and to each other library only when it's offered it.†
 - Only a library's own people can change its holdings or borrow in its name.† Only a coordinator can add a library, or say where someone works.
 
@@ -39,7 +40,7 @@ These are proved for every change that the server can save, and checked again as
 - **Reading a note.** A note that's accepted holds each volume that its words name before any "except" and not after, and no others. Splitting the text into those words, dropping the likes of "vol." and years, and which notes are refused, are only tested.
 - **Old screens.** A step is only saved if the request is exactly as its screen was sent it, so a coordinator skips only the library that they saw. That the page sends back the version that it showed is only tested. A new route that edited a request by itself wouldn't be covered.
 - **Moved librarians.** Holdings, a paste or a request are only saved for the library that the call names, and only while its sender works there. That the page names the library that its form was opened for is only tested.
-- **Valid steps.** From a screen that's up to date, the library whose turn it is can always decline, or accept with a date that hasn't passed, and a coordinator can always skip it until the volume is marked received.† Accepting makes it the lender. Declining, withdrawing or being skipped ends its turn, and leaves no loan or due date. That the later steps and new requests are accepted is only tested.
+- **Valid steps.** From a screen that's up to date, the library whose turn it is can always decline, or accept with a date that hasn't passed, and a coordinator can always skip it until the volume is marked received.† Accepting makes it the lender. Declining, withdrawing or being skipped ends its turn, and leaves no loan or due date. Every step that's saved has its own entry in the history. That the later steps and new requests are accepted is only tested.
 - **Who sees a request.** Today's screens all show a request through `Summary.new`, and no route can call that except for a coordinator, the borrower, or a library that has been offered it. Each of those can always open it.† Anyone else who opens it, takes a step or erases its reader is refused just as if it didn't exist. That a list's total, an email or any other reply gives nothing away is only tested. So a new route that read the table, or filled in a summary by itself, wouldn't be covered.
 - **Readers' names.** A saved name is only given to someone who works at the library that entered it, and no other function can open it. For anyone else, it makes no difference to a request's screen, the list, a search, a desk or the follow-up list, even whether there is one. A coordinator can place anyone at any library, including themselves, so coordinators have to be trusted.
 
@@ -47,7 +48,7 @@ These are proved for every change that the server can save, and checked again as
 A change is refused if it would turn off someone else's email, or if anyone but a coordinator would set someone else's name. So is one that would give two libraries one name, or two journals one title or ISSN.
 
 ## What's only tested
-Everything else. That includes matching pasted rows to journals, dates and who may change a due date, what each entry in a history says and whose name is on it, email, erasing readers' names, and all that the page shows. Notes are drawn in many spellings, and compared with what they were written to mean, and every arrangement of a few words has to be plain or be refused. Generated tests have outsiders try every route and kind of step, apart from loading the sample into an empty desk, which has a scene of its own. The tests also cover people acting at once, lost replies, crashes, and a group of 30 libraries with 3,000 requests.
+Everything else. That includes matching pasted rows to journals, dates and who may change a due date, how a history's entries and names are shown, which loans are flagged, email, erasing readers' names, and all that the page shows. Notes are drawn in many spellings, and compared with what they were written to mean, and every arrangement of a few words has to be plain or be refused. Generated tests have outsiders try every route and kind of step, apart from loading the sample into an empty desk, which has a scene of its own. The tests also cover people acting at once, lost replies, crashes, and a group of 30 libraries with 3,000 requests.
 
 ## Finding your way
 - share/ has what both sides use: sets of volumes, the reader of holdings notes, how names are compared, and a request's stages and steps.

@@ -68,6 +68,13 @@ export mutation take_step(
     }
   }
 
+  // The step is the next thing in the history, with the name of the person who took it.
+  claim if succeeds and saved is some(was) {
+    db.requests.row(seen.value.number)?.history.get(was.history.size) is some(entry)
+      and entry.what == :took(step)
+      and entry.person_id == user.id
+  }
+
   claim db.requests.differs_only_at((old db).requests, seen.value.number)
 
   number = seen.value.number

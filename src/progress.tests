@@ -1,9 +1,10 @@
 import calls { CallError }
 import tasks
-import server/scenarios { checkpoint, kill, start, wait }
-import ./helpers { Group, set_holdings }
+import server/scenarios { TestClient, checkpoint, kill, start, wait }
+import ./helpers { Group, library_of, set_holdings }
 import ./libraries
 import ./main { play }
+import ./people { invited }
 import ./requests
 
 with scenarios
@@ -39,6 +40,65 @@ fn steps_for_each(group: Group, number: Int) -> List<Text> {
     }
 
     offered.map(step => Text(step.name)).join(" ")
+  })
+}
+
+fn names_in_history(group: Group, number: Int) -> List<Text> {
+  group.ann.send(Server.requests.one(number)).history
+    .map(it => "{it.text}: {it.person else "nobody"}")
+}
+
+test "the history tells apart two people at one library, and puts no name on an offer" {
+  play(() => {
+    group = Group()
+    (bea, _) = invited("bea", library_id: library_of(group.bo))
+    (ben, _) = invited("ben", library_id: library_of(group.bo))
+    bea.send(group.step(group.ask_for(5), :accept))
+    ben.send(group.step(1, :withdraw))
+    expect names_in_history(group, 1) == [
+      "Ash made the request: ann",
+      "Offered to Birch: nobody",
+      "Birch accepted: bea",
+      "Birch withdrew: ben",
+      "Offered to Cedar: nobody",
+    ]
+  })
+}
+
+// The steps that lead to a stage at which this one can be taken.
+table steps_before(step: Step) -> List<Step> {
+  :accept or :decline or :cancel => []
+  :receive or :renew or :withdraw or :skip or :write_off => [:accept]
+  :send_back                     => [:accept, :receive]
+  :check_in                      => [:accept, :receive, :send_back]
+}
+
+fn usual_taker(group: Group, step: Step) -> TestClient {
+  match step.party {
+    :borrower => group.ann
+    :lender => group.bo
+    :coordinator => group.coordinator
+  }
+}
+
+test "every step is shown with the name of the person who took it, and not a colleague's" {
+  play(() => {
+    group = Group()
+    step = Step.all[each(0..Step.all.size)]
+    number = group.ask_for(5)
+    for earlier in steps_before(step) {
+      usual_taker(group, earlier).send(group.step(number, earlier))
+    }
+
+    (zoe, _) = if step.party is :coordinator {
+      invited("zoe", :coordinator)
+    } else {
+      invited("zoe", library_id: library_of(usual_taker(group, step)))
+    }
+
+    at = group.summary(number).version.entries
+    zoe.send(group.step(number, step, due: "2027-04-05"))
+    expect names_in_history(group, number)[at].ends_with(": zoe")
   })
 }
 

@@ -24,6 +24,15 @@ pub proof fn one_more_change(first: Request, was: Request, now: Request) {
   claim leads_to(first, now)
 }
 
+// What a person does has their name on it, and what the desk does by itself has nobody's.
+pub fn names_who_acted(was: Request?, now: Request, person_id: Text) -> Bool {
+  kept = min(was?.history.size else 0, now.history.size)
+  now.history[kept..].all(entry => match entry.what {
+    :requested | :took(_) => entry.person_id == person_id
+    :offered | :no_longer_held | :not_lending | :ran_out => entry.person_id is none
+  })
+}
+
 // Stages and turns only go forward, so with this a request can't be changed without end.
 pub fn gets_somewhere(was: Request, now: Request) -> Bool {
   if now.turn != was.turn or now.stage != was.stage { return true }

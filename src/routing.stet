@@ -157,6 +157,11 @@ fn pass_on(db: State, edit request: Request, now: Moment) {
     if is_ready(db, request, turn) { request.stage is :offered and request.turn <= turn }
   }
 
+  // What it adds to the history is the desk's own doing.
+  claim every i in (old request).history.size..request.history.size {
+    request.history[i].what is not :requested | :took(_) and request.history[i].person_id is none
+  }
+
   claim request.parties()
     == if request.stage is :offered {
       (old request).parties() + [request.lender_id()]

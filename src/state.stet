@@ -196,6 +196,15 @@ pub State is saved_state.Stored {
     )
     proved require kept_records
 
+    kept_names = tx.keeps_rule(
+      "each step in a history names the person who took it",
+      requests.all_changes(before.requests, (_, was, now) => {
+        changed = now else return true
+        may_load_sample or request_rules.names_who_acted(was, changed, tx.user_id)
+      }),
+    )
+    proved require kept_names
+
     kept_steps = tx.keeps_rule(
       "each step is taken by the right party, and in order",
       requests.all_changes(before.requests, (_, was, now) => {

@@ -2,7 +2,7 @@
 // would notice if a rule were weakened or removed.
 import time
 import ../share/volumes { Run, Volume, Volumes }
-import ../share/steps { Stage }
+import ../share/steps { Stage, Step }
 import ./request { Entry, Happening, Place }
 
 const coordinator = Role.coordinator.rank()
@@ -64,9 +64,22 @@ fn is_allowed(
   is_allowed_from(before, user_id, role, make_edit)
 }
 
+// Any new steps in request 1 get the user's name, so that an edit isn't refused for lack of it.
 fn is_allowed_from(before: State, user_id: Str, role: Int, make_edit: fn(edit State)) -> Bool {
-  var after = copy before, tx = saved_state.fake_tx(user_id, Moment.epoch(), role)
+  var after = copy before
   make_edit(edit after)
+  _ = after.requests.update(1, changed => {
+    for i in (before.requests.get(1)?.history.size else 0)..changed.history.size {
+      edit entry = changed.history[i]
+      if entry.what is :requested | :took(_) { entry.person_id = user_id }
+    }
+  })
+
+  passes_rules(before, after, user_id, role)
+}
+
+fn passes_rules(before: State, after: State, user_id: Str, role: Int = 0) -> Bool {
+  var tx = saved_state.fake_tx(user_id, Moment.epoch(), role)
   saved_state.run_rules(before, after, edit tx)
   tx.broken_rule is none  // It's an Error, whose text() is the rule's message, or else its name.
 }
@@ -219,6 +232,31 @@ test "each change to a request adds to its history" {
   changed = each(moved(saved, :offered, turn: 1), moved(saved, :accepted), moved(saved, :canceled))
   expect not who_may(saved, changed).is_empty()
   expect who_may(saved, Request { ..changed, history: saved.history }).is_empty()
+}
+
+const signatures: List<Text?> = [none, "ann", "bo"]
+
+test "each step in a history names the person who took it" {
+  var before = group()
+  saved = ashs_request(:offered)
+  before.requests.put(1, saved)
+  (step, by_hand, by_desk) =
+    (Step.all[each(0..Step.all.size)], signatures[each(0..3)], signatures[each(0..3)])
+  added = [
+    Entry { ..entry_for(:took(step), "birch"), person_id: by_hand },
+    Entry { ..entry_for(:offered, "cedar"), person_id: by_desk },
+  ]
+
+  var after = copy before
+  after.requests.put(1, Request { ..saved, turn: 1, history: saved.history + added })
+  expect passes_rules(before, after, "bo") == (by_hand == "bo" and by_desk is none)
+}
+
+test "a new request names the person who made it" {
+  var after = group(), made = ashs_request(:offered)
+  made.history[0].person_id = signatures[each(0..3)]
+  after.requests.put(1, made)
+  expect passes_rules(group(), after, "ann") == (made.history[0].person_id == "ann")
 }
 
 fn who_may(saved: Request, changed: Request) -> List<Text> {
