@@ -68,7 +68,7 @@ pub fn Summary.new(
 
   // The library that a screen names is the one whose turn it was at that screen's version.
   claim result.version.number == number and result.version.is_of(request)
-  claim if request.stage is :offered {
+  claim if request.stage is :offered | :accepted {
     db.libraries.row(request.lender_id()) is some(library) and result.lender == library.name
   }
 
