@@ -1,7 +1,8 @@
 #!/usr/bin/env python3
 """Runs the built server with a large group: 30 libraries, 500 journals and 3,000 requests.
 
-It checks the totals and the largest allowed paste, and prints how long each screen's query takes.
+It checks the totals, the largest allowed paste and the longest history, and prints how long each
+screen's query takes.
 """
 import http.client
 import json
@@ -67,6 +68,22 @@ def place_requests(library_ids):
     assert call("account/offer_count") == REQUESTS - len(journals)
 
 
+def make_longest_history(library_ids):
+    """Each library in request 1's line accepts, changes the date 20 times, and is skipped."""
+    for library_id in library_ids[1:]:
+        work_at(library_id)
+        take_step("accept", due="2999-01-31")
+        for day in range(1, 21):
+            take_step("renew", due=f"2999-01-{day:02}")
+        assert "renew" not in call("requests/one", number=1)["summary"]["steps"]
+        take_step("skip")
+
+
+def take_step(step, **arguments):
+    seen = call("requests/one", number=1)["summary"]["version"]
+    call("progress/take_step", seen=seen, step=step, remark="誌" * 500, **arguments)
+
+
 def timed(export, **arguments):
     start = time.monotonic()
     result = call(export, **arguments)
@@ -78,7 +95,10 @@ def check_screens():
     assert len(timed("libraries/list")) == LIBRARIES
     assert [row["holder_count"] for row in timed("journals/list")] == [LIBRARIES] * JOURNALS
     assert timed("requests/list", query={})["total"] == REQUESTS
-    assert len(timed("desk/to_follow_up")) == REQUESTS
+    assert len(timed("desk/to_follow_up")) == REQUESTS - 1
+    longest = timed("requests/one", number=1)
+    assert longest["summary"]["stage"] == "unfilled"
+    assert len(longest["history"]) == 2 + 23 * (LIBRARIES - 1)
 
 
 settings = {**os.environ, "ADMIN_EMAIL": EMAIL, "ADMIN_PASSWORD": PASSWORD}
@@ -86,7 +106,9 @@ with open("server.log", "w") as log:
     server = subprocess.Popen([os.environ["PROGRAM"]], env=settings, stdout=log, stderr=log)
 try:
     sign_in()
-    place_requests([add_library(number) for number in range(LIBRARIES)])
+    libraries = [add_library(number) for number in range(LIBRARIES)]
+    place_requests(libraries)
+    make_longest_history(libraries)
     check_screens()
 finally:
     connection.close()
