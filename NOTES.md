@@ -1,6 +1,7 @@
 # Notes
 
 ## Open questions
+- **Should other ways to write open years be read?** Only "(1995-)" and "(1995- )" are. "v.5- (1995/96-)" and "v.5- (1995-present)" are refused with "Only years can go in brackets", which doesn't tell a librarian what to change.
 
 ## Rules that always hold
 Routing
