@@ -130,7 +130,7 @@ fn kind_of(word: Str) -> Kind {
 fn kind_of_bracketed(word: Str) -> Kind {
   match word.bytes.map(c => if c.is_digit() { '9' } else { c }).utf8_lossy() {
     "(9999)" | "(9999-99)" | "(9999-9999)" | "(9999/99)" | "(9999/9999)" => :years
-    "(9999-)" | "(9999- )" => :open_years
+    "(9999-)" | "(9999- )" | "(9999/99-)" | "(9999-present)" => :open_years
     else => fail Unreadable {
       advice: "Only years can go in brackets. List whole volumes, and not issues.",
     }

@@ -99,6 +99,13 @@ test "a current subscription can have an open run of years" {
   expect reading_of("v.5- (1995-) lacks 7") == "5–6, 8 onward"
 }
 
+test "open years can start with a split year, or run to the present" {
+  written: Str = each("(1995/96-)", "(1995-present)")
+  expect reading_of("v.5- {written}") == "5 onward"
+  expect reading_of("1-12 {written}")
+    == "{written}{reading_of("1-12 (1995-)").strip_prefix("(1995-)") else never}"
+}
+
 test "an open run of years is refused anywhere else" {
   expect reading_of("1-12 (1990-)")
     == "(1990-) can only come straight after an open run of volumes, as in v.5- (1995-). If the run has ended, give its last volume and year."
@@ -149,7 +156,16 @@ const open_ends: [Str] = [
   "-", " –", "+", " onward", " onwards", "-present", " to present", " - current", " to date",
 ]
 
-const open_years: [Str] = ["", " (1995-)", " (1995- )", "(1995–)", " (1995–\u{a0})"]
+const open_years: [Str] = [
+  "",
+  " (1995-)",
+  " (1995- )",
+  "(1995–)",
+  " (1995–\u{a0})",
+  " (1995/96-)",
+  " (1995–Present)",
+]
+
 const separators: [Str] = [", ", ",", "; ", " & ", " and ", ", and ", ",\n", ",\u{a0}"]
 const excepts: [Str] = [" except ", ", except ", "; lacks ", ". Lacking ", " missing ", " wanting "]
 
