@@ -13,6 +13,8 @@ pub table Stage | label: Str {
 
 pub fn Stage.is_open(self) -> Bool { self is :offered | :accepted | :received | :sent_back }
 
+pub fn Stage.has_lender(self) -> Bool { self is not :unfilled | :canceled }
+
 // Whether the request counts in the two libraries' balances.
 pub fn Stage.is_loan(self) -> Bool { self is not :offered | :unfilled | :canceled }
 

@@ -177,8 +177,7 @@ const no_more_changes = "A loan's due date can only be changed {max_due_date_cha
 pub fn Viewer.step_refusal(self, saved: Request, step: Step) -> Str? {
   // The library whose turn it is can always answer, and nobody else can, even a coordinator.
   claim if step is :accept | :decline {
-    (result is none)
-      == (saved.stage is :offered and @library_id == saved.line[saved.turn].library_id)
+    (result is none) == (saved.stage is :offered and @library_id == saved.lender_id())
   }
 
   claim if step is :skip {
@@ -188,7 +187,7 @@ pub fn Viewer.step_refusal(self, saved: Request, step: Step) -> Str? {
   claim if step is :renew {
     (result is none)
       == (saved.stage is :accepted | :received
-        and @library_id == saved.line[saved.turn].library_id
+        and @library_id == saved.lender_id()
         and saved.due_date_changes() < 20)
   }
 
@@ -205,7 +204,7 @@ pub fn Viewer.step_refusal(self, saved: Request, step: Step) -> Str? {
 fn Viewer.acts_as(self, party: Party, saved: Request) -> Bool {
   match party {
     :borrower => @works_at(saved.ask.borrower_id)
-    :lender => @works_at(saved.lender_id()) and saved.stage is not :unfilled
+    :lender => saved.lender_id() is some(id) and @works_at(id) and saved.stage is not :unfilled
     :coordinator => @is_coordinator
   }
 }

@@ -41,7 +41,7 @@ export mutation take_step(
   // From a screen that's up to date, the library whose turn it is can always answer an offer.
   claim if saved is some(offer)
       and offer.stage is :offered
-      and offer.was_opened_to(offer.lender_id())
+      and offer.is_open_to_its_lender()
       and seen.value.is_of(offer) {
     is_its_turn = (old db).workplaces.row(user.id) == offer.lender_id()
     match step {
@@ -63,7 +63,7 @@ export mutation take_step(
     db.requests.row(seen.value.number) is some(changed) and match step {
       :accept => changed.stage is :accepted and changed.turn == was.turn and changed.due == due
       :decline | :withdraw | :skip => changed.due is none
-        and (changed.stage is :unfilled or (changed.stage is :offered and changed.turn > was.turn))
+        and (changed.stage is :unfilled or (changed.stage is :offered and changed.turn != was.turn))
       else => changed.turn == was.turn and changed.stage is not :offered | :unfilled
     }
   }

@@ -45,18 +45,25 @@ pub data Entry {
   due: time.Date? = none,
 }
 
-// `turn` is the position in the line of the last library that was offered the request. That's the
-// only record of who has it, so there's no way to save a request with two lenders.
+// `turn` is the position in the line of the library that has the request, or had it as it closed.
+// That's the only record of who has it, so there's no way to save a request with two lenders.
 pub data Request {
   ask: Ask,
   line: List<Place>,
-  turn: Size = 0,
+  turn: Size? = 0,
   stage: Stage = :offered,
   due: time.Date? = none,
   history: List<Entry> = [],
-} where turn < line.size
+} where if turn is some(at) { at < line.size } else { not stage.has_lender() }
 
-pub fn Request.lender_id(self) -> Text { @line[@turn].library_id }
+pub fn Request.lender_id(self) -> Text? { @line[try @turn].library_id }
+
+// Whether a library in the line has neither had its turn nor been passed over.
+pub fn Request.is_left(self, library_id: Str) -> Bool {
+  library_id != @ask.borrower_id
+    and @lender_id() != library_id
+    and not @history.any(entry => entry.library_id == library_id)
+}
 
 pub fn Request.is_offered_to(self, library_id: Str) -> Bool {
   @stage is :offered and @lender_id() == library_id
@@ -90,11 +97,13 @@ pub spec fn Request.was_opened_to(self, library_id: Str) -> Bool {
   }
 }
 
+pub spec fn Request.is_open_to_its_lender(self) -> Bool {
+  if @lender_id() is some(id) { @was_opened_to(id) }
+}
+
 // Whether the library made the request, has it now, or has had a turn at it.
 pub spec fn Request.concerns(self, library_id: Str) -> Bool {
-  @ask.borrower_id == library_id
-    or @line[@turn].library_id == library_id
-    or @was_opened_to(library_id)
+  @ask.borrower_id == library_id or @lender_id() == library_id or @was_opened_to(library_id)
 }
 
 // A loan counts from the moment that it's accepted, and for good, even if the volume is lost.
@@ -107,7 +116,7 @@ pub spec fn Request.is_loan_to(self, library_id: Str) -> Bool {
 }
 
 pub spec fn Request.is_loan_from(self, library_id: Str) -> Bool {
-  @counts_as_loan() and @line[@turn].library_id == library_id
+  @counts_as_loan() and @turn is some(turn) and @line[turn].library_id == library_id
 }
 
 // Each of these is by a library's id.
@@ -152,15 +161,14 @@ pub RequestIndexes is store.Indexes<Int, Request> {
 
     for library_id in request.parties() { @party.add(library_id) }
     if request.history.last() is some(latest) { @changed.add((request.ask.borrower_id, latest.at)) }
-    if request.stage is :offered { @offered.add(request.lender_id()) }
-    if request.stage.is_open() {
-      @open_borrowing.add(request.ask.borrower_id)
-      @open_lending.add(request.lender_id())
-    }
+    if request.stage.is_open() { @open_borrowing.add(request.ask.borrower_id) }
 
+    lender_id = request.lender_id() else return
+    if request.stage is :offered { @offered.add(lender_id) }
+    if request.stage.is_open() { @open_lending.add(lender_id) }
     if request.stage.is_loan() {
       @borrowed.add(request.ask.borrower_id)
-      @lent.add(request.lender_id())
+      @lent.add(lender_id)
     }
   }
 }

@@ -8,7 +8,6 @@ import ./state { State }
 pub fn keeps_the_record(was: Request, now: Request) -> Bool {
   now.ask == was.ask
     and now.line == was.line
-    and now.turn >= was.turn
     and now.continues(was.history)
     and now.history.size > was.history.size
 }
@@ -33,40 +32,59 @@ pub fn names_who_acted(was: Request?, now: Request, person_id: Text) -> Bool {
   })
 }
 
-// Stages and turns only go forward, so with this a request can't be changed without end.
+// Each library has just one turn, so with this a request can't be changed without end.
 pub fn gets_somewhere(was: Request, now: Request) -> Bool {
   if now.turn != was.turn or now.stage != was.stage { return true }
   now.due != was.due and was.due_date_changes() < now.due_date_changes() <= 20
 }
 
-// A request that moves on goes to the very next library that could lend it. It only closes as
-// unfilled if there's none.
-pub fn jumps_over_nobody(db: State, was: Request, now: Request) -> Bool {
-  if now.turn == was.turn and now.stage is not :unfilled { return true }
-  waiting = was.line[was.turn + 1..]
-  match waiting.find_where(
-    it => db.holds(it.library_id, was.ask) and db.is_lending(it.library_id)
-  ) {
-    some(passed_over) => now.stage is :offered and now.turn == was.turn + 1 + passed_over
-    none => now.stage is :unfilled and now.turn == was.turn
+// The library whose turn begins with this change, if there is one.
+fn new_lender(was: Request?, now: Request) -> Text? {
+  if was?.turn == now.turn { none } else { now.lender_id() }
+}
+
+pub fn gives_no_second_turn(was: Request, now: Request) -> Bool {
+  lender_id = new_lender(was, now) else return true
+  was.lender_id() != lender_id and not was.parties().has(lender_id)
+}
+
+// An offer goes to the highest library that's left in the line and could lend the volume. A request
+// only closes as unfilled if there's none.
+pub fn jumps_over_nobody(db: State, was: Request?, now: Request) -> Bool {
+  if now.stage is :unfilled {
+    return now.line.all(place => not now.is_left(place.library_id))
   }
+
+  (some(lender_id), some(turn)) = (new_lender(was, now), now.turn) else return true
+  was?.is_left(lender_id) != false
+    and db.is_lending(lender_id)
+    and now.line[..turn].all(place => not now.is_left(place.library_id))
+}
+
+// A library only leaves a line by getting its turn, or because it can't lend the volume.
+pub fn passes_over_fairly(db: State, was: Request?, now: Request) -> Bool {
+  now.line.all(place => {
+    id = place.library_id
+    has_left = was?.is_left(id) != false and not now.is_left(id)
+    not has_left or now.lender_id() == id or not db.holds(id, now.ask) or not db.is_lending(id)
+  })
 }
 
 // A request's history says who may see it, so it mustn't name a library whose turn hasn't come.
 pub fn opens_in_turn(was: Request?, now: Request) -> Bool {
-  earlier = was else return now.parties() == [copy now.ask.borrower_id, now.lender_id()]
-  if now.turn == earlier.turn { return now.parties() == earlier.parties() }
-  now.parties() == earlier.parties() + [now.lender_id()]
+  earlier = was?.parties() else [copy now.ask.borrower_id]
+  lender_id = new_lender(was, now) else return now.parties() == earlier
+  now.parties() == earlier + [lender_id]
 }
 
 // So a request is always open to the library whose turn it is.
 pub proof fn lender_can_open(was: Request?, now: Request) {
   require opens_in_turn(was, now)
   require if was is some(earlier) {
-    keeps_the_record(earlier, now) and earlier.was_opened_to(earlier.lender_id())
+    keeps_the_record(earlier, now) and earlier.is_open_to_its_lender()
   }
 
-  claim now.was_opened_to(now.lender_id())
+  claim now.is_open_to_its_lender()
 }
 
 // `workplace` and `is_coordinator` describe the person who is making the change.
@@ -76,7 +94,7 @@ pub fn is_theirs_to_change(
   workplace: Text?,
   is_coordinator: Bool,
 ) -> Bool {
-  is_lender = workplace == was.lender_id()
+  is_lender = workplace is not none and workplace == was.lender_id()
   is_borrower = workplace == was.ask.borrower_id
   if now.turn != was.turn or now.stage is :unfilled {
     return match (was.stage, now.stage) {

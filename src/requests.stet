@@ -39,7 +39,7 @@ export query one(user: User, db: State, now: Now, zone: ServerZone, number: Int)
     summary: Summary(db, viewer, Present(now, zone), number, request),
     journal_id: request.ask.journal_id,
     borrower_address: db.library(request.ask.borrower_id).address,
-    lender_address: db.library(request.lender_id()).address,
+    lender_address: if request.lender_id() is some(id) { db.library(id).address } else { "" },
     line: history.turns(db, request),
     history: history.events(db, request),
   }

@@ -127,7 +127,7 @@ pub fn advance(db: State, edit request: Request, move: Move) {
     library_id: if move.step.party is :borrower {
       request.ask.borrower_id
     } else {
-      request.lender_id()
+      request.lender_id() else panic("only a borrower's step needs no lender")
     },
     person_id: move.person_id,
     remark: move.remark,
@@ -142,19 +142,19 @@ pub fn advance(db: State, edit request: Request, move: Move) {
   }
 }
 
-// Offers the request to the next library in line that can still lend the volume.
+// Offers the request to the highest library that's left in its line and can lend the volume.
 fn pass_on(db: State, edit request: Request, now: Moment) {
   claim request.ask == old request.ask and request.line == old request.line
   claim request.continues(old request.history) and request.due is none
-  claim if request.stage is :offered {
-    request.turn > old request.turn and is_ready(db, request, request.turn)
+  claim if request.turn is some(turn) {
+    request.stage is :offered and is_ready(db, old request, turn)
   } else {
-    request.stage is :unfilled and request.turn == old request.turn
+    request.stage is :unfilled
   }
 
   // Nobody who could have lent it loses their turn.
-  claim every turn in (old request.turn) + 1..request.line.size {
-    if is_ready(db, request, turn) { request.stage is :offered and request.turn <= turn }
+  claim every turn in 0..request.line.size {
+    if is_ready(db, old request, turn) { request.turn is some(given) and given <= turn }
   }
 
   // What it adds to the history is the desk's own doing.
@@ -163,32 +163,33 @@ fn pass_on(db: State, edit request: Request, now: Moment) {
   }
 
   claim request.parties()
-    == if request.stage is :offered {
-      (old request).parties() + [request.lender_id()]
+    == if request.lender_id() is some(lender_id) {
+      (old request).parties() + [lender_id]
     } else {
       (old request).parties()
     }
 
   request.due = none
-  for turn in request.turn + 1..request.line.size {
+  for turn in 0..request.line.size {
     invariant request.parties() == (old request).parties()
 
     library_id = copy request.line[turn].library_id
+    if not request.is_left(library_id) { continue }
     what = on_reaching(db, library_id, request.ask)
     request.history.push(Entry { at: now, what, library_id })
     if what is :offered {
-      request.turn = turn
-      request.stage = :offered
+      request = Request { ..request, turn, stage: :offered }
       return
     }
   }
 
-  request.stage = :unfilled
+  request = Request { ..request, turn: none, stage: :unfilled }
   request.history.push(Entry { at: now, what: :ran_out, library_id: request.ask.borrower_id })
 }
 
 spec fn is_ready(db: State, request: Request, turn: Int) -> Bool {
   request.line.get(turn) is some(place)
+    and request.is_left(place.library_id)
     and db.holds(place.library_id, request.ask)
     and db.is_lending(place.library_id)
 }

@@ -61,11 +61,11 @@ test "a request goes down the line, and is unfilled once everyone has had a turn
   var request = elms_request(db), seen = List<Text>()
   for step in [Step.decline, :accept, :withdraw, :skip] {
     advance(db, edit request, Move { step, at: Moment.epoch(), due: time.Date.of(2027, 4, 1) })
-    seen.push("{request.stage.name} {request.lender_id()}")
+    seen.push("{request.stage.name} {request.lender_id() else "nobody"}")
     expect (request.due is not none) == (step is :accept)
   }
 
-  expect seen == ["offered birch", "accepted birch", "offered cedar", "unfilled cedar"]
+  expect seen == ["offered birch", "accepted birch", "offered cedar", "unfilled nobody"]
 }
 
 test "a library that has since paused, or lost the volume, is passed over and never offered it" {

@@ -24,7 +24,7 @@ export mutation load(staff: Staff, edit db: State, edit tx: Tx) {
   for story in stories {
     invariant every number: Int {
       if db.requests.row(number) is some(offer) and offer.stage is :offered {
-        db.holds(offer.lender_id(), offer.ask)
+        offer.lender_id() is some(id) and db.holds(id, offer.ask)
       }
     }
 
@@ -56,7 +56,9 @@ fn add_catalog(edit db: State, library_ids: [Text], journal_ids: [Text]) {
 }
 
 fn play_out(db: State, story: Story, ask: Ask, now: Moment) -> Request {
-  claim if succeeds and result.stage is :offered { db.holds(result.lender_id(), result.ask) }
+  claim if succeeds and result.stage is :offered {
+    result.lender_id() is some(id) and db.holds(id, result.ask)
+  }
 
   var at = now - 24h * story.days_ago
   var request = routing.start(db, ask, none, at) else panic("someone holds each story's volume")

@@ -223,14 +223,32 @@ pub State is saved_state.Stored {
     )
     proved require kept_limit
 
+    kept_single_turns = tx.keeps_rule(
+      "a library gets at most one turn at a request",
+      requests.all_changes(before.requests, (_, was, now) => {
+        (some(earlier), some(later)) = (was, now) else return true
+        request_rules.gives_no_second_turn(earlier, later)
+      }),
+    )
+    proved require kept_single_turns
+
     kept_turns = tx.keeps_rule(
       "no library that could lend a request loses its turn",
       requests.all_changes(before.requests, (_, was, now) => {
-        (some(earlier), some(later)) = (was, now) else return true
-        request_rules.jumps_over_nobody(after, earlier, later)
+        changed = now else return true
+        may_load_sample or request_rules.jumps_over_nobody(after, was, changed)
       }),
     )
     proved require kept_turns
+
+    kept_places = tx.keeps_rule(
+      "a library is only passed over if it can't lend the volume",
+      requests.all_changes(before.requests, (_, was, now) => {
+        changed = now else return true
+        may_load_sample or request_rules.passes_over_fairly(after, was, changed)
+      }),
+    )
+    proved require kept_places
 
     kept_parties = tx.keeps_rule(
       "a request is opened to its borrower, and to each other library only when it's offered it",
@@ -253,7 +271,8 @@ pub State is saved_state.Stored {
       "a request is only offered to a library that holds the volume",
       after.requests.all_changes(before.requests, (_, _, now) => {
         changed = now else return true
-        changed.stage is not :offered or after.holds(changed.lender_id(), changed.ask)
+        changed.stage is not :offered
+          or (changed.lender_id() is some(lender_id) and after.holds(lender_id, changed.ask))
       }),
     )
     proved require kept_offers

@@ -40,16 +40,25 @@ fn entry_for(what: Happening, library_id: Str) -> Entry {
 
 // The request at another stage and turn, with one more entry in its history. If it stays where it
 // is, it gets a new due date.
-fn moved(saved: Request, stage: Stage, turn: Size = 0) -> Request {
+fn moved(saved: Request, stage: Stage, turn: Size? = 0) -> Request {
   if stage == saved.stage and turn == saved.turn { return renewed(saved) }
   what: Happening = if turn == saved.turn { :took(:accept) } else { :offered }
-  entry = entry_for(what, saved.line[turn].library_id)
+  entry = if turn is some(at) {
+    entry_for(what, saved.line[at].library_id)
+  } else {
+    entry_for(:ran_out, "ash")
+  }
+
   Request { ..saved, stage, turn, history: saved.history + [entry] }
 }
 
 fn renewed(saved: Request) -> Request {
   due = (saved.due else time.date(Moment.epoch())).plus_days(1)
-  Request { ..saved, due, history: saved.history + [entry_for(:took(:renew), saved.lender_id())] }
+  Request {
+    ..saved,
+    due,
+    history: saved.history + [entry_for(:took(:renew), saved.lender_id() else "ash")],
+  }
 }
 
 // Returns whether the rules let `user_id` make this edit. `saved` is request 1 beforehand.
@@ -210,7 +219,7 @@ test "a library that gives up a volume isn't left with an offer for it" {
   expect not is_allowed("bo", saved: saved, db => db.holdings.remove(("moss", "birch")))
 }
 
-test "a request is never removed or rewritten, and its turn never goes back" {
+test "a request is never removed or rewritten, and no library gets a second turn" {
   saved = moved(ashs_request(:offered), :offered, turn: 1)
   accepted = moved(saved, :accepted, turn: 1)
   expect who_may(saved, accepted) == ["cy"]
@@ -223,7 +232,7 @@ test "a request is never removed or rewritten, and its turn never goes back" {
   expect who_may(saved, Request { ..accepted, line: saved.line.reversed() }).is_empty()
   turned_back = moved(saved, :offered, turn: 0)
   expect who_may(saved, turned_back).is_empty()
-  expect not request_rules.keeps_the_record(saved, turned_back)
+  expect not request_rules.gives_no_second_turn(saved, turned_back)
   expect not is_allowed("ann", coordinator, saved: saved, db => db.requests.remove(1))
 }
 
@@ -329,7 +338,7 @@ test "no library that could lend a request loses its turn" {
     ([Standing.paused, :ready, :ready], "offered elm"),
     ([Standing.lacks_the_volume, :ready, :paused], "offered elm"),
     ([Standing.paused, :lacks_the_volume, :ready], "offered fir"),
-    ([Standing.lacks_the_volume, :paused, :paused], "unfilled birch"),
+    ([Standing.lacks_the_volume, :paused, :paused], "unfilled nobody"),
   )
   for i, standing in standings {
     id = saved.line[i + 1].library_id
@@ -337,17 +346,31 @@ test "no library that could lend a request loses its turn" {
     before.holdings.put(("moss", id), up_to(if standing is :lacks_the_volume { 4 } else { 5 }))
   }
 
+  expect allowed_moves(before, saved) == [expected]
+}
+
+// Tries every way to end Birch's turn: passing over any of the others, and then offering it to any
+// library or none. Returns the endings that the rules allow.
+fn allowed_moves(before: State, saved: Request) -> List<Text> {
   var allowed = List<Text>()
-  for stage in [Stage.offered, :unfilled] {
-    for turn in 0..saved.line.size {
-      changed = moved(saved, stage, turn: turn)
-      if is_allowed_from(before, "bo", 0, db => db.requests.put(1, changed)) {
-        allowed.push("{stage.name} {changed.lender_id()}")
+  for passed_over in 0..8 {
+    var looked = copy saved
+    for i in 0..3 {
+      if (passed_over >> i) & 1 == 1 {
+        looked.history.push(entry_for(:not_lending, saved.line[i + 1].library_id))
       }
+    }
+
+    var moves = [0, 1, 2, 3].map(turn => moved(looked, :offered, turn: Size(turn)))
+    moves.push(moved(looked, :unfilled, turn: none))
+    for changed in moves {
+      if not is_allowed_from(before, "bo", 0, db => db.requests.put(1, changed)) { continue }
+      ending = "{changed.stage.name} {changed.lender_id() else "nobody"}"
+      if not allowed.has(ending) { allowed.push(ending) }
     }
   }
 
-  expect allowed == [expected]
+  allowed
 }
 
 test "a request is opened to its borrower, and to each other library only when it's offered it" {

@@ -69,18 +69,20 @@ pub fn Summary.new(
   // The library that a screen names is the one whose turn it was at that screen's version.
   claim result.version.number == number and result.version.is_of(request)
   claim if request.stage is :offered | :accepted {
-    db.libraries.row(request.lender_id()) is some(library) and result.lender == library.name
+    request.lender_id() is some(id)
+      and db.libraries.row(id) is some(library)
+      and result.lender == library.name
   }
 
   ask = request.ask
-  has_lender = request.stage is not :unfilled | :canceled
+  lender_id = if request.stage.has_lender() { request.lender_id() } else { none }
   Summary {
     number,
     version: Version(number, request),
     journal: db.journal(ask.journal_id).title,
     volume: ask.volume,
     borrower: db.library(ask.borrower_id).name,
-    lender: if has_lender { db.library(request.lender_id()).name } else { none },
+    lender: if lender_id is some(id) { db.library(id).name } else { none },
     reader: access.reader_name(db, viewer, number),
     note: ask.note,
     needed_by: ask.needed_by,
@@ -93,7 +95,7 @@ pub fn Summary.new(
       and due < present.today,
     stalled_since: stalled_since(request, present.now),
     is_borrowing: viewer.works_at(ask.borrower_id),
-    is_lending: has_lender and viewer.works_at(request.lender_id()),
+    is_lending: lender_id is some(id) and viewer.works_at(id),
     steps: Step.all.filter(step => viewer.step_refusal(request, step) is none),
   }
 }
