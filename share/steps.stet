@@ -1,6 +1,7 @@
 // The life of a request: the stages that it goes through, and the steps that people take.
 
 pub table Stage | label: Str {
+  waiting       | "Waiting for a copy"
   offered       | "Finding a lender"
   accepted      | "On its way"
   received      | "On loan"
@@ -11,12 +12,14 @@ pub table Stage | label: Str {
   lost          | "Lost"
 }
 
-pub fn Stage.is_open(self) -> Bool { self is :offered | :accepted | :received | :sent_back }
+pub fn Stage.is_open(self) -> Bool {
+  self is :waiting | :offered | :accepted | :received | :sent_back
+}
 
-pub fn Stage.has_lender(self) -> Bool { self is not :unfilled | :canceled }
+pub fn Stage.has_lender(self) -> Bool { self is not :waiting | :unfilled | :canceled }
 
 // Whether the request counts in the two libraries' balances.
-pub fn Stage.is_loan(self) -> Bool { self is not :offered | :unfilled | :canceled }
+pub fn Stage.is_loan(self) -> Bool { self is not :waiting | :offered | :unfilled | :canceled }
 
 pub type Party = borrower | lender | coordinator
 
@@ -41,7 +44,7 @@ pub table outcome(step: Step, stage: Stage) -> Outcome {
   :accept    | :offered                             => :becomes(:accepted)
   :decline   | :offered                             => :passes_on
   :skip      | :offered or :accepted                => :passes_on
-  :cancel    | :offered                             => :becomes(:canceled)
+  :cancel    | :waiting or :offered                 => :becomes(:canceled)
   :withdraw  | :accepted                            => :passes_on
   :receive   | :accepted                            => :becomes(:received)
   :renew     | :accepted or :received               => :becomes(stage)

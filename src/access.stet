@@ -217,6 +217,7 @@ table wrong_party(party: Party, had_a_turn: Bool) -> Str {
 }
 
 table wrong_time(stage: Stage) -> Str {
+  :waiting   => "This request is waiting for a copy, so no library has it."
   :offered   => "That can't be done yet, since nobody has accepted this request."
   :accepted  => "This request has been accepted, and the volume is on its way."
   :received  => "That can't be done now, since the borrower has the volume."

@@ -1,6 +1,7 @@
 // A small group of libraries for scenes to start from.
 import calls { Edit, ExportCall, Seen }
 import time
+import extra/data_table { Query }
 import server/scenarios { TestClient }
 import ../share/steps { Step }
 import ../share/volumes { Volume }
@@ -49,6 +50,18 @@ pub fn Group.ask_for(self, volume: Volume) -> Int {
   @ann.send(Server.borrowing.place(Wanted { borrower_id: @ash, journal_id: @moss, volume }))
 }
 
+// Someone else does, for their own library.
+pub fn Group.ask_as(self, librarian: TestClient, volume: Volume) -> Int {
+  wanted = Wanted { borrower_id: library_of(librarian), journal_id: @moss, volume }
+  librarian.send(Server.borrowing.place(wanted))
+}
+
+// Where each request stands, from number 1 on, as in "offered Birch" or "waiting".
+pub fn Group.standings(self) -> List<Text> {
+  @coordinator.send(Server.requests.list(Query { sort: "number" })).rows
+    .map(row => Text("{row.stage.name} {row.lender else ""}".trim()))
+}
+
 pub fn Group.summary(self, number: Int) -> Summary {
   @coordinator.send(Server.requests.one(number)).summary
 }
@@ -62,6 +75,26 @@ pub fn Group.move_bo_to_cedar(self) {
   listed = @coordinator.send(Server.libraries.list())
   change = Edit<Text?>.of(listed[1].id, listed[2].id)
   _ = @coordinator.send(Server.people.set_library(id_of(@coordinator, "bo"), change))
+}
+
+// Adds Elm, Fir and Gum, which hold nothing, and returns Eve, Fay and Gus, who work there.
+pub fn more_borrowers() -> (TestClient, TestClient, TestClient) {
+  (librarian_at("Elm", "eve"), librarian_at("Fir", "fay"), librarian_at("Gum", "gus"))
+}
+
+// Cedar accepts Ash's request for volume 20, due March 29, and then Elm and Fir ask for it. Those
+// are requests 1 to 3. This returns Eve, Fay and Gus.
+pub fn Group.queue_for_20(self) -> (TestClient, TestClient, TestClient) {
+  (eve, fay, gus) = more_borrowers()
+  @cy.send(@step(@ask_for(20), :accept))
+  _ = (@ask_as(eve, 20), @ask_as(fay, 20))
+  (eve, fay, gus)
+}
+
+pub fn set_lending(librarian: TestClient, is_lending: Bool) {
+  own = librarian.send(Server.libraries.list()).first_where(it => it.is_mine) else never
+  change = Edit.of(own.details, LibraryDetails { ..own.details, is_lending })
+  _ = librarian.send(Server.libraries.update(own.id, change))
 }
 
 // Adds a library, and returns a librarian who works there.

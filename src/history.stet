@@ -23,6 +23,7 @@ pub fn describe(what: Happening, library: Str) -> Text {
     :offered => "Offered to {library}"
     :no_longer_held => "{library} was passed over, as it no longer holds the volume"
     :not_lending => "{library} was passed over, as it isn't lending"
+    :began_waiting => "Began to wait for a copy"
     :ran_out => "No library is left to ask"
     :took(step) => describe_step(step, library)
   }
@@ -65,7 +66,7 @@ pub fn turns(db: State, request: Request) -> List<Turn> {
 }
 
 fn result_for(request: Request, library_id: Str) -> TurnResult {
-  is_looking = request.stage is :offered
+  is_looking = request.stage is :waiting | :offered
   match request.history.last_where(entry => entry.library_id == library_id)?.what {
     none => if is_looking { :waiting } else { :not_needed }
     some(:offered) => if is_looking { :deciding } else { :not_needed }

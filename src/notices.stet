@@ -51,6 +51,7 @@ fn audience(request: Request, entry: Entry, earlier_stage: Stage?) -> List<Text>
     :took(:skip) if earlier_stage is some(:accepted) => [entry.library_id, request.ask.borrower_id]
     :offered | :took(:skip) => [entry.library_id]
     :took(:accept | :withdraw | :renew) | :ran_out => [request.ask.borrower_id]
+    :began_waiting if earlier_stage is not none => [request.ask.borrower_id]
     :took(:cancel | :send_back | :write_off) => if request.lender_id() is some(id) {
       [id]
     } else {

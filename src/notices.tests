@@ -9,11 +9,12 @@ import ./routing
 with scenarios
 
 // Returns who was mailed because of `act`, and the first line of each one's mail.
-fn mail_after(act: fn()) -> List<Text> {
+pub fn mail_after(act: fn()) -> List<Text> {
+  wait(30s)
   since = checkpoint()
   act()
   wait(30s)
-  ["ann", "bo", "cy", "kim"].filter_map(name => {
+  ["ann", "bo", "cy", "eve", "fay", "gus", "kim"].filter_map(name => {
     sent = since.outgoing_calls("MAIL {name}@example.com")
     if sent.is_empty() { none } else { some("{name}: {last_as_reply(sent).body.lines()[0]}") }
   })

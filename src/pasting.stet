@@ -69,7 +69,7 @@ export mutation save(
     db.holdings.put((journal_id, library_id), holding)
   }
 
-  routing.pass_on_stranded(edit db, library_id, tx.now)
+  routing.follow_holdings(edit db, library_id, tx.now)
 }
 
 fn find_or_add_journal(edit db: State, edit tx: Tx, title: JournalTitle) -> Text {

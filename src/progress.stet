@@ -63,8 +63,9 @@ export mutation take_step(
     db.requests.row(seen.value.number) is some(changed) and match step {
       :accept => changed.stage is :accepted and changed.turn == was.turn and changed.due == due
       :decline | :withdraw | :skip => changed.due is none
-        and (changed.stage is :unfilled or (changed.stage is :offered and changed.turn != was.turn))
-      else => changed.turn == was.turn and changed.stage is not :offered | :unfilled
+        and (changed.stage is :waiting | :unfilled
+          or (changed.stage is :offered and changed.turn != was.turn))
+      else => changed.turn == was.turn and changed.stage is not :waiting | :offered | :unfilled
     }
   }
 
@@ -75,7 +76,12 @@ export mutation take_step(
       and entry.person_id == user.id
   }
 
-  claim db.requests.differs_only_at((old db).requests, seen.value.number)
+  // The only other requests that change are those that were waiting for its lender.
+  claim every other: Int {
+    other == seen.value.number
+      or identical(db.requests.row(other), (old db).requests.row(other))
+      or (saved?.lender_id() is some(id) and (old db).requests.row(other)?.awaits(id) == true)
+  }
 
   number = seen.value.number
   var request = access.request_to_advance(db, access.viewer(db, user), number, step)
@@ -85,9 +91,13 @@ export mutation take_step(
     fail calls.invalid("It's already due on that date.", field: "due")
   }
 
+  lender_id = request.lender_id()
   routing.advance(db, edit request, Move { step, at: now, person_id: user.id, remark, due })
   readers.forget_if_done(edit db, number, request)
   db.requests.put(number, request)
+  if lender_id is some(id) and not db.is_busy(id, request.ask) {
+    routing.wake_waiting(edit db, id, now)
+  }
 }
 
 fn check_due_date(due: time.Date?, today: time.Date) {

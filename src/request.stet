@@ -21,6 +21,11 @@ pub fn Ask.is_same_volume(self, other: Ask) -> Bool {
   @borrower_id == other.borrower_id and @journal_id == other.journal_id and @volume == other.volume
 }
 
+// A library has one copy of each volume. This is the journal's id, the library's, and the volume.
+pub type CopyId = (Text, Text, Int)
+
+pub fn Ask.copy_at(self, library_id: Str) -> CopyId { (@journal_id, library_id, @volume) }
+
 // A library's place in a line, with the counts that earned it that place.
 pub data Place { library_id: Text, borrowed: Size, lent: Size }
 
@@ -32,6 +37,7 @@ pub type Happening =
   | took(Step)
   | no_longer_held  // The library was passed over, since its holdings had changed.
   | not_lending     // The library was passed over, since it had paused lending.
+  | began_waiting
   | ran_out
 
 // `library_id` is the library that the entry is about. `person_id` is none for what the desk did
@@ -54,7 +60,12 @@ pub data Request {
   stage: Stage = :offered,
   due: time.Date? = none,
   history: List<Entry> = [],
-} where if turn is some(at) { at < line.size } else { not stage.has_lender() }
+}
+  where if turn is some(at) {
+    at < line.size and stage is not :waiting
+  } else {
+    not stage.has_lender()
+  }
 
 pub fn Request.lender_id(self) -> Text? { @line[try @turn].library_id }
 
@@ -63,6 +74,21 @@ pub fn Request.is_left(self, library_id: Str) -> Bool {
   library_id != @ask.borrower_id
     and @lender_id() != library_id
     and not @history.any(entry => entry.library_id == library_id)
+}
+
+// The ids of those libraries, in order.
+pub fn Request.libraries_left(self) -> List<Text> {
+  @line.map(place => copy place.library_id).filter(id => @is_left(id))
+}
+
+// Whether the request is waiting for this library's copy, among others.
+pub fn Request.awaits(self, library_id: Str) -> Bool {
+  @stage is :waiting and @line.any(place => place.library_id == library_id) and @is_left(library_id)
+}
+
+// The copy that's on offer or on loan for this request.
+pub fn Request.busy_copy(self) -> CopyId? {
+  if @stage.is_open() { @ask.copy_at(try @lender_id()) } else { none }
 }
 
 pub fn Request.is_offered_to(self, library_id: Str) -> Bool {
@@ -119,7 +145,7 @@ pub spec fn Request.is_loan_from(self, library_id: Str) -> Bool {
   @counts_as_loan() and @turn is some(turn) and @line[turn].library_id == library_id
 }
 
-// Each of these is by a library's id.
+// `waiting` is by a journal's id and a volume. Each other Text is a library's id.
 pub data RequestIndexes {
   party: store.Index<Text>,
   offered: store.Index<Text>,
@@ -128,6 +154,9 @@ pub data RequestIndexes {
   changed: store.Index<(Text, Moment)>,
   borrowed: store.Index<Text>,
   lent: store.Index<Text>,
+  busy: store.Index<CopyId>,
+  waiting: store.Index<(Text, Int)>,
+  awaited: store.Index<Text>,
 }
 
 pub RequestIndexes is store.Indexes<Int, Request> {
@@ -159,9 +188,28 @@ pub RequestIndexes is store.Indexes<Int, Request> {
         == ((old @open_lending).has(id) or (request.stage.is_open() and request.lender_id() == id))
     }
 
+    claim every id: CopyId {
+      @busy.has(id) == ((old @busy).has(id) or request.busy_copy() == id)
+    }
+
+    claim every key: (Text, Int) {
+      @waiting.has(key)
+        == ((old @waiting).has(key)
+          or (request.stage is :waiting and key == (request.ask.journal_id, request.ask.volume)))
+    }
+
+    claim every id: Text {
+      @awaited.has(id) == ((old @awaited).has(id) or request.awaits(id))
+    }
+
     for library_id in request.parties() { @party.add(library_id) }
     if request.history.last() is some(latest) { @changed.add((request.ask.borrower_id, latest.at)) }
     if request.stage.is_open() { @open_borrowing.add(request.ask.borrower_id) }
+    if request.busy_copy() is some(id) { @busy.add(id) }
+    if request.stage is :waiting {
+      @waiting.add((request.ask.journal_id, request.ask.volume))
+      for library_id in request.libraries_left() { @awaited.add(library_id) }
+    }
 
     lender_id = request.lender_id() else return
     if request.stage is :offered { @offered.add(lender_id) }

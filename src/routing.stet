@@ -91,22 +91,18 @@ spec fn could_lend(db: State, ask: Ask, id: Text) -> Bool {
     and holding.volumes.has(ask.volume)
 }
 
-// Returns a request that's on offer to the first in line, or none if there's nobody to ask.
+// Returns a request that's on offer or waiting, or none if there's nobody to ask.
 pub fn start(db: State, ask: Ask, person_id: Text?, now: Moment) -> Request? {
   claim every id: Text {
     if could_lend(db, ask, id) { result is not none }
   }
 
   line = line_up(db, ask)
-  first_id = copy (try line.first()).library_id
-  Request {
-    ask,
-    line,
-    history: [
-      Entry { at: now, what: :requested, library_id: ask.borrower_id, person_id },
-      Entry { at: now, what: :offered, library_id: first_id },
-    ],
-  }
+  if line.is_empty() { return none }
+  made = Entry { at: now, what: :requested, library_id: ask.borrower_id, person_id }
+  var request = Request { ask, line, turn: none, stage: :waiting, history: [made] }
+  pass_on(db, edit request, now)
+  request
 }
 
 // A step as someone takes it.
@@ -142,14 +138,26 @@ pub fn advance(db: State, edit request: Request, move: Move) {
   }
 }
 
-// Offers the request to the highest library that's left in its line and can lend the volume.
+// For a request that's new, or whose turn has just ended.
 fn pass_on(db: State, edit request: Request, now: Moment) {
+  find_lender(db, edit request, now)
+  if request.stage is :waiting {
+    request.history.push(Entry {
+      at: now,
+      what: :began_waiting,
+      library_id: request.ask.borrower_id,
+    })
+  }
+}
+
+// Offers the request to the highest library that's left in its line and can lend the volume now.
+fn find_lender(db: State, edit request: Request, now: Moment) {
   claim request.ask == old request.ask and request.line == old request.line
   claim request.continues(old request.history) and request.due is none
   claim if request.turn is some(turn) {
     request.stage is :offered and is_ready(db, old request, turn)
   } else {
-    request.stage is :unfilled
+    request.stage is :waiting | :unfilled
   }
 
   // Nobody who could have lent it loses their turn.
@@ -170,12 +178,17 @@ fn pass_on(db: State, edit request: Request, now: Moment) {
     }
 
   request.due = none
+  var is_any_busy = false
   for turn in 0..request.line.size {
     invariant request.parties() == (old request).parties()
 
     library_id = copy request.line[turn].library_id
     if not request.is_left(library_id) { continue }
-    what = on_reaching(db, library_id, request.ask)
+    what = on_reaching(db, library_id, request.ask) else {
+      is_any_busy = true
+      continue
+    }
+
     request.history.push(Entry { at: now, what, library_id })
     if what is :offered {
       request = Request { ..request, turn, stage: :offered }
@@ -183,23 +196,28 @@ fn pass_on(db: State, edit request: Request, now: Moment) {
     }
   }
 
-  request = Request { ..request, turn: none, stage: :unfilled }
-  request.history.push(Entry { at: now, what: :ran_out, library_id: request.ask.borrower_id })
+  request = Request { ..request, turn: none, stage: if is_any_busy { :waiting } else { :unfilled } }
+  if not is_any_busy {
+    request.history.push(Entry { at: now, what: :ran_out, library_id: request.ask.borrower_id })
+  }
 }
 
 spec fn is_ready(db: State, request: Request, turn: Int) -> Bool {
   request.line.get(turn) is some(place)
     and request.is_left(place.library_id)
     and db.holds(place.library_id, request.ask)
+    and not db.is_busy(place.library_id, request.ask)
     and db.is_lending(place.library_id)
 }
 
-fn on_reaching(db: State, library_id: Str, ask: Ask) -> Happening {
+// Returns none if the library keeps its place.
+fn on_reaching(db: State, library_id: Str, ask: Ask) -> Happening? {
   if not db.holds(library_id, ask) { return :no_longer_held }
+  if db.is_busy(library_id, ask) { return none }
   if db.is_lending(library_id) { :offered } else { :not_lending }
 }
 
-// Saves a library's holdings of a journal, and passes on any offer that it can no longer fill.
+// Saves a library's holdings of a journal, and moves on the requests that it can no longer fill.
 pub fn set_holding(
   edit db: State,
   journal_id: Str,
@@ -212,11 +230,16 @@ pub fn set_holding(
     none => db.holdings.remove((journal_id, library_id))
   }
 
-  pass_on_stranded(edit db, library_id, now)
+  follow_holdings(edit db, library_id, now)
 }
 
 // Any change to a library's holdings has to end with this.
-pub fn pass_on_stranded(edit db: State, library_id: Str, now: Moment) {
+pub fn follow_holdings(edit db: State, library_id: Str, now: Moment) {
+  pass_on_stranded(edit db, library_id, now)
+  wake_waiting(edit db, library_id, now)
+}
+
+fn pass_on_stranded(edit db: State, library_id: Str, now: Moment) {
   // It leaves alone every loan, and every offer that the library can still fill.
   claim every number: Int {
     if (old db).requests.row(number) is some(was)
@@ -244,5 +267,16 @@ pub fn pass_on_stranded(edit db: State, library_id: Str, now: Moment) {
       pass_on(db, edit request, now)
       db.requests.put(number, request)
     }
+  }
+}
+
+// Each request that's waiting for a copy that the library has got back, or no longer holds, looks
+// again. The index gives the lowest number first.
+pub fn wake_waiting(edit db: State, library_id: Str, now: Moment) {
+  for number in db.requests.all_with_key(it => it.awaited, library_id).keys() {
+    var request = db.requests.get(number) else panic("the index has just listed it")
+    if db.holds(library_id, request.ask) and db.is_busy(library_id, request.ask) { continue }
+    find_lender(db, edit request, now)
+    db.requests.put(number, request)
   }
 }

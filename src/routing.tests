@@ -10,7 +10,8 @@ fn line_for(db: State, borrower_id: Str) -> List<Text> {
 
 fn record_loans(edit db: State, count: Int, from: Str, to: Str, stage: Stage = :completed) {
   for _ in 0..count {
-    _ = db.add_request(Request { ask: ask_by(to), line: [place_of(db, from)], stage })
+    turn: Size? = if stage is :waiting { none } else { 0 }
+    _ = db.add_request(Request { ask: ask_by(to), line: [place_of(db, from)], turn, stage })
   }
 }
 
@@ -42,7 +43,7 @@ test "of two libraries with one balance, the one that has lent less goes first" 
 
 test "a request only counts once it has been accepted" {
   var db = group()
-  for stage in [Stage.offered, :unfilled, :canceled] {
+  for stage in [Stage.waiting, :offered, :unfilled, :canceled] {
     record_loans(edit db, 1, "ash", "birch", stage: stage)
   }
 
@@ -85,8 +86,9 @@ test "a library that has since paused, or lost the volume, is passed over and ne
 
 test "an offer moves on when its library gives up the volume, but a loan stays" {
   var db = group()
-  offer = db.add_request(elms_request(db))
-  loan = db.add_request(Request { ..elms_request(db), stage: :accepted })
+  made = elms_request(db)
+  offer = db.add_request(made)
+  loan = db.add_request(Request { ..made, stage: :accepted })
   set_holding(edit db, "moss", "ash", up_to(5), Moment.epoch())
   expect db.requests.get(offer)?.lender_id() == "ash"
   set_holding(edit db, "moss", "ash", each(none, some(up_to(4))), Moment.epoch())

@@ -76,6 +76,19 @@ pub fn State.holds(self, library_id: Str, ask: Ask) -> Bool {
   @holdings.get((ask.journal_id, library_id)) is some(holding) and holding.volumes.has(ask.volume)
 }
 
+// Whether the library's copy is on offer or on loan.
+pub fn State.is_busy(self, library_id: Str, ask: Ask) -> Bool {
+  @requests.count_by(it => it.busy, ask.copy_at(library_id)) > 0
+}
+
+// The numbers of the requests that are waiting for the library's copy.
+pub fn State.waiting_for(self, library_id: Str, ask: Ask) -> List<Int> {
+  @requests
+    .all_with_key(it => it.waiting, (ask.journal_id, ask.volume))
+    .keys()
+    .filter(number => @requests.get(number)?.awaits(library_id) == true)
+}
+
 // Returns the request's number. Requests are never removed, so no number is given out twice.
 pub fn State.add_request(edit self, take made: Request) -> Int {
   number = @requests.size() + 1
@@ -169,11 +182,10 @@ pub State is saved_state.Stored {
     proved require kept_notes
 
     kept_borrowers = tx.keeps_rule(
-      "a request is made by the borrower's own people, and starts with the first in line",
+      "a request is made by the borrower's own people, and starts on offer or waiting",
       requests.all_changes(before.requests, (_, was, now) => {
         (none, some(made)) = (was, now) else return true
-        may_load_sample
-          or (workplace == made.ask.borrower_id and made.stage is :offered and made.turn == 0)
+        may_load_sample or (workplace == made.ask.borrower_id and made.stage is :offered | :waiting)
       }),
     )
     proved require kept_borrowers
@@ -250,6 +262,24 @@ pub State is saved_state.Stored {
     )
     proved require kept_places
 
+    kept_copies = tx.keeps_rule(
+      "a copy is only offered while no other request has it",
+      requests.all_changes(before.requests, (number, was, now) => {
+        changed = now else return true
+        may_load_sample or request_rules.takes_a_free_copy(after, number, was, changed)
+      }),
+    )
+    proved require kept_copies
+
+    kept_queues = tx.keeps_rule(
+      "no request gets a copy ahead of an older one that's waiting for it",
+      requests.all_changes(before.requests, (number, was, now) => {
+        changed = now else return true
+        may_load_sample or request_rules.overtakes_nobody(after, number, was, changed)
+      }),
+    )
+    proved require kept_queues
+
     kept_parties = tx.keeps_rule(
       "a request is opened to its borrower, and to each other library only when it's offered it",
       requests.all_changes(before.requests, (_, was, now) => {
@@ -285,5 +315,35 @@ pub State is saved_state.Stored {
       }),
     )
     proved require kept_waiting_offers
+
+    kept_waits = checks.keeps_rule(
+      "a request only waits while every library left in its line has a busy copy",
+      after.requests.all_changes(before.requests, (_, _, now) => {
+        changed = now else return true
+        changed.stage is not :waiting or request_rules.has_to_wait(after, changed)
+      }),
+    )
+    proved require kept_waits
+
+    kept_freed_copies = checks.keeps_rule(
+      "no request is left waiting for a copy that has come free",
+      after.requests.all_changes(before.requests, (_, was, _) => {
+        earlier = was else return true
+        lender_id = earlier.lender_id() else return true
+        earlier.busy_copy() is none
+          or after.is_busy(lender_id, earlier.ask)
+          or after.waiting_for(lender_id, earlier.ask).is_empty()
+      }),
+    )
+    proved require kept_freed_copies
+
+    kept_awaited_holdings = checks.keeps_rule(
+      "no request is left waiting for a volume that its library has given up",
+      after.holdings.all_changes(before.holdings, ((journal_id, library_id), _, _) => {
+        waiting = after.requests.all_by(it => it.waiting).under(journal_id).values()
+        waiting.all(it => not it.awaits(library_id) or after.holds(library_id, it.ask))
+      }),
+    )
+    proved require kept_awaited_holdings
   }
 }

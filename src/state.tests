@@ -46,7 +46,7 @@ fn moved(saved: Request, stage: Stage, turn: Size? = 0) -> Request {
   entry = if turn is some(at) {
     entry_for(what, saved.line[at].library_id)
   } else {
-    entry_for(:ran_out, "ash")
+    entry_for(if stage is :waiting { :began_waiting } else { :ran_out }, "ash")
   }
 
   Request { ..saved, stage, turn, history: saved.history + [entry] }
@@ -177,7 +177,7 @@ test "a saved note that would now be refused keeps its reading until it's saved 
   expect not is_allowed_from(before, "bo", 0, db => db.holdings.put(("moss", "birch"), up_to(1851)))
 }
 
-test "a request is made by the borrower's own people, and starts with the first in line" {
+test "a request is made by the borrower's own people, and starts on offer or waiting" {
   expect is_allowed("ann", db => db.requests.put(1, ashs_request(:offered)))
   expect not is_allowed("bo", coordinator, db => db.requests.put(1, ashs_request(:offered)))
   expect not is_allowed("ann", db => db.requests.put(1, ashs_request(:accepted)))
@@ -281,7 +281,8 @@ fn who_may_move(saved: Request, stage: Stage, turn: Size = 0) -> List<Text> {
 }
 
 test "each step is taken by the right party, and in order" {
-  (from, to) = (Stage.all[each(0..8)], Stage.all[each(0..8)])
+  stages = Stage.all.filter(it => it is not :waiting)  // Waiting has tests of its own, below.
+  (from, to) = (stages[each(0..8)], stages[each(0..8)])
   expected: List<Text> = match (from, to) {
     (:offered, :accepted) | (:sent_back, :completed) => ["bo"]
     (:accepted, :accepted) | (:received, :received) => ["bo"]
@@ -326,7 +327,7 @@ test "a loan whose date an earlier release let be changed 300 times can still mo
   expect who_may_move(saved, :offered, turn: 1) == ["bo", "coordinator"]
 }
 
-type Standing = ready | paused | lacks_the_volume
+type Standing = ready | paused | lacks_the_volume | busy | busy_and_paused | busy_and_lacking
 
 // Ash's request is with Birch, and then Cedar, Elm and Fir are in line.
 test "no library that could lend a request loses its turn" {
@@ -339,11 +340,26 @@ test "no library that could lend a request loses its turn" {
     ([Standing.lacks_the_volume, :ready, :paused], "offered elm"),
     ([Standing.paused, :lacks_the_volume, :ready], "offered fir"),
     ([Standing.lacks_the_volume, :paused, :paused], "unfilled nobody"),
+    ([Standing.busy, :ready, :ready], "offered elm"),
+    ([Standing.busy_and_paused, :paused, :ready], "offered fir"),
+    ([Standing.paused, :busy, :lacks_the_volume], "waiting nobody"),
+    ([Standing.busy_and_paused, :paused, :paused], "waiting nobody"),
+    ([Standing.busy_and_lacking, :paused, :paused], "unfilled nobody"),
   )
   for i, standing in standings {
     id = saved.line[i + 1].library_id
-    before.libraries.put(id, Library { name: id, is_lending: standing is not :paused })
-    before.holdings.put(("moss", id), up_to(if standing is :lacks_the_volume { 4 } else { 5 }))
+    before.libraries.put(id, Library {
+      name: id,
+      is_lending: standing is not :paused | :busy_and_paused,
+    })
+
+    before.holdings.put(
+      ("moss", id),
+      up_to(if standing is :lacks_the_volume | :busy_and_lacking { 4 } else { 5 }),
+    )
+    if standing is :busy | :busy_and_paused | :busy_and_lacking {
+      before.requests.put(i + 2, loan_from(id))
+    }
   }
 
   expect allowed_moves(before, saved) == [expected]
@@ -362,7 +378,7 @@ fn allowed_moves(before: State, saved: Request) -> List<Text> {
     }
 
     var moves = [0, 1, 2, 3].map(turn => moved(looked, :offered, turn: Size(turn)))
-    moves.push(moved(looked, :unfilled, turn: none))
+    for stage in [Stage.waiting, :unfilled] { moves.push(moved(looked, stage, turn: none)) }
     for changed in moves {
       if not is_allowed_from(before, "bo", 0, db => db.requests.put(1, changed)) { continue }
       ending = "{changed.stage.name} {changed.lender_id() else "nobody"}"
@@ -371,6 +387,90 @@ fn allowed_moves(before: State, saved: Request) -> List<Text> {
   }
 
   allowed
+}
+
+// Gum has this library's volume 5.
+fn loan_from(library_id: Str, stage: Stage = :received) -> Request {
+  Request {
+    ask: Ask { borrower_id: "gum", journal_id: "moss", volume: 5 },
+    line: [Place { library_id, borrowed: 0, lent: 0 }],
+    stage,
+    history: [entry_for(:requested, "gum"), entry_for(:offered, library_id)],
+  }
+}
+
+// Ash is waiting for Birch's copy or Cedar's.
+fn waiting_request() -> Request {
+  history = [entry_for(:requested, "ash"), entry_for(:began_waiting, "ash")]
+  Request { ..ashs_request(:offered), turn: none, stage: :waiting, history }
+}
+
+// Request 2 has Birch's copy, request 3 has Cedar's, and those with these numbers are waiting.
+fn with_both_out(waiting: [Int]) -> State {
+  var db = group()
+  db.requests.put(2, loan_from("birch", stage: :sent_back))
+  db.requests.put(3, loan_from("cedar"))
+  for number in waiting { db.requests.put(number, waiting_request()) }
+  db
+}
+
+fn check_in_birchs(edit db: State) {
+  _ = db.requests.update(2, loan => {
+    loan.stage = :completed
+    loan.history.push(Entry { ..entry_for(:took(:check_in), "birch"), person_id: "bo" })
+  })
+}
+
+test "a copy is only offered while no other request has it" {
+  stage = Stage.all.filter(it => it is not :waiting)[each(0..8)]
+  var before = group()
+  before.requests.put(1, ashs_request(:offered))
+  before.requests.put(2, loan_from("cedar", stage: stage))
+  offered = moved(ashs_request(:offered), :offered, turn: 1)
+  expect is_allowed_from(before, "bo", 0, db => db.requests.put(1, offered))
+    == (stage is :completed | :unfilled | :canceled | :lost)
+}
+
+test "a new request only waits if every copy in its line is busy" {
+  var before = with_both_out([])
+  freed = each(2, 3, 4)
+  before.requests.remove(freed)
+  made = Request { ..waiting_request(), line: routing.line_up(before, waiting_request().ask) }
+  expect is_allowed_from(before, "ann", 0, db => db.requests.put(1, made)) == (freed == 4)
+}
+
+test "a copy that comes free goes to the oldest request that's waiting for it" {
+  offered = moved(waiting_request(), :offered)
+  takers: List<Int> = each([], [4], [5], [4, 5])
+  is_saved = is_allowed_from(with_both_out([4, 5]), "bo", 0, db => {
+    check_in_birchs(edit db)
+    for number in takers { db.requests.put(number, offered) }
+  })
+
+  expect is_saved == (takers == [4])
+}
+
+test "no request is left waiting for a volume that its library has given up" {
+  var looked = waiting_request()
+  looked.history.push(entry_for(:no_longer_held, "birch"))
+  (last, has_looked) = (each(4, 5), each(true, false))
+  is_saved = is_allowed_from(with_both_out([1]), "bo", 0, db => {
+    db.holdings.put(("moss", "birch"), up_to(last))
+    if has_looked { db.requests.put(1, looked) }
+  })
+
+  expect is_saved == (has_looked == (last == 4))
+}
+
+test "while its copies are busy, all that can happen to a request is that its borrower cancels" {
+  saved = waiting_request()
+  (stage, turn) = (Stage.all[each(0..9)], each(none, some(Size(0))))
+  if stage.has_lender() and turn is none or stage is :waiting and turn is not none { return }
+  changed = moved(saved, stage, turn: turn)
+  for (id, role) in [("ann", 0), ("bo", 0), ("kim", coordinator)] {
+    expect is_allowed_from(with_both_out([1]), id, role, db => db.requests.put(1, changed))
+      == (id == "ann" and stage is :canceled and turn is none)
+  }
 }
 
 test "a request is opened to its borrower, and to each other library only when it's offered it" {

@@ -13,7 +13,7 @@ pub view StageBadge(request: Summary) {
 }
 
 table tone(stage: Stage) -> Literal {
-  :offered                             => "warning"
+  :waiting or :offered                 => "warning"
   :accepted or :received or :sent_back => "primary"
   :completed                           => "success"
   :unfilled or :lost                   => "danger"
