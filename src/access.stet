@@ -5,7 +5,7 @@ import server/backend { User }
 import server/private_rows
 import ../share/steps { Party, Stage, Step, outcome }
 import ./catalog { Holding, Journal, Library }
-import ./request { Request }
+import ./request { CopyId, Request }
 import ./roles { Role }
 import ./state { State }
 
@@ -73,6 +73,13 @@ pub fn holdings(db: State, _viewer: Viewer, journal_id: Str) -> List<((Text, Tex
 
 pub fn own_holding(db: State, librarian: Viewer, journal_id: Str) -> Holding? {
   db.holdings.get((journal_id, try librarian.library_id))
+}
+
+// The journal's busy copies, once each, and without the requests that have them.
+pub fn absent_copies(db: State, _viewer: Viewer, journal_id: Str) -> List<CopyId> {
+  busy =
+    db.requests.all_by(it => it.busy).under(journal_id).values().filter_map(it => it.busy_copy())
+  Set.of(busy).keys().sorted()
 }
 
 // ## Requests

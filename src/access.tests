@@ -65,18 +65,18 @@ test "a library can't read a request before its turn" with scenarios {
       () => group.ann.post_call(Server.borrowing.place(wanted)),
       () => group.ann.post_call(Server.borrowing.place(Wanted {
         ..wanted,
-        volume: 6,
+        needed_by: time.Date.of(2027, 4, 1),
         note: "tables",
       })),
     )
 
-    // Cedar gives up the volume that's wanted in one world, and keeps the other's.
+    // Cedar gives up the volume that's wanted.
     for outsider in outsiders {
       for step in Step.all { _ = outsider.post_call(group.step(1, step)) }
-      try_paste_and_sample(outsider, "Moss\t1-5\nplates\t1")
+      try_paste_and_sample(outsider, "Moss\t1-4\nplates\t1")
     }
 
-    expect group.cy.send(Server.holdings.of_journal(group.moss)).own_note == "1-5"
+    expect group.cy.send(Server.holdings.of_journal(group.moss)).own_note == "1-4"
   })
 }
 

@@ -5,13 +5,20 @@ import ../share/holdings_note { HoldingsNote, read_note }
 import ../share/volumes { Volumes }
 import ./access
 import ./catalog { Holding }
+import ./copies
 import ./routing
 import ./state { State }
+
+pub type AbsentCopy = copies.AbsentCopy
 
 pub data Holder { key library: Text, volumes: Volumes, is_mine: Bool, is_lending: Bool }
 
 // `own_note` is none for a coordinator who has no library.
-pub data JournalHoldings { holders: List<Holder>, own_note: HoldingsNote? }
+pub data JournalHoldings {
+  holders: List<Holder>,
+  absent: List<AbsentCopy>,
+  own_note: HoldingsNote?,
+}
 
 export query of_journal(user: User, db: State, journal_id: Text) -> JournalHoldings {
   viewer = access.viewer(db, user)
@@ -22,8 +29,13 @@ export query of_journal(user: User, db: State, journal_id: Text) -> JournalHoldi
     is_lending: db.library(library_id).is_lending,
   })
 
-  if viewer.library_id is none { return JournalHoldings { holders, own_note: none } }
-  JournalHoldings { holders, own_note: access.own_holding(db, viewer, journal_id)?.note else "" }
+  absent = copies.off_the_shelf(db, viewer, journal_id)
+  if viewer.library_id is none { return JournalHoldings { holders, absent, own_note: none } }
+  JournalHoldings {
+    holders,
+    absent,
+    own_note: access.own_holding(db, viewer, journal_id)?.note else "",
+  }
 }
 
 export mutation set(

@@ -1,9 +1,10 @@
 // One journal: who holds which volumes, and the viewer's own note.
 import editing { Draft }
+import locale
 import widgets/toasts
 import ../../share/holdings_note { HoldingsNote, read_note }
 import ../../src/account
-import ../../src/holdings
+import ../../src/holdings { AbsentCopy }
 import ../../src/journals { JournalDetails }
 import ./layout { Field, FormButtons, FormDialog, Shell }
 import ./shelves { Shelves }
@@ -36,12 +37,32 @@ view JournalScreen(id: Text) at "/journals/{id}" in Shell {
       <Shelves holders={@held.holders}/>
     }
   </section>
+  if not @held.absent.is_empty() {
+    <section aria-label="Off the shelf">
+      <h2>"Off the shelf"</h2>
+      <ul class="list">
+        for absent in @held.absent key "{absent.library_id} {absent.volume}" {
+          <AbsentRow absent={absent}/>
+        }
+      </ul>
+    </section>
+  }
   if @library is some(own) and @held.own_note is some(note) {
     <HoldingsEditor key={own.id} library_id={own.id} journal_id={id} note={note}/>
   }
   if @is_editing {
     <JournalEditor id={id} journal={@journal} on.close={@is_editing = false}/>
   }
+}
+
+view AbsentRow(absent: AbsentCopy) {
+  <li>
+    <div>
+      <strong>"{absent.library}, vol. {absent.volume}"</strong>
+      if absent.due is some(day) { <small>"Due {locale.date(day)}"</small> }
+    </div>
+    <span class="badge warning">"Busy"</span>
+  </li>
 }
 
 view HoldingsEditor(library_id: Text, journal_id: Text, note: HoldingsNote) {
