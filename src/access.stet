@@ -75,11 +75,11 @@ pub fn own_holding(db: State, librarian: Viewer, journal_id: Str) -> Holding? {
   db.holdings.get((journal_id, try librarian.library_id))
 }
 
-// The journal's busy copies, once each, and without the requests that have them.
+// The journal's busy and missing copies, once each, and without the requests that have them.
 pub fn absent_copies(db: State, _viewer: Viewer, journal_id: Str) -> List<CopyId> {
   busy =
     db.requests.all_by(it => it.busy).under(journal_id).values().filter_map(it => it.busy_copy())
-  Set.of(busy).keys().sorted()
+  Set.of(busy + db.missing.all().under(journal_id).keys()).keys().sorted()
 }
 
 // ## Requests

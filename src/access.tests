@@ -70,6 +70,9 @@ test "a library can't read a request before its turn" with scenarios {
       })),
     )
 
+    group.lose(group.cy, 20)
+    group.cy.send(group.put_back(group.cy))
+
     // Cedar gives up the volume that's wanted.
     for outsider in outsiders {
       for step in Step.all { _ = outsider.post_call(group.step(1, step)) }
@@ -158,6 +161,10 @@ fn trade(user: TestClient, neighbor: TestClient, admin: TestClient, name: Str) {
   take_steps(neighbor, borrowed, [:accept])
   take_steps(user, borrowed, [:receive, :send_back])
   take_steps(admin, borrowed, [:write_off])
+
+  absent = neighbor.send(Server.holdings.of_journal(journal_id)).absent
+  loss = absent.filter_map(it => it.loss)[0]
+  neighbor.send(Server.holdings.put_back(library_of(neighbor), journal_id, Seen.of(loss)))
 }
 
 fn take_steps(person: TestClient, number: Int, steps: [Step]) {

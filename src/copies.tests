@@ -1,10 +1,11 @@
 import test_tabs { BrowserTab, css }
-import server/scenarios { wait }
+import server/scenarios { checkpoint, last_as_reply, wait }
 import ../share/steps { Step }
-import ./helpers { Group, more_borrowers, set_holdings }
+import ./helpers { Group, more_borrowers, paste_holdings, set_holdings }
 import ./journals
 import ./journals { JournalDetails }
 import ./main { play }
+import ./notices { mail_after }
 
 with scenarios, test_tabs
 
@@ -37,5 +38,67 @@ test "a journal's screen lists each busy copy with any due date, and not who has
 
     tab.visit("/journals/{eve.send(Server.journals.add(JournalDetails { title: "Fern" }))}")
     expect not tab.is_visible("Off the shelf")
+  })
+}
+
+test "a lost copy isn't held until its own library puts it back" {
+  play(() => {
+    group = Group()
+    (eve, _, _) = group.queue_for_20()
+    expect mail_after(() => group.coordinator.send(group.step(1, :write_off))) == [
+      "cy: Moss, vol. 20: A coordinator closed the loan as lost.",
+      "eve: Moss, vol. 20: No library is left to ask.",
+      "fay: Moss, vol. 20: No library is left to ask.",
+    ]
+    expect group.standings() == ["lost Cedar", "unfilled", "unfilled"]
+    tab = group.cy.open_tab("/journals/{group.moss}")
+    expect listed(tab, "strong") == ["Cedar, vol. 20"] and listed(tab, ".badge") == ["Missing"]
+    expect tab.value("Volumes you hold") == "1-20"
+
+    refusal = "No other library can lend volume 20 of Moss."
+    expect group.ask_as(eve, 20) fails e and e.message == refusal
+    for note in ["", "1-20"] { set_holdings(group.cy, group.moss, note) }
+    paste_holdings(group.cy, "Moss\t1-21")
+    expect group.ask_as(eve, 20) fails e and e.message == refusal
+
+    for outsider in [copy group.ann, copy group.coordinator] {
+      expect outsider.send(group.put_back(group.cy)) fails e and e.kind is :forbidden
+      their_tab = outsider.open_tab("/journals/{group.moss}")
+      expect listed(their_tab, ".badge") == ["Missing"] and listed(their_tab, "button").is_empty()
+    }
+
+    tab.click("Back on the shelf: volume 20")
+    expect listed(tab, "li").is_empty()
+    _ = group.ask_as(eve, 20)
+    expect group.standings() == ["lost Cedar", "unfilled", "unfilled", "offered Cedar"]
+  })
+}
+
+test "the email about a loss says how to put the copy back" {
+  play(() => {
+    group = Group()
+    group.cy.send(group.step(group.ask_for(20), :accept))
+    wait(30s)
+    since = checkpoint()
+    group.coordinator.send(group.step(1, :write_off))
+    wait(30s)
+    mail = last_as_reply(since.outgoing_calls("MAIL cy@example.com")).body
+    expect mail.contains("press “Back on the shelf” on the journal's screen")
+    expect mail.contains("https://app.example/journals/{group.moss}")
+  })
+}
+
+test "an old screen can't put back a copy that has been lost again" {
+  play(() => {
+    group = Group()
+    group.lose(group.cy, 20)
+    from_old_screen = group.put_back(group.cy)
+    group.cy.send(group.put_back(group.cy))
+    expect group.cy.send(from_old_screen) fails e
+      and e.message == "That volume isn't marked missing."
+    wait(1h)
+    group.lose(group.cy, 20)
+    expect group.cy.send(from_old_screen) fails e and e.message.contains("lost again")
+    expect group.ask_for(20) fails e and e.message.starts_with("No other library")
   })
 }

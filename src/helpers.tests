@@ -91,6 +91,19 @@ pub fn Group.queue_for_20(self) -> (TestClient, TestClient, TestClient) {
   (eve, fay, gus)
 }
 
+// Ash borrows the volume, which has to be offered to this lender first, and loses it.
+pub fn Group.lose(self, lender: TestClient, volume: Volume) {
+  number = @ask_for(volume)
+  lender.send(@step(number, :accept))
+  @coordinator.send(@step(number, :write_off))
+}
+
+// The call that the lender's screen would send for the first missing volume.
+pub fn Group.put_back(self, lender: TestClient) -> ExportCall<()> {
+  loss = lender.send(Server.holdings.of_journal(@moss)).absent.filter_map(it => it.loss)[0]
+  Server.holdings.put_back(library_of(lender), @moss, Seen.of(loss))
+}
+
 pub fn set_lending(librarian: TestClient, is_lending: Bool) {
   own = librarian.send(Server.libraries.list()).first_where(it => it.is_mine) else never
   change = Edit.of(own.details, LibraryDetails { ..own.details, is_lending })

@@ -1,5 +1,5 @@
 // Which volumes of a journal each library holds.
-import calls { Edit }
+import calls { Edit, Seen }
 import server/backend { Now, User }
 import ../share/holdings_note { HoldingsNote, read_note }
 import ../share/volumes { Volumes }
@@ -10,6 +10,7 @@ import ./routing
 import ./state { State }
 
 pub type AbsentCopy = copies.AbsentCopy
+pub type Loss = copies.Loss
 
 pub data Holder { key library: Text, volumes: Volumes, is_mine: Bool, is_lending: Bool }
 
@@ -58,6 +59,25 @@ export mutation set(
   note = change.over(access.own_holding(db, viewer, journal_id)?.note else "")
   routing.set_holding(edit db, journal_id, library_id, holding_from(note), now)
   note
+}
+
+// No request waits for a missing copy, so none has to look again.
+export mutation put_back(
+  user: User,
+  edit db: State,
+  library_id: Text,
+  journal_id: Text,
+  seen: Seen<Loss>,
+) {
+  _ = access.acting_for(db, user, library_id)
+  volume = seen.value.volume
+  id = (journal_id, library_id, volume)
+  at = db.missing.get(id) else fail calls.invalid("That volume isn't marked missing.")
+  seen.check_unchanged(
+    Loss { volume, at },
+    message: "That volume has been lost again since you saw it.",
+  )
+  db.missing.remove(id)
 }
 
 // A blank note says that the library holds nothing.

@@ -96,6 +96,8 @@ fn address_of(person_id: Str) -> smtp.Address? {
   smtp.Address.parse_international(member.name)
 }
 
+const how_to_put_back = "Your copy is marked missing, and won't be offered. If it turns up or is replaced, press “Back on the shelf” on the journal's screen:"
+
 fn wording(db: State, notice: Notice, site_url: Href) -> (Text, Text) {
   request = db.requests.get(notice.number) else panic("a request is never removed")
   (ask, entry) = (request.ask, request.history[notice.entry])
@@ -109,6 +111,11 @@ fn wording(db: State, notice: Notice, site_url: Href) -> (Text, Text) {
   var paragraphs: List<Text> = [subject]
   if entry.due is some(day) { paragraphs.push("It's due back on {day}.") }
   if not entry.remark.is_blank() { paragraphs.push("“{entry.remark}”") }
+  if entry.what is :took(:write_off) and db.missing.has(ask.copy_at(entry.library_id)) {
+    journal_link: Href = "{site_url}/journals/{ask.journal_id}"
+    paragraphs.push("{how_to_put_back}\n{journal_link}")
+  }
+
   link: Href = "{site_url}/requests/{notice.number}"
   (
     subject,

@@ -76,11 +76,15 @@ export mutation take_step(
       and entry.person_id == user.id
   }
 
-  // The only other requests that change are those that were waiting for its lender.
+  // The only other requests that change are those that were waiting for its lender, and after a
+  // loss, an offer of a copy that its lender doesn't hold.
   claim every other: Int {
     other == seen.value.number
       or identical(db.requests.row(other), (old db).requests.row(other))
-      or (saved?.lender_id() is some(id) and (old db).requests.row(other)?.awaits(id) == true)
+      or (saved?.lender_id() is some(id)
+        and (old db).requests.row(other) is some(was)
+        and (was.awaits(id)
+          or (step is :write_off and was.is_offered_to(id) and not db.holds(id, was.ask))))
   }
 
   number = seen.value.number
@@ -95,8 +99,12 @@ export mutation take_step(
   routing.advance(db, edit request, Move { step, at: now, person_id: user.id, remark, due })
   readers.forget_if_done(edit db, number, request)
   db.requests.put(number, request)
-  if lender_id is some(id) and not db.is_busy(id, request.ask) {
-    routing.wake_waiting(edit db, id, now)
+  if lender_id is some(id) {
+    if step is :write_off {
+      routing.mark_missing(edit db, id, request.ask, now)
+    } else if not db.is_busy(id, request.ask) {
+      routing.wake_waiting(edit db, id, now)
+    }
   }
 }
 

@@ -38,6 +38,8 @@ test "neither the lender nor the coordinator can tell who the reader is" {
       try_paste_and_sample(outsider, "Moss\t1-9\nOkafor\t1")
     }
 
+    group.lose(group.bo, 1)
+    group.bo.send(group.put_back(group.bo))
     expect group.summary(1).lender == "Birch" and group.summary(2).lender == "Cedar"
   })
 }

@@ -1,7 +1,7 @@
 // How a saved request may change. `State.rules` holds every change to these. They're written apart
 // from routing.stet and the tables in share/steps.stet, so that a slip in one is caught by the
 // other.
-import ./request { Request }
+import ./request { CopyId, Request }
 import ./state { State }
 
 // Each change has to add to the history, since its length is how an old screen is recognized.
@@ -99,6 +99,13 @@ pub fn takes_a_free_copy(db: State, number: Int, was: Request?, now: Request) ->
 pub fn overtakes_nobody(db: State, number: Int, was: Request?, now: Request) -> Bool {
   lender_id = new_lender(was, now) else return true
   db.waiting_for(lender_id, now.ask).all(other => other > number)
+}
+
+pub fn has_just_lost(before: State, after: State, id: CopyId) -> Bool {
+  before.requests
+    .all_with_key(it => it.busy, id)
+    .keys()
+    .any(number => after.requests.get(number)?.stage is some(:lost))
 }
 
 // A request's history says who may see it, so it mustn't name a library whose turn hasn't come.

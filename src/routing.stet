@@ -89,6 +89,7 @@ spec fn could_lend(db: State, ask: Ask, id: Text) -> Bool {
     and library.is_lending
     and db.holdings.row((ask.journal_id, id)) is some(holding)
     and holding.volumes.has(ask.volume)
+    and db.missing.row((ask.journal_id, id, ask.volume)) is none
 }
 
 // Returns a request that's on offer or waiting, or none if there's nobody to ask.
@@ -230,6 +231,11 @@ pub fn set_holding(
     none => db.holdings.remove((journal_id, library_id))
   }
 
+  follow_holdings(edit db, library_id, now)
+}
+
+pub fn mark_missing(edit db: State, library_id: Str, ask: Ask, now: Moment) {
+  db.missing.put(ask.copy_at(library_id), now)
   follow_holdings(edit db, library_id, now)
 }
 

@@ -6,7 +6,7 @@ import server/saved_state
 import server/store
 import ./catalog { Holding, Journal, JournalIndexes, Library, LibraryIndexes, name_key }
 import ./notices
-import ./request { Ask, ReaderName, Request, RequestIndexes }
+import ./request { Ask, CopyId, ReaderName, Request, RequestIndexes }
 import ./request_rules
 import ./roles { Role }
 import ./routing
@@ -26,6 +26,9 @@ pub type State {
   pub journals: store.Table<Text, Journal, store.InMemory, JournalIndexes> = store.Table(),
   // By the journal's id, and then the library's.
   pub holdings: store.Table<(Text, Text), Holding> = store.Table(),
+  // When each copy that's marked missing was lost. It's apart from the holdings, so that no change
+  // to a note can clear it.
+  pub missing: store.Table<CopyId, Moment> = store.Table(),
   // By the number that people know a request by.
   pub requests: store.Table<Int, Request, store.InMemory, RequestIndexes> = store.Table(),
   // By the request's number. Each is owned by the borrowing library.
@@ -70,10 +73,13 @@ pub fn State.is_lending(self, library_id: Str) -> Bool {
 
 pub fn State.holds(self, library_id: Str, ask: Ask) -> Bool {
   claim result
-    == (@holdings.row((ask.journal_id, library_id)) is some(held)
+    == (@missing.row((ask.journal_id, library_id, ask.volume)) is none
+      and @holdings.row((ask.journal_id, library_id)) is some(held)
       and any run in held.volumes.runs { run.first <= ask.volume <= run.last })
 
-  @holdings.get((ask.journal_id, library_id)) is some(holding) and holding.volumes.has(ask.volume)
+  @holdings.get((ask.journal_id, library_id)) is some(holding)
+    and holding.volumes.has(ask.volume)
+    and not @missing.has(ask.copy_at(library_id))
 }
 
 // Whether the library's copy is on offer or on loan.
@@ -121,8 +127,18 @@ pub State is saved_state.Stored {
   // This runs after every change, whichever mutation, job or sign-up made it. If a rule is broken,
   // nothing is saved. `stet prove` shows that no mutation breaks one that has a `proved require`.
   fn rules(before: State, after: State, edit tx: saved_state.Tx) {
-    State { names, mail_choices, libraries, workplaces, journals, holdings, requests, readers } =
-      after
+    State {
+      names,
+      mail_choices,
+      libraries,
+      workplaces,
+      journals,
+      holdings,
+      missing,
+      requests,
+      readers,
+    } = after
+
     is_coordinator = tx.role >= Role.coordinator.rank()
     workplace = before.workplaces.get(tx.user_id)
     may_load_sample = is_coordinator and before.is_empty()
@@ -180,6 +196,23 @@ pub State is saved_state.Stored {
       holdings.all_changes(before.holdings, (_, _, now) => now?.matches_its_note() else true),
     )
     proved require kept_notes
+
+    kept_marks = tx.keeps_rule(
+      "a copy is only marked missing as its loan is lost, and only its own library can put it back",
+      missing.all_changes(before.missing, (id, _, now) => {
+        if now is none { workplace == id.1 } else { request_rules.has_just_lost(before, after, id) }
+      }),
+    )
+    proved require kept_marks
+
+    kept_losses = tx.keeps_rule(
+      "a loan that's closed as lost leaves its copy marked missing",
+      requests.all_changes(before.requests, (_, was, now) => {
+        (some(earlier), some(later)) = (was, now) else return true
+        later.stage is not :lost or (earlier.busy_copy() is some(id) and missing.has(id))
+      }),
+    )
+    proved require kept_losses
 
     kept_borrowers = tx.keeps_rule(
       "a request is made by the borrower's own people, and starts on offer or waiting",
@@ -345,5 +378,17 @@ pub State is saved_state.Stored {
       }),
     )
     proved require kept_awaited_holdings
+
+    kept_missing_copies = checks.keeps_rule(
+      "no request is left on offer or waiting for a missing copy",
+      after.missing.all_changes(before.missing, (id, _, now) => {
+        sharing = after.requests.all_with_key(it => it.busy, id).values()
+        waiting = after.requests.all_with_key(it => it.waiting, (id.0, id.2)).values()
+        now is none
+          or (sharing.all(it => it.stage is not :offered)
+            and waiting.all(it => not it.awaits(id.1)))
+      }),
+    )
+    proved require kept_missing_copies
   }
 }

@@ -268,11 +268,16 @@ test "a new request names the person who made it" {
   expect passes_rules(group(), after, "ann") == (made.history[0].person_id == "ann")
 }
 
+const birchs_copy: CopyId = ("moss", "birch", 5)
+
 fn who_may(saved: Request, changed: Request) -> List<Text> {
   everyone: List<Text> = ["ann", "bo", "cy", "coordinator", "stranger"]
   everyone.filter(id => {
     role = if id == "coordinator" { coordinator } else { 0 }
-    is_allowed(id, role, saved: saved, db => db.requests.put(1, changed))
+    is_allowed(id, role, saved: saved, db => {
+      db.requests.put(1, changed)
+      if changed.stage is :lost { db.missing.put(birchs_copy, Moment.epoch()) }
+    })
   })
 }
 
@@ -471,6 +476,54 @@ test "while its copies are busy, all that can happen to a request is that its bo
     expect is_allowed_from(with_both_out([1]), id, role, db => db.requests.put(1, changed))
       == (id == "ann" and stage is :canceled and turn is none)
   }
+}
+
+test "a copy is marked missing just when its loan is closed as lost" {
+  saved = ashs_request(:received)
+  (is_lost, marked) = (each(true, false), each(0, 5, 6))
+  is_saved = is_allowed("kim", coordinator, saved: saved, db => {
+    if is_lost { db.requests.put(1, moved(saved, :lost)) }
+    if marked != 0 { db.missing.put(("moss", "birch", marked), Moment.epoch()) }
+  })
+
+  expect is_saved == (marked == if is_lost { 5 } else { 0 })
+}
+
+test "only a library's own people can put its copy back" {
+  var before = group()
+  before.missing.put(birchs_copy, Moment.epoch())
+  expect is_allowed_from(before, "bo", 0, db => db.missing.remove(birchs_copy))
+  expect not is_allowed_from(
+    before,
+    "ann",
+    each(0, coordinator),
+    db => db.missing.remove(birchs_copy),
+  )
+}
+
+test "a missing copy is never offered" {
+  var before = group()
+  before.requests.put(1, ashs_request(:offered))
+  before.missing.put(("moss", "cedar", 5), Moment.epoch())
+  offered = moved(ashs_request(:offered), :offered, turn: 1)
+  expect not is_allowed_from(before, "bo", 0, db => db.requests.put(1, offered))
+}
+
+// Requests 2 and 4 both have Birch's copy, as an earlier release allowed, so it stays busy.
+test "no request is left on offer or waiting for a missing copy" {
+  var before = with_both_out([])
+  before.requests.put(4, loan_from("birch"))
+  other = each(none, some(waiting_request()), some(ashs_request(:offered)))
+  if other is some(saved) { before.requests.put(5, saved) }
+  is_saved = is_allowed_from(before, "kim", coordinator, db => {
+    db.missing.put(birchs_copy, Moment.epoch())
+    _ = db.requests.update(2, loan => {
+      loan.stage = :lost
+      loan.history.push(Entry { ..entry_for(:took(:write_off), "birch"), person_id: "kim" })
+    })
+  })
+
+  expect is_saved == (other is none)
 }
 
 test "a request is opened to its borrower, and to each other library only when it's offered it" {

@@ -1,4 +1,5 @@
 // One journal: who holds which volumes, and the viewer's own note.
+import calls { Seen }
 import editing { Draft }
 import locale
 import widgets/toasts
@@ -42,7 +43,7 @@ view JournalScreen(id: Text) at "/journals/{id}" in Shell {
       <h2>"Off the shelf"</h2>
       <ul class="list">
         for absent in @held.absent key "{absent.library_id} {absent.volume}" {
-          <AbsentRow absent={absent}/>
+          <AbsentRow journal_id={id} absent={absent}/>
         }
       </ul>
     </section>
@@ -55,13 +56,27 @@ view JournalScreen(id: Text) at "/journals/{id}" in Shell {
   }
 }
 
-view AbsentRow(absent: AbsentCopy) {
+view AbsentRow(journal_id: Text, absent: AbsentCopy) {
   <li>
     <div>
       <strong>"{absent.library}, vol. {absent.volume}"</strong>
       if absent.due is some(day) { <small>"Due {locale.date(day)}"</small> }
     </div>
-    <span class="badge warning">"Busy"</span>
+    if absent.is_busy { <span class="badge warning">"Busy"</span> }
+    if absent.loss is some(loss) {
+      if absent.is_mine {
+        <button
+          aria-label="Back on the shelf: volume {absent.volume}"
+          on.click={
+            await Server.holdings.put_back(absent.library_id, journal_id, Seen.of(loss))
+            toasts.show("Volume {absent.volume} is back on the shelf.", kind: :success)
+          }
+        >
+          "Back on the shelf"
+        </button>
+      }
+      <span class="badge danger">"Missing"</span>
+    }
   </li>
 }
 

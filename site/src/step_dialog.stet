@@ -110,5 +110,5 @@ table consequence(step: Step, stage: Stage) -> Str {
   :check_in             | _         => "This completes the loan."
   :renew                | _         => "The borrower will see the new date."
   :cancel               | _         => "No more libraries will be asked."
-  :write_off            | _         => "This closes the loan for good. It still counts in both libraries' balances."
+  :write_off            | _         => "This closes the loan for good, and marks the lender's copy missing. It still counts in both libraries' balances."
 }
