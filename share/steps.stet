@@ -38,6 +38,9 @@ pub table Step | party: Party | label: Str {
 
 pub fn Step.sets_due_date(self) -> Bool { self is :accept | :renew }
 
+pub const on_another_loan =
+  "Your copy is on another loan, so you can't accept this until it's checked in."
+
 pub type Outcome = becomes(Stage) | passes_on | not_now
 
 pub table outcome(step: Step, stage: Stage) -> Outcome {

@@ -7,7 +7,11 @@ import ./sample { with_sample }  // so that stet eval has it
 pub fn play(scene: fn()) { play_in_zone("UTC0", scene) }
 
 pub fn play_in_zone(zone: Str, scene: fn()) {
-  settings: [Str] = [
+  scenarios.run(main, settings: settings_in(zone), scene)
+}
+
+pub fn settings_in(zone: Str) -> List<Text> {
+  [
     "ADMIN_EMAIL=admin@example.com",
     "ADMIN_PASSWORD=a-password",
     "SMTP={scenarios.mail_relay_address("smtp")}",
@@ -15,6 +19,4 @@ pub fn play_in_zone(zone: Str, scene: fn()) {
     "TZ={zone}",
     "SITE_URL=https://app.example",
   ]
-
-  scenarios.run(main, settings: settings, scene)
 }

@@ -38,14 +38,15 @@ export mutation take_step(
     }
   }
 
-  // From a screen that's up to date, the library whose turn it is can always answer an offer.
+  // From a screen that's up to date, the library whose turn it is can always answer an offer. It
+  // can accept unless its copy is on another loan.
   claim if saved is some(offer)
       and offer.stage is :offered
       and offer.is_open_to_its_lender()
       and seen.value.is_of(offer) {
     is_its_turn = (old db).workplaces.row(user.id) == offer.lender_id()
     match step {
-      :accept => succeeds == (is_its_turn and due is some(day) and day >= Present(now, zone).today)
+      :accept => succeeds == (is_its_turn and not (old db).is_offer_held_up(offer) and due is some(day) and day >= Present(now, zone).today)
       :decline => succeeds == is_its_turn
       else => true
     }

@@ -96,6 +96,13 @@ pub fn takes_a_free_copy(db: State, number: Int, was: Request?, now: Request) ->
   db.requests.all_with_key(it => it.busy, now.ask.copy_at(lender_id)).keys().all(it => it == number)
 }
 
+// This also covers the requests that an earlier release let share a copy.
+pub fn lends_a_copy_once(db: State, number: Int, was: Request, now: Request) -> Bool {
+  (:offered, :accepted, some(id)) = (was.stage, now.stage, now.busy_copy()) else return true
+  db.requests.all_with_key(it => it.busy, id).keys()
+    .all(other => other == number or db.requests.get(other)?.stage is some(:offered))
+}
+
 pub fn overtakes_nobody(db: State, number: Int, was: Request?, now: Request) -> Bool {
   lender_id = new_lender(was, now) else return true
   db.waiting_for(lender_id, now.ask).all(other => other > number)

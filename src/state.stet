@@ -87,6 +87,13 @@ pub fn State.is_busy(self, library_id: Str, ask: Ask) -> Bool {
   @requests.count_by(it => it.busy, ask.copy_at(library_id)) > 0
 }
 
+// An earlier release may have offered a copy that was already on loan.
+pub fn State.is_offer_held_up(self, offer: Request) -> Bool {
+  id = offer.busy_copy() else return false
+  offer.stage is :offered
+    and @requests.all_with_key(it => it.busy, id).values().any(it => it.stage is not :offered)
+}
+
 // The numbers of the requests that are waiting for the library's copy.
 pub fn State.waiting_for(self, library_id: Str, ask: Ask) -> List<Int> {
   @requests
@@ -303,6 +310,15 @@ pub State is saved_state.Stored {
       }),
     )
     proved require kept_copies
+
+    kept_loans = tx.keeps_rule(
+      "an offer isn't accepted while its copy is on another loan",
+      requests.all_changes(before.requests, (number, was, now) => {
+        (some(earlier), some(later)) = (was, now) else return true
+        request_rules.lends_a_copy_once(after, number, earlier, later)
+      }),
+    )
+    proved require kept_loans
 
     kept_queues = tx.keeps_rule(
       "no request gets a copy ahead of an older one that's waiting for it",

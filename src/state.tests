@@ -436,6 +436,16 @@ test "a copy is only offered while no other request has it" {
     == (stage is :completed | :unfilled | :canceled | :lost)
 }
 
+test "an offer isn't accepted while its copy is on another loan" {
+  stage = Stage.all.filter(it => it is not :waiting)[each(0..8)]
+  var before = group()
+  before.requests.put(1, ashs_request(:offered))
+  before.requests.put(2, loan_from("birch", stage: stage))
+  accepted = moved(ashs_request(:offered), :accepted)
+  expect is_allowed_from(before, "bo", 0, db => db.requests.put(1, accepted))
+    == (stage is not :accepted | :received | :sent_back)
+}
+
 test "a new request only waits if every copy in its line is busy" {
   var before = with_both_out([])
   freed = each(2, 3, 4)

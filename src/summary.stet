@@ -31,7 +31,8 @@ pub fn Version.new(number: Int, request: Request) -> Version {
 pub spec fn Version.is_of(self, request: Request) -> Bool { @entries == request.history.size }
 
 // `lender` is none if nobody has the request, and `steps` are those that the viewer may take now.
-// `stalled_since` is when the loan was accepted, if it should have arrived by now.
+// `stalled_since` is when the loan was accepted, if it should have arrived by now. `is_held_up`
+// tells a library that it can't accept this offer, since its copy is on another loan.
 pub data Summary {
   key number: Int,
   version: Version,
@@ -50,6 +51,7 @@ pub data Summary {
   stalled_since: Moment?,
   is_borrowing: Bool,
   is_lending: Bool,
+  is_held_up: Bool,
   steps: List<Step>,
 }
 
@@ -76,6 +78,7 @@ pub fn Summary.new(
 
   ask = request.ask
   lender_id = if request.stage.has_lender() { request.lender_id() } else { none }
+  is_lending = lender_id is some(id) and viewer.works_at(id)
   Summary {
     number,
     version: Version(number, request),
@@ -95,8 +98,9 @@ pub fn Summary.new(
       and due < present.today,
     stalled_since: stalled_since(request, present.now),
     is_borrowing: viewer.works_at(ask.borrower_id),
-    is_lending: lender_id is some(id) and viewer.works_at(id),
-    steps: Step.all.filter(step => viewer.step_refusal(request, step) is none),
+    is_lending,
+    is_held_up: is_lending and db.is_offer_held_up(request),
+    steps: Step.all.filter(step => viewer.step_refusal(db, request, step) is none),
   }
 }
 

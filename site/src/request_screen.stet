@@ -2,7 +2,7 @@
 import icons { Icon }
 import locale
 import widgets/dialog
-import ../../share/steps { Stage }
+import ../../share/steps { Stage, on_another_loan }
 import ../../src/readers
 import ../../src/requests { Event, FullRequest, Turn, TurnResult }
 import ./balance { signed }
@@ -35,6 +35,7 @@ view RequestScreen(number: Int) at "/requests/{number}" in Shell {
     </div>
   </header>
   if journey.find(@request.stage) is some(reached) { <Journey reached={reached}/> }
+  if @request.is_held_up { <p class="alert warning">{on_another_loan}</p> }
   <Facts full={@full}/>
   <div class="columns">
     <section>

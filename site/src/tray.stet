@@ -2,7 +2,7 @@
 import locale
 import time
 import widgets/relative_time { RelativeTime }
-import ../../share/steps { Step }
+import ../../share/steps { Step, on_another_loan }
 import ../../src/requests { Summary }
 import ./request_parts { citation }
 import ./step_dialog { StepButtons }
@@ -61,6 +61,7 @@ view Particulars(request: Summary, parties: Str) {
         " · needed by {locale.date(day, :month_and_day)}"
       }
     </small>
+    if request.is_held_up { <small>{on_another_loan}</small> }
     if request.reader is some(name) { <small>"Reader: {name}"</small> }
     if request.is_lending and request.stage is :offered and not request.note.is_blank() {
       <q>{request.note}</q>
