@@ -3,7 +3,7 @@ import fields
 import time
 import ./access
 import ./access { Viewer }
-import ./request { CopyId }
+import ./request { Ask, CopyId }
 import ./state { State }
 
 // A page sends this back to clear the mark, so that an old screen can't clear a later one.
@@ -33,6 +33,11 @@ pub fn off_the_shelf(db: State, viewer: Viewer, journal_id: Str) -> List<AbsentC
     due: due_date(db, id),
     loss: db.missing.get(id).map(at => Loss { volume: id.2, at }),
   })
+}
+
+// This is none if none of these libraries' copies has a due date.
+pub fn earliest_due(db: State, ask: Ask, library_ids: [Text]) -> time.Date? {
+  library_ids.filter_map(id => due_date(db, ask.copy_at(id))).min()
 }
 
 // An earlier release may have lent a copy twice, and then it's busy until the later date.

@@ -37,11 +37,13 @@ fn recently_unfilled(db: State, viewer: Viewer, now: Moment) -> List<(Int, Reque
   })
 }
 
-// Every unanswered offer, and every loan that's overdue or stalled. The offers and the overdue
-// loans have the longest wait first.
+// Every unanswered offer and waiting request, and every loan that's overdue or stalled. All but the
+// stalled loans have the longest wait first.
 export query to_follow_up(staff: Staff, db: State, now: Now, zone: ServerZone) -> List<Summary> {
   viewer = access.viewer(db, User.of_staff(staff))
   summary.of_each(db, viewer, Present(now, zone), access.all_open_requests(db, viewer))
-    .filter(open => open.stage is :offered or open.is_overdue or open.stalled_since is not none)
-    .sorted_by(open => open.due?.start_of_day() else open.changed_at)
+    .filter(
+      open => open.stage is :waiting | :offered or open.is_overdue or open.stalled_since is not none
+    )
+    .sorted_by(open => open.due?.start_of_day() else open.wait?.since else open.changed_at)
 }

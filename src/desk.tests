@@ -1,7 +1,7 @@
 import test_tabs { BrowserTab, css }
 import server/scenarios { wait }
 import ./account { signed_in }
-import ./helpers { Group }
+import ./helpers { Group, more_borrowers, set_holdings }
 import ./main { play, play_in_zone }
 
 with scenarios, test_tabs
@@ -189,5 +189,44 @@ test "a withdrawn loan stops counting, and a lost one still counts" {
     tab.visit("/libraries")
     expect tab.texts(css("tbody strong")) == ["Ash", "Birch", "Cedar"]
     expect tab.texts(css("tbody .balance")) == ["+1", "0", "−1"]
+  })
+}
+
+test "a waiting request has its own list, on its borrower's desk and in Follow up" {
+  play(() => {
+    group = Group()
+    (eve, _, _) = group.queue_for_20()
+    wait(24h * 4)
+    tab = eve.open_tab("/")
+    expect tray(tab, "Waiting for a copy", "small")
+      == ["Began to wait · 4 days ago · a copy is due Mar 29"]
+    expect tab.count(css("main li")) == 1
+    expect tray(group.cy.open_tab("/"), "Waiting for a copy").is_empty()
+
+    office = group.coordinator.open_tab("/follow-up")
+    expect tray(office, "Waiting for a copy", "small") == [
+      "For Elm · 4 days ago · a copy is due Mar 29",
+      "For Fir · 4 days ago · a copy is due Mar 29",
+    ]
+    expect office.count(css("main li")) == 2 and office.count(css("main li button")) == 0
+  })
+}
+
+test "waiting requests are followed up with the longest wait first" {
+  play(() => {
+    group = Group()
+    (eve, fay, _) = more_borrowers()
+    _ = (group.ask_for(20), group.ask_for(5), group.ask_as(eve, 5), group.ask_as(eve, 20))
+    group.bo.send(group.step(2, :accept))
+    group.cy.send(group.step(3, :accept))
+    _ = group.ask_as(fay, 5)
+    wait(1h)
+    group.cy.send(group.step(1, :accept))
+    _ = group.ask_as(fay, 20)
+    wait(1h)
+
+    // Passing over Birch adds to request 5's history, but doesn't start its wait again.
+    set_holdings(group.bo, group.moss, "1-4")
+    expect numbers_to_follow_up() == [4, 5, 6]
   })
 }

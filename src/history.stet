@@ -46,6 +46,7 @@ fn describe_step(step: Step, library: Str) -> Text {
 
 pub type TurnResult =
   | waiting
+  | keeping_place
   | not_needed
   | deciding
   | accepted
@@ -68,6 +69,7 @@ pub fn turns(db: State, request: Request) -> List<Turn> {
 fn result_for(request: Request, library_id: Str) -> TurnResult {
   is_looking = request.stage is :waiting | :offered
   match request.history.last_where(entry => entry.library_id == library_id)?.what {
+    none if is_looking and was_gone_past(request, library_id) => :keeping_place
     none => if is_looking { :waiting } else { :not_needed }
     some(:offered) => if is_looking { :deciding } else { :not_needed }
     some(:no_longer_held | :not_lending) => :passed_over
@@ -76,4 +78,10 @@ fn result_for(request: Request, library_id: Str) -> TurnResult {
     some(:took(:withdraw)) => :withdrew
     else => :accepted
   }
+}
+
+// Whether the last search for a lender went on down the line from this library.
+fn was_gone_past(request: Request, library_id: Str) -> Bool {
+  turn = request.turn else return true
+  request.line[..turn].any(place => place.library_id == library_id)
 }

@@ -1,7 +1,7 @@
 import test_tabs { css }
 import server/scenarios { becomes_true, wait }
 import ./desk
-import ./helpers { Group, librarian_at, set_holdings }
+import ./helpers { Group, librarian_at, more_borrowers, set_holdings }
 import ./main { play }
 import ./sample { with_sample }
 
@@ -159,5 +159,34 @@ test "requests can be searched, filtered, sorted and paged" {
     expect tab.texts(css("tbody td:last-child")) == ["12", "13", "16", "15"]
     tab.visit("/requests?page=2&page_size=10")
     expect tab.texts(css("tbody td:last-child")) == ["6", "5", "4", "3", "2", "1"]
+  })
+}
+
+test "a line marks the libraries that keep their place, and a wait shows the earliest due date" {
+  play(() => {
+    group = Group()
+    (eve, fay, _) = more_borrowers()
+    _ = (group.ask_for(5), group.ask_as(eve, 5), group.ask_as(fay, 5))
+    elms = eve.open_tab("/requests/2")
+    expect elms.texts(css(".line .badge")) == ["Keeping its place", "Deciding"]
+
+    tab = fay.open_tab("/requests/3")
+    expect tab.is_visible("Waiting for a copy") and tab.texts(css(".facts dd")) == ["Fir", "Moss"]
+    expect tab.texts(css(".line .badge")) == ["Keeping its place", "Keeping its place"]
+    expect not tab.has_text(css("main .alert"), "due back")
+    group.bo.send(group.step(1, :accept, due: "2027-04-12"))
+    group.cy.send(group.step(2, :accept, due: "2027-03-29"))
+    wait(5s)
+    expect tab.has_text(css("main .alert"), "The earliest that a copy is due back is Mar 29, 2027.")
+    expect elms.texts(css(".line .badge")) == ["Not needed", "Accepted"]
+
+    // Cedar's copy is no longer awaited once Cedar is passed over.
+    set_holdings(group.cy, group.moss, "1-4")
+    wait(5s)
+    expect tab.texts(css(".line .badge")) == ["Keeping its place", "Passed over"]
+    expect tab.has_text(css("main .alert"), "is Apr 12, 2027.")
+    tab.click("Cancel request: request 3")
+    tab.click("Cancel request")
+    expect tab.texts(css(".line .badge")) == ["Not needed", "Passed over"]
   })
 }

@@ -4,6 +4,7 @@ import time
 import server/backend { ServerZone }
 import ../share/steps { Stage, Step }
 import ./access { Viewer }
+import ./copies
 import ./request { Request }
 import ./state { State }
 
@@ -30,6 +31,9 @@ pub fn Version.new(number: Int, request: Request) -> Version {
 
 pub spec fn Version.is_of(self, request: Request) -> Bool { @entries == request.history.size }
 
+// `earliest_due` is among the copies that the request is waiting for.
+pub data Wait { since: Moment, earliest_due: time.Date? }
+
 // `lender` is none if nobody has the request, and `steps` are those that the viewer may take now.
 // `stalled_since` is when the loan was accepted, if it should have arrived by now. `is_held_up`
 // tells a library that it can't accept this offer, since its copy is on another loan.
@@ -49,6 +53,7 @@ pub data Summary {
   is_slow: Bool,
   is_overdue: Bool,
   stalled_since: Moment?,
+  wait: Wait?,
   is_borrowing: Bool,
   is_lending: Bool,
   is_held_up: Bool,
@@ -56,6 +61,7 @@ pub data Summary {
 }
 
 pub Version is fields.Fields
+pub Wait is fields.Fields
 pub Summary is fields.Fields
 
 pub fn Summary.new(
@@ -97,6 +103,7 @@ pub fn Summary.new(
       and request.due is some(due)
       and due < present.today,
     stalled_since: stalled_since(request, present.now),
+    wait: wait_of(db, request),
     is_borrowing: viewer.works_at(ask.borrower_id),
     is_lending,
     is_held_up: is_lending and db.is_offer_held_up(request),
@@ -108,6 +115,14 @@ fn stalled_since(request: Request, now: Moment) -> Moment? {
   if request.stage is not :accepted { return none }
   accepted_at = (try request.history.last_where(entry => entry.what is :took(:accept))).at
   if now - accepted_at >= delivery_time { accepted_at } else { none }
+}
+
+fn wait_of(db: State, request: Request) -> Wait? {
+  if request.stage is not :waiting { return none }
+  Wait {
+    since: (try request.history.last_where(entry => entry.what is :began_waiting)).at,
+    earliest_due: copies.earliest_due(db, request.ask, request.libraries_left()),
+  }
 }
 
 pub fn of_each(

@@ -1,5 +1,6 @@
 // Requests that find a copy busy, and wait for one.
 import tasks
+import time
 import server/scenarios { kill, start, wait }
 import ../share/steps { Step }
 import ./helpers { Group, more_borrowers, paste_holdings, set_holdings, set_lending }
@@ -91,6 +92,9 @@ test "requests wait until the copy is checked in, and then it's offered to the o
   play(() => {
     group = Group()
     _ = group.queue_for_20()
+    expect [2, 3].all(
+      number => group.summary(number).wait?.earliest_due == time.Date.of(2027, 3, 29)
+    )
     send_back(group)
     kill()
     start([])

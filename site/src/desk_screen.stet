@@ -60,6 +60,7 @@ view LibraryDesk(own: Desk) {
         requests={@borrowing.filter(it => it.stage is :offered | :sent_back)}
         empty="You aren't waiting on anyone."
       />
+      <Tray title="Waiting for a copy" requests={@borrowing.filter(it => it.stage is :waiting)}/>
       <Tray title="Lent out" requests={@lending.filter(it => it.stage is :accepted | :received)}/>
     </div>
   </div>

@@ -1,8 +1,14 @@
 // The pieces that describe a request wherever it's shown.
+import locale
+import time
 import ../../share/steps { Stage }
 import ../../src/requests { Summary }
 
 pub fn citation(request: Summary) -> Text { "{request.journal}, vol. {request.volume}" }
+
+pub fn earliest_due_note(day: time.Date) -> Text {
+  "The earliest that a copy is due back is {locale.date(day)}."
+}
 
 pub view StageBadge(request: Summary) {
   if request.is_overdue {

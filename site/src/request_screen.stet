@@ -7,7 +7,7 @@ import ../../src/readers
 import ../../src/requests { Event, FullRequest, Turn, TurnResult }
 import ./balance { signed }
 import ./layout { Shell }
-import ./request_parts { StageBadge, citation }
+import ./request_parts { StageBadge, citation, earliest_due_note }
 import ./slip { Slip }
 import ./step_dialog { StepButtons }
 
@@ -35,6 +35,12 @@ view RequestScreen(number: Int) at "/requests/{number}" in Shell {
     </div>
   </header>
   if journey.find(@request.stage) is some(reached) { <Journey reached={reached}/> }
+  if @request.wait is some(wait) {
+    <p class="alert">
+      "Each library that's left in the line has its copy on offer or on loan. The request moves on by itself when one comes free."
+      if wait.earliest_due is some(day) { " {earliest_due_note(day)}" }
+    </p>
+  }
   if @request.is_held_up { <p class="alert warning">{on_another_loan}</p> }
   <Facts full={@full}/>
   <div class="columns">
@@ -129,6 +135,7 @@ view Line(turns: [Turn]) {
 
 table wording(result: TurnResult) -> (Str, Literal) {
   :waiting     => ("Waiting", "muted")
+  :keeping_place => ("Keeping its place", "primary")
   :not_needed  => ("Not needed", "muted")
   :deciding    => ("Deciding", "warning")
   :accepted    => ("Accepted", "success")

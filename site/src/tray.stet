@@ -55,9 +55,10 @@ view Particulars(request: Summary, parties: Str) {
       if request.due is some(day) and request.stage is not :sent_back {
         "due {locale.date(day, :month_and_day)}"
       } else {
-        <RelativeTime at={request.changed_at} is_past={true}/>
+        <RelativeTime at={request.wait?.since else request.changed_at} is_past={true}/>
       }
-      if request.needed_by is some(day) and request.stage is :offered {
+      if request.wait?.earliest_due is some(day) { " · a copy is due {locale.date(day, :month_and_day)}" }
+      if request.needed_by is some(day) and request.stage is :waiting | :offered {
         " · needed by {locale.date(day, :month_and_day)}"
       }
     </small>
@@ -70,6 +71,7 @@ view Particulars(request: Summary, parties: Str) {
 }
 
 fn other_party(request: Summary) -> Text {
+  if request.stage is :waiting { return "Began to wait" }
   lender = request.lender else return "No library could lend it"
   if request.is_borrowing {
     match request.stage {
@@ -89,7 +91,9 @@ fn other_party(request: Summary) -> Text {
 
 fn both_parties(request: Summary) -> Text {
   lender = request.lender else "nobody"
-  if request.stage is :offered {
+  if request.stage is :waiting {
+    "For {request.borrower}"
+  } else if request.stage is :offered {
     "Offered to {lender}, for {request.borrower}"
   } else if request.stalled_since is some(at) {
     day = locale.local_date(at) else time.date(at)
