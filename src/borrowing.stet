@@ -5,6 +5,7 @@ import server/backend { Now, ServerZone, User }
 import ../share/volumes { Volume }
 import ./access
 import ./access { Viewer }
+import ./copies
 import ./readers
 import ./request
 import ./request { Ask }
@@ -15,19 +16,35 @@ import ./summary { Present }
 pub type Remark = request.Remark
 pub type ReaderName = request.ReaderName
 
-pub data Candidate { library: Text, borrowed: Int, lent: Int }
-pub data Prospects { line: List<Candidate>, is_on_own_shelves: Bool, already_asked: Int? }
+pub data Candidate { library: Text, borrowed: Int, lent: Int, is_busy: Bool }
+
+// `earliest_due` is among the copies that the request would wait for.
+pub data Prospects {
+  line: List<Candidate>,
+  would_wait: Bool,
+  waiting_count: Int,
+  earliest_due: time.Date?,
+  is_on_own_shelves: Bool,
+  already_asked: Int?,
+}
 
 // What would happen if the user's library asked for this volume now.
 export query prospects(user: User, db: State, journal_id: Text, volume: Volume) -> Prospects {
   viewer = access.viewer(db, user)
   ask = Ask { borrower_id: viewer.own_library(), journal_id, volume }
+  line = routing.line_up(db, ask)
+  library_ids = line.map(place => copy place.library_id)
+  would_wait = not line.is_empty() and library_ids.all(id => db.is_busy(id, ask))
   Prospects {
-    line: routing.line_up(db, ask).map(place => Candidate {
+    line: line.map(place => Candidate {
       library: db.library(place.library_id).name,
       borrowed: place.borrowed,
       lent: place.lent,
+      is_busy: db.is_busy(place.library_id, ask),
     }),
+    would_wait,
+    waiting_count: db.requests.count_by(it => it.waiting, (journal_id, volume)),
+    earliest_due: if would_wait { copies.earliest_due(db, ask, library_ids) } else { none },
     is_on_own_shelves: db.holds(ask.borrower_id, ask),
     already_asked: already_asked(db, viewer, ask),
   }

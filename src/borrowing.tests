@@ -1,7 +1,7 @@
 import test_tabs { css, role }
 import server/scenarios { wait }
 import ../share/steps { Step }
-import ./helpers { Group, librarian_at, paste_holdings, set_holdings }
+import ./helpers { Group, librarian_at, more_borrowers, paste_holdings, set_holdings }
 import ./main { play }
 import ./sample { with_sample }
 
@@ -146,5 +146,44 @@ test "the lender sees the borrower's note, and when it's needed by" with test_ta
     bo.click("Moss, vol. 5")
     expect bo.texts(css(".facts dd"))
       == ["Ash", "Birch", "Mar 12, 2027", "Moss", "With the plates, please."]
+  })
+}
+
+test "the form says that a request would wait, behind how many, and until when" with test_tabs {
+  play(() => {
+    group = Group()
+    (_, _, gus) = group.queue_for_20()
+    tab = gus.open_tab("/borrow?journal={group.moss}&volume=20")
+    expect tab.texts(css("aside .alert")) == [
+      "Every copy is on offer or on loan, so your request would wait. 2 requests are waiting for this volume. The earliest that a copy is due back is Mar 29, 2027.",
+    ]
+    tab.type("Volume", "19")
+    expect tab.count(css("aside .alert")) == 0
+
+    // Birch is in nobody's line, so its new copy is free.
+    set_holdings(group.bo, group.moss, "1-20")
+    tab.type("Volume", "20")
+    expect tab.texts(css("aside .alert")) == ["2 requests are waiting for this volume."]
+    tab.click("Send request")
+    expect group.summary(4).lender == "Birch"
+  })
+}
+
+test "the form shows who would be asked first when a copy is busy" with test_tabs {
+  play(() => {
+    group = Group()
+    (eve, fay, _) = more_borrowers()
+    _ = group.ask_for(5)
+    tab = fay.open_tab("/borrow?journal={group.moss}&volume=5")
+    expect tab.texts(css(".line small"))
+      == ["Borrowed 0, lent 0 · its copy is busy", "Borrowed 0, lent 0"]
+    expect tab.texts(css(".line .current strong")) == ["Cedar"]
+      and tab.count(css("aside .alert")) == 0
+    _ = group.ask_as(eve, 5)
+    wait(5s)
+    expect tab.count(css(".line .current")) == 0
+    expect tab.texts(css("aside .alert")) == [
+      "Every copy is on offer or on loan, so your request would wait. No requests are waiting for this volume.",
+    ]
   })
 }

@@ -190,3 +190,26 @@ test "a line marks the libraries that keep their place, and a wait shows the ear
     expect tab.texts(css(".line .badge")) == ["Not needed", "Passed over"]
   })
 }
+
+test "the dialog for a new due date counts the requests that wait for that copy, and names none" {
+  play(() => {
+    group = Group()
+    (eve, fay, gus) = group.queue_for_20()
+
+    // Birch gains the volume too late to join the first lines, so only Gum waits for its copy.
+    set_holdings(group.bo, group.moss, "20")
+    group.bo.send(group.step(group.ask_as(librarian_at("Oak", "oz"), 20), :accept))
+    expect group.bo.send(Server.requests.one(4)).summary.waiting_count == 0
+    tab = group.cy.open_tab("/requests/1")
+    tab.click("Change due date: request 1")
+    expect tab.texts(css("dialog .alert")) == ["2 requests are waiting for this copy."]
+    expect not ["Elm", "Fir"].any(name => tab.screen().contains(name))
+
+    _ = group.ask_as(gus, 20)
+    eve.send(group.step(2, :cancel))
+    fay.send(group.step(3, :cancel))
+    birchs = group.bo.open_tab("/requests/4")
+    birchs.click("Change due date: request 4")
+    expect birchs.texts(css("dialog .alert")) == ["1 request is waiting for this copy."]
+  })
+}

@@ -37,6 +37,7 @@ pub data Wait { since: Moment, earliest_due: time.Date? }
 // `lender` is none if nobody has the request, and `steps` are those that the viewer may take now.
 // `stalled_since` is when the loan was accepted, if it should have arrived by now. `is_held_up`
 // tells a library that it can't accept this offer, since its copy is on another loan.
+// `waiting_count` tells the lender how many requests wait for its copy.
 pub data Summary {
   key number: Int,
   version: Version,
@@ -57,6 +58,7 @@ pub data Summary {
   is_borrowing: Bool,
   is_lending: Bool,
   is_held_up: Bool,
+  waiting_count: Int,
   steps: List<Step>,
 }
 
@@ -107,6 +109,7 @@ pub fn Summary.new(
     is_borrowing: viewer.works_at(ask.borrower_id),
     is_lending,
     is_held_up: is_lending and db.is_offer_held_up(request),
+    waiting_count: if is_lending and lender_id is some(id) { db.waiting_for(id, ask).size } else { 0 },
     steps: Step.all.filter(step => viewer.step_refusal(db, request, step) is none),
   }
 }

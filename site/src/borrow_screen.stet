@@ -11,6 +11,7 @@ import ../../src/borrowing { ReaderName, Remark, Wanted }
 import ../../src/journals { ListedJournal }
 import ./balance { signed }
 import ./layout { Field, Shell }
+import ./request_parts { earliest_due_note, requests_are }
 
 // A link can fill in the journal, by its id, and the volume.
 view BorrowScreen(journal: Text = "", volume: Int = 0) at "/borrow" in Shell {
@@ -145,15 +146,28 @@ view LinePreview(journal_id: Text, volume: Volume) {
   if prospects.is_on_own_shelves {
     <p class="alert">"Your own library lists this volume, so it may be on your shelves."</p>
   }
+  others = "{requests_are(prospects.waiting_count)} waiting for this volume."
+  if prospects.would_wait {
+    <p class="alert warning">
+      "Every copy is on offer or on loan, so your request would wait. {others}"
+      if prospects.earliest_due is some(day) { " {earliest_due_note(day)}" }
+    </p>
+  } else if prospects.waiting_count > 0 {
+    <p class="alert">{others}</p>
+  }
   if prospects.line.is_empty() {
     <p class="alert danger">"No other library can lend volume {volume}."</p>
   } else {
+    first_free = prospects.line.find_where(it => not it.is_busy)
     <ol class="line">
       for i, candidate in prospects.line key i {
-        <li class.current={i == 0}>
+        <li class.current={first_free == i}>
           <div>
             <strong>{candidate.library}</strong>
-            <small class="muted">"Borrowed {candidate.borrowed}, lent {candidate.lent}"</small>
+            <small class="muted">
+              "Borrowed {candidate.borrowed}, lent {candidate.lent}"
+              if candidate.is_busy { " · its copy is busy" }
+            </small>
           </div>
           <span class="badge">{signed(candidate.borrowed - candidate.lent)}</span>
         </li>

@@ -10,6 +10,11 @@ pub fn earliest_due_note(day: time.Date) -> Text {
   "The earliest that a copy is due back is {locale.date(day)}."
 }
 
+// As in "2 requests are", to begin a sentence.
+pub fn requests_are(count: Int) -> Text {
+  if count == 0 { "No requests are" } else { count.with_noun("request is", "requests are") }
+}
+
 pub view StageBadge(request: Summary) {
   if request.is_overdue {
     <span class="badge danger">"Overdue"</span>

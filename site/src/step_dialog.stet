@@ -7,7 +7,7 @@ import ../../share/steps { Stage, Step }
 import ../../src/progress
 import ../../src/requests { Summary }
 import ./layout { Field, FormDialog }
-import ./request_parts { citation }
+import ./request_parts { citation, requests_are }
 
 const usual_loan_days = 28
 
@@ -62,6 +62,9 @@ view StepForm(step: Step, request: Summary, on.close) {
         <p class="alert warning">
           "This library has accepted, so check first that the volume hasn't been sent."
         </p>
+      }
+      if step is :renew {
+        <p class="alert" class.warning={request.waiting_count > 0}>"{requests_are(request.waiting_count)} waiting for this copy."</p>
       }
       if step.sets_due_date() {
         <Field label="Due back by" name="due" type="date" value="{@suggested_due}" required/>
