@@ -185,7 +185,10 @@ pub fn Viewer.step_refusal(self, db: State, saved: Request, step: Step) -> Str? 
   // The library whose turn it is can always answer, and nobody else can, even a coordinator. It
   // can't accept while its copy is on another loan.
   claim if step is :accept | :decline {
-    (result is none) == (saved.stage is :offered and @library_id == saved.lender_id() and (step is :decline or not db.is_offer_held_up(saved)))
+    (result is none)
+      == (saved.stage is :offered
+        and @library_id == saved.lender_id()
+        and (step is :decline or not db.is_offer_held_up(saved)))
   }
 
   claim if step is :skip {

@@ -1,14 +1,17 @@
 import calls { Edit, Seen }
 import time
 import server/access_test { Customer }
+import server/scenarios
 import server/scenarios { TestClient, anonymous }
 import server/two_worlds
 import ../share/steps { Step }
+import ../share/volumes { Volume }
 import ./account { joined, signed_in }
 import ./borrowing
 import ./borrowing { Wanted }
 import ./helpers {
-  Group, librarian_at, library_of, paste_holdings, set_holdings, try_paste_and_sample,
+  Group, librarian_at, library_of, more_borrowers, paste_holdings, set_holdings,
+  try_paste_and_sample,
 }
 import ./holdings
 import ./journals
@@ -81,6 +84,40 @@ test "a library can't read a request before its turn" with scenarios {
 
     expect group.cy.send(Server.holdings.of_journal(group.moss)).own_note == "1-4"
   })
+}
+
+// Loans count in the public balances, so the two worlds swap the volumes of two of them.
+test "nobody can tell who has a copy, or who else is waiting for it" with scenarios {
+  set_time_limit(5m)
+  two_worlds.run(play, worlds => {
+    group = Group()
+    (eve, fay, _) = more_borrowers()
+    _ = worlds.secretly_either(
+      owner: group.ann,
+      outsiders: [copy eve],
+      () => borrow_and_wait(group, fay, 20, 19),
+      () => borrow_and_wait(group, fay, 19, 20),
+    )
+
+    expect group.summary(group.ask_as(eve, 20)).wait?.earliest_due == time.Date.of(2027, 3, 29)
+    try_paste_and_sample(eve, "Moss\t25")
+    group.lose(eve, 25)
+    eve.send(group.put_back(eve))
+  })
+}
+
+// Ash and Fir each borrow one of Cedar's volumes, and wait for the other's.
+fn borrow_and_wait(group: Group, fay: TestClient, ashs: Volume, firs: Volume) -> scenarios.Reply {
+  for number in [group.ask_for(ashs), group.ask_as(fay, firs)] {
+    group.cy.send(group.step(number, :accept))
+  }
+
+  _ = group.ask_as(fay, ashs)
+  group.ann.post_call(Server.borrowing.place(Wanted {
+    borrower_id: group.ash,
+    journal_id: group.moss,
+    volume: firs,
+  }))
 }
 
 // List what a lower role may use after `except`, so that a route that's added later is refused too.

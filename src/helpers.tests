@@ -58,7 +58,7 @@ pub fn Group.ask_as(self, librarian: TestClient, volume: Volume) -> Int {
 
 // Where each request stands, from number 1 on, as in "offered Birch" or "waiting".
 pub fn Group.standings(self) -> List<Text> {
-  @coordinator.send(Server.requests.list(Query { sort: "number" })).rows
+  @coordinator.send(Server.requests.list(Query { sort: "number", page_size: 100 })).rows
     .map(row => Text("{row.stage.name} {row.lender else ""}".trim()))
 }
 

@@ -1,7 +1,7 @@
 // Requests that find a copy busy, and wait for one.
 import tasks
 import time
-import server/scenarios { kill, start, wait }
+import server/scenarios { checkpoint, kill, start, wait }
 import ../share/steps { Step }
 import ./helpers { Group, more_borrowers, paste_holdings, set_holdings, set_lending }
 import ./libraries
@@ -131,6 +131,20 @@ test "a waiting request can only be canceled, and counts in no balance" {
     group.cy.send(group.step(1, :withdraw))
     expect group.standings() == ["unfilled", "canceled", "offered Cedar"]
     expect eve.send(Server.libraries.list()).all(it => it.borrowed == 0 and it.lent == 0)
+  })
+}
+
+test "no email tells a waiting library who had the copy" {
+  play(() => {
+    (since, group) = (checkpoint(), Group())
+    _ = group.queue_for_20()
+    group.cy.send(group.step(1, :renew, due: "2027-04-05"))
+    group.coordinator.send(group.step(1, each(:skip, :write_off)))
+    if group.summary(2).stage is :offered { group.cy.send(group.step(2, :decline)) }
+    wait(1m)
+    told = since.places_reached("Ash")
+    expect told.has(:mail("cy@example.com")) and not told.has(:mail("eve@example.com"))
+    expect since.places_reached("No library is left").has(:mail("eve@example.com"))
   })
 }
 
