@@ -1,8 +1,9 @@
 #!/usr/bin/env python3
 """Runs the built server with a large group: 30 libraries, 500 journals and 3,000 requests.
 
-It checks the totals, the largest allowed paste and the longest history, and prints how long each
-screen's query takes.
+600 of those then become loans, and 600 more requests wait for 29 copies each. It checks the
+totals, the largest allowed paste and a history with every change of date that's allowed, and prints
+how long each screen's query takes.
 """
 import http.client
 import json
@@ -10,7 +11,7 @@ import os
 import subprocess
 import time
 
-LIBRARIES, JOURNALS, REQUESTS = 30, 500, 3000
+LIBRARIES, JOURNALS, REQUESTS, WAITING = 30, 500, 3000, 600
 EMAIL, PASSWORD = "admin@example.com", "a-long-password"
 headers = {"content-type": "application/json", "origin": os.environ["URL"]}
 connection = http.client.HTTPConnection("127.0.0.1", int(os.environ["PORT"]), timeout=60)
@@ -46,42 +47,64 @@ def add_library(number):
     library_id = call("libraries/add", details={"name": f"Library {number}", "address": ""})
     work_at(library_id)
 
-    # Each title and note is as long as it may be.
-    note = ",".join(str(volume) for volume in range(1, 176, 2)).ljust(300)
-    rows = (f"{journal:03} {'誌' * 196}\t{note}" for journal in range(JOURNALS))
-    pasted = "\n".join(rows)
     for _ in range(2 if number == 0 else 1):  # The second preview also has what it replaces.
-        call("pasting/save", library_id=library_id, seen=call("pasting/preview", pasted=pasted))
+        call("pasting/save", library_id=library_id, seen=preview(range(1, 176, 2)))
     return library_id
 
 
-def place_requests(library_ids):
-    journals = call("journals/list")[: REQUESTS // LIBRARIES]
+def preview(volumes):
+    """Each title and note is as long as it may be."""
+    note = ",".join(str(volume) for volume in volumes).ljust(300)
+    rows = (f"{journal:03} {'誌' * 196}\t{note}" for journal in range(JOURNALS))
+    return call("pasting/preview", pasted="\n".join(rows))
+
+
+def place(library_id, journal):
+    wanted = {"borrower_id": library_id, "journal_id": journal["id"], "volume": 5}
+    return call("borrowing/place", wanted=wanted)
+
+
+def place_requests(library_ids, journals):
+    """Returns each library's new requests."""
+    numbers = {}
     for library_id in library_ids:
         work_at(library_id)
-        for journal in journals:
-            wanted = {"borrower_id": library_id, "journal_id": journal["id"], "volume": 5}
-            call("borrowing/place", wanted=wanted)
+        numbers[library_id] = [place(library_id, journal) for journal in journals]
+    return numbers
 
-    # Every balance is still 0, so the first library has been offered all but its own requests.
-    work_at(library_ids[0])
-    assert call("account/offer_count") == REQUESTS - len(journals)
+
+def make_waits(library_ids, numbers, journals):
+    """Every copy of these journals is lent and sent back, and then each library asks again."""
+    # The libraries were offered each other's requests in pairs.
+    for i, library_id in enumerate(library_ids):
+        work_at(library_id)
+        assert call("account/offer_count") == REQUESTS // LIBRARIES
+        for number in numbers[library_ids[i ^ 1]][: len(journals)]:
+            take_step(number, "accept", due="2999-01-31")
+    for library_id in library_ids:
+        work_at(library_id)
+        for number in numbers[library_id][: len(journals)]:
+            take_step(number, "receive")
+            take_step(number, "send_back")
+    place_requests(library_ids, journals)
 
 
 def make_longest_history(library_ids):
     """Each library in request 1's line accepts, changes the date 20 times, and is skipped."""
+    work_at(library_ids[0])
+    assert place(library_ids[0], call("journals/list")[0]) == 1
     for library_id in library_ids[1:]:
         work_at(library_id)
-        take_step("accept", due="2999-01-31")
+        take_step(1, "accept", due="2999-01-31")
         for day in range(1, 21):
-            take_step("renew", due=f"2999-01-{day:02}")
+            take_step(1, "renew", due=f"2999-01-{day:02}")
         assert "renew" not in call("requests/one", number=1)["summary"]["steps"]
-        take_step("skip")
+        take_step(1, "skip")
 
 
-def take_step(step, **arguments):
-    seen = call("requests/one", number=1)["summary"]["version"]
-    call("progress/take_step", seen=seen, step=step, remark="誌" * 500, **arguments)
+def take_step(number, step, **arguments):
+    seen = call("requests/one", number=number)["summary"]["version"]
+    call("progress/take_step", seen=seen, step=step, remark="誌" * 500 if number == 1 else "", **arguments)
 
 
 def timed(export, **arguments):
@@ -91,14 +114,35 @@ def timed(export, **arguments):
     return result
 
 
-def check_screens():
+def check_screens(journal):
     assert len(timed("libraries/list")) == LIBRARIES
     assert [row["holder_count"] for row in timed("journals/list")] == [LIBRARIES] * JOURNALS
-    assert timed("requests/list", query={})["total"] == REQUESTS
-    assert len(timed("desk/to_follow_up")) == REQUESTS - 1
+    assert timed("requests/list", query={})["total"] == 1 + REQUESTS + WAITING
+    assert len(timed("desk/to_follow_up")) == REQUESTS
+    assert count_waiting() == WAITING
+    assert len(timed("desk/mine")["requests"]) == (2 * REQUESTS + WAITING) // LIBRARIES
+    assert len(timed("holdings/of_journal", journal_id=journal["id"])["absent"]) == LIBRARIES
+    prospects = timed("borrowing/prospects", journal_id=journal["id"], volume=5)
+    assert prospects["would_wait"] and prospects["waiting_count"] == LIBRARIES
     longest = timed("requests/one", number=1)
     assert longest["summary"]["stage"] == "unfilled"
     assert len(longest["history"]) == 2 + 23 * (LIBRARIES - 1)
+
+
+def count_waiting():
+    return call("requests/list", query={"filter": "stage:waiting"})["total"]
+
+
+def free_copies(library_ids, numbers):
+    """The first library checks in one loan, loses another, and then gives up every volume 5."""
+    work_at(library_ids[0])
+    for number, step in zip(numbers[library_ids[1]], ["check_in", "write_off"]):
+        seen = call("requests/one", number=number)["summary"]["version"]
+        timed("progress/take_step", seen=seen, step=step)
+    assert count_waiting() == WAITING - 1
+    timed("pasting/save", library_id=library_ids[0], seen=preview(range(7, 176, 2)))
+    assert call("account/offer_count") == 0
+    assert count_waiting() == WAITING + (REQUESTS - WAITING) // LIBRARIES
 
 
 settings = {**os.environ, "ADMIN_EMAIL": EMAIL, "ADMIN_PASSWORD": PASSWORD}
@@ -107,9 +151,12 @@ with open("server.log", "w") as log:
 try:
     sign_in()
     libraries = [add_library(number) for number in range(LIBRARIES)]
-    place_requests(libraries)
     make_longest_history(libraries)
-    check_screens()
+    journals = call("journals/list")[: REQUESTS // LIBRARIES]
+    requests = place_requests(libraries, journals)
+    make_waits(libraries, requests, journals[: WAITING // LIBRARIES])
+    check_screens(journals[0])
+    free_copies(libraries, requests)
 finally:
     connection.close()
     server.terminate()
