@@ -1,11 +1,11 @@
 // One journal: who holds which volumes, and the viewer's own note.
-import calls { Seen }
+import calls
 import editing { Draft }
 import locale
 import widgets/toasts
 import ../../share/holdings_note { HoldingsNote, read_note }
 import ../../src/account
-import ../../src/holdings { AbsentCopy }
+import ../../src/holdings { AbsentCopy, Loss }
 import ../../src/journals { JournalDetails }
 import ./layout { Field, FormButtons, FormDialog, Shell }
 import ./shelves { Shelves }
@@ -64,20 +64,24 @@ view AbsentRow(journal_id: Text, absent: AbsentCopy) {
     </div>
     if absent.is_busy { <span class="badge warning">"Busy"</span> }
     if absent.loss is some(loss) {
-      if absent.is_mine {
-        <button
-          aria-label="Back on the shelf: volume {absent.volume}"
-          on.click={
-            await Server.holdings.put_back(absent.library_id, journal_id, Seen.of(loss))
-            toasts.show("Volume {absent.volume} is back on the shelf.", kind: :success)
-          }
-        >
-          "Back on the shelf"
-        </button>
-      }
+      if absent.is_mine { <PutBackButton library_id={absent.library_id} journal_id={journal_id} loss={loss}/> }
       <span class="badge danger">"Missing"</span>
     }
   </li>
+}
+
+view PutBackButton(library_id: Text, journal_id: Text, loss: Loss) {
+  live decision = calls.deciding_on(loss)
+
+  <button
+    aria-label="Back on the shelf: volume {loss.volume}"
+    on.click={
+      await Server.holdings.put_back(library_id, journal_id, @decision.seen)
+      toasts.show("Volume {loss.volume} is back on the shelf.", kind: :success)
+    }
+  >
+    "Back on the shelf"
+  </button>
 }
 
 view HoldingsEditor(library_id: Text, journal_id: Text, note: HoldingsNote) {
