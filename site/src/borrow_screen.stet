@@ -146,7 +146,9 @@ view LinePreview(journal_id: Text, volume: Volume) {
   if prospects.is_on_own_shelves {
     <p class="alert">"Your own library lists this volume, so it may be on your shelves."</p>
   }
+
   others = "{requests_are(prospects.waiting_count)} waiting for this volume."
+
   if prospects.would_wait {
     <p class="alert warning">
       "Every copy is on offer or on loan, so your request would wait. {others}"

@@ -31,7 +31,11 @@ view FollowUpScreen() at "/follow-up" in Shell {
     requests={@open.filter(it => it.is_overdue)}
     empty="Nothing is overdue."
   />
-  <Tray title="Waiting for a copy" names_both={true} requests={@open.filter(it => it.stage is :waiting)}/>
+  <Tray
+    title="Waiting for a copy"
+    names_both={true}
+    requests={@open.filter(it => it.stage is :waiting)}
+  />
   <Tray
     title="Recently offered"
     names_both={true}

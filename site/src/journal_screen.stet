@@ -64,7 +64,9 @@ view AbsentRow(journal_id: Text, absent: AbsentCopy) {
     </div>
     if absent.is_busy { <span class="badge warning">"Busy"</span> }
     if absent.loss is some(loss) {
-      if absent.is_mine { <PutBackButton library_id={absent.library_id} journal_id={journal_id} loss={loss}/> }
+      if absent.is_mine {
+        <PutBackButton library_id={absent.library_id} journal_id={journal_id} loss={loss}/>
+      }
       <span class="badge danger">"Missing"</span>
     }
   </li>

@@ -134,15 +134,15 @@ view Line(turns: [Turn]) {
 }
 
 table wording(result: TurnResult) -> (Str, Literal) {
-  :waiting     => ("Waiting", "muted")
+  :waiting       => ("Waiting", "muted")
   :keeping_place => ("Keeping its place", "primary")
-  :not_needed  => ("Not needed", "muted")
-  :deciding    => ("Deciding", "warning")
-  :accepted    => ("Accepted", "success")
-  :declined    => ("Declined", "muted")
-  :skipped     => ("Skipped", "muted")
-  :withdrew    => ("Withdrew", "muted")
-  :passed_over => ("Passed over", "muted")
+  :not_needed    => ("Not needed", "muted")
+  :deciding      => ("Deciding", "warning")
+  :accepted      => ("Accepted", "success")
+  :declined      => ("Declined", "muted")
+  :skipped       => ("Skipped", "muted")
+  :withdrew      => ("Withdrew", "muted")
+  :passed_over   => ("Passed over", "muted")
 }
 
 view History(events: [Event]) {

@@ -64,7 +64,9 @@ view StepForm(step: Step, request: Summary, on.close) {
         </p>
       }
       if step is :renew {
-        <p class="alert" class.warning={request.waiting_count > 0}>"{requests_are(request.waiting_count)} waiting for this copy."</p>
+        <p class="alert" class.warning={request.waiting_count > 0}>
+          "{requests_are(request.waiting_count)} waiting for this copy."
+        </p>
       }
       if step.sets_due_date() {
         <Field label="Due back by" name="due" type="date" value="{@suggested_due}" required/>

@@ -57,7 +57,9 @@ view Particulars(request: Summary, parties: Str) {
       } else {
         <RelativeTime at={request.wait?.since else request.changed_at} is_past={true}/>
       }
-      if request.wait?.earliest_due is some(day) { " · a copy is due {locale.date(day, :month_and_day)}" }
+      if request.wait?.earliest_due is some(day) {
+        " · a copy is due {locale.date(day, :month_and_day)}"
+      }
       if request.needed_by is some(day) and request.stage is :waiting | :offered {
         " · needed by {locale.date(day, :month_and_day)}"
       }
