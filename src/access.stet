@@ -5,7 +5,8 @@ import server/backend { User }
 import server/private_rows
 import ../share/steps { Party, Stage, Step, on_another_loan, outcome }
 import ./catalog { Holding, Journal, Library }
-import ./request { CopyId, Request }
+import ./copies
+import ./request { CopyId, Request, Requests }
 import ./roles { Role }
 import ./state { State }
 
@@ -170,7 +171,7 @@ pub fn all_open_requests(db: State, asker: Viewer) -> List<(Int, Request)> {
 
 pub fn request_to_advance(db: State, mover: Viewer, number: Int, step: Step) -> Request {
   saved = request(db, mover, number)
-  if mover.step_refusal(db, saved, step) is some(reason) { fail calls.forbidden(reason) }
+  if mover.step_refusal(db.requests, saved, step) is some(reason) { fail calls.forbidden(reason) }
   saved
 }
 
@@ -181,14 +182,14 @@ const no_more_changes = "A loan's due date can only be changed {max_due_date_cha
 
 // Returns why they may not take this step now, or none if they may. The page's buttons come from
 // this too, so it offers only what the server would allow.
-pub fn Viewer.step_refusal(self, db: State, saved: Request, step: Step) -> Str? {
+pub fn Viewer.step_refusal(self, others: Requests, saved: Request, step: Step) -> Str? {
   // The library whose turn it is can always answer, and nobody else can, even a coordinator. It
   // can't accept while its copy is on another loan.
   claim if step is :accept | :decline {
     (result is none)
       == (saved.stage is :offered
         and @library_id == saved.lender_id()
-        and (step is :decline or not db.is_offer_held_up(saved)))
+        and (step is :decline or not copies.is_held_up(others, saved)))
   }
 
   claim if step is :skip {
@@ -208,7 +209,7 @@ pub fn Viewer.step_refusal(self, db: State, saved: Request, step: Step) -> Str? 
   }
 
   if outcome(step, saved.stage) is :not_now { return wrong_time(saved.stage) }
-  if step is :accept and db.is_offer_held_up(saved) { return on_another_loan }
+  if step is :accept and copies.is_held_up(others, saved) { return on_another_loan }
   if step is :renew and saved.due_date_changes() >= max_due_date_changes { return no_more_changes }
   none
 }

@@ -10,6 +10,7 @@ import ./readers
 import ./request
 import ./request { Ask }
 import ./routing
+import ./routing_proofs { saving_a_new_request }
 import ./state { State }
 import ./summary { Present }
 
@@ -44,7 +45,11 @@ export query prospects(user: User, db: State, journal_id: Text, volume: Volume) 
     }),
     would_wait,
     waiting_count: db.requests.count_by(it => it.waiting, (journal_id, volume)),
-    earliest_due: if would_wait { copies.earliest_due(db, ask, library_ids) } else { none },
+    earliest_due: if would_wait {
+      copies.earliest_due(db.requests, ask, library_ids)
+    } else {
+      none
+    },
     is_on_own_shelves: db.holds(ask.borrower_id, ask),
     already_asked: already_asked(db, viewer, ask),
   }
@@ -90,8 +95,10 @@ export mutation place(
 
   made = routing.start(db, ask, user.id, now)
     else fail calls.invalid("No other library can lend volume {volume} of {title}.")
+  spec (before, saved) = (db, made)
   number = db.add_request(made)
   readers.remember(edit db, number, ask.borrower_id, reader)
+  proof saving_a_new_request(before, db, number, saved)
   number
 }
 

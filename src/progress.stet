@@ -4,12 +4,14 @@ import time
 import server/backend { Now, ServerZone, User }
 import ../share/steps { Step }
 import ./access
+import ./copies
 import ./readers
-import ./request { Remark, Request }
-import ./request_rules { leads_to }
+import ./request { CopyId, Remark, Request }
+import ./request_rules { is_theirs_to_change, leads_to }
 import ./roles { Role }
 import ./routing
 import ./routing { Move }
+import ./routing_proofs { has_kept_its_line, has_searched, went_in_order }
 import ./state { State }
 import ./summary { Present, Version }
 
@@ -46,7 +48,11 @@ export mutation take_step(
       and seen.value.is_of(offer) {
     is_its_turn = (old db).workplaces.row(user.id) == offer.lender_id()
     match step {
-      :accept => succeeds == (is_its_turn and not (old db).is_offer_held_up(offer) and due is some(day) and day >= Present(now, zone).today)
+      :accept => succeeds
+        == (is_its_turn
+          and not copies.is_held_up((old db).requests, offer)
+          and due is some(day)
+          and day >= Present(now, zone).today)
       :decline => succeeds == is_its_turn
       else => true
     }
@@ -88,25 +94,40 @@ export mutation take_step(
           or (step is :write_off and was.is_offered_to(id) and not db.holds(id, was.ask))))
   }
 
+  // The only copy that a step can mark is its own, by closing the loan as lost. It clears no mark.
+  claim every id: CopyId {
+    identical(db.missing.row(id), (old db).missing.row(id))
+      or (db.missing.row(id) is not none
+        and (old db).has_copy(seen.value.number, id)
+        and db.requests.row(seen.value.number)?.stage is some(:lost))
+  }
+
+  // Whatever changes was theirs to change, and any search for a lender went down the line in order.
+  spec workplace = (old db).workplaces.row(user.id)
+  spec is_coordinator = user.role >= Role.coordinator.rank()
+  claim if succeeds {
+    every other: Int {
+      identical(db.requests.row(other), (old db).requests.row(other))
+        or ((old db).requests.row(other) is some(was)
+          and db.requests.row(other) is some(changed)
+          and is_theirs_to_change(was, changed, workplace, is_coordinator)
+          and (has_kept_its_line(was, changed)
+            or (has_searched(was, changed) and went_in_order(db, was, changed))))
+    }
+  }
+
   number = seen.value.number
-  var request = access.request_to_advance(db, access.viewer(db, user), number, step)
+  request = access.request_to_advance(db, access.viewer(db, user), number, step)
   seen.check_unchanged(Version(number, request), message: has_moved_on)
   if step.sets_due_date() { check_due_date(due, Present(now, zone).today) }
   if step is :renew and due == request.due {
     fail calls.invalid("It's already due on that date.", field: "due")
   }
 
-  lender_id = request.lender_id()
-  routing.advance(db, edit request, Move { step, at: now, person_id: user.id, remark, due })
-  readers.forget_if_done(edit db, number, request)
-  db.requests.put(number, request)
-  if lender_id is some(id) {
-    if step is :write_off {
-      routing.mark_missing(edit db, id, request.ask, now)
-    } else if not db.is_busy(id, request.ask) {
-      routing.wake_waiting(edit db, id, now)
-    }
-  }
+  var advanced = copy request
+  routing.advance(db, edit advanced, Move { step, at: now, person_id: user.id, remark, due })
+  readers.forget_if_done(edit db, number, advanced)
+  routing.save_step(edit db, number, request, advanced, now)
 }
 
 fn check_due_date(due: time.Date?, today: time.Date) {

@@ -78,6 +78,10 @@ pub fn Request.is_left(self, library_id: Str) -> Bool {
 
 // The ids of those libraries, in order.
 pub fn Request.libraries_left(self) -> List<Text> {
+  claim every id: Text {
+    result.has(id) == (@line.any(place => place.library_id == id) and @is_left(id))
+  }
+
   @line.map(place => copy place.library_id).filter(id => @is_left(id))
 }
 
@@ -88,11 +92,37 @@ pub fn Request.awaits(self, library_id: Str) -> Bool {
 
 // The copy that's on offer or on loan for this request.
 pub fn Request.busy_copy(self) -> CopyId? {
+  // The rules use this just as the routing does, so it has a claim of its own.
+  claim result
+    == if @stage is :offered | :accepted | :received | :sent_back and @turn is some(turn) {
+      some((@ask.journal_id, @line[turn].library_id, Int(@ask.volume)))
+    } else {
+      none
+    }
+
   if @stage.is_open() { @ask.copy_at(try @lender_id()) } else { none }
 }
 
 pub fn Request.is_offered_to(self, library_id: Str) -> Bool {
   @stage is :offered and @lender_id() == library_id
+}
+
+// Adds something that the desk did by itself to the history.
+pub fn Request.note(edit self, what: Happening, take library_id: Text, now: Moment) {
+  claim @ask == old @ask and @line == old @line and @turn == old @turn and @stage == old @stage
+  claim @due == old @due and @history == old @history + [Entry { at: now, what, library_id }]
+  claim every id: Text {
+    @is_left(id) == ((old self).is_left(id) and id != library_id)
+  }
+
+  claim @parties()
+    == if what is :requested | :offered {
+      (old self).parties() + [library_id]
+    } else {
+      (old self).parties()
+    }
+
+  @history.push(Entry { at: now, what, library_id })
 }
 
 pub fn Request.changed_at(self) -> Moment {
@@ -159,6 +189,8 @@ pub data RequestIndexes {
   awaited: store.Index<Text>,
 }
 
+pub type Requests = store.Table<Int, Request, store.InMemory, RequestIndexes>
+
 pub RequestIndexes is store.Indexes<Int, Request> {
   fn add_keys(edit self, _number: Int, request: Request) {
     claim every id: Text {
@@ -202,13 +234,13 @@ pub RequestIndexes is store.Indexes<Int, Request> {
       @awaited.has(id) == ((old @awaited).has(id) or request.awaits(id))
     }
 
-    for library_id in request.parties() { @party.add(library_id) }
+    add_each(edit @party, request.parties())
     if request.history.last() is some(latest) { @changed.add((request.ask.borrower_id, latest.at)) }
     if request.stage.is_open() { @open_borrowing.add(request.ask.borrower_id) }
     if request.busy_copy() is some(id) { @busy.add(id) }
     if request.stage is :waiting {
       @waiting.add((request.ask.journal_id, request.ask.volume))
-      for library_id in request.libraries_left() { @awaited.add(library_id) }
+      add_each(edit @awaited, request.libraries_left())
     }
 
     lender_id = request.lender_id() else return
@@ -219,4 +251,10 @@ pub RequestIndexes is store.Indexes<Int, Request> {
       @lent.add(lender_id)
     }
   }
+}
+
+fn add_each(edit index: store.Index<Text>, ids: [Text]) {
+  claim every id: Text { index.has(id) == ((old index).has(id) or ids.has(id)) }
+
+  for id in ids { index.add(id) }
 }

@@ -1,7 +1,9 @@
 // How a saved request may change. `State.rules` holds every change to these. They're written apart
 // from routing.stet and the tables in share/steps.stet, so that a slip in one is caught by the
-// other.
+// other. Their claims only join them to what routing_proofs.stet knows of a search.
+import ./copies
 import ./request { CopyId, Request }
+import ./routing_proofs { has_kept_its_line, has_searched, went_in_order }
 import ./state { State }
 
 // Each change has to add to the history, since its length is how an old screen is recognized.
@@ -48,6 +50,8 @@ fn new_lender(was: Request?, now: Request) -> Text? {
 }
 
 pub fn gives_no_second_turn(was: Request, now: Request) -> Bool {
+  claim if has_searched(was, now) or now.turn == was.turn { result }
+
   lender_id = new_lender(was, now) else return true
   was.lender_id() != lender_id and not was.parties().has(lender_id)
 }
@@ -55,6 +59,17 @@ pub fn gives_no_second_turn(was: Request, now: Request) -> Bool {
 // An offer goes to the highest library that's left in the line and could lend the volume now. A
 // request only closes as unfilled once none is left.
 pub fn jumps_over_nobody(db: State, was: Request?, now: Request) -> Bool {
+  claim if went_in_order(db, was, now)
+      and (if was is some(earlier) {
+        has_searched(earlier, now)
+      } else {
+        now.stage is not :unfilled
+      }) {
+    result
+  }
+
+  claim if was is some(earlier) and has_kept_its_line(earlier, now) { result }
+
   if now.stage is :unfilled {
     return now.line.all(place => not now.is_left(place.library_id))
   }
@@ -71,7 +86,18 @@ fn keeps_place(db: State, library_id: Str, request: Request) -> Bool {
   db.holds(library_id, request.ask) and db.is_busy(library_id, request.ask)
 }
 
+// Some library is left in its line, and each that is has a busy copy.
 pub fn has_to_wait(db: State, request: Request) -> Bool {
+  claim every was: Request? {
+    if request.stage is :waiting and went_in_order(db, was, request) { result }
+  }
+
+  claim if result {
+    every id: Text {
+      if request.awaits(id) { db.is_taken(request.ask.copy_at(id)) }
+    }
+  }
+
   request.line.any(it => request.is_left(it.library_id))
     and request.line.all(
       it => not request.is_left(it.library_id) or keeps_place(db, it.library_id, request)
@@ -81,6 +107,9 @@ pub fn has_to_wait(db: State, request: Request) -> Bool {
 // A library only leaves a line by getting its turn, or because it can't lend the volume. While its
 // copy is busy, a pause doesn't cost it its place.
 pub fn passes_over_fairly(db: State, was: Request?, now: Request) -> Bool {
+  claim if went_in_order(db, was, now) { result }
+  claim if was is some(earlier) and has_kept_its_line(earlier, now) { result }
+
   now.line.all(place => {
     id = place.library_id
     has_left = was?.is_left(id) != false and not now.is_left(id)
@@ -91,24 +120,90 @@ pub fn passes_over_fairly(db: State, was: Request?, now: Request) -> Bool {
   })
 }
 
+// No other request has the copy that this one has just been offered.
 pub fn takes_a_free_copy(db: State, number: Int, was: Request?, now: Request) -> Bool {
+  claim result
+    == if new_lender(was, now) is some(id) {
+      every other: Int {
+        other == number or not db.has_copy(other, now.ask.copy_at(id))
+      }
+    }
+
   lender_id = new_lender(was, now) else return true
   db.requests.all_with_key(it => it.busy, now.ask.copy_at(lender_id)).keys().all(it => it == number)
 }
 
 // This also covers the requests that an earlier release let share a copy.
 pub fn lends_a_copy_once(db: State, number: Int, was: Request, now: Request) -> Bool {
+  claim result
+    == if was.stage is :offered and now.stage is :accepted and now.busy_copy() is some(id) {
+      every other: Int {
+        other == number
+          or not db.has_copy(other, id)
+          or db.requests.row(other)?.stage is some(:offered)
+      }
+    }
+
   (:offered, :accepted, some(id)) = (was.stage, now.stage, now.busy_copy()) else return true
-  db.requests.all_with_key(it => it.busy, id).keys()
+  db.requests
+    .all_with_key(it => it.busy, id)
+    .keys()
     .all(other => other == number or db.requests.get(other)?.stage is some(:offered))
 }
 
-pub fn overtakes_nobody(db: State, number: Int, was: Request?, now: Request) -> Bool {
+// No older request that was waiting for that copy is waiting for it still.
+pub fn overtakes_nobody(
+  before: State,
+  after: State,
+  number: Int,
+  was: Request?,
+  now: Request,
+) -> Bool {
+  claim result
+    == if new_lender(was, now) is some(id) {
+      every other: Int {
+        other >= number
+          or not before.waits_for(other, now.ask.copy_at(id))
+          or not after.waits_for(other, now.ask.copy_at(id))
+      }
+    }
+
   lender_id = new_lender(was, now) else return true
-  db.waiting_for(lender_id, now.ask).all(other => other > number)
+  still_waiting = copies.waiting_for(after.requests, lender_id, now.ask)
+  copies.waiting_for(before.requests, lender_id, now.ask)
+    .all(other => other >= number or not still_waiting.has(other))
 }
 
+// `was` had the copy before the change.
+pub fn leaves_no_wait_for_a_free_copy(db: State, was: Request) -> Bool {
+  claim result
+    == if was.busy_copy() is some(id) {
+      db.is_taken(id) or every number: Int { not db.waits_for(number, id) }
+    }
+
+  (_, lender_id, _) = was.busy_copy() else return true
+  db.is_busy(lender_id, was.ask) or copies.waiting_for(db.requests, lender_id, was.ask).is_empty()
+}
+
+pub fn holds_all_awaited(db: State, journal_id: Text, library_id: Text) -> Bool {
+  claim if (every number: Int {
+    if db.requests.row(number) is some(it) and it.awaits(library_id) {
+      db.holds(library_id, it.ask)
+    }
+  }) {
+    result
+  }
+
+  waiting = db.requests.all_by(it => it.waiting).under(journal_id).values()
+  waiting.all(it => not it.awaits(library_id) or db.holds(library_id, it.ask))
+}
+
+// Whether a request that had the copy has been closed as lost in this change.
 pub fn has_just_lost(before: State, after: State, id: CopyId) -> Bool {
+  claim result == any number: Int {
+    before.has_copy(number, id) and after.requests.row(number)?.stage is some(:lost)
+  }
+
   before.requests
     .all_with_key(it => it.busy, id)
     .keys()

@@ -3,6 +3,12 @@ import time
 import ../share/steps { Step, outcome }
 import ./catalog { Holding }
 import ./request { Ask, Entry, Happening, Place, Remark, Request }
+import ./routing_proofs {
+  found_it_free, has_got_somewhere, has_it_alone, has_no_idle_waits, has_no_stranded_offers,
+  has_searched, has_started, is_awaitable, is_by_the_desk, is_out_of_it, is_stuck_at, kept_its_turn,
+  one_more_in_turn, one_more_move, only_moved_on, replacing, saving_a_search, stays_in_order,
+  was_moved_on, went_in_order, went_oldest_first,
+}
 import ./state { State }
 
 pub fn place_of(db: State, library_id: Str) -> Place {
@@ -98,6 +104,15 @@ pub fn start(db: State, ask: Ask, person_id: Text?, now: Moment) -> Request? {
     if could_lend(db, ask, id) { result is not none }
   }
 
+  claim if result is some(made) { made.ask == ask and made.line == line_up(db, ask) }
+  claim if result is some(made) { has_started(db, made) and found_it_free(db, made) }
+  claim if result is some(made) {
+    made.history.first() is some(entry)
+      and entry.what is :requested
+      and entry.person_id == person_id
+      and is_by_the_desk(made, 1)
+  }
+
   line = line_up(db, ask)
   if line.is_empty() { return none }
   made = Entry { at: now, what: :requested, library_id: ask.borrower_id, person_id }
@@ -117,6 +132,27 @@ pub data Move {
 
 // access.stet decides who may make a move, and when.
 pub fn advance(db: State, edit request: Request, move: Move) {
+  spec was = old request
+  claim request.ask == was.ask and request.line == was.line and request.continues(was.history)
+  claim request.history.get(was.history.size) is some(entry)
+    and entry.what == :took(move.step)
+    and entry.person_id == move.person_id
+    and is_by_the_desk(request, was.history.size + 1)
+  claim match outcome(move.step, was.stage) {
+    :becomes(stage) => request.stage == stage
+      and request.turn == was.turn
+      and request.parties() == was.parties()
+      and (every id: Text { request.is_left(id) == was.is_left(id) })
+    :passes_on => has_searched(was, request)
+      and went_in_order(db, was, request)
+      and found_it_free(db, request)
+      and request.due is none
+    :not_now => false
+  }
+
+  claim if move.step.sets_due_date() and move.due is not none { request.due == move.due }
+  claim if move.step is :renew { request.due_date_changes() == was.due_date_changes() + 1 }
+
   due = if move.step.sets_due_date() { move.due } else { none }
   request.history.push(Entry {
     at: move.at,
@@ -141,74 +177,53 @@ pub fn advance(db: State, edit request: Request, move: Move) {
 
 // For a request that's new, or whose turn has just ended.
 fn pass_on(db: State, edit request: Request, now: Moment) {
+  // The history already says how the last turn ended.
+  proved require if request.lender_id() is some(id) { request.history.last()?.library_id == id }
+
+  claim has_searched(old request, request) and request.due is none
+  claim went_in_order(db, old request, request) and found_it_free(db, request)
+  claim is_by_the_desk(request, (old request).history.size)
+
+  request = Request { ..request, turn: none, stage: :waiting, due: none }
   find_lender(db, edit request, now)
-  if request.stage is :waiting {
-    request.history.push(Entry {
-      at: now,
-      what: :began_waiting,
-      library_id: request.ask.borrower_id,
-    })
-  }
+  if request.stage is :waiting { request.note(:began_waiting, request.ask.borrower_id, now) }
 }
 
 // Offers the request to the highest library that's left in its line and can lend the volume now.
 fn find_lender(db: State, edit request: Request, now: Moment) {
-  claim request.ask == old request.ask and request.line == old request.line
-  claim request.continues(old request.history) and request.due is none
-  claim if request.turn is some(turn) {
-    request.stage is :offered and is_ready(db, old request, turn)
-  } else {
-    request.stage is :waiting | :unfilled
-  }
+  proved require request.stage is :waiting
 
-  // Nobody who could have lent it loses their turn.
-  claim every turn in 0..request.line.size {
-    if is_ready(db, old request, turn) { request.turn is some(given) and given <= turn }
-  }
+  claim has_searched(old request, request) and request.due == old request.due
+  claim went_in_order(db, old request, request) and found_it_free(db, request)
+  claim is_by_the_desk(request, (old request).history.size)
 
-  // What it adds to the history is the desk's own doing.
-  claim every i in (old request).history.size..request.history.size {
-    request.history[i].what is not :requested | :took(_) and request.history[i].person_id is none
-  }
-
-  claim request.parties()
-    == if request.lender_id() is some(lender_id) {
-      (old request).parties() + [lender_id]
-    } else {
-      (old request).parties()
+  for turn in 0..request.line.size {
+    invariant request.stage is :waiting and has_searched(old request, request)
+    invariant is_by_the_desk(request, (old request).history.size)
+    invariant every id: Text {
+      if (old request).is_left(id) and not request.is_left(id) { is_out_of_it(db, id, request.ask) }
     }
 
-  request.due = none
-  var is_any_busy = false
-  for turn in 0..request.line.size {
-    invariant request.parties() == (old request).parties()
+    invariant every i in 0..turn {
+      if request.is_left(request.line[i].library_id) {
+        is_awaitable(db, request.line[i].library_id, request.ask)
+      }
+    }
 
     library_id = copy request.line[turn].library_id
     if not request.is_left(library_id) { continue }
-    what = on_reaching(db, library_id, request.ask) else {
-      is_any_busy = true
-      continue
-    }
-
-    request.history.push(Entry { at: now, what, library_id })
+    what = on_reaching(db, library_id, request.ask) else continue
+    request.note(what, library_id, now)
     if what is :offered {
       request = Request { ..request, turn, stage: :offered }
       return
     }
   }
 
-  request = Request { ..request, turn: none, stage: if is_any_busy { :waiting } else { :unfilled } }
-  if not is_any_busy {
-    request.history.push(Entry { at: now, what: :ran_out, library_id: request.ask.borrower_id })
+  if not request.line.any(place => request.is_left(place.library_id)) {
+    request.stage = :unfilled
+    request.note(:ran_out, request.ask.borrower_id, now)
   }
-}
-
-spec fn is_ready(db: State, request: Request, turn: Int) -> Bool {
-  request.line.get(turn) is some(place)
-    and request.is_left(place.library_id)
-    and db.holds(place.library_id, request.ask)
-    and not db.is_busy(place.library_id, request.ask)
-    and db.is_lending(place.library_id)
 }
 
 // Returns none if the library keeps its place.
@@ -234,55 +249,145 @@ pub fn set_holding(
   follow_holdings(edit db, library_id, now)
 }
 
-pub fn mark_missing(edit db: State, library_id: Str, ask: Ask, now: Moment) {
-  db.missing.put(ask.copy_at(library_id), now)
-  follow_holdings(edit db, library_id, now)
+// Saves a request that has just been advanced, and moves on any others that needed its copy. A loss
+// marks that copy missing.
+pub fn save_step(edit db: State, number: Int, was: Request, request: Request, now: Moment) {
+  proved require identical(db.requests.row(number), some(was))
+    and was.stage.is_open()
+    and request.ask == was.ask
+  proved require if request.turn == was.turn {
+    request.stage is not :waiting | :offered | :unfilled
+  } else {
+    has_searched(was, request) and went_in_order(db, was, request) and found_it_free(db, request)
+  }
+
+  claim identical(db.requests.row(number), some(request))
+  claim request.turn == was.turn
+    or (went_in_order(db, was, request)
+      and has_it_alone(db, number, request)
+      and found_it_free(old db, request))
+  claim if request.stage is :lost and was.busy_copy() is some(id) {
+    db.missing.row(id) is not none
+      and db.missing.differs_only_at((old db).missing, id)
+      and has_no_stranded_offers(db, id.1)
+  } else {
+    identical(db.missing, (old db).missing)
+  }
+
+  claim if was.busy_copy() is some(id) {
+    has_no_idle_waits(db, id.1) or (db.is_taken(id) and request.stage is not :lost)
+  }
+
+  claim every other: Int {
+    other == number
+      or identical(db.requests.row(other), (old db).requests.row(other))
+      or (was.lender_id() is some(id)
+        and request.busy_copy() != was.busy_copy()
+        and (old db).requests.row(other) is some(first)
+        and db.requests.row(other) is some(moved)
+        and (first.awaits(id) or request.stage is :lost)
+        and was_moved_on(db, other, id, first, moved)
+        and kept_its_turn(old db, db, other, moved))
+  }
+
+  spec first = db
+  db.requests.put(number, request)
+  proof replacing(first, db, number, was, request)
+  proof if request.turn != was.turn { saving_a_search(first, db, number, was, request) }
+  lender_id = was.lender_id() else return
+  if request.stage is :lost {
+    db.missing.put(was.ask.copy_at(lender_id), now)
+    follow_holdings(edit db, lender_id, now)
+  } else if not db.is_busy(lender_id, was.ask) {
+    spec saved = db
+    wake_waiting(edit db, lender_id, now)
+    proof if request.turn != was.turn { stays_in_order(saved, db, was, request) }
+  }
 }
 
 // Any change to a library's holdings has to end with this.
 pub fn follow_holdings(edit db: State, library_id: Str, now: Moment) {
-  pass_on_stranded(edit db, library_id, now)
-  wake_waiting(edit db, library_id, now)
+  claim only_moved_on(old db, db, library_id) and went_oldest_first(old db, db, library_id)
+  claim has_no_idle_waits(db, library_id) and has_no_stranded_offers(db, library_id)
+
+  offers = db.requests.all_with_key(it => it.offered, library_id).keys()
+  waiting = db.requests.all_with_key(it => it.awaited, library_id).keys()
+  move_on(edit db, (offers + waiting).sorted(), library_id, now)
 }
 
-fn pass_on_stranded(edit db: State, library_id: Str, now: Moment) {
-  // It leaves alone every loan, and every offer that the library can still fill.
+// This has to follow whatever frees one of a library's copies.
+fn wake_waiting(edit db: State, library_id: Str, now: Moment) {
+  claim only_moved_on(old db, db, library_id) and went_oldest_first(old db, db, library_id)
+  claim has_no_idle_waits(db, library_id)
   claim every number: Int {
-    if (old db).requests.row(number) is some(was)
-        and (not was.is_offered_to(library_id) or db.holds(library_id, was.ask)) {
-      identical(db.requests.row(number), some(was))
+    identical(db.requests.row(number), (old db).requests.row(number))
+      or (old db).requests.row(number)?.awaits(library_id) == true
+  }
+
+  waiting = db.requests.all_with_key(it => it.awaited, library_id).keys()
+  move_on(edit db, waiting.sorted(), library_id, now)
+}
+
+// Each of these requests that's stuck at the library looks for a lender, in turn.
+fn move_on(edit db: State, numbers: [Int], library_id: Str, now: Moment) {
+  proved require every i in 0..numbers.size {
+    every j in 0..i { numbers[j] <= numbers[i] }
+  }
+
+  proved require every number: Int {
+    if db.requests.row(number) is some(request) and request.awaits(library_id) {
+      numbers.has(number)
     }
   }
 
-  numbers = db.requests.all_with_key(it => it.offered, library_id).keys()
+  claim only_moved_on(old db, db, library_id) and went_oldest_first(old db, db, library_id)
+  claim has_no_idle_waits(db, library_id)
+  claim every number: Int {
+    numbers.has(number) or identical(db.requests.row(number), (old db).requests.row(number))
+  }
+
+  claim every number in numbers {
+    db.requests.row(number) is some(request) and not is_stuck_at(db, library_id, request)
+  }
+
   for done, number in numbers {
-    invariant every i in done..numbers.size {
-      identical(db.requests.row(numbers[i]), (old db).requests.row(numbers[i]))
+    invariant only_moved_on(old db, db, library_id) and went_oldest_first(old db, db, library_id)
+    invariant every other: Int {
+      numbers.has(other) or identical(db.requests.row(other), (old db).requests.row(other))
     }
 
-    // Any offer that the library still can't fill is among those that are yet to be looked at.
-    invariant every other: Int {
-      if db.requests.row(other) is some(offer) and offer.is_offered_to(library_id) {
-        db.holds(library_id, offer.ask) or any i in done..numbers.size { numbers[i] == other }
-      }
+    invariant every i in 0..done {
+      db.requests.row(numbers[i]) is some(request) and not is_stuck_at(db, library_id, request)
     }
 
     var request = db.requests.get(number) else panic("the index has just listed it")
-    if request.is_offered_to(library_id) and not db.holds(library_id, request.ask) {
-      request.history.push(Entry { at: now, what: :no_longer_held, library_id })
-      pass_on(db, edit request, now)
-      db.requests.put(number, request)
-    }
+    if not is_stuck(db, library_id, request) { continue }
+    spec (earlier, was) = (db, request)
+    look_again(db, edit request, library_id, now)
+    spec moved = request
+    db.requests.put(number, request)
+    proof one_more_move(old db, earlier, db, library_id, number, was, moved)
+    proof one_more_in_turn(old db, earlier, db, library_id, number, was, moved)
   }
 }
 
-// Each request that's waiting for a copy that the library has got back, or no longer holds, looks
-// again. The index gives the lowest number first.
-pub fn wake_waiting(edit db: State, library_id: Str, now: Moment) {
-  for number in db.requests.all_with_key(it => it.awaited, library_id).keys() {
-    var request = db.requests.get(number) else panic("the index has just listed it")
-    if db.holds(library_id, request.ask) and db.is_busy(library_id, request.ask) { continue }
-    find_lender(db, edit request, now)
-    db.requests.put(number, request)
-  }
+// Whether it's on offer to a library that can't fill it, or waiting for one with no reason to.
+fn is_stuck(db: State, library_id: Str, request: Request) -> Bool {
+  claim result == is_stuck_at(db, library_id, request)
+
+  if request.is_offered_to(library_id) { return not db.holds(library_id, request.ask) }
+  request.awaits(library_id)
+    and not (db.holds(library_id, request.ask) and db.is_busy(library_id, request.ask))
+}
+
+// A stuck offer ends, and a waiting request goes down its line again.
+fn look_again(db: State, edit request: Request, library_id: Str, now: Moment) {
+  proved require is_stuck_at(db, library_id, request)
+
+  claim has_searched(old request, request) and has_got_somewhere(old request, request)
+  claim went_in_order(db, old request, request) and found_it_free(db, request)
+
+  if request.stage is :waiting { return find_lender(db, edit request, now) }
+  request.note(:no_longer_held, library_id, now)
+  pass_on(db, edit request, now)
 }

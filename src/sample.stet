@@ -22,6 +22,7 @@ export mutation load(staff: Staff, edit db: State, edit tx: Tx) {
   journal_ids = Serial.all.map(_ => tx.new_id())
   add_catalog(edit db, library_ids, journal_ids)
   for story in stories {
+    invariant every number: Int { db.requests.row(number)?.stage is not some(:waiting) }
     invariant every number: Int {
       if db.requests.row(number) is some(offer) and offer.stage is :offered {
         offer.lender_id() is some(id) and db.holds(id, offer.ask)
@@ -56,6 +57,7 @@ fn add_catalog(edit db: State, library_ids: [Text], journal_ids: [Text]) {
 }
 
 fn play_out(db: State, story: Story, ask: Ask, now: Moment) -> Request {
+  claim if succeeds { result.stage is not :waiting }
   claim if succeeds and result.stage is :offered {
     result.lender_id() is some(id) and db.holds(id, result.ask)
   }
@@ -67,5 +69,6 @@ fn play_out(db: State, story: Story, ask: Ask, now: Moment) -> Request {
     routing.advance(db, edit request, Move { step, at, due: time.date(at).plus_days(28) })
   }
 
+  if request.stage is :waiting { panic("no two stories share a volume") }
   request
 }

@@ -82,25 +82,47 @@ pub fn State.holds(self, library_id: Str, ask: Ask) -> Bool {
     and not @missing.has(ask.copy_at(library_id))
 }
 
+pub spec fn State.has_copy(self, number: Int, id: CopyId) -> Bool {
+  @requests.row(number) is some(request) and request.busy_copy() == id
+}
+
+pub spec fn State.is_taken(self, id: CopyId) -> Bool {
+  any number: Int { @has_copy(number, id) }
+}
+
 // Whether the library's copy is on offer or on loan.
 pub fn State.is_busy(self, library_id: Str, ask: Ask) -> Bool {
+  claim result == @is_taken(ask.copy_at(library_id))
+
   @requests.count_by(it => it.busy, ask.copy_at(library_id)) > 0
 }
 
-// An earlier release may have offered a copy that was already on loan.
-pub fn State.is_offer_held_up(self, offer: Request) -> Bool {
-  id = offer.busy_copy() else return false
-  offer.stage is :offered
-    and @requests.all_with_key(it => it.busy, id).values().any(it => it.stage is not :offered)
+pub spec fn State.waits_for(self, number: Int, id: CopyId) -> Bool {
+  @requests.row(number) is some(request)
+    and request.awaits(id.1)
+    and request.ask.copy_at(id.1) == id
 }
 
-// The numbers of the requests that are waiting for the library's copy.
-pub fn State.waiting_for(self, library_id: Str, ask: Ask) -> List<Int> {
-  @requests
-    .all_with_key(it => it.waiting, (ask.journal_id, ask.volume))
-    .keys()
-    .filter(number => @requests.get(number)?.awaits(library_id) == true)
+// No request is waiting for a copy that's free.
+spec fn State.is_valid(self) -> Bool {
+  every number: Int {
+    every id: CopyId {
+      if @waits_for(number, id) { @is_taken(id) }
+    }
+  }
 }
+
+fn State.has_valid_waits(self) -> Bool {
+  claim if result { @is_valid() }
+
+  for request in @requests.all().values() {
+    if request.stage is :waiting and not request_rules.has_to_wait(self, request) { return false }
+  }
+
+  true
+}
+
+pub proof fn new_state_is_valid() { claim State {}.is_valid() }
 
 // Returns the request's number. Requests are never removed, so no number is given out twice.
 pub fn State.add_request(edit self, take made: Request) -> Int {
@@ -320,14 +342,18 @@ pub State is saved_state.Stored {
     )
     proved require kept_loans
 
-    kept_queues = tx.keeps_rule(
+    is_oldest_first = requests.all_changes(before.requests, (number, was, now) => {
+      changed = now else return true
+      may_load_sample or request_rules.overtakes_nobody(before, after, number, was, changed)
+    })
+
+    tx.guard_rule(
       "no request gets a copy ahead of an older one that's waiting for it",
-      requests.all_changes(before.requests, (number, was, now) => {
-        changed = now else return true
-        may_load_sample or request_rules.overtakes_nobody(after, number, was, changed)
-      }),
+      is_oldest_first,
     )
-    proved require kept_queues
+    if not tx.skips_proof {
+      proved require if before.is_valid() { is_oldest_first }
+    }
 
     kept_parties = tx.keeps_rule(
       "a request is opened to its borrower, and to each other library only when it's offered it",
@@ -378,10 +404,7 @@ pub State is saved_state.Stored {
       "no request is left waiting for a copy that has come free",
       after.requests.all_changes(before.requests, (_, was, _) => {
         earlier = was else return true
-        lender_id = earlier.lender_id() else return true
-        earlier.busy_copy() is none
-          or after.is_busy(lender_id, earlier.ask)
-          or after.waiting_for(lender_id, earlier.ask).is_empty()
+        request_rules.leaves_no_wait_for_a_free_copy(after, earlier)
       }),
     )
     proved require kept_freed_copies
@@ -389,8 +412,7 @@ pub State is saved_state.Stored {
     kept_awaited_holdings = checks.keeps_rule(
       "no request is left waiting for a volume that its library has given up",
       after.holdings.all_changes(before.holdings, ((journal_id, library_id), _, _) => {
-        waiting = after.requests.all_by(it => it.waiting).under(journal_id).values()
-        waiting.all(it => not it.awaits(library_id) or after.holds(library_id, it.ask))
+        request_rules.holds_all_awaited(after, journal_id, library_id)
       }),
     )
     proved require kept_awaited_holdings
@@ -406,5 +428,12 @@ pub State is saved_state.Stored {
       }),
     )
     proved require kept_missing_copies
+
+    // This says again what's tested above, in the form that the proof of a start needs.
+    checks.guard_rule(
+      "no saved request waits for a free copy",
+      before.requests.size() > 0 or after.has_valid_waits(),
+    )
+    proved require if before.is_valid() and checks.have_passed() { after.is_valid() }
   }
 }

@@ -5,7 +5,7 @@ import server/backend { ServerZone }
 import ../share/steps { Stage, Step }
 import ./access { Viewer }
 import ./copies
-import ./request { Request }
+import ./request { Request, Requests }
 import ./state { State }
 
 // An offer that has gone unanswered for this long is flagged.
@@ -105,13 +105,21 @@ pub fn Summary.new(
       and request.due is some(due)
       and due < present.today,
     stalled_since: stalled_since(request, present.now),
-    wait: wait_of(db, request),
+    wait: wait_of(db.requests, request),
     is_borrowing: viewer.works_at(ask.borrower_id),
     is_lending,
-    is_held_up: is_lending and db.is_offer_held_up(request),
-    waiting_count: if is_lending and lender_id is some(id) { db.waiting_for(id, ask).size } else { 0 },
-    steps: Step.all.filter(step => viewer.step_refusal(db, request, step) is none),
+    is_held_up: is_lending and copies.is_held_up(db.requests, request),
+    waiting_count: if is_lending and lender_id is some(id) {
+      copies.waiting_for(db.requests, id, ask).size
+    } else {
+      0
+    },
+    steps: steps_for(viewer, db.requests, request),
   }
+}
+
+fn steps_for(viewer: Viewer, others: Requests, request: Request) -> List<Step> {
+  Step.all.filter(step => viewer.step_refusal(others, request, step) is none)
 }
 
 fn stalled_since(request: Request, now: Moment) -> Moment? {
@@ -120,11 +128,11 @@ fn stalled_since(request: Request, now: Moment) -> Moment? {
   if now - accepted_at >= delivery_time { accepted_at } else { none }
 }
 
-fn wait_of(db: State, request: Request) -> Wait? {
+fn wait_of(others: Requests, request: Request) -> Wait? {
   if request.stage is not :waiting { return none }
   Wait {
     since: (try request.history.last_where(entry => entry.what is :began_waiting)).at,
-    earliest_due: copies.earliest_due(db, request.ask, request.libraries_left()),
+    earliest_due: copies.earliest_due(others, request.ask, request.libraries_left()),
   }
 }
 
