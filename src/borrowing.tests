@@ -155,7 +155,7 @@ test "the form says that a request would wait, behind how many, and until when" 
     (_, _, gus) = group.queue_for_20()
     tab = gus.open_tab("/borrow?journal={group.moss}&volume=20")
     expect tab.texts(css("aside .alert")) == [
-      "Every copy is on offer or on loan, so your request would wait. 2 requests are waiting for this volume. The earliest that a copy is due back is Mar 29, 2027.",
+      "Every copy that could be lent is busy, so your request would wait. 2 requests are waiting for this volume. The earliest that a copy is due back is Mar 29, 2027.",
     ]
     tab.type("Volume", "19")
     expect tab.count(css("aside .alert")) == 0
@@ -183,7 +183,7 @@ test "the form shows who would be asked first when a copy is busy" with test_tab
     wait(5s)
     expect tab.count(css(".line .current")) == 0
     expect tab.texts(css("aside .alert")) == [
-      "Every copy is on offer or on loan, so your request would wait. No requests are waiting for this volume.",
+      "Every copy that could be lent is busy, so your request would wait. No requests are waiting for this volume.",
     ]
   })
 }

@@ -200,7 +200,7 @@ test "a waiting request has its own list, on its borrower's desk and in Follow u
     tab = eve.open_tab("/")
     expect tray(tab, "Waiting for a copy", "small")
       == ["Began to wait · 4 days ago · a copy is due Mar 29"]
-    expect tab.count(css("main li")) == 1
+    expect tab.count(css("main li")) == 1 and not tab.is_visible("You aren't waiting on anyone.")
     expect tray(group.cy.open_tab("/"), "Waiting for a copy").is_empty()
 
     office = group.coordinator.open_tab("/follow-up")

@@ -23,7 +23,7 @@ pub fn describe(what: Happening, library: Str) -> Text {
     :offered => "Offered to {library}"
     :no_longer_held => "{library} was passed over, as it no longer holds the volume"
     :not_lending => "{library} was passed over, as it isn't lending"
-    :began_waiting => "Began to wait for a copy"
+    :began_waiting => "The request began to wait for a copy"
     :ran_out => "No library is left to ask"
     :took(step) => describe_step(step, library)
   }

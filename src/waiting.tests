@@ -33,7 +33,7 @@ test "three requests take turns at two copies" {
 
     expect group.summary(group.ask_as(gus, 6)).lender == "Birch"
     expect mail_after(() => group.bo.send(group.step(1, :decline))) == [
-      "ann: Moss, vol. 5: Began to wait for a copy.",
+      "ann: Moss, vol. 5: The request began to wait for a copy.",
       "bo: Moss, vol. 5: Can you lend this to Fir?",
     ]
     expect group.standings()[..3] == ["waiting", "offered Cedar", "offered Birch"]
@@ -43,10 +43,10 @@ test "three requests take turns at two copies" {
     expect group.standings()[..3] == ["offered Cedar", "offered Birch", "waiting"]
     expect history_of(group, 3) == [
       "Fir made the request: fay",
-      "Began to wait for a copy: nobody",
+      "The request began to wait for a copy: nobody",
       "Offered to Birch: nobody",
       "Birch declined: bo",
-      "Began to wait for a copy: nobody",
+      "The request began to wait for a copy: nobody",
     ]
   })
 }
@@ -192,7 +192,7 @@ test "a request that loses one of two awaited copies goes on waiting, with no em
     group.bo.send(group.step(1, :accept))
     expect mail_after(() => set_holdings(group.bo, group.moss, "1-4")).is_empty()
     expect history_of(group, 3)[1..] == [
-      "Began to wait for a copy: nobody",
+      "The request began to wait for a copy: nobody",
       "Birch was passed over, as it no longer holds the volume: nobody",
     ]
 

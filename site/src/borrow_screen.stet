@@ -151,7 +151,7 @@ view LinePreview(journal_id: Text, volume: Volume) {
 
   if prospects.would_wait {
     <p class="alert warning">
-      "Every copy is on offer or on loan, so your request would wait. {others}"
+      "Every copy that could be lent is busy, so your request would wait. {others}"
       if prospects.earliest_due is some(day) { " {earliest_due_note(day)}" }
     </p>
   } else if prospects.waiting_count > 0 {

@@ -17,6 +17,7 @@ view LibraryDesk(own: Desk) {
   live borrowing = own.requests.filter(it => it.is_borrowing)
   live lending = own.requests.filter(it => it.is_lending)
   live offers = @lending.filter(it => it.stage is :offered)
+  live waiting = @borrowing.filter(it => it.stage is :waiting)
   live arriving =
     @borrowing.filter(it => it.stage is :accepted) + @lending.filter(it => it.stage is :sent_back)
 
@@ -58,9 +59,9 @@ view LibraryDesk(own: Desk) {
       <Tray
         title="Waiting on others"
         requests={@borrowing.filter(it => it.stage is :offered | :sent_back)}
-        empty="You aren't waiting on anyone."
+        empty={if @waiting.is_empty() { "You aren't waiting on anyone." } else { "" }}
       />
-      <Tray title="Waiting for a copy" requests={@borrowing.filter(it => it.stage is :waiting)}/>
+      <Tray title="Waiting for a copy" requests={@waiting}/>
       <Tray title="Lent out" requests={@lending.filter(it => it.stage is :accepted | :received)}/>
     </div>
   </div>
