@@ -1,7 +1,7 @@
 # Notes
 
 ## Open questions
-None.
+- **Is it all right that a borrower can be guessed from the balances?** No screen or email says who has a copy. But every library's count of loans is public, as it was before, so someone who watches a count go up as a copy gets its due date can work that out.
 
 ## Rules that always hold
 Routing

@@ -4,8 +4,15 @@ A web app for a regional group of libraries that lend each other journal volumes
 
 It also takes holdings pasted from a spreadsheet, emails a library when its turn comes, prints loan slips and flags loans that are overdue or haven't arrived. [NOTES.md](NOTES.md) has the rules.
 
+## Copies and waiting
+**The desk takes it that a library has one copy of each volume that it holds.** There's no way to list a second, so a library that has two still lends one at a time.
+
+A copy is busy while it's on offer or on loan. A library whose copy is busy keeps its place in a request's line, and if no library can lend the volume now, the request waits. A copy that comes free goes to the oldest request that's waiting for it. A copy that's lost on a loan is marked missing, until its library presses "Back on the shelf" on the journal's screen.
+
+Requests that an earlier release let share a copy carry on. That release won't start on the data once a request has waited or gone unfilled, or a copy has been marked missing, so take a backup before you upgrade.
+
 ## Years in a holdings note
-Years go in brackets, as in "v.3 (1982)-v.9 (1988)" or "v.5- (1995-)". Outside brackets, a number from 1800 to 2099 is refused if the note also has a volume below 1000, unless "v.", "vol." or the like comes straight before that number. So "v.1- lacks 1995" is refused, and "v.1-v.1850" holds volumes 1 to 1850. Pastes follow the same rule.
+Years go in brackets, as in "v.3 (1982)-v.9 (1988)" or "v.5- (1995-)", where "(1995/96-)" and "(1995-present)" will do too. Outside brackets, a number from 1800 to 2099 is refused if the note also has a volume below 1000, unless "v.", "vol." or the like comes straight before that number. So "v.1- lacks 1995" is refused, and "v.1-v.1850" holds volumes 1 to 1850. Pastes follow the same rule.
 
 The rule can't catch every year, since some journals are numbered by the year. In a note with no volume below 1000, such as "1990-2001" or "1200- lacks 1995", each number is read as a volume. So is a year before 1800, and one that's written "v.1995". A note that's already saved keeps its reading until its library saves it again.
 
@@ -23,14 +30,18 @@ To check a change, run `stet prove --thorough` and `stet test --thorough --scrip
 The proofs take it that Stet's store and sign-in work as they say, and don't cover a call that panics.
 
 ### Of every change
-These are proved for every change that the server can save, and checked again as it's saved. Loading the sample into an empty desk is excused from those marked †. Only the first is also checked against what an earlier release saved.
-- A request is never on offer to a library whose saved volumes leave out the wanted one, even after they change.
+These are proved for every change that the server can save, and checked again as it's saved. Loading the sample into an empty desk is excused from those marked †. Only the first two are also checked against what an earlier release saved.
+- A request is never on offer to a library whose saved volumes leave out the wanted one, or whose copy is marked missing, even after those change.
+- A request only waits while some library is left in its line, and each that's left holds the volume and has a busy copy. So it's never left waiting for a copy that has come free, been lost or been given up.
+- A copy is only offered while no other request has it on offer or on loan.† No offer is accepted while its copy is on another loan, even one that an earlier release saved.
+- No request is offered a copy while an older one that was waiting for that copy goes on waiting for it.†
+- Closing a loan as lost marks its copy missing, and nothing else marks one. Only that library's own people can clear the mark.
 - A library's volumes are saved just as the note beside them reads.
-- A new request's line has each other lending library that holds the volume, once, and the first in line gets the offer.† The highest balance goes first, counting each accepted loan and nothing else. Ties go to the library that has lent less, and then to the lower id. That ids follow the order in which libraries were added is only tested.
-- A request that moves on goes to the very next library in line that holds the volume and is lending. It only closes as unfilled if there's none.†
-- A request's line never changes, and its turn never goes back. Only someone at the library whose turn it is can accept.† A saved request has room for just one lender.
-- A turn is only ended by its library, or by a coordinator, and only until the volume is marked received. Receipt, return and check-in are each recorded by the right library, in that order.†
-- A change to a request moves it to another stage or turn, or else gives it a different due date, which each lender can do at most 20 times.
+- A new request's line has each other lending library that holds the volume, once, whether or not its copy is busy.† The highest balance goes first, counting each accepted loan and nothing else. Ties go to the library that has lent less, and then to the lower id. That ids follow the order in which libraries were added is only tested.
+- An offer goes to the highest library left in the line that holds the volume, is lending and has its copy free. A library is only passed over if it doesn't hold the volume, or has paused lending and its copy is free. A request only closes as unfilled once no library is left.†
+- A request's line never changes, and each library gets at most one turn. Only someone at the library whose turn it is can accept.† A saved request has room for just one lender.
+- A turn is only ended by its library, or by a coordinator, and only until the volume is marked received. Receipt, return and check-in are each recorded by the right library, in that order. Only its borrower can cancel a request.†
+- A change to a request moves it to another stage or turn, passes over a library while it waits, or else gives it a different due date, which each lender can do at most 20 times.
 - A request is never deleted, each change adds to its history and rewrites none of it, and once it's closed it never changes.
 - Each step that's added to a history, including the making of the request, is saved under the account of the person who made the change. What the desk does by itself is saved under nobody's.†
 - A request is opened to its borrower, and to each other library only when it's offered it.†
@@ -40,7 +51,7 @@ These are proved for every change that the server can save, and checked again as
 - **Reading a note.** A note that's accepted holds each volume that its words name before any "except" and not after, and no others. Splitting the text into those words, dropping the likes of "vol." and years, and which notes are refused, are only tested.
 - **Old screens.** A step is only saved if the request is exactly as its screen was sent it, so a coordinator skips only the library that they saw. That the page sends back the version that it showed is only tested. A new route that edited a request by itself wouldn't be covered.
 - **Moved librarians.** Holdings, a paste or a request are only saved for the library that the call names, and only while its sender works there. That the page names the library that its form was opened for is only tested.
-- **Valid steps.** From a screen that's up to date, the library whose turn it is can always decline, or accept with a date that hasn't passed, and a coordinator can always skip it until the volume is marked received.† Accepting makes it the lender. Declining, withdrawing or being skipped ends its turn, and leaves no loan or due date. Every step that's saved has its own entry in the history. That the later steps and new requests are accepted is only tested.
+- **Valid steps.** From a screen that's up to date, the library whose turn it is can always decline. It can accept with a date that hasn't passed, unless its copy is on another loan. A coordinator can always skip it until the volume is marked received.† Accepting makes it the lender. Declining, withdrawing or being skipped ends its turn, and leaves no loan or due date. Every step that's saved has its own entry in the history. That the later steps, new requests and putting a copy back are accepted is only tested.
 - **Who sees a request.** Today's screens all show a request through `Summary.new`, and no route can call that except for a coordinator, the borrower, or a library that has been offered it. Each of those can always open it.† Anyone else who opens it, takes a step or erases its reader is refused just as if it didn't exist. That a list's total, an email or any other reply gives nothing away is only tested. So a new route that read the table, or filled in a summary by itself, wouldn't be covered.
 - **Readers' names.** A saved name is only given to someone who works at the library that entered it, and no other function can open it. For anyone else, it makes no difference to a request's screen, the list, a search, a desk or the follow-up list, even whether there is one. A coordinator can place anyone at any library, including themselves, so coordinators have to be trusted.
 
@@ -48,14 +59,14 @@ These are proved for every change that the server can save, and checked again as
 A change is refused if it would turn off someone else's email, or if anyone but a coordinator would set someone else's name. So is one that would give two libraries one name, or two journals one title or ISSN.
 
 ## What's only tested
-Everything else. That includes matching pasted rows to journals, dates and who may change a due date, how a history's entries and names are shown, which loans are flagged, email, erasing readers' names, and all that the page shows. Notes are drawn in many spellings, and compared with what they were written to mean, and every arrangement of a few words has to be plain or be refused. Generated tests have outsiders try every route and kind of step, apart from loading the sample into an empty desk, which has a scene of its own. The tests also cover people acting at once, lost replies, crashes, and a group of 30 libraries with 3,000 requests, one of which has the longest history that the limits allow.
+Everything else. That includes matching pasted rows to journals, dates and who may change a due date, how a history's entries and names are shown, which loans are flagged, the due dates and counts that are shown for a copy and that they name no borrower, email, erasing readers' names, and all that the page shows. Notes are drawn in many spellings, and compared with what they were written to mean, and every arrangement of a few words has to be plain or be refused. Long random runs of requests, steps, pauses and changes to holdings are compared with a plain model of copies and waiting. Generated tests have outsiders try every route and kind of step, apart from loading the sample into an empty desk, which has a scene of its own. The tests also cover people acting at once, lost replies, crashes, requests that already share a copy, and a group of 30 libraries with 3,600 requests. Of those, 600 wait for 29 copies each, and one has every change of date that the limits allow.
 
 ## Finding your way
 - share/ has what both sides use: sets of volumes, the reader of holdings notes, how names are compared, and a request's stages and steps.
-- src/ is the server. Start with state.stet (the data and its rules), routing.stet (the line) and access.stet (who may do what). privacy.stet has the proofs that replies keep secrets.
+- src/ is the server. Start with state.stet (the data and its rules), routing.stet (the line) and access.stet (who may do what). privacy.stet has the proofs that replies keep secrets, and routing_proofs.stet those that the routing keeps the rules.
 - site/src/ is the page, with a file for each screen.
 
-The page uses Stet's look, icons, data table, dialogs, toasts, menus and combobox. It leaves out tabs, since each list has an address of its own, and shortcuts, since a step takes two clicks. It leaves out tooltips, since its few hints only repeat a label or a figure, and the browser's own `title` does for that. The desk's trays are short lists with no columns, so they aren't data tables. Stet has no chart, so the shelves and the balance bars are drawn in CSS.
+The page uses Stet's look, icons, data table, dialogs, toasts, menus and combobox. It leaves out tabs, since each list has an address of its own, and shortcuts, since a step takes two clicks. It leaves out tooltips, since its few hints only repeat a label or a figure, and the browser's own `title` does for that. The desk's trays and a journal's copies that are off the shelf are short lists with no columns, so they aren't data tables. Stet has no chart, so the shelves and the balance bars are drawn in CSS.
 
 ## Putting it online
 Stet's pages are experimental, and `stet doc KNOWN.pages` lists their known bugs.
