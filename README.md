@@ -33,7 +33,7 @@ The proofs take it that Stet's store and sign-in work as they say, and don't cov
 These are proved for every change that the server can save, and checked again as it's saved. Loading the sample into an empty desk is excused from those marked †. Only the first two are also checked against what an earlier release saved.
 - A request is never on offer to a library whose saved volumes leave out the wanted one, or whose copy is marked missing, even after those change.
 - A request only waits while some library is left in its line, and each that's left holds the volume and has a busy copy. So it's never left waiting for a copy that has come free, been lost or been given up.
-- A copy is only offered while no other request has it on offer or on loan.† No offer is accepted while its copy is on another loan, even one that an earlier release saved.
+- A copy is only offered while no other request has it on offer or on loan. No offer is accepted while its copy is on another loan, even one that an earlier release saved.†
 - No request is offered a copy while an older one that was waiting for that copy goes on waiting for it.†
 - Closing a loan as lost marks its copy missing, and nothing else marks one. Only that library's own people can clear the mark.
 - A library's volumes are saved just as the note beside them reads.
