@@ -1,7 +1,7 @@
 # Notes
 
 ## Open questions
-- **Is it all right that a borrower can be guessed from the balances?** No screen or email says who has a copy. But every library's count of loans is public, as it was before, so someone who watches a count go up as a copy gets its due date can work that out.
+None.
 
 ## Rules that always hold
 Routing
@@ -33,10 +33,17 @@ Who may see and do what
 13. Only people who work at the borrowing library can see which reader a request is for.
 14. A library can't open another's request until it's offered it. What it's shown about a copy never says who has it or who is waiting.
 
+Skipping all of a library's offers
+
+15. Each request that "Skip all" skips ends up just as if it had been skipped by itself, lowest number first, with its own entry in its history and the usual emails.
+16. Either all of those skips are saved, or none is.
+
 ## Other rules
 - A library's balance is what it has borrowed minus what it has lent. Of two with the same balance, the one that has lent less goes first, and then the one that was added to the group first.
 - A loan counts from the moment it's accepted, and for good, even if the volume is lost. It stops counting only if the lender withdraws or is skipped before the volume arrives.
 - The coordinator decides when to skip, and nobody is skipped automatically. An offer is flagged after three days. A loan is flagged in Follow up if it hasn't been received 14 days after its acceptance, even if its due date has changed since. If it's overdue too, it's in both lists.
+- Follow up begins with each library that has two or more unanswered offers, flagged or not, and a "Skip all" button for it. The most offers go first, and ties go by name, whatever its case. "Skip all" leaves alone the loans that the library has accepted, and doesn't pause its lending.
+- "Skip all" is for the offers that its dialog counted. If the library has gained or lost an offer since the dialog opened, that's an old screen, and nothing is saved. A copy that the skips free goes to any request that's waiting for it, as usual, and that new offer isn't skipped.
 - Coordinators are trusted. One can place themselves at any library, and then sees and does what its librarians do, including its readers' names. No screen shows that they did, so each label for a reader's name says that they can.
 - "20-" is taken at its word, and holds every later volume. The library can decline one that hasn't been published.
 - A saved note keeps its reading until its library saves it again, even if it would now be refused.

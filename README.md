@@ -9,6 +9,8 @@ It also takes holdings pasted from a spreadsheet, emails a library when its turn
 
 A copy is busy while it's on offer or on loan. A library whose copy is busy keeps its place in a request's line, and if no library can lend the volume now, the request waits. A copy that comes free goes to the oldest request that's waiting for it. A copy that's lost on a loan is marked missing, until its library presses "Back on the shelf" on the journal's screen.
 
+**A borrower can sometimes be guessed.** What the group is shown about a copy never says who has it. But every library's counts of loans are public, so someone who watches a count go up as a copy gets its due date can work that out.
+
 Requests that an earlier release let share a copy carry on. That release won't start on the data once a request has waited or gone unfilled, or a copy has been marked missing, so take a backup before you upgrade.
 
 ## Years in a holdings note
