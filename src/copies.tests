@@ -27,6 +27,7 @@ test "a journal's screen lists each busy copy with any due date, and not who has
     expect listed(tab, "li:last-child small") == ["Due Mar 29, 2027"]
       and listed(tab, "small").size == 1
     expect not listed(tab, "li").any(it => it.contains("Ash"))
+    expect tab.texts(css("main h2")) == ["Who holds it", "Off the shelf", "Your holdings"]
 
     // A loan carries on when its lender empties its note.
     group.ann.send(group.step(2, :cancel))

@@ -31,7 +31,7 @@ view JournalScreen(id: Text) at "/journals/{id}" in Shell {
     }
   </header>
   <section>
-    <h2>"On the group's shelves"</h2>
+    <h2>"Who holds it"</h2>
     if @held.holders.is_empty() {
       <p class="empty">"No library has listed any volumes yet."</p>
     } else {
