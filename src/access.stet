@@ -162,11 +162,20 @@ pub fn own_offer_count(db: State, user: User) -> Int {
 }
 
 pub fn all_open_requests(db: State, asker: Viewer) -> List<(Int, Request)> {
-  if not asker.is_coordinator {
+  asker.check_is_coordinator()
+  db.requests.all_by(it => it.open_borrowing).to_list()
+}
+
+// The offers that a library hasn't answered, lowest number first.
+pub fn offers_to(db: State, asker: Viewer, library_id: Str) -> List<(Int, Request)> {
+  asker.check_is_coordinator()
+  db.requests.all_with_key(it => it.offered, library_id).to_list()
+}
+
+fn Viewer.check_is_coordinator(self) {
+  if not @is_coordinator {
     fail calls.forbidden(wrong_party(:coordinator, had_a_turn: false))
   }
-
-  db.requests.all_by(it => it.open_borrowing).to_list()
 }
 
 pub fn request_to_advance(db: State, mover: Viewer, number: Int, step: Step) -> Request {

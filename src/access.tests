@@ -147,7 +147,7 @@ fn set_up_users(name: Str) -> Customer {
     staff: [copy admin, copy clerk],  // They may see every user's data.
     staff_only: [
       "/_calls/people/*", "/_calls/libraries/add", "/_calls/journals/update", "/_calls/sample/*",
-      "/_calls/desk/to_follow_up",
+      "/_calls/desk/to_follow_up", "/_calls/desk/backlogs",
     ],
     refused: [
       (signed_out, "/_calls/account/my_name"),

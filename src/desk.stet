@@ -1,11 +1,12 @@
 // What needs attention: at one library, and for a coordinator, across the group.
+import extra/text_order
 import server/backend { Now, ServerZone, Staff, User }
 import ./access
 import ./access { Viewer }
 import ./request { Request }
 import ./routing
 import ./state { State }
-import ./summary { Present, Summary }
+import ./summary { Present, Summary, Version }
 
 pub data Desk { library: Text, is_lending: Bool, borrowed: Int, lent: Int, requests: List<Summary> }
 
@@ -46,4 +47,20 @@ export query to_follow_up(staff: Staff, db: State, now: Now, zone: ServerZone) -
       open => open.stage is :waiting | :offered or open.is_overdue or open.stalled_since is not none
     )
     .sorted_by(open => open.due?.start_of_day() else open.wait?.since else open.changed_at)
+}
+
+// A library's unanswered offers, lowest number first.
+pub data Backlog { key library_id: Text, library: Text, offers: List<Version> }
+
+// Each library that has two or more. The most offers go first, and ties go by name.
+export query backlogs(staff: Staff, db: State) -> List<Backlog> {
+  viewer = access.viewer(db, User.of_staff(staff))
+  access.libraries(db, viewer)
+    .map(((library_id, library)) => Backlog {
+      library_id,
+      library: library.name,
+      offers: summary.versions(access.offers_to(db, viewer, library_id)),
+    })
+    .filter(backlog => backlog.offers.size >= 2)
+    .sorted_by(backlog => (-backlog.offers.size, text_order.sort_key(backlog.library)))
 }

@@ -1,7 +1,7 @@
 import test_tabs { BrowserTab, css }
 import server/scenarios { wait }
 import ./account { signed_in }
-import ./helpers { Group, more_borrowers, set_holdings }
+import ./helpers { Group, librarian_at, more_borrowers, set_holdings }
 import ./main { play, play_in_zone }
 
 with scenarios, test_tabs
@@ -228,5 +228,27 @@ test "waiting requests are followed up with the longest wait first" {
     // Passing over Birch adds to request 5's history, but doesn't start its wait again.
     set_holdings(group.bo, group.moss, "1-4")
     expect numbers_to_follow_up() == [4, 5, 6]
+  })
+}
+
+test "libraries with two or more unanswered offers are listed, most first and then by name" {
+  play(() => {
+    group = Group()
+    expect group.coordinator.send(Server.desk.backlogs()).is_empty()
+    set_holdings(librarian_at("Fir", "fay"), group.moss, "21-22")
+    set_holdings(librarian_at("élm", "eve"), group.moss, "23-24")
+    set_holdings(librarian_at("Gum", "gus"), group.moss, "25-27")
+    set_holdings(librarian_at("alder", "al"), group.moss, "28-29")
+    for volume in [1, 2, 3, 19, 20] { _ = group.ask_for(volume) }
+    wait(24h * 4)
+    for volume in 21..=29 { _ = group.ask_for(volume) }
+
+    // That leaves Birch two offers and a loan, and Cedar one of each.
+    group.bo.send(group.step(2, :accept))
+    group.cy.send(group.step(4, :accept))
+    listed = group.coordinator.send(Server.desk.backlogs())
+      .map(it => "{it.library}: {it.offers.map(offer => "{offer.number}").join(" ")}")
+    expect listed == ["Gum: 10 11 12", "alder: 13 14", "Birch: 1 3", "élm: 8 9", "Fir: 6 7"]
+    expect group.bo.send(Server.desk.backlogs()) fails e and e.kind is :forbidden
   })
 }

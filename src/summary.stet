@@ -31,6 +31,10 @@ pub fn Version.new(number: Int, request: Request) -> Version {
 
 pub spec fn Version.is_of(self, request: Request) -> Bool { @entries == request.history.size }
 
+pub fn versions(requests: [(Int, Request)]) -> List<Version> {
+  requests.map(((number, request)) => Version(number, request))
+}
+
 // `earliest_due` is among the copies that the request is waiting for.
 pub data Wait { since: Moment, earliest_due: time.Date? }
 
