@@ -22,6 +22,7 @@ import ./main { play }
 import ./people { invited }
 import ./progress
 import ./requests
+import ./summary { Version }
 
 // This fails if a librarian can see or change what's another library's, or use what's only for
 // coordinators. It finds each export by itself, and those that are meant to be shared are listed.
@@ -52,7 +53,10 @@ test "only staff can tell what a member's email address is" with scenarios {
       () => admin.post_call(Server.people.invite("Ann", "ann@example.com", :librarian)),
       () => admin.post_call(Server.people.invite("Ann", "amy@example.com", :librarian)),
     )
-    for outsider in [bo, anonymous()] { try_paste_and_sample(outsider, "ann@example.com\t1") }
+    for outsider in [bo, anonymous()] {
+      try_paste_and_sample(outsider, "ann@example.com\t1")
+      _ = outsider.post_call(Server.progress.skip_all("ann@example.com", Seen.of([])))
+    }
   })
 }
 
@@ -79,6 +83,8 @@ test "a library can't read a request before its turn" with scenarios {
     // Cedar gives up the volume that's wanted.
     for outsider in outsiders {
       for step in Step.all { _ = outsider.post_call(group.step(1, step)) }
+      offers = Seen.of<List<Version>>([group.summary(1).version])
+      _ = outsider.post_call(Server.progress.skip_all(library_of(group.bo), offers))
       try_paste_and_sample(outsider, "Moss\t1-4\nplates\t1")
     }
 
@@ -147,7 +153,7 @@ fn set_up_users(name: Str) -> Customer {
     staff: [copy admin, copy clerk],  // They may see every user's data.
     staff_only: [
       "/_calls/people/*", "/_calls/libraries/add", "/_calls/journals/update", "/_calls/sample/*",
-      "/_calls/desk/to_follow_up", "/_calls/desk/backlogs",
+      "/_calls/desk/to_follow_up", "/_calls/desk/backlogs", "/_calls/progress/skip_all",
     ],
     refused: [
       (signed_out, "/_calls/account/my_name"),
@@ -171,6 +177,9 @@ fn trade(user: TestClient, neighbor: TestClient, admin: TestClient, name: Str) {
   set_holdings(user, journal_id, "1-9")
   paste_holdings(user, "{public_name(name, "studies")}\t1-9")
   set_holdings(neighbor, journal_id, "1-")
+  skipped = user.send(Server.borrowing.place(Wanted { borrower_id: own.id, journal_id, volume: 1 }))
+  offer = user.send(Server.requests.one(skipped)).summary.version
+  _ = admin.send(Server.progress.skip_all(library_of(neighbor), Seen.of([offer])))
   for borrower in [copy user, copy neighbor] {
     _ = borrower.send(Server.borrowing.place(Wanted {
       borrower_id: library_of(borrower),

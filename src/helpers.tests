@@ -9,6 +9,7 @@ import ./account
 import ./account { signed_in }
 import ./borrowing
 import ./borrowing { Wanted }
+import ./desk
 import ./holdings
 import ./journals
 import ./journals { JournalDetails }
@@ -19,6 +20,7 @@ import ./pasting { PlannedRow }
 import ./people
 import ./people { id_of, invited }
 import ./progress
+import ./request { Remark }
 import ./requests
 import ./sample
 import ./summary { Summary }
@@ -69,6 +71,18 @@ pub fn Group.summary(self, number: Int) -> Summary {
 // The call that a screen would send, if it showed the request as it is now.
 pub fn Group.step(self, number: Int, step: Step, due: Str = "2027-03-29") -> ExportCall<()> {
   Server.progress.take_step(Seen.of(@summary(number).version), step, "", time.Date.parse(due))
+}
+
+// The call that Follow up would send for this library, if it showed its offers as they are now.
+pub fn Group.skip_all(self, library: Str, remark: Remark = "") -> ExportCall<Int> {
+  listed = @coordinator.send(Server.desk.backlogs())
+  backlog = listed.first_where(it => it.library == library) else panic("{library} isn't listed")
+  Server.progress.skip_all(backlog.library_id, Seen.of(backlog.offers), remark)
+}
+
+// What Follow up lists first, as in "Birch 3".
+pub fn Group.backlogs(self) -> List<Text> {
+  @coordinator.send(Server.desk.backlogs()).map(it => "{it.library} {it.offers.size}")
 }
 
 pub fn Group.move_bo_to_cedar(self) {

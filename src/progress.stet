@@ -13,6 +13,7 @@ import ./routing
 import ./routing { Move }
 import ./routing_proofs { has_kept_its_line, has_searched, went_in_order }
 import ./state { State }
+import ./summary
 import ./summary { Present, Version }
 
 const has_moved_on =
@@ -135,4 +136,24 @@ fn check_due_date(due: time.Date?, today: time.Date) {
   if day < today {
     fail calls.invalid("That date has already passed.", field: "due")
   }
+}
+
+const offers_have_changed =
+  "This library's offers have changed since you saw them, so nothing was saved. Close this, and take another look."
+
+// Skips a library on all of its unanswered offers, and returns how many that was. A mutation is one
+// change to the store, so either every skip is saved or none is.
+export mutation skip_all(
+  user: User,
+  edit db: State,
+  now: Now,
+  zone: ServerZone,
+  library_id: Text,
+  seen: Seen<List<Version>>,
+  remark: Remark = "",
+) -> Int {
+  offers = summary.versions(access.offers_to(db, access.viewer(db, user), library_id))
+  seen.check_unchanged(offers, message: offers_have_changed)
+  for offer in offers { take_step(user, edit db, now, zone, Seen.of(offer), :skip, remark) }
+  offers.size
 }

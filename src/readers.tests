@@ -41,6 +41,10 @@ test "neither the lender nor the coordinator can tell who the reader is" {
     group.lose(group.bo, 1)
     group.bo.send(group.put_back(group.bo))
     expect group.summary(1).lender == "Birch" and group.summary(2).lender == "Cedar"
+
+    _ = group.ask_for(20)
+    expect group.bo.post_call(group.skip_all("Cedar")).status() == 403
+    expect group.coordinator.send(group.skip_all("Cedar")) == 2
   })
 }
 

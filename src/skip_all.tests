@@ -1,0 +1,185 @@
+// Skipping a library on all of its unanswered offers at once.
+import calls { Seen }
+import tasks
+import time
+import server/scenarios { TestClient, checkpoint, kill, start, wait }
+import ./helpers { Group, librarian_at, library_of, set_holdings, set_lending }
+import ./libraries
+import ./main { play }
+import ./progress
+import ./requests
+
+with scenarios
+
+// Birch holds volumes 1 to 12, and Cedar 1 to 5. Ash's requests 1 to 3, for volumes 3, 4 and 9, are
+// all on offer to Birch. The scene is also given Eve, of Elm.
+fn play_quiet_birch(scene: fn(Group, TestClient)) {
+  play(() => {
+    group = Group()
+    set_holdings(group.ann, group.moss, "")
+    set_holdings(group.bo, group.moss, "1-12")
+    set_holdings(group.cy, group.moss, "1-5")
+    for volume in [3, 4, 9] { _ = group.ask_for(volume) }
+    scene(group, librarian_at("Elm", "eve"))
+  })
+}
+
+const untouched: List<Text> = ["offered Birch", "offered Birch", "offered Birch"]
+const all_skipped: List<Text> = ["offered Cedar", "offered Cedar", "unfilled"]
+
+// What has happened to the request since it was first offered.
+fn later_history(group: Group, number: Int) -> List<Text> {
+  group.coordinator.send(Server.requests.one(number)).history[2..]
+    .map(it => Text("{it.text} {it.person else ""} {it.remark}".trim()))
+}
+
+// How many emails Ash, Birch, Cedar and Elm get because of `act`.
+fn mail_counts(act: fn()) -> List<Int> {
+  wait(30s)
+  since = checkpoint()
+  act()
+  wait(30s)
+  ["ann", "bo", "cy", "eve"].map(name => Int(since.outgoing_calls("MAIL {name}@example.com").size))
+}
+
+test "each offer gets an ordinary skip, with its own entry and its emails" {
+  play_quiet_birch((group, _) => {
+    expect group.backlogs() == ["Birch 3"]
+    skip_all = group.skip_all("Birch", remark: "Closed until May")
+    expect mail_counts(() => { expect group.coordinator.send(skip_all) == 3 }) == [1, 3, 2, 0]
+    expect group.standings() == all_skipped and group.backlogs() == ["Cedar 2"]
+    for i, next in ["Offered to Cedar", "Offered to Cedar", "No library is left to ask"] {
+      expect later_history(group, i + 1)
+        == ["A coordinator skipped Birch kim Closed until May", next]
+    }
+  })
+}
+
+test "a loan that the library has accepted is left alone" {
+  play_quiet_birch((group, _) => {
+    group.bo.send(group.step(1, :accept))
+    loan = group.coordinator.send(Server.requests.one(1))
+    expect group.backlogs() == ["Birch 2"] and group.coordinator.send(group.skip_all("Birch")) == 2
+    expect group.standings() == ["accepted Birch", "offered Cedar", "unfilled"]
+    expect group.coordinator.send(Server.requests.one(1)) == loan
+      and loan.summary.due == time.Date.of(2027, 3, 29)
+    expect group.bo.send(Server.libraries.list()).map(it => it.balance) == [1, -1, 0, 0]
+  })
+}
+
+test "another library's offer is left alone" {
+  play_quiet_birch((group, _) => {
+    for number in [1, 2] { group.bo.send(group.step(number, :decline)) }
+    expect group.backlogs() == ["Cedar 2"] and group.coordinator.send(group.skip_all("Cedar")) == 2
+    expect group.standings() == ["unfilled", "unfilled", "offered Birch"]
+  })
+}
+
+test "offers are skipped whether or not they're flagged, and the library goes on lending" {
+  play_quiet_birch((group, eve) => {
+    wait(24h * 4)
+    _ = group.ask_as(eve, 10)
+    expect group.summary(3).is_slow and not group.summary(4).is_slow
+    expect group.backlogs() == ["Birch 4"] and group.coordinator.send(group.skip_all("Birch")) == 4
+    _ = group.ask_as(eve, 11)
+    expect group.standings() == all_skipped + ["unfilled", "offered Birch"]
+  })
+}
+
+test "a skipped request waits if the next library's copy is busy" {
+  play_quiet_birch((group, eve) => {
+    elms = eve.send(Server.requests.one(group.ask_as(eve, 3)))
+    expect mail_counts(() => _ = group.coordinator.send(group.skip_all("Birch"))) == [2, 3, 1, 0]
+    expect group.standings() == ["waiting", "offered Cedar", "unfilled", "offered Cedar"]
+    expect eve.send(Server.requests.one(4)) == elms
+    group.cy.send(group.step(4, :decline))
+    expect group.summary(1).lender == "Cedar"
+  })
+}
+
+test "a request that was waiting for a freed copy moves on as usual, and isn't skipped" {
+  play_quiet_birch((group, eve) => {
+    is_lending = each(true, false)
+    expect group.summary(group.ask_as(eve, 9)).stage is :waiting
+    set_lending(group.bo, is_lending)
+    expect group.coordinator.send(group.skip_all("Birch")) == 3
+    expect group.standings()
+      == all_skipped + [if is_lending { "offered Birch" } else { "unfilled" }]
+  })
+}
+
+test "only a coordinator can skip them all" {
+  play_quiet_birch((group, eve) => {
+    nothing = Server.progress.skip_all(group.ash, Seen.of([]))
+    for librarian in [copy group.ann, copy group.bo, copy group.cy, copy eve] {
+      for call in [group.skip_all("Birch"), copy nothing] {
+        expect librarian.send(call) fails e and e.message == "Only a coordinator can do that."
+      }
+    }
+
+    expect group.standings() == untouched
+  })
+}
+
+test "nothing is saved if the library has gained or lost an offer since it was shown" {
+  play_quiet_birch((group, eve) => {
+    old_call = group.skip_all("Birch")
+    change = each("accepted", "declined", "gained", "swapped")
+    if change == "accepted" { group.bo.send(group.step(3, :accept)) }
+    if change == "declined" { group.bo.send(group.step(2, :decline)) }
+    if change == "swapped" { group.ann.send(group.step(3, :cancel)) }
+    if change is "gained" | "swapped" { _ = group.ask_as(eve, 10) }
+    standings = group.standings()
+    mailed = mail_counts(() => {
+      expect group.coordinator.send(old_call) fails e and e.message.contains("offers have changed")
+    })
+
+    expect group.standings() == standings and mailed == [0, 0, 0, 0]
+  })
+}
+
+test "a call can't skip just some of the offers, or another library's, or in another order" {
+  play_quiet_birch((group, _) => {
+    (birch, cedar) = (library_of(group.bo), library_of(group.cy))
+    for (id, numbers) in [(birch, "12"), (birch, "321"), (birch, "1233"), (cedar, "123")] {
+      offers = numbers.bytes.map(digit => group.summary(digit - '0').version)
+      expect group.coordinator.send(Server.progress.skip_all(id, Seen.of(offers))) fails e
+        and e.message.contains("offers have changed")
+    }
+
+    expect group.standings() == untouched
+  })
+}
+
+test "of two skips of them all, a single skip and an acceptance at once, exactly one is saved" {
+  play_quiet_birch((group, _) => {
+    (skip_all, skip, accept) =
+      (group.skip_all("Birch"), group.step(3, :skip), group.step(3, :accept))
+    replies = simulate(only: [], () => tasks.map_index(4, i => match i {
+      0 => group.bo.post_call(accept)
+      1 => group.coordinator.post_call(skip)
+      else => group.coordinator.post_call(skip_all)
+    }))
+
+    expect replies.count(reply => reply.status() == 200) == 1
+    expect group.standings() == match replies.find_where(reply => reply.status() == 200) {
+      some(0) => untouched[..2] + ["accepted Birch"]
+      some(1) => untouched[..2] + ["unfilled"]
+      else => all_skipped
+    }
+  })
+}
+
+test "a crash or a disk fault saves all of the skips or none, and a retry skips nobody else" {
+  set_time_limit(3m)
+  play_quiet_birch((group, _) => {
+    (same_call, skip_all) =
+      (group.coordinator.with_header("idempotency-key", "k"), group.skip_all("Birch"))
+    reply = simulate(() => same_call.post_call(skip_all))
+    kill()
+    start([])
+    standings = group.standings()
+    expect standings == all_skipped or (standings == untouched and reply.status() != 200)
+    expect same_call.send(skip_all) == 3 and group.standings() == all_skipped
+  })
+}
