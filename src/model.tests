@@ -21,10 +21,17 @@ data Wish {
 
 // Each pair is a library and a volume.
 type Model {
-  noted: List<(Int, Int)> = [(1, 1), (1, 2), (2, 1), (2, 2)],
+  volumes: List<Int>,
+  noted: List<(Int, Int)>,
   missing: List<(Int, Int)> = [],
   paused: List<Int> = [],
   wishes: List<Wish> = [],
+}
+
+// Birch and Cedar start with every volume that's asked for.
+fn Model.new(volume_count: Size) -> Model {
+  volumes = List.filled_by(volume_count, at => at + 1)
+  Model { noted: volumes.map(it => (1, it)) + volumes.map(it => (2, it)), volumes }
 }
 
 fn Model.holds(self, library: Int, volume: Int) -> Bool {
@@ -127,10 +134,19 @@ fn Model.standings(self) -> List<Text> {
   })
 }
 
+// Each library that has two or more offers, with their positions. The names are already in order.
+fn Model.backlogs(self) -> List<(Int, List<Int>)> {
+  offers = List.filled_by(@wishes.size, at => at).filter(at => @wishes[at].stage is :offered)
+  [0, 1, 2, 3, 4, 5]
+    .map(library => (library, offers.filter(at => @wishes[at].lender == library)))
+    .filter(it => it.1.size > 1)
+    .sorted_by(it => -it.1.size)
+}
+
 fn Model.absent(self) -> List<(Text, Int, Bool, Bool)> {
   var found = List<(Text, Int, Bool, Bool)>()
   for library, name in names {
-    for volume in 1..=2 {
+    for volume in @volumes {
       (is_busy, is_missing) = (@is_busy(library, volume), @missing.has((library, volume)))
       if is_busy or is_missing { found.push((name, volume, is_busy, is_missing)) }
     }
@@ -141,7 +157,7 @@ fn Model.absent(self) -> List<(Text, Int, Bool, Bool)> {
 
 // Does one thing, in the model and on the server.
 fn act(edit model: Model, group: Group, people: [TestClient], edit rng: random.Rng) {
-  (library, volume) = (Int(rng.below(6)), 1 + rng.below(2))
+  (library, volume) = (Int(rng.below(6)), 1 + rng.below(model.volumes.size))
   person = people[library]
   match rng.below(20) {
     0..=6 => {
@@ -153,7 +169,7 @@ fn act(edit model: Model, group: Group, people: [TestClient], edit rng: random.R
       expect (number > 0) == model.ask(library, volume)
     }
     7 | 8 => {
-      volumes = [1, 2].filter(_ => rng.below(5) < 2)
+      volumes = model.volumes.filter(_ => rng.below(5) < 2)
       model.noted.retain(it => it.0 != library)
       model.noted += volumes.map(it => (library, it))
       note = volumes.map(it => "{it}").join(", ")
@@ -197,14 +213,30 @@ fn act(edit model: Model, group: Group, people: [TestClient], edit rng: random.R
 
 test "the server routes requests just as the model does" with scenarios {
   set_time_limit(3m)
-  seed = each(0..8)
+  (seed, uses_skip_all) = (each(0..8), each(false, true))
   play(() => {
     group = Group()
     (eve, fay, gus) = more_borrowers()
     people = [copy group.ann, copy group.bo, copy group.cy, eve, fay, gus]
-    var model = Model {}, rng = random.new(u64(seed)), most_waiting = 0
+
+    // With only two volumes, a library seldom has two offers.
+    var model = Model(if uses_skip_all { 4 } else { 2 })
+    var rng = random.new(u64(seed)), most_waiting = 0, has_skipped_all = false
     for _ in 0..250 {
       act(edit model, group, people, edit rng)
+      expect group.backlogs() == model.backlogs().map(it => "{names[it.0]} {it.1.size}")
+      if uses_skip_all
+          and model.backlogs().last() is some((library, offers))
+          and rng.below(2) == 0 {
+        expect group.coordinator.send(group.skip_all(names[library])) == offers.size
+        for at in offers {
+          model.take_step(at, :skip)
+          model.settle()
+        }
+
+        has_skipped_all = true
+      }
+
       expect group.standings() == model.standings()
       absent = group.ann.send(Server.holdings.of_journal(group.moss)).absent
       expect absent.map(it => (copy it.library, it.volume, it.is_busy, it.loss is not none))
@@ -212,6 +244,7 @@ test "the server routes requests just as the model does" with scenarios {
       most_waiting = max(most_waiting, model.wishes.count(it => it.stage is :waiting))
     }
 
-    expect most_waiting >= 2
+    // Each run has to reach what it's for.
+    expect if uses_skip_all { has_skipped_all and most_waiting >= 1 } else { most_waiting >= 2 }
   })
 }

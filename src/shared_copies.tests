@@ -9,7 +9,7 @@ import server/scenarios { TestClient }
 import server/store
 import ../share/steps { Stage, on_another_loan }
 import ./catalog { Holding, Journal, Library }
-import ./helpers { Group }
+import ./helpers { Group, set_lending }
 import ./holdings
 import ./main
 import ./people { invited }
@@ -33,11 +33,20 @@ EarlierState is saved_state.Stored {
 
 const earlier_database = saved_state.Database<EarlierState>.new()
 
-// Cedar is the only library in its line.
-fn EarlierState.add(edit self, borrower_id: Text, volume: Int, stage: Stage, due: Str) {
+// Cedar is first in its line, and alone there unless another library is `next`.
+fn EarlierState.add(
+  edit self,
+  borrower_id: Text,
+  volume: Int,
+  stage: Stage,
+  due: Str,
+  next: Text? = none,
+) {
+  var line: List<Place> = [Place { library_id: "Cedar", borrowed: 0, lent: 0 }]
+  if next is some(library_id) { line.push(Place { library_id, borrowed: 0, lent: 0 }) }
   @requests.insert(@requests.size() + 1, Request {
     ask: Ask { borrower_id, journal_id: "moss", volume },
-    line: [Place { library_id: "Cedar", borrowed: 0, lent: 0 }],
+    line,
     stage,
     due: time.Date.parse(due),
     history: [
@@ -47,9 +56,8 @@ fn EarlierState.add(edit self, borrower_id: Text, volume: Int, stage: Stage, due
   })
 }
 
-// Cedar has lent volume 20 to Ash and to Elm, has Fir's request for it on offer, and has lost
-// volume 19. Those are requests 1 to 4. Each library's id is its name.
-fn save_earlier_data() {
+// Each library's id is its name, and Cedar holds volumes 1 to 20.
+fn save_earlier_data(add_requests: fn(edit EarlierState)) {
   with saved_state.Store = earlier_database.open() {
     earlier_database.change(rules.no_caller(), (db, _) => {
       for name in ["Ash", "Birch", "Cedar", "Elm", "Fir", "Gum"] {
@@ -58,22 +66,31 @@ fn save_earlier_data() {
 
       db.journals.put("moss", Journal { title: "Moss" })
       db.holdings.put(("moss", "Cedar"), up_to(20))
-      db.add("Ash", 20, :received, "2027-03-29")
-      db.add("Elm", 20, :received, "2027-04-12")
-      db.add("Fir", 20, :offered, "")
-      db.add("Ash", 19, :lost, "2027-03-08")
+      add_requests(edit db)
     })
   }
 }
 
+// Cedar has lent volume 20 to Ash and to Elm, has Fir's request for it on offer, and has lost
+// volume 19. Those are requests 1 to 4.
 fn upgraded_main() -> u8 {
-  save_earlier_data() catch e { panic("{e}") }
+  save_earlier_data(db => {
+    db.add("Ash", 20, :received, "2027-03-29")
+    db.add("Elm", 20, :received, "2027-04-12")
+    db.add("Fir", 20, :offered, "")
+    db.add("Ash", 19, :lost, "2027-03-08")
+  }) catch e {
+    panic("{e}")
+  }
+
   main.main()
 }
 
+fn play_upgraded(scene: fn(Group, TestClient, TestClient)) { play_from(upgraded_main, scene) }
+
 // The scene is also given Eve, of Elm, and Gus, of Gum.
-fn play_upgraded(scene: fn(Group, TestClient, TestClient)) {
-  scenarios.run(upgraded_main, settings: main.settings_in("UTC0"), () => {
+fn play_from(program: fn() -> u8, scene: fn(Group, TestClient, TestClient)) {
+  scenarios.run(program, settings: main.settings_in("UTC0"), () => {
     group = Group {
       coordinator: invited("kim", :coordinator).0,
       ann: invited("ann", library_id: "Ash").0,
@@ -127,5 +144,27 @@ test "losing a shared copy ends its offer and its waits, and leaves its other lo
       == ["lost Cedar", "received Cedar", "unfilled", "lost Cedar", "unfilled"]
     group.cy.send(group.put_back(group.cy))
     expect group.summary(group.ask_as(gus, 20)).stage is :waiting
+  })
+}
+
+// Ash's and Elm's requests for volume 20 are both on offer to Cedar, with Birch next in line.
+fn main_with_shared_offers() -> u8 {
+  save_earlier_data(db => {
+    db.holdings.put(("moss", "Birch"), up_to(20))
+    for borrower in ["Ash", "Elm"] { db.add(borrower, 20, :offered, "", next: "Birch") }
+  }) catch e {
+    panic("{e}")
+  }
+
+  main.main()
+}
+
+test "skipping all the offers of a shared copy serves the oldest first, and then frees it" {
+  play_from(main_with_shared_offers, (group, _, gus) => {
+    set_lending(group.bo, false)
+    expect group.summary(group.ask_as(gus, 20)).stage is :waiting
+    set_lending(group.bo, true)
+    expect group.coordinator.send(group.skip_all("Cedar")) == 2
+    expect group.standings() == ["offered Birch", "waiting", "offered Cedar"]
   })
 }
