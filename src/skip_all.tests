@@ -1,6 +1,7 @@
 // Skipping a library on all of its unanswered offers at once.
 import calls { Seen }
 import tasks
+import test_tabs { BrowserTab, css }
 import time
 import server/scenarios { TestClient, checkpoint, kill, start, wait }
 import ./helpers { Group, librarian_at, library_of, set_holdings, set_lending }
@@ -9,7 +10,7 @@ import ./main { play }
 import ./progress
 import ./requests
 
-with scenarios
+with scenarios, test_tabs
 
 // Birch holds volumes 1 to 12, and Cedar 1 to 5. Ash's requests 1 to 3, for volumes 3, 4 and 9, are
 // all on offer to Birch. The scene is also given Eve, of Elm.
@@ -181,5 +182,76 @@ test "a crash or a disk fault saves all of the skips or none, and a retry skips 
     standings = group.standings()
     expect standings == all_skipped or (standings == untouched and reply.status() != 200)
     expect same_call.send(skip_all) == 3 and group.standings() == all_skipped
+  })
+}
+
+// ## On the page
+
+fn listed(tab: BrowserTab) -> List<Text> {
+  wait(5s)
+  rows = "section[aria-label='Offers piling up'] li"
+  tab.texts(css("{rows} strong, {rows} small"))
+}
+
+test "the coordinator skips them all from Follow up, with one note" {
+  play_quiet_birch((group, _) => {
+    tab = group.coordinator.open_tab("/follow-up")
+    expect listed(tab) == ["Birch", "3 unanswered offers"] and tab.is_visible("Skip: request 2")
+    expect tab.texts(css("main h2"))[0] == "Offers piling up"
+    tab.click("Skip all: Birch")
+    expect tab.is_visible("Skip Birch on all its offers?")
+      and tab.is_visible("Birch has 3 unanswered offers.")
+    tab.type("Note (optional)", "Closed until May")
+    tab.click("Skip all")
+    expect tab.is_visible("Skipped Birch on 3 offers.") and tab.count(css("dialog[open]")) == 0
+    expect listed(tab) == ["Cedar", "2 unanswered offers"] and group.standings() == all_skipped
+    expect later_history(group, 3)[0] == "A coordinator skipped Birch kim Closed until May"
+
+    // The note is optional, and the list goes with its last library.
+    tab.click("Skip all: Cedar")
+    tab.click("Skip all")
+    expect tab.is_visible("Skipped Cedar on 2 offers.") and tab.count(css("dialog[open]")) == 0
+    expect later_history(group, 1)[2] == "A coordinator skipped Cedar kim"
+    expect not tab.is_visible("Offers piling up")
+  })
+}
+
+test "closing the dialog saves nothing" {
+  play_quiet_birch((group, _) => {
+    tab = group.coordinator.open_tab("/follow-up")
+    tab.click("Skip all: Birch")
+    tab.type("Note (optional)", "Closed until May")
+    expect mail_counts(() => tab.click("Not now")) == [0, 0, 0, 0]
+    expect tab.count(css("dialog[open]")) == 0 and listed(tab) == ["Birch", "3 unanswered offers"]
+    expect group.standings() == untouched
+  })
+}
+
+test "a dialog that was open as the offers changed skips none, and says why" {
+  play_quiet_birch((group, eve) => {
+    tab = group.coordinator.open_tab("/follow-up")
+    tab.click("Skip all: Birch")
+    if each(true, false) {
+      _ = group.ask_as(eve, 10)
+      expect listed(tab) == ["Birch", "4 unanswered offers"]
+    } else {
+      for number in [1, 2] { group.bo.send(group.step(number, :accept)) }
+      expect listed(tab).is_empty()
+    }
+
+    standings = group.standings()
+    tab.click("Skip all")
+    expect tab.screen().contains("offers have changed") and group.standings() == standings
+  })
+}
+
+test "a lost reply still says how many were skipped, and skips nobody else" {
+  play_quiet_birch((group, _) => {
+    tab = group.coordinator.open_tab("/follow-up")
+    tab.click("Skip all: Birch")
+    tab.set_network(:lost_reply(1))
+    tab.click("Skip all")
+    expect test_tabs.becomes_true(30s, () => tab.is_visible("Skipped Birch on 3 offers."))
+    expect group.standings() == all_skipped
   })
 }

@@ -1,16 +1,20 @@
 // Where a coordinator finds the requests that have stalled.
-import ../../src/desk
+import ../../src/desk { Backlog }
 import ./layout { Shell }
-import ./tray { Tray }
+import ./skip_all_dialog { SkipAllDialog }
+import ./tray { BacklogTray, Tray }
 
 view FollowUpScreen() at "/follow-up" in Shell {
   live open = await Server.desk.to_follow_up()
+  live backlogs = await Server.desk.backlogs()
   live stalled = @open.filter(it => it.stalled_since is not none)
+  var chosen: Backlog? = none
 
   <title>"Follow up"</title>
   <hgroup>
     <h1>"Follow up"</h1><p>"What's waiting across the group, with the longest wait first."</p>
   </hgroup>
+  <BacklogTray title="Offers piling up" backlogs={@backlogs} on.skip_all={@chosen = value}/>
   <Tray
     title="Unanswered for three days"
     names_both={true}
@@ -42,4 +46,7 @@ view FollowUpScreen() at "/follow-up" in Shell {
     requests={@open.filter(it => it.stage is :offered and not it.is_slow)}
     steps={[:skip]}
   />
+  if @chosen is some(backlog) {
+    <SkipAllDialog key={backlog.library_id} backlog={backlog} on.close={@chosen = none}/>
+  }
 }

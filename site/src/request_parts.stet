@@ -15,6 +15,10 @@ pub fn requests_are(count: Int) -> Text {
   if count == 0 { "No requests are" } else { count.with_noun("request is", "requests are") }
 }
 
+pub fn unanswered_offers(count: Int) -> Text {
+  count.with_noun("unanswered offer", "unanswered offers")
+}
+
 pub view StageBadge(request: Summary) {
   if request.is_overdue {
     <span class="badge danger">"Overdue"</span>

@@ -1,10 +1,11 @@
-// A titled list of requests, each with the buttons for what usually comes next.
+// Titled lists of requests or libraries, each with the buttons for what usually comes next.
 import locale
 import time
 import widgets/relative_time { RelativeTime }
 import ../../share/steps { Step, on_another_loan }
+import ../../src/desk { Backlog }
 import ../../src/requests { Summary }
-import ./request_parts { citation }
+import ./request_parts { citation, unanswered_offers }
 import ./step_dialog { StepButtons }
 
 // With no `empty` text, a tray that has no requests isn't drawn. Unless it `names_both`, a row
@@ -40,6 +41,27 @@ pub view Tray(
         }
       </ul>
     }
+  </section>
+}
+
+pub view BacklogTray(title: Str, backlogs: [Backlog], on.skip_all: Backlog) {
+  if backlogs.is_empty() { return }
+
+  <section aria-label={title}>
+    <h2>{title}</h2>
+    <ul>
+      for backlog in backlogs {
+        <li>
+          <div class="particulars">
+            <strong>{backlog.library}</strong>
+            <small class="muted">{unanswered_offers(backlog.offers.size)}</small>
+          </div>
+          <button aria-label="Skip all: {backlog.library}" on.click={on.skip_all(backlog)}>
+            "Skip all"
+          </button>
+        </li>
+      }
+    </ul>
   </section>
 }
 
