@@ -2,6 +2,7 @@
 import time
 import ../share/steps { Step, outcome }
 import ./catalog { Holding }
+import ./copies
 import ./request { Ask, Entry, Happening, Place, Remark, Request }
 import ./routing_proofs {
   found_it_free, has_got_somewhere, has_it_alone, has_no_idle_waits, has_no_stranded_offers,
@@ -300,7 +301,7 @@ pub fn save_step(edit db: State, number: Int, was: Request, request: Request, no
     follow_holdings(edit db, lender_id, now)
   } else if not db.is_busy(lender_id, was.ask) {
     spec saved = db
-    wake_waiting(edit db, lender_id, now)
+    wake_waiting(edit db, lender_id, was.ask, now)
     proof if request.turn != was.turn { stays_in_order(saved, db, was, request) }
   }
 }
@@ -316,7 +317,7 @@ pub fn follow_holdings(edit db: State, library_id: Str, now: Moment) {
 }
 
 // This has to follow whatever frees one of a library's copies.
-fn wake_waiting(edit db: State, library_id: Str, now: Moment) {
+fn wake_waiting(edit db: State, library_id: Str, ask: Ask, now: Moment) {
   claim only_moved_on(old db, db, library_id) and went_oldest_first(old db, db, library_id)
   claim has_no_idle_waits(db, library_id)
   claim every number: Int {
@@ -324,7 +325,7 @@ fn wake_waiting(edit db: State, library_id: Str, now: Moment) {
       or (old db).requests.row(number)?.awaits(library_id) == true
   }
 
-  waiting = db.requests.all_with_key(it => it.awaited, library_id).keys()
+  waiting = copies.waiting_for(db.requests, library_id, ask)
   move_on(edit db, waiting.sorted(), library_id, now)
 }
 

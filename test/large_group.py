@@ -3,7 +3,7 @@
 
 600 of those then become loans, and 600 more requests wait for 29 copies each. It checks the
 totals, the largest allowed paste and a history with every change of date that's allowed, and prints
-how long each screen's query takes.
+how long each screen's query takes. Last, a library is skipped on 3,000 offers at once.
 """
 import http.client
 import json
@@ -11,7 +11,7 @@ import os
 import subprocess
 import time
 
-LIBRARIES, JOURNALS, REQUESTS, WAITING = 30, 500, 3000, 600
+LIBRARIES, JOURNALS, REQUESTS, WAITING, PILE = 30, 500, 3000, 600, 3000
 EMAIL, PASSWORD = "admin@example.com", "a-long-password"
 headers = {"content-type": "application/json", "origin": os.environ["URL"]}
 connection = http.client.HTTPConnection("127.0.0.1", int(os.environ["PORT"]), timeout=60)
@@ -59,8 +59,8 @@ def preview(volumes):
     return call("pasting/preview", pasted="\n".join(rows))
 
 
-def place(library_id, journal):
-    wanted = {"borrower_id": library_id, "journal_id": journal["id"], "volume": 5}
+def place(library_id, journal, volume=5):
+    wanted = {"borrower_id": library_id, "journal_id": journal["id"], "volume": volume}
     return call("borrowing/place", wanted=wanted)
 
 
@@ -145,6 +145,21 @@ def free_copies(library_ids, numbers):
     assert count_waiting() == WAITING + (REQUESTS - WAITING) // LIBRARIES
 
 
+def skip_a_pile(library_ids):
+    """One library is offered every volume of a journal, and a second request waits for each."""
+    quiet, *borrowers = library_ids
+    work_at(quiet)
+    call("pasting/save", library_id=quiet, seen=call("pasting/preview", pasted="Pile\t1-"))
+    journal = next(row for row in call("journals/list") if row["title"] == "Pile")
+    for library_id in borrowers:
+        work_at(library_id)
+        numbers = [place(library_id, journal, volume) for volume in range(1, PILE + 1)]
+
+    offers = timed("desk/backlogs")[0]["offers"]
+    assert timed("progress/skip_all", library_id=quiet, seen=offers, remark="誌" * 500) == PILE
+    assert [offer["number"] for offer in call("desk/backlogs")[0]["offers"]] == numbers
+
+
 settings = {**os.environ, "ADMIN_EMAIL": EMAIL, "ADMIN_PASSWORD": PASSWORD}
 with open("server.log", "w") as log:
     server = subprocess.Popen([os.environ["PROGRAM"]], env=settings, stdout=log, stderr=log)
@@ -157,6 +172,7 @@ try:
     make_waits(libraries, requests, journals[: WAITING // LIBRARIES])
     check_screens(journals[0])
     free_copies(libraries, requests)
+    skip_a_pile(libraries[:3])
 finally:
     connection.close()
     server.terminate()
