@@ -59,7 +59,7 @@ export query backlogs(staff: Staff, db: State) -> List<Backlog> {
     .map(((library_id, library)) => Backlog {
       library_id,
       library: library.name,
-      offers: summary.versions(access.offers_to(db, viewer, library_id)),
+      offers: summary.versions_on_offer(db, viewer, library_id),
     })
     .filter(backlog => backlog.offers.size >= 2)
     .sorted_by(backlog => (-backlog.offers.size, text_order.sort_key(backlog.library)))

@@ -32,7 +32,7 @@ spec fn is_hidden(db: State, user: User, saved: Request) -> Bool {
     and not (db.workplaces.row(user.id) is some(id) and saved.concerns(id))
 }
 
-// Every export that takes a request's number. Add a case for each new one.
+// Every export that takes one request's number. Add a case for each new one.
 pub type NumberedCall =
   | open(Int)
   | erase_reader(Int)
@@ -74,6 +74,32 @@ pub fn hidden_request_seems_missing(
   with_it = outcome(() => make_call(edit db, user, now, zone, call))
   without_it = outcome(() => make_call(edit other_db, user, now, zone, call))
   proof_only(if was_hidden { with_it is :refused(_) and identical(with_it, without_it) })
+}
+
+// A librarian who tries to skip all of a library's offers gets one refusal, whatever requests there
+// are.
+pub fn skip_all_hides_requests(
+  edit db: State,
+  user: User,
+  now: Now,
+  zone: ServerZone,
+  library_id: Text,
+  seen: Seen<List<Version>>,
+  remark: Remark,
+  number: Int,
+) -> ProofOnly<Bool> fails nothing {
+  proved require user.role < Role.coordinator.rank()
+
+  claim result
+
+  var other_db = copy db
+
+  // allow(lost-edit): this copy is only for comparing.
+  other_db.requests.remove(number)
+  with_it = outcome(() => progress.skip_all(user, edit db, now, zone, library_id, seen, remark))
+  without_it =
+    outcome(() => progress.skip_all(user, edit other_db, now, zone, library_id, seen, remark))
+  proof_only(with_it is :refused(_) and identical(with_it, without_it))
 }
 
 // ## Readers' names
@@ -197,5 +223,15 @@ pub fn follow_up_hides_reader(
 
   reply = outcome(() => desk.to_follow_up(staff, db, now, zone))
   other_reply = outcome(() => desk.to_follow_up(staff, other, now, zone))
+  proof_only(identical(reply, other_reply))
+}
+
+pub fn backlogs_hide_reader(db: State, staff: Staff, change: ReaderChange) -> ProofOnly<Bool>
+    fails nothing {
+  claim result
+
+  other = with_others_reader(db, User.of_staff(staff), change)
+  reply = outcome(() => desk.backlogs(staff, db))
+  other_reply = outcome(() => desk.backlogs(staff, other))
   proof_only(identical(reply, other_reply))
 }

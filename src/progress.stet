@@ -12,6 +12,9 @@ import ./roles { Role }
 import ./routing
 import ./routing { Move }
 import ./routing_proofs { has_kept_its_line, has_searched, went_in_order }
+import ./skip_all_proofs {
+  are_all_offers, are_listed_one_way, one_after_another, one_skip, only_skipped,
+}
 import ./state { State }
 import ./summary
 import ./summary { Present, Version }
@@ -77,11 +80,12 @@ export mutation take_step(
     }
   }
 
-  // The step is the next thing in the history, with the name of the person who took it.
+  // The step is the next thing in the history, with its note and the name of whoever took it.
   claim if succeeds and saved is some(was) {
     db.requests.row(seen.value.number)?.history.get(was.history.size) is some(entry)
       and entry.what == :took(step)
       and entry.person_id == user.id
+      and entry.remark == remark
   }
 
   // The only other requests that change are those that were waiting for its lender, and after a
@@ -103,6 +107,14 @@ export mutation take_step(
         and db.requests.row(seen.value.number)?.stage is some(:lost))
   }
 
+  // Nothing is left on offer or waiting for a copy that it marks.
+  claim every id: CopyId {
+    identical(db.missing.row(id), (old db).missing.row(id)) or every other: Int {
+      not db.waits_for(other, id)
+        and not (db.has_copy(other, id) and db.requests.row(other)?.stage is some(:offered))
+    }
+  }
+
   // Whatever changes was theirs to change, and any search for a lender went down the line in order.
   spec workplace = (old db).workplaces.row(user.id)
   spec is_coordinator = user.role >= Role.coordinator.rank()
@@ -117,6 +129,13 @@ export mutation take_step(
     }
   }
 
+  // This is what `skip_all` needs to know of each of its skips.
+  claim if succeeds and step is :skip and saved is some(offer) and offer.stage is :offered {
+    identical(db, State { ..old db, requests: db.requests })
+      and offer.lender_id() is some(id)
+      and only_skipped(old db, db, id, user.id)
+  }
+
   number = seen.value.number
   request = access.request_to_advance(db, access.viewer(db, user), number, step)
   seen.check_unchanged(Version(number, request), message: has_moved_on)
@@ -129,6 +148,9 @@ export mutation take_step(
   routing.advance(db, edit advanced, Move { step, at: now, person_id: user.id, remark, due })
   readers.forget_if_done(edit db, number, advanced)
   routing.save_step(edit db, number, request, advanced, now)
+  proof if step is :skip and request.stage is :offered and request.lender_id() is some(id) {
+    one_skip(old db, db, id, user.id, number, request, advanced)
+  }
 }
 
 fn check_due_date(due: time.Date?, today: time.Date) {
@@ -138,8 +160,7 @@ fn check_due_date(due: time.Date?, today: time.Date) {
   }
 }
 
-const offers_have_changed =
-  "This library's offers have changed since you saw them, so nothing was saved. Close this, and take another look."
+const offers_have_changed = "This library's offers have changed since you saw them, so nothing was saved. Close this, and take another look."
 
 // Skips a library on all of its unanswered offers, and returns how many that was. A mutation is one
 // change to the store, so either every skip is saved or none is.
@@ -152,8 +173,61 @@ export mutation skip_all(
   seen: Seen<List<Version>>,
   remark: Remark = "",
 ) -> Int {
-  offers = summary.versions(access.offers_to(db, access.viewer(db, user), library_id))
+  // A coordinator can always do this from a screen that's up to date, and nobody else ever can.
+  spec saved = (old db).requests
+  spec is_coordinator = user.role >= Role.coordinator.rank()
+  claim succeeds == (is_coordinator and are_all_offers(saved, library_id, seen.value))
+  claim if succeeds { result == seen.value.size }
+
+  // Each offer has moved on, and the skip is next in its history, with their name and note.
+  claim every number: Int {
+    if succeeds and saved.row(number) is some(offer) and offer.is_offered_to(library_id) {
+      db.requests.row(number) is some(skipped) and was_skipped(offer, skipped, user.id, remark)
+    }
+  }
+
+  // No loan or other library's offer is touched, and no library's lending is paused.
+  claim identical(db, State { ..old db, requests: db.requests })
+  claim every number: Int {
+    identical(db.requests.row(number), saved.row(number))
+      or (saved.row(number) is some(was)
+        and (was.is_offered_to(library_id) or was.awaits(library_id)))
+  }
+
+  claim if succeeds { only_skipped(old db, db, library_id, user.id) }
+
+  offers = summary.versions_on_offer(db, access.viewer(db, user), library_id)
+  proof if are_all_offers(saved, library_id, seen.value) {
+    are_listed_one_way(saved, library_id, offers, seen.value, min(offers.size, seen.value.size))
+  }
+
   seen.check_unchanged(offers, message: offers_have_changed)
-  for offer in offers { take_step(user, edit db, now, zone, Seen.of(offer), :skip, remark) }
+  for done, offer in offers {
+    invariant identical(db, State { ..old db, requests: db.requests })
+    invariant only_skipped(old db, db, library_id, user.id)
+    invariant every i in 0..offers.size {
+      saved.row(offers[i].number) is some(was)
+        and db.requests.row(offers[i].number) is some(current)
+        and if i < done {
+          was_skipped(was, current, user.id, remark)
+        } else {
+          identical(current, was)
+        }
+    }
+
+    spec earlier = db
+    take_step(user, edit db, now, zone, Seen.of(offer), :skip, remark)
+    proof one_after_another(old db, earlier, db, library_id, user.id)
+  }
+
   offers.size
+}
+
+spec fn was_skipped(was: Request, now: Request, person_id: Text, remark: Remark) -> Bool {
+  now.history.get(was.history.size) is some(entry)
+    and entry.what == :took(:skip)
+    and entry.person_id == person_id
+    and entry.remark == remark
+    and now.stage is :offered | :waiting | :unfilled
+    and now.lender_id() != was.lender_id()
 }

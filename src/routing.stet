@@ -5,10 +5,10 @@ import ./catalog { Holding }
 import ./copies
 import ./request { Ask, Entry, Happening, Place, Remark, Request }
 import ./routing_proofs {
-  found_it_free, has_got_somewhere, has_it_alone, has_no_idle_waits, has_no_stranded_offers,
-  has_searched, has_started, is_awaitable, is_by_the_desk, is_out_of_it, is_stuck_at, kept_its_turn,
-  one_more_in_turn, one_more_move, only_moved_on, replacing, saving_a_search, stays_in_order,
-  was_moved_on, went_in_order, went_oldest_first,
+  found_it_free, frees_only, is_not_left_idle, has_got_somewhere, has_it_alone, has_no_idle_waits,
+  has_no_stranded_offers, has_searched, has_started, is_awaitable, is_by_the_desk, is_out_of_it,
+  is_stuck_at, kept_its_turn, one_more_in_turn, one_more_move, only_moved_on, replacing,
+  saving_a_search, stays_in_order, was_moved_on, went_in_order, went_oldest_first,
 }
 import ./state { State }
 
@@ -138,6 +138,7 @@ pub fn advance(db: State, edit request: Request, move: Move) {
   claim request.history.get(was.history.size) is some(entry)
     and entry.what == :took(move.step)
     and entry.person_id == move.person_id
+    and entry.remark == move.remark
     and is_by_the_desk(request, was.history.size + 1)
   claim match outcome(move.step, was.stage) {
     :becomes(stage) => request.stage == stage
@@ -276,8 +277,14 @@ pub fn save_step(edit db: State, number: Int, was: Request, request: Request, no
   }
 
   claim if was.busy_copy() is some(id) {
-    has_no_idle_waits(db, id.1) or (db.is_taken(id) and request.stage is not :lost)
+    if request.stage is :lost { has_no_idle_waits(db, id.1) } else { is_not_left_idle(db, id) }
   }
+
+  claim if was.busy_copy() is some(id) and has_no_idle_waits(old db, id.1) {
+    has_no_idle_waits(db, id.1)
+  }
+
+  claim if request.turn != was.turn and was.busy_copy() is some(id) { frees_only(old db, db, id) }
 
   claim every other: Int {
     other == number
@@ -319,7 +326,7 @@ pub fn follow_holdings(edit db: State, library_id: Str, now: Moment) {
 // This has to follow whatever frees one of a library's copies.
 fn wake_waiting(edit db: State, library_id: Str, ask: Ask, now: Moment) {
   claim only_moved_on(old db, db, library_id) and went_oldest_first(old db, db, library_id)
-  claim has_no_idle_waits(db, library_id)
+  claim is_not_left_idle(db, ask.copy_at(library_id))
   claim every number: Int {
     identical(db.requests.row(number), (old db).requests.row(number))
       or (old db).requests.row(number)?.awaits(library_id) == true
@@ -335,14 +342,14 @@ fn move_on(edit db: State, numbers: [Int], library_id: Str, now: Moment) {
     every j in 0..i { numbers[j] <= numbers[i] }
   }
 
-  proved require every number: Int {
-    if db.requests.row(number) is some(request) and request.awaits(library_id) {
-      numbers.has(number)
+  // Whoever waits for the same copy as one of these is among them.
+  proved require every number in numbers {
+    db.requests.row(number) is some(request) and every other: Int {
+      if db.waits_for(other, request.ask.copy_at(library_id)) { numbers.has(other) }
     }
   }
 
   claim only_moved_on(old db, db, library_id) and went_oldest_first(old db, db, library_id)
-  claim has_no_idle_waits(db, library_id)
   claim every number: Int {
     numbers.has(number) or identical(db.requests.row(number), (old db).requests.row(number))
   }

@@ -99,6 +99,16 @@ pub spec fn frees_nothing(db: State, later: State) -> Bool {
   }
 }
 
+// No other copy has come free, and a library that was to be passed over still is.
+pub spec fn frees_only(db: State, later: State, freed: CopyId) -> Bool {
+  has_same_catalog(db, later) and every id: Text {
+    every ask: Ask {
+      (ask.copy_at(id) == freed or is_no_freer(db, later, id, ask))
+        and (is_out_of_it(later, id, ask) or not is_out_of_it(db, id, ask))
+    }
+  }
+}
+
 // A search stays right while other requests take free copies.
 pub proof fn stays_in_order(db: State, later: State, was: Request?, now: Request) {
   require has_same_catalog(db, later) and went_in_order(db, was, now)
@@ -214,6 +224,14 @@ pub spec fn was_moved_on(
     and has_got_somewhere(was, now)
     and went_in_order(db, was, now)
     and has_it_alone(db, number, now)
+    and not keeps_a_place_for(now, library_id)
+}
+
+// The request has gone past this library, and left it in the line.
+pub spec fn keeps_a_place_for(request: Request, library_id: Text) -> Bool {
+  request.is_left(library_id) and any i in 0..(request.turn else request.line.size) {
+    request.line[i].library_id == library_id
+  }
 }
 
 pub spec fn has_got_somewhere(was: Request, now: Request) -> Bool {
@@ -317,6 +335,11 @@ pub spec fn has_no_idle_waits(db: State, library_id: Text) -> Bool {
   }
 }
 
+// The copy is busy, or nobody is waiting for it.
+pub spec fn is_not_left_idle(db: State, id: CopyId) -> Bool {
+  db.is_taken(id) or every number: Int { not db.waits_for(number, id) }
+}
+
 pub spec fn has_no_stranded_offers(db: State, library_id: Text) -> Bool {
   every number: Int {
     if db.requests.row(number) is some(request) and request.is_offered_to(library_id) {
@@ -353,8 +376,8 @@ pub proof fn one_more_in_turn(
   require replaces(db, later, number, was, now) and is_stuck_at(db, library_id, was)
   require has_searched(was, now) and went_in_order(db, was, now) and found_it_free(db, now)
   require every other: Int {
-    if other < number and db.requests.row(other) is some(older) and older.awaits(library_id) {
-      is_awaitable(db, library_id, older.ask)
+    if other < number and db.waits_for(other, was.ask.copy_at(library_id)) {
+      is_awaitable(db, library_id, was.ask)
     }
   }
 

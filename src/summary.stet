@@ -6,6 +6,7 @@ import ../share/steps { Stage, Step }
 import ./access { Viewer }
 import ./copies
 import ./request { Request, Requests }
+import ./skip_all_proofs { are_all_offers }
 import ./state { State }
 
 // An offer that has gone unanswered for this long is flagged.
@@ -31,8 +32,10 @@ pub fn Version.new(number: Int, request: Request) -> Version {
 
 pub spec fn Version.is_of(self, request: Request) -> Bool { @entries == request.history.size }
 
-pub fn versions(requests: [(Int, Request)]) -> List<Version> {
-  requests.map(((number, request)) => Version(number, request))
+pub fn versions_on_offer(db: State, viewer: Viewer, library_id: Str) -> List<Version> {
+  claim if succeeds { are_all_offers(db.requests, library_id, result) }
+
+  access.offers_to(db, viewer, library_id).map(((number, request)) => Version(number, request))
 }
 
 // `earliest_due` is among the copies that the request is waiting for.
