@@ -13,6 +13,11 @@ A copy is busy while it's on offer or on loan. A library whose copy is busy keep
 
 Requests that an earlier release let share a copy carry on. That release won't start on the data once a request has waited or gone unfilled, or a copy has been marked missing, so take a backup before you upgrade.
 
+## Skipping a quiet library
+Follow up begins with each library that has two or more unanswered offers. "Skip all" skips it on every one of them, lowest number first, with one note. Each is an ordinary skip, and they're all saved together or not at all. If the library has gained or lost an offer since the dialog opened, nothing is saved, and the coordinator is asked to look again.
+
+It leaves alone the loans that the library has accepted, and doesn't pause its lending. So the library can be offered more, even at once, if a request was waiting for a copy that a skip has freed. To stop that, first pause its lending under Libraries.
+
 ## Years in a holdings note
 Years go in brackets, as in "v.3 (1982)-v.9 (1988)" or "v.5- (1995-)", where "(1995/96-)" and "(1995-present)" will do too. Outside brackets, a number from 1800 to 2099 is refused if the note also has a volume below 1000, unless "v.", "vol." or the like comes straight before that number. So "v.1- lacks 1995" is refused, and "v.1-v.1850" holds volumes 1 to 1850. Pastes follow the same rule.
 
@@ -54,21 +59,22 @@ These are proved for every change that the server can save, and checked again as
 - **Old screens.** A step is only saved if the request is exactly as its screen was sent it, so a coordinator skips only the library that they saw. That the page sends back the version that it showed is only tested. A new route that edited a request by itself wouldn't be covered.
 - **Moved librarians.** Holdings, a paste or a request are only saved for the library that the call names, and only while its sender works there. That the page names the library that its form was opened for is only tested.
 - **Valid steps.** From a screen that's up to date, the library whose turn it is can always decline. It can accept with a date that hasn't passed, unless its copy is on another loan. A coordinator can always skip it until the volume is marked received.† Accepting makes it the lender. Declining, withdrawing or being skipped ends its turn, and leaves no loan or due date. Every step that's saved has its own entry in the history. That the later steps, new requests and putting a copy back are accepted is only tested.
+- **Skip all.** It succeeds exactly when a coordinator sends all of the library's unanswered offers, as they now are, and it returns how many there were. Each of those then has the skip next in its history, with the coordinator's account and the note, and is on offer to another library, waiting or unfilled. The only other requests that change are those that were waiting for that library, and nothing else in the desk's tables changes. A librarian's refusal gives away nothing about any request. Each skip runs the code of a single skip, but that the outcome and the emails are those of skipping one by one, lowest number first, is only tested. So is which libraries Follow up lists, and in what order. Saving all or none is left to the store, and tested with crashes and disk faults.
 - **Who sees a request.** Today's screens all show a request through `Summary.new`, and no route can call that except for a coordinator, the borrower, or a library that has been offered it. Each of those can always open it.† Anyone else who opens it, takes a step or erases its reader is refused just as if it didn't exist. That a list's total, an email or any other reply gives nothing away is only tested. So a new route that read the table, or filled in a summary by itself, wouldn't be covered.
-- **Readers' names.** A saved name is only given to someone who works at the library that entered it, and no other function can open it. For anyone else, it makes no difference to a request's screen, the list, a search, a desk or the follow-up list, even whether there is one. A coordinator can place anyone at any library, including themselves, so coordinators have to be trusted.
+- **Readers' names.** A saved name is only given to someone who works at the library that entered it, and no other function can open it. For anyone else, it makes no difference to a request's screen, the list, a search, a desk or the lists in Follow up, even whether there is one. A coordinator can place anyone at any library, including themselves, so coordinators have to be trusted.
 
 ## What's only checked as it runs
 A change is refused if it would turn off someone else's email, or if anyone but a coordinator would set someone else's name. So is one that would give two libraries one name, or two journals one title or ISSN.
 
 ## What's only tested
-Everything else. That includes matching pasted rows to journals, dates and who may change a due date, how a history's entries and names are shown, which loans are flagged, the due dates and counts that are shown for a copy and that they name no borrower, email, erasing readers' names, and all that the page shows. Notes are drawn in many spellings, and compared with what they were written to mean, and every arrangement of a few words has to be plain or be refused. Long random runs of requests, steps, pauses and changes to holdings are compared with a plain model of copies and waiting. Generated tests have outsiders try every route and kind of step, apart from loading the sample into an empty desk, which has a scene of its own. The tests also cover people acting at once, lost replies, crashes, requests that already share a copy, and a group of 30 libraries with 3,600 requests. Of those, 600 wait for 29 copies each, and one has every change of date that the limits allow.
+Everything else. That includes matching pasted rows to journals, dates and who may change a due date, how a history's entries and names are shown, which loans are flagged, the due dates and counts that are shown for a copy and that they name no borrower, email, erasing readers' names, and all that the page shows. Notes are drawn in many spellings, and compared with what they were written to mean, and every arrangement of a few words has to be plain or be refused. Long random runs of requests, steps, "Skip all", pauses and changes to holdings are compared with a plain model of copies and waiting. Generated tests have outsiders try every route and kind of step, apart from loading the sample into an empty desk, which has a scene of its own. The tests also cover people acting at once, lost replies, crashes, requests that already share a copy, and a group of 30 libraries with 3,600 requests. Of those, 600 wait for 29 copies each, and one has every change of date that the limits allow. One library is then skipped on 3,000 more at once, with a request waiting for each copy.
 
 ## Finding your way
 - share/ has what both sides use: sets of volumes, the reader of holdings notes, how names are compared, and a request's stages and steps.
-- src/ is the server. Start with state.stet (the data and its rules), routing.stet (the line) and access.stet (who may do what). privacy.stet has the proofs that replies keep secrets, and routing_proofs.stet those that the routing keeps the rules.
+- src/ is the server. Start with state.stet (the data and its rules), routing.stet (the line) and access.stet (who may do what). privacy.stet has the proofs that replies keep secrets, and routing_proofs.stet and skip_all_proofs.stet those that the routing keeps the rules.
 - site/src/ is the page, with a file for each screen.
 
-The page uses Stet's look, icons, data table, dialogs, toasts, menus and combobox. It leaves out tabs, since each list has an address of its own, and shortcuts, since a step takes two clicks. It leaves out tooltips, since its few hints only repeat a label or a figure, and the browser's own `title` does for that. The desk's trays and a journal's copies that are off the shelf are short lists with no columns, so they aren't data tables. Stet has no chart, so the shelves and the balance bars are drawn in CSS.
+The page uses Stet's look, icons, data table, dialogs, toasts, menus and combobox. It leaves out tabs, since each list has an address of its own, and shortcuts, since a step takes two clicks. It leaves out tooltips, since its few hints only repeat a label or a figure, and the browser's own `title` does for that. The trays on the desk and in Follow up, and a journal's copies that are off the shelf, are short lists with no columns, so they aren't data tables. Stet has no chart, so the shelves and the balance bars are drawn in CSS.
 
 ## Putting it online
 Stet's pages are experimental, and `stet doc KNOWN.pages` lists their known bugs.
