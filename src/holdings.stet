@@ -7,6 +7,7 @@ import ./access
 import ./catalog { Holding }
 import ./copies
 import ./routing
+import ./routing_proofs { kept_its_turn }
 import ./state { State }
 
 pub type AbsentCopy = copies.AbsentCopy
@@ -52,6 +53,26 @@ export mutation set(
     db.workplaces.row(user.id) == library_id
       and db.holdings.row((journal_id, library_id))?.note
         == if result.is_blank() { none } else { some(result) }
+  }
+
+  // A request that this moves on only gets a copy that's held, and that it's next in line for.
+  claim every number: Int {
+    if not identical(db.requests.row(number), (old db).requests.row(number))
+        and db.requests.row(number) is some(moved)
+        and moved.lender_id() is some(id) {
+      db.holds(id, moved.ask)
+        and moved.stage is :offered
+        and kept_its_turn(old db, db, number, moved)
+    }
+  }
+
+  // No other note changes, and the library is left with no offer that it can't fill.
+  claim db.holdings.differs_only_at((old db).holdings, (journal_id, library_id))
+  claim if succeeds {
+    db.requests
+      .all_with_key(it => it.offered, library_id)
+      .values()
+      .all(offer => db.holds(library_id, offer.ask))
   }
 
   viewer = access.acting_for(db, user, library_id)

@@ -5,10 +5,11 @@ import ./catalog { Holding }
 import ./copies
 import ./request { Ask, Entry, Happening, Place, Remark, Request }
 import ./routing_proofs {
-  found_it_free, frees_only, is_not_left_idle, has_got_somewhere, has_it_alone, has_no_idle_waits,
-  has_no_stranded_offers, has_searched, has_started, is_awaitable, is_by_the_desk, is_out_of_it,
-  is_stuck_at, kept_its_turn, one_more_in_turn, one_more_move, only_moved_on, replacing,
-  saving_a_search, stays_in_order, was_moved_on, went_in_order, went_oldest_first,
+  found_it_free, frees_only, has_got_somewhere, has_it_alone, has_no_idle_waits,
+  has_no_stranded_offers, has_searched, has_started, is_awaitable, is_by_the_desk, is_not_left_idle,
+  is_out_of_it, is_stuck_at, kept_its_turn, none_kept_a_place, one_more_in_turn, one_more_move,
+  only_moved_on, replacing, saving_a_search, stays_in_order, was_moved_on, went_in_order,
+  went_oldest_first,
 }
 import ./state { State }
 
@@ -284,7 +285,9 @@ pub fn save_step(edit db: State, number: Int, was: Request, request: Request, no
     has_no_idle_waits(db, id.1)
   }
 
-  claim if request.turn != was.turn and was.busy_copy() is some(id) { frees_only(old db, db, id) }
+  claim if request.turn != was.turn and was.busy_copy() is some(id) {
+    frees_only(old db, db, id) and none_kept_a_place(old db, db, id.1)
+  }
 
   claim every other: Int {
     other == number
@@ -326,7 +329,7 @@ pub fn follow_holdings(edit db: State, library_id: Str, now: Moment) {
 // This has to follow whatever frees one of a library's copies.
 fn wake_waiting(edit db: State, library_id: Str, ask: Ask, now: Moment) {
   claim only_moved_on(old db, db, library_id) and went_oldest_first(old db, db, library_id)
-  claim is_not_left_idle(db, ask.copy_at(library_id))
+  claim is_not_left_idle(db, ask.copy_at(library_id)) and none_kept_a_place(old db, db, library_id)
   claim every number: Int {
     identical(db.requests.row(number), (old db).requests.row(number))
       or (old db).requests.row(number)?.awaits(library_id) == true
@@ -350,6 +353,7 @@ fn move_on(edit db: State, numbers: [Int], library_id: Str, now: Moment) {
   }
 
   claim only_moved_on(old db, db, library_id) and went_oldest_first(old db, db, library_id)
+  claim none_kept_a_place(old db, db, library_id)
   claim every number: Int {
     numbers.has(number) or identical(db.requests.row(number), (old db).requests.row(number))
   }
@@ -360,6 +364,7 @@ fn move_on(edit db: State, numbers: [Int], library_id: Str, now: Moment) {
 
   for done, number in numbers {
     invariant only_moved_on(old db, db, library_id) and went_oldest_first(old db, db, library_id)
+    invariant none_kept_a_place(old db, db, library_id)
     invariant every other: Int {
       numbers.has(other) or identical(db.requests.row(other), (old db).requests.row(other))
     }

@@ -224,13 +224,22 @@ pub spec fn was_moved_on(
     and has_got_somewhere(was, now)
     and went_in_order(db, was, now)
     and has_it_alone(db, number, now)
-    and not keeps_a_place_for(now, library_id)
 }
 
 // The request has gone past this library, and left it in the line.
 pub spec fn keeps_a_place_for(request: Request, library_id: Text) -> Bool {
   request.is_left(library_id) and any i in 0..(request.turn else request.line.size) {
     request.line[i].library_id == library_id
+  }
+}
+
+// None of the requests that have changed is keeping a place for the library.
+pub spec fn none_kept_a_place(first: State, db: State, library_id: Text) -> Bool {
+  opaque
+
+  every number: Int {
+    identical(db.requests.row(number), first.requests.row(number))
+      or (db.requests.row(number) is some(now) and not keeps_a_place_for(now, library_id))
   }
 }
 

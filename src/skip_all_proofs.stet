@@ -5,7 +5,8 @@ import ./request { Ask, CopyId, Request, Requests }
 import ./request_rules { gets_somewhere, names_who_acted }
 import ./routing_proofs {
   found_it_free, frees_only, has_it_alone, has_same_catalog, has_searched, is_no_freer,
-  is_not_left_idle, is_out_of_it, keeps_a_place_for, kept_its_turn, was_moved_on, went_in_order,
+  is_not_left_idle, is_out_of_it, keeps_a_place_for, kept_its_turn, none_kept_a_place, was_moved_on,
+  went_in_order,
 }
 import ./state { State }
 import ./summary { Version }
@@ -106,6 +107,7 @@ pub proof fn one_skip(
   require has_it_alone(later, number, now) and found_it_free(db, now)
   require frees_only(db, later, was.ask.copy_at(library_id))
     and is_not_left_idle(later, was.ask.copy_at(library_id))
+    and none_kept_a_place(db, later, library_id)
   require every other: Int {
     other == number
       or identical(later.requests.row(other), db.requests.row(other))
