@@ -180,7 +180,7 @@ test "a crash or a disk fault saves all of the skips or none, and a retry skips 
     kill()
     start([])
     standings = group.standings()
-    expect standings == all_skipped or (standings == untouched and reply.status() != 200)
+    expect standings == all_skipped or (standings == untouched and reply.end is not :status(200))
     expect same_call.send(skip_all) == 3 and group.standings() == all_skipped
   })
 }
