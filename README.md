@@ -34,34 +34,54 @@ The server also starts with no settings, but accounts are by invitation, so nobo
 To check a change, run `stet prove --thorough` and `stet test --thorough --scripts`. The tests need Node 22.15 or later, Python 3 and Chromium.
 
 ## What's proved
-The proofs take it that Stet's store and sign-in work as they say, and don't cover a call that panics.
+These limits apply to all of it:
+- **Coordinators have to be trusted.** One can place anyone at any library, including themselves, and that person then counts as one of its own people. That only an admin can make someone a coordinator is only tested.
+- **Loading the sample data isn't covered,** except where that's said.
+- The proofs take it that Stet's store and sign-in work as they say. They don't cover a call that panics, or that's too large or slow for the store to save, such as "Skip all" on many thousands of offers.
 
 ### Of every change
-These are proved for every change that the server can save, and checked again as it's saved. Loading the sample into an empty desk is excused from those marked †. Only the first two are also checked against what an earlier release saved.
+These are proved for every change that the server can save, and checked again as it's saved. The first two also hold for the sample data, and are the only ones that are checked against what an earlier release saved.
+
+Offers and waiting
 - A request is never on offer to a library whose saved volumes leave out the wanted one, or whose copy is marked missing, even after those change.
 - A request only waits while some library is left in its line, and each that's left holds the volume and has a busy copy. So it's never left waiting for a copy that has come free, been lost or been given up.
-- A copy is only offered while no other request has it on offer or on loan. No offer is accepted while its copy is on another loan, even one that an earlier release saved.†
-- No request is offered a copy while an older one that was waiting for that copy goes on waiting for it.†
+- A copy is only offered while no other request has it on offer or on loan. No offer is accepted while its copy is on another loan, even one that an earlier release saved.
+- No request is offered a copy ahead of an older one that's waiting for it.
+
+The line
+- A new request's line has each other lending library that holds the volume, once, whether or not its copy is busy. The line never changes.
+- The highest balance goes first. A loan counts once it's accepted, unless its lender withdraws or is skipped, and nothing else counts. Ties go to the library that has lent less. That any further tie goes to the one that was added first is only tested.
+- An offer goes to the highest library left in the line that holds the volume, is lending and has its copy free.
+- A library is only passed over if it doesn't hold the volume, or has paused lending and its copy is free. A request only closes as unfilled once no library is left.
+- A request has one lender at a time, and each library gets at most one turn at it.
+
+Who can do what
+- Only someone at the library whose turn it is can accept. Only they or a coordinator can send the request on to another library, and only until the volume is marked received.
+- Receipt, return and check-in are each recorded by the right library, in that order. Only the borrower can cancel, and only a coordinator can close a loan as lost.
 - Closing a loan as lost marks its copy missing, and nothing else marks one. Only that library's own people can clear the mark.
-- A library's volumes are saved just as the note beside them reads.
-- A new request's line has each other lending library that holds the volume, once, whether or not its copy is busy.† The highest balance goes first, counting each accepted loan and nothing else. Ties go to the library that has lent less, and then to the lower id. That ids follow the order in which libraries were added is only tested.
-- An offer goes to the highest library left in the line that holds the volume, is lending and has its copy free. A library is only passed over if it doesn't hold the volume, or has paused lending and its copy is free. A request only closes as unfilled once no library is left.†
-- A request's line never changes, and each library gets at most one turn. Only someone at the library whose turn it is can accept.† A saved request has room for just one lender.
-- A turn is only ended by its library, or by a coordinator, and only until the volume is marked received. Receipt, return and check-in are each recorded by the right library, in that order. Only its borrower can cancel a request.†
-- A change to a request moves it to another stage or turn, passes over a library while it waits, or else gives it a different due date, which each lender can do at most 20 times.
+- Only a library's own people can change its holdings or borrow in its name. Only a coordinator can add a library, or say where someone works.
+- A request is opened to its borrower, and to each other library only when it's offered it.
+
+The record
+- A library's volumes are saved just as the desk reads the note beside them.
 - A request is never deleted, each change adds to its history and rewrites none of it, and once it's closed it never changes.
-- Each step that's added to a history, including the making of the request, is saved under the account of the person who made the change. What the desk does by itself is saved under nobody's.†
-- A request is opened to its borrower, and to each other library only when it's offered it.†
-- Only a library's own people can change its holdings or borrow in its name.† Only a coordinator can add a library, or say where someone works.
+- Each step in a history, including the making of the request, is saved under the account of the person who took it. What the desk does by itself is saved under nobody's.
+- A request can't be changed without end. Each change moves it along or gives it a new due date, and each lender can change that date at most 20 times.
 
 ### Of particular code
-- **Reading a note.** A note that's accepted holds each volume that its words name before any "except" and not after, and no others. Splitting the text into those words, dropping the likes of "vol." and years, and which notes are refused, are only tested.
-- **Old screens.** A step is only saved if the request is exactly as its screen was sent it, so a coordinator skips only the library that they saw. That the page sends back the version that it showed is only tested. A new route that edited a request by itself wouldn't be covered.
-- **Moved librarians.** Holdings, a paste or a request are only saved for the library that the call names, and only while its sender works there. That the page names the library that its form was opened for is only tested.
-- **Valid steps.** From a screen that's up to date, the library whose turn it is can always decline. It can accept with a date that hasn't passed, unless its copy is on another loan. A coordinator can always skip it until the volume is marked received.† Accepting makes it the lender. Declining, withdrawing or being skipped ends its turn, and leaves no loan or due date. Every step that's saved has its own entry in the history. That the later steps, new requests and putting a copy back are accepted is only tested.
-- **Skip all.** It succeeds exactly when a coordinator sends all of the library's unanswered offers, as they now are, and it returns how many there were. Each of those then has the skip next in its history, with the coordinator's account and the note, and is on offer to another library, waiting or unfilled. The only other requests that change are those that were waiting for that library, and nothing else in the desk's tables changes. A librarian's refusal gives away nothing about any request. Each skip runs the code of a single skip, but that the outcome and the emails are those of skipping one by one, lowest number first, is only tested. So is which libraries Follow up lists, and in what order. Saving all or none is left to the store, and tested with crashes and disk faults.
-- **Who sees a request.** Today's screens all show a request through `Summary.new`, and no route can call that except for a coordinator, the borrower, or a library that has been offered it. Each of those can always open it.† Anyone else who opens it, takes a step or erases its reader is refused just as if it didn't exist. That a list's total, an email or any other reply gives nothing away is only tested. So a new route that read the table, or filled in a summary by itself, wouldn't be covered.
-- **Readers' names.** A saved name is only given to someone who works at the library that entered it, and no other function can open it. For anyone else, it makes no difference to a request's screen, the list, a search, a desk or the lists in Follow up, even whether there is one. A coordinator can place anyone at any library, including themselves, so coordinators have to be trusted.
+These are proved of the routes that there are today. A new route that read or changed requests in a way of its own wouldn't be covered.
+- **Reading a note.** A note that's accepted holds each volume that it names before any "except" and not after, and no others. Picking out its numbers and words, dropping the likes of "vol." and years, and which notes are refused, are only tested.
+- **Old screens.** A step is only saved if the request hasn't changed since its screen was sent it, so a coordinator skips only the library that they saw. That the page sends back the version that it showed is only tested.
+- **Moved librarians.** Holdings, a paste or a request are only saved for the library that the page names, and only while the sender works there. That the page names the library that its form was opened for is only tested.
+- **Answering an offer.** From a screen that's up to date, the library that has an offer can always decline it. It can accept with a date that hasn't passed, unless its copy is on another loan. A coordinator can always skip it until the volume is marked received. That the desk allows the other steps, new requests and putting a copy back when it should is only tested.
+- **What a step does.** Accepting makes that library the lender. Declining, withdrawing or being skipped ends its turn, and leaves no loan or due date. Each step has its own entry in the history, with its note. That the entry names the right library is only tested.
+- **Skip all.** It works for a coordinator whose screen has all of the library's unanswered offers as they now are, and for nobody else.
+  - Each offer gets a skip in its history, with the coordinator's account and the note. It's then on offer to another library, waiting or unfilled. The count that's returned is right.
+  - No other record changes, apart from requests that were waiting for that library's copies.
+  - A librarian who tries it learns nothing about any request.
+  - That the outcome and the emails are those of skipping one by one, lowest number first, is only tested. So are the list in Follow up, and that all of the skips are saved or none is, even after a crash or a disk fault.
+- **Who sees a request.** Only a coordinator, the borrower or a library that has been offered a request is shown its screen, or its row in a list. Each of those can always open it. Anyone else who opens it, takes a step or erases its reader is refused just as if it didn't exist. That a list's total, an email or any other reply gives nothing away is only tested.
+- **Readers' names.** A saved name is only given to someone who works at the library that entered it. Nobody else can even tell whether there is one, from a request's screen, the list, a search, a desk or Follow up.
 
 ## What's only checked as it runs
 A change is refused if it would turn off someone else's email, or if anyone but a coordinator would set someone else's name. So is one that would give two libraries one name, or two journals one title or ISSN.
