@@ -1,5 +1,33 @@
 # Reviews
 
+## 2027-01-08, a second look (995b876)
+**Three bugs were found,** and each was seen in both the ordinary build and the release. None is in the routing.
+
+### Bugs, worst first
+1. **The "Desk" link does nothing, for anyone.**
+   - Input: sign in, open any screen, such as Journals, and press "Desk" in the menu. In a scene, that's `tab = signed_in("admin").open_tab("/journals"); tab.click("Desk")`.
+   - Right answer: the desk opens. It's where a librarian answers offers, and the link has the count of those that are waiting.
+   - What happened: the screen stays as it was, with no message. The page panics with "this link has data that doesn't fit in its address, such as an empty part of its path". The "Borrowing Desk" name at the top does still lead there.
+2. **Libraries shows only 25 libraries, and doesn't say that there are more.**
+   - Input: add "Library 01" to "Library 30", and open Libraries as a librarian at Library 30.
+   - Right answer: all 30 can be reached. NOTES.md says that a librarian sees every library and balance, and can edit their own and pause its lending. README.md's large group has 30.
+   - What happened: the list ends at Library 25, with no pages, search or count. That librarian has no Edit button, so they can't pause or change their address, unless they think to sort the list another way. A 26th library seems not to have been saved, and adding it again says that it's "already in the group". Those that lend the most drop off first, as Library 01 did after one loan. With 60 libraries, eight weren't shown under any sort, even to an admin.
+3. **After a short mail outage, the borrower's latest email can give the wrong due date, or promise a withdrawn loan.**
+   - Input: the relay answers 421 for 20 seconds, during which Birch accepts Ash's request, due 2027-03-01. Just after the relay is back, Birch changes the date to 2027-01-20.
+   - Right answer: Ash is left with January 20. No written rule gives the order of emails, but this one tells Ash something that's no longer true, and nothing in it shows that it's old.
+   - What happened: Ash got "Birch changed the due date. It's due back on 2027-01-20." Eleven seconds later, with a later Date header, it got "Birch accepted. It's due back on 2027-03-01." When Birch withdrew instead, "Birch accepted" came after "Birch withdrew".
+
+### What was tried
+- **The page, in Chromium.** Each kind of link and button on every screen, as a librarian, a coordinator and an admin. Also a phone's width, another time zone, lists of more than a page, odd volume numbers in two locales, reloading a half-filled form, and Back after signing out.
+- **Accounts.** Odd addresses, inviting twice, links that were withdrawn or out of date, two admins demoting each other at once, and restarts with other ADMIN_EMAILs.
+- **Running it.** Good and bad mail and TZ settings, and a second server on the same data. It refuses to start on a log that's cut short, changed or empty. Ties among 60 libraries kept their order through six kills.
+- **Size.** With 40,000 journals and 60,000 requests, each list's query took under 0.3 s.
+- **Pastes** with quotes, ditto marks, line breaks in a cell and near-identical titles.
+- **Not tried:** `stet deploy docker` and out/backup, which need tools that weren't installed.
+
+### For the owner to decide
+1. **A curly apostrophe splits a journal in two, and nothing can merge them.** Birch pastes "Women’s Studies" with 1-10, and Cedar pastes "Women's Studies" with 11-20. Cedar's preview marks it as new, and both are then listed. Ash picks the second, and is told "No other library can lend volume 5". A coordinator can rename a journal, but can't merge or remove one. Should the two apostrophes count as the same?
+
 ## 2027-01-08, after "Skip all" (4b163b3)
 **No bug was found.**
 
