@@ -38,6 +38,10 @@ Skipping all of a library's offers
 15. Each request that "Skip all" skips ends up just as if it had been skipped by itself, lowest number first, with its own entry in its history and the usual emails.
 16. Either all of those skips are saved, or none is.
 
+Screens, names and email
+
+17. Every link in the menu opens its screen.
+
 ## Other rules
 - A library's balance is what it has borrowed minus what it has lent. Of two with the same balance, the one that has lent less goes first, and then the one that was added to the group first.
 - A loan counts from the moment it's accepted, and for good, even if the volume is lost. It stops counting only if the lender withdraws or is skipped before the volume arrives.

@@ -35,18 +35,18 @@ pub view Shell(children: view()) in Layout {
     <header>
       <a class="brand" href="/"><Icon name={icons.library_big}/>"Borrowing Desk"</a>
       <nav>
-        <NavLink to="">
+        <NavLink to="/">
           <Icon name={icons.inbox}/>"Desk"
           if @offer_count > 0 {
             <span class="badge warning" title="Offers to answer">"{@offer_count}"</span>
           }
         </NavLink>
-        <NavLink to="requests"><Icon name={icons.arrow_left_right}/>"Requests"</NavLink>
-        <NavLink to="journals"><Icon name={icons.book_open}/>"Journals"</NavLink>
-        <NavLink to="libraries"><Icon name={icons.landmark}/>"Libraries"</NavLink>
+        <NavLink to="/requests"><Icon name={icons.arrow_left_right}/>"Requests"</NavLink>
+        <NavLink to="/journals"><Icon name={icons.book_open}/>"Journals"</NavLink>
+        <NavLink to="/libraries"><Icon name={icons.landmark}/>"Libraries"</NavLink>
         if @is_staff {
-          <NavLink to="follow-up"><Icon name={icons.alarm_clock}/>"Follow up"</NavLink>
-          <NavLink to="people"><Icon name={icons.users}/>"People"</NavLink>
+          <NavLink to="/follow-up"><Icon name={icons.alarm_clock}/>"Follow up"</NavLink>
+          <NavLink to="/people"><Icon name={icons.users}/>"People"</NavLink>
         }
       </nav>
       <div class="row whoami">
@@ -71,8 +71,10 @@ pub view Shell(children: view()) in Layout {
   <toasts.ToastList/>
 }
 
-view NavLink(to: Str, children: view()) {
-  <a href="/{to}" aria-current={if (router.segments().first() else "") == to { "page" }}>
+view NavLink(to: Href, children: view()) {
+  live section: Text = "/{router.segments().first() else ""}"
+
+  <a href={to} aria-current={if @section == to.text() { "page" }}>
     children()
   </a>
 }
