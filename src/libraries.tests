@@ -38,3 +38,20 @@ test "a librarian edits their own library, and no other" with scenarios, test_ta
     expect bo.send(Server.libraries.add(elm)) fails e and e.kind is :forbidden
   })
 }
+
+test "the last of 60 libraries is listed, and can pause its lending" with scenarios, test_tabs {
+  play(() => {
+    admin = signed_in("admin")
+    names = List<Text>.filled_by(60, i => "Library {(i + 1).zero_pad(2)}")
+    for name in names[..59] {
+      _ = admin.send(Server.libraries.add(LibraryDetails { name, address: "" }))
+    }
+
+    tab = librarian_at("Library 60", "ann").open_tab("/libraries")
+    expect tab.texts(css("tbody strong")) == names
+    tab.click("Edit Library 60")
+    tab.click("Taking new requests")
+    tab.click("Save")
+    expect tab.has_text(css("tr", showing: "Library 60"), "Not lending")
+  })
+}
