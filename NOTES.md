@@ -40,10 +40,11 @@ Skipping all of a library's offers
 
 Screens, names and email
 
-17. Every link in the menu opens its screen.
+17. Every link in the menu opens its screen, and every row of a list can be reached.
 
 ## Other rules
 - A library's balance is what it has borrowed minus what it has lent. Of two with the same balance, the one that has lent less goes first, and then the one that was added to the group first.
+- Libraries shows every library in one list, with no pages, in the order that they would stand in a line.
 - A loan counts from the moment it's accepted, and for good, even if the volume is lost. It stops counting only if the lender withdraws or is skipped before the volume arrives.
 - The coordinator decides when to skip, and nobody is skipped automatically. An offer is flagged after three days. A loan is flagged in Follow up if it hasn't been received 14 days after its acceptance, even if its due date has changed since. If it's overdue too, it's in both lists.
 - Follow up begins with each library that has two or more unanswered offers, flagged or not, and a "Skip all" button for it. The most offers go first, and ties go by name, whatever its case. "Skip all" leaves alone the loans that the library has accepted, and doesn't pause its lending.

@@ -8,7 +8,6 @@ import ./journals
 import ./libraries
 import ./libraries { LibraryDetails }
 import ./main { play }
-import ./pasting
 import ./people
 
 with scenarios, test_tabs

@@ -1,7 +1,7 @@
 // The libraries in the group.
 import editing { Draft }
 import icons { Icon }
-import extra/data_table
+import extra/data_table { Query }
 import ../../src/account
 import ../../src/libraries { ListedLibrary }
 import ./balance { BalanceBar }
@@ -18,8 +18,18 @@ view LibrariesScreen() at "/libraries" in Shell {
     data_table.actions_column("Edit"),
   ]
   live least_lent_first = @group.sorted_by(library => library.lent)  // Ties then go as in a line.
-  live table =
-    data_table.table(@least_lent_first, library => library.id, @columns, default_sort: "-balance")
+  var sort = ""
+
+  // One page holds them all, since `is_paged: false` would draw only those that are in view.
+  live table = data_table.table(
+    @least_lent_first,
+    library => library.id,
+    @columns,
+    Query { sort: @sort, page_size: @group.size },
+    default_sort: "-balance",
+    on.query: @sort = value.sort,
+  )
+
   live reach = @group.map(library => library.balance.abs()).max() else 0
   var is_adding = false
   var edited_id: Text? = none
