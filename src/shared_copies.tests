@@ -1,75 +1,16 @@
-// Requests that an earlier release let share a copy. Today's rules refuse to save those, so these
-// scenes start from a store that was written through a State with no rules.
+// Requests that an earlier release let share a copy.
 import test_tabs
 import time
-import server/rules
-import server/saved_state
 import server/scenarios
 import server/scenarios { TestClient }
-import server/store
-import ../share/steps { Stage, on_another_loan }
-import ./catalog { Holding, Journal, Library }
+import ../share/steps { on_another_loan }
+import ./earlier_release { play_from, save_earlier_data }
 import ./helpers { Group, set_lending }
 import ./holdings
 import ./main
-import ./people { invited }
-import ./request { Ask, Entry, Place, Request }
 import ./state { up_to }
 
 with scenarios
-
-type EarlierState {
-  libraries: store.Table<Text, Library> = store.Table(),
-  journals: store.Table<Text, Journal> = store.Table(),
-  holdings: store.Table<(Text, Text), Holding> = store.Table(),
-  requests: store.Table<Int, Request> = store.Table(),
-}
-
-EarlierState is store.Tables
-
-EarlierState is saved_state.Stored {
-  fn rules(_before: EarlierState, _after: EarlierState, edit _tx: saved_state.Tx) {}
-}
-
-const earlier_database = saved_state.Database<EarlierState>.new()
-
-// Cedar is first in its line, and alone there unless another library is `next`.
-fn EarlierState.add(
-  edit self,
-  borrower_id: Text,
-  volume: Int,
-  stage: Stage,
-  due: Str,
-  next: Text? = none,
-) {
-  var line: List<Place> = [Place { library_id: "Cedar", borrowed: 0, lent: 0 }]
-  if next is some(library_id) { line.push(Place { library_id, borrowed: 0, lent: 0 }) }
-  @requests.insert(@requests.size() + 1, Request {
-    ask: Ask { borrower_id, journal_id: "moss", volume },
-    line,
-    stage,
-    due: time.Date.parse(due),
-    history: [
-      Entry { at: Clock.now(), what: :requested, library_id: borrower_id },
-      Entry { at: Clock.now(), what: :offered, library_id: "Cedar" },
-    ],
-  })
-}
-
-// Each library's id is its name, and Cedar holds volumes 1 to 20.
-fn save_earlier_data(add_requests: fn(edit EarlierState)) {
-  with saved_state.Store = earlier_database.open() {
-    earlier_database.change(rules.no_caller(), (db, _) => {
-      for name in ["Ash", "Birch", "Cedar", "Elm", "Fir", "Gum"] {
-        db.libraries.put(name, Library { name })
-      }
-
-      db.journals.put("moss", Journal { title: "Moss" })
-      db.holdings.put(("moss", "Cedar"), up_to(20))
-      add_requests(edit db)
-    })
-  }
-}
 
 // Cedar has lent volume 20 to Ash and to Elm, has Fir's request for it on offer, and has lost
 // volume 19. Those are requests 1 to 4.
@@ -87,22 +28,6 @@ fn upgraded_main() -> u8 {
 }
 
 fn play_upgraded(scene: fn(Group, TestClient, TestClient)) { play_from(upgraded_main, scene) }
-
-// The scene is also given Eve, of Elm, and Gus, of Gum.
-fn play_from(program: fn() -> u8, scene: fn(Group, TestClient, TestClient)) {
-  scenarios.run(program, settings: main.settings_in("UTC0"), () => {
-    group = Group {
-      coordinator: invited("kim", :coordinator).0,
-      ann: invited("ann", library_id: "Ash").0,
-      bo: invited("bo", library_id: "Birch").0,
-      cy: invited("cy", library_id: "Cedar").0,
-      ash: "Ash",
-      moss: "moss",
-    }
-
-    scene(group, invited("eve", library_id: "Elm").0, invited("gus", library_id: "Gum").0)
-  })
-}
 
 test "a shared copy is busy until the last lets go, and can't be lent again meanwhile" {
   play_upgraded((group, eve, gus) => {
