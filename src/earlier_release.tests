@@ -37,11 +37,12 @@ pub fn EarlierState.add(
   stage: Stage,
   due: Str,
   next: Text? = none,
+  journal_id: Text = "moss",
 ) {
   var line: List<Place> = [Place { library_id: "Cedar", borrowed: 0, lent: 0 }]
   if next is some(library_id) { line.push(Place { library_id, borrowed: 0, lent: 0 }) }
   @requests.insert(@requests.size() + 1, Request {
-    ask: Ask { borrower_id, journal_id: "moss", volume },
+    ask: Ask { borrower_id, journal_id, volume },
     line,
     stage,
     due: time.Date.parse(due),
