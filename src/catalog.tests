@@ -1,8 +1,8 @@
 import calls { Edit }
-import test_tabs
-import server/scenarios
+import test_tabs { css, role }
+import server/scenarios { wait }
 import ./earlier_release { play_from, save_earlier_data }
-import ./helpers { Group, paste_holdings, set_lending }
+import ./helpers { Group, librarian_at, paste_holdings, set_lending }
 import ./journals
 import ./journals { JournalDetails }
 import ./libraries
@@ -18,6 +18,34 @@ fn lookalikes() -> List<Text> {
   unseen: [Str] = ["\u{ad}", "\u{200b}", "\u{200e}", "\u{202c}", "\u{2060}", "\u{feff}"]
   names = spaces.flat_map(it => List<Text>.filled_by(2, i => "{it.repeat(i)}Fern{it}Hill"))
   names + unseen.map(it => "{it}Fe{it}rn {it} Hill{it}")
+}
+
+// Each has the ways to write one mark or letter. No two of them are the same to a reader.
+const signs: List<Text> = [
+  "'‘’", "\"“”", "-‐‑–—", "aA", "éÉ", "e", "`", "′", "„", "«", "−", "_", ".", ",", ":", "&",
+]
+
+fn spellings(sign: Str) -> List<Text> { sign.chars.list().map(it => "{it}") }
+
+test "two names are the same if and only if each of their marks is" {
+  (first, second) = (each(0..signs.size), each(0..signs.size))
+  for one in spellings(signs[first]) {
+    for other in spellings(signs[second]) {
+      expect (name_key("Fern{one}Hill") == name_key("Fern{other}Hill")) == (first == second)
+    }
+  }
+}
+
+test "a name is the same, however each of its marks is written" (marks: List<(u8, u8, Bool)>) {
+  var usual = "", written = ""
+  for (sign, choice, is_hidden_mark_next) in marks {
+    ways = spellings(signs[Int(sign) % 5])
+    usual.add(ways[0])
+    written.add(ways[Int(choice) % ways.size])
+    if is_hidden_mark_next { written.add("\u{200b}") }
+  }
+
+  expect name_key(written) == name_key(usual)
 }
 
 test "a name that looks the same is the same, wherever it's entered" with scenarios {
@@ -48,6 +76,7 @@ test "a name that looks the same is the same, wherever it's entered" with scenar
 
 test "names that look different are different" {
   expect name_key("Fern Hill") != name_key(each("FernHill", "Fern-Hill", "Férn Hill", "Fern Hills"))
+  expect name_key("Fern Hill") != name_key("The Fern Hill")
 }
 
 test "a title that's pasted with either apostrophe is one journal" with scenarios, test_tabs {
@@ -127,5 +156,76 @@ test "a pair that an earlier release saved carries on, until one is renamed" wit
     paste_holdings(group.bo, "Women's Studies\t1-4")
     expect group.bo.send(Server.journals.list()).map(it => "{it.title}: {it.own_volumes}")
       == ["Women’s Studies: 1–4", "Moss: ", "Women's Studies (old): "]
+  })
+}
+
+test "a mark can be written in any way, wherever a name is typed" with scenarios, test_tabs {
+  play(() => {
+    (group, ways) = (Group(), spellings(signs[each(0..3)]))
+    saved: Text = "Fern{ways[1]}Hill"
+    fay = librarian_at(saved, "fay")
+    paste_holdings(fay, "{saved}\t1-9")
+    tab = group.coordinator.open_tab("/")
+    form = group.ann.open_tab("/")
+    for i, way in ways {
+      name: Text = "Fern{way}Hill"
+      expect group.bo.send(Server.journals.add(JournalDetails { title: name })) fails e
+        and e.field == "title"
+      expect group.coordinator.send(Server.libraries.add(LibraryDetails {
+        name,
+        address: "",
+      })) fails e and e.field == "name"
+
+      planned = group.bo.send(Server.pasting.preview("{name}\t1\n{saved}\t2"))
+      expect not planned[0].is_new_journal
+      expect planned[1].problem == "This journal is on an earlier row too."
+
+      form.visit("/borrow")
+      form.type("Journal", name)
+      expect form.texts(role(:option)) == [saved]
+      form.type("Volume", "{i + 1}")
+      form.click("Send request")
+      expect form.texts(css("h1")) == ["{saved}, vol. {i + 1}"]
+
+      for (screen, found) in [("/journals", 1), ("/people", 1), ("/requests", i + 1)] {
+        tab.visit(screen)
+        tab.type(css("input[type=search]"), name)
+        wait(2s)
+        expect tab.count(css("tbody tr"), showing: saved) == found
+      }
+    }
+  })
+}
+
+const twins: List<Text> = ["St\u{a0}Ma\u{ad}ry’s", "St Mary’s", "St Mary‘s", "St Mary's"]
+
+// Each of those names has a library and a journal, and is their id.
+fn main_with_every_twin() -> u8 {
+  save_earlier_data(db => {
+    for name in twins {
+      db.libraries.put(name, Library { name })
+      db.journals.put(name, Journal { title: name })
+    }
+  }) catch e {
+    panic("{e}")
+  }
+
+  main.main()
+}
+
+test "any saved look-alike can be edited, but can't take a new name that's alike" with scenarios {
+  play_from(main_with_every_twin, (group, _, _) => {
+    (kim, name) = (copy group.coordinator, copy twins[each(0..twins.size)])
+    library = LibraryDetails { name, address: "" }
+    paused = LibraryDetails { name, address: "1 Church Lane", is_lending: false }
+    expect kim.send(Server.libraries.update(name, Edit.of(library, paused))) == paused
+    renaming = Edit.of(paused, LibraryDetails { ..paused, name: "st mary's" })
+    expect kim.send(Server.libraries.update(name, renaming)) fails e and e.field == "name"
+
+    journal = JournalDetails { title: name }
+    numbered = JournalDetails { title: name, issn: "0028-0836" }
+    expect kim.send(Server.journals.update(name, Edit.of(journal, numbered))) == numbered
+    retitling = Edit.of(numbered, JournalDetails { ..numbered, title: "st mary's" })
+    expect kim.send(Server.journals.update(name, retitling)) fails e and e.field == "title"
   })
 }
