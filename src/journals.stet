@@ -61,12 +61,7 @@ export mutation update(
 
 // A journal that's listed twice would have its holders split between the two.
 fn checked(db: State, id: Str, typed: JournalDetails) -> Journal {
-  for (other_id, other) in db.journals_titled(typed.title) {
-    if other_id != id {
-      fail calls.invalid("{other.title} is already listed.", field: "title")
-    }
-  }
-
+  check_title_is_free(db, id, typed.title)
   if typed.issn.is_blank() { return Journal { title: typed.title } }
   code = issn.tidy(typed.issn)
     else fail calls.invalid("That isn't a valid ISSN. Check its eight digits.", field: "issn")
@@ -75,4 +70,14 @@ fn checked(db: State, id: Str, typed: JournalDetails) -> Journal {
   }
 
   Journal { title: typed.title, issn: code }
+}
+
+fn check_title_is_free(db: State, id: Str, title: Str) {
+  // A journal can keep its title, even if an earlier release saved another that looks the same.
+  if db.journals.get(id)?.title == title { return }
+  for (other_id, other) in db.journals_titled(title) {
+    if other_id != id {
+      fail calls.invalid("{other.title} is already listed.", field: "title")
+    }
+  }
 }

@@ -67,6 +67,8 @@ export mutation update(
 }
 
 fn check_name_is_free(db: State, id: Str, name: Str) {
+  // A library can keep its name, even if an earlier release saved another that looks the same.
+  if db.libraries.get(id)?.name == name { return }
   for (other_id, other) in db.libraries_named(name) {
     if other_id != id {
       fail calls.invalid("{other.name} is already in the group.", field: "name")
