@@ -41,6 +41,7 @@ Skipping all of a library's offers
 Screens, names and email
 
 17. Every link in the menu opens its screen, and every row of a list can be reached.
+18. No new journal or library has a name that differs from another's only in case, spacing, invisible marks, or the shape of an apostrophe, a quote or a dash. README.md lists those marks.
 
 ## Other rules
 - A library's balance is what it has borrowed minus what it has lent. Of two with the same balance, the one that has lent less goes first, and then the one that was added to the group first.
@@ -55,7 +56,7 @@ Screens, names and email
 - A holdings note that can't be read with certainty is refused, and never guessed at. Volumes run from 1 to 9999. Everything after "except" or "lacks" is missing, and has to be among the volumes before it. Years in brackets are ignored, and have to be beside a volume's number. An open run of years, "(1995-)", "(1995- )", "(1995/96-)" or "(1995-present)", can only come straight after an open run of volumes, as in "v.5- (1995-)". Issue numbers are refused, and so is a count such as "lacks 3 vols". "12 present", "1,200", "1-10, 15 - lacks 5" and "1-10, 7 missing, 9" are refused, since each can be read in two ways.
 - Pasted holdings are matched to journals by title, and a title that isn't listed adds a journal. A paste has up to 500 rows, and is saved whole or not at all.
 - A holdings note, a paste or a request is only saved for the library that its form was opened for. If its librarian is moved meanwhile, the form starts over.
-- Two libraries can't share a name, and two journals can't share a title or an ISSN. Case, spacing and invisible marks make no difference. If an earlier release saved two journals that look alike, a paste can't name them until a coordinator renames one. Such a journal or library keeps its name, and its other details can still be edited.
+- Two libraries can't share a name, and two journals can't share a title or an ISSN. A paste and the request form match titles as rule 18 compares them. If an earlier release saved two journals that look alike, a paste can't name them until a coordinator renames one. Such a journal or library keeps its name, and its other details can still be edited.
 - A request is refused if no other lending library holds the volume, or if the borrower has already asked for that volume and not yet sent it back. A library may ask for a volume that it holds itself.
 - A copy is busy from the moment it's offered until that turn ends, the request is canceled, or the loan is checked in or lost. One that several saved requests share is busy until the last lets go, and its due date is the latest of theirs.
 - Whenever a request needs a lender, it goes down its line from the top, leaving out libraries that have had their turn or been passed over. One that no longer holds the volume is passed over for good. Otherwise one whose copy is busy keeps its place, one that has paused lending is passed over for good, and any other gets the offer. Pausing leaves a library the offers that it already has.

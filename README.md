@@ -18,6 +18,11 @@ Follow up begins with each library that has two or more unanswered offers. "Skip
 
 It leaves alone the loans that the library has accepted, and doesn't pause its lending. So the library can be offered more, even at once, if a request was waiting for a copy that a skip has freed. To stop that, first pause its lending under Libraries.
 
+## Titles and names
+Titles and libraries' names are compared without regard to case, spacing or invisible marks. ' ‘ ’ count as one mark, " “ ” as another, and - ‐ ‑ – — as a third. A name is still shown as it was saved.
+
+**Other punctuation and a leading "The" make a different title.** So "Bio Ethics" can be listed beside "Bio-Ethics", and "The Auk" beside "Auk", and each then has its own holders. Journals can't be merged. If an earlier release saved two that now count as the same, both carry on, but a paste can't name them until a coordinator renames one.
+
 ## Years in a holdings note
 Years go in brackets, as in "v.3 (1982)-v.9 (1988)" or "v.5- (1995-)", where "(1995/96-)" and "(1995-present)" will do too. Outside brackets, a number from 1800 to 2099 is refused if the note also has a volume below 1000, unless "v.", "vol." or the like comes straight before that number. So "v.1- lacks 1995" is refused, and "v.1-v.1850" holds volumes 1 to 1850. Pastes follow the same rule.
 

@@ -40,9 +40,9 @@ pub data Holding { note: HoldingsNote, volumes: Volumes }
 
 pub fn Holding.matches_its_note(self) -> Bool { read_note(@note) == :holds(@volumes) }
 
-// Names that differ only in case, spacing or invisible marks have the same key. `State.rules` keeps
-// new ones apart. A unique index can't, since the store wouldn't open if an earlier release had
-// saved two that look alike.
+// Names that differ only in case, spacing, invisible marks or the shape of an apostrophe, a quote
+// or a dash have the same key. `State.rules` keeps new ones apart. A unique index can't, since the
+// store wouldn't open if an earlier release had saved two that look alike.
 pub fn name_key(name: Str) -> Text { unicode.name_key(as_seen(name)) }
 
 expect name_key(" Ash  COLLEGE") == name_key("ash college")

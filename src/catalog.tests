@@ -229,3 +229,16 @@ test "any saved look-alike can be edited, but can't take a new name that's alike
     expect kim.send(Server.journals.update(name, retitling)) fails e and e.field == "title"
   })
 }
+
+test "the request form tells a saved pair apart, by the title that's typed exactly"
+    with scenarios, test_tabs {
+  play_from(main_with_twins, (group, _, _) => {
+    title: Text = each("Women’s Studies", "Women's Studies")
+    tab = group.ann.open_tab("/borrow")
+    tab.type("Journal", title)
+    tab.press("enter")
+    tab.type("Volume", "6")
+    tab.click("Send request")
+    expect group.summary(3).journal == title
+  })
+}

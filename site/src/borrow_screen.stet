@@ -122,11 +122,15 @@ fn journal_titled(choices: [Choice], typed: Str) -> Choice? {
 
 const max_suggestions = 30
 
-// A title that's typed in full comes first, so that Enter picks it and not a longer one.
+// A title that's typed in full comes first, so that Enter picks it and not a longer one, or one
+// that looks the same.
 fn matching(choices: [Choice], typed: Str) -> List<Text> {
   wanted = as_seen(typed)
   var found = choices.filter(it => text_search.contains("{it.seen_title} {it.issn}", wanted))
-  found.sort_by(it => (not text_search.equals_no_case(it.seen_title, wanted), it.seen_title[..]))
+  found.sort_by(it => {
+    (it.title != typed, not text_search.equals_no_case(it.seen_title, wanted), it.seen_title[..])
+  })
+
   found.truncate(max_suggestions)
   found.map(it => copy it.title)
 }
