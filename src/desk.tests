@@ -1,7 +1,9 @@
 import test_tabs { BrowserTab, css }
-import server/scenarios { wait }
+import time
+import server/scenarios { checkpoint, wait }
 import ./account { signed_in }
 import ./helpers { Group, librarian_at, more_borrowers, set_holdings }
+import ./holdings
 import ./main { play, play_in_zone }
 
 with scenarios, test_tabs
@@ -132,6 +134,67 @@ test "loans that haven't arrived are listed with the longest wait first, and can
     confirm(tab, "Skip")
     expect tray(tab, "Not received after 14 days") == ["Moss, vol. 20"]
     expect tray(tab, "Recently offered", "small")[0].starts_with("Offered to Cedar, for Ash")
+  })
+}
+
+const coming_back = "Not checked in after 14 days"
+
+fn wait_until(moment: Str) {
+  wait(Duration.from_ms((time.parse(moment) else never).ms() - checkpoint().at))
+}
+
+test "a loan is followed up 14 days after it's sent back, until it's checked in" {
+  play(() => {
+    group = Group()
+    group.cy.send(group.step(group.ask_for(20), :accept, due: "2027-03-10"))
+    _ = group.ask_as(librarian_at("Elm", "eve"), 20)
+    group.ann.send(group.step(1, :receive))
+    wait_until("2027-03-05T12:00:00Z")
+    group.ann.send(group.step(1, :send_back))
+
+    wait_until("2027-03-19T11:59:00Z")
+    tab = group.coordinator.open_tab("/follow-up")
+    expect tab.is_visible("Nothing is late coming back.")
+    wait_until("2027-03-19T12:00:01Z")
+    since = checkpoint()
+    tab.reload()
+    expect tray(tab, coming_back, "small") == ["Sent back to Cedar on Mar 5, by Ash · 2 weeks ago"]
+    expect tab.is_visible("Nothing is overdue.") and not tab.is_visible("Overdue")
+    wait(1h)
+    expect group.standings() == ["sent_back Cedar", "waiting"]
+    expect since.outgoing_calls("MAIL").is_empty()
+
+    group.cy.send(group.step(1, :check_in))
+    wait(5s)
+    expect tab.is_visible("Nothing is late coming back.")
+    expect group.standings() == ["completed Cedar", "offered Cedar"]
+  })
+}
+
+test "loans that haven't come back are listed with the longest wait first, until they're lost" {
+  play(() => {
+    group = Group()
+    for (volume, due) in [(19, each("2027-04-30", "2027-03-09")), (20, "2027-04-30")] {
+      number = group.ask_for(volume)
+      group.cy.send(group.step(number, :accept, due))
+      group.ann.send(group.step(number, :receive))
+    }
+
+    for (number, day) in [(2, "05"), (1, "06")] {
+      wait_until("2027-03-{day}T12:00:00Z")
+      group.ann.send(group.step(number, :send_back))
+    }
+
+    wait_until("2027-03-21T12:00:00Z")
+    tab = group.coordinator.open_tab("/follow-up")
+    expect tray(tab, coming_back) == ["Moss, vol. 20", "Moss, vol. 19"]
+    tab.click("Moss, vol. 20")
+    tab.click("Close as lost: request 2")
+    tab.click("Close as lost")
+    tab.click("Follow up")
+    expect tray(tab, coming_back) == ["Moss, vol. 19"]
+    absent = group.cy.send(Server.holdings.of_journal(group.moss)).absent
+    expect absent.filter_map(it => it.loss?.volume) == [20]
   })
 }
 
