@@ -1,6 +1,7 @@
 import test_tabs { BrowserTab, css }
 import time
 import server/scenarios { checkpoint, wait }
+import ../share/steps { Stage, Step }
 import ./account { signed_in }
 import ./helpers { Group, librarian_at, more_borrowers, set_holdings }
 import ./holdings
@@ -195,6 +196,41 @@ test "loans that haven't come back are listed with the longest wait first, until
     expect tray(tab, coming_back) == ["Moss, vol. 19"]
     absent = group.cy.send(Server.holdings.of_journal(group.moss)).absent
     expect absent.filter_map(it => it.loss?.volume) == [20]
+  })
+}
+
+// The steps that take an offer to each stage. A new stage won't compile until it's here.
+fn way_to(stage: Stage) -> List<Step> {
+  match stage {
+    :waiting | :offered => []
+    :accepted => [:accept]
+    :received => [:accept, :receive]
+    :sent_back => [:accept, :receive, :send_back]
+    :completed => [:accept, :receive, :send_back, :check_in]
+    :unfilled => [:decline]
+    :canceled => [:cancel]
+    :lost => [:accept, :write_off]
+  }
+}
+
+test "a request that's left at any stage comes to Follow up, unless it's closed" {
+  play(() => {
+    (group, stage) = (Group(), Stage.all[each(0..Stage.all.size)])
+    if stage is :waiting { _ = group.ask_as(group.bo, 20) }
+    number = group.ask_for(20)
+    for step in way_to(stage) {
+      match step.party {
+        :borrower => group.ann.send(group.step(number, step))
+        :lender => group.cy.send(group.step(number, step))
+        :coordinator => group.coordinator.send(group.step(number, step))
+      }
+    }
+
+    expect group.summary(number).stage == stage
+    wait(24h * 60)
+    tab = signed_in("kim").open_tab("/follow-up")
+    expect tab.texts(css("h1")) == ["Follow up"]
+    expect (tab.count(css("main a[href='/requests/{number}']")) > 0) == stage.is_open()
   })
 }
 
