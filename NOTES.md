@@ -48,6 +48,7 @@ Screens, names and email
 - Libraries shows every library in one list, with no pages, in the order that they would stand in a line.
 - A loan counts from the moment it's accepted, and for good, even if the volume is lost. It stops counting only if the lender withdraws or is skipped before the volume arrives.
 - The coordinator decides when to skip, and nobody is skipped automatically. An offer is flagged after three days. A loan is flagged in Follow up if it hasn't been received 14 days after its acceptance, even if its due date has changed since. If it's overdue too, it's in both lists.
+- A loan is listed in Follow up under "Not checked in after 14 days" from 14 days after it was marked sent back, whatever its due date, until it's checked in or closed as lost. The longest wait goes first. Such a loan isn't overdue, nothing closes it by itself, and nobody is emailed.
 - Follow up begins with each library that has two or more unanswered offers, flagged or not, and a "Skip all" button for it. The most offers go first, and ties go by name, whatever its case. "Skip all" leaves alone the loans that the library has accepted, and doesn't pause its lending.
 - "Skip all" is for the offers that its dialog counted. If the library has gained or lost an offer since the dialog opened, that's an old screen, and nothing is saved. A copy that the skips free goes to any request that's waiting for it, as usual, and that new offer isn't skipped.
 - Coordinators are trusted. One can place themselves at any library, and then sees and does what its librarians do, including its readers' names. No screen shows that they did, so each label for a reader's name says that they can.

@@ -2,7 +2,7 @@
 
 A web app for a regional group of libraries that lend each other journal volumes. Librarians describe their holdings in short notes, such as "volumes 1-12 and 15". A request is offered to one library at a time, among those that hold the volume, starting with the one that has borrowed the most compared with what it has lent. The two libraries then record its receipt and return, and a coordinator skips any library that doesn't answer, or that accepts and never sends.
 
-It also takes holdings pasted from a spreadsheet, emails a library when its turn comes, prints loan slips and flags loans that are overdue or haven't arrived. [NOTES.md](NOTES.md) has the rules.
+It also takes holdings pasted from a spreadsheet, emails a library when its turn comes, prints loan slips and flags loans that are overdue, haven't arrived or haven't come back. [NOTES.md](NOTES.md) has the rules.
 
 ## Copies and waiting
 **The desk takes it that a library has one copy of each volume that it holds.** There's no way to list a second, so a library that has two still lends one at a time.

@@ -160,7 +160,7 @@ test "a loan is followed up 14 days after it's sent back, until it's checked in"
     since = checkpoint()
     tab.reload()
     expect tray(tab, coming_back, "small") == ["Sent back to Cedar on Mar 5, by Ash · 2 weeks ago"]
-    expect tab.is_visible("Nothing is overdue.") and not tab.is_visible("Overdue")
+    expect tab.is_visible("Nothing is overdue.") and tab.count(css("main .badge")) == 0
     wait(1h)
     expect group.standings() == ["sent_back Cedar", "waiting"]
     expect since.outgoing_calls("MAIL").is_empty()

@@ -12,7 +12,7 @@ import ./state { State }
 // An offer that has gone unanswered for this long is flagged.
 const patience = 72h
 
-// So is a loan that hasn't arrived this long after it was accepted.
+// So is a loan that hasn't arrived this long after it was accepted, or sent back.
 const delivery_time = 24h * 14
 
 // The libraries are in one region, so they share the server's calendar.
@@ -42,8 +42,8 @@ pub fn versions_on_offer(db: State, viewer: Viewer, library_id: Str) -> List<Ver
 pub data Wait { since: Moment, earliest_due: time.Date? }
 
 // `lender` is none if nobody has the request, and `steps` are those that the viewer may take now.
-// `stalled_since` is when the loan was accepted, if it should have arrived by now. `is_held_up`
-// tells a library that it can't accept this offer, since its copy is on another loan.
+// `stalled_since` is when the loan was accepted or sent back, if it should have arrived by now.
+// `is_held_up` tells a library that it can't accept this offer, since its copy is on another loan.
 // `waiting_count` tells the lender how many requests wait for its copy.
 pub data Summary {
   key number: Int,
@@ -130,9 +130,9 @@ fn steps_for(viewer: Viewer, others: Requests, request: Request) -> List<Step> {
 }
 
 fn stalled_since(request: Request, now: Moment) -> Moment? {
-  if request.stage is not :accepted { return none }
-  accepted_at = (try request.history.last_where(entry => entry.what is :took(:accept))).at
-  if now - accepted_at >= delivery_time { accepted_at } else { none }
+  if request.stage is not :accepted | :sent_back { return none }
+  sent_at = (try request.history.last_where(entry => entry.what is :took(:accept | :send_back))).at
+  if now - sent_at >= delivery_time { sent_at } else { none }
 }
 
 fn wait_of(others: Requests, request: Request) -> Wait? {

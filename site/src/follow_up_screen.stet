@@ -7,7 +7,8 @@ import ./tray { BacklogTray, Tray }
 view FollowUpScreen() at "/follow-up" in Shell {
   live open = await Server.desk.to_follow_up()
   live backlogs = await Server.desk.backlogs()
-  live stalled = @open.filter(it => it.stalled_since is not none)
+  live stalled =
+    @open.filter(it => it.stalled_since is not none).sorted_by(it => it.stalled_since else never)
   var chosen: Backlog? = none
 
   <title>"Follow up"</title>
@@ -25,7 +26,7 @@ view FollowUpScreen() at "/follow-up" in Shell {
   <Tray
     title="Not received after 14 days"
     names_both={true}
-    requests={@stalled.sorted_by(it => it.stalled_since else never)}
+    requests={@stalled.filter(it => it.stage is :accepted)}
     steps={[:skip]}
     empty="Nothing is late to arrive."
   />
@@ -34,6 +35,12 @@ view FollowUpScreen() at "/follow-up" in Shell {
     names_both={true}
     requests={@open.filter(it => it.is_overdue)}
     empty="Nothing is overdue."
+  />
+  <Tray
+    title="Not checked in after 14 days"
+    names_both={true}
+    requests={@stalled.filter(it => it.stage is :sent_back)}
+    empty="Nothing is late coming back."
   />
   <Tray
     title="Waiting for a copy"

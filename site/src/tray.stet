@@ -120,8 +120,12 @@ fn both_parties(request: Summary) -> Text {
   } else if request.stage is :offered {
     "Offered to {lender}, for {request.borrower}"
   } else if request.stalled_since is some(at) {
-    day = locale.local_date(at) else time.date(at)
-    "Accepted by {lender} on {locale.date(day, :month_and_day)}, for {request.borrower}"
+    day = locale.date(locale.local_date(at) else time.date(at), :month_and_day)
+    if request.stage is :sent_back {
+      "Sent back to {lender} on {day}, by {request.borrower}"
+    } else {
+      "Accepted by {lender} on {day}, for {request.borrower}"
+    }
   } else {
     "Lent to {request.borrower} by {lender}"
   }
