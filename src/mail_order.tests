@@ -1,7 +1,9 @@
 // One person's emails about one request never go out of order.
-import server/scenarios { Checkpoint, checkpoint, kill, set_peer, start, wait }
+import random
+import server/scenarios { Checkpoint, PeerResponse, checkpoint, kill, set_peer, start, wait }
 import ./helpers { Group }
 import ./main { play }
+import ./people { invited }
 
 with scenarios
 
@@ -40,5 +42,101 @@ test "after an outage, the last email about each request is its latest news" {
     expect inbox(since, "ann", 3).last() == "Birch changed the due date. 2027-03-20."
     expect inbox(since, "ann", 4).last() == "Birch withdrew."
     expect inbox(since, "cy", 4) == ["Can you lend this to Ash?"]
+  })
+}
+
+// Ash's request goes to Birch and then to Cedar, and this is its step at each position.
+fn take_step(group: Group, position: Int) {
+  match position {
+    0 => group.bo.send(group.step(1, :accept))
+    1 => group.bo.send(group.step(1, :renew, due: "2027-03-20"))
+    2 => group.bo.send(group.step(1, :renew, due: "2027-03-25"))
+    3 => group.bo.send(group.step(1, :withdraw))
+    4 => group.cy.send(group.step(1, :accept))
+    else => group.coordinator.send(group.step(1, :skip))
+  }
+}
+
+const all_the_news: List<Text> = [
+  "Birch accepted. 2027-03-29.",
+  "Birch changed the due date. 2027-03-20.",
+  "Birch changed the due date. 2027-03-25.",
+  "Birch withdrew.",
+  "Cedar accepted. 2027-03-29.",
+  "A coordinator skipped Cedar.",
+  "No library is left to ask.",
+]
+
+// An email can be sent again if the server never learned that it had gone.
+fn without_repeats(mails: [Text]) -> List<Text> {
+  var kept = List<Text>()
+  for mail in mails {
+    if kept.last() != mail { kept.push(mail) }
+  }
+
+  kept
+}
+
+test "whatever the relay does, and whenever the server restarts, all the news comes in order" {
+  set_time_limit(2m)
+  play(() => {
+    (group, seed) = (Group(), each(0..24))
+    var rng = random.new(seed)
+    _ = (invited("amy", library_id: group.ash), group.ask_for(5))
+    wait(5s)
+    since = checkpoint()
+    troubles: List<PeerResponse> = [:ok, :ok, :status(421), :status(451), :down, :stall, :slow(3s)]
+    for position in 0..6 {
+      set_peer("smtp", troubles[rng.below(troubles.size)], optional: true)
+      take_step(group, position)
+      wait([0s, 1s, 20s][rng.below(3)])
+      if rng.below(5) == 0 {
+        kill()
+        start([])
+      }
+    }
+
+    set_peer("smtp", :ok, optional: true)
+    wait(15m, jumps: 30)
+    for name in ["ann", "amy"] {
+      expect without_repeats(inbox(since, name, 5)) == all_the_news
+    }
+
+    expect inbox(since, "cy", 5).last() == "A coordinator skipped Cedar."
+  })
+}
+
+test "with no outage, each email is sent once, at once and in order" {
+  set_time_limit(2m)
+  play(() => {
+    group = Group()
+    _ = (invited("amy", library_id: group.ash), group.ask_for(5))
+    since = checkpoint()
+    simulate(only: [], () => {
+      for position in 0..6 { take_step(group, position) }
+      wait(5s)
+    })
+
+    for name in ["ann", "amy"] { expect inbox(since, name, 5) == all_the_news }
+  })
+}
+
+test "a crash or a fault as two emails are sent loses neither, and doesn't swap them" {
+  set_time_limit(3m)
+  play(() => {
+    group = Group()
+    group.cy.send(group.step(group.ask_for(20), :accept))
+    wait(5s)
+    (since, withdraw) = (checkpoint(), group.step(1, :withdraw))
+    simulate(() => {
+      _ = group.cy.post_call(withdraw)
+      wait(2s)
+    })
+
+    wait(30m, jumps: 10)
+    if group.standings() == ["unfilled"] {
+      expect without_repeats(inbox(since, "ann", 20))
+        == ["Cedar withdrew.", "No library is left to ask."]
+    }
   })
 }
