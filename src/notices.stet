@@ -5,7 +5,6 @@ import server/backend { User }
 import server/jobs
 import server/mail
 import server/saved_state { Tx }
-import ../share/steps { Stage }
 import ./history
 import ./mail_settings
 import ./request { Entry, Request }
@@ -34,7 +33,7 @@ pub fn queue_for_change(before: State, after: State, edit tx: Tx) {
   _ = after.requests.all_changes(before.requests, (number, was, now) => {
     changed = now else return true
     for entry in (was?.history.size else 0)..changed.history.size {
-      for library_id in audience(changed, changed.history[entry], was?.stage) {
+      for library_id in audience(changed, entry) {
         for person_id in before.people_at(library_id) {
           Notices {}.add(edit tx, library_id, Notice { person_id, library_id, number, entry })
         }
@@ -45,13 +44,18 @@ pub fn queue_for_change(before: State, after: State, edit tx: Tx) {
   })
 }
 
-// Returns the ids of the libraries that should hear of this entry.
-fn audience(request: Request, entry: Entry, earlier_stage: Stage?) -> List<Text> {
+// Returns the ids of the libraries that should hear of the entry at this position in the history.
+// The answer stays the same as the history grows.
+fn audience(request: Request, position: Int) -> List<Text> {
+  (entry, earlier) = (request.history[position], request.history[..position])
   match entry.what {
-    :took(:skip) if earlier_stage is some(:accepted) => [entry.library_id, request.ask.borrower_id]
+    :took(:skip) if had_accepted(earlier, entry.library_id) => [
+      entry.library_id,
+      request.ask.borrower_id,
+    ]
     :offered | :took(:skip) => [entry.library_id]
     :took(:accept | :withdraw | :renew) | :ran_out => [request.ask.borrower_id]
-    :began_waiting if earlier_stage is not none => [request.ask.borrower_id]
+    :began_waiting if earlier.any(it => it.what is :offered) => [request.ask.borrower_id]
     :took(:cancel | :send_back | :write_off) => if request.lender_id() is some(id) {
       [id]
     } else {
@@ -59,6 +63,10 @@ fn audience(request: Request, entry: Entry, earlier_stage: Stage?) -> List<Text>
     }
     else => []
   }
+}
+
+fn had_accepted(history: [Entry], library_id: Str) -> Bool {
+  history.any(entry => entry.what is :took(:accept) and entry.library_id == library_id)
 }
 
 // Sends notices until the server stops. account_mail.stet logs what's wrong with the settings.
