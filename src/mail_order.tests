@@ -1,6 +1,8 @@
 // One person's emails about one request never go out of order.
 import random
-import server/scenarios { Checkpoint, PeerResponse, checkpoint, kill, set_peer, start, wait }
+import server/scenarios {
+  Behavior, Checkpoint, PeerResponse, checkpoint, kill, set_peer, set_peer_behavior, start, wait,
+}
 import ./helpers { Group }
 import ./main { play }
 import ./people { invited }
@@ -8,7 +10,7 @@ import ./people { invited }
 with scenarios
 
 // What the relay has taken for this person about a volume of Moss, in order.
-fn inbox(since: Checkpoint, name: Str, volume: Int) -> List<Text> {
+pub fn inbox(since: Checkpoint, name: Str, volume: Int) -> List<Text> {
   since.outgoing_calls("MAIL {name}@example.com").filter_map(sent => {
     lines = sent.body.lines()
     news = try lines[0].strip_prefix("Moss, vol. {volume}: ")
@@ -138,5 +140,102 @@ test "a crash or a fault as two emails are sent loses neither, and doesn't swap 
       expect without_repeats(inbox(since, "ann", 20))
         == ["Cedar withdrew.", "No library is left to ask."]
     }
+  })
+}
+
+test "mail that's put off or refused for one librarian doesn't hold up the other's" {
+  play(() => {
+    group = Group()
+    _ = (invited("amy", library_id: group.ash), group.ask_for(3))
+    since = checkpoint()
+    refusal = Behavior { response: :status(each(421, 450, 550)), path: "amy@example.com" }
+    set_peer_behavior("smtp", refusal)
+    for position in 0..2 {
+      take_step(group, position)
+      wait(1s)
+      expect inbox(since, "ann", 3) == all_the_news[..=position]
+    }
+
+    expect inbox(since, "amy", 3).is_empty()
+  })
+}
+
+test "when an email is refused for good, the one that waited for it is still tried" {
+  play(() => {
+    group = Group()
+    _ = group.ask_for(5)
+    wait(5s)
+    since = checkpoint()
+    set_peer("smtp", :status(421))
+    for position in 0..2 { take_step(group, position) }
+    wait(5s)
+    set_peer("smtp", :status(550))
+    wait(10m)
+    expect since.log_lines().count(it => it.contains("gave up on an email about request 1")) == 2
+    set_peer("smtp", :ok)
+    take_step(group, 2)
+    wait(5s)
+    expect inbox(since, "ann", 5) == [all_the_news[2]]
+  })
+}
+
+test "an email that can't be sent for three days is given up, and the next one still goes" {
+  set_time_limit(2m)
+  play(() => {
+    group = Group()
+    _ = group.ask_for(5)
+    wait(5s)
+    since = checkpoint()
+    trouble: PeerResponse = each(:status(421), :down, :stall)
+    set_peer("smtp", trouble)
+    take_step(group, 0)
+    wait(48h)
+    take_step(group, 1)
+    wait(23h)
+    expect not since.was_logged("gave up")
+    wait(3h)
+    expect since.was_logged("gave up on an email about request 1")
+    set_peer("smtp", :ok)
+    wait(1h)
+
+    // A relay that stalls takes each try, and never says so.
+    if trouble is :stall {
+      expect without_repeats(inbox(since, "ann", 5)) == all_the_news[..2]
+    } else {
+      expect inbox(since, "ann", 5) == [all_the_news[1]]
+    }
+  })
+}
+
+test "someone who is moved while their email waits hears what their new library does" {
+  play(() => {
+    group = Group()
+    since = checkpoint()
+    set_peer("smtp", :status(421))
+    _ = group.ask_for(5)
+    wait(5s)
+    group.move_bo_to_cedar()
+    group.coordinator.send(group.step(1, :skip))
+    set_peer("smtp", :ok)
+    wait(10m)
+    expect inbox(since, "bo", 5) == ["Can you lend this to Ash?"]
+  })
+}
+
+test "news that comes during a slow second try doesn't start a third beside it" {
+  play(() => {
+    group = Group()
+    _ = group.ask_for(5)
+    wait(5s)
+    since = checkpoint()
+    relays: List<PeerResponse> = [:status(421), :slow(20s), :ok]
+    for position, relay in relays {
+      set_peer("smtp", relay)
+      take_step(group, position)
+      wait(2s)
+    }
+
+    wait(1m)
+    expect inbox(since, "ann", 5) == all_the_news[..3]
   })
 }

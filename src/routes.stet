@@ -45,6 +45,7 @@ pub fn add(edit router: backend.Router) {
   router.background(() => account_mail.send_codes(database))
   router.background(() => account_mail.send_links(database))
   router.background(() => notices.send_queued())
+  router.background(() => notices.requeue_earlier())
 }
 
 // Says who sent each request.

@@ -20,6 +20,7 @@ pub type State {
   pub names: store.Table<Text, UserName> = store.Table(),
   // Whether each person wants notices by email, if they've said.
   pub mail_choices: store.Table<Text, Bool> = store.Table(),
+  pub mailing: notices.Mailing = store.Table(),
   pub libraries: store.Table<Text, Library, store.InMemory, LibraryIndexes> = store.Table(),
   // The id of the library that each person works at, by user id.
   pub workplaces: store.Table<Text, Text> = store.Table(),
@@ -150,7 +151,7 @@ pub State is saved_state.Stored {
   staff_role = Role.coordinator.rank()  // The lowest rank for an export that takes `Staff`.
 
   fn add_to_change(before: State, edit after: State, edit tx: saved_state.Tx) {
-    notices.queue_for_change(before, after, edit tx)
+    notices.queue_for_change(before, after.requests, edit after.mailing, edit tx)
   }
 
   // This runs after every change, whichever mutation, job or sign-up made it. If a rule is broken,
@@ -159,6 +160,7 @@ pub State is saved_state.Stored {
     State {
       names,
       mail_choices,
+      mailing: _,
       libraries,
       workplaces,
       journals,

@@ -1,7 +1,7 @@
 #!/usr/bin/env python3
-"""Runs the built server with a relay that puts off or refuses one person's mail.
+"""Runs the built server with a relay that's slow to put off or refuse one person's mail.
 
-A scene's relay treats everyone alike, so it can't show that nobody else's mail is held up.
+With 400 of their emails waiting, a colleague's still go at once, and in order.
 """
 import contextlib
 import email
@@ -33,6 +33,8 @@ class Relay(socketserver.StreamRequestHandler):
             verb = line[:4].upper()
             if verb == b"RCPT":
                 name = line.decode().split("<")[1].split("@")[0]
+                if name in refusals:
+                    time.sleep(2)
                 self.say(refusals.get(name, "250 ok"))
             elif verb == b"DATA":
                 self.say("354 go on")
