@@ -9,6 +9,7 @@ import ./access { Viewer }
 import ./catalog { Journal, JournalTitle, name_key }
 import ./holdings { holding_from }
 import ./routing
+import ./routing_proofs { kept_its_turn, went_in_order }
 import ./state { State }
 
 // Every row is read over before it's saved, and they're all saved in one change.
@@ -48,6 +49,27 @@ export mutation save(
 ) {
   // With `State.rules`, this keeps a paste to the library that it was meant for.
   claim if succeeds { (old db).workplaces.row(user.id) == library_id }
+
+  // A request that this moves on goes down its line in order, and only gets a copy that it's next
+  // in line for.
+  claim every number: Int {
+    identical(db.requests.row(number), (old db).requests.row(number))
+      or (db.requests.row(number) is some(moved)
+        and went_in_order(db, (old db).requests.row(number), moved)
+        and kept_its_turn(old db, db, number, moved))
+  }
+
+  // No other library's notes change, and this one is left with no offer that it can't fill.
+  claim every key: (Text, Text) {
+    key.1 == library_id or identical(db.holdings.row(key), (old db).holdings.row(key))
+  }
+
+  claim if succeeds {
+    db.requests
+      .all_with_key(it => it.offered, library_id)
+      .values()
+      .all(offer => db.holds(library_id, offer.ask))
+  }
 
   viewer = access.acting_for(db, user, library_id)
   rows = plan(db, viewer, seen.value.map(row => (copy row.title, copy row.note)))

@@ -7,11 +7,11 @@ import ./access
 import ./copies
 import ./readers
 import ./request { CopyId, Remark, Request }
-import ./request_rules { is_theirs_to_change, leads_to }
+import ./request_rules { is_theirs_to_change, leads_to, names_who_acted }
 import ./roles { Role }
 import ./routing
 import ./routing { Move }
-import ./routing_proofs { has_kept_its_line, has_searched, went_in_order }
+import ./routing_proofs { has_it_alone, has_kept_its_line, has_searched, went_in_order }
 import ./skip_all_proofs {
   are_all_offers, are_listed_one_way, one_after_another, one_skip, only_skipped,
 }
@@ -88,6 +88,15 @@ export mutation take_step(
       and entry.remark == remark
   }
 
+  // Nothing else that it adds to any history names anyone.
+  claim if succeeds {
+    every other: Int {
+      if db.requests.row(other) is some(changed) {
+        names_who_acted((old db).requests.row(other), changed, user.id)
+      }
+    }
+  }
+
   // The only other requests that change are those that were waiting for its lender, and after a
   // loss, an offer of a copy that its lender doesn't hold.
   claim every other: Int {
@@ -115,7 +124,8 @@ export mutation take_step(
     }
   }
 
-  // Whatever changes was theirs to change, and any search for a lender went down the line in order.
+  // Whatever changes was theirs to change, and any search for a lender went down the line in order,
+  // to a copy that no other request has.
   spec workplace = (old db).workplaces.row(user.id)
   spec is_coordinator = user.role >= Role.coordinator.rank()
   claim if succeeds {
@@ -125,7 +135,9 @@ export mutation take_step(
           and db.requests.row(other) is some(changed)
           and is_theirs_to_change(was, changed, workplace, is_coordinator)
           and (has_kept_its_line(was, changed)
-            or (has_searched(was, changed) and went_in_order(db, was, changed))))
+            or (has_searched(was, changed)
+              and went_in_order(db, was, changed)
+              and has_it_alone(db, other, changed))))
     }
   }
 

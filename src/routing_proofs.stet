@@ -119,6 +119,33 @@ pub proof fn stays_in_order(db: State, later: State, was: Request?, now: Request
   claim went_in_order(later, was, now)
 }
 
+// Whatever the routing has shown of `db` is true of `later` too.
+pub spec fn routes_alike(db: State, later: State) -> Bool {
+  (every id: Text {
+    every ask: Ask { later.holds(id, ask) == db.holds(id, ask) }
+  })
+    and (every id: Text { later.is_lending(id) == db.is_lending(id) })
+    and (every number: Int {
+      every id: CopyId {
+        later.has_copy(number, id) == db.has_copy(number, id)
+          and later.waits_for(number, id) == db.waits_for(number, id)
+      }
+    })
+    and (every id: CopyId { later.is_taken(id) == db.is_taken(id) })
+    and every was: Request? {
+      every now: Request {
+        went_in_order(later, was, now) == went_in_order(db, was, now)
+      }
+    }
+}
+
+// The routing reads no other table.
+pub proof fn leaving_the_routing(db: State, later: State) {
+  require has_same_catalog(db, later) and identical(later.requests, db.requests)
+
+  claim routes_alike(db, later)
+}
+
 // `later` is `db` with one request changed from `was` to `now`.
 pub spec fn replaces(db: State, later: State, number: Int, was: Request?, now: Request) -> Bool {
   has_same_catalog(db, later)

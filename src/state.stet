@@ -10,6 +10,7 @@ import ./request { Ask, CopyId, ReaderName, Request, RequestIndexes }
 import ./request_rules
 import ./roles { Role }
 import ./routing
+import ./routing_proofs
 
 // A form shows the message that follows each `where`.
 pub type UserName = Text
@@ -151,7 +152,11 @@ pub State is saved_state.Stored {
   staff_role = Role.coordinator.rank()  // The lowest rank for an export that takes `Staff`.
 
   fn add_to_change(before: State, edit after: State, edit tx: saved_state.Tx) {
+    claim routing_proofs.routes_alike(old after, after)
+
+    spec routed = after
     notices.queue_for_change(before, after.requests, edit after.mailing, edit tx)
+    proof routing_proofs.leaving_the_routing(routed, after)
   }
 
   // This runs after every change, whichever mutation, job or sign-up made it. If a rule is broken,
