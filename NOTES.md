@@ -75,4 +75,4 @@ Screens, names and email
 - A library that has had its turn can still read the request and all of its history. One that was passed over can't. Requests are numbered in order, so anyone who makes one can tell how many came before.
 - A reader's name is erased when the request is completed or canceled. The borrower can erase it at any time. The store's log and older backups may still have it.
 - A library's people are emailed when it's offered a request or skipped. The borrower's hear of an acceptance, a withdrawal, the skip of a lender that had accepted, a new due date, the end of the line, or a wait that follows an offer. The lender's hear of a cancellation, a return or a loss, and how to put the lost copy back. Nobody is told when a waiting request is canceled. Each person can turn that off. No email names a reader.
-- An email that's delayed holds back only the same person's later emails about that request, and is tried again as soon as there's one of those. It's given up, and the next is tried, if the relay refuses it for good, or if a try fails once its news is three days old. One that an earlier release left in the queue is dropped if there's later news of that request for the same person.
+- An email that's delayed is tried again as soon as there's later news of that request for the same person. It's given up, and the next is tried, if the relay refuses it for good, or if a try fails once its news is three days old. One that an earlier release left in the queue is dropped if there's such later news.

@@ -16,7 +16,17 @@ Requests that an earlier release let share a copy carry on. That release won't s
 ## Skipping a quiet library
 Follow up begins with each library that has two or more unanswered offers. "Skip all" skips it on every one of them, lowest number first, with one note. Each is an ordinary skip, and they're all saved together or not at all. If the library has gained or lost an offer since the dialog opened, nothing is saved, and the coordinator is asked to look again.
 
-It leaves alone the loans that the library has accepted, and doesn't pause its lending. So the library can be offered more, even at once, if a request was waiting for a copy that a skip has freed. To stop that, first pause its lending under Libraries.
+It leaves alone the loans that the library has accepted, and doesn't pause its lending. So the library can be offered more, even at once, if a request was waiting for a copy that a skip has freed. To stop that, first pause its lending under Libraries. **But pausing it first leaves unfilled any request that was waiting for that library alone,** and the dialog doesn't count those.
+
+**A skip can't be undone, even if the volume had been sent.** The borrower then can't mark it received, and the desk takes that copy to be free. So before skipping a lender that has accepted, check that it hasn't sent the volume.
+
+## Readers' names
+A request can name the reader that it's for, which only the borrowing library sees. **A search for a reader's name stays in the browser's history,** since Requests keeps its search in the address. Clear that history on a shared computer.
+
+## Email
+Each person's emails about a request are sent in the order of its history, even after an outage or a restart. One that's delayed holds back their later ones about that request, and nobody else's. An email can arrive twice, if the server never hears that the relay took it. The order is that in which the relay is given them.
+
+Releases from before this order was kept may not start on data that has queued an email, so take a backup before you upgrade.
 
 ## Titles and names
 Titles and libraries' names are compared without regard to case, spacing or invisible marks. ' ‘ ’ count as one mark, " “ ” as another, and - ‐ ‑ – — as a third. A name is still shown as it was saved.
@@ -92,14 +102,14 @@ These are proved of the routes that there are today. A new route that read or ch
 A change is refused if it would turn off someone else's email, or if anyone but a coordinator would set someone else's name. So is one that would give two libraries one name, or two journals one title or ISSN.
 
 ## What's only tested
-Everything else. That includes matching pasted rows to journals, dates and who may change a due date, how a history's entries and names are shown, which loans are flagged, the due dates and counts that are shown for a copy and that they name no borrower, email, erasing readers' names, and all that the page shows. Notes are drawn in many spellings, and compared with what they were written to mean, and every arrangement of a few words has to be plain or be refused. Long random runs of requests, steps, "Skip all", pauses and changes to holdings are compared with a plain model of copies and waiting. Generated tests have outsiders try every route and kind of step, apart from loading the sample into an empty desk, which has a scene of its own. The tests also cover people acting at once, lost replies, crashes, requests that already share a copy, and a group of 30 libraries with 3,600 requests. Of those, 600 wait for 29 copies each, and one has every change of date that the limits allow. One library is then skipped on 3,000 more at once, with a request waiting for each copy.
+Everything else. That includes which names count as the same, matching pasted rows to journals, dates and who may change a due date, how a history's entries and names are shown, which loans are flagged, the due dates and counts that are shown for a copy and that they name no borrower, email and its order, erasing readers' names, and all that the page shows. Notes are drawn in many spellings, and compared with what they were written to mean, and every arrangement of a few words has to be plain or be refused. Long random runs of requests, steps, "Skip all", pauses and changes to holdings are compared with a plain model of copies and waiting. Every link in the menu is pressed from every screen, every table is read to its end, and a request that's left at each stage is looked for in Follow up. Emails are checked for their order through random outages and restarts, and beside a colleague's 400 that the relay puts off. Generated tests have outsiders try every route and kind of step, apart from loading the sample into an empty desk, which has a scene of its own. The tests also cover people acting at once, lost replies, crashes, requests that already share a copy, and a group of 30 libraries with 3,600 requests. Of those, 600 wait for 29 copies each, and one has every change of date that the limits allow. One library is then skipped on 3,000 more at once, with a request waiting for each copy.
 
 ## Finding your way
 - share/ has what both sides use: sets of volumes, the reader of holdings notes, how names are compared, and a request's stages and steps.
 - src/ is the server. Start with state.stet (the data and its rules), routing.stet (the line) and access.stet (who may do what). privacy.stet has the proofs that replies keep secrets, and routing_proofs.stet and skip_all_proofs.stet those that the routing keeps the rules.
 - site/src/ is the page, with a file for each screen.
 
-The page uses Stet's look, icons, data table, dialogs, toasts, menus and combobox. It leaves out tabs, since each list has an address of its own, and shortcuts, since a step takes two clicks. It leaves out tooltips, since its few hints only repeat a label or a figure, and the browser's own `title` does for that. The trays on the desk and in Follow up, and a journal's copies that are off the shelf, are short lists with no columns, so they aren't data tables. Stet has no chart, so the shelves and the balance bars are drawn in CSS.
+The page uses Stet's look, icons, data table, dialogs, toasts, menus and combobox. It leaves out tabs, since each list has an address of its own, and shortcuts, since a step takes two clicks. It leaves out tooltips, since its few hints only repeat a label or a figure, and the browser's own `title` does for that. Libraries is a data table with one long page, since the table's scrolling list draws only the rows in view. The trays on the desk and in Follow up, and a journal's copies that are off the shelf, are short lists with no columns, so they aren't data tables. Stet has no chart, so the shelves and the balance bars are drawn in CSS.
 
 ## Putting it online
 Stet's pages are experimental, and `stet doc KNOWN.pages` lists their known bugs.
