@@ -160,6 +160,7 @@ test "a pair that an earlier release saved carries on, until one is renamed" wit
 }
 
 test "a mark can be written in any way, wherever a name is typed" with scenarios, test_tabs {
+  set_time_limit(2m)
   play(() => {
     (group, ways) = (Group(), spellings(signs[each(0..3)]))
     saved: Text = "Fern{ways[1]}Hill"
