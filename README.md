@@ -11,8 +11,6 @@ A copy is busy while it's on offer or on loan. A library whose copy is busy keep
 
 **A borrower can sometimes be guessed.** What the group is shown about a copy never says who has it. But every library's counts of loans are public, so someone who watches a count go up as a copy gets its due date can work that out.
 
-Requests that an earlier release let share a copy carry on. That release won't start on the data once a request has waited or gone unfilled, or a copy has been marked missing, so take a backup before you upgrade.
-
 ## Skipping a quiet library
 Follow up begins with each library that has two or more unanswered offers. "Skip all" skips it on every one of them, lowest number first, with one note. Each is an ordinary skip, and they're all saved together or not at all. If the library has gained or lost an offer since the dialog opened, nothing is saved, and the coordinator is asked to look again.
 
@@ -26,17 +24,15 @@ A request can name the reader that it's for, which only the borrowing library se
 ## Email
 Each person's emails about a request are sent in the order of its history, even after an outage or a restart. One that's delayed holds back their later ones about that request, and nobody else's. An email can arrive twice, if the server never hears that the relay took it. The order is that in which the relay is given them.
 
-Releases from before this order was kept may not start on data that has queued an email, so take a backup before you upgrade.
-
 ## Titles and names
 Titles and libraries' names are compared without regard to case, spacing or invisible marks. ' ‘ ’ count as one mark, " “ ” as another, and - ‐ ‑ – — as a third. A name is still shown as it was saved.
 
-**Other punctuation and a leading "The" make a different title.** So "Bio Ethics" can be listed beside "Bio-Ethics", and "The Auk" beside "Auk", and each then has its own holders. Journals can't be merged. If an earlier release saved two that now count as the same, both carry on, but a paste can't name them until a coordinator renames one.
+**Other punctuation and a leading "The" make a different title.** So "Bio Ethics" can be listed beside "Bio-Ethics", and "The Auk" beside "Auk", and each then has its own holders. Journals can't be merged.
 
 ## Years in a holdings note
 Years go in brackets, as in "v.3 (1982)-v.9 (1988)" or "v.5- (1995-)", where "(1995/96-)" and "(1995-present)" will do too. Outside brackets, a number from 1800 to 2099 is refused if the note also has a volume below 1000, unless "v.", "vol." or the like comes straight before that number. So "v.1- lacks 1995" is refused, and "v.1-v.1850" holds volumes 1 to 1850. Pastes follow the same rule.
 
-The rule can't catch every year, since some journals are numbered by the year. In a note with no volume below 1000, such as "1990-2001" or "1200- lacks 1995", each number is read as a volume. So is a year before 1800, and one that's written "v.1995". A note that's already saved keeps its reading until its library saves it again.
+The rule can't catch every year, since some journals are numbered by the year. In a note with no volume below 1000, such as "1990-2001" or "1200- lacks 1995", each number is read as a volume. So is a year before 1800, and one that's written "v.1995".
 
 ## Starting it
 
@@ -121,3 +117,13 @@ For a hosting service, run `stet release --verify --target x86_64-linux-gnu` and
 - ADMIN_EMAIL and ADMIN_PASSWORD add an admin. Use an address that's yours, since its mail can reset the password. If no admin can sign in, a new address adds another.
 - TZ is the group's time zone, such as America/Chicago, which decides when a loan becomes overdue.
 - SMTP is the mail relay's HOST:PORT, and SMTP_LOGIN is user:password@HOST if it needs a login. MAIL_FROM is the sender's address, and SITE_URL is where a mail's links lead.
+
+## Upgrading
+**Take a backup before you upgrade, since you may not be able to go back.** A release from before requests could wait won't start on the data once a request has waited or gone unfilled, or a copy has been marked missing. One from before emails were kept in order may not start on data that has queued an email.
+
+What an earlier release saved carries on, even where today's would refuse it:
+- **Requests that share a copy** stay as they are. The copy is busy until the last of them lets go, and its due date is the latest of theirs. An offer of it can't be accepted while it's on another loan.
+- **Two journals or libraries whose names now count as the same** keep those names, and their other details can still be edited. A paste can't name such a journal until a coordinator renames one of the two.
+- **A holdings note** keeps its reading until its library saves it again.
+- **A loan that was lost** before copies could be marked missing marks none. Each earlier change to a due date counts toward its lender's 20.
+- **An email that's still queued** is sent. But if it's from before emails were kept in order, it's dropped when that person has later news of the same request.
