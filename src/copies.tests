@@ -1,18 +1,14 @@
-import test_tabs { BrowserTab, css }
-import server/scenarios { checkpoint, last_as_reply, wait }
+import test_tabs { css }
+import server/scenarios { checkpoint, wait }
 import ../share/steps { Step }
-import ./helpers { Group, more_borrowers, paste_holdings, set_holdings }
+import ./helpers { Group, inbox, mail_after, more_borrowers, paste_holdings, set_holdings, tray }
 import ./journals
 import ./journals { JournalDetails }
 import ./main { play }
-import ./notices { mail_after }
 
 with scenarios, test_tabs
 
-fn listed(tab: BrowserTab, part: Str) -> List<Text> {
-  wait(5s)
-  tab.texts(css("section[aria-label='Off the shelf'] {part}"))
-}
+const absent = "Off the shelf"
 
 test "a journal's screen lists each busy copy with any due date, and not who has it" {
   play(() => {
@@ -22,20 +18,23 @@ test "a journal's screen lists each busy copy with any due date, and not who has
     expect not tab.is_visible("Off the shelf")
     for volume in [20, 12, 3] { _ = group.ask_for(volume) }
     group.cy.send(group.step(1, :accept))
-    expect listed(tab, "strong") == ["Birch, vol. 3", "Birch, vol. 12", "Cedar, vol. 20"]
-    expect listed(tab, ".badge") == ["Busy", "Busy", "Busy"]
-    expect listed(tab, "li:last-child small") == ["Due Mar 29, 2027"]
-      and listed(tab, "small").size == 1
-    expect not listed(tab, "li").any(it => it.contains("Ash"))
+    wait(5s)
+    expect tray(tab, absent, "strong") == ["Birch, vol. 3", "Birch, vol. 12", "Cedar, vol. 20"]
+    expect tray(tab, absent, ".badge") == ["Busy", "Busy", "Busy"]
+    expect tray(tab, absent, "li:last-child small") == ["Due Mar 29, 2027"]
+      and tray(tab, absent, "small").size == 1
+    expect not tray(tab, absent, "li").any(it => it.contains("Ash"))
     expect tab.texts(css("main h2")) == ["Who holds it", "Off the shelf", "Your holdings"]
 
     // A loan carries on when its lender empties its note.
     group.ann.send(group.step(2, :cancel))
     set_holdings(group.cy, group.moss, "")
     for step in [Step.receive, :send_back] { group.ann.send(group.step(1, step)) }
-    expect listed(tab, "strong") == ["Birch, vol. 3", "Cedar, vol. 20"]
+    wait(5s)
+    expect tray(tab, absent, "strong") == ["Birch, vol. 3", "Cedar, vol. 20"]
     group.cy.send(group.step(1, :check_in))
-    expect listed(tab, "strong") == ["Birch, vol. 3"]
+    wait(5s)
+    expect tray(tab, absent, "strong") == ["Birch, vol. 3"]
 
     tab.visit("/journals/{eve.send(Server.journals.add(JournalDetails { title: "Fern" }))}")
     expect not tab.is_visible("Off the shelf")
@@ -53,7 +52,8 @@ test "a lost copy isn't held until its own library puts it back" {
     ]
     expect group.standings() == ["lost Cedar", "unfilled", "unfilled"]
     tab = group.cy.open_tab("/journals/{group.moss}")
-    expect listed(tab, "strong") == ["Cedar, vol. 20"] and listed(tab, ".badge") == ["Missing"]
+    expect tray(tab, absent, "strong") == ["Cedar, vol. 20"]
+      and tray(tab, absent, ".badge") == ["Missing"]
     expect tab.value("Volumes you hold") == "1-20"
 
     refusal = "No other library can lend volume 20 of Moss."
@@ -65,11 +65,13 @@ test "a lost copy isn't held until its own library puts it back" {
     for outsider in [copy group.ann, copy group.coordinator] {
       expect outsider.send(group.put_back(group.cy)) fails e and e.kind is :forbidden
       their_tab = outsider.open_tab("/journals/{group.moss}")
-      expect listed(their_tab, ".badge") == ["Missing"] and listed(their_tab, "button").is_empty()
+      expect tray(their_tab, absent, ".badge") == ["Missing"]
+        and tray(their_tab, absent, "button").is_empty()
     }
 
     tab.click("Back on the shelf: volume 20")
-    expect listed(tab, "li").is_empty()
+    wait(5s)
+    expect tray(tab, absent, "li").is_empty()
     _ = group.ask_as(eve, 20)
     expect group.standings() == ["lost Cedar", "unfilled", "unfilled", "offered Cedar"]
   })
@@ -83,7 +85,7 @@ test "the email about a loss says how to put the copy back" {
     since = checkpoint()
     group.coordinator.send(group.step(1, :write_off))
     wait(30s)
-    mail = last_as_reply(since.outgoing_calls("MAIL cy@example.com")).body
+    [mail] = inbox(since, "cy") else panic("Cy should get just one email")
     expect mail.contains("press “Back on the shelf” on the journal's screen")
     expect mail.contains("https://app.example/journals/{group.moss}")
   })

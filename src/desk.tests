@@ -1,17 +1,13 @@
 import test_tabs { BrowserTab, css }
 import time
 import server/scenarios { checkpoint, wait }
-import ../share/steps { Stage, Step }
+import ../share/steps { Stage }
 import ./account { signed_in }
-import ./helpers { Group, librarian_at, more_borrowers, set_holdings }
+import ./helpers { Group, librarian_at, more_borrowers, set_holdings, tray }
 import ./holdings
 import ./main { play, play_in_zone }
 
 with scenarios, test_tabs
-
-fn tray(tab: BrowserTab, title: Str, part: Str = "a") -> List<Text> {
-  tab.texts(css("section[aria-label='{title}'] {part}"))
-}
 
 // The waits let each page catch up with what the other has done.
 fn confirm(tab: BrowserTab, step: Str) {
@@ -199,33 +195,12 @@ test "loans that haven't come back are listed with the longest wait first, until
   })
 }
 
-// The steps that take an offer to each stage. A new stage won't compile until it's here.
-fn way_to(stage: Stage) -> List<Step> {
-  match stage {
-    :waiting | :offered => []
-    :accepted => [:accept]
-    :received => [:accept, :receive]
-    :sent_back => [:accept, :receive, :send_back]
-    :completed => [:accept, :receive, :send_back, :check_in]
-    :unfilled => [:decline]
-    :canceled => [:cancel]
-    :lost => [:accept, :write_off]
-  }
-}
-
 test "a request that's left at any stage comes to Follow up, unless it's closed" {
   play(() => {
     (group, stage) = (Group(), Stage.all[each(0..Stage.all.size)])
     if stage is :waiting { _ = group.ask_as(group.bo, 20) }
     number = group.ask_for(20)
-    for step in way_to(stage) {
-      match step.party {
-        :borrower => group.ann.send(group.step(number, step))
-        :lender => group.cy.send(group.step(number, step))
-        :coordinator => group.coordinator.send(group.step(number, step))
-      }
-    }
-
+    group.bring_to(stage, number, group.cy)
     expect group.summary(number).stage == stage
     wait(24h * 60)
     tab = signed_in("kim").open_tab("/follow-up")

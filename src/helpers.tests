@@ -1,9 +1,11 @@
-// A small group of libraries for scenes to start from.
+// What scenes share: a small group to start from, ways to act in it, and ways to read back what
+// happened. Look here before you write a helper, and move one here once a second file needs it.
 import calls { Edit, ExportCall, Seen }
+import test_tabs { BrowserTab, css }
 import time
 import extra/data_table { Query }
-import server/scenarios { TestClient }
-import ../share/steps { Step }
+import server/scenarios { Checkpoint, TestClient, checkpoint, wait }
+import ../share/steps { Stage, Step }
 import ../share/volumes { Volume }
 import ./account
 import ./account { signed_in }
@@ -24,6 +26,8 @@ import ./request { Remark }
 import ./requests
 import ./sample
 import ./summary { Summary }
+
+// ## The group, and what its people do
 
 // Ann works at Ash, Bo at Birch and Cy at Cedar. Of the journal Moss, Ash holds volumes 30 onward,
 // Birch 1 to 12 and 15, and Cedar 1 to 20. The coordinator has no library.
@@ -58,19 +62,35 @@ pub fn Group.ask_as(self, librarian: TestClient, volume: Volume) -> Int {
   librarian.send(Server.borrowing.place(wanted))
 }
 
-// Where each request stands, from number 1 on, as in "offered Birch" or "waiting".
-pub fn Group.standings(self) -> List<Text> {
-  @coordinator.send(Server.requests.list(Query { sort: "number", page_size: 100 })).rows
-    .map(row => Text("{row.stage.name} {row.lender else ""}".trim()))
-}
-
-pub fn Group.summary(self, number: Int) -> Summary {
-  @coordinator.send(Server.requests.one(number)).summary
-}
-
 // The call that a screen would send, if it showed the request as it is now.
 pub fn Group.step(self, number: Int, step: Step, due: Str = "2027-03-29") -> ExportCall<()> {
   Server.progress.take_step(Seen.of(@summary(number).version), step, "", time.Date.parse(due))
+}
+
+// Who takes this step on one of Ash's requests.
+pub fn Group.taker_of(self, step: Step, lender: TestClient) -> TestClient {
+  match step.party {
+    :borrower => @ann
+    :lender => lender
+    :coordinator => @coordinator
+  }
+}
+
+// Takes Ash's request, which is on offer to this lender, on to a later stage.
+pub fn Group.bring_to(self, stage: Stage, number: Int, lender: TestClient) {
+  for step in way_to(stage) { @taker_of(step, lender).send(@step(number, step)) }
+}
+
+// A new stage won't compile until it's here.
+table way_to(stage: Stage) -> List<Step> {
+  :waiting or :offered => []
+  :accepted            => [:accept]
+  :received            => [:accept, :receive]
+  :sent_back           => [:accept, :receive, :send_back]
+  :completed           => [:accept, :receive, :send_back, :check_in]
+  :unfilled            => [:decline]
+  :canceled            => [:cancel]
+  :lost                => [:accept, :write_off]
 }
 
 // The call that Follow up would send for this library, if it showed its offers as they are now.
@@ -78,11 +98,6 @@ pub fn Group.skip_all(self, library: Str, remark: Remark = "") -> ExportCall<Int
   listed = @coordinator.send(Server.desk.backlogs())
   backlog = listed.first_where(it => it.library == library) else panic("{library} isn't listed")
   Server.progress.skip_all(backlog.library_id, Seen.of(backlog.offers), remark)
-}
-
-// What Follow up lists first, as in "Birch 3".
-pub fn Group.backlogs(self) -> List<Text> {
-  @coordinator.send(Server.desk.backlogs()).map(it => "{it.library} {it.offers.size}")
 }
 
 pub fn Group.move_bo_to_cedar(self) {
@@ -107,9 +122,7 @@ pub fn Group.queue_for_20(self) -> (TestClient, TestClient, TestClient) {
 
 // Ash borrows the volume, which has to be offered to this lender first, and loses it.
 pub fn Group.lose(self, lender: TestClient, volume: Volume) {
-  number = @ask_for(volume)
-  lender.send(@step(number, :accept))
-  @coordinator.send(@step(number, :write_off))
+  @bring_to(:lost, @ask_for(volume), lender)
 }
 
 // The call that the lender's screen would send for the first missing volume.
@@ -155,4 +168,66 @@ pub fn try_paste_and_sample(outsider: TestClient, pasted: Str) {
 
   _ = outsider.post_call(Server.pasting.save(library_of(outsider), Seen.of(rows)))
   _ = outsider.post_call(Server.sample.load())
+}
+
+// ## Reading requests and screens
+
+// Where each request stands, from number 1 on, as in "offered Birch" or "waiting".
+pub fn Group.standings(self) -> List<Text> {
+  @coordinator.send(Server.requests.list(Query { sort: "number", page_size: 100 })).rows
+    .map(row => Text("{row.stage.name} {row.lender else ""}".trim()))
+}
+
+pub fn Group.summary(self, number: Int) -> Summary {
+  @coordinator.send(Server.requests.one(number)).summary
+}
+
+// What Follow up lists first, as in "Birch 3".
+pub fn Group.backlogs(self) -> List<Text> {
+  @coordinator.send(Server.desk.backlogs()).map(it => "{it.library} {it.offers.size}")
+}
+
+// A request's history as this person is shown it, as in "Birch declined: bo “At the bindery”".
+pub fn history_of(viewer: TestClient, number: Int) -> List<Text> {
+  viewer.send(Server.requests.one(number)).history.map(event => {
+    remark: Text = if event.remark.is_empty() { "" } else { " “{event.remark}”" }
+    "{event.text}: {event.person else "nobody"}{remark}"
+  })
+}
+
+// The texts of one part of each row in a titled list. After someone else's change, wait a few
+// seconds first, so that the page can catch up.
+pub fn tray(tab: BrowserTab, title: Str, part: Str = "a") -> List<Text> {
+  tab.texts(css("section[aria-label='{title}'] {part}"))
+}
+
+// ## Reading mail
+
+// The whole text of each email that the relay has taken for this person, in order.
+pub fn inbox(since: Checkpoint, name: Str) -> List<Text> {
+  since.outgoing_calls("MAIL {name}@example.com").map(sent => copy sent.body)
+}
+
+// For who is told what: each email that `act` causes, as its person's name and its first line.
+pub fn mail_after(act: fn()) -> List<Text> {
+  wait(30s)
+  since = checkpoint()
+  act()
+  wait(30s)
+  ["ann", "bo", "cy", "eve", "fay", "gus", "kim"].flat_map(
+    name => inbox(since, name).map(mail => "{name}: {mail.lines()[0]}")
+  )
+}
+
+// For the order of emails: what one person has been told about a volume of Moss, with any due date.
+pub fn news_of(since: Checkpoint, name: Str, volume: Int) -> List<Text> {
+  inbox(since, name).filter_map(mail => {
+    lines = mail.lines()
+    news = try lines[0].strip_prefix("Moss, vol. {volume}: ")
+    if lines[2].strip_prefix("It's due back on ") is some(day) {
+      "{news} {day}"
+    } else {
+      Text(news)
+    }
+  })
 }

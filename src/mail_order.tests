@@ -1,26 +1,13 @@
 // One person's emails about one request never go out of order.
 import random
 import server/scenarios {
-  Behavior, Checkpoint, PeerResponse, checkpoint, kill, set_peer, set_peer_behavior, start, wait,
+  Behavior, PeerResponse, checkpoint, kill, set_peer, set_peer_behavior, start, wait,
 }
-import ./helpers { Group }
+import ./helpers { Group, news_of }
 import ./main { play }
 import ./people { invited }
 
 with scenarios
-
-// What the relay has taken for this person about a volume of Moss, in order.
-pub fn inbox(since: Checkpoint, name: Str, volume: Int) -> List<Text> {
-  since.outgoing_calls("MAIL {name}@example.com").filter_map(sent => {
-    lines = sent.body.lines()
-    news = try lines[0].strip_prefix("Moss, vol. {volume}: ")
-    if lines[2].strip_prefix("It's due back on ") is some(day) {
-      "{news} {day}"
-    } else {
-      Text(news)
-    }
-  })
-}
 
 test "after an outage, the last email about each request is its latest news" {
   play(() => {
@@ -41,9 +28,9 @@ test "after an outage, the last email about each request is its latest news" {
     group.bo.send(group.step(1, :renew, due: "2027-03-20"))
     group.bo.send(group.step(2, :withdraw))
     wait(10m)
-    expect inbox(since, "ann", 3).last() == "Birch changed the due date. 2027-03-20."
-    expect inbox(since, "ann", 4).last() == "Birch withdrew."
-    expect inbox(since, "cy", 4) == ["Can you lend this to Ash?"]
+    expect news_of(since, "ann", 3).last() == "Birch changed the due date. 2027-03-20."
+    expect news_of(since, "ann", 4).last() == "Birch withdrew."
+    expect news_of(since, "cy", 4) == ["Can you lend this to Ash?"]
   })
 }
 
@@ -101,10 +88,10 @@ test "whatever the relay does, and whenever the server restarts, all the news co
     set_peer("smtp", :ok, optional: true)
     wait(15m, jumps: 30)
     for name in ["ann", "amy"] {
-      expect without_repeats(inbox(since, name, 5)) == all_the_news
+      expect without_repeats(news_of(since, name, 5)) == all_the_news
     }
 
-    expect inbox(since, "cy", 5).last() == "A coordinator skipped Cedar."
+    expect news_of(since, "cy", 5).last() == "A coordinator skipped Cedar."
   })
 }
 
@@ -119,7 +106,7 @@ test "with no outage, each email is sent once, at once and in order" {
       wait(5s)
     })
 
-    for name in ["ann", "amy"] { expect inbox(since, name, 5) == all_the_news }
+    for name in ["ann", "amy"] { expect news_of(since, name, 5) == all_the_news }
   })
 }
 
@@ -137,7 +124,7 @@ test "a crash or a fault as two emails are sent loses neither, and doesn't swap 
 
     wait(30m, jumps: 10)
     if group.standings() == ["unfilled"] {
-      expect without_repeats(inbox(since, "ann", 20))
+      expect without_repeats(news_of(since, "ann", 20))
         == ["Cedar withdrew.", "No library is left to ask."]
     }
   })
@@ -153,10 +140,10 @@ test "mail that's put off or refused for one librarian doesn't hold up the other
     for position in 0..2 {
       take_step(group, position)
       wait(1s)
-      expect inbox(since, "ann", 3) == all_the_news[..=position]
+      expect news_of(since, "ann", 3) == all_the_news[..=position]
     }
 
-    expect inbox(since, "amy", 3).is_empty()
+    expect news_of(since, "amy", 3).is_empty()
   })
 }
 
@@ -175,7 +162,7 @@ test "when an email is refused for good, the one that waited for it is still tri
     set_peer("smtp", :ok)
     take_step(group, 2)
     wait(5s)
-    expect inbox(since, "ann", 5) == [all_the_news[2]]
+    expect news_of(since, "ann", 5) == [all_the_news[2]]
   })
 }
 
@@ -200,9 +187,9 @@ test "an email that can't be sent for three days is given up, and the next one s
 
     // A relay that stalls takes each try, and never says so.
     if trouble is :stall {
-      expect without_repeats(inbox(since, "ann", 5)) == all_the_news[..2]
+      expect without_repeats(news_of(since, "ann", 5)) == all_the_news[..2]
     } else {
-      expect inbox(since, "ann", 5) == [all_the_news[1]]
+      expect news_of(since, "ann", 5) == [all_the_news[1]]
     }
   })
 }
@@ -218,7 +205,7 @@ test "someone who is moved while their email waits hears what their new library 
     group.coordinator.send(group.step(1, :skip))
     set_peer("smtp", :ok)
     wait(10m)
-    expect inbox(since, "bo", 5) == ["Can you lend this to Ash?"]
+    expect news_of(since, "bo", 5) == ["Can you lend this to Ash?"]
   })
 }
 
@@ -236,6 +223,6 @@ test "news that comes during a slow second try doesn't start a third beside it" 
     }
 
     wait(1m)
-    expect inbox(since, "ann", 5) == all_the_news[..3]
+    expect news_of(since, "ann", 5) == all_the_news[..3]
   })
 }

@@ -1,7 +1,7 @@
 // The menu that's beside every screen.
 import test_tabs { css }
 import server/scenarios { TestClient }
-import ./helpers { Group }
+import ./helpers { Group, tray }
 import ./main { play }
 
 with scenarios, test_tabs
@@ -15,7 +15,7 @@ test "Desk opens the desk, with the offer that it counted" {
     tab = group.bo.open_tab("/journals")
     expect tab.texts(css("nav .badge")) == ["1"]
     tab.click(css("nav a", showing: "Desk"))
-    expect tab.texts(css("section[aria-label='Your turn to answer'] a")) == ["Moss, vol. 3"]
+    expect tray(tab, "Your turn to answer") == ["Moss, vol. 3"]
     expect tab.count(css(current)) == 1 and tab.has_text(css(current), "Desk")
   })
 }

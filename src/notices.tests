@@ -1,26 +1,13 @@
 import test_tabs
 import server/rules
-import server/scenarios { Checkpoint, checkpoint, kill, last_as_reply, start, wait }
-import ./helpers { Group, set_holdings }
-import ./mail_order { inbox }
+import server/scenarios { checkpoint, kill, start, wait }
+import ./helpers { Group, mail_after, news_of, set_holdings }
 import ./main { play }
 import ./people { id_of }
 import ./request { Ask }
 import ./routing
 
 with scenarios
-
-// Returns who was mailed because of `act`, and the first line of each one's mail.
-pub fn mail_after(act: fn()) -> List<Text> {
-  wait(30s)
-  since = checkpoint()
-  act()
-  wait(30s)
-  ["ann", "bo", "cy", "eve", "fay", "gus", "kim"].filter_map(name => {
-    sent = since.outgoing_calls("MAIL {name}@example.com")
-    if sent.is_empty() { none } else { some("{name}: {last_as_reply(sent).body.lines()[0]}") }
-  })
-}
 
 test "each library is mailed when the request needs it, and nobody else is" {
   play(() => {
@@ -137,7 +124,7 @@ test "an email that the last release queued is sent, unless there's later news" 
     kill()
     start(["ANN={ann_id}"])
     wait(1m)
-    expect inbox(since, "ann", 3) == ["Birch accepted. 2027-03-29."]
-    expect inbox(since, "ann", 4) == ["Birch withdrew."]
+    expect news_of(since, "ann", 3) == ["Birch accepted. 2027-03-29."]
+    expect news_of(since, "ann", 4) == ["Birch withdrew."]
   })
 }

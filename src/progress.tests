@@ -1,7 +1,8 @@
 import calls { CallError }
 import tasks
 import server/scenarios { TestClient, checkpoint, kill, start, wait }
-import ./helpers { Group, library_of, set_holdings }
+import ../share/steps { Stage }
+import ./helpers { Group, history_of, inbox, library_of, set_holdings }
 import ./libraries
 import ./main { play }
 import ./people { invited }
@@ -43,11 +44,6 @@ fn steps_for_each(group: Group, number: Int) -> List<Text> {
   })
 }
 
-fn names_in_history(group: Group, number: Int) -> List<Text> {
-  group.ann.send(Server.requests.one(number)).history
-    .map(it => "{it.text}: {it.person else "nobody"}")
-}
-
 test "the history tells apart two people at one library, and puts no name on an offer" {
   play(() => {
     group = Group()
@@ -55,7 +51,7 @@ test "the history tells apart two people at one library, and puts no name on an 
     (ben, _) = invited("ben", library_id: library_of(group.bo))
     bea.send(group.step(group.ask_for(5), :accept))
     ben.send(group.step(1, :withdraw))
-    expect names_in_history(group, 1) == [
+    expect history_of(group.ann, 1) == [
       "Ash made the request: ann",
       "Offered to Birch: nobody",
       "Birch accepted: bea",
@@ -65,20 +61,12 @@ test "the history tells apart two people at one library, and puts no name on an 
   })
 }
 
-// The steps that lead to a stage at which this one can be taken.
-table steps_before(step: Step) -> List<Step> {
-  :accept or :decline or :cancel => []
-  :receive or :renew or :withdraw or :skip or :write_off => [:accept]
-  :send_back                     => [:accept, :receive]
-  :check_in                      => [:accept, :receive, :send_back]
-}
-
-fn usual_taker(group: Group, step: Step) -> TestClient {
-  match step.party {
-    :borrower => group.ann
-    :lender => group.bo
-    :coordinator => group.coordinator
-  }
+// A stage at which this step can be taken.
+table stage_for(step: Step) -> Stage {
+  :accept or :decline or :cancel => :offered
+  :send_back                     => :received
+  :check_in                      => :sent_back
+  else                           => :accepted
 }
 
 test "every step is shown with the name of the person who took it, and not a colleague's" {
@@ -86,19 +74,16 @@ test "every step is shown with the name of the person who took it, and not a col
     group = Group()
     step = Step.all[each(0..Step.all.size)]
     number = group.ask_for(5)
-    for earlier in steps_before(step) {
-      usual_taker(group, earlier).send(group.step(number, earlier))
-    }
-
+    group.bring_to(stage_for(step), number, group.bo)
     (zoe, _) = if step.party is :coordinator {
       invited("zoe", :coordinator)
     } else {
-      invited("zoe", library_id: library_of(usual_taker(group, step)))
+      invited("zoe", library_id: library_of(group.taker_of(step, group.bo)))
     }
 
     at = group.summary(number).version.entries
     zoe.send(group.step(number, step, due: "2027-04-05"))
-    expect names_in_history(group, number)[at].ends_with(": zoe")
+    expect history_of(group.ann, number)[at].ends_with(": zoe")
   })
 }
 
@@ -137,7 +122,7 @@ test "each lender can change the due date 20 times, and never to the date that i
       and e.message == "A loan's due date can only be changed 20 times."
     wait(5m)
     expect group.bo.send(Server.requests.one(number)) == shown
-    expect since.outgoing_calls("MAIL ann@example.com").is_empty()
+    expect inbox(since, "ann").is_empty()
 
     // Cedar starts afresh, and its changes add up from before and after the volume arrives.
     group.bo.send(group.step(number, :withdraw))

@@ -1,10 +1,12 @@
 // Skipping a library on all of its unanswered offers at once.
 import calls { Seen }
 import tasks
-import test_tabs { BrowserTab, css }
+import test_tabs { css }
 import time
-import server/scenarios { TestClient, checkpoint, kill, start, wait }
-import ./helpers { Group, librarian_at, library_of, set_holdings, set_lending }
+import server/scenarios { TestClient, kill, start, wait }
+import ./helpers {
+  Group, history_of, librarian_at, library_of, mail_after, set_holdings, set_lending, tray,
+}
 import ./libraries
 import ./main { play }
 import ./progress
@@ -28,30 +30,22 @@ fn play_quiet_birch(scene: fn(Group, TestClient)) {
 const untouched: List<Text> = ["offered Birch", "offered Birch", "offered Birch"]
 const all_skipped: List<Text> = ["offered Cedar", "offered Cedar", "unfilled"]
 
-// What has happened to the request since it was first offered.
-fn later_history(group: Group, number: Int) -> List<Text> {
-  group.coordinator.send(Server.requests.one(number)).history[2..]
-    .map(it => Text("{it.text} {it.person else ""} {it.remark}".trim()))
-}
-
-// How many emails Ash, Birch, Cedar and Elm get because of `act`.
-fn mail_counts(act: fn()) -> List<Int> {
-  wait(30s)
-  since = checkpoint()
-  act()
-  wait(30s)
-  ["ann", "bo", "cy", "eve"].map(name => Int(since.outgoing_calls("MAIL {name}@example.com").size))
-}
-
 test "each offer gets an ordinary skip, with its own entry and its emails" {
   play_quiet_birch((group, _) => {
     expect group.backlogs() == ["Birch 3"]
     skip_all = group.skip_all("Birch", remark: "Closed until May")
-    expect mail_counts(() => { expect group.coordinator.send(skip_all) == 3 }) == [1, 3, 2, 0]
+    expect mail_after(() => { expect group.coordinator.send(skip_all) == 3 }).sorted() == [
+      "ann: Moss, vol. 9: No library is left to ask.",
+      "bo: Moss, vol. 3: A coordinator skipped Birch.",
+      "bo: Moss, vol. 4: A coordinator skipped Birch.",
+      "bo: Moss, vol. 9: A coordinator skipped Birch.",
+      "cy: Moss, vol. 3: Can you lend this to Ash?",
+      "cy: Moss, vol. 4: Can you lend this to Ash?",
+    ]
     expect group.standings() == all_skipped and group.backlogs() == ["Cedar 2"]
     for i, next in ["Offered to Cedar", "Offered to Cedar", "No library is left to ask"] {
-      expect later_history(group, i + 1)
-        == ["A coordinator skipped Birch kim Closed until May", next]
+      expect history_of(group.coordinator, i + 1)[2..]
+        == ["A coordinator skipped Birch: kim “Closed until May”", "{next}: nobody"]
     }
   })
 }
@@ -90,7 +84,14 @@ test "offers are skipped whether or not they're flagged, and the library goes on
 test "a skipped request waits if the next library's copy is busy" {
   play_quiet_birch((group, eve) => {
     elms = eve.send(Server.requests.one(group.ask_as(eve, 3)))
-    expect mail_counts(() => _ = group.coordinator.send(group.skip_all("Birch"))) == [2, 3, 1, 0]
+    expect mail_after(() => _ = group.coordinator.send(group.skip_all("Birch"))).sorted() == [
+      "ann: Moss, vol. 3: The request began to wait for a copy.",
+      "ann: Moss, vol. 9: No library is left to ask.",
+      "bo: Moss, vol. 3: A coordinator skipped Birch.",
+      "bo: Moss, vol. 4: A coordinator skipped Birch.",
+      "bo: Moss, vol. 9: A coordinator skipped Birch.",
+      "cy: Moss, vol. 4: Can you lend this to Ash?",
+    ]
     expect group.standings() == ["waiting", "offered Cedar", "unfilled", "offered Cedar"]
     expect eve.send(Server.requests.one(4)) == elms
     group.cy.send(group.step(4, :decline))
@@ -131,11 +132,11 @@ test "nothing is saved if the library has gained or lost an offer since it was s
     if change == "swapped" { group.ann.send(group.step(3, :cancel)) }
     if change is "gained" | "swapped" { _ = group.ask_as(eve, 10) }
     standings = group.standings()
-    mailed = mail_counts(() => {
+    mailed = mail_after(() => {
       expect group.coordinator.send(old_call) fails e and e.message.contains("offers have changed")
     })
 
-    expect group.standings() == standings and mailed == [0, 0, 0, 0]
+    expect group.standings() == standings and mailed.is_empty()
   })
 }
 
@@ -187,16 +188,14 @@ test "a crash or a disk fault saves all of the skips or none, and a retry skips 
 
 // ## On the page
 
-fn listed(tab: BrowserTab) -> List<Text> {
-  wait(5s)
-  rows = "section[aria-label='Offers piling up'] li"
-  tab.texts(css("{rows} strong, {rows} small"))
-}
+// The part of each row that has its library and its count of offers.
+const name_and_count = "li .particulars > *"
 
 test "the coordinator skips them all from Follow up, with one note" {
   play_quiet_birch((group, _) => {
     tab = group.coordinator.open_tab("/follow-up")
-    expect listed(tab) == ["Birch", "3 unanswered offers"] and tab.is_visible("Skip: request 2")
+    expect tray(tab, "Offers piling up", name_and_count) == ["Birch", "3 unanswered offers"]
+      and tab.is_visible("Skip: request 2")
     expect tab.texts(css("main h2"))[0] == "Offers piling up"
     tab.click("Skip all: Birch")
     expect tab.is_visible("Skip Birch on all its offers?")
@@ -204,14 +203,17 @@ test "the coordinator skips them all from Follow up, with one note" {
     tab.type("Note (optional)", "Closed until May")
     tab.click("Skip all")
     expect tab.is_visible("Skipped Birch on 3 offers.") and tab.count(css("dialog[open]")) == 0
-    expect listed(tab) == ["Cedar", "2 unanswered offers"] and group.standings() == all_skipped
-    expect later_history(group, 3)[0] == "A coordinator skipped Birch kim Closed until May"
+    wait(5s)
+    expect tray(tab, "Offers piling up", name_and_count) == ["Cedar", "2 unanswered offers"]
+      and group.standings() == all_skipped
+    expect history_of(group.coordinator, 3)[2]
+      == "A coordinator skipped Birch: kim “Closed until May”"
 
     // The note is optional, and the list goes with its last library.
     tab.click("Skip all: Cedar")
     tab.click("Skip all")
     expect tab.is_visible("Skipped Cedar on 2 offers.") and tab.count(css("dialog[open]")) == 0
-    expect later_history(group, 1)[2] == "A coordinator skipped Cedar kim"
+    expect history_of(group.coordinator, 1)[4] == "A coordinator skipped Cedar: kim"
     expect not tab.is_visible("Offers piling up")
   })
 }
@@ -221,8 +223,9 @@ test "closing the dialog saves nothing" {
     tab = group.coordinator.open_tab("/follow-up")
     tab.click("Skip all: Birch")
     tab.type("Note (optional)", "Closed until May")
-    expect mail_counts(() => tab.click("Not now")) == [0, 0, 0, 0]
-    expect tab.count(css("dialog[open]")) == 0 and listed(tab) == ["Birch", "3 unanswered offers"]
+    expect mail_after(() => tab.click("Not now")).is_empty()
+    expect tab.count(css("dialog[open]")) == 0
+      and tray(tab, "Offers piling up", name_and_count) == ["Birch", "3 unanswered offers"]
     expect group.standings() == untouched
   })
 }
@@ -233,10 +236,12 @@ test "a dialog that was open as the offers changed skips none, and says why" {
     tab.click("Skip all: Birch")
     if each(true, false) {
       _ = group.ask_as(eve, 10)
-      expect listed(tab) == ["Birch", "4 unanswered offers"]
+      wait(5s)
+      expect tray(tab, "Offers piling up", name_and_count) == ["Birch", "4 unanswered offers"]
     } else {
       for number in [1, 2] { group.bo.send(group.step(number, :accept)) }
-      expect listed(tab).is_empty()
+      wait(5s)
+      expect tray(tab, "Offers piling up", name_and_count).is_empty()
     }
 
     standings = group.standings()

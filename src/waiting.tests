@@ -3,18 +3,14 @@ import tasks
 import time
 import server/scenarios { checkpoint, kill, start, wait }
 import ../share/steps { Step }
-import ./helpers { Group, more_borrowers, paste_holdings, set_holdings, set_lending }
+import ./helpers {
+  Group, history_of, mail_after, more_borrowers, paste_holdings, set_holdings, set_lending,
+}
 import ./libraries
 import ./main { play }
-import ./notices { mail_after }
 import ./requests
 
 with scenarios
-
-fn history_of(group: Group, number: Int) -> List<Text> {
-  group.coordinator.send(Server.requests.one(number)).history
-    .map(it => "{it.text}: {it.person else "nobody"}")
-}
 
 fn send_back(group: Group) {
   for step in [Step.receive, :send_back] { group.ann.send(group.step(1, step)) }
@@ -41,7 +37,7 @@ test "three requests take turns at two copies" {
     expect group.standings()[..3] == ["offered Cedar", "waiting", "offered Birch"]
     group.bo.send(group.step(3, :decline))
     expect group.standings()[..3] == ["offered Cedar", "offered Birch", "waiting"]
-    expect history_of(group, 3) == [
+    expect history_of(group.coordinator, 3) == [
       "Fir made the request: fay",
       "The request began to wait for a copy: nobody",
       "Offered to Birch: nobody",
@@ -103,7 +99,7 @@ test "requests wait until the copy is checked in, and then it's offered to the o
     expect mail_after(() => group.cy.send(group.step(1, :check_in)))
       == ["cy: Moss, vol. 20: Can you lend this to Elm?"]
     expect group.standings() == ["completed Cedar", "offered Cedar", "waiting"]
-    expect history_of(group, 2).last() == "Offered to Cedar: nobody"
+    expect history_of(group.coordinator, 2).last() == "Offered to Cedar: nobody"
     wait(71h)
     expect not group.summary(2).is_slow
     wait(1h)
@@ -191,7 +187,7 @@ test "a request that loses one of two awaited copies goes on waiting, with no em
     _ = (group.ask_for(5), group.ask_as(eve, 5), group.ask_as(fay, 5))
     group.bo.send(group.step(1, :accept))
     expect mail_after(() => set_holdings(group.bo, group.moss, "1-4")).is_empty()
-    expect history_of(group, 3)[1..] == [
+    expect history_of(group.coordinator, 3)[1..] == [
       "The request began to wait for a copy: nobody",
       "Birch was passed over, as it no longer holds the volume: nobody",
     ]
