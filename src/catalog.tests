@@ -1,7 +1,7 @@
 import calls { Edit }
 import test_tabs { css, role }
 import server/scenarios { wait }
-import ./earlier_release { play_from, save_earlier_data }
+import ./earlier_release { EarlierState, play_from }
 import ./helpers { Group, librarian_at, paste_holdings, set_lending }
 import ./journals
 import ./journals { JournalDetails }
@@ -112,23 +112,17 @@ test "another dash or apostrophe doesn't make a new name, but a space does" with
 }
 
 // Cedar holds both journals, and has Ash's request for each on offer.
-fn main_with_twins() -> u8 {
-  save_earlier_data(db => {
-    for (id, mark) in [("first", "’"), ("second", "'")] {
-      db.libraries.put(id, Library { name: "St Mary{mark}s" })
-      db.journals.put(id, Journal { title: "Women{mark}s Studies" })
-      db.holdings.put((id, "Cedar"), up_to(20))
-      db.add("Ash", 5, :offered, "", journal_id: id)
-    }
-  }) catch e {
-    panic("{e}")
+fn add_twin_pairs(edit db: EarlierState) {
+  for (id, mark) in [("first", "’"), ("second", "'")] {
+    db.libraries.put(id, Library { name: "St Mary{mark}s" })
+    db.journals.put(id, Journal { title: "Women{mark}s Studies" })
+    db.holdings.put((id, "Cedar"), up_to(20))
+    db.add("Ash", 5, :offered, "", journal_id: id)
   }
-
-  main.main()
 }
 
 test "a pair that an earlier release saved carries on, until one is renamed" with scenarios {
-  play_from(main_with_twins, (group, _, _) => {
+  play_from(add_twin_pairs, (group, _, _) => {
     for number in [1, 2] {
       group.cy.send(group.step(number, :accept))
       group.ann.send(group.step(number, :receive))
@@ -201,21 +195,15 @@ test "a mark can be written in any way, wherever a name is typed" with scenarios
 const twins: List<Text> = ["St\u{a0}Ma\u{ad}ry’s", "St Mary’s", "St Mary‘s", "St Mary's"]
 
 // Each of those names has a library and a journal, and is their id.
-fn main_with_every_twin() -> u8 {
-  save_earlier_data(db => {
-    for name in twins {
-      db.libraries.put(name, Library { name })
-      db.journals.put(name, Journal { title: name })
-    }
-  }) catch e {
-    panic("{e}")
+fn add_every_twin(edit db: EarlierState) {
+  for name in twins {
+    db.libraries.put(name, Library { name })
+    db.journals.put(name, Journal { title: name })
   }
-
-  main.main()
 }
 
 test "any saved look-alike can be edited, but can't take a new name that's alike" with scenarios {
-  play_from(main_with_every_twin, (group, _, _) => {
+  play_from(add_every_twin, (group, _, _) => {
     (kim, name) = (copy group.coordinator, copy twins[each(0..twins.size)])
     library = LibraryDetails { name, address: "" }
     paused = LibraryDetails { name, address: "1 Church Lane", is_lending: false }
@@ -233,7 +221,7 @@ test "any saved look-alike can be edited, but can't take a new name that's alike
 
 test "the request form tells a saved pair apart, by the title that's typed exactly"
     with scenarios, test_tabs {
-  play_from(main_with_twins, (group, _, _) => {
+  play_from(add_twin_pairs, (group, _, _) => {
     title: Text = each("Women’s Studies", "Women's Studies")
     tab = group.ann.open_tab("/borrow")
     tab.type("Journal", title)

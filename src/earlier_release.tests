@@ -53,8 +53,7 @@ pub fn EarlierState.add(
   })
 }
 
-// Each library's id is its name, and Cedar holds volumes 1 to 20.
-pub fn save_earlier_data(add_requests: fn(edit EarlierState)) {
+fn save_earlier_data(add_rows: fn(edit EarlierState)) {
   with saved_state.Store = earlier_database.open() {
     earlier_database.change(rules.no_caller(), (db, _) => {
       for name in ["Ash", "Birch", "Cedar", "Elm", "Fir", "Gum"] {
@@ -63,14 +62,20 @@ pub fn save_earlier_data(add_requests: fn(edit EarlierState)) {
 
       db.journals.put("moss", Journal { title: "Moss" })
       db.holdings.put(("moss", "Cedar"), up_to(20))
-      add_requests(edit db)
+      add_rows(edit db)
     })
   }
 }
 
-// The scene is also given Eve, of Elm, and Gus, of Gum.
-pub fn play_from(program: fn() -> u8, scene: fn(Group, TestClient, TestClient)) {
-  scenarios.run(program, settings: main.settings_in("UTC0"), () => {
+fn main_after_saving(add_rows: fn(edit EarlierState)) -> u8 {
+  save_earlier_data(add_rows) catch e { panic("{e}") }
+  main.main()
+}
+
+// Before `add_rows`, there are six libraries, whose ids are their names, and Cedar holds volumes 1
+// to 20 of Moss. The scene is also given Eve, of Elm, and Gus, of Gum.
+pub fn play_from(add_rows: concurrent fn(edit EarlierState), scene: fn(Group, TestClient, TestClient)) {
+  scenarios.run(() => main_after_saving(add_rows), settings: main.settings_in("UTC0"), () => {
     group = Group {
       coordinator: invited("kim", :coordinator).0,
       ann: invited("ann", library_id: "Ash").0,

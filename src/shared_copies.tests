@@ -2,35 +2,25 @@
 import test_tabs
 import time
 import server/scenarios
-import server/scenarios { TestClient }
 import ../share/steps { on_another_loan }
-import ./earlier_release { play_from, save_earlier_data }
-import ./helpers { Group, set_lending }
+import ./earlier_release { EarlierState, play_from }
+import ./helpers { set_lending }
 import ./holdings
-import ./main
 import ./state { up_to }
 
 with scenarios
 
 // Cedar has lent volume 20 to Ash and to Elm, has Fir's request for it on offer, and has lost
 // volume 19. Those are requests 1 to 4.
-fn upgraded_main() -> u8 {
-  save_earlier_data(db => {
-    db.add("Ash", 20, :received, "2027-03-29")
-    db.add("Elm", 20, :received, "2027-04-12")
-    db.add("Fir", 20, :offered, "")
-    db.add("Ash", 19, :lost, "2027-03-08")
-  }) catch e {
-    panic("{e}")
-  }
-
-  main.main()
+fn add_shared_loans(edit db: EarlierState) {
+  db.add("Ash", 20, :received, "2027-03-29")
+  db.add("Elm", 20, :received, "2027-04-12")
+  db.add("Fir", 20, :offered, "")
+  db.add("Ash", 19, :lost, "2027-03-08")
 }
 
-fn play_upgraded(scene: fn(Group, TestClient, TestClient)) { play_from(upgraded_main, scene) }
-
 test "a shared copy is busy until the last lets go, and can't be lent again meanwhile" {
-  play_upgraded((group, eve, gus) => {
+  play_from(add_shared_loans, (group, eve, gus) => {
     absent = gus.send(Server.holdings.of_journal(group.moss)).absent
     expect absent.map(it => (it.volume, it.due)) == [(20, time.Date.of(2027, 4, 12))]
     _ = (group.ask_as(gus, 20), group.ask_as(gus, 19))
@@ -51,7 +41,7 @@ test "a shared copy is busy until the last lets go, and can't be lent again mean
 
 test "a library is told why it can't accept an offer of a shared copy, and can decline it"
     with test_tabs {
-  play_upgraded((group, _, gus) => {
+  play_from(add_shared_loans, (group, _, gus) => {
     _ = group.ask_as(gus, 20)
     tab = group.cy.open_tab(each("/", "/requests/3"))
     expect tab.is_visible(on_another_loan) and not tab.is_visible("Accept: request 3")
@@ -62,7 +52,7 @@ test "a library is told why it can't accept an offer of a shared copy, and can d
 }
 
 test "losing a shared copy ends its offer and its waits, and leaves its other loan" {
-  play_upgraded((group, _, gus) => {
+  play_from(add_shared_loans, (group, _, gus) => {
     _ = group.ask_as(gus, 20)
     group.coordinator.send(group.step(1, :write_off))
     expect group.standings()
@@ -73,19 +63,13 @@ test "losing a shared copy ends its offer and its waits, and leaves its other lo
 }
 
 // Ash's and Elm's requests for volume 20 are both on offer to Cedar, with Birch next in line.
-fn main_with_shared_offers() -> u8 {
-  save_earlier_data(db => {
-    db.holdings.put(("moss", "Birch"), up_to(20))
-    for borrower in ["Ash", "Elm"] { db.add(borrower, 20, :offered, "", next: "Birch") }
-  }) catch e {
-    panic("{e}")
-  }
-
-  main.main()
+fn add_shared_offers(edit db: EarlierState) {
+  db.holdings.put(("moss", "Birch"), up_to(20))
+  for borrower in ["Ash", "Elm"] { db.add(borrower, 20, :offered, "", next: "Birch") }
 }
 
 test "skipping all the offers of a shared copy serves the oldest first, and then frees it" {
-  play_from(main_with_shared_offers, (group, _, gus) => {
+  play_from(add_shared_offers, (group, _, gus) => {
     set_lending(group.bo, false)
     expect group.summary(group.ask_as(gus, 20)).stage is :waiting
     set_lending(group.bo, true)
