@@ -6,16 +6,14 @@ With 400 of their emails waiting, a colleague's still go at once, and in order.
 import contextlib
 import email
 import email.policy
-import http.client
-import json
 import os
 import socketserver
-import subprocess
 import threading
 import time
 
-PASSWORD, BACKLOG = "a-long-password", 200
-PORT = int(os.environ["PORT"])
+from built_server import PASSWORD, Person, running_server, signed_in
+
+BACKLOG = 200
 inboxes, refusals = {}, {}  # By name. A refusal is the relay's answer to that recipient.
 
 
@@ -52,29 +50,6 @@ class Relay(socketserver.StreamRequestHandler):
             lines.append(line)
 
 
-def call(cookie, export, **arguments):
-    """Returns the result, and any new cookie."""
-    connection = http.client.HTTPConnection("127.0.0.1", PORT, timeout=60)
-    headers = {"content-type": "application/json", "origin": os.environ["URL"], "cookie": cookie}
-    connection.request("POST", f"/_calls/{export}", json.dumps(arguments), headers)
-    reply = connection.getresponse()
-    text = reply.read()
-    connection.close()
-    assert reply.status == 200, (export, reply.status, text)
-    return json.loads(text), reply.getheader("set-cookie", "").split(";")[0]
-
-
-def signed_in(name):
-    """Returns a function that makes their calls."""
-    for _ in range(300):
-        try:
-            _, cookie = call("", "account/sign_in", email=f"{name}@example.com", password=PASSWORD)
-            return lambda export, **arguments: call(cookie, export, **arguments)[0]
-        except ConnectionError:
-            time.sleep(0.1)
-    raise TimeoutError("the server didn't start")
-
-
 def take_mails(name, count):
     """Waits for far less than the five minutes after which a mail that's put off is tried again."""
     deadline = time.monotonic() + 30
@@ -85,27 +60,22 @@ def take_mails(name, count):
 
 def invited(admin, name, library_id):
     address = f"{name}@example.com"
-    admin("people/invite", name=name, email=address, role="librarian", library_id=library_id)
+    admin.call("people/invite", name=name, email=address, role="librarian", library_id=library_id)
     code = take_mails(name, 1)[0].split("#")[1]
-    call("", "reset/set_password", code=code, password=PASSWORD)
+    Person().call("reset/set_password", code=code, password=PASSWORD)
     return signed_in(name)
 
 
-def run():
-    admin = signed_in("admin")
-    ash, birch = (admin("libraries/add", details={"name": name, "address": ""}) for name in ["Ash", "Birch"])
+def run(admin):
+    ash, birch = (admin.call("libraries/add", details={"name": name, "address": ""}) for name in ["Ash", "Birch"])
     ann, _, bo = invited(admin, "ann", ash), invited(admin, "amy", ash), invited(admin, "bo", birch)
-    bo("pasting/save", library_id=birch, seen=bo("pasting/preview", pasted="Moss\t1-"))
-    moss = bo("journals/list")[0]["id"]
-
-    def step(number, name, due):
-        seen = bo("requests/one", number=number)["summary"]["version"]
-        bo("progress/take_step", seen=seen, step=name, due=due)
+    bo.call("pasting/save", library_id=birch, seen=bo.call("pasting/preview", pasted="Moss\t1-"))
+    moss = bo.call("journals/list")[0]["id"]
 
     def lend_and_renew(volume):
-        number = ann("borrowing/place", wanted={"borrower_id": ash, "journal_id": moss, "volume": volume})
-        step(number, "accept", "2999-03-29")
-        step(number, "renew", "2999-03-20")
+        number = ann.call("borrowing/place", wanted={"borrower_id": ash, "journal_id": moss, "volume": volume})
+        bo.take_step(number, "accept", due="2999-03-29")
+        bo.take_step(number, "renew", due="2999-03-20")
         return [f"Moss, vol. {volume}: Birch {news}." for news in ["accepted", "changed the due date"]]
 
     # Ann's mail goes at once, however much of Amy's is waiting.
@@ -126,18 +96,9 @@ socketserver.ThreadingTCPServer.daemon_threads = True
 socketserver.ThreadingTCPServer.request_queue_size = 64
 relay = socketserver.ThreadingTCPServer(("127.0.0.1", 0), Relay)
 threading.Thread(target=relay.serve_forever, daemon=True).start()
-settings = {
-    **os.environ,
-    "ADMIN_EMAIL": "admin@example.com",
-    "ADMIN_PASSWORD": PASSWORD,
-    "SMTP": f"127.0.0.1:{relay.server_address[1]}",
-    "MAIL_FROM": "app@example.com",
-    "SITE_URL": os.environ["URL"],
-}
-with open("server.log", "w") as log:
-    server = subprocess.Popen([os.environ["PROGRAM"]], env=settings, stdout=log, stderr=log)
-try:
-    run()
-finally:
-    server.terminate()
-    server.wait()
+with running_server(
+    SMTP=f"127.0.0.1:{relay.server_address[1]}",
+    MAIL_FROM="app@example.com",
+    SITE_URL=os.environ["URL"],
+) as admin:
+    run(admin)

@@ -5,50 +5,24 @@
 totals, the largest allowed paste and a history with every change of date that's allowed, and prints
 how long each screen's query takes. Last, a library is skipped on 3,000 offers at once.
 """
-import http.client
-import json
-import os
-import subprocess
 import time
 
+from built_server import running_server
+
 LIBRARIES, JOURNALS, REQUESTS, WAITING, PILE = 30, 500, 3000, 600, 3000
-EMAIL, PASSWORD = "admin@example.com", "a-long-password"
-headers = {"content-type": "application/json", "origin": os.environ["URL"]}
-connection = http.client.HTTPConnection("127.0.0.1", int(os.environ["PORT"]), timeout=60)
-
-
-def call(export, **arguments):
-    body = json.dumps(arguments, ensure_ascii=False).encode()
-    connection.request("POST", f"/_calls/{export}", body, headers)
-    reply = connection.getresponse()
-    text = reply.read()
-    assert reply.status == 200, (export, reply.status, text)
-    if cookie := reply.getheader("set-cookie"):
-        headers["cookie"] = cookie.split(";")[0]
-    return json.loads(text)
-
-
-def sign_in():
-    for _ in range(300):
-        try:
-            return call("account/sign_in", email=EMAIL, password=PASSWORD)
-        except ConnectionError:
-            connection.close()
-            time.sleep(0.1)
-    raise TimeoutError("the server didn't start")
 
 
 def work_at(library_id):
-    me = call("people/list")[0]
-    call("people/set_library", id=me["id"], change={"was": me.get("library_id"), "now": library_id})
+    me = admin.call("people/list")[0]
+    admin.call("people/set_library", id=me["id"], change={"was": me.get("library_id"), "now": library_id})
 
 
 def add_library(number):
-    library_id = call("libraries/add", details={"name": f"Library {number}", "address": ""})
+    library_id = admin.call("libraries/add", details={"name": f"Library {number}", "address": ""})
     work_at(library_id)
 
     for _ in range(2 if number == 0 else 1):  # The second preview also has what it replaces.
-        call("pasting/save", library_id=library_id, seen=preview(range(1, 176, 2)))
+        admin.call("pasting/save", library_id=library_id, seen=preview(range(1, 176, 2)))
     return library_id
 
 
@@ -56,12 +30,12 @@ def preview(volumes):
     """Each title and note is as long as it may be."""
     note = ",".join(str(volume) for volume in volumes).ljust(300)
     rows = (f"{journal:03} {'誌' * 196}\t{note}" for journal in range(JOURNALS))
-    return call("pasting/preview", pasted="\n".join(rows))
+    return admin.call("pasting/preview", pasted="\n".join(rows))
 
 
 def place(library_id, journal, volume=5):
     wanted = {"borrower_id": library_id, "journal_id": journal["id"], "volume": volume}
-    return call("borrowing/place", wanted=wanted)
+    return admin.call("borrowing/place", wanted=wanted)
 
 
 def place_requests(library_ids, journals):
@@ -78,7 +52,7 @@ def make_waits(library_ids, numbers, journals):
     # The libraries were offered each other's requests in pairs.
     for i, library_id in enumerate(library_ids):
         work_at(library_id)
-        assert call("account/offer_count") == REQUESTS // LIBRARIES
+        assert admin.call("account/offer_count") == REQUESTS // LIBRARIES
         for number in numbers[library_ids[i ^ 1]][: len(journals)]:
             take_step(number, "accept", due="2999-01-31")
     for library_id in library_ids:
@@ -92,24 +66,24 @@ def make_waits(library_ids, numbers, journals):
 def make_longest_history(library_ids):
     """Each library in request 1's line accepts, changes the date 20 times, and is skipped."""
     work_at(library_ids[0])
-    assert place(library_ids[0], call("journals/list")[0]) == 1
+    assert place(library_ids[0], admin.call("journals/list")[0]) == 1
     for library_id in library_ids[1:]:
         work_at(library_id)
         take_step(1, "accept", due="2999-01-31")
         for day in range(1, 21):
             take_step(1, "renew", due=f"2999-01-{day:02}")
-        assert "renew" not in call("requests/one", number=1)["summary"]["steps"]
+        assert "renew" not in admin.call("requests/one", number=1)["summary"]["steps"]
         take_step(1, "skip")
 
 
 def take_step(number, step, **arguments):
-    seen = call("requests/one", number=number)["summary"]["version"]
-    call("progress/take_step", seen=seen, step=step, remark="誌" * 500 if number == 1 else "", **arguments)
+    """Request 1's notes are as long as they may be."""
+    admin.take_step(number, step, remark="誌" * 500 if number == 1 else "", **arguments)
 
 
 def timed(export, **arguments):
     start = time.monotonic()
-    result = call(export, **arguments)
+    result = admin.call(export, **arguments)
     print(f"{export}: {(time.monotonic() - start) * 1000:.0f} ms")
     return result
 
@@ -130,18 +104,17 @@ def check_screens(journal):
 
 
 def count_waiting():
-    return call("requests/list", query={"filter": "stage:waiting"})["total"]
+    return admin.call("requests/list", query={"filter": "stage:waiting"})["total"]
 
 
 def free_copies(library_ids, numbers):
     """The first library checks in one loan, loses another, and then gives up every volume 5."""
     work_at(library_ids[0])
     for number, step in zip(numbers[library_ids[1]], ["check_in", "write_off"]):
-        seen = call("requests/one", number=number)["summary"]["version"]
-        timed("progress/take_step", seen=seen, step=step)
+        timed("progress/take_step", seen=admin.version_of(number), step=step)
     assert count_waiting() == WAITING - 1
     timed("pasting/save", library_id=library_ids[0], seen=preview(range(7, 176, 2)))
-    assert call("account/offer_count") == 0
+    assert admin.call("account/offer_count") == 0
     assert count_waiting() == WAITING + (REQUESTS - WAITING) // LIBRARIES
 
 
@@ -149,31 +122,23 @@ def skip_a_pile(library_ids):
     """One library is offered every volume of a journal, and a second request waits for each."""
     quiet, *borrowers = library_ids
     work_at(quiet)
-    call("pasting/save", library_id=quiet, seen=call("pasting/preview", pasted="Pile\t1-"))
-    journal = next(row for row in call("journals/list") if row["title"] == "Pile")
+    admin.call("pasting/save", library_id=quiet, seen=admin.call("pasting/preview", pasted="Pile\t1-"))
+    journal = next(row for row in admin.call("journals/list") if row["title"] == "Pile")
     for library_id in borrowers:
         work_at(library_id)
         numbers = [place(library_id, journal, volume) for volume in range(1, PILE + 1)]
 
     offers = timed("desk/backlogs")[0]["offers"]
     assert timed("progress/skip_all", library_id=quiet, seen=offers, remark="誌" * 500) == PILE
-    assert [offer["number"] for offer in call("desk/backlogs")[0]["offers"]] == numbers
+    assert [offer["number"] for offer in admin.call("desk/backlogs")[0]["offers"]] == numbers
 
 
-settings = {**os.environ, "ADMIN_EMAIL": EMAIL, "ADMIN_PASSWORD": PASSWORD}
-with open("server.log", "w") as log:
-    server = subprocess.Popen([os.environ["PROGRAM"]], env=settings, stdout=log, stderr=log)
-try:
-    sign_in()
+with running_server() as admin:
     libraries = [add_library(number) for number in range(LIBRARIES)]
     make_longest_history(libraries)
-    journals = call("journals/list")[: REQUESTS // LIBRARIES]
+    journals = admin.call("journals/list")[: REQUESTS // LIBRARIES]
     requests = place_requests(libraries, journals)
     make_waits(libraries, requests, journals[: WAITING // LIBRARIES])
     check_screens(journals[0])
     free_copies(libraries, requests)
     skip_a_pile(libraries[:3])
-finally:
-    connection.close()
-    server.terminate()
-    server.wait()
