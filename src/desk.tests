@@ -1,7 +1,7 @@
 import test_tabs { BrowserTab, css }
 import time
 import server/scenarios { checkpoint, wait }
-import ../share/steps { Stage }
+import ../share/steps { Stage, Step }
 import ./account { signed_in }
 import ./helpers { Group, librarian_at, more_borrowers, set_holdings, tray }
 import ./holdings
@@ -57,6 +57,22 @@ test "two libraries see a loan through from their desks" {
 
     // Birch has done its share, so Cedar is asked first next time.
     expect group.summary(group.ask_for(5)).lender == "Cedar"
+  })
+}
+
+test "each row on a desk says where the volume is, or that nobody could lend it" {
+  play(() => {
+    group = Group()
+    group.bring_to(:accepted, group.ask_for(20), group.cy)
+    (ann, cy) = (group.ann.open_tab("/"), group.cy.open_tab("/"))
+    expect tray(cy, "Lent out", "small") == ["On its way to Ash · due Mar 29"]
+
+    for step in [Step.receive, :send_back] { group.ann.send(group.step(1, step)) }
+    group.bring_to(:unfilled, group.ask_for(19), group.cy)
+    wait(5s)
+    expect tray(ann, "Waiting on others", "small")[0].starts_with("Going back to Cedar · ")
+    expect tray(cy, "On the way to you", "small")[0].starts_with("Coming back from Ash · ")
+    expect tray(ann, "Unfilled", "small")[0].starts_with("No library could lend it · ")
   })
 }
 
@@ -128,6 +144,8 @@ test "loans that haven't arrived are listed with the longest wait first, and can
     ]
 
     expect tray(tab, "Overdue loans") == ["Moss, vol. 20"]
+    expect tray(tab, "Overdue loans", "small")
+      == ["Accepted by Cedar on Mar 2, for Ash · due Mar 9"]
     confirm(tab, "Skip")
     expect tray(tab, "Not received after 14 days") == ["Moss, vol. 20"]
     expect tray(tab, "Recently offered", "small")[0].starts_with("Offered to Cedar, for Ash")
@@ -225,6 +243,21 @@ test "a loan is overdue from the day after it's due, until it's renewed or sent 
     }
 
     expect not group.summary(1).is_overdue
+  })
+}
+
+test "overdue loans are listed with the earliest due date first" {
+  play(() => {
+    group = Group()
+    for (volume, due) in [(19, "2027-03-10"), (20, "2027-03-05")] {
+      number = group.ask_for(volume)
+      group.cy.send(group.step(number, :accept, due))
+      group.ann.send(group.step(number, :receive))
+    }
+
+    wait_until("2027-03-12T12:00:00Z")
+    tab = group.coordinator.open_tab("/follow-up")
+    expect tray(tab, "Overdue loans") == ["Moss, vol. 20", "Moss, vol. 19"]
   })
 }
 

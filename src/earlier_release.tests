@@ -74,7 +74,10 @@ fn main_after_saving(add_rows: fn(edit EarlierState)) -> u8 {
 
 // Before `add_rows`, there are six libraries, whose ids are their names, and Cedar holds volumes 1
 // to 20 of Moss. The scene is also given Eve, of Elm, and Gus, of Gum.
-pub fn play_from(add_rows: concurrent fn(edit EarlierState), scene: fn(Group, TestClient, TestClient)) {
+pub fn play_from(
+  add_rows: concurrent fn(edit EarlierState),
+  scene: fn(Group, TestClient, TestClient),
+) {
   scenarios.run(() => main_after_saving(add_rows), settings: main.settings_in("UTC0"), () => {
     group = Group {
       coordinator: invited("kim", :coordinator).0,

@@ -1,6 +1,7 @@
+import test_tabs { css, role }
 import server/scenarios
 import ./account { joined, signed_in }
-import ./helpers { librarian_at }
+import ./helpers { Group, librarian_at }
 import ./main { play }
 
 test "a journal isn't listed twice, by its title or its ISSN" with scenarios {
@@ -26,5 +27,25 @@ test "only the group can add a journal, and only a coordinator can correct one" 
     correction = Server.journals.update(id, Edit.of(moss, JournalDetails { title: "Mosses" }))
     expect ann.send(correction) fails e and e.kind is :forbidden
     expect signed_in("admin").send(correction).title == "Mosses"
+  })
+}
+
+test "a corrected title and ISSN show on the journal, on its requests and in the form"
+    with scenarios, test_tabs {
+  play(() => {
+    group = Group()
+    _ = group.ask_for(3)
+    tab = group.coordinator.open_tab("/journals/{group.moss}")
+    tab.click("Correct details")
+    tab.type("Title", "Mosses")
+    tab.type("ISSN (optional)", "00280836")
+    tab.click("Save")
+    expect tab.texts(css("h1")) == ["Mosses"] and tab.is_visible("ISSN 0028-0836")
+
+    ann = group.ann.open_tab("/requests/1")
+    expect ann.texts(css("h1")) == ["Mosses, vol. 3"]
+    ann.visit("/borrow")
+    ann.type("Journal", "0028-0836")
+    expect ann.texts(role(:option)) == ["Mosses"]
   })
 }

@@ -1,9 +1,12 @@
+import calls { Seen }
 import test_tabs
 import server/rules
 import server/scenarios { checkpoint, kill, start, wait }
-import ./helpers { Group, mail_after, news_of, set_holdings }
+import ./helpers { Group, inbox, library_of, mail_after, news_of, set_holdings }
 import ./main { play }
+import ./people
 import ./people { id_of }
+import ./progress
 import ./request { Ask }
 import ./routing
 
@@ -48,6 +51,28 @@ test "the borrower only hears of a skip if the lender had accepted" {
 
     expect mail_after(() => group.coordinator.send(group.step(1, :skip)))
       == everyone[if has_accepted { 0 } else { 1 }..]
+  })
+}
+
+test "a cancellation is mailed with its note, but not to someone who has only been invited" {
+  play(() => {
+    group = Group()
+    group.coordinator.send(
+      Server.people.invite("Zoe", "zoe@example.com", :librarian, library_of(group.bo))
+    )
+    wait(1m)
+    since = checkpoint()
+    seen = Seen.of(group.summary(group.ask_for(5)).version)
+    wait(1m)
+    group.ann.send(Server.progress.take_step(seen, :cancel, "Found it online"))
+    wait(1m)
+    ending = "https://app.example/requests/1\n\nYou can turn these emails off in your account.\n"
+    expect inbox(since, "bo") == [
+      "Moss, vol. 5: Can you lend this to Ash?\n\n{ending}",
+      "Moss, vol. 5: Ash canceled the request.\n\n“Found it online”\n\n{ending}",
+    ]
+
+    expect inbox(since, "zoe").is_empty() and inbox(since, "cy").is_empty()
   })
 }
 

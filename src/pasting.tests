@@ -32,6 +32,20 @@ test "pasted holdings are corrected, previewed and saved, and offers follow them
   })
 }
 
+test "a preview marks a title that's missing or too long, and a note that's too long"
+    with test_tabs {
+  play(() => {
+    tab = Group().bo.open_tab("/paste-holdings")
+    tab.type("Titles and volumes", "\t1-5\n{"x".repeat(201)}\t1-5\nFern\t{"1,".repeat(150)}12")
+    tab.click("Preview")
+    expect tab.texts(css("td .danger")) == [
+      "The title is missing, or too long.",
+      "The title is missing, or too long.",
+      "The note is too long.",
+    ]
+  })
+}
+
 test "nothing is saved from a paste that has a bad row, or whose preview is out of date" {
   play(() => {
     group = Group()

@@ -47,6 +47,25 @@ test "an admin invites someone as staff, demotes them, and disables them"
   })
 }
 
+test "someone who is invited is marked so, until the invitation is withdrawn"
+    with scenarios, test_tabs {
+  play(() => {
+    office = Group().coordinator.open_tab("/people")
+    office.click("Invite someone")
+    office.type("Their name", "Zoe")
+    office.type("Their email", "zoe@example.com")
+    office.type("Works at", "Ash")
+    office.click("Invite")
+    row = css("tr", showing: "zoe@example.com")
+    expect office.has_text(row, "Ash") and office.has_text(row, "Invited")
+    expect office.texts(css("tbody .badge")) == ["Invited"]
+
+    office.click("Manage Zoe")
+    office.click("Withdraw invitation")
+    expect office.texts(css("tbody strong")) == ["Admin", "ann", "bo", "cy", "kim"]
+  })
+}
+
 test "staff can't give a role, or change their equals or an admin" with scenarios {
   play(() => {
     ((ann, _), _) = (invited("ann", :coordinator), invited("bo", :coordinator))

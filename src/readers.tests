@@ -66,6 +66,22 @@ test "a reader's name is erased once the loan is completed, or the request is ca
   })
 }
 
+test "a reader's name is kept if the request is unfilled, or the loan is lost" {
+  play(() => {
+    group = Group()
+    for volume in [17, 18] {
+      _ = group.ann.send(Server.borrowing.place(Wanted { ..wanted_by(group, "Okafor"), volume }))
+    }
+
+    group.bring_to(:unfilled, 2, group.cy)
+    group.bring_to(:lost, 1, group.cy)
+    expect group.standings() == ["lost Cedar", "unfilled"]
+    for number in [1, 2] {
+      expect group.ann.send(Server.requests.one(number)).summary.reader == "Okafor"
+    }
+  })
+}
+
 test "the borrower sees the reader's name, and only they can erase it" with test_tabs {
   play(() => {
     group = Group()

@@ -162,6 +162,31 @@ test "requests can be searched, filtered, sorted and paged" {
   })
 }
 
+test "requests can be sorted by borrower, lender, stage or latest change" {
+  play(() => {
+    group = Group()
+    for (librarian, volume) in [
+      (librarian_at("Elm", "eve"), 3),
+      (copy group.ann, 20),
+      (copy group.bo, 19),
+    ] {
+      _ = group.ask_as(librarian, volume)
+      wait(1m)
+    }
+
+    group.cy.send(group.step(3, :decline))
+    wait(1m)
+    group.bo.send(group.step(1, :accept))
+    tab = group.coordinator.open_tab("/requests")
+    for (column, order) in [
+      ("Borrower", "2 3 1"), ("Lender", "3 1 2"), ("Stage", "2 1 3"), ("Updated", "2 3 1"),
+    ] {
+      tab.click(css("th button", showing: column))
+      expect tab.texts(css("tbody td:last-child")).join(" ") == order
+    }
+  })
+}
+
 test "a line marks the libraries that keep their place, and a wait shows the earliest due date" {
   play(() => {
     group = Group()
