@@ -38,15 +38,38 @@ fn recently_unfilled(db: State, viewer: Viewer, now: Moment) -> List<(Int, Reque
   })
 }
 
-// Every unanswered offer and waiting request, and every loan that's overdue or stalled. All but the
-// stalled loans have the longest wait first.
-export query to_follow_up(staff: Staff, db: State, now: Now, zone: ServerZone) -> List<Summary> {
+// The lists of requests in Follow up. A loan can be both overdue and not received.
+pub data FollowUp {
+  unanswered: List<Summary>,
+  not_received: List<Summary>,
+  overdue: List<Summary>,
+  not_checked_in: List<Summary>,
+  waiting: List<Summary>,
+  recently_offered: List<Summary>,
+}
+
+export query to_follow_up(staff: Staff, db: State, now: Now, zone: ServerZone) -> FollowUp {
   viewer = access.viewer(db, User.of_staff(staff))
-  summary.of_each(db, viewer, Present(now, zone), access.all_open_requests(db, viewer))
-    .filter(
-      open => open.stage is :waiting | :offered or open.is_overdue or open.stalled_since is not none
-    )
-    .sorted_by(open => open.due?.start_of_day() else open.wait?.since else open.changed_at)
+  FollowUp(summary.of_each(db, viewer, Present(now, zone), access.all_open_requests(db, viewer)))
+}
+
+// What each list holds, and its order, which is the longest wait first. Ties stay as they are in
+// `open`: by borrower, in the order that the libraries were added, and then by number.
+pub fn FollowUp.new(open: [Summary]) -> FollowUp {
+  FollowUp {
+    unanswered: open.filter(it => it.is_slow).sorted_by(it => it.changed_at),
+    not_received: open
+      .filter(it => it.not_received_since is not none)
+      .sorted_by(it => (it.not_received_since else never, it.due else never)),
+    overdue: open.filter(it => it.is_overdue).sorted_by(it => it.due else never),
+    not_checked_in: open
+      .filter(it => it.not_checked_in_since is not none)
+      .sorted_by(it => (it.not_checked_in_since else never, it.due else never)),
+    waiting: open.filter(it => it.stage is :waiting).sorted_by(it => it.wait?.since else never),
+    recently_offered: open
+      .filter(it => it.stage is :offered and not it.is_slow)
+      .sorted_by(it => it.changed_at),
+  }
 }
 
 // A library's unanswered offers, lowest number first.

@@ -94,7 +94,11 @@ test "an offer is flagged after three days, and the coordinator skips it" {
 
 // The coordinator signs in afresh, since a session only lasts 30 days.
 fn numbers_to_follow_up() -> List<Int> {
-  signed_in("kim").send(Server.desk.to_follow_up()).map(it => it.number)
+  FollowUp { unanswered, not_received, overdue, not_checked_in, waiting, recently_offered } =
+    signed_in("kim").send(Server.desk.to_follow_up())
+  (unanswered + not_received + overdue + not_checked_in + waiting + recently_offered).map(
+    it => it.number
+  )
 }
 
 test "a loan is followed up 14 days after it's accepted, whatever its date, until it's received" {
@@ -119,7 +123,7 @@ test "the 14 days start over for the next lender, and only once it accepts" {
     group.bo.send(group.step(group.ask_for(5), :accept, due: "2027-04-30"))
     wait(24h * 15)
     group.coordinator.send(group.step(1, :skip))
-    expect group.summary(1).stalled_since is none
+    expect group.summary(1).not_received_since is none
     wait(24h * 2)
     group.cy.send(group.step(1, :accept, due: "2027-04-30"))
     wait(24h * 13)

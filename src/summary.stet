@@ -42,7 +42,8 @@ pub fn versions_on_offer(db: State, viewer: Viewer, library_id: Str) -> List<Ver
 pub data Wait { since: Moment, earliest_due: time.Date? }
 
 // `lender` is none if nobody has the request, and `steps` are those that the viewer may take now.
-// `stalled_since` is when the loan was accepted or sent back, if it should have arrived by now.
+// `not_received_since` is when the loan was accepted, if the borrower should have it by now.
+// `not_checked_in_since` is when it was sent back, if the lender should have it by now.
 // `is_held_up` tells a library that it can't accept this offer, since its copy is on another loan.
 // `waiting_count` tells the lender how many requests wait for its copy.
 pub data Summary {
@@ -60,7 +61,8 @@ pub data Summary {
   due: time.Date?,
   is_slow: Bool,
   is_overdue: Bool,
-  stalled_since: Moment?,
+  not_received_since: Moment?,
+  not_checked_in_since: Moment?,
   wait: Wait?,
   is_borrowing: Bool,
   is_lending: Bool,
@@ -111,7 +113,8 @@ pub fn Summary.new(
     is_overdue: request.stage is :accepted | :received
       and request.due is some(due)
       and due < present.today,
-    stalled_since: stalled_since(request, present.now),
+    not_received_since: late_since(request, :accepted, :accept, present.now),
+    not_checked_in_since: late_since(request, :sent_back, :send_back, present.now),
     wait: wait_of(db.requests, request),
     is_borrowing: viewer.works_at(ask.borrower_id),
     is_lending,
@@ -129,9 +132,10 @@ fn steps_for(viewer: Viewer, others: Requests, request: Request) -> List<Step> {
   Step.all.filter(step => viewer.step_refusal(others, request, step) is none)
 }
 
-fn stalled_since(request: Request, now: Moment) -> Moment? {
-  if request.stage is not :accepted | :sent_back { return none }
-  sent_at = (try request.history.last_where(entry => entry.what is :took(:accept | :send_back))).at
+// When `step` sent the volume on its way, if the request has been at `stage` for too long since.
+fn late_since(request: Request, stage: Stage, step: Step, now: Moment) -> Moment? {
+  if request.stage != stage { return none }
+  sent_at = (try request.history.last_where(entry => entry.what == :took(step))).at
   if now - sent_at >= delivery_time { sent_at } else { none }
 }
 

@@ -92,7 +92,8 @@ def check_screens(journal):
     assert len(timed("libraries/list")) == LIBRARIES
     assert [row["holder_count"] for row in timed("journals/list")] == [LIBRARIES] * JOURNALS
     assert timed("requests/list", query={})["total"] == 1 + REQUESTS + WAITING
-    assert len(timed("desk/to_follow_up")) == REQUESTS
+    lists = {name: len(rows) for name, rows in timed("desk/to_follow_up").items() if rows}
+    assert lists == {"waiting": WAITING, "recently_offered": REQUESTS - WAITING}, lists
     assert count_waiting() == WAITING
     assert len(timed("desk/mine")["requests"]) == (2 * REQUESTS + WAITING) // LIBRARIES
     assert len(timed("holdings/of_journal", journal_id=journal["id"])["absent"]) == LIBRARIES

@@ -1,14 +1,13 @@
-// Where a coordinator finds the requests that have stalled.
+// Where a coordinator finds the requests that have stalled. src/desk.stet says what each list
+// holds, and in what order.
 import ../../src/desk { Backlog }
 import ./layout { Shell }
 import ./skip_all_dialog { SkipAllDialog }
 import ./tray { BacklogTray, Tray }
 
 view FollowUpScreen() at "/follow-up" in Shell {
-  live open = await Server.desk.to_follow_up()
+  live lists = await Server.desk.to_follow_up()
   live backlogs = await Server.desk.backlogs()
-  live stalled =
-    @open.filter(it => it.stalled_since is not none).sorted_by(it => it.stalled_since else never)
   var chosen: Backlog? = none
 
   <title>"Follow up"</title>
@@ -19,38 +18,38 @@ view FollowUpScreen() at "/follow-up" in Shell {
   <Tray
     title="Unanswered for three days"
     names_both={true}
-    requests={@open.filter(it => it.is_slow)}
+    requests={@lists.unanswered}
     steps={[:skip]}
     empty="Every library is answering promptly."
   />
   <Tray
     title="Not received after 14 days"
     names_both={true}
-    requests={@stalled.filter(it => it.stage is :accepted)}
+    requests={@lists.not_received}
     steps={[:skip]}
     empty="Nothing is late to arrive."
   />
   <Tray
     title="Overdue loans"
     names_both={true}
-    requests={@open.filter(it => it.is_overdue)}
+    requests={@lists.overdue}
     empty="Nothing is overdue."
   />
   <Tray
     title="Not checked in after 14 days"
     names_both={true}
-    requests={@stalled.filter(it => it.stage is :sent_back)}
+    requests={@lists.not_checked_in}
     empty="Nothing is late coming back."
   />
   <Tray
     title="Waiting for a copy"
     names_both={true}
-    requests={@open.filter(it => it.stage is :waiting)}
+    requests={@lists.waiting}
   />
   <Tray
     title="Recently offered"
     names_both={true}
-    requests={@open.filter(it => it.stage is :offered and not it.is_slow)}
+    requests={@lists.recently_offered}
     steps={[:skip]}
   />
   if @chosen is some(backlog) {

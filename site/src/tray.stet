@@ -119,14 +119,15 @@ fn both_parties(request: Summary) -> Text {
     "For {request.borrower}"
   } else if request.stage is :offered {
     "Offered to {lender}, for {request.borrower}"
-  } else if request.stalled_since is some(at) {
-    day = locale.date(locale.local_date(at) else time.date(at), :month_and_day)
-    if request.stage is :sent_back {
-      "Sent back to {lender} on {day}, by {request.borrower}"
-    } else {
-      "Accepted by {lender} on {day}, for {request.borrower}"
-    }
+  } else if request.not_received_since is some(at) {
+    "Accepted by {lender} on {day_of(at)}, for {request.borrower}"
+  } else if request.not_checked_in_since is some(at) {
+    "Sent back to {lender} on {day_of(at)}, by {request.borrower}"
   } else {
     "Lent to {request.borrower} by {lender}"
   }
+}
+
+fn day_of(at: Moment) -> Text {
+  locale.date(locale.local_date(at) else time.date(at), :month_and_day)
 }
