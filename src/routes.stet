@@ -5,9 +5,11 @@ import ./account
 import ./account_mail
 import ./borrowing
 import ./desk
+import ./earlier_notices
 import ./holdings
 import ./journals
 import ./libraries
+import ./notice_sending
 import ./notices
 import ./pasting
 import ./people
@@ -44,8 +46,8 @@ pub fn add(edit router: backend.Router) {
   backend.add_sign_out(edit router, database)
   router.background(() => account_mail.send_codes(database))
   router.background(() => account_mail.send_links(database))
-  router.background(() => notices.send_queued())
-  router.background(() => notices.requeue_earlier())
+  router.background(() => notice_sending.send_queued())
+  router.background(() => earlier_notices.requeue())
 }
 
 // Says who sent each request.

@@ -41,11 +41,7 @@ view FollowUpScreen() at "/follow-up" in Shell {
     requests={@lists.not_checked_in}
     empty="Nothing is late coming back."
   />
-  <Tray
-    title="Waiting for a copy"
-    names_both={true}
-    requests={@lists.waiting}
-  />
+  <Tray title="Waiting for a copy" names_both={true} requests={@lists.waiting}/>
   <Tray
     title="Recently offered"
     names_both={true}
