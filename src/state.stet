@@ -9,8 +9,8 @@ import ./notices
 import ./request { Ask, CopyId, ReaderName, Request, RequestIndexes }
 import ./request_rules
 import ./roles { Role }
-import ./routing
 import ./routing_proofs
+import ./state_rules
 
 // A form shows the message that follows each `where`.
 pub type UserName = Text
@@ -162,224 +162,53 @@ pub State is saved_state.Stored {
   // This runs after every change, whichever mutation, job or sign-up made it. If a rule is broken,
   // nothing is saved. `stet prove` shows that no mutation breaks one that has a `proved require`.
   fn rules(before: State, after: State, edit tx: saved_state.Tx) {
+    // A new table won't compile until it's listed here, so give it its rules then.
     State {
-      names,
-      mail_choices,
+      names: _,
+      mail_choices: _,
       mailing: _,
-      libraries,
-      workplaces,
-      journals,
-      holdings,
-      missing,
-      requests,
-      readers,
+      libraries: _,
+      workplaces: _,
+      journals: _,
+      holdings: _,
+      missing: _,
+      requests: _,
+      readers: _,
     } = after
 
-    is_coordinator = tx.role >= Role.coordinator.rank()
-    workplace = before.workplaces.get(tx.user_id)
-    may_load_sample = is_coordinator and before.is_empty()
+    state_rules.guard_people(before, after, edit tx)
+    state_rules.guard_catalog(before, after, edit tx)
+    state_rules.guard_steps(before, after, edit tx)
+    state_rules.guard_loans(before, after, edit tx)
+    if state_rules.is_loading_sample(before, tx) { return }
 
-    only_own_name = names.all_changes(before.names, (id, _, _) => id == tx.user_id)
-    tx.guard_rule("only a coordinator can set someone else's name", is_coordinator or only_own_name)
+    state_rules.guard_own_name(before, after, edit tx)
+    state_rules.guard_routing(before, after, edit tx)
 
-    only_own_choice = mail_choices.all_changes(before.mail_choices, (id, _, _) => id == tx.user_id)
-    tx.guard_rule("nobody can turn off someone else's email", only_own_choice)
-
-    has_own_name = libraries.all_new_values(
-      before.libraries,
-      library => library.name,
-      name => after.libraries_named(name).size == 1,
-    )
-    tx.guard_rule("two libraries can't share a name", has_own_name)
-
-    has_own_title = journals.all_new_values(
-      before.journals,
-      journal => journal.title,
-      title => after.journals_titled(title).size == 1,
-    )
-    tx.guard_rule("two journals can't share a title", has_own_title)
-
-    kept_workplaces = tx.keeps_rule(
-      "only a coordinator can say where someone works",
-      workplaces.all_changes(before.workplaces, (_, _, _) => is_coordinator),
-    )
-    proved require kept_workplaces
-
-    kept_libraries = tx.keeps_rule(
-      "a library is added by a coordinator, edited by them or its own people, and never removed",
-      libraries.all_changes(before.libraries, (id, was, now) => {
-        now is not none and (is_coordinator or (was is not none and workplace == id))
-      }),
-    )
-    proved require kept_libraries
-
-    kept_journals = tx.keeps_rule(
-      "a journal is added by someone in the group, corrected by a coordinator, and never removed",
-      journals.all_changes(before.journals, (_, was, now) => {
-        now is not none and (is_coordinator or (was is none and workplace is not none))
-      }),
-    )
-    proved require kept_journals
-
-    kept_holdings = tx.keeps_rule(
-      "only a library's own people can change its holdings",
-      holdings.all_changes(before.holdings, (key, _, _) => workplace == key.1 or may_load_sample),
-    )
-    proved require kept_holdings
-
-    kept_notes = tx.keeps_rule(
-      "a library's volumes are saved just as its note reads",
-      holdings.all_changes(before.holdings, (_, _, now) => now?.matches_its_note() else true),
-    )
-    proved require kept_notes
-
-    kept_marks = tx.keeps_rule(
-      "a copy is only marked missing as its loan is lost, and only its own library can put it back",
-      missing.all_changes(before.missing, (id, _, now) => {
-        if now is none { workplace == id.1 } else { request_rules.has_just_lost(before, after, id) }
-      }),
-    )
-    proved require kept_marks
-
-    kept_losses = tx.keeps_rule(
-      "a loan that's closed as lost leaves its copy marked missing",
-      requests.all_changes(before.requests, (_, was, now) => {
-        (some(earlier), some(later)) = (was, now) else return true
-        later.stage is not :lost or (earlier.busy_copy() is some(id) and missing.has(id))
-      }),
-    )
-    proved require kept_losses
-
-    kept_borrowers = tx.keeps_rule(
-      "a request is made by the borrower's own people, and starts on offer or waiting",
-      requests.all_changes(before.requests, (_, was, now) => {
-        (none, some(made)) = (was, now) else return true
-        may_load_sample or (workplace == made.ask.borrower_id and made.stage is :offered | :waiting)
-      }),
-    )
-    proved require kept_borrowers
-
-    kept_lines = tx.keeps_rule(
-      "a new request gets the line that the holdings and balances call for",
-      requests.all_changes(before.requests, (_, was, now) => {
-        (none, some(made)) = (was, now) else return true
-        may_load_sample or made.line == routing.line_up(before, made.ask)
-      }),
-    )
-    proved require kept_lines
-
-    kept_records = tx.keeps_rule(
-      "a request is never removed or rewritten, and each change adds to its history",
-      requests.all_changes(before.requests, (_, was, now) => {
-        earlier = was else return true
-        now is some(later) and request_rules.keeps_the_record(earlier, later)
-      }),
-    )
-    proved require kept_records
-
-    kept_names = tx.keeps_rule(
-      "each step in a history names the person who took it",
-      requests.all_changes(before.requests, (_, was, now) => {
-        changed = now else return true
-        may_load_sample or request_rules.names_who_acted(was, changed, tx.user_id)
-      }),
-    )
-    proved require kept_names
-
-    kept_steps = tx.keeps_rule(
-      "each step is taken by the right party, and in order",
-      requests.all_changes(before.requests, (_, was, now) => {
-        (some(earlier), some(later)) = (was, now) else return true
-        request_rules.is_theirs_to_change(earlier, later, workplace, is_coordinator)
-      }),
-    )
-    proved require kept_steps
-
-    kept_limit = tx.keeps_rule(
-      "a change moves a request along, or is one of its lender's 20 new due dates",
-      requests.all_changes(before.requests, (_, was, now) => {
-        (some(earlier), some(later)) = (was, now) else return true
-        request_rules.gets_somewhere(earlier, later)
-      }),
-    )
-    proved require kept_limit
-
-    kept_single_turns = tx.keeps_rule(
-      "a library gets at most one turn at a request",
-      requests.all_changes(before.requests, (_, was, now) => {
-        (some(earlier), some(later)) = (was, now) else return true
-        request_rules.gives_no_second_turn(earlier, later)
-      }),
-    )
-    proved require kept_single_turns
-
-    kept_turns = tx.keeps_rule(
-      "no library that could lend a request loses its turn",
-      requests.all_changes(before.requests, (_, was, now) => {
-        changed = now else return true
-        may_load_sample or request_rules.jumps_over_nobody(after, was, changed)
-      }),
-    )
-    proved require kept_turns
-
-    kept_places = tx.keeps_rule(
-      "a library is only passed over if it can't lend the volume",
-      requests.all_changes(before.requests, (_, was, now) => {
-        changed = now else return true
-        may_load_sample or request_rules.passes_over_fairly(after, was, changed)
-      }),
-    )
-    proved require kept_places
-
-    kept_copies = tx.keeps_rule(
-      "a copy is only offered while no other request has it",
-      requests.all_changes(before.requests, (number, was, now) => {
-        changed = now else return true
-        may_load_sample or request_rules.takes_a_free_copy(after, number, was, changed)
-      }),
-    )
-    proved require kept_copies
-
-    kept_loans = tx.keeps_rule(
-      "an offer isn't accepted while its copy is on another loan",
-      requests.all_changes(before.requests, (number, was, now) => {
-        (some(earlier), some(later)) = (was, now) else return true
-        request_rules.lends_a_copy_once(after, number, earlier, later)
-      }),
-    )
-    proved require kept_loans
-
-    is_oldest_first = requests.all_changes(before.requests, (number, was, now) => {
+    // This rule stays here, since the groups' `proved require` lines only pass on to each mutation
+    // through a function that has one of its own.
+    is_oldest_first = after.requests.all_changes(before.requests, (number, was, now) => {
       changed = now else return true
-      may_load_sample or request_rules.overtakes_nobody(before, after, number, was, changed)
+      request_rules.overtakes_nobody(before, after, number, was, changed)
     })
 
     tx.guard_rule(
       "no request gets a copy ahead of an older one that's waiting for it",
       is_oldest_first,
     )
+
+    // Its proof needs `is_valid`, which `keeps_rule` can't be told. So this does by hand what that
+    // would, and leaves out a change that skips its proof. Only the tests that break rules on
+    // purpose make one, and the guard above still refuses it.
     if not tx.skips_proof {
       proved require if before.is_valid() { is_oldest_first }
     }
-
-    kept_parties = tx.keeps_rule(
-      "a request is opened to its borrower, and to each other library only when it's offered it",
-      requests.all_changes(before.requests, (_, was, now) => {
-        changed = now else return true
-        may_load_sample or request_rules.opens_in_turn(was, changed)
-      }),
-    )
-    proved require kept_parties
-
-    kept_readers = tx.keeps_rule(
-      "a reader's name belongs to the library that gave it",
-      readers.all_new_values(before.readers, name => name.owner, owner => workplace == owner),
-    )
-    proved require kept_readers
   }
 
+  // These say which offers and waits may be saved at all. So they also hold for the sample, and a
+  // start tests them on whatever an earlier release saved.
   fn invariants(before: State, after: State, edit checks: saved_state.Checks) {
-    kept_offers = checks.keeps_rule(
+    offers_are_held = checks.keeps_rule(
       "a request is only offered to a library that holds the volume",
       after.requests.all_changes(before.requests, (_, _, now) => {
         changed = now else return true
@@ -387,44 +216,44 @@ pub State is saved_state.Stored {
           or (changed.lender_id() is some(lender_id) and after.holds(lender_id, changed.ask))
       }),
     )
-    proved require kept_offers
+    proved require offers_are_held
 
-    kept_waiting_offers = checks.keeps_rule(
+    no_offer_is_stranded = checks.keeps_rule(
       "a library that gives up a volume isn't left with an offer for it",
       after.holdings.all_changes(before.holdings, (key, _, _) => {
         offers = after.requests.all_with_key(it => it.offered, key.1).values()
         offers.all(offer => after.holds(key.1, offer.ask))
       }),
     )
-    proved require kept_waiting_offers
+    proved require no_offer_is_stranded
 
-    kept_waits = checks.keeps_rule(
+    waits_are_needed = checks.keeps_rule(
       "a request only waits while every library left in its line has a busy copy",
       after.requests.all_changes(before.requests, (_, _, now) => {
         changed = now else return true
         changed.stage is not :waiting or request_rules.has_to_wait(after, changed)
       }),
     )
-    proved require kept_waits
+    proved require waits_are_needed
 
-    kept_freed_copies = checks.keeps_rule(
+    no_wait_for_a_free_copy = checks.keeps_rule(
       "no request is left waiting for a copy that has come free",
       after.requests.all_changes(before.requests, (_, was, _) => {
         earlier = was else return true
         request_rules.leaves_no_wait_for_a_free_copy(after, earlier)
       }),
     )
-    proved require kept_freed_copies
+    proved require no_wait_for_a_free_copy
 
-    kept_awaited_holdings = checks.keeps_rule(
+    no_wait_is_stranded = checks.keeps_rule(
       "no request is left waiting for a volume that its library has given up",
       after.holdings.all_changes(before.holdings, ((journal_id, library_id), _, _) => {
         request_rules.holds_all_awaited(after, journal_id, library_id)
       }),
     )
-    proved require kept_awaited_holdings
+    proved require no_wait_is_stranded
 
-    kept_missing_copies = checks.keeps_rule(
+    nobody_needs_a_missing_copy = checks.keeps_rule(
       "no request is left on offer or waiting for a missing copy",
       after.missing.all_changes(before.missing, (id, _, now) => {
         sharing = after.requests.all_with_key(it => it.busy, id).values()
@@ -434,7 +263,7 @@ pub State is saved_state.Stored {
             and waiting.all(it => not it.awaits(id.1)))
       }),
     )
-    proved require kept_missing_copies
+    proved require nobody_needs_a_missing_copy
 
     // This says again what's tested above, in the form that the proof of a start needs.
     checks.guard_rule(

@@ -4,6 +4,7 @@ import time
 import ../share/volumes { Run, Volume, Volumes }
 import ../share/steps { Stage, Step }
 import ./request { Entry, Happening, Place }
+import ./routing
 
 const coordinator = Role.coordinator.rank()
 
