@@ -1,21 +1,29 @@
 // Taking a step on a request, such as accepting it or recording that the volume has arrived.
+//
+// Each mutation begins with what it promises a user, in the words of step_promises.stet. Then come
+// the claims that only other proofs need, and then the code.
 import calls { Seen }
 import time
 import server/backend { Now, ServerZone, User }
 import ../share/steps { Step }
 import ./access
-import ./copies
 import ./readers
-import ./request { CopyId, Remark, Request }
-import ./request_rules { is_theirs_to_change, leads_to, names_who_acted }
+import ./request { Remark }
 import ./roles { Role }
 import ./routing
 import ./routing { Move }
-import ./routing_proofs { has_it_alone, has_kept_its_line, has_searched, went_in_order }
 import ./skip_all_proofs {
-  are_all_offers, are_listed_one_way, one_after_another, one_skip, only_skipped,
+  are_all_offers, are_listed_one_way, is_one_of_skip_all, one_after_another, one_skip, only_skipped,
 }
 import ./state { State }
+import ./step_promises {
+  can_be_lent, had_its_effect, is_as_shown, is_current_offer, is_recorded, is_their_turn,
+  was_skipped,
+}
+import ./step_proofs {
+  changes_fairly, clears_what_it_marks, lends_no_copy_twice, marks_only_its_loss,
+  names_only_its_taker, spares_the_rest,
+}
 import ./summary
 import ./summary { Present, Version }
 
@@ -32,121 +40,43 @@ export mutation take_step(
   remark: Remark = "",
   due: time.Date? = none,
 ) {
-  // However old the screen is, a step is only taken on the request exactly as it was shown there.
-  // So a coordinator can't skip a library that they didn't see, or one that has since taken a step.
   spec saved = (old db).requests.row(seen.value.number)
-  claim every shown: Request {
-    if succeeds
-        and seen.value.is_of(shown)
-        and saved is some(current)
-        and leads_to(shown, current) {
-      current == shown
-    }
+
+  // Promised: however old the screen is, a step is only taken on the request as it was shown there.
+  claim if succeeds and saved is some(current) { is_as_shown(seen.value, current) }
+
+  // Promised: the library whose turn it is can always answer an offer, and nobody else can.
+  claim if step is :accept | :decline
+      and saved is some(offer)
+      and is_current_offer(seen.value, offer) {
+    succeeds
+      == (is_their_turn(old db, user, offer)
+        and (step is :decline or can_be_lent(old db, offer, due, Present(now, zone).today)))
   }
 
-  // From a screen that's up to date, the library whose turn it is can always answer an offer. It
-  // can accept unless its copy is on another loan.
-  claim if saved is some(offer)
-      and offer.stage is :offered
-      and offer.is_open_to_its_lender()
-      and seen.value.is_of(offer) {
-    is_its_turn = (old db).workplaces.row(user.id) == offer.lender_id()
-    match step {
-      :accept => succeeds
-        == (is_its_turn
-          and not copies.is_held_up((old db).requests, offer)
-          and due is some(day)
-          and day >= Present(now, zone).today)
-      :decline => succeeds == is_its_turn
-      else => true
-    }
-  }
-
-  // No library can hold a request up. Until the volume has arrived, a coordinator can always skip
-  // it. Nobody else can, and nobody can afterward.
+  // Promised: only a coordinator can skip a library, and they always can until the volume arrives.
   claim if step is :skip and saved is some(current) and seen.value.is_of(current) {
     succeeds == (current.stage is :offered | :accepted and user.role >= Role.coordinator.rank())
   }
 
-  // Accepting makes that library the lender. Declining, withdrawing or being skipped ends its turn,
-  // and leaves no loan or due date.
+  // Promised: the step does what it says, and the history has it, with their name and note.
   claim if succeeds and saved is some(was) {
-    db.requests.row(seen.value.number) is some(changed) and match step {
-      :accept => changed.stage is :accepted and changed.turn == was.turn and changed.due == due
-      :decline | :withdraw | :skip => changed.due is none
-        and (changed.stage is :waiting | :unfilled
-          or (changed.stage is :offered and changed.turn != was.turn))
-      else => changed.turn == was.turn and changed.stage is not :waiting | :offered | :unfilled
-    }
+    db.requests.row(seen.value.number) is some(changed) and had_its_effect(was, changed, step, due)
   }
 
-  // The step is the next thing in the history, with its note and the name of whoever took it.
   claim if succeeds and saved is some(was) {
-    db.requests.row(seen.value.number)?.history.get(was.history.size) is some(entry)
-      and entry.what == :took(step)
-      and entry.person_id == user.id
-      and entry.remark == remark
+    db.requests.row(seen.value.number) is some(changed)
+      and is_recorded(was, changed, step, user.id, remark)
   }
 
-  // Nothing else that it adds to any history names anyone.
-  claim if succeeds {
-    every other: Int {
-      if db.requests.row(other) is some(changed) {
-        names_who_acted((old db).requests.row(other), changed, user.id)
-      }
-    }
-  }
-
-  // The only other requests that change are those that were waiting for its lender, and after a
-  // loss, an offer of a copy that its lender doesn't hold.
-  claim every other: Int {
-    other == seen.value.number
-      or identical(db.requests.row(other), (old db).requests.row(other))
-      or (saved?.lender_id() is some(id)
-        and (old db).requests.row(other) is some(was)
-        and (was.awaits(id)
-          or (step is :write_off and was.is_offered_to(id) and not db.holds(id, was.ask))))
-  }
-
-  // The only copy that a step can mark is its own, by closing the loan as lost. It clears no mark.
-  claim every id: CopyId {
-    identical(db.missing.row(id), (old db).missing.row(id))
-      or (db.missing.row(id) is not none
-        and (old db).has_copy(seen.value.number, id)
-        and db.requests.row(seen.value.number)?.stage is some(:lost))
-  }
-
-  // Nothing is left on offer or waiting for a copy that it marks.
-  claim every id: CopyId {
-    identical(db.missing.row(id), (old db).missing.row(id)) or every other: Int {
-      not db.waits_for(other, id)
-        and not (db.has_copy(other, id) and db.requests.row(other)?.stage is some(:offered))
-    }
-  }
-
-  // Whatever changes was theirs to change, and any search for a lender went down the line in order,
-  // to a copy that no other request has.
-  spec workplace = (old db).workplaces.row(user.id)
-  spec is_coordinator = user.role >= Role.coordinator.rank()
-  claim if succeeds {
-    every other: Int {
-      identical(db.requests.row(other), (old db).requests.row(other))
-        or ((old db).requests.row(other) is some(was)
-          and db.requests.row(other) is some(changed)
-          and is_theirs_to_change(was, changed, workplace, is_coordinator)
-          and (has_kept_its_line(was, changed)
-            or (has_searched(was, changed)
-              and went_in_order(db, was, changed)
-              and has_it_alone(db, other, changed))))
-    }
-  }
-
-  // This is what `skip_all` needs to know of each of its skips.
-  claim if succeeds and step is :skip and saved is some(offer) and offer.stage is :offered {
-    identical(db, State { ..old db, requests: db.requests })
-      and offer.lender_id() is some(id)
-      and only_skipped(old db, db, id, user.id)
-  }
+  // The rest are only for the proofs of `State.rules` and `skip_all`.
+  claim if succeeds { names_only_its_taker(old db, db, user.id) }
+  claim spares_the_rest(old db, db, seen.value.number, step)
+  claim marks_only_its_loss(old db, db, seen.value.number)
+  claim clears_what_it_marks(old db, db)
+  claim if succeeds { changes_fairly(old db, db, user) }
+  claim if succeeds { lends_no_copy_twice(old db, db) }
+  claim if succeeds and step is :skip { is_one_of_skip_all(old db, db, saved, user.id) }
 
   number = seen.value.number
   request = access.request_to_advance(db, access.viewer(db, user), number, step)
@@ -185,20 +115,21 @@ export mutation skip_all(
   seen: Seen<List<Version>>,
   remark: Remark = "",
 ) -> Int {
-  // A coordinator can always do this from a screen that's up to date, and nobody else ever can.
   spec saved = (old db).requests
   spec is_coordinator = user.role >= Role.coordinator.rank()
+
+  // Promised: a coordinator can always do this from an up-to-date screen, and nobody else ever can.
   claim succeeds == (is_coordinator and are_all_offers(saved, library_id, seen.value))
   claim if succeeds { result == seen.value.size }
 
-  // Each offer has moved on, and the skip is next in its history, with their name and note.
+  // Promised: each offer has moved on, and its history has the skip, with their name and note.
   claim every number: Int {
     if succeeds and saved.row(number) is some(offer) and offer.is_offered_to(library_id) {
       db.requests.row(number) is some(skipped) and was_skipped(offer, skipped, user.id, remark)
     }
   }
 
-  // No loan or other library's offer is touched, and no library's lending is paused.
+  // Promised: no loan or other library's offer is touched, and no library's lending is paused.
   claim identical(db, State { ..old db, requests: db.requests })
   claim every number: Int {
     identical(db.requests.row(number), saved.row(number))
@@ -206,6 +137,7 @@ export mutation skip_all(
         and (was.is_offered_to(library_id) or was.awaits(library_id)))
   }
 
+  // This is only for the proof of `State.rules`.
   claim if succeeds { only_skipped(old db, db, library_id, user.id) }
 
   offers = summary.versions_on_offer(db, access.viewer(db, user), library_id)
@@ -233,13 +165,4 @@ export mutation skip_all(
   }
 
   offers.size
-}
-
-spec fn was_skipped(was: Request, now: Request, person_id: Text, remark: Remark) -> Bool {
-  now.history.get(was.history.size) is some(entry)
-    and entry.what == :took(:skip)
-    and entry.person_id == person_id
-    and entry.remark == remark
-    and now.stage is :offered | :waiting | :unfilled
-    and now.lender_id() != was.lender_id()
 }

@@ -5,13 +5,16 @@ import ./catalog { Holding }
 import ./copies
 import ./request { Ask, Entry, Happening, Place, Remark, Request }
 import ./routing_proofs {
-  found_it_free, frees_only, has_got_somewhere, has_it_alone, has_no_idle_waits,
-  has_no_stranded_offers, has_searched, has_started, is_awaitable, is_by_the_desk, is_not_left_idle,
-  is_out_of_it, is_stuck_at, kept_its_turn, none_kept_a_place, one_more_in_turn, one_more_move,
-  only_moved_on, replacing, saving_a_search, stays_in_order, was_moved_on, went_in_order,
-  went_oldest_first,
+  found_it_free, has_got_somewhere, has_no_idle_waits, has_no_stranded_offers, has_searched,
+  has_started, is_awaitable, is_by_the_desk, is_not_left_idle, is_out_of_it, is_stuck_at,
+  none_kept_a_place, one_more_in_turn, one_more_move, only_moved_on, replacing, saving_a_search,
+  stays_in_order, went_in_order, went_oldest_first,
 }
 import ./state { State }
+import ./step_proofs {
+  begins_no_idle_wait, frees_only_its_copy, marks_any_loss, moves_others_in_turn,
+  search_still_stands, wakes_its_waiters, was_advanced,
+}
 
 pub fn place_of(db: State, library_id: Str) -> Place {
   claim result.library_id == library_id
@@ -255,51 +258,16 @@ pub fn set_holding(
 // Saves a request that has just been advanced, and moves on any others that needed its copy. A loss
 // marks that copy missing.
 pub fn save_step(edit db: State, number: Int, was: Request, request: Request, now: Moment) {
-  proved require identical(db.requests.row(number), some(was))
-    and was.stage.is_open()
-    and request.ask == was.ask
-  proved require if request.turn == was.turn {
-    request.stage is not :waiting | :offered | :unfilled
-  } else {
-    has_searched(was, request) and went_in_order(db, was, request) and found_it_free(db, request)
-  }
+  proved require identical(db.requests.row(number), some(was)) and was_advanced(db, was, request)
 
+  // These are only for the proof of `progress.take_step`, which has what a user is promised.
   claim identical(db.requests.row(number), some(request))
-  claim request.turn == was.turn
-    or (went_in_order(db, was, request)
-      and has_it_alone(db, number, request)
-      and found_it_free(old db, request))
-  claim if request.stage is :lost and was.busy_copy() is some(id) {
-    db.missing.row(id) is not none
-      and db.missing.differs_only_at((old db).missing, id)
-      and has_no_stranded_offers(db, id.1)
-  } else {
-    identical(db.missing, (old db).missing)
-  }
-
-  claim if was.busy_copy() is some(id) {
-    if request.stage is :lost { has_no_idle_waits(db, id.1) } else { is_not_left_idle(db, id) }
-  }
-
-  claim if was.busy_copy() is some(id) and has_no_idle_waits(old db, id.1) {
-    has_no_idle_waits(db, id.1)
-  }
-
-  claim if request.turn != was.turn and was.busy_copy() is some(id) {
-    frees_only(old db, db, id) and none_kept_a_place(old db, db, id.1)
-  }
-
-  claim every other: Int {
-    other == number
-      or identical(db.requests.row(other), (old db).requests.row(other))
-      or (was.lender_id() is some(id)
-        and request.busy_copy() != was.busy_copy()
-        and (old db).requests.row(other) is some(first)
-        and db.requests.row(other) is some(moved)
-        and (first.awaits(id) or request.stage is :lost)
-        and was_moved_on(db, other, id, first, moved)
-        and kept_its_turn(old db, db, other, moved))
-  }
+  claim search_still_stands(old db, db, number, was, request)
+  claim marks_any_loss(old db, db, was, request)
+  claim frees_only_its_copy(old db, db, was, request)
+  claim wakes_its_waiters(db, was, request)
+  claim begins_no_idle_wait(old db, db, was)
+  claim moves_others_in_turn(old db, db, number, was, request)
 
   spec first = db
   db.requests.put(number, request)

@@ -91,6 +91,15 @@ pub spec fn only_skipped(first: State, db: State, library_id: Text, person_id: T
     }
 }
 
+// What `skip_all` needs to know of each skip, if `saved` was an unanswered offer.
+pub spec fn is_one_of_skip_all(db: State, later: State, saved: Request?, person_id: Text) -> Bool {
+  if saved is some(offer) and offer.stage is :offered {
+    identical(later, State { ..db, requests: later.requests })
+      and offer.lender_id() is some(id)
+      and only_skipped(db, later, id, person_id)
+  }
+}
+
 // What `routing.save_step` claims is enough for a single skip.
 pub proof fn one_skip(
   db: State,
