@@ -7,7 +7,7 @@ import ./access
 import ./catalog { Holding }
 import ./copies
 import ./routing
-import ./routing_proofs { kept_its_turn }
+import ./routing_proofs { has_no_stranded_offers, moves_all_in_turn }
 import ./state { State }
 
 pub type AbsentCopy = copies.AbsentCopy
@@ -48,32 +48,20 @@ export mutation set(
   journal_id: Text,
   change: Edit<HoldingsNote>,
 ) -> HoldingsNote {
-  // The note that's saved is the one that the form is told of. A blank one leaves no volumes.
+  // Promised: the note that's saved is the one that the form is told of. A blank one leaves no
+  // volumes.
   claim if succeeds {
     db.workplaces.row(user.id) == library_id
       and db.holdings.row((journal_id, library_id))?.note
         == if result.is_blank() { none } else { some(result) }
   }
 
-  // A request that this moves on only gets a copy that's held, and that it's next in line for.
-  claim every number: Int {
-    if not identical(db.requests.row(number), (old db).requests.row(number))
-        and db.requests.row(number) is some(moved)
-        and moved.lender_id() is some(id) {
-      db.holds(id, moved.ask)
-        and moved.stage is :offered
-        and kept_its_turn(old db, db, number, moved)
-    }
-  }
-
-  // No other note changes, and the library is left with no offer that it can't fill.
+  // Promised: no other note changes, and the library is left with no offer that it can't fill.
   claim db.holdings.differs_only_at((old db).holdings, (journal_id, library_id))
-  claim if succeeds {
-    db.requests
-      .all_with_key(it => it.offered, library_id)
-      .values()
-      .all(offer => db.holds(library_id, offer.ask))
-  }
+  claim if succeeds { has_no_stranded_offers(db, library_id) }
+
+  // This is only for the proof of `State.rules`.
+  claim moves_all_in_turn(old db, db)
 
   viewer = access.acting_for(db, user, library_id)
   _ = access.journal(db, viewer, journal_id)

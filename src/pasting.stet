@@ -9,7 +9,7 @@ import ./access { Viewer }
 import ./catalog { Journal, JournalTitle, name_key }
 import ./holdings { holding_from }
 import ./routing
-import ./routing_proofs { kept_its_turn, went_in_order }
+import ./routing_proofs { has_no_stranded_offers, moves_all_in_turn }
 import ./state { State }
 
 // Every row is read over before it's saved, and they're all saved in one change.
@@ -47,29 +47,17 @@ export mutation save(
   library_id: Text,
   seen: Seen<List<PlannedRow>>,
 ) {
-  // With `State.rules`, this keeps a paste to the library that it was meant for.
+  // Promised: a paste is only saved for the library that it was meant for. No other library's notes
+  // change, and this one is left with no offer that it can't fill.
   claim if succeeds { (old db).workplaces.row(user.id) == library_id }
-
-  // A request that this moves on goes down its line in order, and only gets a copy that it's next
-  // in line for.
-  claim every number: Int {
-    identical(db.requests.row(number), (old db).requests.row(number))
-      or (db.requests.row(number) is some(moved)
-        and went_in_order(db, (old db).requests.row(number), moved)
-        and kept_its_turn(old db, db, number, moved))
-  }
-
-  // No other library's notes change, and this one is left with no offer that it can't fill.
   claim every key: (Text, Text) {
     key.1 == library_id or identical(db.holdings.row(key), (old db).holdings.row(key))
   }
 
-  claim if succeeds {
-    db.requests
-      .all_with_key(it => it.offered, library_id)
-      .values()
-      .all(offer => db.holds(library_id, offer.ask))
-  }
+  claim if succeeds { has_no_stranded_offers(db, library_id) }
+
+  // This is only for the proof of `State.rules`.
+  claim moves_all_in_turn(old db, db)
 
   viewer = access.acting_for(db, user, library_id)
   rows = plan(db, viewer, seen.value.map(row => (copy row.title, copy row.note)))

@@ -3,7 +3,7 @@
 // other. Their claims only join them to what routing_proofs.stet knows of a search.
 import ./copies
 import ./request { CopyId, Request }
-import ./routing_proofs { has_kept_its_line, has_searched, went_in_order }
+import ./routing_proofs { has_kept_its_line, has_no_stranded_offers, has_searched, went_in_order }
 import ./state { State }
 
 // Each change has to add to the history, since its length is how an old screen is recognized.
@@ -183,6 +183,13 @@ pub fn leaves_no_wait_for_a_free_copy(db: State, was: Request) -> Bool {
 
   (_, lender_id, _) = was.busy_copy() else return true
   db.is_busy(lender_id, was.ask) or copies.waiting_for(db.requests, lender_id, was.ask).is_empty()
+}
+
+pub fn holds_all_offered(db: State, library_id: Text) -> Bool {
+  claim result == has_no_stranded_offers(db, library_id)
+
+  offers = db.requests.all_with_key(it => it.offered, library_id).values()
+  offers.all(offer => db.holds(library_id, offer.ask))
 }
 
 pub fn holds_all_awaited(db: State, journal_id: Text, library_id: Text) -> Bool {

@@ -384,19 +384,30 @@ pub spec fn has_no_stranded_offers(db: State, library_id: Text) -> Bool {
   }
 }
 
+// ## Oldest first
+// The rule is `request_rules.overtakes_nobody`. Proofs reach it in two forms:
+// - `kept_its_turn` is what a whole change claims of each request, whichever copies it freed.
+// - `went_oldest_first` is the stronger form that `routing.move_on` needs for its loop. That begins
+//   after one library's copies have come free, when "free all along" would let anyone have them.
+
+// Its copy was free all along, or no older request is still waiting for it.
+pub spec fn kept_its_turn(first: State, db: State, number: Int, now: Request) -> Bool {
+  if now.busy_copy() is some(id) { not first.is_taken(id) or no_older_one_waits(db, number, id) }
+}
+
 // Whoever got one of the library's copies left no older request waiting for it. Any other copy that
 // was taken had been free all along.
 pub spec fn went_oldest_first(first: State, db: State, library_id: Text) -> Bool {
   every number: Int {
     if not identical(db.requests.row(number), first.requests.row(number))
         and db.requests.row(number)?.busy_copy() is some(id) {
-      if id.1 == library_id {
-        every other: Int { other >= number or not db.waits_for(other, id) }
-      } else {
-        not first.is_taken(id)
-      }
+      if id.1 == library_id { no_older_one_waits(db, number, id) } else { not first.is_taken(id) }
     }
   }
+}
+
+spec fn no_older_one_waits(db: State, number: Int, id: CopyId) -> Bool {
+  every other: Int { other >= number or not db.waits_for(other, id) }
 }
 
 pub proof fn one_more_in_turn(
@@ -428,9 +439,18 @@ pub proof fn one_more_in_turn(
   prove if now.lender_id() is some(id) { is_no_freer(first, db, id, now.ask) }
 }
 
-// Its copy was free all along, or no older request is still waiting for it.
-pub spec fn kept_its_turn(first: State, db: State, number: Int, now: Request) -> Bool {
-  if now.busy_copy() is some(id) {
-    not first.is_taken(id) or every other: Int { other >= number or not db.waits_for(other, id) }
+// ## After a change to holdings
+
+// A request that was moved on went down its line in order, and was only offered a copy that's held,
+// and that it was next in line for.
+pub spec fn moves_all_in_turn(first: State, db: State) -> Bool {
+  every number: Int {
+    identical(db.requests.row(number), first.requests.row(number))
+      or (db.requests.row(number) is some(moved)
+        and went_in_order(db, first.requests.row(number), moved)
+        and (if moved.lender_id() is some(id) {
+          db.holds(id, moved.ask) and moved.stage is :offered
+        })
+        and kept_its_turn(first, db, number, moved))
   }
 }

@@ -65,15 +65,6 @@ spec fn was_passed_on(library_id: Text, person_id: Text, was: Request, now: Requ
     and not keeps_a_place_for(now, library_id)
 }
 
-// Its copy was free at first, or no older request has been waiting for it all along.
-spec fn overtook_nobody(first: State, db: State, number: Int, now: Request) -> Bool {
-  if now.busy_copy() is some(id) and first.is_taken(id) {
-    every other: Int {
-      other >= number or not first.waits_for(other, id) or not db.waits_for(other, id)
-    }
-  }
-}
-
 // This person's skips of the library have taken `first` to `db`.
 pub spec fn only_skipped(first: State, db: State, library_id: Text, person_id: Text) -> Bool {
   frees_only_at(first, db, library_id)
@@ -87,7 +78,7 @@ pub spec fn only_skipped(first: State, db: State, library_id: Text, person_id: T
           and was_passed_on(library_id, person_id, was, now)
           and went_in_order(db, was, now)
           and has_it_alone(db, number, now)
-          and overtook_nobody(first, db, number, now))
+          and kept_its_turn(first, db, number, now))
     }
 }
 

@@ -220,9 +220,8 @@ pub State is saved_state.Stored {
 
     no_offer_is_stranded = checks.keeps_rule(
       "a library that gives up a volume isn't left with an offer for it",
-      after.holdings.all_changes(before.holdings, (key, _, _) => {
-        offers = after.requests.all_with_key(it => it.offered, key.1).values()
-        offers.all(offer => after.holds(key.1, offer.ask))
+      after.holdings.all_changes(before.holdings, ((_, library_id), _, _) => {
+        request_rules.holds_all_offered(after, library_id)
       }),
     )
     proved require no_offer_is_stranded
