@@ -108,7 +108,7 @@ pub fn Request.is_offered_to(self, library_id: Str) -> Bool {
 }
 
 // Adds something that the desk did by itself to the history.
-pub fn Request.note(edit self, what: Happening, take library_id: Text, now: Moment) {
+pub fn Request.add_desk_entry(edit self, what: Happening, take library_id: Text, now: Moment) {
   claim @ask == old @ask and @line == old @line and @turn == old @turn and @stage == old @stage
   claim @due == old @due and @history == old @history + [Entry { at: now, what, library_id }]
   claim every id: Text {

@@ -211,6 +211,7 @@ test "a line marks the libraries that keep their place, and a wait shows the ear
     expect tab.texts(css(".line .badge")) == ["Keeping its place", "Passed over"]
     expect tab.has_text(css("main .alert"), "is Apr 12, 2027.")
     tab.click("Cancel request: request 3")
+    expect tab.texts(css("dialog footer .danger")) == ["Cancel request"]
     tab.click("Cancel request")
     expect tab.texts(css(".line .badge")) == ["Not needed", "Passed over"]
   })

@@ -192,7 +192,9 @@ fn pass_on(db: State, edit request: Request, now: Moment) {
 
   request = Request { ..request, turn: none, stage: :waiting, due: none }
   find_lender(db, edit request, now)
-  if request.stage is :waiting { request.note(:began_waiting, request.ask.borrower_id, now) }
+  if request.stage is :waiting {
+    request.add_desk_entry(:began_waiting, request.ask.borrower_id, now)
+  }
 }
 
 // Offers the request to the highest library that's left in its line and can lend the volume now.
@@ -219,7 +221,7 @@ fn find_lender(db: State, edit request: Request, now: Moment) {
     library_id = copy request.line[turn].library_id
     if not request.is_left(library_id) { continue }
     what = on_reaching(db, library_id, request.ask) else continue
-    request.note(what, library_id, now)
+    request.add_desk_entry(what, library_id, now)
     if what is :offered {
       request = Request { ..request, turn, stage: :offered }
       return
@@ -228,7 +230,7 @@ fn find_lender(db: State, edit request: Request, now: Moment) {
 
   if not request.line.any(place => request.is_left(place.library_id)) {
     request.stage = :unfilled
-    request.note(:ran_out, request.ask.borrower_id, now)
+    request.add_desk_entry(:ran_out, request.ask.borrower_id, now)
   }
 }
 
@@ -369,6 +371,6 @@ fn look_again(db: State, edit request: Request, library_id: Str, now: Moment) {
   claim went_in_order(db, old request, request) and found_it_free(db, request)
 
   if request.stage is :waiting { return find_lender(db, edit request, now) }
-  request.note(:no_longer_held, library_id, now)
+  request.add_desk_entry(:no_longer_held, library_id, now)
   pass_on(db, edit request, now)
 }

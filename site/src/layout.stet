@@ -90,9 +90,16 @@ pub view FormDialog(title: Str, on.close, children: view()) {
   </dialog.Dialog>
 }
 
-pub view FormButtons(submit: Str, on.cancel) {
+pub view FormButtons(
+  submit: Str,
+  dismiss: Str = "Cancel",
+  is_destructive: Bool = false,
+  on.cancel,
+) {
   <footer>
-    <button type="button" on.click={on.cancel()}>"Cancel"</button>
-    <button class="primary">{submit}</button>
+    <button type="button" on.click={on.cancel()}>{dismiss}</button>
+    <button class={if is_destructive { "danger" } else { "primary" }}>
+      {submit}
+    </button>
   </footer>
 }

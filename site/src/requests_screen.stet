@@ -15,23 +15,10 @@ view RequestsScreen(
   edit page: Int = 1,
   edit page_size: Int = 25,
 ) at "/requests" in Shell {
-  live found = await Server.requests.list(Query {
-    search: @search,
-    filter: @filter,
-    sort: @sort,
-    page: @page,
-    page_size: @page_size,
-  })
-
+  // An awaited query can only use the screen's parameters, so this can't be given `@query`.
+  live found = await Server.requests.list(query_of(@search, @filter, @sort, @page, @page_size))
+  live query = query_of(@search, @filter, @sort, @page, @page_size)
   live is_staff = await Server.account.is_staff()
-  live query = Query {
-    search: @search,
-    filter: @filter,
-    sort: @sort,
-    page: @page,
-    page_size: @page_size,
-  }
-
   live columns = [
     data_table.column("journal", "Volume", cell_class: "wrap"),
     data_table.column("borrower", "Borrower", cell_class: "wrap"),
@@ -84,4 +71,8 @@ view RequestsScreen(
       }
     }
   </DataTable>
+}
+
+fn query_of(search: Text, filter: Text, sort: Text, page: Int, page_size: Int) -> Query {
+  Query { search, filter, sort, page, page_size }
 }

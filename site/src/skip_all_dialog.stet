@@ -3,7 +3,7 @@ import calls { Seen }
 import widgets/toasts
 import ../../src/desk { Backlog }
 import ../../src/progress
-import ./layout { Field, FormDialog }
+import ./layout { Field, FormButtons, FormDialog }
 import ./request_parts { unanswered_offers }
 
 // `backlog` has the offers as they were when the button was pressed. If they change while the
@@ -27,10 +27,7 @@ pub view SkipAllDialog(backlog: Backlog, on.close) {
         </p>
       </div>
       <Field label="Note (optional)" name="remark" autocomplete="off"/>
-      <footer>
-        <button type="button" on.click={on.close()}>"Not now"</button>
-        <button class="primary">"Skip all"</button>
-      </footer>
+      <FormButtons submit="Skip all" dismiss="Not now" on.cancel={on.close()}/>
     </form>
   </FormDialog>
 }

@@ -6,7 +6,7 @@ import widgets/toasts
 import ../../share/steps { Stage, Step }
 import ../../src/progress
 import ../../src/requests { Summary }
-import ./layout { Field, FormDialog }
+import ./layout { Field, FormButtons, FormDialog }
 import ./request_parts { citation, requests_are }
 
 const usual_loan_days = 28
@@ -74,12 +74,12 @@ view StepForm(step: Step, request: Summary, on.close) {
         <input type="hidden" name="due"/>
       }
       <Field label="Note (optional)" name="remark" autocomplete="off"/>
-      <footer>
-        <button type="button" on.click={on.close()}>"Not now"</button>
-        <button class={if step is :cancel | :write_off { "danger" } else { "primary" }}>
-          {step.label}
-        </button>
-      </footer>
+      <FormButtons
+        submit={step.label}
+        dismiss="Not now"
+        is_destructive={step is :cancel | :write_off}
+        on.cancel={on.close()}
+      />
     </form>
   </FormDialog>
 }
