@@ -1,51 +1,31 @@
 # Borrowing Desk
 
-A web app for a regional group of libraries that lend each other journal volumes. Librarians describe their holdings in short notes, such as "volumes 1-12 and 15". A request is offered to one library at a time, among those that hold the volume, starting with the one that has borrowed the most compared with what it has lent. The two libraries then record its receipt and return, and a coordinator skips any library that doesn't answer, or that accepts and never sends.
+Borrowing Desk is a web app for a regional group of libraries that lend each other journal volumes. It finds a lender for each request, shares the lending out fairly, and follows the loan until the volume is back.
 
-It also takes holdings pasted from a spreadsheet, emails a library when its turn comes, prints loan slips and flags loans that are overdue, haven't arrived or haven't come back. [NOTES.md](NOTES.md) has the rules.
+Librarians describe their holdings in short notes, such as "volumes 1-12 and 15". When one asks for a volume, the libraries that hold it form the request's *line*. The first is the one with the highest *balance*, which is what it has borrowed minus what it has lent. Each accepts or declines in turn, and the two libraries then record the volume's receipt and return. A *coordinator* skips any library that doesn't answer, or that accepts and never sends.
 
-## Copies and waiting
-**The desk takes it that a library has one copy of each volume that it holds.** There's no way to list a second, so a library that has two still lends one at a time.
+The desk also takes holdings pasted from a spreadsheet, emails a library when its turn comes, prints loan slips and flags loans that are overdue, haven't arrived or haven't come back. [NOTES.md](NOTES.md) has the rules.
 
-A copy is busy while it's on offer or on loan. A library whose copy is busy keeps its place in a request's line, and if no library can lend the volume now, the request waits. A copy that comes free goes to the oldest request that's waiting for it. A copy that's lost on a loan is marked missing, until its library presses "Back on the shelf" on the journal's screen.
-
-**A borrower can sometimes be guessed.** What the group is shown about a copy never says who has it. But every library's counts of loans are public, so someone who watches a count go up as a copy gets its due date can work that out.
-
-## Skipping a quiet library
-Follow up begins with each library that has two or more unanswered offers. "Skip all" skips it on every one of them, lowest number first, with one note. Each is an ordinary skip, and they're all saved together or not at all. If the library has gained or lost an offer since the dialog opened, nothing is saved, and the coordinator is asked to look again.
-
-It leaves alone the loans that the library has accepted, and doesn't pause its lending. So the library can be offered more, even at once, if a request was waiting for a copy that a skip has freed. To stop that, first pause its lending under Libraries. **But pausing it first leaves unfilled any request that was waiting for that library alone,** and the dialog doesn't count those.
-
-**A skip can't be undone, even if the volume had been sent.** The borrower then can't mark it received, and the desk takes that copy to be free. So before skipping a lender that has accepted, check that it hasn't sent the volume.
-
-## Readers' names
-A request can name the reader that it's for, which only the borrowing library sees. **A search for a reader's name stays in the browser's history,** since Requests keeps its search in the address. Clear that history on a shared computer.
-
-## Email
-Each person's emails about a request are sent in the order of its history, even after an outage or a restart. One that's delayed holds back their later ones about that request, and nobody else's. An email can arrive twice, if the server never hears that the relay took it. The order is that in which the relay is given them.
-
-## Titles and names
-Titles and libraries' names are compared without regard to case, spacing or invisible marks. ' ‘ ’ count as one mark, " “ ” as another, and - ‐ ‑ – — as a third. A name is still shown as it was saved.
-
-**Other punctuation and a leading "The" make a different title.** So "Bio Ethics" can be listed beside "Bio-Ethics", and "The Auk" beside "Auk", and each then has its own holders. Journals can't be merged.
-
-## Years in a holdings note
-Years go in brackets, as in "v.3 (1982)-v.9 (1988)" or "v.5- (1995-)", where "(1995/96-)" and "(1995-present)" will do too. Outside brackets, a number from 1800 to 2099 is refused if the note also has a volume below 1000, unless "v.", "vol." or the like comes straight before that number. So "v.1- lacks 1995" is refused, and "v.1-v.1850" holds volumes 1 to 1850. Pastes follow the same rule.
-
-The rule can't catch every year, since some journals are numbered by the year. In a note with no volume below 1000, such as "1990-2001" or "1200- lacks 1995", each number is read as a volume. So is a year before 1800, and one that's written "v.1995".
-
-## Starting it
+## Trying it
+Start the server from this folder:
 
     ADMIN_EMAIL=you@example.com ADMIN_PASSWORD=a-long-password stet run --watch
 
-Open http://127.0.0.1:8081 and sign in. Then load the sample data, or add your libraries and invite their librarians. With no mail settings, each email is printed instead. To see a request from the other side, change your own library under People.
+Open http://127.0.0.1:8081, and sign in with that address and password. These steps then take one request from asking to check-in, with you playing both libraries.
+
+1. Press **Load sample data**. That adds six imaginary libraries, and you now work at Alder College.
+2. Press **Request a volume**. Type `Nature` as the journal and `160` as the volume, and press **Send request**. This is request 17, and it's offered to Carrow University, which alone holds that volume.
+3. Move to the lender. Under **People**, open the menu in your row, press **Change library**, choose Carrow University and press **Save**.
+4. Open the **Desk**, where "Nature, vol. 160" is under "Your turn to answer". Press **Accept** beside it, and again in the dialog, which suggests a due date.
+5. Move back to Alder College in the same way. On its **Desk**, press **Mark received** beside the volume and then **Mark sent back**, and confirm each.
+6. Move to Carrow University once more. On its **Desk**, press **Check in** and confirm. **Requests** now lists request 17 as "Completed".
+
+The sample can't be removed, so start a real group with an empty data folder. Add its libraries under Libraries, and invite their librarians under People. With no mail settings, each email is printed instead of being sent.
 
 The server also starts with no settings, but accounts are by invitation, so nobody can sign in until there's an admin. Admins give roles, and can demote or disable each other.
 
-To check a change, run `stet prove --thorough` and `stet test --thorough --scripts`. The tests need Node 22.15 or later, Python 3 and Chromium.
-
 ## What's proved
-These limits apply to all of it:
+Stet's compiler proves what's listed here for every input, and not just for those that a test tries. Three limits apply to all of it:
 - **Coordinators have to be trusted.** One can place anyone at any library, including themselves, and that person then counts as one of its own people. That only an admin can make someone a coordinator is only tested.
 - **Loading the sample data isn't covered,** except where that's said.
 - The proofs take it that Stet's store and sign-in work as they say. They don't cover a call that panics, or that's too large or slow for the store to save, such as "Skip all" on many thousands of offers.
@@ -53,27 +33,27 @@ These limits apply to all of it:
 ### Of every change
 These are proved for every change that the server can save, and checked again as it's saved. The first two also hold for the sample data, and are the only ones that are checked against what an earlier release saved.
 
-Offers and waiting
+#### Offers and waiting
 - A request is never on offer to a library whose saved volumes leave out the wanted one, or whose copy is marked missing, even after those change.
 - A request only waits while some library is left in its line, and each that's left holds the volume and has a busy copy. So it's never left waiting for a copy that has come free, been lost or been given up.
 - A copy is only offered while no other request has it on offer or on loan. No offer is accepted while its copy is on another loan, even one that an earlier release saved.
 - No request is offered a copy ahead of an older one that's waiting for it.
 
-The line
+#### The line
 - A new request's line has each other lending library that holds the volume, once, whether or not its copy is busy. The line never changes.
 - The highest balance goes first. A loan counts once it's accepted, unless its lender withdraws or is skipped, and nothing else counts. Ties go to the library that has lent less. That any further tie goes to the one that was added first is only tested.
 - An offer goes to the highest library left in the line that holds the volume, is lending and has its copy free.
 - A library is only passed over if it doesn't hold the volume, or has paused lending and its copy is free. A request only closes as unfilled once no library is left.
 - A request has one lender at a time, and each library gets at most one turn at it.
 
-Who can do what
+#### Who can do what
 - Only someone at the library whose turn it is can accept. Only they or a coordinator can send the request on to another library, and only until the volume is marked received.
 - Receipt, return and check-in are each recorded by the right library, in that order. Only the borrower can cancel, and only a coordinator can close a loan as lost.
 - Closing a loan as lost marks its copy missing, and nothing else marks one. Only that library's own people can clear the mark.
 - Only a library's own people can change its holdings or borrow in its name. Only a coordinator can add a library, or say where someone works.
 - A request is opened to its borrower, and to each other library only when it's offered it.
 
-The record
+#### The record
 - A library's volumes are saved just as the desk reads the note beside them.
 - A request is never deleted, each change adds to its history and rewrites none of it, and once it's closed it never changes.
 - Each step in a history, including the making of the request, is saved under the account of the person who took it. What the desk does by itself is saved under nobody's.
@@ -98,14 +78,53 @@ These are proved of the routes that there are today. A new route that read or ch
 A change is refused if it would turn off someone else's email, or if anyone but a coordinator would set someone else's name. So is one that would give two libraries one name, or two journals one title or ISSN.
 
 ## What's only tested
-Everything else. That includes which names count as the same, matching pasted rows to journals, dates and who may change a due date, how a history's entries and names are shown, which loans are flagged, the due dates and counts that are shown for a copy and that they name no borrower, email and its order, erasing readers' names, and all that the page shows. Notes are drawn in many spellings, and compared with what they were written to mean, and every arrangement of a few words has to be plain or be refused. Long random runs of requests, steps, "Skip all", pauses and changes to holdings are compared with a plain model of copies and waiting. Every link in the menu is pressed from every screen, every table is read to its end, and a request that's left at each stage is looked for in Follow up. Emails are checked for their order through random outages and restarts, and beside a colleague's 400 that the relay puts off. Generated tests have outsiders try every route and kind of step, apart from loading the sample into an empty desk, which has a scene of its own. The tests also cover people acting at once, lost replies, crashes, requests that already share a copy, and a group of 30 libraries with 3,600 requests. Of those, 600 wait for 29 copies each, and one has every change of date that the limits allow. One library is then skipped on 3,000 more at once, with a request waiting for each copy.
+Everything else is only tested. That includes:
+- which names count as the same, and how pasted rows are matched to journals;
+- dates, who may change a due date, and which loans are flagged;
+- the due dates and counts that are shown for a copy, and that they name no borrower;
+- email and its order;
+- erasing readers' names;
+- all that the page shows, such as a history's entries and names.
 
-## Finding your way
-- share/ has what both sides use: sets of volumes, the reader of holdings notes, how names are compared, and a request's stages and steps.
-- src/ is the server. Start with state.stet (the data and its rules), routing.stet (the line) and access.stet (who may do what). privacy.stet has the proofs that replies keep secrets, and routing_proofs.stet and skip_all_proofs.stet those that the routing keeps the rules.
-- site/src/ is the page, with a file for each screen.
+The tests look for faults in these ways:
+- **Holdings notes** are generated in many spellings, and compared with what they were written to mean. Every arrangement of a few words has to be plain or be refused.
+- **The routing** is compared with a plain model of copies and waiting, over long random runs of requests, steps, "Skip all", pauses and changes to holdings.
+- **The page** has every link in its menu pressed from every screen, and every table read to its end. A request that's left at each stage is looked for in Follow up, and the steps under "Trying it" are followed.
+- **Emails** are checked for their order through random outages and restarts, and beside a colleague's 400 that the relay puts off.
+- **Outsiders** try every route and kind of step in generated tests. Loading the sample into an empty desk is left out of those, and has a test of its own.
+- **Mishaps** are staged, such as people acting at once, lost replies, crashes, and requests that already share a copy.
+- **A large group** of 30 libraries makes 3,600 requests. Of those, 600 wait for 29 copies each, and one has every change of date that the limits allow. One library is then skipped on 3,000 more at once, with a request waiting for each copy.
 
-The page uses Stet's look, icons, data table, dialogs, toasts, menus and combobox. It leaves out tabs, since each list has an address of its own, and shortcuts, since a step takes two clicks. It leaves out tooltips, since its few hints only repeat a label or a figure, and the browser's own `title` does for that. Libraries is a data table with one long page, since the table's scrolling list draws only the rows in view. The trays on the desk and in Follow up, and a journal's copies that are off the shelf, are short lists with no columns, so they aren't data tables. Stet has no chart, so the shelves and the balance bars are drawn in CSS.
+## Details and limits
+### Copies and waiting
+**The desk takes it that a library has one copy of each volume that it holds.** There's no way to list a second, so a library that has two still lends one at a time.
+
+A copy is busy while it's on offer or on loan. A library whose copy is busy keeps its place in a request's line, and if no library can lend the volume now, the request waits. A copy that comes free goes to the oldest request that's waiting for it. A copy that's lost on a loan is marked missing, until its library presses "Back on the shelf" on the journal's screen.
+
+**A borrower can sometimes be guessed.** What the group is shown about a copy never says who has it. But every library's counts of loans are public, so someone who watches a count go up as a copy gets its due date can work that out.
+
+### Skipping a quiet library
+Follow up begins with each library that has two or more unanswered offers. "Skip all" skips it on every one of them, lowest number first, with one note. Each is an ordinary skip, and they're all saved together or not at all. If the library has gained or lost an offer since the dialog opened, nothing is saved, and the coordinator is asked to look again.
+
+It leaves alone the loans that the library has accepted, and doesn't pause its lending. So the library can be offered more, even at once, if a request was waiting for a copy that a skip has freed. To stop that, first pause its lending under Libraries. **But pausing it first leaves unfilled any request that was waiting for that library alone,** and the dialog doesn't count those.
+
+**A skip can't be undone, even if the volume had been sent.** The borrower then can't mark it received, and the desk takes that copy to be free. So before skipping a lender that has accepted, check that it hasn't sent the volume.
+
+### Readers' names
+A request can name the reader that it's for, which only the borrowing library sees. **A search for a reader's name stays in the browser's history,** since Requests keeps its search in the address. Clear that history on a shared computer.
+
+### Email
+Each person's emails about a request are sent in the order of its history, even after an outage or a restart. One that's delayed holds back their later ones about that request, and nobody else's. An email can arrive twice, if the server never hears that the relay took it. The order is that in which the relay is given them.
+
+### Titles and names
+Titles and libraries' names are compared without regard to case, spacing or invisible marks. ' ‘ ’ count as one mark, " “ ” as another, and - ‐ ‑ – — as a third. A name is still shown as it was saved.
+
+**Other punctuation and a leading "The" make a different title.** So "Bio Ethics" can be listed beside "Bio-Ethics", and "The Auk" beside "Auk", and each then has its own holders. Journals can't be merged.
+
+### Years in a holdings note
+Years go in brackets, as in "v.3 (1982)-v.9 (1988)" or "v.5- (1995-)", where "(1995/96-)" and "(1995-present)" will do too. Outside brackets, a number from 1800 to 2099 is refused if the note also has a volume below 1000, unless "v.", "vol." or the like comes straight before that number. So "v.1- lacks 1995" is refused, and "v.1-v.1850" holds volumes 1 to 1850. Pastes follow the same rule.
+
+The rule can't catch every year, since some journals are numbered by the year. In a note with no volume below 1000, such as "1990-2001" or "1200- lacks 1995", each number is read as a volume. So is a year before 1800, and one that's written "v.1995".
 
 ## Putting it online
 Stet's pages are experimental, and `stet doc KNOWN.pages` lists their known bugs.
@@ -127,3 +146,13 @@ What an earlier release saved carries on, even where today's would refuse it:
 - **A holdings note** keeps its reading until its library saves it again.
 - **A loan that was lost** before copies could be marked missing marks none. Each earlier change to a due date counts toward its lender's 20.
 - **An email that's still queued** is sent. But if it's from before emails were kept in order, it's dropped when that person has later news of the same request.
+
+## Working on it
+To check a change, run `stet prove --thorough` and `stet test --thorough --scripts`. The tests need Node 22.15 or later, Python 3 and Chromium.
+
+- share/ has what both sides use: sets of volumes, the reader of holdings notes, how names are compared, and a request's stages and steps.
+- src/ is the server. Start with state.stet, which has the data, and state_rules.stet, which has the rules that every change must pass. Then read routing.stet for the line, and access.stet for who may do what.
+- site/src/ is the page, with a file for each screen.
+- [AGENTS.md](AGENTS.md) says where to find the proofs, the emails and the tests' helpers.
+
+The page uses Stet's look, icons, data table, dialogs, toasts, menus and combobox. It leaves out tabs, since each list has an address of its own, and shortcuts, since a step takes two clicks. It leaves out tooltips, since its few hints only repeat a label or a figure, and the browser's own `title` does for that. Libraries is a data table with one long page, since the table's scrolling list draws only the rows in view. The trays on the desk and in Follow up, and a journal's copies that are off the shelf, are short lists with no columns, so they aren't data tables. Stet has no chart, so the shelves and the balance bars are drawn in CSS.

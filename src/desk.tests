@@ -1,21 +1,13 @@
-import test_tabs { BrowserTab, css }
+import test_tabs { css }
 import time
 import server/scenarios { checkpoint, wait }
 import ../share/steps { Stage, Step }
 import ./account { signed_in }
-import ./helpers { Group, librarian_at, more_borrowers, set_holdings, tray }
+import ./helpers { Group, confirm, librarian_at, more_borrowers, set_holdings, tray }
 import ./holdings
 import ./main { play, play_in_zone }
 
 with scenarios, test_tabs
-
-// The waits let each page catch up with what the other has done.
-fn confirm(tab: BrowserTab, step: Str) {
-  wait(5s)
-  tab.click("{step}: request 1")
-  tab.click(step)
-  wait(5s)
-}
 
 test "the sample desk has each request in its tray" {
   play(() => {

@@ -93,6 +93,14 @@ table way_to(stage: Stage) -> List<Step> {
   :lost                => [:accept, :write_off]
 }
 
+// Takes a step on the page. The waits let each page catch up with what the other has done.
+pub fn confirm(tab: BrowserTab, step: Str, number: Int = 1) {
+  wait(5s)
+  tab.click("{step}: request {number}")
+  tab.click(step)
+  wait(5s)
+}
+
 // The call that Follow up would send for this library, if it showed its offers as they are now.
 pub fn Group.skip_all(self, library: Str, remark: Remark = "") -> ExportCall<Int> {
   listed = @coordinator.send(Server.desk.backlogs())

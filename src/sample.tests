@@ -1,6 +1,7 @@
-import test_tabs { css }
+import test_tabs { BrowserTab, css }
 import server/scenarios { TestClient }
 import ./account { joined, signed_in }
+import ./helpers { confirm, tray }
 import ./issn
 import ./main { play }
 
@@ -37,5 +38,40 @@ test "the libraries are listed by balance, with what each has borrowed and lent"
     }
 
     expect tab.count(css(".in-credit")) == 3
+  })
+}
+
+fn open_desk_at(tab: BrowserTab, library: Str) {
+  for label in ["People", "Manage Admin", "Change library"] { tab.click(label) }
+  tab.type("Works at", library)
+  tab.click("Save")
+  tab.click(css("nav a", showing: "Desk"))
+}
+
+test "README.md's example takes a request from asking to check-in" with scenarios, test_tabs {
+  play(() => {
+    tab = signed_in("admin").open_tab("/")
+    tab.click("Load sample data")
+    expect tab.texts(css("h1")) == ["Alder College"]
+    tab.click("Request a volume")
+    tab.type("Journal", "Nature")
+    tab.type("Volume", "160")
+    tab.click("Send request")
+    expect tab.address() == "/requests/17"
+      and tab.texts(css(".line strong")) == ["Carrow University"]
+
+    open_desk_at(tab, "Carrow University")
+    expect tray(tab, "Your turn to answer").has("Nature, vol. 160")
+    confirm(tab, "Accept", number: 17)
+    open_desk_at(tab, "Alder College")
+    confirm(tab, "Mark received", number: 17)
+    confirm(tab, "Mark sent back", number: 17)
+    open_desk_at(tab, "Carrow University")
+    confirm(tab, "Check in", number: 17)
+
+    tab.click("Requests")
+    expect tab.texts(css("tbody tr:first-child td")) == [
+      "Nature, vol. 160", "Alder College", "Carrow University", "Completed", "Mar 1, 2027", "17",
+    ]
   })
 }
