@@ -260,7 +260,8 @@ pub fn set_holding(
 // Saves a request that has just been advanced, and moves on any others that needed its copy. A loss
 // marks that copy missing.
 pub fn save_step(edit db: State, number: Int, was: Request, request: Request, now: Moment) {
-  proved require identical(db.requests.row(number), some(was)) and was_advanced(db, was, request)
+  proved require identical(db.requests.row(number), some(was))
+  proved require was_advanced(db, was, request)
 
   // These are only for the proof of `progress.take_step`, which has what a user is promised.
   claim identical(db.requests.row(number), some(request))
