@@ -20,7 +20,7 @@ Open http://127.0.0.1:8081, and sign in with that address and password. These st
 5. Move back to Alder College in the same way. On its **Desk**, press **Mark received** beside the volume and then **Mark sent back**, and confirm each.
 6. Move to Carrow University once more. On its **Desk**, press **Check in** and confirm. **Requests** now lists request 17 as "Completed".
 
-The sample can't be removed, so start a real group with an empty data folder. Add its libraries under Libraries, and invite their librarians under People. With no mail settings, each email is printed instead of being sent.
+The sample can't be removed, so stop the server and delete the folder data/ before you start a real group. Add its libraries under Libraries, and invite their librarians under People. With no mail settings, each email is printed instead of being sent.
 
 The server also starts with no settings, but accounts are by invitation, so nobody can sign in until there's an admin. Admins give roles, and can demote or disable each other.
 
